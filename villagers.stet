@@ -1,0 +1,1 @@
+// Runs villagers' behavior trees for a game whose world, movement and clock stay in Rust.
