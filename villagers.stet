@@ -1,1 +1,3 @@
 // Runs villagers' behavior trees for a game whose world, movement and clock stay in Rust.
+
+import ./src/parser

@@ -1,0 +1,142 @@
+// Reads a tree from a designer's outline, which has a node on each line.
+
+import ./tree { Group, Kind, Node, Test, Tree }
+
+// The conditions and actions that the engine knows. A tree may name no others.
+pub data Vocabulary { conditions: List<Text>, actions: List<Text> }
+
+// What's wrong with a line of a tree.
+pub type Mistake =
+  | no_tree
+  | second_root
+  | bad_indent
+  | empty_group
+  | child_of_leaf
+  | too_deep
+  | unknown_node(Text)
+  | unknown_condition(Text)
+  | unknown_action(Text)
+
+// Why a tree was refused. Lines count from 1.
+pub data BadTree { line: Int, mistake: Mistake }
+
+BadTree is Shown {
+  fn text(self) -> Text {
+    message = match @mistake {
+      :no_tree => "there's no tree here"
+      :second_root => "a tree has one top line, so put its branches in a group"
+      :bad_indent => "this isn't indented like the other lines of its group"
+      :empty_group => "this group has nothing indented below it"
+      :child_of_leaf => "only a group can have lines indented below it"
+      :too_deep => "a tree can be at most {max_levels} levels deep"
+      :unknown_node(text) => "expected sequence, fallback, if, while or do, but found \"{text}\""
+      :unknown_condition(name) => "the game has no condition \"{name}\""
+      :unknown_action(name) => "the game has no action \"{name}\""
+    }
+
+    "line {@line}: {message}"
+  }
+}
+
+// A tick recurses on the game's stack. A tree that could overflow it is refused when it's loaded,
+// and not in the middle of a game.
+const max_levels = 100
+
+// A line that isn't blank, without its comment.
+type Line { number: Int, indent: Str, text: Str }
+
+type Parser {
+  lines: [Line],
+  vocabulary: read Vocabulary,
+  // Each line becomes one node, so the size of this list is also the position of the next line.
+  nodes: List<Node> = [],
+}
+
+// Reads a tree, and checks its names against what the engine knows.
+export fn parse_tree(source: Str, vocabulary: Vocabulary) -> Tree fails BadTree {
+  lines = significant_lines(source)
+  if lines.is_empty() { fail BadTree { line: 1, mistake: :no_tree } }
+
+  var parser = Parser { lines, vocabulary }
+  parser.read_branch(1)
+  if lines.get(parser.nodes.size) is some(extra) { fail extra.has(:second_root) }
+
+  Tree.new(take parser.nodes, vocabulary.conditions.size)
+}
+
+fn significant_lines(source: Str) -> List<Line> {
+  var lines = List<Line>()
+  for index, line in source.trim_prefix("\u{feff}").lines() {
+    code = line.cut('#').0.trim_end()
+    text = code.trim_start()
+    if text.is_empty() { continue }
+
+    lines.push(Line { number: index + 1, indent: code.trim_suffix(text), text })
+  }
+
+  lines
+}
+
+fn Line.has(self, take mistake: Mistake) -> BadTree { BadTree { line: @number, mistake } }
+
+// Reads the next line, and all that's indented below it.
+fn Parser.read_branch(edit self, level: Int) fails BadTree {
+  decreases max_levels + 1 - level
+
+  id = @nodes.size
+  line = @lines[id]
+  if level > max_levels { fail line.has(:too_deep) }
+
+  (kind, name) = read_node(line, @vocabulary)
+  @nodes.push(Node { kind, name, line: line.number, children: [], end: id + 1 })
+
+  while @lines.get(@nodes.size) is some(child) and child.indent.size > line.indent.size {
+    if kind is not :group(_) { fail child.has(:child_of_leaf) }
+
+    // Indents are compared as text, since a tab has no agreed width.
+    if not child.indent.starts_with(line.indent) or child.indent != @lines[id + 1].indent {
+      fail child.has(:bad_indent)
+    }
+
+    @nodes[id].children.push(@nodes.size)
+    @read_branch(level + 1)
+  }
+
+  if kind is :group(_) and @nodes[id].children.is_empty() { fail line.has(:empty_group) }
+  @nodes[id].end = @nodes.size
+}
+
+fn read_node(line: Line, vocabulary: Vocabulary) -> (Kind, Text) fails BadTree {
+  (heading, label) = line.text.cut(':')
+  if group_named(heading.words().list().join(" ")) is some(group) {
+    return (:group(group), (label else "").trim())
+  }
+
+  (keyword, rest) = first_word(line.text)
+  match keyword {
+    "do" => {
+      if not vocabulary.actions.has(rest) { fail line.has(:unknown_action(rest)) }
+      (:action, rest)
+    }
+    "if" | "while" => {
+      (word, after) = first_word(rest)
+      expected = word != "not"
+      name = if expected { rest } else { after }
+      condition = vocabulary.conditions.find(name) else fail line.has(:unknown_condition(name))
+      (:test(Test { condition, expected, is_watched: keyword == "while" }), name)
+    }
+    else => fail line.has(:unknown_node(line.text))
+  }
+}
+
+table group_named(heading: Str) -> Group? {
+  "sequence" => :sequence
+  "fallback" => :fallback
+  else       => none
+}
+
+// Returns the first word, and what follows it.
+fn first_word(text: Str) -> (Str, Str) {
+  word = text.words().first() else ""
+  (word, text.trim_prefix(word).trim_start())
+}

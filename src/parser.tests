@@ -1,0 +1,71 @@
+fn parse(source: Str) -> Tree {
+  parse_tree(source, Vocabulary { conditions: ["hungry", "on fire"], actions: ["eat", "go: home"] })
+}
+
+test "an outline becomes nodes, in the order that they were written" {
+  tree = parse("""
+    # A short day.
+    fallback: get by
+
+      sequence
+        while not on fire  # Safety first.
+        if hungry
+        do eat
+      do go: home
+    """)
+
+  expect tree.nodes.map(node => node.kind) == [
+    :group(:fallback),
+    :group(:sequence),
+    :test(Test { condition: 1, expected: false, is_watched: true }),
+    :test(Test { condition: 0, expected: true, is_watched: false }),
+    :action,
+    :action,
+  ]
+
+  expect tree.nodes.map(node => node.name) == ["get by", "", "on fire", "hungry", "eat", "go: home"]
+  expect tree.nodes.map(node => node.line) == [2, 4, 5, 6, 7, 8]
+  expect tree.nodes.map(node => node.end) == [6, 5, 3, 4, 5, 6]
+  expect tree.nodes[0].children == [1, 5] and tree.nodes[1].children == [2, 3, 4]
+}
+
+test "tabs, Windows line ends, a byte order mark and an indented root are accepted" {
+  source = each(
+    "sequence\n\tif hungry\n\tdo\teat",
+    "\u{feff}sequence\r\n  if hungry\r\n  do eat\r\n",
+    "    sequence :\n     if  hungry \n     do eat",
+  )
+
+  expect parse(source).nodes.map(node => node.name) == ["", "hungry", "eat"]
+}
+
+fn complaint(source: Str) -> Text {
+  _ = parse(source) catch problem { return "{problem}" }
+  "accepted"
+}
+
+test complaint {
+  " \n# nothing"                   => "line 1: there's no tree here"
+  "do eat\ndo eat"                 => "line 2: a tree has one top line, so put its branches in a group"
+  "sequence\n    do eat\n  do eat" => "line 3: this isn't indented like the other lines of its group"
+  "sequence\n\tdo eat\n do eat"    => "line 3: this isn't indented like the other lines of its group"
+  "\tsequence\n  do eat"           => "line 2: this isn't indented like the other lines of its group"
+  "fallback\n  sequence\n  do eat" => "line 2: this group has nothing indented below it"
+  "if hungry\n  do eat"            => "line 2: only a group can have lines indented below it"
+  "sequence lunch"                 => `line 1: expected sequence, fallback, if, while or do, but found "sequence lunch"`
+  "\n\nif not hungy"               => `line 3: the game has no condition "hungy"`
+  "while eat"                      => `line 1: the game has no condition "eat"`
+  "do hungry"                      => `line 1: the game has no action "hungry"`
+  "do"                             => `line 1: the game has no action ""`
+}
+
+fn nested(levels: Size) -> Text {
+  var source = ""
+  for level in 1..levels { source.add(" ".repeat(level) + "sequence\n") }
+  source + " ".repeat(levels) + "do eat"
+}
+
+test "a tree can be 100 levels deep, and no deeper" {
+  expect complaint(nested(100)) == "accepted"
+  expect complaint(nested(101)) == "line 101: a tree can be at most 100 levels deep"
+}

@@ -1,0 +1,28 @@
+// A behavior tree, as villagers run it. It holds no progress, and never changes once it's read.
+
+// Conditions are numbered, so that one that's on several lines can be asked just once.
+pub data Test { condition: Size, expected: Bool, is_watched: Bool }
+
+pub type Group = sequence | fallback
+
+pub type Kind = action | test(Test) | group(Group)
+
+// A node's id is its position in the tree, which lists the nodes in the order they were written.
+// So the root is 0, and the ids of a branch run from its own up to its `end`.
+pub data Node {
+  kind: Kind,
+  // The action, the condition, or the group's label, which may be empty.
+  name: Text,
+  line: Int,
+  children: List<Size>,
+  end: Size,
+}
+
+// A behavior tree, which any number of villagers can share.
+pub type Tree { pub readonly nodes: Frozen<List<Node>>, pub readonly condition_count: Size }
+
+pub const root = 0
+
+pub fn Tree.new(take nodes: List<Node>, condition_count: Size) -> Tree {
+  Tree { nodes: Frozen.of(nodes), condition_count }
+}
