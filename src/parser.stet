@@ -80,6 +80,7 @@ fn significant_lines(source: Str) -> List<Line> {
 fn Line.has(self, take mistake: Mistake) -> BadTree { BadTree { line: @number, mistake } }
 
 // Reads the next line, and all that's indented below it.
+// allow(deep-input): it refuses to go below max_levels.
 fn Parser.read_branch(edit self, level: Int) fails BadTree {
   decreases max_levels + 1 - level
 
@@ -88,7 +89,8 @@ fn Parser.read_branch(edit self, level: Int) fails BadTree {
   if level > max_levels { fail line.has(:too_deep) }
 
   (kind, name) = read_node(line, @vocabulary)
-  @nodes.push(Node { kind, name, line: line.number, children: [], end: id + 1 })
+  is_watched = first_word(line.text).0 == "while"
+  @nodes.push(Node { kind, name, line: line.number, children: [], end: id + 1, is_watched })
 
   while @lines.get(@nodes.size) is some(child) and child.indent.size > line.indent.size {
     if kind is not :group(_) { fail child.has(:child_of_leaf) }
@@ -104,6 +106,8 @@ fn Parser.read_branch(edit self, level: Int) fails BadTree {
 
   if kind is :group(_) and @nodes[id].children.is_empty() { fail line.has(:empty_group) }
   @nodes[id].end = @nodes.size
+  @nodes[id].is_watched =
+    @nodes[id..].any(node => node.is_watched) and @nodes[id..].all(node => node.kind is not :action)
 }
 
 fn read_node(line: Line, vocabulary: Vocabulary) -> (Kind, Text) fails BadTree {
@@ -123,7 +127,7 @@ fn read_node(line: Line, vocabulary: Vocabulary) -> (Kind, Text) fails BadTree {
       expected = word != "not"
       name = if expected { rest } else { after }
       condition = vocabulary.conditions.find(name) else fail line.has(:unknown_condition(name))
-      (:test(Test { condition, expected, is_watched: keyword == "while" }), name)
+      (:test(Test { condition, expected }), name)
     }
     else => fail line.has(:unknown_node(line.text))
   }

@@ -17,8 +17,8 @@ test "an outline becomes nodes, in the order that they were written" {
   expect tree.nodes.map(node => node.kind) == [
     :group(:fallback),
     :group(:sequence),
-    :test(Test { condition: 1, expected: false, is_watched: true }),
-    :test(Test { condition: 0, expected: true, is_watched: false }),
+    :test(Test { condition: 1, expected: false }),
+    :test(Test { condition: 0, expected: true }),
     :action,
     :action,
   ]
@@ -26,6 +26,7 @@ test "an outline becomes nodes, in the order that they were written" {
   expect tree.nodes.map(node => node.name) == ["get by", "", "on fire", "hungry", "eat", "go: home"]
   expect tree.nodes.map(node => node.line) == [2, 4, 5, 6, 7, 8]
   expect tree.nodes.map(node => node.end) == [6, 5, 3, 4, 5, 6]
+  expect tree.nodes.map(node => node.is_watched) == [false, false, true, false, false, false]
   expect tree.nodes[0].children == [1, 5] and tree.nodes[1].children == [2, 3, 4]
 }
 

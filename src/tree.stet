@@ -1,7 +1,7 @@
 // A behavior tree, as villagers run it. It holds no progress, and never changes once it's read.
 
 // Conditions are numbered, so that one that's on several lines can be asked just once.
-pub data Test { condition: Size, expected: Bool, is_watched: Bool }
+pub data Test { condition: Size, expected: Bool }
 
 pub type Group = sequence | fallback
 
@@ -16,6 +16,9 @@ pub data Node {
   line: Int,
   children: List<Size>,
   end: Size,
+  // Whether it's looked at again after it has succeeded. That's so of a `while`, and of a group
+  // that has a `while` and no action. Any other node stays done.
+  is_watched: Bool,
 }
 
 // A behavior tree, which any number of villagers can share.

@@ -1,0 +1,87 @@
+// Remembers a villager's place in a tree, and decides from it which actions should be running.
+// Deciding only checks conditions, so the caller can cancel the old actions before it starts any.
+
+import ./tree { Group, Node, Test, Tree, root }
+import ./world { Status, World }
+
+// Has a mark for each node, which says how it stood at the last decision. A node that the decision
+// didn't reach has none, and nor has anything below it. That's how a branch is forgotten.
+pub type Progress { pub readonly marks: List<Status?> }
+
+pub fn Progress.new(tree: Tree) -> Progress {
+  Progress { marks: List.filled(tree.nodes.size, none) }
+}
+
+// Works out what the villager should be doing now, and returns how the whole tree stands.
+pub fn Progress.decide(edit self, tree: Tree, villager: Int) -> Status {
+  var decision = Decision {
+    nodes: tree.nodes.value,
+    villager,
+    marks: replace(edit @marks, []),
+    answers: List.filled(tree.condition_count, none),
+  }
+
+  status = decision.visit(root)
+  @marks = take decision.marks
+  status
+}
+
+// Returns the ids of the actions that should be running, in the tree's order.
+pub fn Progress.wanted_actions(self, tree: Tree) -> List<Size> {
+  var wanted = List<Size>()
+  for id, mark in @marks {
+    if mark == :running and tree.nodes[id].kind is :action { wanted.push(id) }
+  }
+
+  wanted
+}
+
+pub fn Progress.record(edit self, action: Size, status: Status) { @marks[action] = status }
+
+pub fn Progress.is_over(self) -> Bool { @marks[root] is some(:succeeded | :failed) }
+
+// One walk down the tree, during which the world stands still.
+type Decision { nodes: [Node], villager: Int, marks: List<Status?>, answers: List<Bool?> }
+
+fn Decision.visit(edit self, id: Size) -> Status {
+  node = @nodes[id]
+  if @marks[id] == :succeeded and not node.is_watched { return :succeeded }
+
+  status = match node.kind {
+    :action => @marks[id] else :running
+    :test(test) => if @passes(test, node.name) { :succeeded } else { :failed }
+    :group(group) => @visit_children(group, node.children)
+  }
+
+  @marks[id] = status
+  status
+}
+
+fn Decision.passes(edit self, test: Test, name: Str) -> Bool {
+  answer = @answers[test.condition] else World.check(@villager, name)
+  @answers[test.condition] = answer
+  answer == test.expected
+}
+
+fn Decision.visit_children(edit self, group: Group, children: [Size]) -> Status {
+  // The group goes on to its next child after this, and ends with it if no child is left.
+  usual: Status = match group {
+    :sequence => :succeeded
+    :fallback => :failed
+  }
+
+  for at, child in children {
+    status = @visit(child)
+    if status != usual {
+      for later in children[at + 1..] { @forget(later) }
+      return status
+    }
+  }
+
+  usual
+}
+
+fn Decision.forget(edit self, branch: Size) {
+  if @marks[branch] is none { return }
+  for id in branch..@nodes[branch].end { @marks[id] = none }
+}

@@ -1,0 +1,22 @@
+// What the library asks of the engine.
+
+// How an action, or a whole tree, is getting on.
+pub type Status = running | succeeded | failed
+
+// One `do` line of a tree. The id tells apart two lines that name the same action.
+pub data Action { id: Size, name: Text }
+
+// The engine's callbacks. `villager` is the id that was given to `Villager.new`.
+pub port World {
+  // Says whether a condition holds for this villager.
+  check(villager: Int, condition: Str) -> Bool
+
+  // Begins an action. Any answer but `running` means that it has already finished.
+  start(villager: Int, action: Action) -> Status
+
+  // Continues a running action. Any answer but `running` finishes it.
+  step(villager: Int, action: Action) -> Status
+
+  // Stops a running action, which should give back whatever it holds.
+  cancel(villager: Int, action: Action)
+}

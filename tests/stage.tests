@@ -1,0 +1,47 @@
+// A world for tests, which does as it's told and writes down what it's asked.
+
+import /src/parser { Vocabulary, parse_tree }
+import /src/tree { Tree }
+import /src/world { Action, Status, World }
+
+pub shared type Stage {
+  facts: Set<Text> = Set(),
+  // Each of these actions ends this way at its next turn. Any other keeps running.
+  endings: Map<Text, Status> = Map(),
+  calls: List<Text> = [],
+}
+
+pub fn Stage.new() -> Stage { Stage {} }
+
+pub Stage is World {
+  fn check(self, _villager: Int, condition: Str) -> Bool { @facts.has(condition) }
+
+  fn start(edit self, _villager: Int, action: Action) -> Status { @take_turn("start", action) }
+
+  fn step(edit self, _villager: Int, action: Action) -> Status { @take_turn("step", action) }
+
+  fn cancel(edit self, _villager: Int, action: Action) { @calls.push("cancel {action.name}") }
+}
+
+fn Stage.take_turn(edit self, verb: Str, action: Action) -> Status {
+  ending = @endings.swap_remove(action.name)
+  @calls.push("{verb} {action.name}" + if ending is some(status) { " ({status.name})" } else { "" })
+  ending else :running
+}
+
+// Makes these conditions true, and all others false.
+pub fn Stage.set_facts(edit self, take facts: List<Text>) { @facts = Set.of(facts) }
+
+pub fn Stage.finish(edit self, action: Str) { @endings[action] = :succeeded }
+
+pub fn Stage.spoil(edit self, action: Str) { @endings[action] = :failed }
+
+// Returns what was started, continued and canceled since it was last asked.
+pub fn Stage.take_calls(edit self) -> Text { replace(edit @calls, []).join(", ") }
+
+pub fn tree_of(source: Str) -> Tree {
+  parse_tree(source, Vocabulary {
+    conditions: ["fire", "wolf", "hungry", "bucket", "daytime"],
+    actions: ["walk", "mix", "knead", "bake", "carry", "shout", "flee", "eat"],
+  })
+}

@@ -1,0 +1,125 @@
+import ./src/world { World }
+import ./tests/stage { Stage, tree_of }
+
+with World = Stage.new()
+
+fn villager_of(source: Str) -> Villager { Villager.new(1, tree_of(source)) }
+
+// Ticks, and returns the calls that it made about actions.
+fn Villager.calls_of_tick(edit self) -> Text {
+  _ = @tick()
+  World.take_calls()
+}
+
+const baker = """
+  fallback
+    sequence
+      while fire
+      do carry
+    sequence
+      do mix
+      do knead
+      do bake
+  """
+
+test "a sequence keeps its place, and begins again after it ends" {
+  var ann = villager_of(baker)
+  expect ann.calls_of_tick() == "start mix"
+  World.finish("mix")
+  expect ann.calls_of_tick() == "step mix (succeeded), start knead"
+  expect ann.tick() == :running and World.take_calls() == "step knead"
+  World.finish("knead")
+  World.finish("bake")
+  expect ann.tick() == :succeeded
+  expect World.take_calls() == "step knead (succeeded), start bake (succeeded)"
+  expect ann.calls_of_tick() == "start mix"
+}
+
+test "the baker drops her kneading for the fire, and goes back to work afterward" {
+  var ann = villager_of(baker)
+  World.finish("mix")
+  expect ann.calls_of_tick() == "start mix (succeeded), start knead"
+  World.set_facts(["fire"])
+  expect ann.calls_of_tick() == "cancel knead, start carry"
+  expect ann.calls_of_tick() == "step carry"
+  World.set_facts([])
+  expect ann.calls_of_tick() == "cancel carry, start mix"
+}
+
+test "a fallback goes on to its next branch at once, and fails if all of them do" {
+  var ann = villager_of("fallback\n do eat\n do walk")
+  World.spoil("eat")
+  expect ann.calls_of_tick() == "start eat (failed), start walk"
+  expect ann.calls_of_tick() == "step walk"
+  World.spoil("walk")
+  expect ann.tick() == :failed and World.take_calls() == "step walk (failed)"
+  expect ann.calls_of_tick() == "start eat"
+}
+
+test "an `if` is checked on the way in, and a `while` for as long as its group runs" {
+  var ann = villager_of("sequence\n while not wolf\n if hungry\n do eat")
+  expect ann.tick() == :failed
+  World.set_facts(["hungry"])
+  expect ann.calls_of_tick() == "start eat"
+  World.set_facts([])
+  expect ann.calls_of_tick() == "step eat"
+  World.set_facts(["wolf"])
+  expect ann.tick() == :failed and World.take_calls() == "cancel eat"
+}
+
+test "a group of conditions is watched as a whole" {
+  var ann = villager_of("sequence\n fallback\n  while fire\n  while wolf\n do flee")
+  World.set_facts(["fire"])
+  expect ann.calls_of_tick() == "start flee"
+  World.set_facts(["wolf"])
+  expect ann.calls_of_tick() == "step flee"
+  World.set_facts([])
+  expect ann.calls_of_tick() == "cancel flee"
+}
+
+test "a step that's done isn't opened again" {
+  var ann = villager_of("""
+    sequence
+      fallback
+        sequence
+          if hungry
+          do eat
+        sequence
+          while daytime
+          do walk
+      do knead
+    """)
+
+  World.set_facts(["daytime"])
+  World.finish("walk")
+  expect ann.calls_of_tick() == "start walk (succeeded), start knead"
+  World.set_facts(["hungry"])
+  expect ann.calls_of_tick() == "step knead"
+}
+
+test "a decision asks about each condition once, and not about those that it doesn't reach" {
+  var ann = villager_of("fallback\n sequence\n  if fire\n  if bucket\n if not fire")
+  expect ann.tick() == :succeeded
+  expect World.check.calls.map(call => call.args.condition) == ["fire"]
+}
+
+test "stopping cancels the work once, and forgets the place" {
+  var ann = villager_of(baker)
+  World.finish("mix")
+  _ = ann.calls_of_tick()
+  ann.stop()
+  ann.stop()
+  expect World.take_calls() == "cancel knead"
+  expect ann.calls_of_tick() == "start mix"
+}
+
+test "villagers who share a tree keep their own places" {
+  tree = tree_of(baker)
+  var ann = Villager.new(1, tree), bo = Villager.new(2, tree)
+  World.finish("mix")
+  expect ann.calls_of_tick() == "start mix (succeeded), start knead"
+  expect bo.calls_of_tick() == "start mix"
+  ann.stop()
+  expect World.take_calls() == "cancel knead" and bo.calls_of_tick() == "step mix"
+  expect World.cancel(villager: 1) called and World.step(villager: 2) called
+}
