@@ -123,3 +123,62 @@ test "villagers who share a tree keep their own places" {
   expect World.take_calls() == "cancel knead" and bo.calls_of_tick() == "step mix"
   expect World.cancel(villager: 1) called and World.step(villager: 2) called
 }
+
+test "`parallel all` waits for every branch, and doesn't repeat one that's done" {
+  var ann = villager_of("parallel all\n do carry\n do shout")
+  expect ann.calls_of_tick() == "start carry, start shout"
+  World.finish("shout")
+  expect ann.calls_of_tick() == "step carry, step shout (succeeded)"
+  expect ann.calls_of_tick() == "step carry"
+  World.finish("carry")
+  expect ann.tick() == :succeeded and World.take_calls() == "step carry (succeeded)"
+}
+
+test "`parallel all` fails with its first failure, and cancels the rest" {
+  var ann = villager_of("parallel all\n do walk\n do carry\n do shout")
+  _ = ann.calls_of_tick()
+  World.spoil("carry")
+  expect ann.tick() == :failed
+  expect World.take_calls() == "step walk, step carry (failed), cancel shout, cancel walk"
+}
+
+test "`parallel race` ends as its first branch to end does" {
+  var ann = villager_of("parallel race\n do carry\n do shout")
+  _ = ann.calls_of_tick()
+  ending = each(Status.succeeded, Status.failed)
+  if ending is :succeeded { World.finish("carry") } else { World.spoil("carry") }
+  expect ann.tick() == ending
+  expect World.take_calls() == "step carry ({ending.name}), cancel shout"
+}
+
+test "a parallel group that can't succeed starts nothing" {
+  var ann = villager_of("parallel all\n do shout\n sequence\n  if bucket\n  do carry")
+  expect ann.tick() == :failed and World.take_calls() == ""
+}
+
+test "when parallel branches switch together, every cancel comes before any start" {
+  var ann = villager_of("""
+    parallel all
+      fallback
+        sequence
+          while fire
+          do carry
+        do knead
+      fallback
+        sequence
+          while fire
+          do shout
+        do eat
+    """)
+
+  _ = ann.calls_of_tick()
+  World.set_facts(["fire"])
+  expect ann.calls_of_tick() == "cancel eat, cancel knead, start carry, start shout"
+}
+
+test "two lines that name the same action are two actions" {
+  var ann = villager_of("parallel all\n do shout\n do shout")
+  expect ann.calls_of_tick() == "start shout, start shout"
+  ann.stop()
+  expect World.cancel.calls.map(call => call.args.action.id) == [2, 1]
+}

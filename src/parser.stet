@@ -29,7 +29,7 @@ BadTree is Shown {
       :empty_group => "this group has nothing indented below it"
       :child_of_leaf => "only a group can have lines indented below it"
       :too_deep => "a tree can be at most {max_levels} levels deep"
-      :unknown_node(text) => "expected sequence, fallback, if, while or do, but found \"{text}\""
+      :unknown_node(text) => "\"{text}\" isn't one of {node_names}"
       :unknown_condition(name) => "the game has no condition \"{name}\""
       :unknown_action(name) => "the game has no action \"{name}\""
     }
@@ -37,6 +37,8 @@ BadTree is Shown {
     "line {@line}: {message}"
   }
 }
+
+const node_names = "sequence, fallback, parallel all, parallel race, if, while or do"
 
 // A tick recurses on the game's stack. A tree that could overflow it is refused when it's loaded,
 // and not in the middle of a game.
@@ -134,9 +136,11 @@ fn read_node(line: Line, vocabulary: Vocabulary) -> (Kind, Text) fails BadTree {
 }
 
 table group_named(heading: Str) -> Group? {
-  "sequence" => :sequence
-  "fallback" => :fallback
-  else       => none
+  "sequence"      => :sequence
+  "fallback"      => :fallback
+  "parallel all"  => :parallel_all
+  "parallel race" => :parallel_race
+  else            => none
 }
 
 // Returns the first word, and what follows it.

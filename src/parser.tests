@@ -53,7 +53,7 @@ test complaint {
   "\tsequence\n  do eat"           => "line 2: this isn't indented like the other lines of its group"
   "fallback\n  sequence\n  do eat" => "line 2: this group has nothing indented below it"
   "if hungry\n  do eat"            => "line 2: only a group can have lines indented below it"
-  "sequence lunch"                 => `line 1: expected sequence, fallback, if, while or do, but found "sequence lunch"`
+  "parallel"                       => "line 1: \"parallel\" isn't one of {node_names}"
   "\n\nif not hungy"               => `line 3: the game has no condition "hungy"`
   "while eat"                      => `line 1: the game has no condition "eat"`
   "do hungry"                      => `line 1: the game has no action "hungry"`

@@ -64,21 +64,31 @@ fn Decision.passes(edit self, test: Test, name: Str) -> Bool {
 }
 
 fn Decision.visit_children(edit self, group: Group, children: [Size]) -> Status {
-  // The group goes on to its next child after this, and ends with it if no child is left.
-  usual: Status = match group {
-    :sequence => :succeeded
-    :fallback => :failed
-  }
+  var status: Status = if group is :fallback { :failed } else { :succeeded }
 
   for at, child in children {
-    status = @visit(child)
-    if status != usual {
-      for later in children[at + 1..] { @forget(later) }
-      return status
+    child_status = @visit(child)
+    if child_status is :running { status = :running }
+    if goes_on(group, child_status) { continue }
+
+    // This child speaks for the group, so nothing else in it may run.
+    for other_at, other in children {
+      if other_at > at or (other_at < at and @marks[other] == :running) { @forget(other) }
     }
+
+    return child_status
   }
 
-  usual
+  status
+}
+
+// Whether a group goes on to its next child. If it doesn't, it takes this child's status.
+table goes_on(group: Group, child: Status) -> Bool {
+  :sequence      | :succeeded             => true
+  :fallback      | :failed                => true
+  :parallel_all  | :succeeded or :running => true
+  :parallel_race | :running               => true
+  _              | _                      => false
 }
 
 fn Decision.forget(edit self, branch: Size) {

@@ -3,7 +3,7 @@
 // Conditions are numbered, so that one that's on several lines can be asked just once.
 pub data Test { condition: Size, expected: Bool }
 
-pub type Group = sequence | fallback
+pub type Group = sequence | fallback | parallel_all | parallel_race
 
 pub type Kind = action | test(Test) | group(Group)
 
