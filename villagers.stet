@@ -34,7 +34,7 @@ export fn Villager.tick(edit self) -> Status {
       if replace(edit has_had_turn[id], true) { continue }
 
       outcome = @work.advance(Action { id, name: @tree.nodes[id].name })
-      @progress.record(id, outcome)
+      @progress.record(@tree, id, outcome)
       has_finished = outcome is not :running
       if has_finished { break }
     }

@@ -182,3 +182,29 @@ test "two lines that name the same action are two actions" {
   ann.stop()
   expect World.cancel.calls.map(call => call.args.action.id) == [2, 1]
 }
+
+test "a last step that succeeds finishes its group, even if it makes the group's `while` false" {
+  var ann = villager_of("sequence\n sequence\n  while hungry\n  do eat\n do walk")
+  World.set_facts(["hungry"])
+  _ = ann.calls_of_tick()
+  World.finish("eat")
+  World.set_facts_after("eat", [])
+  expect ann.calls_of_tick() == "step eat (succeeded), start walk"
+}
+
+test "the winner of a race wins, even if it spoils an earlier branch" {
+  var ann = villager_of("parallel race\n sequence\n  while fire\n  do shout\n do carry")
+  World.set_facts(["fire"])
+  _ = ann.calls_of_tick()
+  World.finish("carry")
+  World.set_facts_after("carry", [])
+  expect ann.tick() == :succeeded
+  expect World.take_calls() == "step shout, step carry (succeeded), cancel shout"
+}
+
+test "the next step sees what the last one changed" {
+  var ann = villager_of("sequence\n if not bucket\n do walk\n if bucket\n do carry")
+  World.finish("walk")
+  World.set_facts_after("walk", ["bucket"])
+  expect ann.calls_of_tick() == "start walk (succeeded), start carry"
+}

@@ -60,7 +60,7 @@ export fn parse_tree(source: Str, vocabulary: Vocabulary) -> Tree fails BadTree 
   if lines.is_empty() { fail BadTree { line: 1, mistake: :no_tree } }
 
   var parser = Parser { lines, vocabulary }
-  parser.read_branch(1)
+  parser.read_branch(none, 1)
   if lines.get(parser.nodes.size) is some(extra) { fail extra.has(:second_root) }
 
   Tree.new(take parser.nodes, vocabulary.conditions.size)
@@ -83,7 +83,7 @@ fn Line.has(self, take mistake: Mistake) -> BadTree { BadTree { line: @number, m
 
 // Reads the next line, and all that's indented below it.
 // allow(deep-input): it refuses to go below max_levels.
-fn Parser.read_branch(edit self, level: Int) fails BadTree {
+fn Parser.read_branch(edit self, parent: Size?, level: Int) fails BadTree {
   decreases max_levels + 1 - level
 
   id = @nodes.size
@@ -92,7 +92,7 @@ fn Parser.read_branch(edit self, level: Int) fails BadTree {
 
   (kind, name) = read_node(line, @vocabulary)
   is_watched = first_word(line.text).0 == "while"
-  @nodes.push(Node { kind, name, line: line.number, children: [], end: id + 1, is_watched })
+  @nodes.push(Node { kind, name, line: line.number, parent, children: [], end: id + 1, is_watched })
 
   while @lines.get(@nodes.size) is some(child) and child.indent.size > line.indent.size {
     if kind is not :group(_) { fail child.has(:child_of_leaf) }
@@ -103,7 +103,7 @@ fn Parser.read_branch(edit self, level: Int) fails BadTree {
     }
 
     @nodes[id].children.push(@nodes.size)
-    @read_branch(level + 1)
+    @read_branch(id, level + 1)
   }
 
   if kind is :group(_) and @nodes[id].children.is_empty() { fail line.has(:empty_group) }

@@ -27,6 +27,7 @@ test "an outline becomes nodes, in the order that they were written" {
   expect tree.nodes.map(node => node.line) == [2, 4, 5, 6, 7, 8]
   expect tree.nodes.map(node => node.end) == [6, 5, 3, 4, 5, 6]
   expect tree.nodes.map(node => node.is_watched) == [false, false, true, false, false, false]
+  expect tree.nodes.map(node => node.parent) == [none, 0, 1, 1, 1, 0]
   expect tree.nodes[0].children == [1, 5] and tree.nodes[1].children == [2, 3, 4]
 }
 

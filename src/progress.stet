@@ -36,7 +36,26 @@ pub fn Progress.wanted_actions(self, tree: Tree) -> List<Size> {
   wanted
 }
 
-pub fn Progress.record(edit self, action: Size, status: Status) { @marks[action] = status }
+// Notes how an action's turn went. A success also finishes the groups that it completes, before any
+// condition is checked again. Otherwise a meal that ends the hunger would fail its `while hungry`.
+pub fn Progress.record(edit self, tree: Tree, action: Size, status: Status) {
+  @marks[action] = status
+  if status is not :succeeded { return }
+
+  var done = action
+  while tree.nodes[done].parent is some(parent) {
+    group = tree.nodes[parent]
+    needs_all = group.kind is :group(:sequence | :parallel_all)
+    if needs_all and group.children.any(child => @marks[child] != :succeeded) { return }
+
+    for child in group.children {
+      if @marks[child] == :running { forget(edit @marks, tree.nodes.value, child) }
+    }
+
+    @marks[parent] = :succeeded
+    done = parent
+  }
+}
 
 pub fn Progress.is_over(self) -> Bool { @marks[root] is some(:succeeded | :failed) }
 
@@ -73,7 +92,9 @@ fn Decision.visit_children(edit self, group: Group, children: [Size]) -> Status 
 
     // This child speaks for the group, so nothing else in it may run.
     for other_at, other in children {
-      if other_at > at or (other_at < at and @marks[other] == :running) { @forget(other) }
+      if other_at > at or (other_at < at and @marks[other] == :running) {
+        forget(edit @marks, @nodes, other)
+      }
     }
 
     return child_status
@@ -91,7 +112,7 @@ table goes_on(group: Group, child: Status) -> Bool {
   _              | _                      => false
 }
 
-fn Decision.forget(edit self, branch: Size) {
-  if @marks[branch] is none { return }
-  for id in branch..@nodes[branch].end { @marks[id] = none }
+fn forget(edit marks: [Status?], nodes: [Node], branch: Size) {
+  if marks[branch] is none { return }
+  for id in branch..nodes[branch].end { marks[id] = none }
 }

@@ -14,6 +14,7 @@ pub data Node {
   // The action, the condition, or the group's label, which may be empty.
   name: Text,
   line: Int,
+  parent: Size?,
   children: List<Size>,
   end: Size,
   // Whether it's looked at again after it has succeeded. That's so of a `while`, and of a group

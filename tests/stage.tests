@@ -8,6 +8,8 @@ pub shared type Stage {
   facts: Set<Text> = Set(),
   // Each of these actions ends this way at its next turn. Any other keeps running.
   endings: Map<Text, Status> = Map(),
+  // When one of these actions next has a turn, it leaves just these facts true.
+  effects: Map<Text, List<Text>> = Map(),
   calls: List<Text> = [],
 }
 
@@ -24,6 +26,7 @@ pub Stage is World {
 }
 
 fn Stage.take_turn(edit self, verb: Str, action: Action) -> Status {
+  if @effects.swap_remove(action.name) is some(facts) { @facts = Set.of(facts) }
   ending = @endings.swap_remove(action.name)
   @calls.push("{verb} {action.name}" + if ending is some(status) { " ({status.name})" } else { "" })
   ending else :running
@@ -31,6 +34,10 @@ fn Stage.take_turn(edit self, verb: Str, action: Action) -> Status {
 
 // Makes these conditions true, and all others false.
 pub fn Stage.set_facts(edit self, take facts: List<Text>) { @facts = Set.of(facts) }
+
+pub fn Stage.set_facts_after(edit self, action: Str, take facts: List<Text>) {
+  @effects[action] = facts
+}
 
 pub fn Stage.finish(edit self, action: Str) { @endings[action] = :succeeded }
 
