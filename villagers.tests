@@ -208,3 +208,88 @@ test "the next step sees what the last one changed" {
   World.set_facts_after("walk", ["bucket"])
   expect ann.calls_of_tick() == "start walk (succeeded), start carry"
 }
+
+const firefighter = """
+  fallback
+    sequence
+      if fire
+      do walk
+      if bucket
+      do carry
+    do knead
+  """
+
+test "a branch that failed doesn't keep interrupting, but is tried again at the next fire" {
+  var ann = villager_of(firefighter)
+  World.set_facts(["fire", "bucket"])
+  World.finish("walk")
+  World.spoil("carry")
+  expect ann.calls_of_tick() == "start walk (succeeded), start carry (failed), start knead"
+  expect ann.calls_of_tick() == "step knead"
+  World.set_facts(["bucket"])
+  expect ann.calls_of_tick() == "step knead"
+  World.set_facts(["fire", "bucket"])
+  expect ann.calls_of_tick() == "cancel knead, start walk"
+}
+
+test "a branch that was stopped halfway begins again when its obstacle goes" {
+  var ann = villager_of(firefighter)
+  World.set_facts(["fire"])
+  World.finish("walk")
+  expect ann.calls_of_tick() == "start walk (succeeded), start knead"
+  expect ann.calls_of_tick() == "step knead"
+  World.set_facts(["fire", "bucket"])
+  expect ann.calls_of_tick() == "cancel knead, start walk"
+}
+
+test "an `if` that passed in a failed branch doesn't count later" {
+  var ann = villager_of("fallback\n sequence\n  if fire\n  if bucket\n  do carry\n do knead")
+  World.set_facts(["fire"])
+  expect ann.calls_of_tick() == "start knead"
+  World.set_facts(["bucket"])
+  expect ann.calls_of_tick() == "step knead"
+}
+
+test "one failed emergency doesn't hide another in the same group" {
+  var ann = villager_of("""
+    fallback
+      fallback
+        sequence
+          if fire
+          do walk
+          do carry
+        sequence
+          if wolf
+          do flee
+      do knead
+    """)
+
+  World.set_facts(["fire"])
+  World.finish("walk")
+  World.spoil("carry")
+  _ = ann.calls_of_tick()
+  World.set_facts(["fire", "wolf"])
+  expect ann.calls_of_tick() == "cancel knead, start flee"
+}
+
+test "a tick ends even if two actions keep undoing each other" {
+  var ann = villager_of("""
+    fallback
+      sequence
+        while fire
+        do carry
+        do shout
+      sequence
+        while not fire
+        do bake
+        do eat
+    """)
+
+  World.finish("bake")
+  World.set_facts_after("bake", ["fire"])
+  World.finish("carry")
+  World.set_facts_after("carry", [])
+  expect ann.tick() == :running
+  expect World.take_calls() == "start bake (succeeded), start carry (succeeded)"
+  expect ann.calls_of_tick() == "start bake"
+}

@@ -21,7 +21,7 @@ pub fn Progress.decide(edit self, tree: Tree, villager: Int) -> Status {
     answers: List.filled(tree.condition_count, none),
   }
 
-  status = decision.visit(root)
+  status = decision.visit(root, :real)
   @marks = take decision.marks
   status
 }
@@ -62,18 +62,42 @@ pub fn Progress.is_over(self) -> Bool { @marks[root] is some(:succeeded | :faile
 // One walk down the tree, during which the world stands still.
 type Decision { nodes: [Node], villager: Int, marks: List<Status?>, answers: List<Bool?> }
 
-fn Decision.visit(edit self, id: Size) -> Status {
-  node = @nodes[id]
-  if @marks[id] == :succeeded and not node.is_watched { return :succeeded }
+// A rehearsal asks whether a branch that failed could go differently now. It checks each condition
+// afresh, and supposes that each action would end as it did before. Simply running the branch again
+// would cancel the villager's other work on every tick.
+type Walk = real | rehearsal
 
+fn Decision.visit(edit self, id: Size, walk: Walk) -> Status {
+  if walk is :real {
+    if @marks[id] == :succeeded and not @nodes[id].is_watched { return :succeeded }
+    if @marks[id] == :failed {
+      if @evaluate(id, :rehearsal) is :failed { return :failed }
+      @start_over(id)
+    }
+  }
+
+  @evaluate(id, walk)
+}
+
+fn Decision.evaluate(edit self, id: Size, walk: Walk) -> Status {
+  node = @nodes[id]
   status = match node.kind {
     :action => @marks[id] else :running
     :test(test) => if @passes(test, node.name) { :succeeded } else { :failed }
-    :group(group) => @visit_children(group, node.children)
+    :group(group) => @visit_children(group, node.children, walk)
   }
 
   @marks[id] = status
   status
+}
+
+// Takes back a branch's successes, since the villager has been doing something else since then.
+// The parts that would still fail stay as they are.
+fn Decision.start_over(edit self, id: Size) {
+  if @marks[id] is none or @marks[id] == :failed { return }
+
+  @marks[id] = :running
+  for child in @nodes[id].children { @start_over(child) }
 }
 
 fn Decision.passes(edit self, test: Test, name: Str) -> Bool {
@@ -82,11 +106,11 @@ fn Decision.passes(edit self, test: Test, name: Str) -> Bool {
   answer == test.expected
 }
 
-fn Decision.visit_children(edit self, group: Group, children: [Size]) -> Status {
+fn Decision.visit_children(edit self, group: Group, children: [Size], walk: Walk) -> Status {
   var status: Status = if group is :fallback { :failed } else { :succeeded }
 
   for at, child in children {
-    child_status = @visit(child)
+    child_status = @visit(child, walk)
     if child_status is :running { status = :running }
     if goes_on(group, child_status) { continue }
 
