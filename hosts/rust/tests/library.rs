@@ -1,5 +1,7 @@
 //! Tests what only shows from Rust, such as handles, errors and threads.
 
+use std::panic::{catch_unwind, resume_unwind, AssertUnwindSafe};
+
 use stet_villagers::stet::{self, BoxError};
 use stet_villagers::{
     parse_tree, Action, BadTree, Mistake, Status, Tree, Villager, Vocabulary, World,
@@ -29,17 +31,31 @@ fn tree_of(source: &str) -> Tree {
 struct Recorder {
     fire: bool,
     calls: Vec<String>,
+    /// How many more callbacks work, before one goes wrong.
+    breaks_after: Option<usize>,
+    breaks_by_panic: bool,
 }
 
 impl Recorder {
     fn record(&mut self, verb: &str, villager: i64, action: Action) -> Result<Status, BoxError> {
         self.calls.push(format!("{villager} {verb} {}", action.name));
+        self.maybe_break()?;
         Ok(Status::Running)
+    }
+
+    fn maybe_break(&mut self) -> Result<(), BoxError> {
+        match self.breaks_after.take() {
+            Some(0) if self.breaks_by_panic => resume_unwind(Box::new("the engine broke")),
+            Some(0) => return Err("the engine broke".into()),
+            other => self.breaks_after = other.map(|count| count - 1),
+        }
+        Ok(())
     }
 }
 
 impl World for Recorder {
     fn check(&mut self, _villager: i64, _condition: String) -> Result<bool, BoxError> {
+        self.maybe_break()?;
         Ok(self.fire)
     }
 
@@ -100,4 +116,60 @@ fn villagers_on_several_threads_share_a_tree_and_nothing_else() {
             });
         }
     });
+}
+
+#[test]
+fn whichever_callback_breaks_every_running_action_is_canceled_once() {
+    let tree = tree_of(
+        "
+parallel all
+  do shout
+  fallback
+    sequence
+      while fire
+      do carry
+    do knead
+",
+    );
+
+    // The second tick checks for fire, cancels knead, steps shout and starts carry. A start that
+    // breaks hasn't begun, so it isn't canceled.
+    let expected: [&[&str]; 4] = [
+        &["1 cancel knead", "1 cancel shout"],
+        &["1 cancel knead", "1 cancel shout"],
+        &["1 cancel knead", "1 step shout", "1 cancel shout"],
+        &["1 cancel knead", "1 step shout", "1 start carry", "1 cancel shout"],
+    ];
+
+    for (breaks_after, expected) in expected.into_iter().enumerate() {
+        for breaks_by_panic in [false, true] {
+            let mut ann = Villager::new(1, &tree).unwrap();
+            let mut bo = Villager::new(2, &tree).unwrap();
+            ann.tick(&mut Recorder::default()).unwrap();
+            bo.tick(&mut Recorder::default()).unwrap();
+
+            let breaks_after = Some(breaks_after);
+            let mut world = Recorder { fire: true, calls: vec![], breaks_after, breaks_by_panic };
+            match catch_unwind(AssertUnwindSafe(|| ann.tick(&mut world))) {
+                Ok(result) => assert!(!breaks_by_panic && result.unwrap_err().handles_closed),
+                Err(_) => assert!(breaks_by_panic),
+            }
+
+            // Ann is gone, so nothing of hers can be canceled again, and Bo doesn't notice.
+            assert!(ann.stop(&mut world).is_err());
+            assert_eq!(world.calls, expected);
+            let mut calm = Recorder::default();
+            bo.tick(&mut calm).unwrap();
+            assert_eq!(calm.calls, ["2 step shout", "2 step knead"]);
+        }
+    }
+}
+
+#[test]
+fn a_cancel_that_breaks_during_stop_does_not_strand_the_others() {
+    let mut ann = Villager::new(1, &tree_of("parallel all\n do carry\n do shout")).unwrap();
+    ann.tick(&mut Recorder::default()).unwrap();
+    let mut world = Recorder { breaks_after: Some(0), ..Recorder::default() };
+    assert!(ann.stop(&mut world).unwrap_err().handles_closed);
+    assert_eq!(world.calls, ["1 cancel shout", "1 cancel carry"]);
 }
