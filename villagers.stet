@@ -1,5 +1,6 @@
 // Runs villagers' behavior trees for a game whose world, movement and clock stay in Rust.
 
+import ./src/explanation { Explanation }
 import ./src/parser
 import ./src/progress { Progress }
 import ./src/tree { Tree }
@@ -58,3 +59,6 @@ export fn Villager.stop(edit self) {
   @running = work.pause()
   @progress = Progress.new(@tree)
 }
+
+// Says what the villager is doing and why, as of the last tick. It makes no callbacks.
+export fn Villager.explain(self) -> Explanation { explanation.explain(@tree, @progress, @running) }

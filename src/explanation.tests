@@ -1,0 +1,79 @@
+import /tests/stage { Stage, tree_of }
+import /villagers { Villager }
+import ./world { World }
+
+with World = Stage.new()
+
+const baker = """
+  fallback
+    sequence: fight the fire
+      while fire
+      if bucket
+      parallel race: get water on it
+        do carry
+        do shout
+    do eat
+    sequence: bake bread
+      while not wolf
+      fallback
+        if hungry
+        if daytime
+      do mix
+      do knead
+  """
+
+test "it names the goal, the way there, and what was more urgent" {
+  var ann = Villager.new(1, tree_of(baker))
+  World.set_facts(["fire", "daytime"])
+  World.spoil("eat")
+  World.finish("mix")
+  _ = ann.tick()
+
+  // Asking why doesn't look at the world again.
+  World.set_facts(["wolf"])
+  expect ann.explain().text() == """
+    knead, to bake bread
+      because "wolf" was false, "daytime" was true, "mix" succeeded
+      couldn't fight the fire: "bucket" was false
+      couldn't follow line 8: "eat" failed
+    """
+}
+
+test "each parallel action is explained, and nothing of the work that they replaced" {
+  var ann = Villager.new(1, tree_of(baker))
+  _ = ann.tick()
+  World.set_facts(["fire", "bucket"])
+  _ = ann.tick()
+  expect ann.explain().text() == """
+    carry, to get water on it, to fight the fire
+      because "fire" was true, "bucket" was true
+    shout, to get water on it, to fight the fire
+      because "fire" was true, "bucket" was true
+    """
+}
+
+test "a villager with nothing to do says why" {
+  var ann = Villager.new(1, tree_of(baker))
+  expect ann.explain() == :not_started
+
+  World.spoil("eat")
+  _ = ann.tick()
+  expect ann.explain()
+    == :stuck([:was_false("fire"), :failed("eat"), :was_false("hungry"), :was_false("daytime")])
+
+  World.finish("eat")
+  _ = ann.tick()
+  expect ann.explain() == :finished
+
+  ann.stop()
+  expect ann.explain() == :not_started
+}
+
+fn wording(explanation: Explanation) -> Text { explanation.text() }
+
+test wording {
+  :not_started                => "nothing yet"
+  :finished                   => "nothing: the tree has just finished"
+  :stuck([:was_true("wolf")]) => `nothing is possible: "wolf" was true`
+  :busy([])                   => "nothing until the next tick: the next action has had its turn in this one"
+}
