@@ -173,3 +173,46 @@ fn a_cancel_that_breaks_during_stop_does_not_strand_the_others() {
     assert!(ann.stop(&mut world).unwrap_err().handles_closed);
     assert_eq!(world.calls, ["1 cancel shout", "1 cancel carry"]);
 }
+
+#[test]
+fn the_deepest_tree_runs_on_a_small_stack() {
+    let mut source: String = (0..98).map(|level| " ".repeat(level) + "fallback\n").collect();
+    let indent = " ".repeat(98);
+    source += &format!("{indent}sequence\n{indent} while fire\n{indent} do carry\n do knead");
+
+    let run = move || {
+        let mut world = Recorder::default();
+        let mut ann = Villager::new(1, &tree_of(&source)).unwrap();
+        for fire in [false, true, false] {
+            world.fire = fire;
+            ann.tick(&mut world).unwrap();
+            assert!(ann.explain().unwrap().to_string().contains("\"fire\" was"));
+        }
+        world.calls
+    };
+
+    let thread = std::thread::Builder::new().stack_size(256 << 10).spawn(run).unwrap();
+    assert_eq!(
+        thread.join().unwrap(),
+        ["1 start knead", "1 cancel knead", "1 start carry", "1 cancel carry", "1 start knead"]
+    );
+}
+
+#[test]
+fn a_tree_of_thousands_of_lines_runs() {
+    let emergencies = " sequence\n  while fire\n  do carry\n".repeat(10_000);
+    let chorus = "  do shout\n".repeat(1000);
+    let source = format!("fallback\n{emergencies} parallel all\n{chorus}");
+    let mut world = Recorder::default();
+    let mut ann = Villager::new(1, &tree_of(&source)).unwrap();
+    ann.tick(&mut world).unwrap();
+    ann.tick(&mut world).unwrap();
+    world.fire = true;
+    ann.tick(&mut world).unwrap();
+
+    let counts =
+        [("start shout", 1000), ("step shout", 1000), ("cancel shout", 1000), ("start carry", 1)];
+    let expected: Vec<_> =
+        counts.iter().flat_map(|(call, n)| vec![format!("1 {call}"); *n]).collect();
+    assert_eq!(world.calls, expected);
+}
