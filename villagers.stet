@@ -5,14 +5,26 @@ import ./src/parser
 import ./src/progress { Progress }
 import ./src/tree { Tree }
 import ./src/work { Work }
-import ./src/world { Action, Status }
+import ./src/world { Action, Status, World, net_starts, times_listed }
+
+// Only these can reach an action, so their claims cover every call that's made about one.
+claim never uses World.start except [Villager.tick]
+claim never uses World.step except [Villager.tick]
+claim never uses World.cancel except [Villager.tick, Villager.stop]
 
 // One villager's place in a tree. Call `stop` before you drop it, since a drop can't call back to
 // cancel what's running.
 pub type Villager { id: Int, tree: Tree, progress: Progress, running: List<Action> = [] }
 
+// How many times an action is under way at this point in a call, going by what the World has seen.
+spec fn under_way(on_entry: [Action], id: Size) -> Int {
+  times_listed(on_entry, id) + net_starts(id)
+}
+
 // Makes a villager who hasn't begun anything. The callbacks get `id`, to say who they're about.
 export fn Villager.new(id: Int, tree: Tree) -> Villager {
+  claim result.id == id and result.running.is_empty()
+
   Villager { id, tree, progress: Progress.new(tree) }
 }
 
@@ -22,6 +34,27 @@ export fn Villager.new(id: Int, tree: Tree) -> Villager {
 // If a callback returns an error or panics, the running actions are canceled, and the villager's
 // handle is closed.
 export fn Villager.tick(edit self) -> Status {
+  // **Exactly once.** The villager's list agrees with the World's. As a count can't be negative
+  // here or at a start, nothing is canceled that wasn't running.
+  claim every id: Size { times_listed(@running, id) == under_way(old @running, id) }
+  claim before World.start(_, action) { under_way(old @running, action.id) == 0 }
+  claim before World.step(_, action) { under_way(old @running, action.id) > 0 }
+
+  // **Cancel first.** Nothing starts while an action that the latest decision dropped is under way.
+  claim before World.start(_, action) {
+    last Progress.wanted_actions returned wanted
+      and wanted.has(action.id)
+      and every id: Size { wanted.has(id) or under_way(old @running, id) == 0 }
+  }
+
+  // **No sharing.** Every call is about this villager.
+  claim @id == old @id
+  claim before World.start(villager, _) { villager == old @id }
+  claim before World.step(villager, _) { villager == old @id }
+  claim if succeeds {
+    every World.cancel(villager, _) returned _ { villager == @id }
+  }
+
   if @progress.is_over() { @progress = Progress.new(@tree) }
 
   var work = Work.resume(@id, replace(edit @running, []))
@@ -30,6 +63,8 @@ export fn Villager.tick(edit self) -> Status {
   var has_had_turn = List.filled(@tree.nodes.size, false)
 
   loop {
+    invariant every id: Size { work.times_held(id) == under_way(old @running, id) }
+
     status = @progress.decide(@tree, @id)
     wanted = @progress.wanted_actions(@tree)
     work.keep_only(wanted)
@@ -37,6 +72,9 @@ export fn Villager.tick(edit self) -> Status {
     // An action that finishes changes what should run, so the others wait for a new decision.
     var has_finished = false
     for id in wanted {
+      invariant every each: Size { work.times_held(each) == under_way(old @running, each) }
+      invariant every each: Size { wanted.has(each) or work.times_held(each) == 0 }
+
       if replace(edit has_had_turn[id], true) { continue }
 
       outcome = work.advance(Action { id, name: @tree.nodes[id].name })
@@ -54,6 +92,14 @@ export fn Villager.tick(edit self) -> Status {
 
 // Cancels whatever the villager is doing. A later tick begins the tree again.
 export fn Villager.stop(edit self) {
+  // **Exactly once.** Each running action is canceled once, and nothing else is.
+  claim @running.is_empty()
+  claim every id: Size { under_way(old @running, id) == 0 }
+  claim @id == old @id
+  claim if succeeds {
+    every World.cancel(villager, _) returned _ { villager == @id }
+  }
+
   var work = Work.resume(@id, replace(edit @running, []))
   work.keep_only([])
   @running = work.pause()
@@ -61,4 +107,8 @@ export fn Villager.stop(edit self) {
 }
 
 // Says what the villager is doing and why, as of the last tick. It makes no callbacks.
-export fn Villager.explain(self) -> Explanation { explanation.explain(@tree, @progress, @running) }
+export fn Villager.explain(self) -> Explanation {
+  claim if result is :busy(activities) { activities.map(activity => activity.action) == @running }
+
+  explanation.explain(@tree, @progress, @running)
+}

@@ -1,7 +1,7 @@
 // Keeps track of the actions that a villager has started and not yet ended. Nothing else starts,
 // continues or cancels an action, so each one ends exactly once whatever the tree decides.
 
-import ./world { Action, Status, World }
+import ./world { Action, Status, World, net_starts, times_listed }
 
 // An action that's running. If a callback returns an error or panics, the call is aborted and the
 // villager is lost, so this cleanup is the last chance to give back what the action holds.
@@ -11,7 +11,12 @@ unique type Lease { villager: Int, action: Action } cleanup World.cancel(village
 // can't keep them in this form, because there's no World to call when it's dropped.
 pub type Work { villager: Int, leases: List<Lease> }
 
+pub spec fn Work.times_held(self, id: Size) -> Int { @leases.count(lease => lease.action.id == id) }
+
 pub fn Work.resume(villager: Int, take actions: List<Action>) -> Work {
+  claim every id: Size { result.times_held(id) == times_listed(actions, id) }
+  claim if succeeds { World.cancel never called }
+
   var leases = List<Lease>()
   for action in take actions { leases.push(Lease { villager, action }) }
   Work { villager, leases }
@@ -19,6 +24,9 @@ pub fn Work.resume(villager: Int, take actions: List<Action>) -> Work {
 
 // Returns the actions, which stay running until the next call.
 pub fn Work.pause(take self) -> List<Action> {
+  claim every id: Size { times_listed(result, id) == @times_held(id) }
+  claim if succeeds { World.cancel never called }
+
   var actions = List<Action>()
   for lease in take @leases { actions.push(lease.release()) }
   actions
@@ -26,6 +34,18 @@ pub fn Work.pause(take self) -> List<Action> {
 
 // Continues the action if it's running, and starts it if it isn't.
 pub fn Work.advance(edit self, take action: Action) -> Status {
+  claim before World.start(_, started) {
+    started.id == action.id and (old self).times_held(action.id) == 0
+  }
+
+  claim before World.step(_, stepped) {
+    stepped.id == action.id and (old self).times_held(action.id) > 0
+  }
+
+  claim every id: Size {
+    @times_held(id) == (old self).times_held(id) + net_starts(id)
+  }
+
   if @leases.find_where(lease => lease.action.id == action.id) is some(at) {
     status = World.step(@villager, action)
     if status is not :running { _ = @leases.remove(at).release() }
@@ -39,7 +59,16 @@ pub fn Work.advance(edit self, take action: Action) -> Status {
 
 // Cancels every action whose id isn't wanted, newest first.
 pub fn Work.keep_only(edit self, wanted: [Size]) {
+  claim every id: Size {
+    @times_held(id) == (old self).times_held(id) + net_starts(id)
+  }
+
+  claim every id: Size { wanted.has(id) or @times_held(id) == 0 }
+
   for at in reverse 0..@leases.size {
+    invariant at <= @leases.size
+      and every i in at..@leases.size { wanted.has(@leases[i].action.id) }
+
     if wanted.has(@leases[at].action.id) { continue }
 
     // This isn't left to the cleanup, which would run a second time if the callback failed.

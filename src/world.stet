@@ -20,3 +20,15 @@ pub port World {
   // Stops a running action, which should give back whatever it holds.
   cancel(villager: Int, action: Action)
 }
+
+// How many times an action has been left running by `start` in this call, less the times that it
+// has finished or been canceled.
+pub spec fn net_starts(id: Size) -> Int {
+  World.start.calls.count(call => call.args.action.id == id and call.result == :running)
+    - World.step.calls.count(call => call.args.action.id == id and call.result != :running)
+    - World.cancel.calls.count(call => call.args.action.id == id)
+}
+
+pub spec fn times_listed(actions: [Action], id: Size) -> Int {
+  actions.count(action => action.id == id)
+}
