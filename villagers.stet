@@ -55,6 +55,9 @@ export fn Villager.tick(edit self) -> Status {
     every World.cancel(villager, _) returned _ { villager == @id }
   }
 
+  // **No hanging.**
+  claim terminates
+
   if @progress.is_over() { @progress = Progress.new(@tree) }
 
   var work = Work.resume(@id, replace(edit @running, []))
@@ -63,6 +66,7 @@ export fn Villager.tick(edit self) -> Status {
   var has_had_turn = List.filled(@tree.nodes.size, false)
 
   loop {
+    decreases has_had_turn.count(has_had => not has_had)
     invariant every id: Size { work.times_held(id) == under_way(old @running, id) }
 
     status = @progress.decide(@tree, @id)
@@ -71,7 +75,9 @@ export fn Villager.tick(edit self) -> Status {
 
     // An action that finishes changes what should run, so the others wait for a new decision.
     var has_finished = false
+    spec turns_left = has_had_turn.count(has_had => not has_had)
     for id in wanted {
+      invariant not has_finished and has_had_turn.count(has_had => not has_had) <= turns_left
       invariant every each: Size { work.times_held(each) == under_way(old @running, each) }
       invariant every each: Size { wanted.has(each) or work.times_held(each) == 0 }
 

@@ -1,7 +1,7 @@
 // Remembers a villager's place in a tree, and decides from it which actions should be running.
 // Deciding only checks conditions, so the caller can cancel the old actions before it starts any.
 
-import ./tree { Group, Node, Test, Tree, root }
+import ./tree { Group, Node, Nodes, Test, Tree, root }
 import ./world { Status, World }
 
 // Has a mark for each node, which says how it stood at the last decision. A node that the decision
@@ -44,6 +44,8 @@ pub fn Progress.record(edit self, tree: Tree, action: Size, status: Status) {
 
   var done = action
   while tree.nodes[done].parent is some(parent) {
+    decreases done
+
     group = tree.nodes[parent]
     needs_all = group.kind is :group(:sequence | :parallel_all)
     if needs_all and group.children.any(child => @marks[child] != :succeeded) { return }
@@ -60,7 +62,7 @@ pub fn Progress.record(edit self, tree: Tree, action: Size, status: Status) {
 pub fn Progress.is_over(self) -> Bool { @marks[root] is some(:succeeded | :failed) }
 
 // One walk down the tree, during which the world stands still.
-type Decision { nodes: [Node], villager: Int, marks: List<Status?>, answers: List<Bool?> }
+type Decision { nodes: read Nodes, villager: Int, marks: List<Status?>, answers: List<Bool?> }
 
 // A rehearsal asks whether a branch that failed could go differently now. It checks each condition
 // afresh, and supposes that each action would end as it did before. Simply running the branch again
@@ -68,6 +70,8 @@ type Decision { nodes: [Node], villager: Int, marks: List<Status?>, answers: Lis
 type Walk = real | rehearsal
 
 fn Decision.visit(edit self, id: Size, walk: Walk) -> Status {
+  decreases (@nodes.size - id, 2)
+
   if walk is :real {
     if @marks[id] == :succeeded and not @nodes[id].is_watched { return :succeeded }
     if @marks[id] == :failed {
@@ -80,11 +84,13 @@ fn Decision.visit(edit self, id: Size, walk: Walk) -> Status {
 }
 
 fn Decision.evaluate(edit self, id: Size, walk: Walk) -> Status {
+  decreases (@nodes.size - id, 1)
+
   node = @nodes[id]
   status = match node.kind {
     :action => @marks[id] else :running
     :test(test) => if @passes(test, node.name) { :succeeded } else { :failed }
-    :group(group) => @visit_children(group, node.children, walk)
+    :group(group) => @visit_children(id, group, walk)
   }
 
   @marks[id] = status
@@ -94,6 +100,8 @@ fn Decision.evaluate(edit self, id: Size, walk: Walk) -> Status {
 // Takes back a branch's successes, since the villager has been doing something else since then.
 // The parts that would still fail stay as they are.
 fn Decision.start_over(edit self, id: Size) {
+  decreases @nodes.size - id
+
   if @marks[id] is none or @marks[id] == :failed { return }
 
   @marks[id] = :running
@@ -106,7 +114,10 @@ fn Decision.passes(edit self, test: Test, name: Str) -> Bool {
   answer == test.expected
 }
 
-fn Decision.visit_children(edit self, group: Group, children: [Size], walk: Walk) -> Status {
+fn Decision.visit_children(edit self, id: Size, group: Group, walk: Walk) -> Status {
+  decreases (@nodes.size - id, 0)
+
+  children = @nodes[id].children
   var status: Status = if group is :fallback { :failed } else { :succeeded }
 
   for at, child in children {

@@ -22,11 +22,17 @@ pub data Node {
   is_watched: Bool,
 }
 
+// Children come after their parent, so every walk up or down the tree ends.
+pub type Nodes = List<Node>
+  where every id, node in it {
+    node.children.all(child => id < child < it.size) and (node.parent else -1) < id
+  }
+
 // A behavior tree, which any number of villagers can share.
-pub type Tree { pub readonly nodes: Frozen<List<Node>>, pub readonly condition_count: Size }
+pub type Tree { pub readonly nodes: Frozen<Nodes>, pub readonly condition_count: Size }
 
 pub const root = 0
 
-pub fn Tree.new(take nodes: List<Node>, condition_count: Size) -> Tree {
+pub fn Tree.new(take nodes: Nodes, condition_count: Size) -> Tree {
   Tree { nodes: Frozen.of(nodes), condition_count }
 }
