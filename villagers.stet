@@ -5,7 +5,7 @@ import ./src/parser
 import ./src/progress { Progress }
 import ./src/tree { Tree }
 import ./src/work { Work }
-import ./src/world { Action, Status, World, net_starts, times_listed }
+import ./src/world { Action, Status, World, net_starts, times_listed, turns_taken }
 
 // Only these can reach an action, so their claims cover every call that's made about one.
 claim never uses World.start except [Villager.tick]
@@ -19,6 +19,17 @@ pub type Villager { id: Int, tree: Tree, progress: Progress, running: List<Actio
 // How many times an action is under way at this point in a call, going by what the World has seen.
 spec fn under_way(on_entry: [Action], id: Size) -> Int {
   times_listed(on_entry, id) + net_starts(id)
+}
+
+// Whether the flags show just the actions that have had a turn, and each has had only one.
+spec fn counts_turns(has_had_turn: [Bool]) -> Bool {
+  every id: Size {
+    turns_taken(id) == if has_had_turn.get(id) == true { 1 } else { 0 }
+  }
+}
+
+spec fn cancels_only(villager: Int) -> Bool {
+  every World.cancel(whose, _) returned _ { whose == villager }
 }
 
 // Makes a villager who hasn't begun anything. The callbacks get `id`, to say who they're about.
@@ -47,13 +58,19 @@ export fn Villager.tick(edit self) -> Status {
       and every id: Size { wanted.has(id) or under_way(old @running, id) == 0 }
   }
 
+  // **Switch at once.** Each action that the tick's last decision wants has had a turn, and no
+  // other is left running. None has had two turns.
+  claim last Progress.wanted_actions returned wanted and every id: Size {
+    if wanted.has(id) { turns_taken(id) == 1 } else { times_listed(@running, id) == 0 }
+  }
+
+  claim every id: Size { turns_taken(id) <= 1 }
+
   // **No sharing.** Every call is about this villager.
   claim @id == old @id
   claim before World.start(villager, _) { villager == old @id }
   claim before World.step(villager, _) { villager == old @id }
-  claim if succeeds {
-    every World.cancel(villager, _) returned _ { villager == @id }
-  }
+  claim if succeeds { cancels_only(@id) }
 
   // **No hanging.**
   claim terminates
@@ -68,6 +85,8 @@ export fn Villager.tick(edit self) -> Status {
   loop {
     decreases has_had_turn.count(has_had => not has_had)
     invariant every id: Size { work.times_held(id) == under_way(old @running, id) }
+    invariant counts_turns(has_had_turn)
+    invariant cancels_only(@id)
 
     status = @progress.decide(@tree, @id)
     wanted = @progress.wanted_actions(@tree)
@@ -76,7 +95,9 @@ export fn Villager.tick(edit self) -> Status {
     // An action that finishes changes what should run, so the others wait for a new decision.
     var has_finished = false
     spec turns_left = has_had_turn.count(has_had => not has_had)
-    for id in wanted {
+    for at, id in wanted {
+      invariant counts_turns(has_had_turn)
+      invariant every done in wanted[..at] { turns_taken(done) == 1 }
       invariant not has_finished and has_had_turn.count(has_had => not has_had) <= turns_left
       invariant every each: Size { work.times_held(each) == under_way(old @running, each) }
       invariant every each: Size { wanted.has(each) or work.times_held(each) == 0 }
@@ -102,9 +123,7 @@ export fn Villager.stop(edit self) {
   claim @running.is_empty()
   claim every id: Size { under_way(old @running, id) == 0 }
   claim @id == old @id
-  claim if succeeds {
-    every World.cancel(villager, _) returned _ { villager == @id }
-  }
+  claim if succeeds { cancels_only(@id) }
 
   var work = Work.resume(@id, replace(edit @running, []))
   work.keep_only([])

@@ -1,7 +1,7 @@
 // Keeps track of the actions that a villager has started and not yet ended. Nothing else starts,
 // continues or cancels an action, so each one ends exactly once whatever the tree decides.
 
-import ./world { Action, Status, World, net_starts, times_listed }
+import ./world { Action, Status, World, net_starts, times_listed, turns_taken }
 
 // An action that's running. If a callback returns an error or panics, the call is aborted and the
 // villager is lost, so this cleanup is the last chance to give back what the action holds.
@@ -44,6 +44,10 @@ pub fn Work.advance(edit self, take action: Action) -> Status {
 
   claim every id: Size {
     @times_held(id) == (old self).times_held(id) + net_starts(id)
+  }
+
+  claim every id: Size {
+    turns_taken(id) == if id == action.id { 1 } else { 0 }
   }
 
   if @leases.find_where(lease => lease.action.id == action.id) is some(at) {

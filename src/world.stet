@@ -29,6 +29,12 @@ pub spec fn net_starts(id: Size) -> Int {
     - World.cancel.calls.count(call => call.args.action.id == id)
 }
 
+// How many times an action has been started or continued in this call.
+pub spec fn turns_taken(id: Size) -> Int {
+  World.start.calls.count(call => call.args.action.id == id)
+    + World.step.calls.count(call => call.args.action.id == id)
+}
+
 pub spec fn times_listed(actions: [Action], id: Size) -> Int {
   actions.count(action => action.id == id)
 }
