@@ -5,7 +5,7 @@ import ./src/parser
 import ./src/progress { Progress }
 import ./src/tree { Tree }
 import ./src/work { Work }
-import ./src/world { Action, Status, World, net_starts, times_listed, turns_taken }
+import ./src/world { Action, Status, World, cancels_only, net_starts, times_listed, turns_taken }
 
 // Only these can reach an action, so their claims cover every call that's made about one.
 claim never uses World.start except [Villager.tick]
@@ -26,10 +26,6 @@ spec fn counts_turns(has_had_turn: [Bool]) -> Bool {
   every id: Size {
     turns_taken(id) == if has_had_turn.get(id) == true { 1 } else { 0 }
   }
-}
-
-spec fn cancels_only(villager: Int) -> Bool {
-  every World.cancel(whose, _) returned _ { whose == villager }
 }
 
 // Makes a villager who hasn't begun anything. The callbacks get `id`, to say who they're about.
@@ -96,7 +92,7 @@ export fn Villager.tick(edit self) -> Status {
     var has_finished = false
     spec turns_left = has_had_turn.count(has_had => not has_had)
     for at, id in wanted {
-      invariant counts_turns(has_had_turn)
+      invariant counts_turns(has_had_turn) and cancels_only(@id)
       invariant every done in wanted[..at] { turns_taken(done) == 1 }
       invariant not has_finished and has_had_turn.count(has_had => not has_had) <= turns_left
       invariant every each: Size { work.times_held(each) == under_way(old @running, each) }

@@ -35,6 +35,10 @@ pub spec fn turns_taken(id: Size) -> Int {
     + World.step.calls.count(call => call.args.action.id == id)
 }
 
+pub spec fn cancels_only(villager: Int) -> Bool {
+  every World.cancel(whose, _) returned _ { whose == villager }
+}
+
 pub spec fn times_listed(actions: [Action], id: Size) -> Int {
   actions.count(action => action.id == id)
 }
