@@ -21,3 +21,18 @@
 6. **True reasons.** An explanation names just what the villager is doing, and the reasons that
    really decided it.
 7. **No hanging.** A tick ends, whatever the tree and the world say.
+
+## Other rules
+- Actions get their turns in the order they're written, and are canceled newest first.
+- When an action finishes, the villager decides again in the same tick, so the next step starts
+  without a pause. Each decision asks about a condition at most once.
+- An action gets one turn in a tick. If it's wanted again after that, it starts on the next one.
+- An action's success counts before any condition is checked again. A meal that ends the hunger
+  completes its sequence, if it's the last step, and doesn't fail that sequence's `while hungry`.
+- A step that's done stays done while its sequence runs, and a `while` inside it is no longer checked.
+  But a group with a `while` and no action is checked on every tick, which is how to write "or".
+- An urgent branch that succeeds completes its fallback. So emergencies belong at the top of a tree,
+  since inside a sequence they would stand in for the step that they interrupted.
+- An urgent action that fails as it starts has already canceled the work below it, which begins again.
+- A tree is at most 100 levels deep, so that a tick can't overflow the game's stack.
+- A name can't contain `#`, and a condition's can't begin with the word `not`.

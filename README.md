@@ -1,3 +1,119 @@
 # Villager behavior trees
 
-A library for a village game in Rust. SPEC.md says what it's for.
+A library for a village game in Rust. It runs each villager's behavior tree, interrupts their work
+when something more urgent comes up, and says why they're doing what they're doing. The world,
+movement and clock stay in Rust.
+
+    stet release villagers.stet --lib rust -o dist/rust   # writes the crate stet_villagers
+    cargo run --manifest-path hosts/rust/Cargo.toml       # prints a small village's diary
+
+In that [diary](hosts/rust/diary.txt), the baker drops her kneading for a fire, shouts until a farmer
+gives up the only bucket, carries water and goes back to work.
+
+## Calling it
+Add `stet_villagers = { path = "dist/rust" }` to your dependencies.
+
+```rust
+use stet_villagers::{parse_tree, stet::BoxError, Action, Status, Villager, Vocabulary, World};
+
+const BAKER: &str = "
+fallback
+  sequence: fight the fire
+    while barn on fire
+    parallel race
+      do carry water
+      do shout
+  do knead
+";
+
+struct Game { fire: bool }
+
+impl World for Game {
+    fn check(&mut self, _villager: i64, condition: String) -> Result<bool, BoxError> {
+        Ok(condition == "barn on fire" && self.fire)
+    }
+    fn start(&mut self, _villager: i64, action: Action) -> Result<Status, BoxError> {
+        println!("start {}", action.name);
+        Ok(Status::Running)
+    }
+    fn step(&mut self, _villager: i64, _action: Action) -> Result<Status, BoxError> {
+        Ok(Status::Running) // Or Succeeded, or Failed.
+    }
+    fn cancel(&mut self, _villager: i64, action: Action) -> Result<(), BoxError> {
+        println!("cancel {}", action.name);
+        Ok(())
+    }
+}
+
+fn main() -> Result<(), BoxError> {
+    let vocabulary = Vocabulary {
+        conditions: vec!["barn on fire".into()],
+        actions: vec!["carry water".into(), "shout".into(), "knead".into()],
+    };
+    let tree = parse_tree(BAKER, &vocabulary)?; // A misspelled name is refused here, with its line.
+    let mut baker = Villager::new(1, &tree)?; // Any number of villagers can share the tree.
+
+    let mut game = Game { fire: false };
+    baker.tick(&mut game)?; // start knead
+    game.fire = true;
+    baker.tick(&mut game)?; // cancel knead, start carry water, start shout
+    println!("{}", baker.explain()?); // carry water, to fight the fire, because…
+    baker.stop(&mut game)?; // cancel shout, cancel carry water
+    Ok(())
+}
+```
+
+- **Call `stop` before you drop a villager.** A drop can't call back, so it cancels nothing.
+- An action ends when `start` or `step` answers `Succeeded` or `Failed`, or else when it's canceled.
+  Give back what it holds in both cases. `action.id` tells apart two lines with the same name.
+- If a callback returns `Err` or panics, the villager's running actions are canceled and its handle
+  is closed, so make a new one. A `start` that breaks hasn't begun, and isn't canceled.
+- `explain` gives data as well as text: each running action, its goals, the conditions and steps that
+  led to it, and what ruled out each more urgent branch.
+
+## Writing a tree
+Each line is a node, with a group's children indented below it. `#` begins a comment. A group can
+have a label for explanations, which reads best as a verb, as in `sequence: bake bread`.
+
+| Line | What it does |
+|-|-|
+| `do NAME` | Runs an action. |
+| `if NAME`, `if not NAME` | Succeeds or fails at once. Once it has passed, its branch runs on without asking again. |
+| `while NAME`, `while not NAME` | The same, but it's checked on every tick. When it fails, so does its sequence, whose work is canceled. |
+| `sequence` | Runs its children in order and keeps its place. It fails when one fails. |
+| `fallback` | Runs the first child that doesn't fail, so put the most urgent first. The earlier ones are looked at again on every tick. It succeeds when one succeeds. |
+| `parallel all` | Runs its children together. It succeeds when all have, and fails as soon as one fails. |
+| `parallel race` | Runs its children together, and ends as the first one to end does. A condition ends at once, so put it in a sequence around the race. |
+
+When a group ends, whatever still runs in it is canceled. When the whole tree ends, the next tick
+begins it again. Work that was interrupted begins again from its first step.
+
+A branch that has failed isn't simply tried again, since that would interrupt the work below it on
+every tick. It's tried again when its conditions change so that it could go differently, supposing
+that its actions end as they did. So put conditions in front of the actions that need them. With
+`if bucket is free` before `do carry water`, the baker tries as soon as the bucket is put down.
+
+NOTES.md has the finer rules.
+
+## What's proved
+For any tree, and any answers from the callbacks, as long as they return without an error:
+- An action is never started while it's running, and never continued or canceled unless it's running.
+  The library never loses track of one, and `stop` cancels each that's left, once.
+- Nothing starts until every action that the latest decision dropped has been canceled.
+- When a tick returns, each action that its last decision wanted has been started or continued in that
+  tick, and no other is running. None has had two turns.
+- A villager starts, continues and cancels actions only under its own id.
+- When an explanation lists actions, they're just the running ones.
+- A tick ends.
+
+Villagers can't share progress, because each owns its own and a tree can't be changed. The compiler
+checks that.
+
+## What's only tested
+- **Which actions a decision wants:** that the most urgent possible branch wins, that nothing starts
+  over without cause, and when a group is done. These are tested by examples, and by random trees in
+  random worlds.
+- An explanation's reasons and wording, and reading a tree's text.
+- Canceling after a callback breaks, using one tree from several threads, and the village.
+
+Indexes into a tree are checked at run time, and the order of its nodes when it's loaded.
