@@ -77,6 +77,36 @@ test "a group of conditions is watched as a whole" {
   expect ann.calls_of_tick() == "cancel flee"
 }
 
+test "a `while` is watched in any kind of group that has no action" {
+  guard = each(
+    " sequence\n  if bucket\n  while fire",
+    " sequence\n  while fire",
+    " fallback\n  if wolf\n  while fire",
+    " parallel all\n  while fire\n  if bucket",
+    " parallel race\n  while fire",
+    " sequence\n  if bucket\n  fallback\n   while wolf\n   while fire",
+  )
+
+  var ann = villager_of("sequence\n{guard}\n do carry")
+  World.set_facts(["bucket", "fire"])
+  expect ann.calls_of_tick() == "start carry"
+
+  // An `if` that has passed isn't asked again, even beside a `while`.
+  World.set_facts(["fire"])
+  expect ann.calls_of_tick() == "step carry"
+  World.set_facts(["bucket"])
+  expect ann.tick() == :failed and World.take_calls() == "cancel carry"
+}
+
+test "a group of `if` lines alone is checked only on the way in" {
+  var ann = villager_of("sequence\n fallback\n  if fire\n  if wolf\n do flee")
+  World.set_facts(["wolf"])
+  expect ann.calls_of_tick() == "start flee"
+  World.set_facts(["fire"])
+  expect ann.calls_of_tick() == "step flee"
+  expect World.check.calls.map(call => call.args.condition) == ["fire", "wolf"]
+}
+
 test "a step that's done isn't opened again" {
   var ann = villager_of("""
     sequence

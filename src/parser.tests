@@ -31,6 +31,22 @@ test "an outline becomes nodes, in the order that they were written" {
   expect tree.nodes[0].children == [1, 5] and tree.nodes[1].children == [2, 3, 4]
 }
 
+fn is_root_watched(source: Str) -> Bool { parse(source).nodes[0].is_watched }
+
+test is_root_watched {
+  "while hungry"                             => true
+  "if hungry"                                => false
+  "do eat"                                   => false
+  "sequence\n if hungry\n while on fire"     => true
+  "fallback\n while on fire\n if hungry"     => true
+  "parallel all\n while not hungry"          => true
+  "parallel race\n sequence\n  while hungry" => true
+  "sequence\n if hungry\n if on fire"        => false
+  "fallback: while away the day\n if hungry" => false
+  "fallback\n while hungry\n do eat"         => false
+  "fallback\n while hungry\n parallel all\n  do eat" => false
+}
+
 test "tabs, Windows line ends, a byte order mark and an indented root are accepted" {
   source = each(
     "sequence\n\tif hungry\n\tdo\teat",
