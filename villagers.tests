@@ -232,6 +232,39 @@ test "the winner of a race wins, even if it spoils an earlier branch" {
   expect World.take_calls() == "step shout, step carry (succeeded), cancel shout"
 }
 
+test "a success counts through a fallback or a `parallel all`, before the `while` around it" {
+  meal = each(
+    "fallback\n   if wolf\n   do eat\n   do flee",
+    "parallel all\n   do mix\n   do eat",
+    "parallel all\n   do mix\n   fallback\n    do eat\n    do flee",
+  )
+
+  var ann = villager_of("sequence\n sequence\n  while hungry\n  {meal}\n do walk")
+  World.set_facts(["hungry"])
+  World.finish("mix")
+  _ = ann.calls_of_tick()
+  World.finish("eat")
+  World.set_facts_after("eat", [])
+  expect ann.calls_of_tick() == "step eat (succeeded), start walk"
+}
+
+test "a success completes its fallback, even if it makes an earlier branch possible" {
+  var ann = villager_of("fallback\n sequence\n  if fire\n  do carry\n do bake")
+  World.finish("bake")
+  World.set_facts_after("bake", ["fire"])
+  expect ann.tick() == :succeeded and World.take_calls() == "start bake (succeeded)"
+  expect ann.calls_of_tick() == "start carry"
+}
+
+test "a success doesn't excuse the `while` of a group that has more to do" {
+  var ann = villager_of("sequence\n while hungry\n parallel all\n  do walk\n  do eat")
+  World.set_facts(["hungry"])
+  World.finish("eat")
+  World.set_facts_after("eat", [])
+  expect ann.tick() == :failed
+  expect World.take_calls() == "start walk, start eat (succeeded), cancel walk"
+}
+
 test "the next step sees what the last one changed" {
   var ann = villager_of("sequence\n if not bucket\n do walk\n if bucket\n do carry")
   World.finish("walk")
@@ -270,6 +303,44 @@ test "a branch that was stopped halfway begins again when its obstacle goes" {
   expect ann.calls_of_tick() == "step knead"
   World.set_facts(["fire", "bucket"])
   expect ann.calls_of_tick() == "cancel knead, start walk"
+}
+
+test "a branch that failed at its last condition does its work again, and isn't just counted done" {
+  var ann = villager_of("fallback\n sequence\n  do walk\n  if bucket\n do knead")
+  World.finish("walk")
+  expect ann.calls_of_tick() == "start walk (succeeded), start knead"
+  World.set_facts(["bucket"])
+  expect ann.tick() == :running and World.take_calls() == "cancel knead, start walk"
+  World.finish("walk")
+  expect ann.tick() == :succeeded and World.take_calls() == "step walk (succeeded)"
+}
+
+test "a branch that's tried again repeats the finished work of each kind of group in it" {
+  (group, starts) = each(
+    ("sequence", "start walk"),
+    ("fallback", "start walk"),
+    ("parallel all", "start walk, start shout"),
+    ("parallel race", "start walk, start shout"),
+  )
+
+  var ann = villager_of("""
+    fallback
+      sequence
+        {group}
+          do walk
+          do shout
+        if bucket
+        do carry
+      do knead
+    """)
+
+  _ = ann.calls_of_tick()
+  World.finish("walk")
+  if group is "sequence" | "parallel all" { World.finish("shout") }
+  expect ann.calls_of_tick().ends_with("start knead")
+  expect ann.calls_of_tick() == "step knead"
+  World.set_facts(["bucket"])
+  expect ann.calls_of_tick() == "cancel knead, {starts}"
 }
 
 test "an `if` that passed in a failed branch doesn't count later" {
