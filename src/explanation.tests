@@ -52,6 +52,62 @@ test "each parallel action is explained, and nothing of the work that they repla
     """
 }
 
+test "the reasons include all that passed or finished beside an action in a `parallel all`" {
+  var ann = Villager.new(1, tree_of("parallel all\n if daytime\n do knead\n do mix\n do shout"))
+  World.set_facts(["daytime"])
+  World.finish("mix")
+  _ = ann.tick()
+  expect ann.explain().text() == """
+    knead
+      because "daytime" was true, "mix" succeeded
+    shout
+      because "daytime" was true, "mix" succeeded
+    """
+}
+
+test "the reasons include every part of a finished group" {
+  group = each("sequence", "parallel all")
+  source = "sequence\n {group}\n  if not wolf\n  do walk\n  do mix\n do knead"
+  var ann = Villager.new(1, tree_of(source))
+  World.finish("walk")
+  World.finish("mix")
+  _ = ann.tick()
+  expect ann.explain().text() == """
+    knead
+      because "wolf" was false, "walk" succeeded, "mix" succeeded
+    """
+}
+
+test "a branch that's passed over has its own label, and the line that it's written on" {
+  var ann = Villager.new(1, tree_of("""
+    # Emergencies come first.
+    fallback
+
+      fallback: see to trouble
+        if fire
+        if wolf
+
+      # These two have no label.
+      parallel all
+        if hungry
+      if not bucket
+      do knead
+    """))
+
+  World.set_facts(["bucket"])
+  _ = ann.tick()
+  expect ann.explain() is :busy([kneading])
+    and kneading.passed_over == [
+      Alternative {
+        label: "see to trouble",
+        line: 4,
+        obstacles: [:was_false("fire"), :was_false("wolf")],
+      },
+      Alternative { label: "", line: 9, obstacles: [:was_false("hungry")] },
+      Alternative { label: "", line: 11, obstacles: [:was_true("bucket")] },
+    ]
+}
+
 test "a villager with nothing to do says why" {
   var ann = Villager.new(1, tree_of(baker))
   expect ann.explain() == :not_started
