@@ -3,84 +3,26 @@
 
 import random
 import /src/explanation { Explanation }
-import /src/parser { Vocabulary, parse_tree }
-import /src/tree { Tree }
-import /src/world { Action, Status, World }
+import /src/world { Status, World }
 import /villagers { Villager }
+import ./sketch { Sketch, conditions }
+import ./worlds { Call, Worlds }
 
-const conditions: List<Text> = ["0", "1", "2"]
-
-type Part =
-  | act
-  | ask(condition: Size, expected: Bool, is_while: Bool)
-  | sequence
-  | fallback
-  | all
-  | race
-
-// A tree's lines in order, so that an action's id is its position.
-type Sketch { parts: List<Part> = [], parents: List<Size?> = [], source: Text = "" }
-
-fn Sketch.grow(edit self, edit rng: random.Rng, parent: Size?, depth: Size) {
-  id = @parts.size
-
-  // The root is a group, and the fifth level has only leaves.
-  (low, high) = if depth == 0 { (6, 13) } else if depth < 4 { (0, 13) } else { (0, 6) }
-  part: Part = match low + rng.below(high - low) {
-    0..=3 => :act
-    4..=5 => :ask(rng.below(3), rng.below(3) > 0, rng.below(2) == 0)
-    6..=8 => :fallback
-    9..=10 => :sequence
-    11 => :all
-    else => :race
-  }
-
-  @parts.push(part)
-  @parents.push(parent)
-  @source.add(" ".repeat(depth) + line_of(part) + "\n")
-  if part is :act | :ask(_, _, _) { return }
-  for _ in 0..2 + rng.below(2) { @grow(edit rng, id, depth + 1) }
-}
-
-fn line_of(part: Part) -> Text {
-  match part {
-    :act => "do work"
-    :ask(condition, expected, is_while) => {
-      (if is_while { "while " } else { "if " })
-        + (if expected { "" } else { "not " })
-        + "{condition}"
-    }
-    :sequence => "sequence"
-    :fallback => "fallback"
-    :all => "parallel all"
-    :race => "parallel race"
-  }
-}
-
-fn Sketch.children(self, id: Size) -> List<Size> {
-  var children = List<Size>()
-  for child, parent in @parents {
-    if parent == id { children.push(child) }
-  }
-
-  children
-}
-
-// Returns the node, and then each group around it.
-fn Sketch.path(self, id: Size) -> List<Size> {
-  var path: List<Size> = [id]
-  if @parents[id] is some(parent) { path.append(@path(parent)) }
-  path
-}
+with World = Worlds.new()
 
 fn Sketch.may_overlap(self, a: Size, b: Size) -> Bool {
-  @path(a).first_where(id => @path(b).has(id)) is some(common) and @parts[common] is :all | :race
+  @path(a).first_where(id => @path(b).has(id)) is some(common)
+    and @entries[common].part is :all | :race
+}
+
+fn Sketch.is_under_line(self, id: Size, line: Int) -> Bool {
+  @path(id).any(above => @entries[above].line == line)
 }
 
 // Says how a branch would stand if a newcomer began it now.
 fn Sketch.first_look(self, id: Size, facts: [Bool]) -> Status {
-  looks = @children(id).map(child => @first_look(child, facts))
-  match @parts[id] {
+  looks = @entries[id].children.map(child => @first_look(child, facts))
+  match @entries[id].part {
     :act => :running
     :ask(condition, expected, _) => if facts[condition] == expected { :succeeded } else { :failed }
     :sequence => looks.first_where(look => look != :succeeded) else :succeeded
@@ -95,72 +37,6 @@ fn Sketch.first_look(self, id: Size, facts: [Bool]) -> Status {
     }
   }
 }
-
-type Verb = start | step | cancel
-data Call { verb: Verb, action: Size, status: Status }
-
-// What one villager's world is like. When it's calm, no action ends.
-type Surroundings {
-  rng: random.Rng,
-  facts: List<Bool> = [false, true, false],
-  actions_change_facts: Bool,
-  is_calm: Bool = false,
-  calls: List<Call> = [],
-}
-
-fn Surroundings.flip_a_fact(edit self) {
-  at = @rng.below(3)
-  @facts[at] = not @facts[at]
-}
-
-fn Surroundings.answer(edit self, verb: Verb, action: Action) -> Status {
-  status: Status = match if @is_calm { 9 } else { @rng.below(10) } {
-    0..=1 => :succeeded
-    2 => :failed
-    else => :running
-  }
-
-  if status is not :running and @actions_change_facts and @rng.below(2) == 0 { @flip_a_fact() }
-  @calls.push(Call { verb, action: action.id, status })
-  status
-}
-
-shared type Worlds { of_villager: List<Surroundings> = [] }
-
-Worlds is World {
-  fn check(self, villager: Int, condition: Str) -> Bool {
-    @of_villager[villager].facts[conditions.find(condition) else panic("an unknown condition")]
-  }
-
-  fn start(edit self, villager: Int, action: Action) -> Status {
-    @of_villager[villager].answer(:start, action)
-  }
-
-  fn step(edit self, villager: Int, action: Action) -> Status {
-    @of_villager[villager].answer(:step, action)
-  }
-
-  fn cancel(edit self, villager: Int, action: Action) {
-    @of_villager[villager].calls.push(Call { verb: :cancel, action: action.id, status: :failed })
-  }
-}
-
-fn Worlds.add(edit self, seed: Int, actions_change_facts: Bool) -> Int {
-  @of_villager.push(Surroundings { rng: random.new(seed), actions_change_facts })
-  @of_villager.size - 1
-}
-
-fn Worlds.flip_a_fact(edit self, villager: Int) { @of_villager[villager].flip_a_fact() }
-
-fn Worlds.set_calm(edit self, villager: Int, is_calm: Bool) {
-  @of_villager[villager].is_calm = is_calm
-}
-
-fn Worlds.take_calls(edit self, villager: Int) -> List<Call> {
-  replace(edit @of_villager[villager].calls, [])
-}
-
-with World = Worlds {}
 
 // Follows one villager's calls.
 type Audit {
@@ -190,16 +66,17 @@ fn Audit.follow(edit self, calls: [Call]) {
 // Rule 3, and that a running action's turn has really come.
 fn Audit.expect_nothing_outranks(self, action: Size, facts: [Bool]) {
   for id in @sketch.path(action) {
-    group = @sketch.parents[id] else break
-    is_fallback = @sketch.parts[group] is :fallback
-    for earlier in @sketch.children(group).filter(child => child < id) {
+    group = @sketch.entries[id].parent else break
+    is_fallback = @sketch.entries[group].part is :fallback
+    for earlier in @sketch.entries[group].children.filter(child => child < id) {
       is_untried = @outcomes.all((tried, _) => not @sketch.path(tried).has(earlier))
       if is_fallback and is_untried { expect @sketch.first_look(earlier, facts) == :failed }
 
-      match @sketch.parts[earlier] {
+      match @sketch.entries[earlier].part {
         :ask(condition, expected, true) if not is_fallback => expect facts[condition] == expected
         :act if is_fallback => expect @outcomes.get(earlier) == :failed
-        :act if @sketch.parts[group] is :sequence => expect @outcomes.get(earlier) == :succeeded
+        :act if @sketch.entries[group].part is :sequence =>
+          expect @outcomes.get(earlier) == :succeeded
         else => {}
       }
     }
@@ -214,11 +91,10 @@ fn Audit.expect_true(self, explanation: Explanation, facts: [Bool]) {
   for activity in activities {
     var more_urgent = List<Int>()
     for id in @sketch.path(activity.action.id) {
-      group = @sketch.parents[id] else break
-      if @sketch.parts[group] is not :fallback { continue }
-      more_urgent.append(
-        @sketch.children(group).filter(child => child < id).map(child => child + 1)
-      )
+      group = @sketch.entries[id].parent else break
+      if @sketch.entries[group].part is not :fallback { continue }
+      earlier = @sketch.entries[group].children.filter(child => child < id)
+      more_urgent.append(earlier.map(child => @sketch.entries[child].line))
     }
 
     expect activity.passed_over.map(other => other.line) == more_urgent.sorted()
@@ -230,7 +106,7 @@ fn Audit.expect_true(self, explanation: Explanation, facts: [Bool]) {
           :was_false(name) => conditions.find(name) is some(at) and not facts[at]
           :succeeded(_) => false
           :failed(_) => @outcomes.any(
-            (id, status) => status == :failed and @sketch.path(id).has(other.line - 1)
+            (id, status) => status == :failed and @sketch.is_under_line(id, other.line)
           )
         }
       }
@@ -238,25 +114,18 @@ fn Audit.expect_true(self, explanation: Explanation, facts: [Bool]) {
   }
 }
 
-fn random_tree(edit rng: random.Rng) -> (Sketch, Tree) {
-  var sketch = Sketch {}
-  sketch.grow(edit rng, none, 0)
-  tree = parse_tree(sketch.source, Vocabulary { conditions, actions: ["work"] })
-  (sketch, tree)
-}
-
 test "in a changing world, actions end once and in order, and reasons are true" (seed: Int) {
   var rng = random.new(seed)
-  (sketch, tree) = random_tree(edit rng)
+  sketch = Sketch.random(edit rng)
   id = World.add(rng.below(1 << 30), actions_change_facts: true)
-  var villager = Villager.new(id, tree), audit = Audit { sketch }
+  var villager = Villager.new(id, sketch.tree()), audit = Audit { sketch }
 
   for _ in 0..40 {
     if rng.below(2) == 0 { World.flip_a_fact(id) }
     status = villager.tick()
     audit.follow(World.take_calls(id))
 
-    facts = copy World.of_villager[id].facts
+    facts = World.facts(id)
     for action in audit.running { audit.expect_nothing_outranks(action, facts) }
     audit.expect_true(villager.explain(), facts)
     if status is not :running {
@@ -273,9 +142,9 @@ test "in a changing world, actions end once and in order, and reasons are true" 
 // Rule 4, for this test and the next.
 test "whatever came before, a quiet tick just continues each action" (seed: Int) {
   var rng = random.new(seed)
-  (sketch, tree) = random_tree(edit rng)
+  sketch = Sketch.random(edit rng)
   id = World.add(rng.below(1 << 30), actions_change_facts: true)
-  var villager = Villager.new(id, tree), audit = Audit { sketch }
+  var villager = Villager.new(id, sketch.tree()), audit = Audit { sketch }
 
   for _ in 0..20 {
     World.set_calm(id, false)
@@ -298,7 +167,7 @@ test "whatever came before, a quiet tick just continues each action" (seed: Int)
 
 test "while no condition changes, nothing starts twice before the tree ends" (seed: Int) {
   var rng = random.new(seed)
-  (_, tree) = random_tree(edit rng)
+  tree = Sketch.random(edit rng).tree()
   id = World.add(rng.below(1 << 30), actions_change_facts: false)
   var villager = Villager.new(id, tree), started = Set<Size>()
 
@@ -318,8 +187,8 @@ test "while no condition changes, nothing starts twice before the tree ends" (se
 // Rule 5.
 test "a villager does the same among others as alone" (seed: Int) {
   var rng = random.new(seed)
-  (sketch, shared_tree) = random_tree(edit rng)
-  own_tree = parse_tree(sketch.source, Vocabulary { conditions, actions: ["work"] })
+  sketch = Sketch.random(edit rng)
+  (shared_tree, own_tree) = (sketch.tree(), sketch.tree())
   ids = [World.add(seed, true), World.add(seed, true), World.add(rng.below(1 << 30), true)]
   var hermit = Villager.new(ids[0], own_tree)
   var twin = Villager.new(ids[1], shared_tree), neighbor = Villager.new(ids[2], shared_tree)

@@ -1,0 +1,91 @@
+// Random trees for tests. A sketch says what a tree is without any of the library's own code.
+
+import random
+import /src/parser { Vocabulary, parse_tree }
+import /src/tree { Tree }
+
+pub const conditions: List<Text> = ["0", "1", "2"]
+
+const actions: List<Text> = ["dig", "sow", "reap"]
+
+pub type Part =
+  | act
+  | ask(condition: Size, expected: Bool, is_while: Bool)
+  | sequence
+  | fallback
+  | all
+  | race
+
+// `name` is the action, the condition, or the group's label, which may be empty.
+pub data Entry { part: Part, name: Text, line: Int, parent: Size?, children: List<Size> = [] }
+
+// A tree's lines in order, so that an action's id is its position.
+pub data Sketch { entries: List<Entry> = [], lines: List<Text> = [] }
+
+pub fn Sketch.random(edit rng: random.Rng) -> Sketch {
+  var sketch = Sketch {}
+  sketch.grow(edit rng, none, 0, false)
+  sketch
+}
+
+pub fn Sketch.tree(self) -> Tree {
+  parse_tree(@lines.join("\n"), Vocabulary { conditions, actions })
+}
+
+// A guard has no actions. Few groups would come out that way by chance.
+fn Sketch.grow(edit self, edit rng: random.Rng, parent: Size?, depth: Size, is_in_guard: Bool) {
+  id = @entries.size
+  part = random_part(edit rng, depth, is_in_guard)
+  name: Text = match part {
+    :act => actions[rng.below(actions.size)]
+    :ask(condition, _, _) => conditions[condition]
+    else => if rng.below(2) == 0 { "goal {id}" } else { "" }
+  }
+
+  if rng.below(4) == 0 {
+    @lines.push(if rng.below(2) == 0 { "" } else { "# do nothing" })
+  }
+
+  @lines.push(" ".repeat(depth) + line_of(part, name))
+  @entries.push(Entry { part, name, line: @lines.size, parent })
+  if parent is some(group) { @entries[group].children.push(id) }
+  if part is :act | :ask(_, _, _) { return }
+
+  is_guard = is_in_guard or (depth > 0 and rng.below(6) == 0)
+  child_count = if rng.below(8) == 0 { 1 } else { 2 + rng.below(2) }
+  for _ in 0..child_count { @grow(edit rng, id, depth + 1, is_guard) }
+}
+
+fn random_part(edit rng: random.Rng, depth: Size, is_in_guard: Bool) -> Part {
+  // The root is a group, and the fifth level has only leaves.
+  (low, high) = if depth == 0 { (6, 13) } else if depth < 4 { (0, 13) } else { (0, 6) }
+  match low + rng.below(high - low) {
+    0..=3 if not is_in_guard => :act
+    0..=5 => :ask(rng.below(3), rng.below(3) > 0, rng.below(2) == 0)
+    6..=8 => :fallback
+    9..=10 => :sequence
+    11 => :all
+    else => :race
+  }
+}
+
+fn line_of(part: Part, name: Str) -> Text {
+  label = if name.is_empty() { "" } else { ": {name}" }
+  match part {
+    :act => "do {name}"
+    :ask(_, expected, is_while) => {
+      (if is_while { "while " } else { "if " }) + (if expected { "" } else { "not " }) + name
+    }
+    :sequence => "sequence{label}"
+    :fallback => "fallback{label}"
+    :all => "parallel all{label}"
+    :race => "parallel race{label}"
+  }
+}
+
+// Returns the node, and then each group around it.
+pub fn Sketch.path(self, id: Size) -> List<Size> {
+  var path: List<Size> = [id]
+  if @entries[id].parent is some(parent) { path.append(@path(parent)) }
+  path
+}

@@ -1,0 +1,73 @@
+// Random worlds for tests, one for each villager.
+
+import random
+import /src/world { Action, Status, World }
+import ./sketch { conditions }
+
+pub type Verb = start | step | cancel
+pub data Call { verb: Verb, action: Size, status: Status }
+
+// What one villager's world is like. When it's calm, no action ends.
+type Surroundings {
+  rng: random.Rng,
+  facts: List<Bool> = [false, true, false],
+  actions_change_facts: Bool,
+  is_calm: Bool = false,
+  calls: List<Call> = [],
+}
+
+fn Surroundings.flip_a_fact(edit self) {
+  at = @rng.below(3)
+  @facts[at] = not @facts[at]
+}
+
+fn Surroundings.answer(edit self, verb: Verb, action: Action) -> Status {
+  status: Status = match if @is_calm { 9 } else { @rng.below(10) } {
+    0..=1 => :succeeded
+    2 => :failed
+    else => :running
+  }
+
+  if status is not :running and @actions_change_facts and @rng.below(2) == 0 { @flip_a_fact() }
+  @calls.push(Call { verb, action: action.id, status })
+  status
+}
+
+pub shared type Worlds { of_villager: List<Surroundings> = [] }
+
+pub fn Worlds.new() -> Worlds { Worlds {} }
+
+pub Worlds is World {
+  fn check(self, villager: Int, condition: Str) -> Bool {
+    @of_villager[villager].facts[conditions.find(condition) else panic("an unknown condition")]
+  }
+
+  fn start(edit self, villager: Int, action: Action) -> Status {
+    @of_villager[villager].answer(:start, action)
+  }
+
+  fn step(edit self, villager: Int, action: Action) -> Status {
+    @of_villager[villager].answer(:step, action)
+  }
+
+  fn cancel(edit self, villager: Int, action: Action) {
+    @of_villager[villager].calls.push(Call { verb: :cancel, action: action.id, status: :failed })
+  }
+}
+
+pub fn Worlds.add(edit self, seed: Int, actions_change_facts: Bool) -> Int {
+  @of_villager.push(Surroundings { rng: random.new(seed), actions_change_facts })
+  @of_villager.size - 1
+}
+
+pub fn Worlds.facts(self, villager: Int) -> List<Bool> { @of_villager[villager].facts }
+
+pub fn Worlds.flip_a_fact(edit self, villager: Int) { @of_villager[villager].flip_a_fact() }
+
+pub fn Worlds.set_calm(edit self, villager: Int, is_calm: Bool) {
+  @of_villager[villager].is_calm = is_calm
+}
+
+pub fn Worlds.take_calls(edit self, villager: Int) -> List<Call> {
+  replace(edit @of_villager[villager].calls, [])
+}
