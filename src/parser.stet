@@ -1,6 +1,6 @@
 // Reads a tree from a designer's outline, which has a node on each line.
 
-import ./tree { Group, Kind, Node, Test, Tree }
+import ./tree { Group, Kind, Node, Test, Tree, is_branch, is_watched_rightly }
 
 // The conditions and actions that the engine knows. A tree may name no others.
 pub data Vocabulary { conditions: List<Text>, actions: List<Text> }
@@ -86,15 +86,48 @@ fn Line.has(self, take mistake: Mistake) -> BadTree { BadTree { line: @number, m
 fn Parser.read_branch(edit self, parent: Size?, level: Int) fails BadTree {
   decreases max_levels + 1 - level
 
+  spec first = old @nodes.size
+
+  claim if succeeds {
+    first < @nodes.size
+      and @nodes[first].parent == parent
+      and @nodes[first].end == @nodes.size
+      and every earlier in 0..first { @nodes[earlier] == (old @nodes)[earlier] }
+  }
+
+  claim if succeeds {
+    every each in first..@nodes.size {
+      is_branch(@nodes, each) and is_watched_rightly(@nodes, each)
+    }
+  }
+
+  claim @lines.size == old @lines.size
+
   id = @nodes.size
   line = @lines[id]
   if level > max_levels { fail line.has(:too_deep) }
 
   (kind, name) = read_node(line, @vocabulary)
-  is_watched = first_word(line.text).0 == "while"
+  is_watched = kind is :test(_) and first_word(line.text).0 == "while"
   @nodes.push(Node { kind, name, line: line.number, parent, children: [], end: id + 1, is_watched })
 
   while @lines.get(@nodes.size) is some(child) and child.indent.size > line.indent.size {
+    invariant id < @nodes.size
+      and every earlier in 0..id { @nodes[earlier] == (old @nodes)[earlier] }
+    invariant @nodes[id].kind == kind
+      and @nodes[id].parent == parent
+      and @nodes[id].is_watched == is_watched
+    invariant kind is :group(_) or @nodes[id].children.is_empty()
+    invariant (@nodes[id].children.get(0) else @nodes.size) == id + 1
+    invariant every at, each in @nodes[id].children {
+      id < each < @nodes.size
+        and @nodes[each].parent == id
+        and @nodes[each].end == (@nodes[id].children.get(at + 1) else @nodes.size)
+    }
+
+    invariant every each in id + 1..@nodes.size { is_branch(@nodes, each) }
+    invariant every each in id + 1..@nodes.size { is_watched_rightly(@nodes, each) }
+
     if kind is not :group(_) { fail child.has(:child_of_leaf) }
 
     // Indents are compared as text, since a tab has no agreed width.

@@ -30,9 +30,42 @@ pub type Nodes = List<Node>
 
 // A behavior tree, which any number of villagers can share.
 pub type Tree { pub readonly nodes: Frozen<Nodes>, pub readonly condition_count: Size }
+  claim is_tree(@nodes)
 
 pub const root = 0
 
 pub fn Tree.new(take nodes: Nodes, condition_count: Size) -> Tree {
+  proved require is_tree(nodes)
+
   Tree { nodes: Frozen.of(nodes), condition_count }
 }
+
+pub spec fn is_tree(nodes: [Node]) -> Bool {
+  nodes.size > 0
+    and nodes[root].parent is none
+    and nodes[root].end == nodes.size
+    and every id in 0..nodes.size { is_branch(nodes, id) and is_watched_rightly(nodes, id) }
+}
+
+// Whether just a group has children, and their branches follow it one after another, up to its end.
+pub spec fn is_branch(nodes: [Node], id: Int) -> Bool {
+  node = nodes.get(id) else return false
+  id < node.end <= nodes.size
+    and node.children.is_empty() == (node.kind is not :group(_))
+    and (node.children.get(0) else node.end) == id + 1
+    and every at, child in node.children {
+      id < child < node.end
+        and nodes[child].parent == id
+        and nodes[child].end == (node.children.get(at + 1) else node.end)
+    }
+}
+
+// Whether a node is watched just if its branch has a `while` and no action.
+pub spec fn is_watched_rightly(nodes: [Node], id: Int) -> Bool {
+  node = nodes.get(id) else return false
+  has_while = any each in id..min(node.end, nodes.size) { is_while(nodes[each]) }
+  has_action = any each in id..min(node.end, nodes.size) { nodes[each].kind is :action }
+  node.is_watched == (has_while and not has_action)
+}
+
+pub spec fn is_while(node: Node) -> Bool { node.kind is :test(_) and node.is_watched }
