@@ -1,9 +1,10 @@
 // Runs villagers' behavior trees for a game whose world, movement and clock stay in Rust.
 
 import ./src/explanation { Explanation }
+import ./src/marks { is_wanted }
 import ./src/parser
 import ./src/progress { Progress }
-import ./src/tree { Tree }
+import ./src/tree { Tree, root }
 import ./src/work { Work }
 import ./src/world { Action, Status, World, cancels_only, net_starts, times_listed, turns_taken }
 
@@ -15,6 +16,9 @@ claim never uses World.cancel except [Villager.tick, Villager.stop]
 // One villager's place in a tree. Call `stop` before you drop it, since a drop can't call back to
 // cancel what's running.
 pub type Villager { id: Int, tree: Tree, progress: Progress, running: List<Action> = [] }
+  // Between calls, each group stands as its children say, and only what the tree wants is running.
+  claim @progress.is_settled(@tree)
+  claim every action in @running { is_wanted(@tree.nodes, @progress.marks, action.id) }
 
 // How many times an action is under way at this point in a call, going by what the World has seen.
 spec fn under_way(on_entry: [Action], id: Size) -> Int {
@@ -62,6 +66,13 @@ export fn Villager.tick(edit self) -> Status {
 
   claim every id: Size { turns_taken(id) <= 1 }
 
+  // Those are the actions that the tree has reached, and the result is how its top line stands.
+  claim every id: Size {
+    if is_wanted(@tree.nodes, @progress.marks, id) { turns_taken(id) == 1 }
+  }
+
+  claim identical(@tree, old @tree) and @progress.marks[root] == result
+
   // **No sharing.** Every call is about this villager.
   claim @id == old @id
   claim before World.start(villager, _) { villager == old @id }
@@ -83,6 +94,7 @@ export fn Villager.tick(edit self) -> Status {
     invariant every id: Size { work.times_held(id) == under_way(old @running, id) }
     invariant counts_turns(has_had_turn)
     invariant cancels_only(@id)
+    invariant @progress.is_sound(@tree)
 
     status = @progress.decide(@tree, @id)
     wanted = @progress.wanted_actions(@tree)
@@ -90,6 +102,7 @@ export fn Villager.tick(edit self) -> Status {
 
     // An action that finishes changes what should run, so the others wait for a new decision.
     var has_finished = false
+    spec decided = @progress.marks
     spec turns_left = has_had_turn.count(has_had => not has_had)
     for at, id in wanted {
       invariant counts_turns(has_had_turn) and cancels_only(@id)
@@ -97,6 +110,7 @@ export fn Villager.tick(edit self) -> Status {
       invariant not has_finished and has_had_turn.count(has_had => not has_had) <= turns_left
       invariant every each: Size { work.times_held(each) == under_way(old @running, each) }
       invariant every each: Size { wanted.has(each) or work.times_held(each) == 0 }
+      invariant @progress.marks == decided
 
       if replace(edit has_had_turn[id], true) { continue }
 

@@ -1,19 +1,36 @@
 // Remembers a villager's place in a tree, and decides from it which actions should be running.
 // Deciding only checks conditions, so the caller can cancel the old actions before it starts any.
 
-import ./tree { Group, Node, Nodes, Test, Tree, root }
+import ./marks {
+  are_settled, are_sound, differ_only_in, one_mark_changes, parent_runs, is_settled, is_wanted,
+  has_more_to_do, nothing_below, others_are_unaffected, stands_as,
+}
+import ./tree { Group, Node, Nodes, Test, Tree, is_below, is_nested, root }
 import ./world { Status, World }
 
 // Has a mark for each node, which says how it stood at the last decision. A node that the decision
 // didn't reach has none, and nor has anything below it. That's how a branch is forgotten.
 pub type Progress { pub readonly marks: List<Status?> }
 
+pub spec fn Progress.is_sound(self, tree: Tree) -> Bool {
+  @marks.size == tree.nodes.size and are_sound(tree.nodes, @marks, root, @marks.size)
+}
+
+pub spec fn Progress.is_settled(self, tree: Tree) -> Bool {
+  @marks.size == tree.nodes.size and are_settled(tree.nodes, @marks, root, @marks.size)
+}
+
 pub fn Progress.new(tree: Tree) -> Progress {
+  claim result.is_settled(tree) and every mark in result.marks { mark is none }
+
   Progress { marks: List.filled(tree.nodes.size, none) }
 }
 
 // Works out what the villager should be doing now, and returns how the whole tree stands.
 pub fn Progress.decide(edit self, tree: Tree, villager: Int) -> Status {
+  proved require @is_sound(tree)
+  claim @is_settled(tree) and @marks[root] == result
+
   var decision = Decision {
     nodes: tree.nodes.value,
     villager,
@@ -28,6 +45,8 @@ pub fn Progress.decide(edit self, tree: Tree, villager: Int) -> Status {
 
 // Returns the ids of the actions that should be running, in the tree's order.
 pub fn Progress.wanted_actions(self, tree: Tree) -> List<Size> {
+  claim every id: Size { result.has(id) == is_wanted(tree.nodes, @marks, id) }
+
   var wanted = List<Size>()
   for id, mark in @marks {
     if mark == :running and tree.nodes[id].kind is :action { wanted.push(id) }
@@ -39,22 +58,59 @@ pub fn Progress.wanted_actions(self, tree: Tree) -> List<Size> {
 // Notes how an action's turn went. A success also finishes the groups that it completes, before any
 // condition is checked again. Otherwise a meal that ends the hunger would fail its `while hungry`.
 pub fn Progress.record(edit self, tree: Tree, action: Size, status: Status) {
+  proved require @is_settled(tree) and is_wanted(tree.nodes, @marks, action)
+  claim @is_sound(tree) and @marks[action] == status
+  claim if status is :running { @marks == old @marks }
+
+  // A success leaves no group running that it has completed.
+  claim if status is :succeeded {
+    every id in 0..@marks.size {
+      is_settled(tree.nodes, @marks, id) or has_more_to_do(tree.nodes, @marks, id)
+    }
+  }
+
+  proof parent_runs(tree.nodes, @marks, action)
   @marks[action] = status
+  proof one_mark_changes(tree.nodes, old @marks, @marks, action)
   if status is not :succeeded { return }
 
   var done = action
   while tree.nodes[done].parent is some(parent) {
     decreases done
+    invariant @marks.size == tree.nodes.size and done <= action < tree.nodes[done].end
+    invariant @marks[done] == :succeeded and @marks[action] == :succeeded
+    invariant every id in 0..@marks.size {
+      if tree.nodes[done].parent == id {
+        @marks[id] == :running
+      } else {
+        is_settled(tree.nodes, @marks, id)
+      }
+    }
 
+    proof parent_runs(tree.nodes, @marks, parent)
+    prove is_below(tree.nodes, done, root)
     group = tree.nodes[parent]
     needs_all = group.kind is :group(:sequence | :parallel_all)
     if needs_all and group.children.any(child => @marks[child] != :succeeded) { return }
 
-    for child in group.children {
+    spec unforgotten = @marks
+    for at, child in group.children {
+      invariant differ_only_in(unforgotten, @marks, parent + 1, group.end)
+        and @marks[action] == :succeeded
+      invariant every id in 0..@marks.size { id == parent or is_settled(tree.nodes, @marks, id) }
+      invariant every i, each in group.children {
+        @marks[each]
+          == if i < at and unforgotten[each] == :running { none } else { unforgotten[each] }
+      }
+
+      spec before = @marks
       if @marks[child] == :running { forget(edit @marks, tree.nodes.value, child) }
+      proof others_are_unaffected(tree.nodes, before, @marks, child)
     }
 
+    spec unfinished = @marks
     @marks[parent] = :succeeded
+    proof one_mark_changes(tree.nodes, unfinished, @marks, parent)
     done = parent
   }
 }
@@ -63,6 +119,7 @@ pub fn Progress.is_over(self) -> Bool { @marks[root] is some(:succeeded | :faile
 
 // One walk down the tree, during which the world stands still.
 type Decision { nodes: read Nodes, villager: Int, marks: List<Status?>, answers: List<Bool?> }
+  claim is_nested(@nodes) and @marks.size == @nodes.size
 
 // A rehearsal asks whether a branch that failed could go differently now. It checks each condition
 // afresh, and supposes that each action would end as it did before. Simply running the branch again
@@ -70,7 +127,16 @@ type Decision { nodes: read Nodes, villager: Int, marks: List<Status?>, answers:
 type Walk = real | rehearsal
 
 fn Decision.visit(edit self, id: Size, walk: Walk) -> Status {
+  proved require id < @nodes.size and are_sound(@nodes, @marks, id, @nodes[id].end)
+  claim @nodes == old @nodes and differ_only_in(old @marks, @marks, id, @nodes[id].end)
+  claim @marks[id] == result and are_settled(@nodes, @marks, id, @nodes[id].end)
   decreases (@nodes.size - id, 2)
+
+  prove every below in id..@nodes[id].end {
+    if @marks[below] == :running { @marks[id] == :running }
+  } by {
+    nothing_below(@nodes, @marks, id, below)
+  }
 
   if walk is :real {
     if @marks[id] == :succeeded and not @nodes[id].is_watched { return :succeeded }
@@ -84,6 +150,9 @@ fn Decision.visit(edit self, id: Size, walk: Walk) -> Status {
 }
 
 fn Decision.evaluate(edit self, id: Size, walk: Walk) -> Status {
+  proved require id < @nodes.size and are_sound(@nodes, @marks, id, @nodes[id].end)
+  claim @nodes == old @nodes and differ_only_in(old @marks, @marks, id, @nodes[id].end)
+  claim @marks[id] == result and are_settled(@nodes, @marks, id, @nodes[id].end)
   decreases (@nodes.size - id, 1)
 
   node = @nodes[id]
@@ -100,12 +169,22 @@ fn Decision.evaluate(edit self, id: Size, walk: Walk) -> Status {
 // Takes back a branch's successes, since the villager has been doing something else since then.
 // The parts that would still fail stay as they are.
 fn Decision.start_over(edit self, id: Size) {
+  proved require id < @nodes.size and are_sound(@nodes, @marks, id, @nodes[id].end)
+  claim @nodes == old @nodes and differ_only_in(old @marks, @marks, id, @nodes[id].end)
+  claim are_sound(@nodes, @marks, id, @nodes[id].end)
   decreases @nodes.size - id
 
   if @marks[id] is none or @marks[id] == :failed { return }
 
   @marks[id] = :running
-  for child in @nodes[id].children { @start_over(child) }
+  for child in @nodes[id].children {
+    invariant @nodes == old @nodes and differ_only_in(old @marks, @marks, id, @nodes[id].end)
+    invariant @marks[id] == :running and are_sound(@nodes, @marks, id, @nodes[id].end)
+
+    spec before = @marks
+    @start_over(child)
+    proof others_are_unaffected(@nodes, before, @marks, child)
+  }
 }
 
 fn Decision.passes(edit self, test: Test, name: Str) -> Bool {
@@ -115,20 +194,56 @@ fn Decision.passes(edit self, test: Test, name: Str) -> Bool {
 }
 
 fn Decision.visit_children(edit self, id: Size, group: Group, walk: Walk) -> Status {
+  proved require id < @nodes.size and @nodes[id].kind == :group(group)
+  proved require are_sound(@nodes, @marks, id + 1, @nodes[id].end)
+  claim @nodes == old @nodes and differ_only_in(old @marks, @marks, id + 1, @nodes[id].end)
+  claim are_settled(@nodes, @marks, id + 1, @nodes[id].end)
+  claim stands_as(result, group, @nodes[id].children, @marks)
   decreases (@nodes.size - id, 0)
 
   children = @nodes[id].children
   var status: Status = if group is :fallback { :failed } else { :succeeded }
 
   for at, child in children {
+    spec next = children.get(at) else @nodes[id].end
+
+    invariant @nodes == old @nodes and differ_only_in(old @marks, @marks, id + 1, @nodes[id].end)
+    invariant are_settled(@nodes, @marks, id + 1, next)
+      and are_sound(@nodes, @marks, next, @nodes[id].end)
+    invariant every i in 0..at { @marks[children[i]] is some(mark) and goes_on(group, mark) }
+    invariant (status is :running) == any i in 0..at { @marks[children[i]] == :running }
+    invariant status is :running or status == if group is :fallback { :failed } else { :succeeded }
+
+    spec before = @marks
     child_status = @visit(child, walk)
+    proof others_are_unaffected(@nodes, before, @marks, child)
     if child_status is :running { status = :running }
     if goes_on(group, child_status) { continue }
 
     // This child speaks for the group, so nothing else in it may run.
+    spec visited = @marks
     for other_at, other in children {
+      invariant @nodes == old @nodes and differ_only_in(old @marks, @marks, id + 1, @nodes[id].end)
+      invariant are_sound(@nodes, @marks, id + 1, @nodes[id].end)
+      invariant are_settled(
+        @nodes,
+        @marks,
+        id + 1,
+        max(@nodes[child].end, children.get(other_at) else @nodes[id].end),
+      )
+      invariant every i, each in children {
+        @marks[each]
+          == if i < other_at and (i > at or (i < at and visited[each] == :running)) {
+            none
+          } else {
+            visited[each]
+          }
+      }
+
       if other_at > at or (other_at < at and @marks[other] == :running) {
+        spec remembered = @marks
         forget(edit @marks, @nodes, other)
+        proof others_are_unaffected(@nodes, remembered, @marks, other)
       }
     }
 
@@ -148,6 +263,18 @@ table goes_on(group: Group, child: Status) -> Bool {
 }
 
 fn forget(edit marks: [Status?], nodes: [Node], branch: Size) {
+  proved require is_nested(nodes) and marks.size == nodes.size
+  proved require branch < nodes.size and are_sound(nodes, marks, branch, nodes[branch].end)
+  claim differ_only_in(old marks, marks, branch, nodes[branch].end)
+  claim every id in branch..nodes[branch].end { marks[id] is none }
+  claim are_settled(nodes, marks, branch, nodes[branch].end)
+
+  prove every id in branch..nodes[branch].end {
+    if marks[branch] is none { marks[id] is none }
+  } by {
+    nothing_below(nodes, marks, branch, id)
+  }
+
   if marks[branch] is none { return }
   for id in branch..nodes[branch].end { marks[id] = none }
 }

@@ -1,5 +1,7 @@
 // A behavior tree, as villagers run it. It holds no progress, and never changes once it's read.
 
+part proofs/tree
+
 // Conditions are numbered, so that one that's on several lines can be asked just once.
 pub data Test { condition: Size, expected: Bool }
 
@@ -30,17 +32,20 @@ pub type Nodes = List<Node>
 
 // A behavior tree, which any number of villagers can share.
 pub type Tree { pub readonly nodes: Frozen<Nodes>, pub readonly condition_count: Size }
-  claim is_tree(@nodes)
+  claim is_tree(@nodes) and is_nested(@nodes)
 
 pub const root = 0
 
 pub fn Tree.new(take nodes: Nodes, condition_count: Size) -> Tree {
   proved require is_tree(nodes)
 
+  proof trees_are_nested(nodes)
   Tree { nodes: Frozen.of(nodes), condition_count }
 }
 
 pub spec fn is_tree(nodes: [Node]) -> Bool {
+  opaque
+
   nodes.size > 0
     and nodes[root].parent is none
     and nodes[root].end == nodes.size
@@ -69,3 +74,36 @@ pub spec fn is_watched_rightly(nodes: [Node], id: Int) -> Bool {
 }
 
 pub spec fn is_while(node: Node) -> Bool { node.kind is :test(_) and node.is_watched }
+
+// What proofs about a walk need to know of a tree. It all follows from `is_tree`.
+pub spec fn is_nested(nodes: [Node]) -> Bool {
+  nodes.size > 0
+    and nodes[root].parent is none
+    and nodes[root].end == nodes.size
+    and every id in 0..nodes.size {
+      is_branch(nodes, id) and encloses(nodes, id) and is_in_order(nodes, id)
+    }
+}
+
+// Whether the ids up to a node's end are those of its descendants.
+pub spec fn encloses(nodes: [Node], id: Int) -> Bool {
+  node = nodes.get(id) else return false
+  every below in id + 1..node.end { is_below(nodes, below, id) }
+}
+
+pub spec fn is_below(nodes: [Node], below: Int, id: Int) -> Bool {
+  0 <= id < below < nodes.size
+    and nodes[below].end <= nodes[id].end
+    and nodes[below].parent is some(parent)
+    and id <= parent < below
+    and nodes[parent].children.has(below)
+}
+
+pub spec fn is_in_order(nodes: [Node], id: Int) -> Bool {
+  node = nodes.get(id) else return false
+  every later_at, later in node.children {
+    every at in 0..later_at {
+      nodes.get(node.children[at]) is some(earlier) and earlier.end <= later
+    }
+  }
+}

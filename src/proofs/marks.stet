@@ -1,0 +1,63 @@
+// Lemmas about marks.
+
+part of marks
+
+// Nothing runs in a branch that isn't running, and nothing is marked in one that has no mark.
+pub proof fn nothing_below(nodes: [Node], marks: [Status?], branch: Int, id: Int) {
+  require is_nested(nodes),
+    marks.size == nodes.size,
+    0 <= branch < nodes.size,
+    branch <= id < nodes[branch].end
+  require are_sound(nodes, marks, branch, nodes[branch].end)
+  claim if marks[id] == :running { marks[branch] == :running }
+  claim if marks[branch] is none { marks[id] is none }
+  decreases id
+
+  if id > branch and nodes[id].parent is some(parent) {
+    nothing_below(nodes, marks, branch, parent)
+  }
+}
+
+pub proof fn parent_runs(nodes: [Node], marks: [Status?], id: Int) {
+  require is_nested(nodes), 0 <= id < nodes.size, mark_of(marks, id) == :running
+  require if nodes[id].parent is some(parent) { is_settled(nodes, marks, parent) }
+  claim if nodes[id].parent is some(parent) { parent < id and mark_of(marks, parent) == :running }
+
+  prove id == root or is_below(nodes, id, root)
+}
+
+// A change to one branch can unsettle only that branch and its parent.
+pub proof fn others_are_unaffected(
+  nodes: [Node],
+  before: [Status?],
+  after: [Status?],
+  branch: Int,
+) {
+  require is_nested(nodes),
+    0 <= branch < nodes.size,
+    differ_only_in(before, after, branch, nodes[branch].end)
+  claim every id in 0..nodes.size {
+    branch <= id < nodes[branch].end
+      or nodes[branch].parent == id
+      or is_settled(nodes, after, id) == is_settled(nodes, before, id)
+  } by {
+    prove if not (branch <= id < nodes[branch].end or nodes[branch].parent == id) {
+      every child in nodes[id].children { mark_of(after, child) == mark_of(before, child) }
+    }
+  }
+}
+
+pub proof fn one_mark_changes(nodes: [Node], before: [Status?], after: [Status?], changed: Int) {
+  require is_nested(nodes),
+    0 <= changed < nodes.size,
+    differ_only_in(before, after, changed, changed + 1)
+  claim every id in 0..nodes.size {
+    id == changed
+      or nodes[changed].parent == id
+      or is_settled(nodes, after, id) == is_settled(nodes, before, id)
+  } by {
+    prove if not (id == changed or nodes[changed].parent == id) {
+      every child in nodes[id].children { mark_of(after, child) == mark_of(before, child) }
+    }
+  }
+}
