@@ -4,7 +4,7 @@ import ./src/explanation { Explanation }
 import ./src/marks { is_wanted }
 import ./src/parser
 import ./src/progress { Progress }
-import ./src/tree { Tree, root }
+import ./src/tree { Tree, may_run_together, root }
 import ./src/work { Work }
 import ./src/world { Action, Status, World, cancels_only, net_starts, times_listed, turns_taken }
 
@@ -58,6 +58,13 @@ export fn Villager.tick(edit self) -> Status {
       and every id: Size { wanted.has(id) or under_way(old @running, id) == 0 }
   }
 
+  // Whatever the decision was, an action starts only beside those in other branches of a parallel.
+  claim before World.start(_, action) {
+    every id: Size {
+      if under_way(old @running, id) > 0 { may_run_together(old @tree.nodes, id, action.id) }
+    }
+  }
+
   // **Switch at once.** Each action that the tick's last decision wants has had a turn, and no
   // other is left running. None has had two turns.
   claim last Progress.wanted_actions returned wanted and every id: Size {
@@ -72,6 +79,14 @@ export fn Villager.tick(edit self) -> Status {
   }
 
   claim identical(@tree, old @tree) and @progress.marks[root] == result
+
+  // A villager whose tree is running has done something, and one whose tree has ended holds
+  // nothing.
+  claim if result is :running {
+    any id: Size { turns_taken(id) == 1 }
+  } else {
+    @running.is_empty()
+  }
 
   // **No sharing.** Every call is about this villager.
   claim @id == old @id
@@ -93,19 +108,21 @@ export fn Villager.tick(edit self) -> Status {
     decreases has_had_turn.count(has_had => not has_had)
     invariant every id: Size { work.times_held(id) == under_way(old @running, id) }
     invariant counts_turns(has_had_turn)
-    invariant cancels_only(@id)
+    invariant work.villager == @id and cancels_only(@id)
     invariant @progress.is_sound(@tree)
 
     status = @progress.decide(@tree, @id)
     wanted = @progress.wanted_actions(@tree)
+    prove cancels_only(@id)
     work.keep_only(wanted)
+    prove cancels_only(@id)
 
     // An action that finishes changes what should run, so the others wait for a new decision.
     var has_finished = false
     spec decided = @progress.marks
     spec turns_left = has_had_turn.count(has_had => not has_had)
     for at, id in wanted {
-      invariant counts_turns(has_had_turn) and cancels_only(@id)
+      invariant counts_turns(has_had_turn) and work.villager == @id and cancels_only(@id)
       invariant every done in wanted[..at] { turns_taken(done) == 1 }
       invariant not has_finished and has_had_turn.count(has_had => not has_had) <= turns_left
       invariant every each: Size { work.times_held(each) == under_way(old @running, each) }
@@ -122,6 +139,8 @@ export fn Villager.tick(edit self) -> Status {
 
     if not has_finished {
       @running = work.pause()
+      prove if wanted.first() is some(first) { turns_taken(first) == 1 }
+      prove if @running.first() is some(first) { times_listed(@running, first.id) > 0 }
       return status
     }
   }

@@ -3,7 +3,7 @@
 
 part proofs/marks
 
-import ./tree { Group, Node, is_below, is_nested, root }
+import ./tree { Group, Node, is_below, is_in_branch, is_nested, may_run_together, root }
 import ./world { Status }
 
 // Whether a group's children give it this status.

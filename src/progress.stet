@@ -3,9 +3,10 @@
 
 import ./marks {
   are_settled, are_sound, differ_only_in, one_mark_changes, parent_runs, is_settled, is_wanted,
-  has_more_to_do, nothing_below, others_are_unaffected, stands_as,
+  has_more_to_do, nothing_below, others_are_unaffected, stands_as, runs_if_it_wants,
+  wanted_may_run_together,
 }
-import ./tree { Group, Node, Nodes, Test, Tree, is_below, is_nested, root }
+import ./tree { Group, Node, Nodes, Test, Tree, is_below, is_nested, may_run_together, root }
 import ./world { Status, World }
 
 // Has a mark for each node, which says how it stood at the last decision. A node that the decision
@@ -13,10 +14,16 @@ import ./world { Status, World }
 pub type Progress { pub readonly marks: List<Status?> }
 
 pub spec fn Progress.is_sound(self, tree: Tree) -> Bool {
+  opaque
+
   @marks.size == tree.nodes.size and are_sound(tree.nodes, @marks, root, @marks.size)
 }
 
 pub spec fn Progress.is_settled(self, tree: Tree) -> Bool {
+  opaque
+
+  claim if result { @is_sound(tree) and @marks.size == tree.nodes.size }
+
   @marks.size == tree.nodes.size and are_settled(tree.nodes, @marks, root, @marks.size)
 }
 
@@ -45,7 +52,18 @@ pub fn Progress.decide(edit self, tree: Tree, villager: Int) -> Status {
 
 // Returns the ids of the actions that should be running, in the tree's order.
 pub fn Progress.wanted_actions(self, tree: Tree) -> List<Size> {
+  proved require @is_settled(tree)
   claim every id: Size { result.has(id) == is_wanted(tree.nodes, @marks, id) }
+
+  // A running tree always wants something, and one that has ended wants nothing.
+  claim result.is_empty() == (@marks[root] != :running) by { runs_if_it_wants(tree.nodes, @marks) }
+
+  // It never wants two steps of a sequence, or two branches of a fallback.
+  claim every a in result {
+    every b in result { may_run_together(tree.nodes, a, b) }
+  } by {
+    wanted_may_run_together(tree.nodes, @marks, a, b)
+  }
 
   var wanted = List<Size>()
   for id, mark in @marks {

@@ -75,6 +75,23 @@ pub spec fn is_watched_rightly(nodes: [Node], id: Int) -> Bool {
 
 pub spec fn is_while(node: Node) -> Bool { node.kind is :test(_) and node.is_watched }
 
+pub spec fn is_in_branch(nodes: [Node], id: Int, branch: Int) -> Bool {
+  nodes.get(branch) is some(node) and branch <= id < node.end
+}
+
+// Whether the paths to two nodes part only at a parallel group, if they part at all.
+pub spec fn may_run_together(nodes: [Node], a: Int, b: Int) -> Bool {
+  opaque
+
+  every group in nodes {
+    group.kind is :group(:parallel_all | :parallel_race) or every one in group.children {
+      every other in group.children {
+        if is_in_branch(nodes, a, one) and is_in_branch(nodes, b, other) { one == other }
+      }
+    }
+  }
+}
+
 // What proofs about a walk need to know of a tree. It all follows from `is_tree`.
 pub spec fn is_nested(nodes: [Node]) -> Bool {
   nodes.size > 0

@@ -9,12 +9,13 @@ unique type Lease { villager: Int, action: Action } cleanup World.cancel(village
 
 // A villager's running actions, oldest first, for the length of one call from the engine. A handle
 // can't keep them in this form, because there's no World to call when it's dropped.
-pub type Work { villager: Int, leases: List<Lease> }
+pub type Work { pub readonly villager: Int, leases: List<Lease> }
 
 pub spec fn Work.times_held(self, id: Size) -> Int { @leases.count(lease => lease.action.id == id) }
 
 pub fn Work.resume(villager: Int, take actions: List<Action>) -> Work {
   claim every id: Size { result.times_held(id) == times_listed(actions, id) }
+  claim result.villager == villager
   claim if succeeds { World.cancel never called }
 
   var leases = List<Lease>()
@@ -49,6 +50,9 @@ pub fn Work.advance(edit self, take action: Action) -> Status {
   claim every id: Size {
     turns_taken(id) == if id == action.id { 1 } else { 0 }
   }
+
+  claim @villager == old @villager
+  claim if succeeds { World.cancel never called }
 
   if @leases.find_where(lease => lease.action.id == action.id) is some(at) {
     status = World.step(@villager, action)

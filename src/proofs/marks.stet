@@ -61,3 +61,50 @@ pub proof fn one_mark_changes(nodes: [Node], before: [Status?], after: [Status?]
     }
   }
 }
+
+// Returns an action that's wanted in a running branch, which shows that there is one.
+pub spec fn a_wanted_action(nodes: [Node], marks: [Status?], branch: Int) -> Int {
+  claim if is_nested(nodes)
+      and are_settled(nodes, marks, root, nodes.size)
+      and 0 <= branch < nodes.size
+      and mark_of(marks, branch) == :running {
+    is_wanted(nodes, marks, result)
+  }
+
+  decreases max(nodes.size - branch, 0)
+
+  node = nodes.get(branch) else return branch
+  child = node.children.first_where(each => mark_of(marks, each) == :running) else return branch
+  if child > branch { a_wanted_action(nodes, marks, child) } else { branch }
+}
+
+pub proof fn runs_if_it_wants(nodes: [Node], marks: [Status?]) {
+  require is_nested(nodes), marks.size == nodes.size, are_settled(nodes, marks, root, nodes.size)
+  claim (marks[root] == :running) == any id in 0..nodes.size { is_wanted(nodes, marks, id) }
+
+  prove if marks[root] == :running { is_wanted(nodes, marks, a_wanted_action(nodes, marks, root)) }
+  prove every id in 0..nodes.size {
+    if marks[id] == :running { marks[root] == :running }
+  } by {
+    nothing_below(nodes, marks, root, id)
+  }
+}
+
+pub proof fn wanted_may_run_together(nodes: [Node], marks: [Status?], a: Int, b: Int) {
+  require is_nested(nodes), marks.size == nodes.size, are_settled(nodes, marks, root, nodes.size)
+  claim if is_wanted(nodes, marks, a) and is_wanted(nodes, marks, b) {
+    may_run_together(nodes, a, b)
+  }
+
+  prove every branch in 0..nodes.size {
+    if is_wanted(nodes, marks, a) and is_in_branch(nodes, a, branch) { marks[branch] == :running }
+  } by {
+    nothing_below(nodes, marks, branch, a)
+  }
+
+  prove every branch in 0..nodes.size {
+    if is_wanted(nodes, marks, b) and is_in_branch(nodes, b, branch) { marks[branch] == :running }
+  } by {
+    nothing_below(nodes, marks, branch, b)
+  }
+}
