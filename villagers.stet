@@ -6,9 +6,12 @@ import ./src/parser
 import ./src/progress { Progress }
 import ./src/tree { Tree, may_run_together, root }
 import ./src/work { Work }
-import ./src/world { Action, Status, World, cancels_only, net_starts, times_listed, turns_taken }
+import ./src/world {
+  Action, Status, World, cancels_only, net_starts, times_canceled, times_listed, turns_taken,
+}
 
-// Only these can reach an action, so their claims cover every call that's made about one.
+// Only these can reach the World, so their claims cover every call that's made to it.
+claim never uses World.check except [Villager.tick]
 claim never uses World.start except [Villager.tick]
 claim never uses World.step except [Villager.tick]
 claim never uses World.cancel except [Villager.tick, Villager.stop]
@@ -19,6 +22,7 @@ pub type Villager { id: Int, tree: Tree, progress: Progress, running: List<Actio
   // Between calls, each group stands as its children say, and only what the tree wants is running.
   claim @progress.is_settled(@tree)
   claim every action in @running { is_wanted(@tree.nodes, @progress.marks, action.id) }
+  claim @running.is_empty() or @progress.marks[root] == :running
 
 // How many times an action is under way at this point in a call, going by what the World has seen.
 spec fn under_way(on_entry: [Action], id: Size) -> Int {
@@ -30,6 +34,16 @@ spec fn counts_turns(has_had_turn: [Bool]) -> Bool {
   every id: Size {
     turns_taken(id) == if has_had_turn.get(id) == true { 1 } else { 0 }
   }
+}
+
+spec fn cancels_only_dropped() -> Bool {
+  every id: Size {
+    if every Progress.wanted_actions returned wanted { wanted.has(id) } { times_canceled(id) == 0 }
+  }
+}
+
+spec fn is_line_of(tree: Tree, action: Action) -> Bool {
+  tree.nodes.get(action.id) is some(node) and node.kind is :action and node.name == action.name
 }
 
 // Makes a villager who hasn't begun anything. The callbacks get `id`, to say who they're about.
@@ -88,7 +102,15 @@ export fn Villager.tick(edit self) -> Status {
     @running.is_empty()
   }
 
+  // **Carry on.** An action that each of the tick's decisions wants isn't canceled.
+  claim if succeeds { cancels_only_dropped() }
+
+  // The engine is told the name that's on the action's line.
+  claim before World.start(_, action) { is_line_of(old @tree, action) }
+  claim before World.step(_, action) { is_line_of(old @tree, action) }
+
   // **No sharing.** Every call is about this villager.
+  claim before World.check(villager, _) { villager == old @id }
   claim @id == old @id
   claim before World.start(villager, _) { villager == old @id }
   claim before World.step(villager, _) { villager == old @id }
@@ -108,7 +130,7 @@ export fn Villager.tick(edit self) -> Status {
     decreases has_had_turn.count(has_had => not has_had)
     invariant every id: Size { work.times_held(id) == under_way(old @running, id) }
     invariant counts_turns(has_had_turn)
-    invariant work.villager == @id and cancels_only(@id)
+    invariant work.villager == @id and cancels_only(@id) and cancels_only_dropped()
     invariant @progress.is_sound(@tree)
 
     status = @progress.decide(@tree, @id)
@@ -127,7 +149,7 @@ export fn Villager.tick(edit self) -> Status {
       invariant not has_finished and has_had_turn.count(has_had => not has_had) <= turns_left
       invariant every each: Size { work.times_held(each) == under_way(old @running, each) }
       invariant every each: Size { wanted.has(each) or work.times_held(each) == 0 }
-      invariant @progress.marks == decided
+      invariant @progress.marks == decided and cancels_only_dropped()
 
       if replace(edit has_had_turn[id], true) { continue }
 
@@ -163,6 +185,10 @@ export fn Villager.stop(edit self) {
 // Says what the villager is doing and why, as of the last tick. It makes no callbacks.
 export fn Villager.explain(self) -> Explanation {
   claim if result is :busy(activities) { activities.map(activity => activity.action) == @running }
+  claim (result is :busy(_)) == (@progress.marks[root] == :running)
+  claim (result is :finished) == (@progress.marks[root] == :succeeded)
+  claim (result is :stuck(_)) == (@progress.marks[root] == :failed)
+  claim result is :busy(_) or @running.is_empty()
 
   explanation.explain(@tree, @progress, @running)
 }

@@ -1,7 +1,9 @@
 // Keeps track of the actions that a villager has started and not yet ended. Nothing else starts,
 // continues or cancels an action, so each one ends exactly once whatever the tree decides.
 
-import ./world { Action, Status, World, cancels_only, net_starts, times_listed, turns_taken }
+import ./world {
+  Action, Status, World, cancels_only, net_starts, times_canceled, times_listed, turns_taken,
+}
 
 // An action that's running. If a callback returns an error or panics, the call is aborted and the
 // villager is lost, so this cleanup is the last chance to give back what the action holds.
@@ -72,6 +74,10 @@ pub fn Work.keep_only(edit self, wanted: [Size]) {
   }
 
   claim every id: Size { wanted.has(id) or @times_held(id) == 0 }
+  claim if succeeds {
+    every id in wanted { times_canceled(id) == 0 }
+  }
+
   claim @villager == old @villager
   claim if succeeds { cancels_only(@villager) }
 

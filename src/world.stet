@@ -26,7 +26,11 @@ pub port World {
 pub spec fn net_starts(id: Size) -> Int {
   World.start.calls.count(call => call.args.action.id == id and call.result == :running)
     - World.step.calls.count(call => call.args.action.id == id and call.result != :running)
-    - World.cancel.calls.count(call => call.args.action.id == id)
+    - times_canceled(id)
+}
+
+pub spec fn times_canceled(id: Size) -> Int {
+  World.cancel.calls.count(call => call.args.action.id == id)
 }
 
 // How many times an action has been started or continued in this call.
