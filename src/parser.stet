@@ -81,6 +81,10 @@ fn significant_lines(source: Str) -> List<Line> {
 
 fn Line.has(self, take mistake: Mistake) -> BadTree { BadTree { line: @number, mistake } }
 
+spec fn is_numbered(node: Node, vocabulary: Vocabulary) -> Bool {
+  if node.kind is :test(test) { vocabulary.conditions.get(test.condition) == node.name }
+}
+
 // Reads the next line, and all that's indented below it.
 // allow(deep-input): it refuses to go below max_levels.
 fn Parser.read_branch(edit self, parent: Size?, level: Int) fails BadTree {
@@ -97,11 +101,13 @@ fn Parser.read_branch(edit self, parent: Size?, level: Int) fails BadTree {
 
   claim if succeeds {
     every each in first..@nodes.size {
-      is_branch(@nodes, each) and is_watched_rightly(@nodes, each)
+      is_branch(@nodes, each)
+        and is_watched_rightly(@nodes, each)
+        and is_numbered(@nodes[each], @vocabulary)
     }
   }
 
-  claim @lines.size == old @lines.size
+  claim @lines.size == old @lines.size and @vocabulary == old @vocabulary
 
   id = @nodes.size
   line = @lines[id]
@@ -127,6 +133,8 @@ fn Parser.read_branch(edit self, parent: Size?, level: Int) fails BadTree {
 
     invariant every each in id + 1..@nodes.size { is_branch(@nodes, each) }
     invariant every each in id + 1..@nodes.size { is_watched_rightly(@nodes, each) }
+    invariant @vocabulary == old @vocabulary
+      and every each in id..@nodes.size { is_numbered(@nodes[each], @vocabulary) }
 
     if kind is not :group(_) { fail child.has(:child_of_leaf) }
 

@@ -1,12 +1,18 @@
 // Remembers a villager's place in a tree, and decides from it which actions should be running.
 // Deciding only checks conditions, so the caller can cancel the old actions before it starts any.
 
+import ./changes {
+  are_fresh, is_as_answered, is_as_told, is_in_done_step, is_outcome, siblings_are_beside, was_told,
+}
 import ./marks {
   are_settled, are_sound, differ_only_in, one_mark_changes, parent_runs, is_settled, is_wanted,
   has_more_to_do, nothing_below, others_are_unaffected, stands_as, runs_if_it_wants,
   wanted_may_run_together,
 }
-import ./tree { Group, Node, Nodes, Test, Tree, is_below, is_nested, may_run_together, root }
+import ./tree {
+  Group, Node, Nodes, Test, Tree, is_below, is_nested, may_run_together, numbers_name_conditions,
+  root,
+}
 import ./world { Status, World }
 
 // Has a mark for each node, which says how it stood at the last decision. A node that the decision
@@ -37,6 +43,20 @@ pub fn Progress.new(tree: Tree) -> Progress {
 pub fn Progress.decide(edit self, tree: Tree, villager: Int) -> Status {
   proved require @is_sound(tree)
   claim @is_settled(tree) and @marks[root] == result
+
+  // It makes up no outcome. Each is one that it was given, or a condition's new answer.
+  claim every id, node in tree.nodes {
+    if is_outcome(node, @marks[id]) {
+      @marks[id] == (old @marks)[id] or is_as_told(node, @marks[id])
+    }
+  }
+
+  // Each condition that counts has been asked again, unless it's in a step that was already done.
+  claim every id, node in tree.nodes {
+    if node.kind is :test(_) and @marks[id] is not none {
+      is_as_told(node, @marks[id]) or is_in_done_step(tree.nodes, old @marks, root, id)
+    }
+  }
 
   var decision = Decision {
     nodes: tree.nodes.value,
@@ -137,7 +157,27 @@ pub fn Progress.is_over(self) -> Bool { @marks[root] is some(:succeeded | :faile
 
 // One walk down the tree, during which the world stands still.
 type Decision { nodes: read Nodes, villager: Int, marks: List<Status?>, answers: List<Bool?> }
-  claim is_nested(@nodes) and @marks.size == @nodes.size
+  claim is_nested(@nodes) and numbers_name_conditions(@nodes) and @marks.size == @nodes.size
+
+// Whether it has only worked on these nodes, and has taken each new outcome from the World.
+spec fn Decision.follows(self, before: Decision, start: Int, end: Int) -> Bool {
+  @nodes == before.nodes
+    and differ_only_in(before.marks, @marks, start, end)
+    and @answers.size == before.answers.size
+    and every at, answer in before.answers { answer is none or @answers[at] == answer }
+    and every node in @nodes {
+      if node.kind is :test(test)
+          and test.condition < @answers.size
+          and @answers[test.condition] is some(answer) {
+        before.answers[test.condition] == answer or was_told(node.name, answer)
+      }
+    }
+    and every id, node in @nodes {
+      if is_outcome(node, @marks[id]) {
+        @marks[id] == before.marks[id] or is_as_answered(node, @marks[id], @answers)
+      }
+    }
+}
 
 // A rehearsal asks whether a branch that failed could go differently now. It checks each condition
 // afresh, and supposes that each action would end as it did before. Simply running the branch again
@@ -146,8 +186,9 @@ type Walk = real | rehearsal
 
 fn Decision.visit(edit self, id: Size, walk: Walk) -> Status {
   proved require id < @nodes.size and are_sound(@nodes, @marks, id, @nodes[id].end)
-  claim @nodes == old @nodes and differ_only_in(old @marks, @marks, id, @nodes[id].end)
+  claim @follows(old self, id, @nodes[id].end)
   claim @marks[id] == result and are_settled(@nodes, @marks, id, @nodes[id].end)
+  claim are_fresh(@nodes, old @marks, @marks, @answers, id, @nodes[id].end, walk is :real)
   decreases (@nodes.size - id, 2)
 
   prove every below in id..@nodes[id].end {
@@ -169,8 +210,10 @@ fn Decision.visit(edit self, id: Size, walk: Walk) -> Status {
 
 fn Decision.evaluate(edit self, id: Size, walk: Walk) -> Status {
   proved require id < @nodes.size and are_sound(@nodes, @marks, id, @nodes[id].end)
-  claim @nodes == old @nodes and differ_only_in(old @marks, @marks, id, @nodes[id].end)
+  proved require walk is :rehearsal or @marks[id] != :failed
+  claim @follows(old self, id, @nodes[id].end)
   claim @marks[id] == result and are_settled(@nodes, @marks, id, @nodes[id].end)
+  claim are_fresh(@nodes, old @marks, @marks, @answers, id, @nodes[id].end, walk is :real)
   decreases (@nodes.size - id, 1)
 
   node = @nodes[id]
@@ -188,16 +231,19 @@ fn Decision.evaluate(edit self, id: Size, walk: Walk) -> Status {
 // The parts that would still fail stay as they are.
 fn Decision.start_over(edit self, id: Size) {
   proved require id < @nodes.size and are_sound(@nodes, @marks, id, @nodes[id].end)
-  claim @nodes == old @nodes and differ_only_in(old @marks, @marks, id, @nodes[id].end)
-  claim are_sound(@nodes, @marks, id, @nodes[id].end)
+  claim @follows(old self, id, @nodes[id].end)
+  claim are_sound(@nodes, @marks, id, @nodes[id].end) and @answers == old @answers
+  claim if (old @marks)[id] != :failed { @marks[id] != :failed }
   decreases @nodes.size - id
 
   if @marks[id] is none or @marks[id] == :failed { return }
 
   @marks[id] = :running
   for child in @nodes[id].children {
-    invariant @nodes == old @nodes and differ_only_in(old @marks, @marks, id, @nodes[id].end)
-    invariant @marks[id] == :running and are_sound(@nodes, @marks, id, @nodes[id].end)
+    invariant @follows(old self, id, @nodes[id].end)
+    invariant @marks[id] == :running
+      and are_sound(@nodes, @marks, id, @nodes[id].end)
+      and @answers == old @answers
 
     spec before = @marks
     @start_over(child)
@@ -214,8 +260,9 @@ fn Decision.passes(edit self, test: Test, name: Str) -> Bool {
 fn Decision.visit_children(edit self, id: Size, group: Group, walk: Walk) -> Status {
   proved require id < @nodes.size and @nodes[id].kind == :group(group)
   proved require are_sound(@nodes, @marks, id + 1, @nodes[id].end)
-  claim @nodes == old @nodes and differ_only_in(old @marks, @marks, id + 1, @nodes[id].end)
+  claim @follows(old self, id + 1, @nodes[id].end)
   claim are_settled(@nodes, @marks, id + 1, @nodes[id].end)
+  claim are_fresh(@nodes, old @marks, @marks, @answers, id + 1, @nodes[id].end, walk is :real)
   claim stands_as(result, group, @nodes[id].children, @marks)
   decreases (@nodes.size - id, 0)
 
@@ -225,7 +272,8 @@ fn Decision.visit_children(edit self, id: Size, group: Group, walk: Walk) -> Sta
   for at, child in children {
     spec next = children.get(at) else @nodes[id].end
 
-    invariant @nodes == old @nodes and differ_only_in(old @marks, @marks, id + 1, @nodes[id].end)
+    invariant @follows(old self, id + 1, next)
+    invariant are_fresh(@nodes, old @marks, @marks, @answers, id + 1, next, walk is :real)
     invariant are_settled(@nodes, @marks, id + 1, next)
       and are_sound(@nodes, @marks, next, @nodes[id].end)
     invariant every i in 0..at { @marks[children[i]] is some(mark) and goes_on(group, mark) }
@@ -233,7 +281,9 @@ fn Decision.visit_children(edit self, id: Size, group: Group, walk: Walk) -> Sta
     invariant status is :running or status == if group is :fallback { :failed } else { :succeeded }
 
     spec before = @marks
+    proof siblings_are_beside(@nodes, old @marks, before, id, child)
     child_status = @visit(child, walk)
+    prove are_fresh(@nodes, old @marks, @marks, @answers, id + 1, @nodes[child].end, walk is :real)
     proof others_are_unaffected(@nodes, before, @marks, child)
     if child_status is :running { status = :running }
     if goes_on(group, child_status) { continue }
@@ -241,14 +291,12 @@ fn Decision.visit_children(edit self, id: Size, group: Group, walk: Walk) -> Sta
     // This child speaks for the group, so nothing else in it may run.
     spec visited = @marks
     for other_at, other in children {
-      invariant @nodes == old @nodes and differ_only_in(old @marks, @marks, id + 1, @nodes[id].end)
+      spec reached = max(@nodes[child].end, children.get(other_at) else @nodes[id].end)
+
+      invariant @follows(old self, id + 1, @nodes[id].end)
       invariant are_sound(@nodes, @marks, id + 1, @nodes[id].end)
-      invariant are_settled(
-        @nodes,
-        @marks,
-        id + 1,
-        max(@nodes[child].end, children.get(other_at) else @nodes[id].end),
-      )
+      invariant are_settled(@nodes, @marks, id + 1, reached)
+      invariant are_fresh(@nodes, old @marks, @marks, @answers, id + 1, reached, walk is :real)
       invariant every i, each in children {
         @marks[each]
           == if i < other_at and (i > at or (i < at and visited[each] == :running)) {

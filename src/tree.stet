@@ -32,12 +32,12 @@ pub type Nodes = List<Node>
 
 // A behavior tree, which any number of villagers can share.
 pub type Tree { pub readonly nodes: Frozen<Nodes>, pub readonly condition_count: Size }
-  claim is_tree(@nodes) and is_nested(@nodes)
+  claim is_tree(@nodes) and is_nested(@nodes) and numbers_name_conditions(@nodes)
 
 pub const root = 0
 
 pub fn Tree.new(take nodes: Nodes, condition_count: Size) -> Tree {
-  proved require is_tree(nodes)
+  proved require is_tree(nodes) and numbers_name_conditions(nodes)
 
   proof trees_are_nested(nodes)
   Tree { nodes: Frozen.of(nodes), condition_count }
@@ -74,6 +74,19 @@ pub spec fn is_watched_rightly(nodes: [Node], id: Int) -> Bool {
 }
 
 pub spec fn is_while(node: Node) -> Bool { node.kind is :test(_) and node.is_watched }
+
+// Whether lines that share a condition's number, and so its answer, are about the same condition.
+pub spec fn numbers_name_conditions(nodes: [Node]) -> Bool {
+  opaque
+
+  every one in nodes {
+    every other in nodes {
+      if one.kind is :test(a) and other.kind is :test(b) and a.condition == b.condition {
+        one.name == other.name
+      }
+    }
+  }
+}
 
 pub spec fn is_in_branch(nodes: [Node], id: Int, branch: Int) -> Bool {
   nodes.get(branch) is some(node) and branch <= id < node.end

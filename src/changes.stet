@@ -1,0 +1,73 @@
+// Says how one decision may change a villager's marks, for claims. It follows NOTES.md, and calls
+// none of the code that makes a decision.
+
+part proofs/changes
+
+import ./marks { mark_of }
+import ./tree { Node, encloses, is_below, is_in_branch, is_nested }
+import ./world { Status, World }
+
+// Whether a node is in a branch that has failed. Only the branches from `top` on count.
+pub spec fn is_in_failure(nodes: [Node], marks: [Status?], top: Int, id: Int) -> Bool {
+  any branch in top..=id {
+    is_in_branch(nodes, id, branch) and mark_of(marks, branch) == :failed
+  }
+}
+
+// Whether it's a step that has succeeded, and that a decision shouldn't look at again.
+pub spec fn is_done(nodes: [Node], marks: [Status?], top: Int, id: Int) -> Bool {
+  nodes.get(id) is some(node)
+    and not node.is_watched
+    and mark_of(marks, id) == :succeeded
+    and not is_in_failure(nodes, marks, top, id)
+}
+
+pub spec fn is_in_done_step(nodes: [Node], marks: [Status?], top: Int, id: Int) -> Bool {
+  any step in top..=id {
+    is_in_branch(nodes, id, step) and is_done(nodes, marks, top, step)
+  }
+}
+
+// Whether the World has given this answer during the call.
+pub spec fn was_told(condition: Text, answer: Bool) -> Bool {
+  any World.check(_, asked) returned told { asked == condition and told == answer }
+}
+
+// Whether a condition's mark is what the World has said during the call.
+pub spec fn is_as_told(node: Node, mark: Status?) -> Bool {
+  node.kind is :test(test)
+    and mark is some(:succeeded | :failed)
+    and was_told(node.name, (mark == :succeeded) == test.expected)
+}
+
+// The same, going by the answers that a decision has collected.
+pub spec fn is_as_answered(node: Node, mark: Status?, answers: [Bool?]) -> Bool {
+  :test(test) = node.kind else return false
+  test.condition < answers.size
+    and answers[test.condition] is some(answer)
+    and mark == if answer == test.expected { :succeeded } else { :failed }
+}
+
+// Whether it's an action or a condition that has succeeded or failed.
+pub spec fn is_outcome(node: Node, mark: Status?) -> Bool {
+  node.kind is not :group(_) and mark is some(:succeeded | :failed)
+}
+
+// Whether each condition that has an outcome in these nodes has just been answered that way. In a
+// real walk, those that were in a done step needn't be.
+pub spec fn are_fresh(
+  nodes: [Node],
+  before: [Status?],
+  after: [Status?],
+  answers: [Bool?],
+  top: Int,
+  end: Int,
+  is_real: Bool,
+) -> Bool {
+  every id in top..end {
+    if nodes.get(id) is some(node) and node.kind is :test(_) and mark_of(after, id) is not none {
+      is_as_answered(node, mark_of(after, id), answers)
+        or (is_real and is_in_done_step(nodes, before, top, id))
+    }
+  }
+}
