@@ -71,3 +71,41 @@ pub spec fn are_fresh(
     }
   }
 }
+
+// Whether each done step among these nodes is still done, or else has been dropped.
+pub spec fn stay_done(
+  nodes: [Node],
+  before: [Status?],
+  after: [Status?],
+  top: Int,
+  end: Int,
+) -> Bool {
+  every id in top..end {
+    if is_done(nodes, before, top, id) { mark_of(after, id) is none | some(:succeeded) }
+  }
+}
+
+// Whether an action's success in a branch that had failed is kept only in one that still fails.
+pub spec fn retries_start_over(
+  nodes: [Node],
+  before: [Status?],
+  after: [Status?],
+  top: Int,
+  end: Int,
+) -> Bool {
+  every id in top..end {
+    if nodes.get(id) is some(node)
+        and node.kind is :action
+        and mark_of(after, id) == :succeeded
+        and is_in_failure(nodes, before, top, id) {
+      is_in_failure(nodes, after, top, id)
+    }
+  }
+}
+
+// Whether every success among these nodes is in a branch that has failed.
+pub spec fn has_no_credit(nodes: [Node], marks: [Status?], top: Int, end: Int) -> Bool {
+  every id in top..end {
+    if mark_of(marks, id) == :succeeded { is_in_failure(nodes, marks, top, id) }
+  }
+}

@@ -2,7 +2,8 @@
 // Deciding only checks conditions, so the caller can cancel the old actions before it starts any.
 
 import ./changes {
-  are_fresh, is_as_answered, is_as_told, is_in_done_step, is_outcome, siblings_are_beside, was_told,
+  are_fresh, is_as_answered, is_as_told, is_in_done_step, is_outcome, siblings_are_beside,
+  stay_done, retries_start_over, has_no_credit, was_told,
 }
 import ./marks {
   are_settled, are_sound, differ_only_in, one_mark_changes, parent_runs, is_settled, is_wanted,
@@ -57,6 +58,11 @@ pub fn Progress.decide(edit self, tree: Tree, villager: Int) -> Status {
       is_as_told(node, @marks[id]) or is_in_done_step(tree.nodes, old @marks, root, id)
     }
   }
+
+  // A step that's done isn't begun again, unless it's in a branch that had failed. If such a branch
+  // is tried again, none of its earlier work counts.
+  claim stay_done(tree.nodes, old @marks, @marks, root, @marks.size)
+  claim retries_start_over(tree.nodes, old @marks, @marks, root, @marks.size)
 
   var decision = Decision {
     nodes: tree.nodes.value,
@@ -189,6 +195,11 @@ fn Decision.visit(edit self, id: Size, walk: Walk) -> Status {
   claim @follows(old self, id, @nodes[id].end)
   claim @marks[id] == result and are_settled(@nodes, @marks, id, @nodes[id].end)
   claim are_fresh(@nodes, old @marks, @marks, @answers, id, @nodes[id].end, walk is :real)
+  claim if walk is :real { stay_done(@nodes, old @marks, @marks, id, @nodes[id].end) }
+  claim if walk is :real {
+    retries_start_over(@nodes, old @marks, @marks, id, @nodes[id].end)
+  }
+
   decreases (@nodes.size - id, 2)
 
   prove every below in id..@nodes[id].end {
@@ -210,10 +221,18 @@ fn Decision.visit(edit self, id: Size, walk: Walk) -> Status {
 
 fn Decision.evaluate(edit self, id: Size, walk: Walk) -> Status {
   proved require id < @nodes.size and are_sound(@nodes, @marks, id, @nodes[id].end)
-  proved require walk is :rehearsal or @marks[id] != :failed
+  proved require if walk is :real {
+    @marks[id] != :failed and (@marks[id] != :succeeded or @nodes[id].is_watched)
+  }
+
   claim @follows(old self, id, @nodes[id].end)
   claim @marks[id] == result and are_settled(@nodes, @marks, id, @nodes[id].end)
   claim are_fresh(@nodes, old @marks, @marks, @answers, id, @nodes[id].end, walk is :real)
+  claim if walk is :real { stay_done(@nodes, old @marks, @marks, id, @nodes[id].end) }
+  claim if walk is :real {
+    retries_start_over(@nodes, old @marks, @marks, id, @nodes[id].end)
+  }
+
   decreases (@nodes.size - id, 1)
 
   node = @nodes[id]
@@ -233,13 +252,21 @@ fn Decision.start_over(edit self, id: Size) {
   proved require id < @nodes.size and are_sound(@nodes, @marks, id, @nodes[id].end)
   claim @follows(old self, id, @nodes[id].end)
   claim are_sound(@nodes, @marks, id, @nodes[id].end) and @answers == old @answers
-  claim if (old @marks)[id] != :failed { @marks[id] != :failed }
+  claim if (old @marks)[id] is some(:running | :succeeded) { @marks[id] == :running }
+  claim has_no_credit(@nodes, @marks, id, @nodes[id].end)
   decreases @nodes.size - id
+
+  prove every below in id..@nodes[id].end {
+    if @marks[id] is none { @marks[below] is none }
+  } by {
+    nothing_below(@nodes, @marks, id, below)
+  }
 
   if @marks[id] is none or @marks[id] == :failed { return }
 
   @marks[id] = :running
-  for child in @nodes[id].children {
+  for at, child in @nodes[id].children {
+    invariant has_no_credit(@nodes, @marks, id, @nodes[id].children.get(at) else @nodes[id].end)
     invariant @follows(old self, id, @nodes[id].end)
     invariant @marks[id] == :running
       and are_sound(@nodes, @marks, id, @nodes[id].end)
@@ -263,6 +290,14 @@ fn Decision.visit_children(edit self, id: Size, group: Group, walk: Walk) -> Sta
   claim @follows(old self, id + 1, @nodes[id].end)
   claim are_settled(@nodes, @marks, id + 1, @nodes[id].end)
   claim are_fresh(@nodes, old @marks, @marks, @answers, id + 1, @nodes[id].end, walk is :real)
+  claim if walk is :real {
+    stay_done(@nodes, old @marks, @marks, id + 1, @nodes[id].end)
+  }
+
+  claim if walk is :real {
+    retries_start_over(@nodes, old @marks, @marks, id + 1, @nodes[id].end)
+  }
+
   claim stands_as(result, group, @nodes[id].children, @marks)
   decreases (@nodes.size - id, 0)
 
@@ -274,6 +309,8 @@ fn Decision.visit_children(edit self, id: Size, group: Group, walk: Walk) -> Sta
 
     invariant @follows(old self, id + 1, next)
     invariant are_fresh(@nodes, old @marks, @marks, @answers, id + 1, next, walk is :real)
+    invariant if walk is :real { stay_done(@nodes, old @marks, @marks, id + 1, next) }
+    invariant if walk is :real { retries_start_over(@nodes, old @marks, @marks, id + 1, next) }
     invariant are_settled(@nodes, @marks, id + 1, next)
       and are_sound(@nodes, @marks, next, @nodes[id].end)
     invariant every i in 0..at { @marks[children[i]] is some(mark) and goes_on(group, mark) }
@@ -283,6 +320,7 @@ fn Decision.visit_children(edit self, id: Size, group: Group, walk: Walk) -> Sta
     spec before = @marks
     proof siblings_are_beside(@nodes, old @marks, before, id, child)
     child_status = @visit(child, walk)
+    proof siblings_are_beside(@nodes, @marks, @marks, id, child)
     prove are_fresh(@nodes, old @marks, @marks, @answers, id + 1, @nodes[child].end, walk is :real)
     proof others_are_unaffected(@nodes, before, @marks, child)
     if child_status is :running { status = :running }
@@ -297,6 +335,11 @@ fn Decision.visit_children(edit self, id: Size, group: Group, walk: Walk) -> Sta
       invariant are_sound(@nodes, @marks, id + 1, @nodes[id].end)
       invariant are_settled(@nodes, @marks, id + 1, reached)
       invariant are_fresh(@nodes, old @marks, @marks, @answers, id + 1, reached, walk is :real)
+      invariant if walk is :real { stay_done(@nodes, old @marks, @marks, id + 1, reached) }
+      invariant if walk is :real {
+        retries_start_over(@nodes, old @marks, @marks, id + 1, reached)
+      }
+
       invariant every i, each in children {
         @marks[each]
           == if i < other_at and (i > at or (i < at and visited[each] == :running)) {

@@ -14,6 +14,7 @@ pub proof fn siblings_are_beside(
   require every id in child..nodes[child].end { mark_of(marks, id) == mark_of(others, id) }
   claim every id in child..nodes[child].end {
     is_in_failure(nodes, marks, group + 1, id) == is_in_failure(nodes, others, child, id)
+      and is_done(nodes, marks, group + 1, id) == is_done(nodes, others, child, id)
       and is_in_done_step(nodes, marks, group + 1, id) == is_in_done_step(nodes, others, child, id)
   }
 
