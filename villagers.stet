@@ -1,13 +1,14 @@
 // Runs villagers' behavior trees for a game whose world, movement and clock stay in Rust.
 
 import ./src/explanation { Explanation }
-import ./src/marks { is_wanted }
+import ./src/marks { is_wanted, mark_of }
 import ./src/parser
 import ./src/progress { Progress }
 import ./src/tree { Tree, may_run_together, root }
 import ./src/work { Work }
 import ./src/world {
   Action, Status, World, cancels_only, net_starts, times_canceled, times_listed, turns_taken,
+  was_reported,
 }
 
 // Only these can reach the World, so their claims cover every call that's made to it.
@@ -36,12 +37,26 @@ spec fn counts_turns(has_had_turn: [Bool]) -> Bool {
   }
 }
 
+// Whether no action has been canceled that every decision so far has wanted.
 spec fn cancels_only_dropped() -> Bool {
   every id: Size {
     if every Progress.wanted_actions returned wanted { wanted.has(id) } { times_canceled(id) == 0 }
   }
 }
 
+// Whether each action that has ended had done so on entry, or else the World has just said so.
+spec fn endings_are_real(tree: Tree, on_entry: Progress, progress: Progress) -> Bool {
+  every id, mark in progress.marks {
+    if tree.nodes.get(id) is some(node)
+        and node.kind is :action
+        and mark is some(status)
+        and status is not :running {
+      mark_of(on_entry.marks, id) == status or was_reported(id, status)
+    }
+  }
+}
+
+// Whether it's one of the tree's `do` lines, under that line's name.
 spec fn is_line_of(tree: Tree, action: Action) -> Bool {
   tree.nodes.get(action.id) is some(node) and node.kind is :action and node.name == action.name
 }
@@ -49,6 +64,7 @@ spec fn is_line_of(tree: Tree, action: Action) -> Bool {
 // Makes a villager who hasn't begun anything. The callbacks get `id`, to say who they're about.
 export fn Villager.new(id: Int, tree: Tree) -> Villager {
   claim result.id == id and result.running.is_empty()
+  claim identical(result.tree, tree) and every mark in result.progress.marks { mark is none }
 
   Villager { id, tree, progress: Progress.new(tree) }
 }
@@ -72,7 +88,7 @@ export fn Villager.tick(edit self) -> Status {
       and every id: Size { wanted.has(id) or under_way(old @running, id) == 0 }
   }
 
-  // Whatever the decision was, an action starts only beside those in other branches of a parallel.
+  // An action starts only beside those that are in other branches of a parallel group.
   claim before World.start(_, action) {
     every id: Size {
       if under_way(old @running, id) > 0 { may_run_together(old @tree.nodes, id, action.id) }
@@ -87,12 +103,18 @@ export fn Villager.tick(edit self) -> Status {
 
   claim every id: Size { turns_taken(id) <= 1 }
 
-  // Those are the actions that the tree has reached, and the result is how its top line stands.
+  // Each action that the tree has reached has had a turn, and the result is how its top line
+  // stands.
   claim every id: Size {
     if is_wanted(@tree.nodes, @progress.marks, id) { turns_taken(id) == 1 }
   }
 
   claim identical(@tree, old @tree) and @progress.marks[root] == result
+
+  // The wanted actions always come from a new decision.
+  claim before Progress.wanted_actions(_, _) {
+    Progress.decide.calls.size == Progress.wanted_actions.calls.size + 1
+  }
 
   // A villager whose tree is running has done something, and one whose tree has ended holds
   // nothing.
@@ -104,6 +126,12 @@ export fn Villager.tick(edit self) -> Status {
 
   // **Carry on.** An action that each of the tick's decisions wants isn't canceled.
   claim if succeeds { cancels_only_dropped() }
+
+  // The tree begins again just when the last tick ended it.
+  claim (Progress.new called) == (old @progress.marks[root] is some(:succeeded | :failed))
+
+  // **True reasons.** An action counts as succeeded or failed only if the World said so.
+  claim endings_are_real(@tree, old @progress, @progress)
 
   // The engine is told the name that's on the action's line.
   claim before World.start(_, action) { is_line_of(old @tree, action) }
@@ -131,7 +159,8 @@ export fn Villager.tick(edit self) -> Status {
     invariant every id: Size { work.times_held(id) == under_way(old @running, id) }
     invariant counts_turns(has_had_turn)
     invariant work.villager == @id and cancels_only(@id) and cancels_only_dropped()
-    invariant @progress.is_sound(@tree)
+    invariant @progress.is_sound(@tree) and endings_are_real(@tree, old @progress, @progress)
+    invariant Progress.decide.calls.size == Progress.wanted_actions.calls.size
 
     status = @progress.decide(@tree, @id)
     wanted = @progress.wanted_actions(@tree)
@@ -141,6 +170,7 @@ export fn Villager.tick(edit self) -> Status {
 
     // An action that finishes changes what should run, so the others wait for a new decision.
     var has_finished = false
+    prove endings_are_real(@tree, old @progress, @progress)
     spec decided = @progress.marks
     spec turns_left = has_had_turn.count(has_had => not has_had)
     for at, id in wanted {
@@ -153,6 +183,7 @@ export fn Villager.tick(edit self) -> Status {
 
       if replace(edit has_had_turn[id], true) { continue }
 
+      prove wanted.has(id) and is_wanted(old @tree.nodes, decided, id)
       outcome = work.advance(Action { id, name: @tree.nodes[id].name })
       @progress.record(@tree, id, outcome)
       has_finished = outcome is not :running
@@ -175,6 +206,9 @@ export fn Villager.stop(edit self) {
   claim every id: Size { under_way(old @running, id) == 0 }
   claim @id == old @id
   claim if succeeds { cancels_only(@id) }
+
+  // The villager's place is forgotten.
+  claim every mark in @progress.marks { mark is none }
 
   var work = Work.resume(@id, replace(edit @running, []))
   work.keep_only([])

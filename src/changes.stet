@@ -53,6 +53,20 @@ pub spec fn is_outcome(node: Node, mark: Status?) -> Bool {
   node.kind is not :group(_) and mark is some(:succeeded | :failed)
 }
 
+// Whether no action or condition has a new outcome, apart from this one.
+pub spec fn adds_only_outcome(
+  nodes: [Node],
+  before: [Status?],
+  after: [Status?],
+  action: Int,
+) -> Bool {
+  every id, node in nodes {
+    if id != action and is_outcome(node, mark_of(after, id)) {
+      mark_of(after, id) == mark_of(before, id)
+    }
+  }
+}
+
 // Whether each condition that has an outcome in these nodes has just been answered that way. In a
 // real walk, those that were in a done step needn't be.
 pub spec fn are_fresh(

@@ -2,12 +2,12 @@
 // Deciding only checks conditions, so the caller can cancel the old actions before it starts any.
 
 import ./changes {
-  are_fresh, is_as_answered, is_as_told, is_in_done_step, is_outcome, siblings_are_beside,
-  stay_done, retries_start_over, has_no_credit, was_told,
+  adds_only_outcome, are_fresh, has_no_credit, is_as_answered, is_as_told, is_in_done_step,
+  is_outcome, retries_start_over, siblings_are_beside, stay_done, was_told,
 }
 import ./marks {
-  are_settled, are_sound, differ_only_in, one_mark_changes, parent_runs, is_settled, is_wanted,
-  has_more_to_do, nothing_below, others_are_unaffected, stands_as, runs_if_it_wants,
+  are_settled, are_sound, differ_only_in, has_more_to_do, is_settled, is_wanted, nothing_below,
+  one_mark_changes, others_are_unaffected, parent_runs, runs_if_it_wants, stands_as,
   wanted_may_run_together,
 }
 import ./tree {
@@ -104,6 +104,7 @@ pub fn Progress.wanted_actions(self, tree: Tree) -> List<Size> {
 pub fn Progress.record(edit self, tree: Tree, action: Size, status: Status) {
   proved require @is_settled(tree) and is_wanted(tree.nodes, @marks, action)
   claim @is_sound(tree) and @marks[action] == status
+  claim adds_only_outcome(tree.nodes, old @marks, @marks, action)
   claim if status is :running { @marks == old @marks }
 
   // A success leaves no group running that it has completed.
@@ -122,6 +123,7 @@ pub fn Progress.record(edit self, tree: Tree, action: Size, status: Status) {
   while tree.nodes[done].parent is some(parent) {
     decreases done
     invariant @marks.size == tree.nodes.size and done <= action < tree.nodes[done].end
+    invariant adds_only_outcome(tree.nodes, old @marks, @marks, action)
     invariant @marks[done] == :succeeded and @marks[action] == :succeeded
     invariant every id in 0..@marks.size {
       if tree.nodes[done].parent == id {
@@ -141,6 +143,7 @@ pub fn Progress.record(edit self, tree: Tree, action: Size, status: Status) {
     for at, child in group.children {
       invariant differ_only_in(unforgotten, @marks, parent + 1, group.end)
         and @marks[action] == :succeeded
+      invariant adds_only_outcome(tree.nodes, old @marks, @marks, action)
       invariant every id in 0..@marks.size { id == parent or is_settled(tree.nodes, @marks, id) }
       invariant every i, each in group.children {
         @marks[each]

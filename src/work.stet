@@ -3,6 +3,7 @@
 
 import ./world {
   Action, Status, World, cancels_only, net_starts, times_canceled, times_listed, turns_taken,
+  was_reported,
 }
 
 // An action that's running. If a callback returns an error or panics, the call is aborted and the
@@ -14,6 +15,10 @@ unique type Lease { villager: Int, action: Action } cleanup World.cancel(village
 pub type Work { pub readonly villager: Int, leases: List<Lease> }
 
 pub spec fn Work.times_held(self, id: Size) -> Int { @leases.count(lease => lease.action.id == id) }
+
+spec fn is_first_call() -> Bool {
+  World.start.calls.is_empty() and World.step.calls.is_empty() and World.cancel.calls.is_empty()
+}
 
 pub fn Work.resume(villager: Int, take actions: List<Action>) -> Work {
   claim every id: Size { result.times_held(id) == times_listed(actions, id) }
@@ -37,12 +42,18 @@ pub fn Work.pause(take self) -> List<Action> {
 
 // Continues the action if it's running, and starts it if it isn't.
 pub fn Work.advance(edit self, take action: Action) -> Status {
-  claim before World.start(_, started) {
-    started.id == action.id and (old self).times_held(action.id) == 0
+  claim before World.start(villager, started) {
+    is_first_call()
+      and villager == old @villager
+      and started == action
+      and (old self).times_held(action.id) == 0
   }
 
-  claim before World.step(_, stepped) {
-    stepped.id == action.id and (old self).times_held(action.id) > 0
+  claim before World.step(villager, stepped) {
+    is_first_call()
+      and villager == old @villager
+      and stepped == action
+      and (old self).times_held(action.id) > 0
   }
 
   claim every id: Size {
@@ -53,6 +64,11 @@ pub fn Work.advance(edit self, take action: Action) -> Status {
     turns_taken(id) == if id == action.id { 1 } else { 0 }
   }
 
+  claim every id: Size {
+    id == action.id or @times_held(id) == (old self).times_held(id)
+  }
+
+  claim was_reported(action.id, result)
   claim @villager == old @villager
   claim if succeeds { World.cancel never called }
 

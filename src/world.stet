@@ -39,6 +39,12 @@ pub spec fn turns_taken(id: Size) -> Int {
     + World.step.calls.count(call => call.args.action.id == id)
 }
 
+// Whether the World has given this answer to a `start` or a `step` of the action in this call.
+pub spec fn was_reported(id: Size, status: Status) -> Bool {
+  (any World.start(_, action) returned answer { action.id == id and answer == status })
+    or (any World.step(_, action) returned answer { action.id == id and answer == status })
+}
+
 pub spec fn cancels_only(villager: Int) -> Bool {
   every World.cancel(whose, _) returned _ { whose == villager }
 }
