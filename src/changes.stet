@@ -4,7 +4,7 @@
 part proofs/changes
 
 import ./marks { mark_of }
-import ./tree { Node, encloses, is_below, is_in_branch, is_nested }
+import ./tree { Node, is_in_branch, is_nested }
 import ./world { Status, World }
 
 // Whether a node is in a branch that has failed. Only the branches from `top` on count.

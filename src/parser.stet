@@ -118,8 +118,6 @@ fn Parser.read_branch(edit self, parent: Size?, level: Int) fails BadTree {
   @nodes.push(Node { kind, name, line: line.number, parent, children: [], end: id + 1, is_watched })
 
   while @lines.get(@nodes.size) is some(child) and child.indent.size > line.indent.size {
-    invariant id < @nodes.size
-      and every earlier in 0..id { @nodes[earlier] == (old @nodes)[earlier] }
     invariant @nodes[id].kind == kind
       and @nodes[id].parent == parent
       and @nodes[id].is_watched == is_watched

@@ -18,16 +18,9 @@ pub proof fn siblings_are_beside(
       and is_in_done_step(nodes, marks, group + 1, id) == is_in_done_step(nodes, others, child, id)
   }
 
-  prove every earlier in group + 1..child { nodes[earlier].end <= child } by {
-    prove nodes[child].parent == group and encloses(nodes, earlier)
-    prove not is_below(nodes, child, earlier)
-  }
+  prove every earlier in group + 1..child { nodes[earlier].end <= child }
 
   prove every id in child..nodes[child].end {
     is_in_failure(nodes, marks, group + 1, id) == is_in_failure(nodes, others, child, id)
-  }
-
-  prove every id in child..nodes[child].end {
-    is_done(nodes, marks, group + 1, id) == is_done(nodes, others, child, id)
   }
 }

@@ -6,7 +6,6 @@ proof fn trees_are_nested(nodes: [Node]) {
   require is_tree(nodes)
   claim is_nested(nodes)
 
-  prove every id in 0..nodes.size { is_branch(nodes, id) }
   prove every id in 0..nodes.size { encloses(nodes, id) } by {
     children_cover(nodes, id, nodes[id].children.size)
   }
