@@ -9,6 +9,10 @@
   that it could go differently, or when the tree starts over. Trying it on every tick would cancel
   the other work on every tick. So a branch with no conditions, above work that never ends, is
   tried only once.
+- **Should a branch be tried again in the same decision in which it fails?** Decided: no, it waits
+  for the next decision. That shows when a condition behind one of its finished steps has changed
+  meanwhile. The villager starts the work below it, and drops that work on the next tick although
+  nothing more has changed. Trying at once would avoid the false start.
 
 ## Rules that must always hold
 1. **Exactly once.** Every action that begins either finishes or is canceled, exactly once. Nobody
@@ -31,6 +35,7 @@
   completes its sequence, if it's the last step, and doesn't fail that sequence's `while hungry`.
 - A step that's done stays done while its sequence runs, and a `while` inside it is no longer checked.
   But a group with a `while` and no action is checked on every tick, which is how to write "or".
+  An `if` in such a group stays passed.
 - An urgent branch that succeeds completes its fallback. So emergencies belong at the top of a tree,
   since inside a sequence they would stand in for the step that they interrupted.
 - An urgent action that fails as it starts has already canceled the work below it, which begins again.

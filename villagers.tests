@@ -351,6 +351,29 @@ test "an `if` that passed in a failed branch doesn't count later" {
   expect ann.calls_of_tick() == "step knead"
 }
 
+// This is an open question in NOTES.md.
+test "a branch isn't tried again in the decision in which it fails, though it could go differently" {
+  var ann = villager_of("""
+    fallback
+      sequence
+        fallback
+          sequence
+            if hungry
+            do eat
+          do walk
+        if bucket
+      do knead
+    """)
+
+  World.set_facts(["hungry"])
+  World.finish("eat")
+  World.set_facts_after("eat", [])
+  expect ann.calls_of_tick() == "start eat (succeeded), start knead"
+  World.finish("walk")
+  expect ann.calls_of_tick() == "cancel knead, start walk (succeeded), start knead"
+  expect ann.calls_of_tick() == "step knead"
+}
+
 test "one failed emergency doesn't hide another in the same group" {
   var ann = villager_of("""
     fallback
