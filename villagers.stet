@@ -56,6 +56,8 @@ spec fn endings_are_real(tree: Tree, on_entry: Progress, progress: Progress) -> 
   }
 }
 
+spec fn is_each_turn_recorded() -> Bool { Progress.record.calls.size == Work.advance.calls.size }
+
 // Whether it's one of the tree's `do` lines, under that line's name.
 spec fn is_line_of(tree: Tree, action: Action) -> Bool {
   tree.nodes.get(action.id) is some(node) and node.kind is :action and node.name == action.name
@@ -133,6 +135,10 @@ export fn Villager.tick(edit self) -> Status {
   // **True reasons.** An action counts as succeeded or failed only if the World said so.
   claim endings_are_real(@tree, old @progress, @progress)
 
+  // Each turn's answer is recorded as it was given, before the next decision.
+  claim before Progress.record(_, _, id, status) { was_reported(id, status) }
+  claim before Progress.decide(_, _, _) { is_each_turn_recorded() }
+
   // The engine is told the name that's on the action's line.
   claim before World.start(_, action) { is_line_of(old @tree, action) }
   claim before World.step(_, action) { is_line_of(old @tree, action) }
@@ -161,6 +167,7 @@ export fn Villager.tick(edit self) -> Status {
     invariant work.villager == @id and cancels_only(@id) and cancels_only_dropped()
     invariant @progress.is_sound(@tree) and endings_are_real(@tree, old @progress, @progress)
     invariant Progress.decide.calls.size == Progress.wanted_actions.calls.size
+      and is_each_turn_recorded()
 
     status = @progress.decide(@tree, @id)
     wanted = @progress.wanted_actions(@tree)
@@ -179,7 +186,7 @@ export fn Villager.tick(edit self) -> Status {
       invariant not has_finished and has_had_turn.count(has_had => not has_had) <= turns_left
       invariant every each: Size { work.times_held(each) == under_way(old @running, each) }
       invariant every each: Size { wanted.has(each) or work.times_held(each) == 0 }
-      invariant @progress.marks == decided and cancels_only_dropped()
+      invariant @progress.marks == decided and cancels_only_dropped() and is_each_turn_recorded()
 
       if replace(edit has_had_turn[id], true) { continue }
 

@@ -107,7 +107,8 @@ pub fn Progress.record(edit self, tree: Tree, action: Size, status: Status) {
   claim adds_only_outcome(tree.nodes, old @marks, @marks, action)
   claim if status is :running { @marks == old @marks }
 
-  // A success leaves no group running that it has completed.
+  // A success leaves no group running that it has completed, whatever the conditions say now.
+  claim never uses World
   claim if status is :succeeded {
     every id in 0..@marks.size {
       is_settled(tree.nodes, @marks, id) or has_more_to_do(tree.nodes, @marks, id)
