@@ -96,24 +96,64 @@ that its actions end as they did. So put conditions in front of the actions that
 NOTES.md has the finer rules.
 
 ## What's proved
-For any tree, and any answers from the callbacks, as long as they return without an error:
+All of this holds for any tree, and any answers from the callbacks, as long as they return without
+an error.
+
+**The calls in a tick**
 - An action is never started while it's running, and never continued or canceled unless it's running.
   The library never loses track of one, and `stop` cancels each that's left, once.
-- Nothing starts until every action that the latest decision dropped has been canceled.
+- Nothing starts until every action that the latest decision dropped has been canceled. An action
+  that every decision in the tick wants isn't canceled.
+- An action starts only beside actions in other branches of a parallel group. So two steps of a
+  sequence, or two branches of a fallback, never run together.
 - When a tick returns, each action that its last decision wanted has been started or continued in that
   tick, and no other is running. None has had two turns.
-- A villager starts, continues and cancels actions only under its own id.
-- When an explanation lists actions, they're just the running ones.
+- A tick that returns `Running` has given some action a turn. Any other leaves nothing running.
+- Every callback gets the villager's own id. `start` and `step` get the name on the action's line.
 - A tick ends.
+
+**What a decision wants**
+- It wants just the actions that it has reached and that haven't ended. A running sequence is at one
+  step, with every earlier step succeeded. A running fallback is at one branch, with every earlier
+  branch failed. A running parallel group runs every branch that isn't done.
+- A sequence or a `parallel all` has succeeded only if all of its children have, and failed only if
+  one has. A fallback has succeeded only if one has, and failed only if all have. A race has ended
+  only as one of its branches did.
+- An action counts as succeeded or failed only if the engine said so, and a condition only as the
+  engine answered it.
+- Each condition that still counts is asked again in each decision, unless it's in a step that's
+  already done, or is an `if` that has passed. That covers every `while` in front of running work,
+  and every condition that rules out a more urgent branch.
+- A group is watched just if it has a `while` and no action.
+- A decision doesn't begin a done step again, unless the step is in a branch that had failed. When
+  such a branch is tried again, none of its earlier actions counts toward its success.
+- An action's success completes every group that it finishes, before any condition is asked again.
+- A tick begins the tree again only if the last one ended it. `stop` forgets the villager's place.
+
+**Explanations** say `busy`, `finished` or `stuck` as the tree stands, and list just the running
+actions.
 
 Villagers can't share progress, because each owns its own and a tree can't be changed. The compiler
 checks that.
 
+The claims are at the top of each function in villagers.stet and src/progress.stet. The terms that
+they use are defined in src/tree.stet, src/marks.stet, src/changes.stet and src/world.stet.
+
 ## What's only tested
-- **Which actions a decision wants:** that the most urgent possible branch wins, that nothing starts
-  over without cause, and when a group is done. These are tested by examples, and by random trees in
-  random worlds.
-- An explanation's reasons and wording, and reading a tree's text.
+- **Just when a failed branch is tried again.** The proofs show that a branch which is passed over
+  has an obstacle. They don't show that a failed action is remembered for long enough, or forgotten
+  soon enough, or that a tick in which nothing has changed interrupts nothing.
+- Which child decides a parallel group when several end at once, the order of turns and of cancels,
+  and that a decision asks about a condition only once.
+- An explanation's goals, reasons, passed-over branches and wording, and the action's name in an
+  explanation or a `cancel`.
+- **That a tree is the one that its text describes,** including which lines are `while`. It's only
+  proved to be a well-formed tree.
 - Canceling after a callback breaks, using one tree from several threads, and the village.
+
+Besides examples, random trees run in random worlds. tests/rules.tests checks the rules from what the
+world saw, and tests/model.tests compares every start, step, cancel and explanation with those of a
+slow, plain model. The model is a second version of the same rules, so it catches a slip in the code,
+but not a bad rule.
 
 Indexes into a tree are checked at run time, and the order of its nodes when it's loaded.
