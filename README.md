@@ -122,7 +122,7 @@ an error.
 - An action counts as succeeded or failed only if the engine said so, and a condition only as the
   engine answered it.
 - Each condition that still counts is asked again in each decision, unless it's in a step that's
-  already done, or is an `if` that has passed. That covers every `while` in front of running work,
+  already done, or is an `if` that has passed. That covers each passed `while` of a running group,
   and every condition that rules out a more urgent branch.
 - A group is watched just if it has a `while` and no action.
 - A decision doesn't begin a done step again, unless the step is in a branch that had failed. When
