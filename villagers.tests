@@ -351,8 +351,7 @@ test "an `if` that passed in a failed branch doesn't count later" {
   expect ann.calls_of_tick() == "step knead"
 }
 
-// This is an open question in NOTES.md.
-test "a branch isn't tried again in the decision in which it fails, though it could go differently" {
+test "a branch is tried again in the decision in which it fails, if it could go differently" {
   var ann = villager_of("""
     fallback
       sequence
@@ -368,9 +367,9 @@ test "a branch isn't tried again in the decision in which it fails, though it co
   World.set_facts(["hungry"])
   World.finish("eat")
   World.set_facts_after("eat", [])
-  expect ann.calls_of_tick() == "start eat (succeeded), start knead"
+  expect ann.calls_of_tick() == "start eat (succeeded), start walk"
   World.finish("walk")
-  expect ann.calls_of_tick() == "cancel knead, start walk (succeeded), start knead"
+  expect ann.calls_of_tick() == "step walk (succeeded), start knead"
   expect ann.calls_of_tick() == "step knead"
 }
 
