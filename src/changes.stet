@@ -4,7 +4,7 @@
 part proofs/changes
 
 import ./marks { mark_of }
-import ./tree { Node, is_in_branch, is_nested }
+import ./tree { Node, is_alternative, is_in_branch, is_nested }
 import ./world { Status, World }
 
 // Whether a node is in a branch that has failed. Only the branches from `top` on count.
@@ -84,6 +84,11 @@ pub spec fn are_fresh(
         or (is_real and is_in_done_step(nodes, before, top, id))
     }
   }
+}
+
+// Whether a fallback has tried this branch, and found that it fails.
+pub spec fn is_passed_over(nodes: [Node], marks: [Status?], branch: Int) -> Bool {
+  is_alternative(nodes, branch) and mark_of(marks, branch) == :failed
 }
 
 // Whether each done step among these nodes is still done, or else has been dropped.

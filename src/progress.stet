@@ -3,7 +3,7 @@
 
 import ./changes {
   adds_only_outcome, are_fresh, has_no_credit, is_as_answered, is_as_told, is_in_done_step,
-  is_outcome, retries_start_over, siblings_are_beside, stay_done, was_told,
+  is_outcome, is_passed_over, retries_start_over, siblings_are_beside, stay_done, was_told,
 }
 import ./marks {
   are_settled, are_sound, differ_only_in, has_more_to_do, is_settled, is_wanted, nothing_below,
@@ -56,6 +56,19 @@ pub fn Progress.decide(edit self, tree: Tree, villager: Int) -> Status {
   claim every id, node in tree.nodes {
     if node.kind is :test(_) and @marks[id] is not none {
       is_as_told(node, @marks[id]) or is_in_done_step(tree.nodes, old @marks, root, id)
+    }
+  }
+
+  // A branch is passed over only on what the conditions say now, including those that it had got
+  // past before it failed.
+  claim every branch, top in tree.nodes {
+    if is_passed_over(tree.nodes, @marks, branch)
+        and not is_in_done_step(tree.nodes, old @marks, root, branch) {
+      every id in branch..top.end {
+        if tree.nodes[id].kind is :test(_) and @marks[id] is not none {
+          is_as_told(tree.nodes[id], @marks[id])
+        }
+      }
     }
   }
 

@@ -92,6 +92,14 @@ pub spec fn is_in_branch(nodes: [Node], id: Int, branch: Int) -> Bool {
   nodes.get(branch) is some(node) and branch <= id < node.end
 }
 
+// Whether it's one of a fallback's branches.
+pub spec fn is_alternative(nodes: [Node], id: Int) -> Bool {
+  nodes.get(id) is some(node)
+    and node.parent is some(parent)
+    and nodes.get(parent) is some(group)
+    and group.kind is :group(:fallback)
+}
+
 // Whether the paths to two nodes part only at a parallel group, if they part at all.
 pub spec fn may_run_together(nodes: [Node], a: Int, b: Int) -> Bool {
   opaque

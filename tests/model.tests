@@ -72,6 +72,12 @@ fn Model.decide(self, id: Size, before: Standing?) -> Standing {
   if supposed.status is :failed { supposed } else { @look(id, supposed.undone(), false) }
 }
 
+// A fallback's branch that has only just failed is treated like one that failed earlier.
+fn Model.decide_branch(self, id: Size, before: Standing?) -> Standing {
+  now = @decide(id, before)
+  if now.status is :failed { @decide(id, now) } else { now }
+}
+
 // It looks at every child, and leaves it to `group_standing` to say which of them count.
 fn Model.look(self, id: Size, before: Standing?, is_supposing: Bool) -> Standing {
   entry = @sketch.entries[id]
@@ -83,7 +89,8 @@ fn Model.look(self, id: Size, before: Standing?, is_supposing: Bool) -> Standing
     }
     else => group_standing(id, entry.part, entry.children.map(child => {
       was = if before is some(group) { group.child(child) } else { none }
-      if is_supposing { @look(child, was, true) } else { @decide(child, was) }
+      if is_supposing { return @look(child, was, true) }
+      if entry.part is :fallback { @decide_branch(child, was) } else { @decide(child, was) }
     }))
   }
 }

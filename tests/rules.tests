@@ -44,19 +44,58 @@ type Audit {
   running: List<Size> = [],
   // How each action has stood since the tree last began. One that was canceled counts as failed.
   outcomes: Map<Size, Status> = Map(),
+  // How each action last ended by itself, since the tree last began.
+  endings: Map<Size, Status> = Map(),
 }
 
-// Takes the calls of one tick, and checks rules 1 and 2.
+// Whether a branch could stand this way with these facts, if each action that has ended either did
+// the same again or kept running. So it doesn't matter here which endings a villager remembers.
+fn Audit.could_be(self, id: Size, status: Status, facts: [Bool]) -> Bool {
+  entry = @sketch.entries[id]
+  goes_past: List<Status> = match entry.part {
+    :act => return status is :running or @endings.get(id) == status
+    :ask(_, _, _) => return @sketch.first_look(id, facts) == status
+    :sequence => [:succeeded]
+    :fallback => [:failed]
+    :all => [:succeeded, :running]
+    :race => [:running]
+  }
+
+  // A group stands as the child that it stops at, or else as all of its children do.
+  for child in entry.children {
+    if not goes_past.has(status) and @could_be(child, status, facts) { return true }
+    if not goes_past.any(other => @could_be(child, other, facts)) { return false }
+  }
+
+  if entry.part is :all and status is :running {
+    return entry.children.any(child => @could_be(child, status, facts))
+  }
+
+  goes_past.has(status) and entry.children.all(child => @could_be(child, status, facts))
+}
+
+// Rule 3, at the moment of a start: each branch that's more urgent would fail from its first step.
+fn Audit.expect_nothing_is_passed_over(self, start: Call) {
+  for id in @sketch.path(start.action) {
+    group = @sketch.entries[@sketch.entries[id].parent else break]
+    if group.part is not :fallback { continue }
+    expect group.children.all(other => other >= id or @could_be(other, :failed, start.facts))
+  }
+}
+
+// Takes the calls of one tick, and checks rules 1 to 3.
 fn Audit.follow(edit self, calls: [Call]) {
   for call in calls {
     expect @running.has(call.action) == (call.verb != :start)
     if call.verb is :start {
       expect @running.all(other => @sketch.may_overlap(other, call.action))
+      @expect_nothing_is_passed_over(call)
       @running.push(call.action)
     }
 
     if call.status is not :running { @running.retain(other => other != call.action) }
     @outcomes[call.action] = call.status
+    if call.verb != :cancel and call.status != :running { @endings[call.action] = call.status }
   }
 
   turns = calls.filter(call => call.verb != :cancel).map(call => call.action)
@@ -116,52 +155,74 @@ fn Audit.expect_true(self, explanation: Explanation, facts: [Bool]) {
 
 test "in a changing world, actions end once and in order, and reasons are true" (seed: Int) {
   var rng = random.new(seed)
-  sketch = Sketch.random(edit rng)
-  id = World.add(rng.below(1 << 30), actions_change_facts: true)
-  var villager = Villager.new(id, sketch.tree()), audit = Audit { sketch }
 
-  for _ in 0..40 {
-    if rng.below(2) == 0 { World.flip_a_fact(id) }
-    status = villager.tick()
-    audit.follow(World.take_calls(id))
+  for _ in 0..10 {
+    sketch = Sketch.random(edit rng)
+    id = World.add(rng.below(1 << 30), actions_change_facts: true)
+    var villager = Villager.new(id, sketch.tree()), audit = Audit { sketch }
 
-    facts = World.facts(id)
-    for action in audit.running { audit.expect_nothing_outranks(action, facts) }
-    audit.expect_true(villager.explain(), facts)
-    if status is not :running {
-      expect audit.running.is_empty()
-      audit.outcomes.clear()
+    for _ in 0..40 {
+      if rng.below(2) == 0 { World.flip_a_fact(id) }
+      status = villager.tick()
+      audit.follow(World.take_calls(id))
+
+      facts = World.facts(id)
+      for action in audit.running { audit.expect_nothing_outranks(action, facts) }
+      audit.expect_true(villager.explain(), facts)
+      if status is not :running {
+        expect audit.running.is_empty()
+        if status is :failed and sketch.entries[0].part is :fallback {
+          expect audit.could_be(0, :failed, facts)
+        }
+
+        audit.outcomes.clear()
+        audit.endings.clear()
+      }
     }
-  }
 
-  villager.stop()
-  audit.follow(World.take_calls(id))
-  expect audit.running.is_empty()
+    villager.stop()
+    audit.follow(World.take_calls(id))
+    expect audit.running.is_empty()
+  }
 }
 
 // Rule 4, for this test and the next.
 test "whatever came before, a quiet tick just continues each action" (seed: Int) {
   var rng = random.new(seed)
-  sketch = Sketch.random(edit rng)
-  id = World.add(rng.below(1 << 30), actions_change_facts: true)
-  var villager = Villager.new(id, sketch.tree()), audit = Audit { sketch }
 
-  for _ in 0..20 {
-    World.set_calm(id, false)
-    World.flip_a_fact(id)
-    _ = villager.tick()
-    audit.follow(World.take_calls(id))
+  for _ in 0..10 {
+    sketch = Sketch.random(edit rng)
+    id = World.add(rng.below(1 << 30), actions_change_facts: true)
+    var villager = Villager.new(id, sketch.tree()), audit = Audit { sketch }
 
-    // This tick starts any action that had already had its turn in the last one.
-    World.set_calm(id, true)
-    status = villager.tick()
-    audit.follow(World.take_calls(id))
-    expect (status is :running) == not audit.running.is_empty()
-    if status is not :running { continue }
+    for _ in 0..20 {
+      World.set_calm(id, false)
+      World.flip_a_fact(id)
+      was_running = villager.tick() is :running
+      busy_calls = World.take_calls(id)
+      audit.follow(busy_calls)
 
-    _ = villager.tick()
-    expect World.take_calls(id)
-      == audit.running.sorted().map(action => Call { verb: :step, action, status: :running })
+      // This tick cancels nothing, and starts only what had already had its turn in the last one.
+      World.set_calm(id, true)
+      status = villager.tick()
+      quiet_calls = World.take_calls(id)
+      audit.follow(quiet_calls)
+      if was_running {
+        expect status is :running
+        for call in quiet_calls {
+          expect call.verb != :cancel
+          expect busy_calls.any(turn => turn.verb != :cancel and turn.action == call.action)
+        }
+      }
+
+      expect (status is :running) == not audit.running.is_empty()
+      if status is not :running { continue }
+
+      _ = villager.tick()
+      facts = World.facts(id)
+      expect World.take_calls(id) == audit.running.sorted()
+        .map(action => Call { verb: :step, action, status: :running, facts })
+    }
   }
 }
 

@@ -34,8 +34,26 @@ pub fn Sketch.tree(self) -> Tree {
 
 // A guard has no actions. Few groups would come out that way by chance.
 fn Sketch.grow(edit self, edit rng: random.Rng, parent: Size?, depth: Size, is_in_guard: Bool) {
-  id = @entries.size
   part = random_part(edit rng, depth, is_in_guard)
+
+  // Designers often put a condition in front of an action, to skip it or to allow it.
+  if part is :act and rng.below(2) == 0 {
+    pair = @add(edit rng, if rng.below(3) > 0 { :fallback } else { :sequence }, parent, depth)
+    _ = @add(edit rng, random_condition(edit rng), pair, depth + 1)
+    _ = @add(edit rng, :act, pair, depth + 1)
+    return
+  }
+
+  id = @add(edit rng, part, parent, depth)
+  if part is :act | :ask(_, _, _) { return }
+
+  is_guard = is_in_guard or (depth > 0 and rng.below(6) == 0)
+  child_count = if rng.below(8) == 0 { 1 } else { 2 + rng.below(2) }
+  for _ in 0..child_count { @grow(edit rng, id, depth + 1, is_guard) }
+}
+
+fn Sketch.add(edit self, edit rng: random.Rng, part: Part, parent: Size?, depth: Size) -> Size {
+  id = @entries.size
   name: Text = match part {
     :act => actions[rng.below(actions.size)]
     :ask(condition, _, _) => conditions[condition]
@@ -49,11 +67,7 @@ fn Sketch.grow(edit self, edit rng: random.Rng, parent: Size?, depth: Size, is_i
   @lines.push(" ".repeat(depth) + line_of(part, name))
   @entries.push(Entry { part, name, line: @lines.size, parent })
   if parent is some(group) { @entries[group].children.push(id) }
-  if part is :act | :ask(_, _, _) { return }
-
-  is_guard = is_in_guard or (depth > 0 and rng.below(6) == 0)
-  child_count = if rng.below(8) == 0 { 1 } else { 2 + rng.below(2) }
-  for _ in 0..child_count { @grow(edit rng, id, depth + 1, is_guard) }
+  id
 }
 
 fn random_part(edit rng: random.Rng, depth: Size, is_in_guard: Bool) -> Part {
@@ -61,12 +75,16 @@ fn random_part(edit rng: random.Rng, depth: Size, is_in_guard: Bool) -> Part {
   (low, high) = if depth == 0 { (6, 13) } else if depth < 4 { (0, 13) } else { (0, 6) }
   match low + rng.below(high - low) {
     0..=3 if not is_in_guard => :act
-    0..=5 => :ask(rng.below(3), rng.below(3) > 0, rng.below(2) == 0)
+    0..=5 => random_condition(edit rng)
     6..=8 => :fallback
     9..=10 => :sequence
     11 => :all
     else => :race
   }
+}
+
+fn random_condition(edit rng: random.Rng) -> Part {
+  :ask(rng.below(3), rng.below(3) > 0, rng.below(2) == 0)
 }
 
 fn line_of(part: Part, name: Str) -> Text {

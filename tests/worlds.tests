@@ -5,7 +5,9 @@ import /src/world { Action, Status, World }
 import ./sketch { conditions }
 
 pub type Verb = start | step | cancel
-pub data Call { verb: Verb, action: Size, status: Status }
+
+// `facts` says how the conditions stood when the call was made.
+pub data Call { verb: Verb, action: Size, status: Status, facts: List<Bool> }
 
 // What one villager's world is like. When it's calm, no action ends.
 type Surroundings {
@@ -28,8 +30,8 @@ fn Surroundings.answer(edit self, verb: Verb, action: Action) -> Status {
     else => :running
   }
 
+  @calls.push(Call { verb, action: action.id, status, facts: @facts })
   if status is not :running and @actions_change_facts and @rng.below(2) == 0 { @flip_a_fact() }
-  @calls.push(Call { verb, action: action.id, status })
   status
 }
 
@@ -51,7 +53,13 @@ pub Worlds is World {
   }
 
   fn cancel(edit self, villager: Int, action: Action) {
-    @of_villager[villager].calls.push(Call { verb: :cancel, action: action.id, status: :failed })
+    edit around = @of_villager[villager]
+    around.calls.push(Call {
+      verb: :cancel,
+      action: action.id,
+      status: :failed,
+      facts: around.facts,
+    })
   }
 }
 
