@@ -89,9 +89,21 @@ When a group ends, whatever still runs in it is canceled. When the whole tree en
 begins it again. Work that was interrupted begins again from its first step.
 
 A branch that has failed isn't simply tried again, since that would interrupt the work below it on
-every tick. It's tried again when its conditions change so that it could go differently, supposing
-that its actions end as they did. So put conditions in front of the actions that need them. With
-`if bucket is free` before `do carry water`, the baker tries as soon as the bucket is put down.
+every tick. It's tried again, from its first step, when it could go differently with the conditions
+as they now stand, supposing that its actions end as they did. So put conditions in front of the
+actions that need them. With `if bucket is free` before `do carry water`, the baker tries as soon as
+the bucket is put down.
+
+That goes for any branch of a fallback, even its last, from the very tick in which it fails. If this
+one fails because she has lost the bucket, she fetches another at once:
+
+    sequence
+      fallback
+        if has bucket
+        do fetch bucket
+      do carry water
+
+A failure with no fallback above it ends the tree.
 
 NOTES.md has the finer rules.
 

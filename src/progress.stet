@@ -217,7 +217,7 @@ fn Decision.visit(edit self, id: Size, walk: Walk) -> Status {
     retries_start_over(@nodes, old @marks, @marks, id, @nodes[id].end)
   }
 
-  decreases (@nodes.size - id, 2)
+  decreases (@nodes.size - id, 3)
 
   prove every below in id..@nodes[id].end {
     if @marks[below] == :running { @marks[id] == :running }
@@ -225,15 +225,36 @@ fn Decision.visit(edit self, id: Size, walk: Walk) -> Status {
     nothing_below(@nodes, @marks, id, below)
   }
 
-  if walk is :real {
-    if @marks[id] == :succeeded and not @nodes[id].is_watched { return :succeeded }
-    if @marks[id] == :failed {
-      if @evaluate(id, :rehearsal) is :failed { return :failed }
-      @start_over(id)
-    }
-  }
+  if walk is :rehearsal { return @evaluate(id, walk) }
 
-  @evaluate(id, walk)
+  mark = @marks[id]
+  if mark == :succeeded and not @nodes[id].is_watched { return :succeeded }
+  if mark == :failed { return @reconsider(id) }
+
+  // A branch that was under way has failed with its done steps taken as read. So before a fallback
+  // passes it over, it's looked at from its first step.
+  status = @evaluate(id, walk)
+  has_just_failed = status is :failed and mark is not none
+  if has_just_failed and @is_in_fallback(id) { @reconsider(id) } else { status }
+}
+
+fn Decision.is_in_fallback(self, id: Size) -> Bool {
+  @nodes[id].parent is some(parent) and @nodes[parent].kind is :group(:fallback)
+}
+
+// Tries a branch that has failed again from its first step, if it could go differently now.
+fn Decision.reconsider(edit self, id: Size) -> Status {
+  proved require id < @nodes.size and are_sound(@nodes, @marks, id, @nodes[id].end)
+  proved require @marks[id] == :failed
+  claim @follows(old self, id, @nodes[id].end)
+  claim @marks[id] == result and are_settled(@nodes, @marks, id, @nodes[id].end)
+  claim are_fresh(@nodes, old @marks, @marks, @answers, id, @nodes[id].end, false)
+  claim retries_start_over(@nodes, old @marks, @marks, id, @nodes[id].end)
+  decreases (@nodes.size - id, 2)
+
+  if @evaluate(id, :rehearsal) is :failed { return :failed }
+  @start_over(id)
+  @evaluate(id, :real)
 }
 
 fn Decision.evaluate(edit self, id: Size, walk: Walk) -> Status {
