@@ -134,3 +134,34 @@ test "a branch that a `while` has just failed is tried again too" {
   expect ann.calls_of_tick() == "cancel carry water, start fetch bucket"
   expect ann.calls_of_tick() == "step fetch bucket"
 }
+
+test "a branch that's possible once it has dropped a race's old result is taken on that tick" {
+  var ann = villager_of("""
+    fallback
+      sequence
+        parallel race
+          fallback
+            parallel race
+              do fetch bucket
+              fallback
+                while has bucket
+                do shout
+            sequence
+              if fire
+              do walk
+          sequence
+            while not wolf
+            do give up
+        do carry water
+      do knead
+    """)
+
+  World.spoil("fetch bucket")
+  expect ann.calls_of_tick() == "start fetch bucket (failed), start knead"
+
+  // The wolf ends the outer race, which drops the walk and the failed fetch before it. Without that
+  // failure, the bucket wins both races.
+  World.set_facts(["has bucket", "fire", "wolf"])
+  expect [ann.calls_of_tick(), ann.calls_of_tick()]
+    == ["cancel knead, start carry water", "step carry water"]
+}
