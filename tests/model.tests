@@ -72,10 +72,11 @@ fn Model.decide(self, id: Size, before: Standing?) -> Standing {
   if supposed.status is :failed { supposed } else { @look(id, supposed.undone(), false) }
 }
 
-// A fallback's branch that has only just failed is treated like one that failed earlier.
+// A fallback's branch that has only just failed is treated like one that failed earlier. It's
+// passed over only when another look would change nothing.
 fn Model.decide_branch(self, id: Size, before: Standing?) -> Standing {
   now = @decide(id, before)
-  if now.status is :failed { @decide(id, now) } else { now }
+  if now.status is :failed and before != now { @decide_branch(id, now) } else { now }
 }
 
 // It looks at every child, and leaves it to `group_standing` to say which of them count.

@@ -23,8 +23,19 @@ pub data Entry { part: Part, name: Text, line: Int, parent: Size?, children: Lis
 pub data Sketch { entries: List<Entry> = [], lines: List<Text> = [] }
 
 pub fn Sketch.random(edit rng: random.Rng) -> Sketch {
+  if rng.below(5) == 0 { return Sketch.random_races(edit rng) }
+
   var sketch = Sketch {}
   sketch.grow(edit rng, none, 0, false)
+  sketch
+}
+
+// Returns a fallback whose urgent branch has races within races. Few trees would by chance.
+pub fn Sketch.random_races(edit rng: random.Rng) -> Sketch {
+  var sketch = Sketch {}
+  top = sketch.add(edit rng, :fallback, none, 0)
+  sketch.grow_races(edit rng, top, 1)
+  _ = sketch.add(edit rng, :act, top, 1)
   sketch
 }
 
@@ -36,20 +47,35 @@ pub fn Sketch.tree(self) -> Tree {
 fn Sketch.grow(edit self, edit rng: random.Rng, parent: Size?, depth: Size, is_in_guard: Bool) {
   part = random_part(edit rng, depth, is_in_guard)
 
-  // Designers often put a condition in front of an action, to skip it or to allow it.
-  if part is :act and rng.below(2) == 0 {
-    pair = @add(edit rng, if rng.below(3) > 0 { :fallback } else { :sequence }, parent, depth)
-    _ = @add(edit rng, random_condition(edit rng), pair, depth + 1)
-    _ = @add(edit rng, :act, pair, depth + 1)
-    return
-  }
+  if part is :act { return @grow_action(edit rng, parent, depth) }
 
   id = @add(edit rng, part, parent, depth)
-  if part is :act | :ask(_, _, _) { return }
+  if part is :ask(_, _, _) { return }
 
   is_guard = is_in_guard or (depth > 0 and rng.below(6) == 0)
   child_count = if rng.below(8) == 0 { 1 } else { 2 + rng.below(2) }
   for _ in 0..child_count { @grow(edit rng, id, depth + 1, is_guard) }
+}
+
+fn Sketch.grow_races(edit self, edit rng: random.Rng, parent: Size, depth: Size) {
+  if depth > 3 + rng.below(3) { return @grow_action(edit rng, parent, depth) }
+
+  part: Part = if depth % 2 == 1 { :race } else if rng.below(3) > 0 { :fallback } else { :sequence }
+  id = @add(edit rng, part, parent, depth)
+  @grow_races(edit rng, id, depth + 1)
+  @grow_action(edit rng, id, depth + 1)
+}
+
+// Designers often put a condition in front of an action, to skip it or to allow it.
+fn Sketch.grow_action(edit self, edit rng: random.Rng, parent: Size?, depth: Size) {
+  if rng.below(3) == 0 {
+    _ = @add(edit rng, :act, parent, depth)
+    return
+  }
+
+  pair = @add(edit rng, if rng.below(2) == 0 { :fallback } else { :sequence }, parent, depth)
+  _ = @add(edit rng, random_condition(edit rng), pair, depth + 1)
+  _ = @add(edit rng, :act, pair, depth + 1)
 }
 
 fn Sketch.add(edit self, edit rng: random.Rng, part: Part, parent: Size?, depth: Size) -> Size {

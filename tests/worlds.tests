@@ -70,6 +70,10 @@ pub fn Worlds.add(edit self, seed: Int, actions_change_facts: Bool) -> Int {
 
 pub fn Worlds.facts(self, villager: Int) -> List<Bool> { @of_villager[villager].facts }
 
+pub fn Worlds.set_facts(edit self, villager: Int, take facts: List<Bool>) {
+  @of_villager[villager].facts = facts
+}
+
 pub fn Worlds.flip_a_fact(edit self, villager: Int) { @of_villager[villager].flip_a_fact() }
 
 pub fn Worlds.set_calm(edit self, villager: Int, is_calm: Bool) {

@@ -1,0 +1,45 @@
+import random
+import /tests/sketch { Sketch }
+import /tests/worlds { Worlds }
+
+with World = Worlds.new()
+
+// Returns each way that a villager can stand once one of the wanted actions has had a turn.
+fn Progress.after_any_turn(self, tree: Tree) -> List<Progress> {
+  var places = List<Progress>()
+  for action in @wanted_actions(tree) {
+    for status in Status.all {
+      var next = copy self
+      next.record(tree, action, status)
+      if not next.is_over() { places.push(next) }
+    }
+  }
+
+  places
+}
+
+// Rules 3 and 4. Whatever a second look would change, the first should have changed already. Few
+// runs of a tree go wrong, so this tries each answer and ending from the first 100 places it finds.
+test "deciding again changes nothing, unless a condition has changed" (seed: Int) {
+  var rng = random.new(seed)
+  villager = World.add(seed, actions_change_facts: false)
+
+  for round in 0..20 {
+    sketch = if round % 2 == 0 { Sketch.random(edit rng) } else { Sketch.random_races(edit rng) }
+    tree = sketch.tree()
+    var to_try: List<Progress> = [Progress.new(tree)], seen = Set<List<Status?>>()
+
+    while to_try.pop() is some(place) {
+      for bits in 0..8 {
+        World.set_facts(villager, [bits % 2 == 1, bits / 2 % 2 == 1, bits / 4 == 1])
+        var once = copy place
+        if once.decide(tree, villager) is not :running { continue }
+
+        var twice = copy once
+        _ = twice.decide(tree, villager)
+        expect twice.marks == once.marks
+        if seen.size < 100 and seen.add(once.marks) { to_try.append(once.after_any_turn(tree)) }
+      }
+    }
+  }
+}
