@@ -252,9 +252,30 @@ fn Decision.reconsider(edit self, id: Size) -> Status {
   claim retries_start_over(@nodes, old @marks, @marks, id, @nodes[id].end)
   decreases (@nodes.size - id, 2)
 
-  if @evaluate(id, :rehearsal) is :failed { return :failed }
-  @start_over(id)
-  @evaluate(id, :real)
+  loop {
+    decreases @endings_in(id)
+
+    endings = @endings_in(id)
+    if @evaluate(id, :rehearsal) is not :failed {
+      @start_over(id)
+      status = @evaluate(id, :real)
+      if status is not :failed { return status }
+    }
+
+    // A look depends only on the answers and on how the actions ended. If this one has forgotten
+    // an ending, another could go differently, and that mustn't wait for the next decision.
+    if endings == 0 or @endings_in(id) >= endings { return :failed }
+  }
+}
+
+// Counts the actions in a branch that are remembered to have succeeded or failed.
+fn Decision.endings_in(self, branch: Size) -> Size {
+  var count = 0
+  for at, mark in @marks[branch..@nodes[branch].end] {
+    if mark is some(:succeeded | :failed) and @nodes[branch + at].kind is :action { count += 1 }
+  }
+
+  count
 }
 
 fn Decision.evaluate(edit self, id: Size, walk: Walk) -> Status {
