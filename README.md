@@ -136,9 +136,12 @@ an error.
 - Each condition that still counts is asked again in each decision, unless it's in a step that's
   already done, or is an `if` that has passed. That covers each passed `while` of a running group,
   and every condition that rules out a more urgent branch.
+- A fallback passes over a branch only on what the conditions say in that decision, even if the branch
+  has only just failed. Each condition that the branch got past is asked again too.
 - A group is watched just if it has a `while` and no action.
-- A decision doesn't begin a done step again, unless the step is in a branch that had failed. When
-  such a branch is tried again, none of its earlier actions counts toward its success.
+- A decision doesn't begin a done step again, unless the step is in a branch that had failed, or in a
+  fallback's branch that fails in that decision. When such a branch is tried again, none of its earlier
+  actions counts toward its success.
 - An action's success completes every group that it finishes, before any condition is asked again.
 - A tick begins the tree again only if the last one ended it. `stop` forgets the villager's place.
 
@@ -153,8 +156,11 @@ they use are defined in src/tree.stet, src/marks.stet, src/changes.stet and src/
 
 ## What's only tested
 - **Just when a failed branch is tried again.** The proofs show that a branch which is passed over
-  has an obstacle. They don't show that a failed action is remembered for long enough, or forgotten
-  soon enough, or that a tick in which nothing has changed interrupts nothing.
+  has an obstacle, by the latest answers. They don't show that an action's ending is remembered for
+  long enough, or forgotten soon enough. So it's only tested that nothing less urgent starts while a
+  branch is possible, and that a tick in which nothing has changed interrupts nothing.
+- That a running action carries on when its branch is tried again and wants it at once, and that a
+  failure with no fallback above it isn't tried again.
 - Which child decides a parallel group when several end at once, the order of turns and of cancels,
   and that a decision asks about a condition only once.
 - An explanation's goals, reasons, passed-over branches and wording, and the action's name in an
@@ -166,6 +172,7 @@ they use are defined in src/tree.stet, src/marks.stet, src/changes.stet and src/
 Besides examples, random trees run in random worlds. tests/rules.tests checks the rules from what the
 world saw, and tests/model.tests compares every start, step, cancel and explanation with those of a
 slow, plain model. The model is a second version of the same rules, so it catches a slip in the code,
-but not a bad rule.
+but not a bad rule. src/progress.tests searches the places that a villager can reach for one where
+deciding twice differs from deciding once.
 
 Indexes into a tree are checked at run time, and the order of its nodes when it's loaded.

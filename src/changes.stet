@@ -4,6 +4,7 @@
 part proofs/changes
 
 import ./marks { mark_of }
+import ./progress { was_in_failed_alternative }
 import ./tree { Node, is_alternative, is_in_branch, is_nested }
 import ./world { Status, World }
 
@@ -91,7 +92,25 @@ pub spec fn is_passed_over(nodes: [Node], marks: [Status?], branch: Int) -> Bool
   is_alternative(nodes, branch) and mark_of(marks, branch) == :failed
 }
 
-// Whether each done step among these nodes is still done, or else has been dropped.
+// Whether each condition in a branch that's passed over has just been answered as it's marked,
+// unless that whole branch was in a done step.
+pub spec fn obstacles_are_fresh(
+  nodes: [Node],
+  before: [Status?],
+  after: [Status?],
+  answers: [Bool?],
+  top: Int,
+  end: Int,
+) -> Bool {
+  every branch in top..end {
+    if is_passed_over(nodes, after, branch) and not is_in_done_step(nodes, before, top, branch) {
+      are_fresh(nodes, before, after, answers, branch, nodes[branch].end, false)
+    }
+  }
+}
+
+// Whether each done step among these nodes is still done, or else has been dropped, or is in a
+// fallback's branch that has failed since.
 pub spec fn stay_done(
   nodes: [Node],
   before: [Status?],
@@ -100,7 +119,9 @@ pub spec fn stay_done(
   end: Int,
 ) -> Bool {
   every id in top..end {
-    if is_done(nodes, before, top, id) { mark_of(after, id) is none | some(:succeeded) }
+    if is_done(nodes, before, top, id) {
+      mark_of(after, id) is none | some(:succeeded) or was_in_failed_alternative(nodes, id)
+    }
   }
 }
 

@@ -3,7 +3,8 @@
 
 import ./changes {
   adds_only_outcome, are_fresh, has_no_credit, is_as_answered, is_as_told, is_in_done_step,
-  is_outcome, is_passed_over, retries_start_over, siblings_are_beside, stay_done, was_told,
+  is_outcome, is_passed_over, obstacles_are_fresh, retries_start_over, siblings_are_beside,
+  stay_done, was_told,
 }
 import ./marks {
   are_settled, are_sound, differ_only_in, has_more_to_do, is_settled, is_wanted, nothing_below,
@@ -11,8 +12,8 @@ import ./marks {
   wanted_may_run_together,
 }
 import ./tree {
-  Group, Node, Nodes, Test, Tree, is_below, is_nested, may_run_together, numbers_name_conditions,
-  root,
+  Group, Node, Nodes, Test, Tree, is_alternative, is_below, is_in_branch, is_nested,
+  may_run_together, numbers_name_conditions, root,
 }
 import ./world { Status, World }
 
@@ -72,8 +73,9 @@ pub fn Progress.decide(edit self, tree: Tree, villager: Int) -> Status {
     }
   }
 
-  // A step that's done isn't begun again, unless it's in a branch that had failed. If such a branch
-  // is tried again, none of its earlier work counts.
+  // A step that's done isn't begun again, unless it's in a branch that had failed, or in a
+  // fallback's branch that fails now. If a failed branch is tried again, none of its earlier work
+  // counts.
   claim stay_done(tree.nodes, old @marks, @marks, root, @marks.size)
   claim retries_start_over(tree.nodes, old @marks, @marks, root, @marks.size)
 
@@ -202,6 +204,13 @@ spec fn Decision.follows(self, before: Decision, start: Int, end: Int) -> Bool {
     }
 }
 
+// Whether a node is in a fallback's branch that has been found to fail during the call.
+pub spec fn was_in_failed_alternative(nodes: [Node], id: Int) -> Bool {
+  any Decision.reconsider(_, branch) returned _ {
+    is_alternative(nodes, branch) and is_in_branch(nodes, id, branch)
+  }
+}
+
 // A rehearsal asks whether a branch that failed could go differently now. It checks each condition
 // afresh, and supposes that each action would end as it did before. Simply running the branch again
 // would cancel the villager's other work on every tick.
@@ -217,10 +226,15 @@ fn Decision.visit(edit self, id: Size, walk: Walk) -> Status {
     retries_start_over(@nodes, old @marks, @marks, id, @nodes[id].end)
   }
 
+  claim if walk is :real {
+    obstacles_are_fresh(@nodes, old @marks, @marks, @answers, id, @nodes[id].end)
+  }
+
   decreases (@nodes.size - id, 3)
 
   prove every below in id..@nodes[id].end {
-    if @marks[below] == :running { @marks[id] == :running }
+    (if @marks[below] == :running { @marks[id] == :running })
+      and if @marks[id] is none { @marks[below] is none }
   } by {
     nothing_below(@nodes, @marks, id, below)
   }
@@ -249,11 +263,15 @@ fn Decision.reconsider(edit self, id: Size) -> Status {
   claim @follows(old self, id, @nodes[id].end)
   claim @marks[id] == result and are_settled(@nodes, @marks, id, @nodes[id].end)
   claim are_fresh(@nodes, old @marks, @marks, @answers, id, @nodes[id].end, false)
+
+  // None of the branch's earlier work counts, unless it's in a part that still fails.
   claim retries_start_over(@nodes, old @marks, @marks, id, @nodes[id].end)
   decreases (@nodes.size - id, 2)
 
   loop {
     decreases @endings_in(id)
+    invariant @follows(old self, id, @nodes[id].end)
+    invariant @marks[id] == :failed and are_sound(@nodes, @marks, id, @nodes[id].end)
 
     endings = @endings_in(id)
     if @evaluate(id, :rehearsal) is not :failed {
@@ -290,6 +308,10 @@ fn Decision.evaluate(edit self, id: Size, walk: Walk) -> Status {
   claim if walk is :real { stay_done(@nodes, old @marks, @marks, id, @nodes[id].end) }
   claim if walk is :real {
     retries_start_over(@nodes, old @marks, @marks, id, @nodes[id].end)
+  }
+
+  claim if walk is :real {
+    obstacles_are_fresh(@nodes, old @marks, @marks, @answers, id + 1, @nodes[id].end)
   }
 
   decreases (@nodes.size - id, 1)
@@ -357,6 +379,10 @@ fn Decision.visit_children(edit self, id: Size, group: Group, walk: Walk) -> Sta
     retries_start_over(@nodes, old @marks, @marks, id + 1, @nodes[id].end)
   }
 
+  claim if walk is :real {
+    obstacles_are_fresh(@nodes, old @marks, @marks, @answers, id + 1, @nodes[id].end)
+  }
+
   claim stands_as(result, group, @nodes[id].children, @marks)
   decreases (@nodes.size - id, 0)
 
@@ -370,6 +396,10 @@ fn Decision.visit_children(edit self, id: Size, group: Group, walk: Walk) -> Sta
     invariant are_fresh(@nodes, old @marks, @marks, @answers, id + 1, next, walk is :real)
     invariant if walk is :real { stay_done(@nodes, old @marks, @marks, id + 1, next) }
     invariant if walk is :real { retries_start_over(@nodes, old @marks, @marks, id + 1, next) }
+    invariant if walk is :real {
+      obstacles_are_fresh(@nodes, old @marks, @marks, @answers, id + 1, next)
+    }
+
     invariant are_settled(@nodes, @marks, id + 1, next)
       and are_sound(@nodes, @marks, next, @nodes[id].end)
     invariant every i in 0..at { @marks[children[i]] is some(mark) and goes_on(group, mark) }
@@ -397,6 +427,10 @@ fn Decision.visit_children(edit self, id: Size, group: Group, walk: Walk) -> Sta
       invariant if walk is :real { stay_done(@nodes, old @marks, @marks, id + 1, reached) }
       invariant if walk is :real {
         retries_start_over(@nodes, old @marks, @marks, id + 1, reached)
+      }
+
+      invariant if walk is :real {
+        obstacles_are_fresh(@nodes, old @marks, @marks, @answers, id + 1, reached)
       }
 
       invariant every i, each in children {
