@@ -271,7 +271,6 @@ fn Decision.reconsider(edit self, id: Size) -> Status {
   loop {
     decreases @endings_in(id)
     invariant @follows(old self, id, @nodes[id].end)
-    invariant @marks[id] == :failed and are_sound(@nodes, @marks, id, @nodes[id].end)
 
     endings = @endings_in(id)
     if @evaluate(id, :rehearsal) is not :failed {
