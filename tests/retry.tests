@@ -34,6 +34,8 @@ const fight_fire = """
     do carry water
   """
 
+const sample_baker: Str = embed "../hosts/rust/trees/baker.tree"
+
 const baker = group("fallback", [fight_fire, "do knead"])
 
 // Returns a villager who was carrying water, and will find on the next tick that the bucket is
@@ -164,4 +166,24 @@ test "a branch that's possible once it has dropped a race's old result is taken 
   World.set_facts(["has bucket", "fire", "wolf"])
   expect [ann.calls_of_tick(), ann.calls_of_tick()]
     == ["cancel knead, start carry water", "step carry water"]
+}
+
+test "the sample baker kneads again when her dough spoils, and doesn't set off home" {
+  var marta = Villager.new(1, parse_tree(sample_baker, Vocabulary {
+    conditions: [
+      "knows of the fire", "bucket is free", "hungry", "working hours", "dough is ready",
+    ],
+    actions: sample_baker.lines()
+      .filter_map(line => line.trim().strip_prefix("do "))
+      .map(name => copy name),
+  }))
+
+  World.set_facts(["working hours", "dough is ready"])
+  World.finish("walk to the bakery")
+  expect marta.calls_of_tick() == "start walk to the bakery (succeeded), start bake"
+  World.set_facts(["working hours"])
+  World.spoil("bake")
+  World.finish("walk to the bakery")
+  expect marta.calls_of_tick()
+    == "step bake (failed), start walk to the bakery (succeeded), start knead dough"
 }

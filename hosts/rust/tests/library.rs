@@ -199,6 +199,31 @@ fn the_deepest_tree_runs_on_a_small_stack() {
 }
 
 #[test]
+fn a_failure_at_the_bottom_of_the_deepest_tree_is_reconsidered_at_every_level() {
+    // When the fire goes out, every fallback's branch fails. Only the top one could go differently.
+    let mut source = String::from("fallback\n sequence\n  fallback\n   if fire\n   do shout\n");
+    source.extend((2..98).map(|level| " ".repeat(level) + "fallback\n"));
+    let indent = " ".repeat(98);
+    source += &format!("{indent}sequence\n{indent} while fire\n{indent} do carry\n do knead");
+
+    let run = move || {
+        let mut world = Recorder::default();
+        let mut ann = Villager::new(1, &tree_of(&source)).unwrap();
+        for fire in [true, false, false] {
+            world.fire = fire;
+            ann.tick(&mut world).unwrap();
+        }
+        world.calls
+    };
+
+    let thread = std::thread::Builder::new().stack_size(256 << 10).spawn(run).unwrap();
+    assert_eq!(
+        thread.join().unwrap(),
+        ["1 start carry", "1 cancel carry", "1 start shout", "1 step shout"]
+    );
+}
+
+#[test]
 fn a_tree_of_thousands_of_lines_runs() {
     let emergencies = " sequence\n  while fire\n  do carry\n".repeat(10_000);
     let chorus = "  do shout\n".repeat(1000);
