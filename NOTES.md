@@ -23,9 +23,9 @@ None.
   and a tree skips a step with a condition.
 - A branch that has failed is possible again only when it could go differently, or when the tree
   starts over. So a branch with no conditions, above work that never ends, is tried only once.
-- A failed branch remembers how an action ended only while the conditions lead to that action, and no
-  other branch of a parallel group around it ends first. If forgetting an ending makes the branch
-  possible, it's tried on that tick.
+- A failed branch forgets how an action ended once the conditions no longer lead to that action, or a
+  parallel group ends while the action's part of it is unfinished. If that makes the branch possible,
+  it's tried on that tick.
 - When a branch is tried again on the tick in which it fails, an action that's still running in it
   carries on if the new try wants it at once. The others are canceled first.
 - Actions get their turns in the order they're written, and are canceled newest first.
