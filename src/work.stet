@@ -1,6 +1,7 @@
 // Keeps track of the actions that a villager has started and not yet ended. Nothing else starts,
 // continues or cancels an action, so each one ends exactly once whatever the tree decides.
 
+import bitset { BitSet }
 import ./world {
   Action, Status, World, cancels_only, net_starts, times_canceled, times_listed, turns_taken,
   was_reported,
@@ -97,11 +98,12 @@ pub fn Work.keep_only(edit self, wanted: [Size]) {
   claim @villager == old @villager
   claim if succeeds { cancels_only(@villager) }
 
+  kept = BitSet.of(wanted)
   for at in reverse 0..@leases.size {
     invariant at <= @leases.size
       and every i in at..@leases.size { wanted.has(@leases[i].action.id) }
 
-    if wanted.has(@leases[at].action.id) { continue }
+    if kept.has(@leases[at].action.id) { continue }
 
     // This isn't left to the cleanup, which would run a second time if the callback failed.
     World.cancel(@villager, @leases.remove(at).release())
