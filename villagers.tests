@@ -416,3 +416,90 @@ test "a tick ends even if two actions keep undoing each other" {
   expect World.take_calls() == "start bake (succeeded), start carry (succeeded)"
   expect ann.calls_of_tick() == "start bake"
 }
+
+// She uses the bucket for mixing. `bucket` says that it's free.
+const bucket_user = """
+  fallback
+    sequence
+      while fire
+      fallback
+        sequence
+          if bucket
+          do carry
+        do shout
+    do mix
+  """
+
+test "she takes the bucket that her own canceled work has just put down" {
+  var ann = villager_of(bucket_user)
+  expect ann.calls_of_tick() == "start mix"
+  World.set_facts(["fire"])
+  World.set_facts_after("mix", ["fire", "bucket"])
+  if each(false, true) { World.finish("shout") }
+  expect ann.calls_of_tick() == "cancel mix, start carry"
+  expect ann.calls_of_tick() == "step carry"
+}
+
+test "a cancel in one parallel branch interrupts another on that tick" {
+  var ann = villager_of("""
+    parallel all
+      fallback
+        if fire
+        do mix
+      fallback
+        sequence
+          if bucket
+          do carry
+        do shout
+    """)
+
+  expect ann.calls_of_tick() == "start mix, start shout"
+  World.set_facts(["fire"])
+  World.set_facts_after("mix", ["fire", "bucket"])
+  expect ann.calls_of_tick() == "cancel mix, cancel shout, start carry"
+}
+
+const careless_baker = """
+  parallel all
+    do bake
+    fallback
+      sequence
+        while fire
+        do carry
+      sequence
+        if hungry
+        do eat
+      do knead
+  """
+
+test "nothing less urgent starts after a start that makes something urgent possible" {
+  var ann = villager_of(careless_baker)
+  World.set_facts_after("bake", ["fire"])
+  expect ann.calls_of_tick() == "start bake, start carry"
+}
+
+test "nothing less urgent starts after a step that makes something urgent possible" {
+  var ann = villager_of(careless_baker)
+  expect ann.calls_of_tick() == "start bake, start knead"
+  World.set_facts(["hungry"])
+  World.set_facts_after("bake", ["hungry", "fire"])
+  expect ann.calls_of_tick() == "cancel knead, step bake, start carry"
+}
+
+test "a tree that has failed stays ended, whatever its cancels change" {
+  var ann = villager_of("sequence\n while not bucket\n do mix")
+  expect ann.calls_of_tick() == "start mix"
+  World.set_facts(["bucket"])
+  World.set_facts_after("mix", [])
+  expect ann.tick() == :failed and World.take_calls() == "cancel mix"
+}
+
+test "a tick that only continues actions decides once" {
+  var ann = villager_of(careless_baker)
+  _ = ann.calls_of_tick()
+  asked = World.check.calls.size
+  World.set_facts_after("bake", ["fire"])
+  expect ann.calls_of_tick() == "step bake, step knead"
+  expect World.check.calls[asked..].map(call => call.args.condition) == ["fire", "hungry"]
+  expect ann.calls_of_tick() == "cancel knead, step bake, start carry"
+}

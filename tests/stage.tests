@@ -8,7 +8,7 @@ pub shared type Stage {
   facts: Set<Text> = Set(),
   // Each of these actions ends this way at its next turn. Any other keeps running.
   endings: Map<Text, Status> = Map(),
-  // When one of these actions next has a turn, it leaves just these facts true.
+  // When one of these actions next has a turn or is canceled, it leaves just these facts true.
   effects: Map<Text, List<Text>> = Map(),
   calls: List<Text> = [],
 }
@@ -22,11 +22,18 @@ pub Stage is World {
 
   fn step(edit self, _villager: Int, action: Action) -> Status { @take_turn("step", action) }
 
-  fn cancel(edit self, _villager: Int, action: Action) { @calls.push("cancel {action.name}") }
+  fn cancel(edit self, _villager: Int, action: Action) {
+    @take_effect(action)
+    @calls.push("cancel {action.name}")
+  }
+}
+
+fn Stage.take_effect(edit self, action: Action) {
+  if @effects.swap_remove(action.name) is some(facts) { @facts = Set.of(facts) }
 }
 
 fn Stage.take_turn(edit self, verb: Str, action: Action) -> Status {
-  if @effects.swap_remove(action.name) is some(facts) { @facts = Set.of(facts) }
+  @take_effect(action)
   ending = @endings.swap_remove(action.name)
   @calls.push("{verb} {action.name}" + if ending is some(status) { " ({status.name})" } else { "" })
   ending else :running
