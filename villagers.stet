@@ -56,6 +56,17 @@ spec fn endings_are_real(tree: Tree, on_entry: Progress, progress: Progress) -> 
   }
 }
 
+// Whether the villager has decided since each cancel, which may have changed a condition.
+spec fn has_decided_since_cancels() -> Bool {
+  after World.cancel(_, _) returned _ { Progress.decide called }
+}
+
+// The same, for each start and step.
+spec fn has_decided_since_turns() -> Bool {
+  (after World.start(_, _) returned _ { Progress.decide called })
+    and (after World.step(_, _) returned _ { Progress.decide called })
+}
+
 spec fn is_each_turn_recorded() -> Bool { Progress.record.calls.size == Work.advance.calls.size }
 
 // Whether it's one of the tree's `do` lines, under that line's name.
@@ -117,6 +128,12 @@ export fn Villager.tick(edit self) -> Status {
   claim before Progress.wanted_actions(_, _) {
     Progress.decide.calls.size == Progress.wanted_actions.calls.size + 1
   }
+
+  // Nothing starts on a decision that the villager's own calls may have put out of date.
+  claim before World.start(_, _) { has_decided_since_cancels() and has_decided_since_turns() }
+
+  // What a cancel gives back is noticed in the same tick, unless the tree has ended.
+  claim if result is :running { has_decided_since_cancels() }
 
   // A villager whose tree is running has done something, and one whose tree has ended holds
   // nothing.

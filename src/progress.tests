@@ -22,7 +22,7 @@ fn Progress.after_any_turn(self, tree: Tree) -> List<Progress> {
 // runs of a tree go wrong, so this tries each answer and ending from the first 100 places it finds.
 test "deciding again changes nothing, unless a condition has changed" (seed: Int) {
   var rng = random.new(seed)
-  villager = World.add(seed, actions_change_facts: false)
+  villager = World.add(seed, facts_changed_by: :nothing)
 
   for round in 0..20 {
     sketch = if round % 2 == 0 { Sketch.random(edit rng) } else { Sketch.random_races(edit rng) }

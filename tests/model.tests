@@ -219,7 +219,7 @@ test "a villager makes the same calls as the model, and gives the same reasons" 
   for _ in 0..8 {
     sketch = Sketch.random(edit rng)
     world_seed = rng.below(1 << 30)
-    (real, twin) = (World.add(world_seed, true), World.add(world_seed, true))
+    (real, twin) = (World.add(world_seed, :endings), World.add(world_seed, :endings))
     var villager = Villager.new(real, sketch.tree()), model = Model { sketch, villager: twin }
 
     for _ in 0..30 {

@@ -6,7 +6,7 @@ import /src/explanation { Explanation }
 import /src/world { Status, World }
 import /villagers { Villager }
 import ./sketch { Sketch, conditions }
-import ./worlds { Call, Worlds }
+import ./worlds { Call, Cause, Worlds }
 
 with World = Worlds.new()
 
@@ -158,7 +158,7 @@ test "in a changing world, actions end once and in order, and reasons are true" 
 
   for _ in 0..10 {
     sketch = Sketch.random(edit rng)
-    id = World.add(rng.below(1 << 30), actions_change_facts: true)
+    id = World.add(rng.below(1 << 30), facts_changed_by: :endings)
     var villager = Villager.new(id, sketch.tree()), audit = Audit { sketch }
 
     for _ in 0..40 {
@@ -186,13 +186,31 @@ test "in a changing world, actions end once and in order, and reasons are true" 
   }
 }
 
-// Rule 4, for this test and the next.
-test "whatever came before, a quiet tick just continues each action" (seed: Int) {
+// Rules 1 to 3.
+test "whichever calls change the world, nothing starts in place of more urgent work" (seed: Int) {
   var rng = random.new(seed)
 
   for _ in 0..10 {
     sketch = Sketch.random(edit rng)
-    id = World.add(rng.below(1 << 30), actions_change_facts: true)
+    id = World.add(rng.below(1 << 30), facts_changed_by: :any_call)
+    var villager = Villager.new(id, sketch.tree()), audit = Audit { sketch }
+
+    for _ in 0..40 {
+      status = villager.tick()
+      audit.follow(World.take_calls(id))
+      if status is not :running { audit.endings.clear() }
+    }
+  }
+}
+
+// Rule 4, for this test and the next.
+test "whatever came before, a quiet tick just continues each action" (seed: Int) {
+  var rng = random.new(seed)
+  cause = each(Cause.endings, Cause.endings_and_cancels)
+
+  for _ in 0..10 {
+    sketch = Sketch.random(edit rng)
+    id = World.add(rng.below(1 << 30), facts_changed_by: cause)
     var villager = Villager.new(id, sketch.tree()), audit = Audit { sketch }
 
     for _ in 0..20 {
@@ -229,7 +247,7 @@ test "whatever came before, a quiet tick just continues each action" (seed: Int)
 test "while no condition changes, nothing starts twice before the tree ends" (seed: Int) {
   var rng = random.new(seed)
   tree = Sketch.random(edit rng).tree()
-  id = World.add(rng.below(1 << 30), actions_change_facts: false)
+  id = World.add(rng.below(1 << 30), facts_changed_by: :nothing)
   var villager = Villager.new(id, tree), started = Set<Size>()
 
   for _ in 0..60 {
@@ -250,7 +268,7 @@ test "a villager does the same among others as alone" (seed: Int) {
   var rng = random.new(seed)
   sketch = Sketch.random(edit rng)
   (shared_tree, own_tree) = (sketch.tree(), sketch.tree())
-  ids = [World.add(seed, true), World.add(seed, true), World.add(rng.below(1 << 30), true)]
+  ids = [seed, seed, rng.below(1 << 30)].map(world_seed => World.add(world_seed, :endings))
   var hermit = Villager.new(ids[0], own_tree)
   var twin = Villager.new(ids[1], shared_tree), neighbor = Villager.new(ids[2], shared_tree)
 

@@ -9,11 +9,14 @@ pub type Verb = start | step | cancel
 // `facts` says how the conditions stood when the call was made.
 pub data Call { verb: Verb, action: Size, status: Status, facts: List<Bool> }
 
-// What one villager's world is like. When it's calm, no action ends.
+// Which calls may change a condition.
+pub type Cause = nothing | endings | endings_and_cancels | any_call
+
+// What one villager's world is like. When it's calm, no action ends or changes a condition.
 type Surroundings {
   rng: random.Rng,
   facts: List<Bool> = [false, true, false],
-  actions_change_facts: Bool,
+  facts_changed_by: Cause,
   is_calm: Bool = false,
   calls: List<Call> = [],
 }
@@ -30,9 +33,20 @@ fn Surroundings.answer(edit self, verb: Verb, action: Action) -> Status {
     else => :running
   }
 
-  @calls.push(Call { verb, action: action.id, status, facts: @facts })
-  if status is not :running and @actions_change_facts and @rng.below(2) == 0 { @flip_a_fact() }
+  @take_call(verb, action, status)
   status
+}
+
+fn Surroundings.take_call(edit self, verb: Verb, action: Action, status: Status) {
+  @calls.push(Call { verb, action: action.id, status, facts: @facts })
+  may_change_facts = match @facts_changed_by {
+    :nothing => false
+    :endings => status is not :running and verb is not :cancel
+    :endings_and_cancels => status is not :running
+    :any_call => true
+  }
+
+  if may_change_facts and not @is_calm and @rng.below(2) == 0 { @flip_a_fact() }
 }
 
 pub shared type Worlds { of_villager: List<Surroundings> = [] }
@@ -53,18 +67,12 @@ pub Worlds is World {
   }
 
   fn cancel(edit self, villager: Int, action: Action) {
-    edit around = @of_villager[villager]
-    around.calls.push(Call {
-      verb: :cancel,
-      action: action.id,
-      status: :failed,
-      facts: around.facts,
-    })
+    @of_villager[villager].take_call(:cancel, action, :failed)
   }
 }
 
-pub fn Worlds.add(edit self, seed: Int, actions_change_facts: Bool) -> Int {
-  @of_villager.push(Surroundings { rng: random.new(seed), actions_change_facts })
+pub fn Worlds.add(edit self, seed: Int, facts_changed_by: Cause) -> Int {
+  @of_villager.push(Surroundings { rng: random.new(seed), facts_changed_by })
   @of_villager.size - 1
 }
 
