@@ -178,7 +178,7 @@ export fn Villager.tick(edit self) -> Status {
   var has_had_turn = List.filled(@tree.nodes.size, false)
 
   loop {
-    decreases has_had_turn.count(has_had => not has_had)
+    decreases (has_had_turn.count(has_had => not has_had), work.count())
     invariant every id: Size { work.times_held(id) == under_way(old @running, id) }
     invariant counts_turns(has_had_turn)
     invariant work.villager == @id and cancels_only(@id) and cancels_only_dropped()
@@ -189,32 +189,50 @@ export fn Villager.tick(edit self) -> Status {
     status = @progress.decide(@tree, @id)
     wanted = @progress.wanted_actions(@tree)
     prove cancels_only(@id)
+    held = work.count()
     work.keep_only(wanted)
     prove cancels_only(@id)
 
-    // An action that finishes changes what should run, so the others wait for a new decision.
-    var has_finished = false
+    // What a canceled action gives back may make something more urgent possible. A tree that has
+    // ended stays so until the next tick.
+    if work.count() < held and status is :running { continue }
+
+    var has_acted = false, must_decide = false
     prove endings_are_real(@tree, old @progress, @progress)
     spec decided = @progress.marks
     spec turns_left = has_had_turn.count(has_had => not has_had)
     for at, id in wanted {
       invariant counts_turns(has_had_turn) and work.villager == @id and cancels_only(@id)
       invariant every done in wanted[..at] { turns_taken(done) == 1 }
-      invariant not has_finished and has_had_turn.count(has_had => not has_had) <= turns_left
+      invariant not must_decide and has_had_turn.count(has_had => not has_had) <= turns_left
       invariant every each: Size { work.times_held(each) == under_way(old @running, each) }
       invariant every each: Size { wanted.has(each) or work.times_held(each) == 0 }
       invariant @progress.marks == decided and cancels_only_dropped() and is_each_turn_recorded()
+      invariant if status is :running { has_decided_since_cancels() }
+      invariant if has_acted {
+        has_had_turn.count(has_had => not has_had) < turns_left
+      } else {
+        has_decided_since_turns()
+      }
 
-      if replace(edit has_had_turn[id], true) { continue }
+      if has_had_turn[id] { continue }
+
+      // Any turn may change a condition, so only a decision's first turn can be a start.
+      must_decide = has_acted and not work.is_running(id)
+      if must_decide { break }
 
       prove wanted.has(id) and is_wanted(old @tree.nodes, decided, id)
       outcome = work.advance(Action { id, name: @tree.nodes[id].name })
       @progress.record(@tree, id, outcome)
-      has_finished = outcome is not :running
-      if has_finished { break }
+      has_had_turn[id] = true
+      has_acted = true
+
+      // An action that finishes changes what should run, so the others wait for a new decision.
+      must_decide = outcome is not :running
+      if must_decide { break }
     }
 
-    if not has_finished {
+    if not must_decide {
       @running = work.pause()
       prove if wanted.first() is some(first) { turns_taken(first) == 1 }
       prove if @running.first() is some(first) { times_listed(@running, first.id) > 0 }

@@ -17,6 +17,10 @@ pub type Work { pub readonly villager: Int, leases: List<Lease> }
 
 pub spec fn Work.times_held(self, id: Size) -> Int { @leases.count(lease => lease.action.id == id) }
 
+pub fn Work.count(self) -> Size { @leases.size }
+
+pub fn Work.is_running(self, id: Size) -> Bool { @leases.any(lease => lease.action.id == id) }
+
 spec fn is_first_call() -> Bool {
   World.start.calls.is_empty() and World.step.calls.is_empty() and World.cancel.calls.is_empty()
 }
@@ -97,6 +101,7 @@ pub fn Work.keep_only(edit self, wanted: [Size]) {
 
   claim @villager == old @villager
   claim if succeeds { cancels_only(@villager) }
+  claim if succeeds { @count() + World.cancel.calls.size == (old self).count() }
 
   kept = BitSet.of(wanted)
   for at in reverse 0..@leases.size {

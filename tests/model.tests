@@ -6,7 +6,7 @@ import /src/explanation { Activity, Alternative, Explanation, Reason }
 import /src/world { Action, Status, World }
 import /villagers { Villager }
 import ./sketch { Part, Sketch }
-import ./worlds { Worlds }
+import ./worlds { Cause, Worlds }
 
 with World = Worlds.new()
 
@@ -131,15 +131,24 @@ fn Model.keep_only(edit self, wanted: [Size]) {
 
 fn Model.tick(edit self) -> Status {
   var top = @decide(0, if @top?.status == :running { @top } else { none })
-  var has_had_turn = Set<Size>()
+  var has_had_turn = Set<Size>(), has_just_decided = true
 
   loop {
     wanted = @wanted(top)
+    has_dropped = @running.any(each => not wanted.has(each))
     @keep_only(wanted)
-    id = wanted.first_where(each => not has_had_turn.has(each)) else break
-    has_had_turn.add(id)
+    if top.status is not :running { break }
 
-    is_new = not @running.has(id)
+    next = wanted.first_where(each => not has_had_turn.has(each))
+    is_new = next is some(action) and not @running.has(action)
+    if has_dropped or (is_new and not has_just_decided) {
+      top = @decide(0, top)
+      has_just_decided = true
+      continue
+    }
+
+    id = next else break
+    has_had_turn.add(id)
     if is_new { @running.push(id) }
     status = if is_new {
       World.start(@villager, @action(id))
@@ -147,6 +156,7 @@ fn Model.tick(edit self) -> Status {
       World.step(@villager, @action(id))
     }
 
+    has_just_decided = status is not :running
     if status is :running { continue }
 
     @running.retain(other => other != id)
@@ -215,11 +225,12 @@ fn Model.reasons(self, ended: Standing) -> List<Reason> {
 // Rules 3, 4 and 6, and the other rules in NOTES.md.
 test "a villager makes the same calls as the model, and gives the same reasons" (seed: Int) {
   var rng = random.new(seed)
+  cause = each(Cause.endings, Cause.any_call)
 
   for _ in 0..8 {
     sketch = Sketch.random(edit rng)
     world_seed = rng.below(1 << 30)
-    (real, twin) = (World.add(world_seed, :endings), World.add(world_seed, :endings))
+    (real, twin) = (World.add(world_seed, cause), World.add(world_seed, cause))
     var villager = Villager.new(real, sketch.tree()), model = Model { sketch, villager: twin }
 
     for _ in 0..30 {

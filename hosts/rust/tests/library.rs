@@ -132,11 +132,13 @@ parallel all
 ",
     );
 
-    // The second tick checks for fire, cancels knead, steps shout and starts carry. A start that
-    // breaks hasn't begun, so it isn't canceled.
-    let expected: [&[&str]; 4] = [
+    // The second tick cancels knead, steps shout and starts carry, and checks for fire before each.
+    // A start that breaks hasn't begun, so it isn't canceled.
+    let expected: [&[&str]; 6] = [
         &["1 cancel knead", "1 cancel shout"],
         &["1 cancel knead", "1 cancel shout"],
+        &["1 cancel knead", "1 cancel shout"],
+        &["1 cancel knead", "1 step shout", "1 cancel shout"],
         &["1 cancel knead", "1 step shout", "1 cancel shout"],
         &["1 cancel knead", "1 step shout", "1 start carry", "1 cancel shout"],
     ];
