@@ -67,6 +67,10 @@ spec fn has_decided_since_turns() -> Bool {
     and (after World.step(_, _) returned _ { Progress.decide called })
 }
 
+spec fn has_tree_kept_running() -> Bool {
+  every Progress.decide returned status { status is :running }
+}
+
 spec fn is_each_turn_recorded() -> Bool { Progress.record.calls.size == Work.advance.calls.size }
 
 // Whether it's one of the tree's `do` lines, under that line's name.
@@ -148,6 +152,7 @@ export fn Villager.tick(edit self) -> Status {
 
   // The tree begins again just when the last tick ended it.
   claim (Progress.new called) == (old @progress.marks[root] is some(:succeeded | :failed))
+  claim before Progress.decide(_, _, _) { has_tree_kept_running() }
 
   // **True reasons.** An action counts as succeeded or failed only if the World said so.
   claim endings_are_real(@tree, old @progress, @progress)
@@ -185,6 +190,7 @@ export fn Villager.tick(edit self) -> Status {
     invariant @progress.is_sound(@tree) and endings_are_real(@tree, old @progress, @progress)
     invariant Progress.decide.calls.size == Progress.wanted_actions.calls.size
       and is_each_turn_recorded()
+      and has_tree_kept_running()
 
     status = @progress.decide(@tree, @id)
     wanted = @progress.wanted_actions(@tree)

@@ -122,6 +122,13 @@ pub fn Progress.record(edit self, tree: Tree, action: Size, status: Status) {
   claim adds_only_outcome(tree.nodes, old @marks, @marks, action)
   claim if status is :running { @marks == old @marks }
 
+  // An ending leaves alone all that's outside the branch that it ends.
+  claim any ended in root..=action {
+    is_in_branch(tree.nodes, action, ended)
+      and @marks[ended] == status
+      and differ_only_in(old @marks, @marks, ended, tree.nodes[ended].end)
+  }
+
   // A success leaves no group running that it has completed, whatever the conditions say now.
   claim never uses World
   claim if status is :succeeded {
@@ -140,6 +147,7 @@ pub fn Progress.record(edit self, tree: Tree, action: Size, status: Status) {
     decreases done
     invariant @marks.size == tree.nodes.size and done <= action < tree.nodes[done].end
     invariant adds_only_outcome(tree.nodes, old @marks, @marks, action)
+    invariant differ_only_in(old @marks, @marks, done, tree.nodes[done].end)
     invariant @marks[done] == :succeeded and @marks[action] == :succeeded
     invariant every id in 0..@marks.size {
       if tree.nodes[done].parent == id {
