@@ -1,7 +1,27 @@
 # Notes
 
 ## Open questions
-None.
+A tree is written here on one line, with a group's children in brackets. tests/questions.tests shows
+what happens today in the first five.
+1. **Should a cancel come before the conditions that follow it are asked?** In
+   `sequence [parallel race [do shout, do water], if bucket is free, do carry]`, the shout wins, and
+   the `if` is asked while the watering still holds the bucket, so the sequence fails. Likewise an
+   `if` that has passed stays so when a cancel or a parallel start then makes it false. Canceling
+   first would also cancel actions that a new try wants to carry on.
+2. **Should a parallel group that fails remember the failures in its other branches?** Today it
+   forgets those in a branch that was still running. So a new try attempts them again, and cancels
+   the action that had taken their place, which would otherwise carry on.
+3. **Should an interruption give failed branches below it another try?** In
+   `fallback [sequence [while wolf, do flee], do eat, do knead]`, a failed `eat` is tried again after
+   each wolf, though the tree hasn't started over. The alternative is to go straight back to kneading.
+4. **Should the order in a `parallel all` decide whether it's tried again?** Once `carry` has failed,
+   `parallel all [while fire, do carry]` is tried at the next fire, and
+   `parallel all [do carry, while fire]` isn't. The alternative is to try both.
+5. **Should a passed `if` in an "or" stay passed for good?** With `fallback [while fire, if wolf]` in
+   front of `do flee`, she flees on after the wolf has gone, but stops if a fire then comes and goes.
+6. **Is it enough that the game has to call `stop`?** A villager who is dropped, or whose tick has
+   too little stack to begin, cancels nothing and keeps the bucket. The alternative is a wrapper in
+   Rust that keeps its own list of her actions, and a way to reach the world from its `Drop`.
 
 ## Rules that must always hold
 1. **Exactly once.** Every action that begins either finishes or is canceled, exactly once. Nobody
@@ -22,7 +42,8 @@ None.
 - Interrupted work begins again from its first step. What it had achieved is the world's to remember,
   and a tree skips a step with a condition.
 - A branch that has failed is possible again only when it could go differently, or when the tree
-  starts over. So a branch with no conditions, above work that never ends, is tried only once.
+  starts over. So a branch with no conditions, above work that never ends, is tried only once,
+  unless a more urgent branch interrupts. That forgets all that was below it.
 - A failed branch forgets how an action ended once the conditions no longer lead to that action, or a
   parallel group ends while the action's part of it is unfinished. If that makes the branch possible,
   it's tried on that tick.
@@ -37,7 +58,8 @@ None.
   completes its sequence, if it's the last step, and doesn't fail that sequence's `while hungry`.
 - A step that's done stays done while its sequence runs, and a `while` inside it is no longer checked.
   But a group with a `while` and no action is checked on every tick, which is how to write "or".
-  An `if` in such a group stays passed.
+  An `if` in such a group stays passed, unless its branch fails or an earlier one takes over.
+- If several branches of a race end in one decision, the first one written decides it.
 - An urgent branch that succeeds completes its fallback. So emergencies belong at the top of a tree,
   since inside a sequence they would stand in for the step that they interrupted.
 - An urgent action that fails as it starts has already canceled the work below it, which begins again.

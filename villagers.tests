@@ -232,6 +232,16 @@ test "the winner of a race wins, even if it spoils an earlier branch" {
   expect World.take_calls() == "step shout, step carry (succeeded), cancel shout"
 }
 
+test "a failure that lets an earlier branch succeed is a tie, which the earlier branch wins" {
+  var ann = villager_of("parallel race\n fallback\n  if not fire\n  do shout\n do carry")
+  World.set_facts(["fire"])
+  _ = ann.calls_of_tick()
+  World.spoil("carry")
+  World.set_facts_after("carry", [])
+  expect ann.tick() == :succeeded
+  expect World.take_calls() == "step shout, step carry (failed), cancel shout"
+}
+
 test "a success counts through a fallback or a `parallel all`, before the `while` around it" {
   meal = each(
     "fallback\n   if wolf\n   do eat\n   do flee",
