@@ -52,6 +52,10 @@ what happens today in the first five.
 - Actions get their turns in the order they're written, and are canceled newest first.
 - When an action finishes, the villager decides again in the same tick, so the next step starts
   without a pause. Each decision asks about a condition at most once.
+- The villager also decides again after canceling anything, unless the tree has ended, and before a
+  start that follows another action's turn. So she can take the bucket that she has just put down.
+  If the cancel removed its own reason, the canceled work begins again. Any other change that a
+  running action makes is noticed on the next tick.
 - An action gets one turn in a tick. If it's wanted again after that, it starts on the next one, and
   no less urgent work starts meanwhile.
 - An action's success counts before any condition is checked again. A meal that ends the hunger

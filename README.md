@@ -68,6 +68,9 @@ fn main() -> Result<(), BoxError> {
   Give back what it holds in both cases. `action.id` tells apart two lines with the same name.
 - If a callback returns `Err` or panics, the villager's running actions are canceled and its handle
   is closed, so make a new one. A `start` that breaks hasn't begun, and isn't canceled.
+- Leave a call 128 KiB of stack. A tick with too little to begin closes the handle and cancels nothing.
+- `check` may be asked the same thing several times in a tick. The villager decides again after an
+  action ends, and between parallel starts. Each decision takes time in proportion to the tree.
 - `explain` gives data as well as text: each running action, its goals, the conditions and steps that
   led to it, and what ruled out each more urgent branch.
 
@@ -116,6 +119,8 @@ an error.
   The library never loses track of one, and `stop` cancels each that's left, once.
 - Nothing starts until every action that the latest decision dropped has been canceled. An action
   that every decision in the tick wants isn't canceled.
+- Every start comes straight after a decision, with no start, step or cancel in between. If the tree
+  is still running when a tick returns, the villager has decided since its last cancel.
 - An action starts only beside actions in other branches of a parallel group. So two steps of a
   sequence, or two branches of a fallback, never run together.
 - When a tick returns, each action that its last decision wanted has been started or continued in that
@@ -143,7 +148,9 @@ an error.
   fallback's branch that fails in that decision. When such a branch is tried again, none of its earlier
   actions counts toward its success.
 - An action's success completes every group that it finishes, before any condition is asked again.
-- A tick begins the tree again only if the last one ended it. `stop` forgets the villager's place.
+  Noting an action's ending changes nothing outside the branch that it ends.
+- A tick begins the tree again only if the last one ended it, and doesn't decide again once a
+  decision has ended it. `stop` forgets the villager's place.
 
 **Explanations** say `busy`, `finished` or `stuck` as the tree stands, and list just the running
 actions.
@@ -167,6 +174,8 @@ they use are defined in src/tree.stet, src/marks.stet, src/changes.stet and src/
   explanation or a `cancel`.
 - **That a tree is the one that its text describes,** including which lines are `while`. It's only
   proved to be a well-formed tree.
+- That a quiet tick decides once, and that a tick's work grows no faster than the square of a
+  parallel group's width.
 - Canceling after a callback breaks, using one tree from several threads, and the village.
 
 Besides examples, random trees run in random worlds. tests/rules.tests checks the rules from what the
