@@ -11,12 +11,16 @@ pub shared type Stage {
   // When one of these actions next has a turn or is canceled, it leaves just these facts true.
   effects: Map<Text, List<Text>> = Map(),
   calls: List<Text> = [],
+  running: List<Action> = [],
 }
 
 pub fn Stage.new() -> Stage { Stage {} }
 
 pub Stage is World {
-  fn check(self, _villager: Int, condition: Str) -> Bool { @facts.has(condition) }
+  fn check(self, _villager: Int, condition: Str) -> Bool {
+    if condition != "bucket is free" { return @facts.has(condition) }
+    not @running.any(action => action.name is "water" | "carry")
+  }
 
   fn start(edit self, _villager: Int, action: Action) -> Status { @take_turn("start", action) }
 
@@ -24,6 +28,7 @@ pub Stage is World {
 
   fn cancel(edit self, _villager: Int, action: Action) {
     @take_effect(action)
+    @running.retain(other => other != action)
     @calls.push("cancel {action.name}")
   }
 }
@@ -35,11 +40,14 @@ fn Stage.take_effect(edit self, action: Action) {
 fn Stage.take_turn(edit self, verb: Str, action: Action) -> Status {
   @take_effect(action)
   ending = @endings.swap_remove(action.name)
+  @running.retain(other => other != action)
+  if ending is none { @running.push(action) }
   @calls.push("{verb} {action.name}" + if ending is some(status) { " ({status.name})" } else { "" })
   ending else :running
 }
 
-// Makes these conditions true, and all others false.
+// Makes these conditions true, and all others false. That leaves out `bucket is free`, which is
+// false just while `water` or `carry` is running.
 pub fn Stage.set_facts(edit self, take facts: List<Text>) { @facts = Set.of(facts) }
 
 pub fn Stage.set_facts_after(edit self, action: Str, take facts: List<Text>) {
@@ -55,7 +63,23 @@ pub fn Stage.take_calls(edit self) -> Text { replace(edit @calls, []).join(", ")
 
 pub fn tree_of(source: Str) -> Tree {
   parse_tree(source, Vocabulary {
-    conditions: ["fire", "wolf", "hungry", "bucket", "daytime"],
-    actions: ["walk", "mix", "knead", "bake", "carry", "shout", "flee", "eat"],
+    conditions: [
+      "fire", "wolf", "hungry", "bucket", "daytime", "wet", "dry", "has bucket", "bucket is free",
+    ],
+    actions: [
+      "walk", "mix", "knead", "bake", "carry", "shout", "flee", "eat", "wait", "water", "rest",
+      "fetch",
+    ],
   })
+}
+
+// Reads a tree that's written as in NOTES.md, with a group's children in brackets.
+pub fn bracketed(source: Str) -> Tree {
+  var lines = List<Text>(), depth = 0
+  for piece in source.replace("[", "[,").split(',') {
+    lines.push(" ".repeat(depth) + piece.trim().trim_suffix("[").replace("]", ""))
+    depth += piece.count("[") - piece.count("]")
+  }
+
+  tree_of(lines.join("\n"))
 }
