@@ -37,6 +37,8 @@ what happens today in the first five.
 6. **True reasons.** An explanation names just what the villager is doing, and the reasons that
    really decided it.
 7. **No hanging.** A tick ends, whatever the tree and the world say.
+8. **Ended work lets go.** What a villager's own ended step or failed branch still holds never makes
+   her fail, skip a step or lose her place.
 
 ## Other rules
 - Interrupted work begins again from its first step. What it had achieved is the world's to remember,

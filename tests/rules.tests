@@ -278,3 +278,38 @@ test "a villager does the same among others as alone" (seed: Int) {
     expect World.take_calls(ids[1]) == World.take_calls(ids[0])
   }
 }
+
+// Returns each step or branch that has another after it, with that one. It leaves out those in a
+// fallback's branch, where a new try may rightly keep their actions running.
+fn Sketch.handovers(self) -> List<(Size, Size)> {
+  var pairs = List<(Size, Size)>()
+  for id, group in @entries {
+    if group.part is not :sequence | :fallback { continue }
+    if @path(id)[1..].any(above => @entries[above].part is :fallback) { continue }
+    for at in 1..group.children.size { pairs.push((group.children[at - 1], group.children[at])) }
+  }
+
+  pairs
+}
+
+// Rule 8. One twin's step or branch holds the bucket while it works, and the other's doesn't.
+test "a bucket that ended work was holding makes no difference to what follows" (seed: Int) {
+  var rng = random.new(seed)
+  cause = each(Cause.endings, Cause.any_call)
+
+  for _ in 0..10 {
+    sketch = Sketch.random(edit rng)
+    (work, next) = rng.choice(sketch.handovers()) else continue
+    tree = sketch.tree_asking_for_bucket(before: next)
+    world_seed = rng.below(1 << 30)
+    ids = [World.add(world_seed, cause), World.add(world_seed, cause)]
+    World.set_bucket_users(ids[0], List.filled_by(next - work, at => work + at))
+    var holder = Villager.new(ids[0], tree), twin = Villager.new(ids[1], tree)
+
+    for _ in 0..30 {
+      for id in ids { World.flip_a_fact(id) }
+      expect holder.tick() == twin.tick()
+      expect World.take_calls(ids[0]) == World.take_calls(ids[1])
+    }
+  }
+}

@@ -6,6 +6,8 @@ import /src/tree { Tree }
 
 pub const conditions: List<Text> = ["0", "1", "2"]
 
+pub const bucket_is_free = "bucket is free"
+
 const actions: List<Text> = ["dig", "sow", "reap"]
 
 pub type Part =
@@ -41,6 +43,16 @@ pub fn Sketch.random_races(edit rng: random.Rng) -> Sketch {
 
 pub fn Sketch.tree(self) -> Tree {
   parse_tree(@lines.join("\n"), Vocabulary { conditions, actions })
+}
+
+// Returns the tree with one more line, which asks for the bucket just before this step or branch.
+// If the bucket isn't free, a sequence fails there, and a fallback skips the rest of its branches.
+pub fn Sketch.tree_asking_for_bucket(self, before: Size) -> Tree {
+  path = @path(before)
+  question = line_of(:ask(0, @entries[path[1]].part is :sequence, false), bucket_is_free)
+  var lines = copy @lines
+  lines.insert(@entries[before].line - 1, " ".repeat(path.size - 1) + question)
+  parse_tree(lines.join("\n"), Vocabulary { conditions: conditions + [bucket_is_free], actions })
 }
 
 // A guard has no actions. Few groups would come out that way by chance.

@@ -2,7 +2,7 @@
 
 import random
 import /src/world { Action, Status, World }
-import ./sketch { conditions }
+import ./sketch { bucket_is_free, conditions }
 
 pub type Verb = start | step | cancel
 
@@ -19,6 +19,9 @@ type Surroundings {
   facts_changed_by: Cause,
   is_calm: Bool = false,
   calls: List<Call> = [],
+  // The actions that hold the bucket while they run, and those of them that are running.
+  bucket_users: List<Size> = [],
+  bucket_holders: List<Size> = [],
 }
 
 fn Surroundings.flip_a_fact(edit self) {
@@ -39,6 +42,9 @@ fn Surroundings.answer(edit self, verb: Verb, action: Action) -> Status {
 
 fn Surroundings.take_call(edit self, verb: Verb, action: Action, status: Status) {
   @calls.push(Call { verb, action: action.id, status, facts: @facts })
+  @bucket_holders.retain(other => other != action.id)
+  if status is :running and @bucket_users.has(action.id) { @bucket_holders.push(action.id) }
+
   may_change_facts = match @facts_changed_by {
     :nothing => false
     :endings => status is not :running and verb is not :cancel
@@ -55,6 +61,7 @@ pub fn Worlds.new() -> Worlds { Worlds {} }
 
 pub Worlds is World {
   fn check(self, villager: Int, condition: Str) -> Bool {
+    if condition == bucket_is_free { return @of_villager[villager].bucket_holders.is_empty() }
     @of_villager[villager].facts[conditions.find(condition) else panic("an unknown condition")]
   }
 
@@ -86,6 +93,10 @@ pub fn Worlds.flip_a_fact(edit self, villager: Int) { @of_villager[villager].fli
 
 pub fn Worlds.set_calm(edit self, villager: Int, is_calm: Bool) {
   @of_villager[villager].is_calm = is_calm
+}
+
+pub fn Worlds.set_bucket_users(edit self, villager: Int, take actions: List<Size>) {
+  @of_villager[villager].bucket_users = actions
 }
 
 pub fn Worlds.take_calls(edit self, villager: Int) -> List<Call> {
