@@ -3,11 +3,8 @@
 ## Open questions
 A tree is written here on one line, with a group's children in brackets. tests/questions.tests shows
 what happens today in the first five.
-1. **Should a cancel come before the conditions that follow it are asked?** In
-   `sequence [parallel race [do shout, do water], if bucket is free, do carry]`, the shout wins, and
-   the `if` is asked while the watering still holds the bucket, so the sequence fails. Likewise an
-   `if` that has passed stays so when a cancel or a parallel start then makes it false. Canceling
-   first would also cancel actions that a new try wants to carry on.
+1. **Should an `if` that has passed be asked again after a cancel?** Today it stays passed when a
+   cancel or a parallel start then makes it false.
 2. **Should a parallel group that fails remember the failures in its other branches?** Today it
    forgets those in a branch that was still running. So a new try attempts them again, and cancels
    the action that had taken their place, which would otherwise carry on.
@@ -49,9 +46,18 @@ what happens today in the first five.
 - A failed branch forgets how an action ended once the conditions no longer lead to that action, or a
   parallel group ends while the action's part of it is unfinished. If that makes the branch possible,
   it's tried on that tick.
+- Whatever still runs in a sequence's step that has succeeded, or in a fallback's branch that has
+  failed, is canceled first, however deep in it. Only then does the sequence go on, or the fallback
+  choose another branch or fail. It does so on that tick, by the conditions as those cancels left
+  them. The step stays done, and so does each group that it completes.
+- Work that hasn't ended is never canceled just to see what that would free. A step or branch ends
+  when a decision reaches it and finds so. One that's interrupted from above hasn't ended. Those in
+  parallel branches that one decision finds to have ended are canceled together.
 - When a branch is tried again on the tick in which it fails, an action that's still running in it
-  carries on if the new try wants it at once. The others are canceled first.
-- Actions get their turns in the order they're written, and are canceled newest first.
+  carries on if the new try wants it at once. The others are canceled first, and the new try is
+  judged again by the conditions as that leaves them.
+- Actions get their turns in the order they're written. Those that are canceled together go newest
+  first, but the ones in an ended step or branch may go before others in the tick.
 - When an action finishes, the villager decides again in the same tick, so the next step starts
   without a pause. Each decision asks about a condition at most once.
 - The villager also decides again after canceling anything, unless the tree has ended, and before a

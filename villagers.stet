@@ -68,7 +68,7 @@ spec fn has_decided_since_turns() -> Bool {
 }
 
 spec fn has_tree_kept_running() -> Bool {
-  every Progress.decide returned status { status is :running }
+  every Progress.decide returned verdict { verdict is not :stands(:succeeded | :failed) }
 }
 
 spec fn is_each_turn_recorded() -> Bool { Progress.record.calls.size == Work.advance.calls.size }
@@ -152,14 +152,14 @@ export fn Villager.tick(edit self) -> Status {
 
   // The tree begins again just when the last tick ended it.
   claim (Progress.new called) == (old @progress.marks[root] is some(:succeeded | :failed))
-  claim before Progress.decide(_, _, _) { has_tree_kept_running() }
+  claim before Progress.decide(_, _, _, _) { has_tree_kept_running() }
 
   // **True reasons.** An action counts as succeeded or failed only if the World said so.
   claim endings_are_real(@tree, old @progress, @progress)
 
   // Each turn's answer is recorded as it was given, before the next decision.
   claim before Progress.record(_, _, id, status) { was_reported(id, status) }
-  claim before Progress.decide(_, _, _) { is_each_turn_recorded() }
+  claim before Progress.decide(_, _, _, _) { is_each_turn_recorded() }
 
   // The engine is told the name that's on the action's line.
   claim before World.start(_, action) { is_line_of(old @tree, action) }
@@ -192,7 +192,15 @@ export fn Villager.tick(edit self) -> Status {
       and is_each_turn_recorded()
       and has_tree_kept_running()
 
-    status = @progress.decide(@tree, @id)
+    running = work.ids()
+    status = match @progress.decide(@tree, @id, running) {
+      :stands(standing) => standing
+      :cancel_first(leftovers) => {
+        work.keep_only(running.filter(id => not leftovers.has(id)))
+        continue
+      }
+    }
+
     wanted = @progress.wanted_actions(@tree)
     prove cancels_only(@id)
     held = work.count()

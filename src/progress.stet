@@ -1,6 +1,7 @@
 // Remembers a villager's place in a tree, and decides from it which actions should be running.
 // Deciding only checks conditions, so the caller can cancel the old actions before it starts any.
 
+import bitset { BitSet }
 import ./changes {
   adds_only_outcome, are_fresh, has_no_credit, is_as_answered, is_as_told, is_in_done_step,
   is_outcome, is_passed_over, obstacles_are_fresh, retries_start_over, siblings_are_beside,
@@ -41,10 +42,16 @@ pub fn Progress.new(tree: Tree) -> Progress {
   Progress { marks: List.filled(tree.nodes.size, none) }
 }
 
-// Works out what the villager should be doing now, and returns how the whole tree stands.
-pub fn Progress.decide(edit self, tree: Tree, villager: Int) -> Status {
+// Either how the whole tree stands, or the leftovers that have to be canceled before that can be
+// decided. A leftover is an action that still runs in a sequence's step that has succeeded, or in a
+// fallback's branch that has failed. What it holds mustn't decide what the villager does next.
+pub type Verdict = stands(Status) | cancel_first(List<Size>)
+
+// Works out what the villager should be doing now, while the actions in `running` are under way. If
+// it finds leftovers, it remembers only that their steps and branches have ended.
+pub fn Progress.decide(edit self, tree: Tree, villager: Int, running: [Size]) -> Verdict {
   proved require @is_sound(tree)
-  claim @is_settled(tree) and @marks[root] == result
+  claim if result is :stands(status) { @is_settled(tree) and @marks[root] == status }
 
   // It makes up no outcome. Each is one that it was given, or a condition's new answer.
   claim every id, node in tree.nodes {
@@ -79,16 +86,37 @@ pub fn Progress.decide(edit self, tree: Tree, villager: Int) -> Status {
   claim stay_done(tree.nodes, old @marks, @marks, root, @marks.size)
   claim retries_start_over(tree.nodes, old @marks, @marks, root, @marks.size)
 
+  // An action's success may have completed a step, which the walk wouldn't look inside.
+  dropped = running.filter(id => @marks[id] != :running)
+  if dropped.any(id => @is_in_succeeded_step(tree, id)) { return :cancel_first(dropped) }
+
   var decision = Decision {
     nodes: tree.nodes.value,
     villager,
-    marks: replace(edit @marks, []),
+    running: BitSet.of(running),
+    marks: copy @marks,
+    place: replace(edit @marks, []),
     answers: List.filled(tree.condition_count, none),
   }
 
-  status = decision.visit(root, :real)
+  status = decision.visit(root, :onward)
+  if decision.is_waiting() {
+    @marks = take decision.place
+    return :cancel_first(take decision.leftovers)
+  }
+
   @marks = take decision.marks
-  status
+  :stands(status)
+}
+
+fn Progress.is_in_succeeded_step(self, tree: Tree, action: Size) -> Bool {
+  var id = action
+  while tree.nodes[id].parent is some(parent) {
+    if @marks[id] == :succeeded and tree.nodes[parent].kind is :group(:sequence) { return true }
+    id = parent
+  }
+
+  false
 }
 
 // Returns the ids of the actions that should be running, in the tree's order.
@@ -189,8 +217,24 @@ pub fn Progress.record(edit self, tree: Tree, action: Size, status: Status) {
 pub fn Progress.is_over(self) -> Bool { @marks[root] is some(:succeeded | :failed) }
 
 // One walk down the tree, during which the world stands still.
-type Decision { nodes: read Nodes, villager: Int, marks: List<Status?>, answers: List<Bool?> }
+type Decision {
+  nodes: read Nodes,
+  villager: Int,
+  running: BitSet,
+  marks: List<Status?>,
+  answers: List<Bool?>,
+  // Canceling these may change any answer. So once there are some, the walk reaches nothing new,
+  // and only looks for more in the parallel branches that are under way.
+  leftovers: List<Size> = [],
+  // How many times it has found leftovers, or has stopped short because of them.
+  waits: Size = 0,
+  // The marks that the villager is left with if there are leftovers. They're the ones that the walk
+  // began with, apart from the steps and branches that ended while they were at work.
+  place: List<Status?>,
+}
   claim is_nested(@nodes) and numbers_name_conditions(@nodes) and @marks.size == @nodes.size
+
+fn Decision.is_waiting(self) -> Bool { not @leftovers.is_empty() }
 
 // Whether it has only worked on these nodes, and has taken each new outcome from the World.
 spec fn Decision.follows(self, before: Decision, start: Int, end: Int) -> Bool {
@@ -222,23 +266,28 @@ pub spec fn was_in_failed_alternative(nodes: [Node], id: Int) -> Bool {
 // A rehearsal asks whether a branch that failed could go differently now. It checks each condition
 // afresh, and supposes that each action would end as it did before. Simply running the branch again
 // would cancel the villager's other work on every tick.
-type Walk = real | rehearsal
+// The other walks are real. One goes onward from the villager's place, and one begins a new try.
+table Walk  | is_real: Bool {
+  onward    | true
+  new_try   | true
+  rehearsal | false
+}
 
 fn Decision.visit(edit self, id: Size, walk: Walk) -> Status {
   proved require id < @nodes.size and are_sound(@nodes, @marks, id, @nodes[id].end)
   claim @follows(old self, id, @nodes[id].end)
   claim @marks[id] == result and are_settled(@nodes, @marks, id, @nodes[id].end)
-  claim are_fresh(@nodes, old @marks, @marks, @answers, id, @nodes[id].end, walk is :real)
-  claim if walk is :real { stay_done(@nodes, old @marks, @marks, id, @nodes[id].end) }
-  claim if walk is :real {
+  claim are_fresh(@nodes, old @marks, @marks, @answers, id, @nodes[id].end, walk.is_real)
+  claim if walk.is_real { stay_done(@nodes, old @marks, @marks, id, @nodes[id].end) }
+  claim if walk.is_real {
     retries_start_over(@nodes, old @marks, @marks, id, @nodes[id].end)
   }
 
-  claim if walk is :real {
+  claim if walk.is_real {
     obstacles_are_fresh(@nodes, old @marks, @marks, @answers, id, @nodes[id].end)
   }
 
-  decreases (@nodes.size - id, 3)
+  decreases (@nodes.size - id, 4)
 
   prove every below in id..@nodes[id].end {
     (if @marks[below] == :running { @marks[id] == :running })
@@ -251,17 +300,71 @@ fn Decision.visit(edit self, id: Size, walk: Walk) -> Status {
 
   mark = @marks[id]
   if mark == :succeeded and not @nodes[id].is_watched { return :succeeded }
-  if mark == :failed { return @reconsider(id) }
+  if mark == :failed { return @revisit_failure(id, walk) }
+  if mark is none and walk is :onward and @is_waiting() { return @wait_at(id) }
+
+  waits = @waits
+  status = @evaluate(id, walk)
+  has_ended_at_work = mark == :running and status is not :running and @is_at_work(id, walk)
 
   // A branch that was under way has failed with its done steps taken as read. So before a fallback
   // passes it over, it's looked at from its first step.
-  status = @evaluate(id, walk)
-  has_just_failed = status is :failed and mark is not none
-  if has_just_failed and @is_in_fallback(id) { @reconsider(id) } else { status }
+  if status is :failed and mark is not none and @is_child_of(id, :fallback) {
+    if has_ended_at_work { @keep_ending(id) }
+    return @revisit_failure(id, walk)
+  }
+
+  // A step is done whatever its cancels change, and so is each group that it completes.
+  is_step_done = status is :succeeded and (@is_child_of(id, :sequence) or @waits > waits)
+  if is_step_done and has_ended_at_work {
+    @keep_ending(id)
+    @collect_leftovers(id)
+  }
+
+  status
 }
 
-fn Decision.is_in_fallback(self, id: Size) -> Bool {
-  @nodes[id].parent is some(parent) and @nodes[parent].kind is :group(:fallback)
+fn Decision.is_child_of(self, id: Size, group: Group) -> Bool {
+  @nodes[id].parent is some(parent) and @nodes[parent].kind == :group(group)
+}
+
+// Whether an action is running in a branch. What a new try leaves over is judged when it's
+// complete.
+fn Decision.is_at_work(self, branch: Size, walk: Walk) -> Bool {
+  walk is :onward and @running.count_in(branch, @nodes[branch].end) > 0
+}
+
+fn Decision.keep_ending(edit self, branch: Size) {
+  for id in branch..@nodes[branch].end { @place[id] = @marks[id] }
+}
+
+// Adds the actions that are running in a branch that no longer wants them.
+fn Decision.collect_leftovers(edit self, branch: Size) {
+  for id in branch..@nodes[branch].end {
+    if @running.has(id) and @marks[id] != :running {
+      @leftovers.push(id)
+      @waits += 1
+    }
+  }
+}
+
+// Leaves a branch undecided, so that its group neither goes on nor ends.
+fn Decision.wait_at(edit self, branch: Size) -> Status {
+  forget(edit @marks, @nodes, branch)
+  @marks[branch] = :running
+  @waits += 1
+  :running
+}
+
+// A new try stands only if it wants all that's still running in the branch. Otherwise the branch is
+// reconsidered once the rest is canceled.
+fn Decision.revisit_failure(edit self, id: Size, walk: Walk) -> Status {
+  decreases (@nodes.size - id, 3)
+
+  waits = @waits
+  status = @reconsider(id)
+  if @is_at_work(id, walk) { @collect_leftovers(id) }
+  if @waits > waits { @wait_at(id) } else { status }
 }
 
 // Tries a branch that has failed again from its first step, if it could go differently now.
@@ -283,7 +386,7 @@ fn Decision.reconsider(edit self, id: Size) -> Status {
     endings = @endings_in(id)
     if @evaluate(id, :rehearsal) is not :failed {
       @start_over(id)
-      status = @evaluate(id, :real)
+      status = @evaluate(id, :new_try)
       if status is not :failed { return status }
     }
 
@@ -305,19 +408,19 @@ fn Decision.endings_in(self, branch: Size) -> Size {
 
 fn Decision.evaluate(edit self, id: Size, walk: Walk) -> Status {
   proved require id < @nodes.size and are_sound(@nodes, @marks, id, @nodes[id].end)
-  proved require if walk is :real {
+  proved require if walk.is_real {
     @marks[id] != :failed and (@marks[id] != :succeeded or @nodes[id].is_watched)
   }
 
   claim @follows(old self, id, @nodes[id].end)
   claim @marks[id] == result and are_settled(@nodes, @marks, id, @nodes[id].end)
-  claim are_fresh(@nodes, old @marks, @marks, @answers, id, @nodes[id].end, walk is :real)
-  claim if walk is :real { stay_done(@nodes, old @marks, @marks, id, @nodes[id].end) }
-  claim if walk is :real {
+  claim are_fresh(@nodes, old @marks, @marks, @answers, id, @nodes[id].end, walk.is_real)
+  claim if walk.is_real { stay_done(@nodes, old @marks, @marks, id, @nodes[id].end) }
+  claim if walk.is_real {
     retries_start_over(@nodes, old @marks, @marks, id, @nodes[id].end)
   }
 
-  claim if walk is :real {
+  claim if walk.is_real {
     obstacles_are_fresh(@nodes, old @marks, @marks, @answers, id + 1, @nodes[id].end)
   }
 
@@ -377,16 +480,16 @@ fn Decision.visit_children(edit self, id: Size, group: Group, walk: Walk) -> Sta
   proved require are_sound(@nodes, @marks, id + 1, @nodes[id].end)
   claim @follows(old self, id + 1, @nodes[id].end)
   claim are_settled(@nodes, @marks, id + 1, @nodes[id].end)
-  claim are_fresh(@nodes, old @marks, @marks, @answers, id + 1, @nodes[id].end, walk is :real)
-  claim if walk is :real {
+  claim are_fresh(@nodes, old @marks, @marks, @answers, id + 1, @nodes[id].end, walk.is_real)
+  claim if walk.is_real {
     stay_done(@nodes, old @marks, @marks, id + 1, @nodes[id].end)
   }
 
-  claim if walk is :real {
+  claim if walk.is_real {
     retries_start_over(@nodes, old @marks, @marks, id + 1, @nodes[id].end)
   }
 
-  claim if walk is :real {
+  claim if walk.is_real {
     obstacles_are_fresh(@nodes, old @marks, @marks, @answers, id + 1, @nodes[id].end)
   }
 
@@ -394,16 +497,17 @@ fn Decision.visit_children(edit self, id: Size, group: Group, walk: Walk) -> Sta
   decreases (@nodes.size - id, 0)
 
   children = @nodes[id].children
+  waits = @waits
   var status: Status = if group is :fallback { :failed } else { :succeeded }
 
   for at, child in children {
     spec next = children.get(at) else @nodes[id].end
 
     invariant @follows(old self, id + 1, next)
-    invariant are_fresh(@nodes, old @marks, @marks, @answers, id + 1, next, walk is :real)
-    invariant if walk is :real { stay_done(@nodes, old @marks, @marks, id + 1, next) }
-    invariant if walk is :real { retries_start_over(@nodes, old @marks, @marks, id + 1, next) }
-    invariant if walk is :real {
+    invariant are_fresh(@nodes, old @marks, @marks, @answers, id + 1, next, walk.is_real)
+    invariant if walk.is_real { stay_done(@nodes, old @marks, @marks, id + 1, next) }
+    invariant if walk.is_real { retries_start_over(@nodes, old @marks, @marks, id + 1, next) }
+    invariant if walk.is_real {
       obstacles_are_fresh(@nodes, old @marks, @marks, @answers, id + 1, next)
     }
 
@@ -415,12 +519,19 @@ fn Decision.visit_children(edit self, id: Size, group: Group, walk: Walk) -> Sta
 
     spec before = @marks
     proof siblings_are_beside(@nodes, old @marks, before, id, child)
+    follows_a_wait = @waits > waits
     child_status = @visit(child, walk)
     proof siblings_are_beside(@nodes, @marks, @marks, id, child)
-    prove are_fresh(@nodes, old @marks, @marks, @answers, id + 1, @nodes[child].end, walk is :real)
+    prove are_fresh(@nodes, old @marks, @marks, @answers, id + 1, @nodes[child].end, walk.is_real)
     proof others_are_unaffected(@nodes, before, @marks, child)
     if child_status is :running { status = :running }
     if goes_on(group, child_status) { continue }
+
+    // A leftover in any branch of a parallel group may be why this one fails. And a race isn't won
+    // while an earlier branch is undecided.
+    is_in_doubt = walk is :onward
+      and group is :parallel_all | :parallel_race
+      and (child_status is :failed or follows_a_wait)
 
     // This child speaks for the group, so nothing else in it may run.
     spec visited = @marks
@@ -430,13 +541,13 @@ fn Decision.visit_children(edit self, id: Size, group: Group, walk: Walk) -> Sta
       invariant @follows(old self, id + 1, @nodes[id].end)
       invariant are_sound(@nodes, @marks, id + 1, @nodes[id].end)
       invariant are_settled(@nodes, @marks, id + 1, reached)
-      invariant are_fresh(@nodes, old @marks, @marks, @answers, id + 1, reached, walk is :real)
-      invariant if walk is :real { stay_done(@nodes, old @marks, @marks, id + 1, reached) }
-      invariant if walk is :real {
+      invariant are_fresh(@nodes, old @marks, @marks, @answers, id + 1, reached, walk.is_real)
+      invariant if walk.is_real { stay_done(@nodes, old @marks, @marks, id + 1, reached) }
+      invariant if walk.is_real {
         retries_start_over(@nodes, old @marks, @marks, id + 1, reached)
       }
 
-      invariant if walk is :real {
+      invariant if walk.is_real {
         obstacles_are_fresh(@nodes, old @marks, @marks, @answers, id + 1, reached)
       }
 
@@ -451,12 +562,13 @@ fn Decision.visit_children(edit self, id: Size, group: Group, walk: Walk) -> Sta
 
       if other_at > at or (other_at < at and @marks[other] == :running) {
         spec remembered = @marks
+        if is_in_doubt and other_at > at and @marks[other] == :running { _ = @visit(other, walk) }
         forget(edit @marks, @nodes, other)
         proof others_are_unaffected(@nodes, remembered, @marks, other)
       }
     }
 
-    return child_status
+    return if is_in_doubt and @waits > waits { :running } else { child_status }
   }
 
   status

@@ -33,10 +33,10 @@ test "deciding again changes nothing, unless a condition has changed" (seed: Int
       for bits in 0..8 {
         World.set_facts(villager, [bits % 2 == 1, bits / 2 % 2 == 1, bits / 4 == 1])
         var once = copy place
-        if once.decide(tree, villager) is not :running { continue }
+        if once.decide(tree, villager, running: []) is not :stands(:running) { continue }
 
         var twice = copy once
-        _ = twice.decide(tree, villager)
+        _ = twice.decide(tree, villager, running: [])
         expect twice.marks == once.marks
         if seen.size < 100 and seen.add(once.marks) { to_try.append(once.after_any_turn(tree)) }
       }

@@ -19,6 +19,8 @@ pub spec fn Work.times_held(self, id: Size) -> Int { @leases.count(lease => leas
 
 pub fn Work.count(self) -> Size { @leases.size }
 
+pub fn Work.ids(self) -> List<Size> { @leases.map(lease => lease.action.id) }
+
 pub fn Work.is_running(self, id: Size) -> Bool { @leases.any(lease => lease.action.id == id) }
 
 spec fn is_first_call() -> Bool {

@@ -21,16 +21,25 @@ fn Standing.undone(self) -> Standing {
   Standing { id: @id, status: :running, children: @children.map(child => child.undone()) }
 }
 
-// Says how a group stands, if these children are all that have been looked at.
-fn group_standing(id: Size, part: Part, children: [Standing]) -> Standing {
-  decider = children.first_where(child => match part {
+// Returns the standing with these in place of the branches that they're about.
+fn Standing.updated(self, branches: Map<Size, Standing>) -> Standing {
+  if branches.get(@id) is some(newer) { return newer }
+  Standing { id: @id, status: @status, children: @children.map(child => child.updated(branches)) }
+}
+
+// Returns the child that a group stops at.
+fn decider(part: Part, children: [Standing]) -> Standing? {
+  children.first_where(child => match part {
     :sequence => child.status != :succeeded
     :fallback => child.status != :failed
     :all => child.status == :failed
     else => child.status != :running
   })
+}
 
-  if decider is some(last) {
+// Says how a group stands, if these children are all that have been looked at.
+fn group_standing(id: Size, part: Part, children: [Standing]) -> Standing {
+  if decider(part, children) is some(last) {
     earlier = children.filter(child => child.id < last.id and child.status != :running)
     return Standing { id, status: last.status, children: earlier + [last] }
   }
@@ -129,8 +138,103 @@ fn Model.keep_only(edit self, wanted: [Size]) {
   @running.retain(id => wanted.has(id))
 }
 
+// The steps and branches that have ended while at work, and what has to be canceled in them.
+type Ended { branches: Map<Size, Standing> = Map(), leftovers: List<Size> = [] }
+
+fn Model.running_in(self, branch: Size) -> List<Size> {
+  @running.filter(action => @sketch.path(action).has(branch))
+}
+
+fn Model.is_child_of(self, id: Size, part: Part) -> Bool {
+  @sketch.entries[id].parent is some(parent) and @sketch.entries[parent].part == part
+}
+
+// Whether it has a sequence's step that has succeeded, and in which something still runs.
+fn Model.has_busy_done_step(self, standing: Standing) -> Bool {
+  is_done_step = standing.status is :succeeded and @is_child_of(standing.id, :sequence)
+  (is_done_step and not @running_in(standing.id).is_empty())
+    or standing.children.any(child => @has_busy_done_step(child))
+}
+
+// Looks for ended work in a branch. It says how the branch stands, unless a cancel has to come
+// first.
+fn Model.find_ended(self, id: Size, before: Standing?, edit ended: Ended) -> Standing? {
+  was = before else return if ended.leftovers.is_empty() { @decide(id, none) } else { none }
+  found = ended.leftovers.size
+  is_open = was.status is :running or (was.status is :succeeded and @is_watched(id))
+  now = if not is_open {
+    was
+  } else if was.children.is_empty() {
+    @decide(id, was)
+  } else {
+    try @find_ended_in_group(was, edit ended)
+  }
+
+  at_work = @running_in(id)
+  if now.status is :failed and @is_child_of(id, :fallback) {
+    new_try = @decide_branch(id, now)
+    unwanted = at_work.filter(action => not @wanted(new_try).has(action))
+    if not at_work.is_empty() { ended.branches[id] = now }
+    ended.leftovers.extend(unwanted)
+    return if unwanted.is_empty() { new_try } else { none }
+  }
+
+  is_step_done =
+    now.status is :succeeded and (@is_child_of(id, :sequence) or ended.leftovers.size > found)
+  if is_step_done and not at_work.is_empty() {
+    ended.branches[id] = now
+    ended.leftovers.extend(at_work)
+  }
+
+  now
+}
+
+fn Model.find_ended_in_group(self, was: Standing, edit ended: Ended) -> Standing? {
+  entry = @sketch.entries[was.id]
+  is_parallel = entry.part is :all | :race
+  found = ended.leftovers.size
+  var children = List<Standing>(), is_undecided = false
+
+  for child in entry.children {
+    // A parallel group looks at all that's under way in it, unless it has plainly been won.
+    if decider(entry.part, children) is some(last) {
+      if not is_parallel or (last.status is :succeeded and not is_undecided) { break }
+      if was.child(child)?.status != :running { continue }
+    }
+
+    match @find_ended(child, was.child(child), edit ended) {
+      some(now) => children.push(now)
+      none if is_parallel => is_undecided = true
+      none => return none
+    }
+  }
+
+  now = group_standing(was.id, entry.part, children)
+  has_leftovers = ended.leftovers.size > found
+  if is_undecided or (has_leftovers and now.status is not :succeeded) { none } else { now }
+}
+
+// Cancels what ended steps and branches have left running, and only then says how the tree stands.
+fn Model.clear_and_decide(edit self, before: Standing) -> Standing {
+  var ended = Ended {}
+  if @has_busy_done_step(before) {
+    ended.leftovers = @running.filter(action => not @wanted(before).has(action))
+  } else {
+    _ = @find_ended(0, before, edit ended)
+  }
+
+  if ended.leftovers.is_empty() { return @decide(0, before) }
+  @keep_only(@running.filter(action => not ended.leftovers.has(action)))
+  @clear_and_decide(before.updated(ended.branches))
+}
+
 fn Model.tick(edit self) -> Status {
-  var top = @decide(0, if @top?.status == :running { @top } else { none })
+  var top = if @top is some(was) and was.status is :running {
+    @clear_and_decide(was)
+  } else {
+    @decide(0, none)
+  }
+
   var has_had_turn = Set<Size>(), has_just_decided = true
 
   loop {
@@ -142,7 +246,7 @@ fn Model.tick(edit self) -> Status {
     next = wanted.first_where(each => not has_had_turn.has(each))
     is_new = next is some(action) and not @running.has(action)
     if has_dropped or (is_new and not has_just_decided) {
-      top = @decide(0, top)
+      top = @clear_and_decide(top)
       has_just_decided = true
       continue
     }
@@ -160,7 +264,7 @@ fn Model.tick(edit self) -> Status {
     if status is :running { continue }
 
     @running.retain(other => other != id)
-    top = @decide(0, @after_ending(top, id, status))
+    top = @clear_and_decide(@after_ending(top, id, status))
   }
 
   @top = top

@@ -15,13 +15,12 @@ fn Villager.calls_when(edit self, take facts: List<Text>) -> Text {
   World.take_calls()
 }
 
-test "a condition after a race is asked before the loser is canceled" {
+test "a condition after a race is asked after the loser is canceled" {
   var ann = villager_of("sequence\n parallel race\n  do shout\n  do mix\n if bucket\n do carry")
   _ = ann.calls_when([])
   World.finish("shout")
   World.set_facts_after("mix", ["bucket"])
-  expect ann.calls_when([]) == "step shout (succeeded), cancel mix"
-  expect ann.explain() == :stuck([:was_false("bucket")])
+  expect ann.calls_when([]) == "step shout (succeeded), cancel mix, start carry"
 }
 
 test "an `if` stays passed when the cancel that it causes makes it false" {
