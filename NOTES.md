@@ -36,6 +36,8 @@ what happens today in the first five.
 7. **No hanging.** A tick ends, whatever the tree and the world say.
 8. **Ended work lets go.** What a villager's own ended step or failed branch still holds never makes
    her fail, skip a step or lose her place.
+9. **No grudges.** A branch is never kept from another try by an action's old failure, once the
+   conditions have stopped leading to that action.
 
 ## Other rules
 - Interrupted work begins again from its first step. What it had achieved is the world's to remember,

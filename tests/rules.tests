@@ -38,6 +38,30 @@ fn Sketch.first_look(self, id: Size, facts: [Bool]) -> Status {
   }
 }
 
+// Whether the conditions alone keep a newcomer to this branch from an action in it.
+fn Sketch.rules_out(self, branch: Size, action: Size, facts: [Bool]) -> Bool {
+  @path(action).filter(id => id > branch).any(id => {
+    parent = @entries[id].parent else panic("it isn't in the branch")
+    earlier = @entries[parent].children.filter(child => child < id)
+    match @entries[parent].part {
+      :sequence => earlier.any(child => @first_look(child, facts) == :failed)
+      :fallback => earlier.any(child => @first_look(child, facts) == :succeeded)
+      else => @first_look(parent, facts) != :running
+    }
+  })
+}
+
+// Returns the branches that are more urgent than an action.
+fn Sketch.outranking(self, action: Size) -> List<Size> {
+  var branches = List<Size>()
+  for id in @path(action) {
+    group = @entries[@entries[id].parent else break]
+    if group.part is :fallback { branches.append(group.children.filter(child => child < id)) }
+  }
+
+  branches
+}
+
 // Follows one villager's calls.
 type Audit {
   sketch: Sketch,
@@ -76,10 +100,18 @@ fn Audit.could_be(self, id: Size, status: Status, facts: [Bool]) -> Bool {
 
 // Rule 3, at the moment of a start: each branch that's more urgent would fail from its first step.
 fn Audit.expect_nothing_is_passed_over(self, start: Call) {
-  for id in @sketch.path(start.action) {
-    group = @sketch.entries[@sketch.entries[id].parent else break]
-    if group.part is not :fallback { continue }
-    expect group.children.all(other => other >= id or @could_be(other, :failed, start.facts))
+  expect @sketch.outranking(start.action).all(branch => @could_be(branch, :failed, start.facts))
+}
+
+// Rule 9. An ending that the conditions have stopped leading to is no excuse, now or later.
+fn Audit.expect_no_stale_obstacle(edit self, facts: [Bool]) {
+  for branch in @running.flat_map(action => @sketch.outranking(action)) {
+    sketch = @sketch
+    @endings.retain((action, _) => {
+      not (sketch.path(action).has(branch) and sketch.rules_out(branch, action, facts))
+    })
+
+    expect @could_be(branch, :failed, facts)
   }
 }
 
@@ -168,6 +200,7 @@ test "in a changing world, actions end once and in order, and reasons are true" 
 
       facts = World.facts(id)
       for action in audit.running { audit.expect_nothing_outranks(action, facts) }
+      audit.expect_no_stale_obstacle(facts)
       audit.expect_true(villager.explain(), facts)
       if status is not :running {
         expect audit.running.is_empty()
