@@ -2,7 +2,7 @@
 
 ## Open questions
 A tree is written here on one line, with a group's children in brackets. tests/questions.tests shows
-what happens today in the first five.
+what happens today in the first four.
 1. **Should an `if` that has passed be asked again after a cancel?** Today it stays passed when a
    cancel or a parallel start then makes it false.
 2. **Should a parallel group that fails remember the failures in its other branches?** Today it
@@ -11,12 +11,9 @@ what happens today in the first five.
 3. **Should an interruption give failed branches below it another try?** In
    `fallback [sequence [while wolf, do flee], do eat, do knead]`, a failed `eat` is tried again after
    each wolf, though the tree hasn't started over. The alternative is to go straight back to kneading.
-4. **Should the order in a `parallel all` decide whether it's tried again?** Once `carry` has failed,
-   `parallel all [while fire, do carry]` is tried at the next fire, and
-   `parallel all [do carry, while fire]` isn't. The alternative is to try both.
-5. **Should a passed `if` in an "or" stay passed for good?** With `fallback [while fire, if wolf]` in
+4. **Should a passed `if` in an "or" stay passed for good?** With `fallback [while fire, if wolf]` in
    front of `do flee`, she flees on after the wolf has gone, but stops if a fire then comes and goes.
-6. **Is it enough that the game has to call `stop`?** A villager who is dropped, or whose tick has
+5. **Is it enough that the game has to call `stop`?** A villager who is dropped, or whose tick has
    too little stack to begin, cancels nothing and keeps the bucket. The alternative is a wrapper in
    Rust that keeps its own list of her actions, and a way to reach the world from its `Drop`.
 
@@ -48,6 +45,8 @@ what happens today in the first five.
 - A failed branch forgets how an action ended once the conditions no longer lead to that action, or a
   parallel group ends while the action's part of it is unfinished. If that makes the branch possible,
   it's tried on that tick.
+- When a parallel group of either kind, begun afresh, would end on its conditions alone, before any
+  action started, the conditions don't lead to its actions, whichever line comes first.
 - Whatever still runs in a sequence's step that has succeeded, or in a fallback's branch that has
   failed, is canceled first, however deep in it. Only then does the sequence go on, or the fallback
   choose another branch or fail. It does so on that tick, by the conditions as those cancels left

@@ -427,6 +427,15 @@ fn Decision.evaluate(edit self, id: Size, walk: Walk) -> Status {
   decreases (@nodes.size - id, 1)
 
   node = @nodes[id]
+
+  // A parallel group that its conditions would end starts nothing, whichever line comes first.
+  if walk is :rehearsal
+      and node.kind is :group(:parallel_all | :parallel_race)
+      and @endings_in(id) > 0
+      and @first_look(id) is not :running {
+    forget(edit @marks, @nodes, id)
+  }
+
   status = match node.kind {
     :action => @marks[id] else :running
     :test(test) => if @passes(test, node.name) { :succeeded } else { :failed }
@@ -434,6 +443,27 @@ fn Decision.evaluate(edit self, id: Size, walk: Walk) -> Status {
   }
 
   @marks[id] = status
+  status
+}
+
+// Says how a branch would stand if it were begun afresh, before any action had started.
+fn Decision.first_look(edit self, id: Size) -> Status {
+  decreases @nodes.size - id
+
+  node = @nodes[id]
+  group = match node.kind {
+    :action => return :running
+    :test(test) => return if @passes(test, node.name) { :succeeded } else { :failed }
+    :group(group) => group
+  }
+
+  var status: Status = if group is :fallback { :failed } else { :succeeded }
+  for child in node.children {
+    child_status = @first_look(child)
+    if not goes_on(group, child_status) { return child_status }
+    if child_status is :running { status = :running }
+  }
+
   status
 }
 

@@ -43,3 +43,41 @@ test "a race that was lost is run again at the next fire" {
   expect ann.calls_when([]) == "step knead"
   expect ann.calls_when(["fire"]) == "cancel knead, start carry, start shout"
 }
+
+test "it forgets a failure that a stand-in made up for, and one after an earlier step" {
+  var ann = kneading_unless("""
+    sequence [do wait, parallel all [fallback [do carry, do shout], while fire], if daytime]
+    """)
+
+  World.finish("wait")
+  World.spoil("carry")
+  World.finish("shout")
+  expect ann.calls_when(["fire"]).ends_with("start shout (succeeded), start knead")
+  expect ann.calls_when([]) == "step knead"
+  World.finish("wait")
+  expect ann.calls_when(["fire", "daytime"]) == "cancel knead, start wait (succeeded), start carry"
+}
+
+test "a race that a condition would now win forgets that it was lost" {
+  var ann =
+    kneading_unless("sequence [parallel race [do carry, fallback [if wet, do wait]], do rest]")
+  World.spoil("carry")
+  expect ann.calls_when([]) == "start carry (failed), start knead"
+  expect ann.calls_when(["wet"]) == "cancel knead, start rest"
+}
+
+test "a condition that only comes after an action doesn't make the group forget" {
+  var ann = kneading_unless("parallel all [do carry, sequence [do walk, while fire]]")
+  World.spoil("carry")
+  expect ann.calls_when(["fire"]) == "start carry (failed), start knead"
+  expect ann.calls_when([]) == "step knead"
+  expect ann.calls_when(["fire"]) == "step knead"
+}
+
+test "a bucket that the failed group held itself doesn't make it forget" {
+  var ann = kneading_unless("parallel all [do wait, do water, if bucket is free]")
+  expect ann.calls_when([]) == "start wait, start water"
+  World.spoil("wait")
+  expect ann.calls_when([]) == "step wait (failed), cancel water, start knead"
+  expect ann.calls_when([]) == "step knead"
+}

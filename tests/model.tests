@@ -91,6 +91,11 @@ fn Model.decide_branch(self, id: Size, before: Standing?) -> Standing {
 // It looks at every child, and leaves it to `group_standing` to say which of them count.
 fn Model.look(self, id: Size, before: Standing?, is_supposing: Bool) -> Standing {
   entry = @sketch.entries[id]
+  if is_supposing and entry.part is :all | :race and before is not none {
+    afresh = @look(id, none, is_supposing)
+    if afresh.status is not :running { return afresh }
+  }
+
   match entry.part {
     :act => before else Standing { id, status: :running }
     :ask(condition, expected, _) => {

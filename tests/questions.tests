@@ -60,17 +60,13 @@ test "a failed branch is tried again after something more urgent has come and go
   expect ann.calls_when([]) == "cancel flee, start eat"
 }
 
-test "a failed `parallel all` is tried at the next fire only if its condition comes first" {
-  (lines, at_second_fire) = each(
-    ("while fire\n  do carry", "cancel knead, start carry"),
-    ("do carry\n  while fire", "step knead"),
-  )
-
+test "a failed `parallel all` is tried at the next fire, wherever its condition is" {
+  lines = each("while fire\n  do carry", "do carry\n  while fire")
   var ann = villager_of("fallback\n parallel all\n  {lines}\n do knead")
   World.spoil("carry")
   expect ann.calls_when(["fire"]) == "start carry (failed), start knead"
   expect ann.calls_when([]) == "step knead"
-  expect ann.calls_when(["fire"]) == at_second_fire
+  expect ann.calls_when(["fire"]) == "cancel knead, start carry"
 }
 
 test "a watched fallback forgets a passed `if` once an earlier line passes" {
