@@ -37,11 +37,31 @@ spec fn counts_turns(has_had_turn: [Bool]) -> Bool {
   }
 }
 
-// Whether no action has been canceled that every decision so far has wanted.
+// Whether every decision so far has wanted an action, or has at least let it carry on.
+spec fn is_still_wanted(id: Size) -> Bool {
+  (every Progress.wanted_actions returned wanted { wanted.has(id) })
+    and every Progress.decide returned verdict {
+      not (verdict is :cancel_first(leftovers) and leftovers.has(id))
+    }
+}
+
 spec fn cancels_only_dropped() -> Bool {
   every id: Size {
-    if every Progress.wanted_actions returned wanted { wanted.has(id) } { times_canceled(id) == 0 }
+    if is_still_wanted(id) { times_canceled(id) == 0 }
   }
+}
+
+// Whether the latest decision's leftovers have all been canceled, if it found any.
+spec fn has_no_leftovers(on_entry: [Action]) -> Bool {
+  every id: Size {
+    if last Progress.decide returned :cancel_first(leftovers) and leftovers.has(id) {
+      under_way(on_entry, id) == 0
+    }
+  }
+}
+
+spec fn has_decided_since_wanting() -> Bool {
+  after Progress.wanted_actions(_, _) returned _ { Progress.decide called }
 }
 
 // Whether each action that has ended had done so on entry, or else the World has just said so.
@@ -130,8 +150,18 @@ export fn Villager.tick(edit self) -> Status {
 
   // The wanted actions always come from a new decision.
   claim before Progress.wanted_actions(_, _) {
-    Progress.decide.calls.size == Progress.wanted_actions.calls.size + 1
+    last Progress.decide returned :stands(_) and has_decided_since_wanting()
   }
+
+  // **Ended work lets go.** Each decision is told what's running. The leftovers that it finds are
+  // canceled before the next one, and no action has a turn until a decision has found none.
+  claim before Progress.decide(_, _, _, running) {
+    has_no_leftovers(old @running)
+      and every id: Size { running.has(id) == (under_way(old @running, id) > 0) }
+  }
+
+  claim before Work.advance(_, _) { last Progress.decide returned :stands(_) }
+  claim last Progress.decide returned :stands(status) and status == result
 
   // Nothing starts on a decision that the villager's own calls may have put out of date.
   claim before World.start(_, _) { has_decided_since_cancels() and has_decided_since_turns() }
@@ -188,15 +218,17 @@ export fn Villager.tick(edit self) -> Status {
     invariant counts_turns(has_had_turn)
     invariant work.villager == @id and cancels_only(@id) and cancels_only_dropped()
     invariant @progress.is_sound(@tree) and endings_are_real(@tree, old @progress, @progress)
-    invariant Progress.decide.calls.size == Progress.wanted_actions.calls.size
-      and is_each_turn_recorded()
-      and has_tree_kept_running()
+    invariant has_no_leftovers(old @running) and is_each_turn_recorded() and has_tree_kept_running()
 
     running = work.ids()
     status = match @progress.decide(@tree, @id, running) {
       :stands(standing) => standing
       :cancel_first(leftovers) => {
-        work.keep_only(running.filter(id => not leftovers.has(id)))
+        others = running.filter(id => not leftovers.has(id))
+        prove work.times_held(leftovers[0]) > 0 and not others.has(leftovers[0])
+        spec count = work.count()
+        work.keep_only(others)
+        prove work.count() < count
         continue
       }
     }

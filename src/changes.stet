@@ -3,9 +3,9 @@
 
 part proofs/changes
 
-import ./marks { mark_of }
+import ./marks { agree_in, are_sound, differ_only_in, mark_of, nothing_below }
 import ./progress { was_in_failed_alternative }
-import ./tree { Node, is_alternative, is_in_branch, is_nested }
+import ./tree { Node, is_alternative, is_below, is_in_branch, is_nested, root }
 import ./world { Status, World }
 
 // Whether a node is in a branch that has failed. Only the branches from `top` on count.
@@ -148,4 +148,55 @@ pub spec fn has_no_credit(nodes: [Node], marks: [Status?], top: Int, end: Int) -
   every id in top..end {
     if mark_of(marks, id) == :succeeded { is_in_failure(nodes, marks, top, id) }
   }
+}
+
+// Whether each outcome in these nodes is as it was, or else as a condition has just been answered.
+pub spec fn takes_answers(
+  nodes: [Node],
+  before: [Status?],
+  after: [Status?],
+  answers: [Bool?],
+  top: Int,
+  end: Int,
+) -> Bool {
+  opaque
+
+  every id in top..end {
+    if nodes.get(id) is some(node) and is_outcome(node, mark_of(after, id)) {
+      mark_of(after, id) == mark_of(before, id) or is_as_answered(node, mark_of(after, id), answers)
+    }
+  }
+}
+
+// Whether a branch has succeeded, or else is a fallback's and has failed.
+pub spec fn has_ended(nodes: [Node], marks: [Status?], branch: Int) -> Bool {
+  mark_of(marks, branch) == :succeeded or is_passed_over(nodes, marks, branch)
+}
+
+// Whether it has done so without counting the work of a try that had failed.
+pub spec fn is_ending(nodes: [Node], before: [Status?], after: [Status?], branch: Int) -> Bool {
+  nodes.get(branch) is some(node)
+    and has_ended(nodes, after, branch)
+    and retries_start_over(nodes, before, after, branch, node.end)
+}
+
+// Whether it's in a branch that was running, and has ended since.
+pub spec fn is_in_new_ending(nodes: [Node], before: [Status?], after: [Status?], id: Int) -> Bool {
+  any branch in root..=id {
+    is_in_branch(nodes, id, branch)
+      and mark_of(before, branch) == :running
+      and has_ended(nodes, after, branch)
+  }
+}
+
+// Whether all that has changed is in branches that have ended, and nothing has begun.
+pub spec fn adds_only_endings(nodes: [Node], before: [Status?], after: [Status?]) -> Bool {
+  opaque
+
+  are_sound(nodes, after, root, nodes.size)
+    and retries_start_over(nodes, before, after, root, nodes.size)
+    and every id in root..nodes.size {
+      mark_of(after, id) == mark_of(before, id)
+        or (mark_of(after, id) != :running and is_in_new_ending(nodes, before, after, id))
+    }
 }

@@ -78,3 +78,7 @@ pub spec fn differ_only_in(before: [Status?], after: [Status?], start: Int, end:
   before.size == after.size
     and every id in 0..after.size { start <= id < end or after[id] == before[id] }
 }
+
+pub spec fn agree_in(one: [Status?], other: [Status?], start: Int, end: Int) -> Bool {
+  every id in start..end { mark_of(one, id) == mark_of(other, id) }
+}

@@ -3,14 +3,15 @@
 
 import bitset { BitSet }
 import ./changes {
-  adds_only_outcome, are_fresh, has_no_credit, is_as_answered, is_as_told, is_in_done_step,
-  is_outcome, is_passed_over, obstacles_are_fresh, retries_start_over, siblings_are_beside,
-  stay_done, was_told,
+  adds_only_endings, adds_only_outcome, are_fresh, failures_agree, has_no_credit, is_as_answered,
+  is_as_told, is_ending, is_in_done_step, is_outcome, is_passed_over, no_change_adds_nothing,
+  obstacles_are_fresh, one_more_ending, retries_start_over, siblings_are_beside, stay_done,
+  takes_answers, was_told,
 }
 import ./marks {
-  are_settled, are_sound, differ_only_in, has_more_to_do, is_settled, is_wanted, nothing_below,
-  one_mark_changes, others_are_unaffected, parent_runs, runs_if_it_wants, stands_as,
-  wanted_may_run_together,
+  agree_in, are_settled, are_sound, differ_only_in, ending_is_sound, has_more_to_do, is_settled,
+  is_wanted, mark_of, nothing_below, one_mark_changes, others_are_unaffected, parent_runs,
+  runs_if_it_wants, stands_as, wanted_may_run_together,
 }
 import ./tree {
   Group, Node, Nodes, Test, Tree, is_alternative, is_below, is_in_branch, is_nested,
@@ -51,7 +52,16 @@ pub type Verdict = stands(Status) | cancel_first(List<Size>)
 // it finds leftovers, it remembers only that their steps and branches have ended.
 pub fn Progress.decide(edit self, tree: Tree, villager: Int, running: [Size]) -> Verdict {
   proved require @is_sound(tree)
+  claim @is_sound(tree)
   claim if result is :stands(status) { @is_settled(tree) and @marks[root] == status }
+
+  // Leftovers are running, and the tree no longer wants them. Finding them changes nothing,
+  // except that branches which were under way have ended.
+  claim if result is :cancel_first(leftovers) {
+    not leftovers.is_empty()
+      and (every id in leftovers { running.has(id) and not is_wanted(tree.nodes, @marks, id) })
+      and adds_only_endings(tree.nodes, old @marks, @marks)
+  }
 
   // It makes up no outcome. Each is one that it was given, or a condition's new answer.
   claim every id, node in tree.nodes {
@@ -62,7 +72,7 @@ pub fn Progress.decide(edit self, tree: Tree, villager: Int, running: [Size]) ->
 
   // Each condition that counts has been asked again, unless it's in a step that was already done.
   claim every id, node in tree.nodes {
-    if node.kind is :test(_) and @marks[id] is not none {
+    if result is :stands(_) and node.kind is :test(_) and @marks[id] is not none {
       is_as_told(node, @marks[id]) or is_in_done_step(tree.nodes, old @marks, root, id)
     }
   }
@@ -70,7 +80,8 @@ pub fn Progress.decide(edit self, tree: Tree, villager: Int, running: [Size]) ->
   // A branch is passed over only on what the conditions say now, including those that it had got
   // past before it failed.
   claim every branch, top in tree.nodes {
-    if is_passed_over(tree.nodes, @marks, branch)
+    if result is :stands(_)
+        and is_passed_over(tree.nodes, @marks, branch)
         and not is_in_done_step(tree.nodes, old @marks, root, branch) {
       every id in branch..top.end {
         if tree.nodes[id].kind is :test(_) and @marks[id] is not none {
@@ -83,8 +94,10 @@ pub fn Progress.decide(edit self, tree: Tree, villager: Int, running: [Size]) ->
   // A step that's done isn't begun again, unless it's in a branch that had failed, or in a
   // fallback's branch that fails now. If a failed branch is tried again, none of its earlier work
   // counts.
-  claim stay_done(tree.nodes, old @marks, @marks, root, @marks.size)
+  claim if result is :stands(_) { stay_done(tree.nodes, old @marks, @marks, root, @marks.size) }
   claim retries_start_over(tree.nodes, old @marks, @marks, root, @marks.size)
+
+  proof no_change_adds_nothing(tree.nodes, @marks)
 
   // An action's success may have completed a step, which the walk wouldn't look inside.
   dropped = running.filter(id => @marks[id] != :running)
@@ -94,6 +107,7 @@ pub fn Progress.decide(edit self, tree: Tree, villager: Int, running: [Size]) ->
     nodes: tree.nodes.value,
     villager,
     running: BitSet.of(running),
+    entry: proof_only(@marks),
     marks: copy @marks,
     place: replace(edit @marks, []),
     answers: List.filled(tree.condition_count, none),
@@ -112,6 +126,8 @@ pub fn Progress.decide(edit self, tree: Tree, villager: Int, running: [Size]) ->
 fn Progress.is_in_succeeded_step(self, tree: Tree, action: Size) -> Bool {
   var id = action
   while tree.nodes[id].parent is some(parent) {
+    decreases id
+
     if @marks[id] == :succeeded and tree.nodes[parent].kind is :group(:sequence) { return true }
     id = parent
   }
@@ -231,29 +247,56 @@ type Decision {
   // The marks that the villager is left with if there are leftovers. They're the ones that the walk
   // began with, apart from the steps and branches that ended while they were at work.
   place: List<Status?>,
+  entry: ProofOnly<List<Status?>>,
 }
   claim is_nested(@nodes) and numbers_name_conditions(@nodes) and @marks.size == @nodes.size
+  claim @place.size == @nodes.size and (@waits == 0) == @leftovers.is_empty()
+  claim @entry.size == @nodes.size and adds_only_endings(@nodes, @entry, @place)
+  claim takes_answers(@nodes, @entry, @place, @answers, root, @nodes.size)
+  claim are_left_over(@leftovers, @running, @place)
+
+spec fn are_left_over(actions: [Size], running: BitSet, marks: [Status?]) -> Bool {
+  opaque
+
+  every id in actions { running.has(id) and mark_of(marks, id) != :running }
+}
 
 fn Decision.is_waiting(self) -> Bool { not @leftovers.is_empty() }
 
-// Whether it has only worked on these nodes, and has taken each new outcome from the World.
+// Whether it has only worked on these nodes, and has taken each new outcome from its answers.
 spec fn Decision.follows(self, before: Decision, start: Int, end: Int) -> Bool {
   @nodes == before.nodes
     and differ_only_in(before.marks, @marks, start, end)
     and @answers.size == before.answers.size
     and every at, answer in before.answers { answer is none or @answers[at] == answer }
-    and every node in @nodes {
-      if node.kind is :test(test)
-          and test.condition < @answers.size
-          and @answers[test.condition] is some(answer) {
-        before.answers[test.condition] == answer or was_told(node.name, answer)
-      }
-    }
     and every id, node in @nodes {
       if is_outcome(node, @marks[id]) {
         @marks[id] == before.marks[id] or is_as_answered(node, @marks[id], @answers)
       }
     }
+}
+
+// Whether each new answer is the World's.
+spec fn Decision.was_answered(self, before: Decision) -> Bool {
+  @answers.size == before.answers.size and every node in @nodes {
+    if node.kind is :test(test)
+        and test.condition < @answers.size
+        and @answers[test.condition] is some(answer) {
+      before.answers[test.condition] == answer or was_told(node.name, answer)
+    }
+  }
+}
+
+// Whether it has found no more leftovers, and hasn't had to stop short.
+spec fn Decision.has_not_waited(self, before: Decision) -> Bool { @waits == before.waits }
+
+spec fn Decision.has_same_place(self, before: Decision) -> Bool {
+  @has_not_waited(before) and identical(@place, before.place)
+}
+
+// Whether only a walk onward has waited, or has kept an ending.
+spec fn Decision.may_wait(self, before: Decision, walk: Walk) -> Bool {
+  @waits >= before.waits and (walk is :onward or @has_same_place(before))
 }
 
 // Whether a node is in a fallback's branch that has been found to fail during the call.
@@ -265,8 +308,8 @@ pub spec fn was_in_failed_alternative(nodes: [Node], id: Int) -> Bool {
 
 // A rehearsal asks whether a branch that failed could go differently now. It checks each condition
 // afresh, and supposes that each action would end as it did before. Simply running the branch again
-// would cancel the villager's other work on every tick.
-// The other walks are real. One goes onward from the villager's place, and one begins a new try.
+// would cancel the villager's other work on every tick. The other two walks are real: one goes
+// onward from the villager's place, and one begins a new try.
 table Walk  | is_real: Bool {
   onward    | true
   new_try   | true
@@ -275,18 +318,26 @@ table Walk  | is_real: Bool {
 
 fn Decision.visit(edit self, id: Size, walk: Walk) -> Status {
   proved require id < @nodes.size and are_sound(@nodes, @marks, id, @nodes[id].end)
+  proved require if walk is :onward { agree_in(@marks, @entry, id, @nodes[id].end) }
   claim @follows(old self, id, @nodes[id].end)
-  claim @marks[id] == result and are_settled(@nodes, @marks, id, @nodes[id].end)
-  claim are_fresh(@nodes, old @marks, @marks, @answers, id, @nodes[id].end, walk.is_real)
+  claim @was_answered(old self)
+  claim @may_wait(old self, walk)
+  claim @marks[id] == result and are_sound(@nodes, @marks, id, @nodes[id].end)
+  claim if @has_not_waited(old self) {
+    are_settled(@nodes, @marks, id, @nodes[id].end)
+      and are_fresh(@nodes, old @marks, @marks, @answers, id, @nodes[id].end, walk.is_real)
+  }
+
   claim if walk.is_real { stay_done(@nodes, old @marks, @marks, id, @nodes[id].end) }
   claim if walk.is_real {
     retries_start_over(@nodes, old @marks, @marks, id, @nodes[id].end)
   }
 
-  claim if walk.is_real {
+  claim if walk.is_real and @has_not_waited(old self) {
     obstacles_are_fresh(@nodes, old @marks, @marks, @answers, id, @nodes[id].end)
   }
 
+  claim before World.check(villager, _) { villager == old @villager }
   decreases (@nodes.size - id, 4)
 
   prove every below in id..@nodes[id].end {
@@ -305,18 +356,34 @@ fn Decision.visit(edit self, id: Size, walk: Walk) -> Status {
 
   waits = @waits
   status = @evaluate(id, walk)
-  has_ended_at_work = mark == :running and status is not :running and @is_at_work(id, walk)
+  prove if walk is :onward {
+    retries_start_over(@nodes, @entry, @marks, id, @nodes[id].end)
+  } by {
+    failures_agree(@nodes, old @marks, @entry, id, @nodes[id].end)
+  }
+
+  prove every below in id..@nodes[id].end {
+    if is_outcome(@nodes[below], @marks[below]) {
+      @marks[below] == (old @marks)[below] or is_as_answered(@nodes[below], @marks[below], @answers)
+    }
+  }
+
+  prove if walk is :onward { agree_in(old @marks, @entry, id, @nodes[id].end) }
+  prove if walk is :onward {
+    takes_answers(@nodes, @entry, @marks, @answers, id, @nodes[id].end)
+  }
 
   // A branch that was under way has failed with its done steps taken as read. So before a fallback
   // passes it over, it's looked at from its first step.
   if status is :failed and mark is not none and @is_child_of(id, :fallback) {
-    if has_ended_at_work { @keep_ending(id) }
     return @revisit_failure(id, walk)
   }
 
   // A step is done whatever its cancels change, and so is each group that it completes.
-  is_step_done = status is :succeeded and (@is_child_of(id, :sequence) or @waits > waits)
-  if is_step_done and has_ended_at_work {
+  has_just_succeeded = status is :succeeded and @place[id] == :running
+  if has_just_succeeded
+      and (@is_child_of(id, :sequence) or @waits > waits)
+      and @is_at_work(id, walk) {
     @keep_ending(id)
     @collect_leftovers(id)
   }
@@ -335,12 +402,35 @@ fn Decision.is_at_work(self, branch: Size, walk: Walk) -> Bool {
 }
 
 fn Decision.keep_ending(edit self, branch: Size) {
-  for id in branch..@nodes[branch].end { @place[id] = @marks[id] }
+  proved require branch < @nodes.size and are_sound(@nodes, @marks, branch, @nodes[branch].end)
+  proved require @place[branch] == :running and is_ending(@nodes, @entry, @marks, branch)
+  proved require takes_answers(@nodes, @entry, @marks, @answers, branch, @nodes[branch].end)
+  claim @place[branch] != :running
+
+  for id in branch..@nodes[branch].end {
+    invariant differ_only_in(old @place, @place, branch, id)
+      and agree_in(@marks, @place, branch, id)
+
+    @place[id] = @marks[id]
+  }
+
+  proof ending_is_sound(@nodes, old @place, @place, @marks, branch)
+  proof one_more_ending(@nodes, @entry, old @place, @place, @marks, branch)
 }
 
 // Adds the actions that are running in a branch that no longer wants them.
 fn Decision.collect_leftovers(edit self, branch: Size) {
+  proved require branch < @nodes.size and @place[branch] != :running
+  claim @waits >= old @waits
+
+  prove every id in branch..@nodes[branch].end { @place[id] != :running } by {
+    nothing_below(@nodes, @place, branch, id)
+  }
+
   for id in branch..@nodes[branch].end {
+    invariant (@waits == 0) == @leftovers.is_empty() and @waits >= old @waits
+    invariant are_left_over(@leftovers, @running, @place)
+
     if @running.has(id) and @marks[id] != :running {
       @leftovers.push(id)
       @waits += 1
@@ -350,8 +440,18 @@ fn Decision.collect_leftovers(edit self, branch: Size) {
 
 // Leaves a branch undecided, so that its group neither goes on nor ends.
 fn Decision.wait_at(edit self, branch: Size) -> Status {
+  proved require branch < @nodes.size and are_sound(@nodes, @marks, branch, @nodes[branch].end)
+  proved require @is_waiting()
+  claim @waits > old @waits
+  claim differ_only_in(old @marks, @marks, branch, @nodes[branch].end)
+  claim result is :running and @marks[branch] == result
+  claim every id in branch + 1..@nodes[branch].end { @marks[id] is none }
+  claim are_sound(@nodes, @marks, branch, @nodes[branch].end)
+
   forget(edit @marks, @nodes, branch)
+  spec forgotten = @marks
   @marks[branch] = :running
+  proof one_mark_changes(@nodes, forgotten, @marks, branch)
   @waits += 1
   :running
 }
@@ -359,11 +459,33 @@ fn Decision.wait_at(edit self, branch: Size) -> Status {
 // A new try stands only if it wants all that's still running in the branch. Otherwise the branch is
 // reconsidered once the rest is canceled.
 fn Decision.revisit_failure(edit self, id: Size, walk: Walk) -> Status {
+  proved require id < @nodes.size and are_sound(@nodes, @marks, id, @nodes[id].end)
+  proved require @marks[id] == :failed
+  proved require if walk is :onward and @place[id] == :running {
+    is_ending(@nodes, @entry, @marks, id)
+      and takes_answers(@nodes, @entry, @marks, @answers, id, @nodes[id].end)
+  }
+
+  claim @follows(old self, id, @nodes[id].end)
+  claim @was_answered(old self)
+  claim @may_wait(old self, walk)
+  claim @marks[id] == result and are_sound(@nodes, @marks, id, @nodes[id].end)
+  claim if @has_not_waited(old self) {
+    are_settled(@nodes, @marks, id, @nodes[id].end)
+      and are_fresh(@nodes, old @marks, @marks, @answers, id, @nodes[id].end, false)
+  }
+
+  claim retries_start_over(@nodes, old @marks, @marks, id, @nodes[id].end)
+  claim any Decision.reconsider(_, branch) returned _ { branch == id }
+  claim before World.check(villager, _) { villager == old @villager }
   decreases (@nodes.size - id, 3)
 
+  if not @is_at_work(id, walk) { return @reconsider(id) }
+
+  if @place[id] == :running { @keep_ending(id) }
   waits = @waits
   status = @reconsider(id)
-  if @is_at_work(id, walk) { @collect_leftovers(id) }
+  @collect_leftovers(id)
   if @waits > waits { @wait_at(id) } else { status }
 }
 
@@ -372,16 +494,21 @@ fn Decision.reconsider(edit self, id: Size) -> Status {
   proved require id < @nodes.size and are_sound(@nodes, @marks, id, @nodes[id].end)
   proved require @marks[id] == :failed
   claim @follows(old self, id, @nodes[id].end)
+  claim @was_answered(old self)
+  claim @has_same_place(old self)
   claim @marks[id] == result and are_settled(@nodes, @marks, id, @nodes[id].end)
   claim are_fresh(@nodes, old @marks, @marks, @answers, id, @nodes[id].end, false)
 
   // None of the branch's earlier work counts, unless it's in a part that still fails.
   claim retries_start_over(@nodes, old @marks, @marks, id, @nodes[id].end)
+  claim before World.check(villager, _) { villager == old @villager }
   decreases (@nodes.size - id, 2)
 
   loop {
     decreases @endings_in(id)
     invariant @follows(old self, id, @nodes[id].end)
+    invariant @was_answered(old self)
+    invariant @has_same_place(old self)
 
     endings = @endings_in(id)
     if @evaluate(id, :rehearsal) is not :failed {
@@ -408,22 +535,30 @@ fn Decision.endings_in(self, branch: Size) -> Size {
 
 fn Decision.evaluate(edit self, id: Size, walk: Walk) -> Status {
   proved require id < @nodes.size and are_sound(@nodes, @marks, id, @nodes[id].end)
+  proved require if walk is :onward { agree_in(@marks, @entry, id, @nodes[id].end) }
   proved require if walk.is_real {
     @marks[id] != :failed and (@marks[id] != :succeeded or @nodes[id].is_watched)
   }
 
   claim @follows(old self, id, @nodes[id].end)
-  claim @marks[id] == result and are_settled(@nodes, @marks, id, @nodes[id].end)
-  claim are_fresh(@nodes, old @marks, @marks, @answers, id, @nodes[id].end, walk.is_real)
+  claim @was_answered(old self)
+  claim @may_wait(old self, walk)
+  claim @marks[id] == result and are_sound(@nodes, @marks, id, @nodes[id].end)
+  claim if @has_not_waited(old self) {
+    are_settled(@nodes, @marks, id, @nodes[id].end)
+      and are_fresh(@nodes, old @marks, @marks, @answers, id, @nodes[id].end, walk.is_real)
+  }
+
   claim if walk.is_real { stay_done(@nodes, old @marks, @marks, id, @nodes[id].end) }
   claim if walk.is_real {
     retries_start_over(@nodes, old @marks, @marks, id, @nodes[id].end)
   }
 
-  claim if walk.is_real {
+  claim if walk.is_real and @has_not_waited(old self) {
     obstacles_are_fresh(@nodes, old @marks, @marks, @answers, id + 1, @nodes[id].end)
   }
 
+  claim before World.check(villager, _) { villager == old @villager }
   decreases (@nodes.size - id, 1)
 
   node = @nodes[id]
@@ -448,6 +583,11 @@ fn Decision.evaluate(edit self, id: Size, walk: Walk) -> Status {
 
 // Says how a branch would stand if it were begun afresh, before any action had started.
 fn Decision.first_look(edit self, id: Size) -> Status {
+  proved require id < @nodes.size
+  claim @follows(old self, id, id)
+  claim @was_answered(old self)
+  claim @marks == old @marks and @has_same_place(old self)
+  claim before World.check(villager, _) { villager == old @villager }
   decreases @nodes.size - id
 
   node = @nodes[id]
@@ -459,6 +599,10 @@ fn Decision.first_look(edit self, id: Size) -> Status {
 
   var status: Status = if group is :fallback { :failed } else { :succeeded }
   for child in node.children {
+    invariant @follows(old self, id, id)
+    invariant @was_answered(old self)
+    invariant @marks == old @marks and @has_same_place(old self)
+
     child_status = @first_look(child)
     if not goes_on(group, child_status) { return child_status }
     if child_status is :running { status = :running }
@@ -472,6 +616,7 @@ fn Decision.first_look(edit self, id: Size) -> Status {
 fn Decision.start_over(edit self, id: Size) {
   proved require id < @nodes.size and are_sound(@nodes, @marks, id, @nodes[id].end)
   claim @follows(old self, id, @nodes[id].end)
+  claim @has_same_place(old self)
   claim are_sound(@nodes, @marks, id, @nodes[id].end) and @answers == old @answers
   claim if (old @marks)[id] is some(:running | :succeeded) { @marks[id] == :running }
   claim has_no_credit(@nodes, @marks, id, @nodes[id].end)
@@ -489,6 +634,7 @@ fn Decision.start_over(edit self, id: Size) {
   for at, child in @nodes[id].children {
     invariant has_no_credit(@nodes, @marks, id, @nodes[id].children.get(at) else @nodes[id].end)
     invariant @follows(old self, id, @nodes[id].end)
+    invariant @has_same_place(old self)
     invariant @marks[id] == :running
       and are_sound(@nodes, @marks, id, @nodes[id].end)
       and @answers == old @answers
@@ -508,9 +654,16 @@ fn Decision.passes(edit self, test: Test, name: Str) -> Bool {
 fn Decision.visit_children(edit self, id: Size, group: Group, walk: Walk) -> Status {
   proved require id < @nodes.size and @nodes[id].kind == :group(group)
   proved require are_sound(@nodes, @marks, id + 1, @nodes[id].end)
+  proved require if walk is :onward { agree_in(@marks, @entry, id + 1, @nodes[id].end) }
   claim @follows(old self, id + 1, @nodes[id].end)
-  claim are_settled(@nodes, @marks, id + 1, @nodes[id].end)
-  claim are_fresh(@nodes, old @marks, @marks, @answers, id + 1, @nodes[id].end, walk.is_real)
+  claim @was_answered(old self)
+  claim @may_wait(old self, walk)
+  claim are_sound(@nodes, @marks, id + 1, @nodes[id].end)
+  claim if @has_not_waited(old self) {
+    are_settled(@nodes, @marks, id + 1, @nodes[id].end)
+      and are_fresh(@nodes, old @marks, @marks, @answers, id + 1, @nodes[id].end, walk.is_real)
+  }
+
   claim if walk.is_real {
     stay_done(@nodes, old @marks, @marks, id + 1, @nodes[id].end)
   }
@@ -519,11 +672,15 @@ fn Decision.visit_children(edit self, id: Size, group: Group, walk: Walk) -> Sta
     retries_start_over(@nodes, old @marks, @marks, id + 1, @nodes[id].end)
   }
 
-  claim if walk.is_real {
+  claim if walk.is_real and @has_not_waited(old self) {
     obstacles_are_fresh(@nodes, old @marks, @marks, @answers, id + 1, @nodes[id].end)
   }
 
-  claim stands_as(result, group, @nodes[id].children, @marks)
+  claim if @has_not_waited(old self) or result is not :running {
+    stands_as(result, group, @nodes[id].children, @marks)
+  }
+
+  claim before World.check(villager, _) { villager == old @villager }
   decreases (@nodes.size - id, 0)
 
   children = @nodes[id].children
@@ -534,15 +691,21 @@ fn Decision.visit_children(edit self, id: Size, group: Group, walk: Walk) -> Sta
     spec next = children.get(at) else @nodes[id].end
 
     invariant @follows(old self, id + 1, next)
-    invariant are_fresh(@nodes, old @marks, @marks, @answers, id + 1, next, walk.is_real)
+    invariant @was_answered(old self)
+    invariant @may_wait(old self, walk)
+    invariant if walk is :onward { agree_in(@marks, @entry, next, @nodes[id].end) }
+    invariant if @has_not_waited(old self) {
+      are_settled(@nodes, @marks, id + 1, next)
+        and are_fresh(@nodes, old @marks, @marks, @answers, id + 1, next, walk.is_real)
+    }
+
     invariant if walk.is_real { stay_done(@nodes, old @marks, @marks, id + 1, next) }
     invariant if walk.is_real { retries_start_over(@nodes, old @marks, @marks, id + 1, next) }
-    invariant if walk.is_real {
+    invariant if walk.is_real and @has_not_waited(old self) {
       obstacles_are_fresh(@nodes, old @marks, @marks, @answers, id + 1, next)
     }
 
-    invariant are_settled(@nodes, @marks, id + 1, next)
-      and are_sound(@nodes, @marks, next, @nodes[id].end)
+    invariant are_sound(@nodes, @marks, id + 1, @nodes[id].end)
     invariant every i in 0..at { @marks[children[i]] is some(mark) and goes_on(group, mark) }
     invariant (status is :running) == any i in 0..at { @marks[children[i]] == :running }
     invariant status is :running or status == if group is :fallback { :failed } else { :succeeded }
@@ -551,9 +714,13 @@ fn Decision.visit_children(edit self, id: Size, group: Group, walk: Walk) -> Sta
     proof siblings_are_beside(@nodes, old @marks, before, id, child)
     follows_a_wait = @waits > waits
     child_status = @visit(child, walk)
-    proof siblings_are_beside(@nodes, @marks, @marks, id, child)
-    prove are_fresh(@nodes, old @marks, @marks, @answers, id + 1, @nodes[child].end, walk.is_real)
+    prove differ_only_in(before, @marks, child, @nodes[child].end)
     proof others_are_unaffected(@nodes, before, @marks, child)
+    proof siblings_are_beside(@nodes, @marks, @marks, id, child)
+    prove if @has_not_waited(old self) {
+      are_fresh(@nodes, old @marks, @marks, @answers, id + 1, @nodes[child].end, walk.is_real)
+    }
+
     if child_status is :running { status = :running }
     if goes_on(group, child_status) { continue }
 
@@ -569,15 +736,21 @@ fn Decision.visit_children(edit self, id: Size, group: Group, walk: Walk) -> Sta
       spec reached = max(@nodes[child].end, children.get(other_at) else @nodes[id].end)
 
       invariant @follows(old self, id + 1, @nodes[id].end)
+      invariant @was_answered(old self)
       invariant are_sound(@nodes, @marks, id + 1, @nodes[id].end)
-      invariant are_settled(@nodes, @marks, id + 1, reached)
-      invariant are_fresh(@nodes, old @marks, @marks, @answers, id + 1, reached, walk.is_real)
+      invariant @may_wait(old self, walk)
+      invariant if walk is :onward { agree_in(@marks, @entry, reached, @nodes[id].end) }
+      invariant if @has_not_waited(old self) {
+        are_settled(@nodes, @marks, id + 1, reached)
+          and are_fresh(@nodes, old @marks, @marks, @answers, id + 1, reached, walk.is_real)
+      }
+
       invariant if walk.is_real { stay_done(@nodes, old @marks, @marks, id + 1, reached) }
       invariant if walk.is_real {
         retries_start_over(@nodes, old @marks, @marks, id + 1, reached)
       }
 
-      invariant if walk.is_real {
+      invariant if walk.is_real and @has_not_waited(old self) {
         obstacles_are_fresh(@nodes, old @marks, @marks, @answers, id + 1, reached)
       }
 
@@ -592,13 +765,30 @@ fn Decision.visit_children(edit self, id: Size, group: Group, walk: Walk) -> Sta
 
       if other_at > at or (other_at < at and @marks[other] == :running) {
         spec remembered = @marks
-        if is_in_doubt and other_at > at and @marks[other] == :running { _ = @visit(other, walk) }
+        if is_in_doubt and other_at > at and @marks[other] == :running {
+          _ = @visit(other, walk)
+          prove differ_only_in(remembered, @marks, other, @nodes[other].end)
+        }
+
         forget(edit @marks, @nodes, other)
+        prove differ_only_in(remembered, @marks, other, @nodes[other].end)
         proof others_are_unaffected(@nodes, remembered, @marks, other)
       }
     }
 
-    return if is_in_doubt and @waits > waits { :running } else { child_status }
+    if is_in_doubt and @waits > waits { return :running }
+
+    prove @marks[child] == child_status
+    prove every i, each in children {
+      if i > at {
+        @marks[each] is none
+      } else if i < at {
+        @marks[each] != :running and (@marks[each] is none or @marks[each] == visited[each])
+      }
+    }
+
+    prove stands_as(child_status, group, children, @marks) by { cases group }
+    return child_status
   }
 
   status

@@ -19,7 +19,11 @@ pub spec fn Work.times_held(self, id: Size) -> Int { @leases.count(lease => leas
 
 pub fn Work.count(self) -> Size { @leases.size }
 
-pub fn Work.ids(self) -> List<Size> { @leases.map(lease => lease.action.id) }
+pub fn Work.ids(self) -> List<Size> {
+  claim every id: Size { result.has(id) == (@times_held(id) > 0) }
+
+  @leases.map(lease => lease.action.id)
+}
 
 pub fn Work.is_running(self, id: Size) -> Bool { @leases.any(lease => lease.action.id == id) }
 
@@ -104,6 +108,9 @@ pub fn Work.keep_only(edit self, wanted: [Size]) {
   claim @villager == old @villager
   claim if succeeds { cancels_only(@villager) }
   claim if succeeds { @count() + World.cancel.calls.size == (old self).count() }
+  claim if succeeds and (any id: Size { (old self).times_held(id) > 0 and not wanted.has(id) }) {
+    @count() < (old self).count()
+  }
 
   kept = BitSet.of(wanted)
   for at in reverse 0..@leases.size {

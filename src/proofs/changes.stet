@@ -24,3 +24,66 @@ pub proof fn siblings_are_beside(
     is_in_failure(nodes, marks, group + 1, id) == is_in_failure(nodes, others, child, id)
   }
 }
+
+pub proof fn failures_agree(nodes: [Node], one: [Status?], other: [Status?], top: Int, end: Int) {
+  require agree_in(one, other, top, end)
+  claim every id in top..end {
+    is_in_failure(nodes, one, top, id) == is_in_failure(nodes, other, top, id)
+  }
+}
+
+pub proof fn no_change_adds_nothing(nodes: [Node], marks: [Status?]) {
+  require are_sound(nodes, marks, root, nodes.size)
+  claim adds_only_endings(nodes, marks, marks)
+}
+
+// Marks that only add endings still do once a running branch has been given one.
+pub proof fn one_more_ending(
+  nodes: [Node],
+  entry: [Status?],
+  before: [Status?],
+  after: [Status?],
+  ended: [Status?],
+  branch: Int,
+) {
+  require is_nested(nodes), before.size == nodes.size, 0 <= branch < nodes.size
+  require adds_only_endings(nodes, entry, before), before[branch] == :running
+  require is_ending(nodes, entry, ended, branch), are_sound(nodes, after, root, nodes.size)
+  require differ_only_in(before, after, branch, nodes[branch].end)
+  require agree_in(ended, after, branch, nodes[branch].end)
+  require every id in branch..nodes[branch].end { after[id] != :running }
+  claim adds_only_endings(nodes, entry, after)
+
+  end = nodes[branch].end
+  prove mark_of(entry, branch) == :running and has_ended(nodes, after, branch)
+  prove every id in branch..end { is_in_new_ending(nodes, entry, after, id) }
+  prove every id in branch..end { nodes[id].end <= end }
+  prove every id in root..nodes.size {
+    if not (branch <= id < end) and is_in_new_ending(nodes, entry, before, id) {
+      is_in_new_ending(nodes, entry, after, id)
+    }
+  }
+
+  prove every id in root..nodes.size {
+    if not (branch <= id < end) and is_in_failure(nodes, before, root, id) {
+      is_in_failure(nodes, after, root, id)
+    }
+  }
+
+  // The groups around the branch are running, so any failure that matters is inside it.
+  prove every above in root..branch {
+    if is_in_branch(nodes, branch, above) { before[above] == :running }
+  } by {
+    nothing_below(nodes, before, above, branch)
+  }
+
+  prove every id in branch..end {
+    if is_in_failure(nodes, entry, root, id) { is_in_failure(nodes, entry, branch, id) }
+  }
+
+  prove every id in branch..end {
+    if is_in_failure(nodes, ended, branch, id) { is_in_failure(nodes, after, root, id) }
+  }
+
+  prove retries_start_over(nodes, entry, after, root, nodes.size)
+}

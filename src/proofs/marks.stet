@@ -62,6 +62,36 @@ pub proof fn one_mark_changes(nodes: [Node], before: [Status?], after: [Status?]
   }
 }
 
+// A running branch can be given the marks of one that has ended, since its groups are running too.
+pub proof fn ending_is_sound(
+  nodes: [Node],
+  before: [Status?],
+  after: [Status?],
+  ended: [Status?],
+  branch: Int,
+) {
+  require is_nested(nodes), before.size == nodes.size, ended.size == nodes.size
+  require 0 <= branch < nodes.size, before[branch] == :running, ended[branch] != :running
+  require are_sound(nodes, before, root, nodes.size),
+    are_sound(nodes, ended, branch, nodes[branch].end)
+  require differ_only_in(before, after, branch, nodes[branch].end)
+  require agree_in(ended, after, branch, nodes[branch].end)
+  claim are_sound(nodes, after, root, nodes.size)
+  claim every id in branch..nodes[branch].end { after[id] != :running } by {
+    nothing_below(nodes, ended, branch, id)
+  }
+
+  prove branch == root or is_below(nodes, branch, root)
+  prove if nodes[branch].parent is some(parent) { before[parent] == :running }
+  prove every id in branch..nodes[branch].end { is_settled(nodes, after, id) } by {
+    nothing_below(nodes, ended, branch, id)
+    prove is_settled(nodes, ended, id)
+    prove every child in nodes[id].children { mark_of(after, child) == mark_of(ended, child) }
+  }
+
+  others_are_unaffected(nodes, before, after, branch)
+}
+
 // Returns an action that's wanted in a running branch, which shows that there is one.
 pub spec fn a_wanted_action(nodes: [Node], marks: [Status?], branch: Int) -> Int {
   claim if is_nested(nodes)
