@@ -3,8 +3,8 @@
 
 import bitset { BitSet }
 import ./changes {
-  adds_only_endings, adds_only_outcome, are_fresh, failures_agree, has_no_credit, is_as_answered,
-  is_as_told, is_ending, is_in_done_step, is_outcome, is_passed_over, no_change_adds_nothing,
+  adds_only_endings, adds_only_outcome, are_fresh, has_no_credit, is_as_answered, is_as_told,
+  is_ending, is_in_done_step, is_outcome, is_passed_over, no_change_adds_nothing,
   obstacles_are_fresh, one_more_ending, retries_start_over, siblings_are_beside, stay_done,
   takes_answers, was_told,
 }
@@ -247,6 +247,7 @@ type Decision {
   // The marks that the villager is left with if there are leftovers. They're the ones that the walk
   // began with, apart from the steps and branches that ended while they were at work.
   place: List<Status?>,
+  // The marks that it began with.
   entry: ProofOnly<List<Status?>>,
 }
   claim is_nested(@nodes) and numbers_name_conditions(@nodes) and @marks.size == @nodes.size
@@ -358,8 +359,6 @@ fn Decision.visit(edit self, id: Size, walk: Walk) -> Status {
   status = @evaluate(id, walk)
   prove if walk is :onward {
     retries_start_over(@nodes, @entry, @marks, id, @nodes[id].end)
-  } by {
-    failures_agree(@nodes, old @marks, @entry, id, @nodes[id].end)
   }
 
   prove every below in id..@nodes[id].end {
@@ -449,9 +448,7 @@ fn Decision.wait_at(edit self, branch: Size) -> Status {
   claim are_sound(@nodes, @marks, branch, @nodes[branch].end)
 
   forget(edit @marks, @nodes, branch)
-  spec forgotten = @marks
   @marks[branch] = :running
-  proof one_mark_changes(@nodes, forgotten, @marks, branch)
   @waits += 1
   :running
 }
@@ -600,8 +597,6 @@ fn Decision.first_look(edit self, id: Size) -> Status {
   var status: Status = if group is :fallback { :failed } else { :succeeded }
   for child in node.children {
     invariant @follows(old self, id, id)
-    invariant @was_answered(old self)
-    invariant @marks == old @marks and @has_same_place(old self)
 
     child_status = @first_look(child)
     if not goes_on(group, child_status) { return child_status }

@@ -25,13 +25,7 @@ pub proof fn siblings_are_beside(
   }
 }
 
-pub proof fn failures_agree(nodes: [Node], one: [Status?], other: [Status?], top: Int, end: Int) {
-  require agree_in(one, other, top, end)
-  claim every id in top..end {
-    is_in_failure(nodes, one, top, id) == is_in_failure(nodes, other, top, id)
-  }
-}
-
+// A decision's place begins this way.
 pub proof fn no_change_adds_nothing(nodes: [Node], marks: [Status?]) {
   require are_sound(nodes, marks, root, nodes.size)
   claim adds_only_endings(nodes, marks, marks)
@@ -55,9 +49,6 @@ pub proof fn one_more_ending(
   claim adds_only_endings(nodes, entry, after)
 
   end = nodes[branch].end
-  prove mark_of(entry, branch) == :running and has_ended(nodes, after, branch)
-  prove every id in branch..end { is_in_new_ending(nodes, entry, after, id) }
-  prove every id in branch..end { nodes[id].end <= end }
   prove every id in root..nodes.size {
     if not (branch <= id < end) and is_in_new_ending(nodes, entry, before, id) {
       is_in_new_ending(nodes, entry, after, id)
@@ -84,6 +75,4 @@ pub proof fn one_more_ending(
   prove every id in branch..end {
     if is_in_failure(nodes, ended, branch, id) { is_in_failure(nodes, after, root, id) }
   }
-
-  prove retries_start_over(nodes, entry, after, root, nodes.size)
 }
