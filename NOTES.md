@@ -1,25 +1,8 @@
 # Notes
 
-## Open questions
-A tree is written here on one line, with a group's children in brackets. tests/questions.tests shows
-what happens today in the first four.
-1. **Should an `if` that has passed be asked again after a cancel?** Today it stays passed when a
-   cancel or a parallel start then makes it false.
-2. **Should a parallel group that fails remember the failures in its other branches?** Today it
-   forgets those in a branch that was still running. So a new try attempts them again, and cancels
-   the action that had taken their place, which would otherwise carry on.
-3. **Should an interruption give failed branches below it another try?** In
-   `fallback [sequence [while wolf, do flee], do eat, do knead]`, a failed `eat` is tried again after
-   each wolf, though the tree hasn't started over. The alternative is to go straight back to kneading.
-4. **Should a passed `if` in an "or" stay passed for good?** With `fallback [while fire, if wolf]` in
-   front of `do flee`, she flees on after the wolf has gone, but stops if a fire then comes and goes.
-5. **Is it enough that the game has to call `stop`?** A villager who is dropped, or whose tick has
-   too little stack to begin, cancels nothing and keeps the bucket. The alternative is a wrapper in
-   Rust that keeps its own list of her actions, and a way to reach the world from its `Drop`.
-
 ## Rules that must always hold
 1. **Exactly once.** Every action that begins either finishes or is canceled, exactly once. Nobody
-   holds the only bucket forever.
+   holds the only bucket forever, provided that the game calls `stop` before it drops a villager.
 2. **Cancel first.** An action is canceled before its replacement starts.
 3. **Switch at once.** When something more urgent becomes possible, the villager switches on that
    tick. A villager never starts less urgent work while something more urgent is possible.
@@ -37,11 +20,17 @@ what happens today in the first four.
    conditions have stopped leading to that action.
 
 ## Other rules
+A tree is written here on one line, with a group's children in brackets.
 - Interrupted work begins again from its first step. What it had achieved is the world's to remember,
   and a tree skips a step with a condition.
 - A branch that has failed is possible again only when it could go differently, or when the tree
   starts over. So a branch with no conditions, above work that never ends, is tried only once,
-  unless a more urgent branch interrupts. That forgets all that was below it.
+  unless a more urgent branch interrupts.
+- After an interruption, the failed branches below it get another try. In
+  `fallback [sequence [while wolf, do flee], do eat, do knead]`, a failed `eat` is tried again after
+  each wolf.
+- A parallel group that fails forgets the failures in its unfinished branches. So a new try attempts
+  them again, and cancels the action that had taken their place.
 - A failed branch forgets how an action ended once the conditions no longer lead to that action, or a
   parallel group ends while the action's part of it is unfinished. If that makes the branch possible,
   it's tried on that tick.
@@ -52,8 +41,9 @@ what happens today in the first four.
   choose another branch or fail. It does so on that tick, by the conditions as those cancels left
   them. The step stays done, and so does each group that it completes.
 - Work that hasn't ended is never canceled just to see what that would free. A step or branch ends
-  when a decision reaches it and finds so. One that's interrupted from above hasn't ended. Those in
-  parallel branches that one decision finds to have ended are canceled together.
+  when a decision reaches it and finds so. One that's interrupted from above hasn't ended. What one
+  decision finds to have ended in parallel branches is canceled together, and nothing else that it
+  found counts, not even that the parallel group fails.
 - When a branch is tried again on the tick in which it fails, an action that's still running in it
   carries on if the new try wants it at once. The others are canceled first, and the new try is
   judged again by the conditions as that leaves them.
@@ -71,10 +61,16 @@ what happens today in the first four.
   completes its sequence, if it's the last step, and doesn't fail that sequence's `while hungry`.
 - A step that's done stays done while its sequence runs, and a `while` inside it is no longer checked.
   But a group with a `while` and no action is checked on every tick, which is how to write "or".
-  An `if` in such a group stays passed, unless its branch fails or an earlier one takes over.
+- A passed `if` in an "or" is forgotten once its branch fails or an earlier line takes over. With
+  `fallback [while fire, if wolf]` in front of `do flee`, she flees on after the wolf has gone, but
+  stops if a fire then comes and goes.
+- An `if` that has passed stays passed, even if the cancel that it causes, or a parallel start, makes
+  it false.
 - If several branches of a race end in one decision, the first one written decides it.
 - An urgent branch that succeeds completes its fallback. So emergencies belong at the top of a tree,
   since inside a sequence they would stand in for the step that they interrupted.
 - An urgent action that fails as it starts has already canceled the work below it, which begins again.
+- The game has to call `stop`, and there's no wrapper that does so. A villager who is dropped, or
+  whose tick has too little stack to begin, cancels nothing.
 - A tree is at most 100 levels deep, so that a tick can't overflow the game's stack.
 - A name can't contain `#`, and a condition's can't begin with the word `not`.

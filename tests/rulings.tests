@@ -1,4 +1,4 @@
-// What happens today in the cases that NOTES.md asks the owner about. An answer may change these.
+// Cases that the spec leaves open, and that the owner has settled. NOTES.md has a rule for each.
 
 import /src/world { World }
 import /villagers { Villager }
@@ -28,6 +28,11 @@ test "an `if` stays passed when the cancel that it causes makes it false" {
   _ = ann.calls_when([])
   World.set_facts_after("mix", [])
   expect ann.calls_when(["bucket"]) == "cancel mix, start carry"
+}
+
+test "an `if` stays passed when a parallel start makes it false" {
+  var ann = villager_of("parallel all\n do water\n sequence\n  if bucket is free\n  do carry")
+  expect ann.calls_when([]) == "start water, start carry"
 }
 
 test "a parallel group that fails forgets the failures in its other branches" {
@@ -75,4 +80,12 @@ test "a watched fallback forgets a passed `if` once an earlier line passes" {
   expect ann.calls_when([]) == "step flee"
   expect ann.calls_when(["fire"]) == "step flee"
   expect ann.calls_when([]) == "cancel flee"
+}
+
+test "a villager who is dropped without `stop` cancels nothing" {
+  var ann = villager_of("do carry")
+  expect ann.calls_when([]) == "start carry"
+  ann = villager_of("do rest")
+  expect ann.calls_when([]) == "start rest"
+  expect World.cancel never called
 }
