@@ -70,7 +70,8 @@ fn main() -> Result<(), BoxError> {
   is closed, so make a new one. A `start` that breaks hasn't begun, and isn't canceled.
 - Leave a call 128 KiB of stack. A tick with too little to begin closes the handle and cancels nothing.
 - `check` may be asked the same thing several times in a tick. The villager decides again after an
-  action ends, and between parallel starts. Each decision takes time in proportion to the tree.
+  action ends or is canceled, and between parallel starts. Each decision takes time in proportion to
+  the tree, though a line in a failed branch may count again for each group around it.
 - `explain` gives data as well as text: each running action, its goals, the conditions and steps that
   led to it, and what ruled out each more urgent branch.
 
@@ -88,14 +89,18 @@ have a label for explanations, which reads best as a verb, as in `sequence: bake
 | `parallel all` | Runs its children together. It succeeds when all have, and fails as soon as one fails. |
 | `parallel race` | Runs its children together, and ends as the first one to end does. A condition ends at once, so put it in a sequence around the race. |
 
-When a group ends, whatever still runs in it is canceled. When the whole tree ends, the next tick
-begins it again. Work that was interrupted begins again from its first step.
+When a group ends, whatever still runs in it is canceled. If it's a sequence's step that has
+succeeded, or a fallback's branch that has failed, that comes first. So the next step or branch finds
+the bucket already put down. When the whole tree ends, the next tick begins it again. Work that was
+interrupted begins again from its first step.
 
 A branch that has failed isn't simply tried again, since that would interrupt the work below it on
 every tick. It's tried again, from its first step, when it could go differently with the conditions
 as they now stand, supposing that its actions end as they did. So put conditions in front of the
 actions that need them. With `if bucket is free` before `do carry water`, the baker tries as soon as
-the bucket is put down.
+the bucket is put down. It forgets how an action ended once the conditions stop leading to it, so a
+bucket spilled at one fire doesn't keep her from the next. In a parallel group, that's so whichever
+line the condition is on.
 
 That goes for any branch of a fallback, even its last, from the very tick in which it fails. If this
 one fails because she has lost the bucket, she fetches another at once:
@@ -114,11 +119,16 @@ NOTES.md has the finer rules.
 All of this holds for any tree, and any answers from the callbacks, as long as they return without
 an error.
 
+A *leftover* is an action that still runs in a sequence's step that has succeeded, or in a fallback's
+branch that has failed. A decision either finds some, or else stands.
+
 **The calls in a tick**
 - An action is never started while it's running, and never continued or canceled unless it's running.
   The library never loses track of one, and `stop` cancels each that's left, once.
 - Nothing starts until every action that the latest decision dropped has been canceled. An action
-  that every decision in the tick wants isn't canceled.
+  isn't canceled unless some decision in the tick drops it or finds it left over.
+- Each decision is told just what's running. The leftovers that it finds are canceled before the next
+  one. No action has a turn, and no tick returns, unless the latest decision stands.
 - Every start comes straight after a decision, with no start, step or cancel in between. If the tree
   is still running when a tick returns, the villager has decided since its last cancel.
 - An action starts only beside actions in other branches of a parallel group. So two steps of a
@@ -129,7 +139,13 @@ an error.
 - Every callback gets the villager's own id. `start` and `step` get the name on the action's line.
 - A tick ends.
 
-**What a decision wants**
+**A decision that finds leftovers**
+- It names only running actions that the tree no longer wants.
+- It changes nothing outside the branches that were under way, and that have now succeeded or been
+  passed over by their fallback. It begins nothing, makes up no outcome, and counts none of the work
+  of a try that had failed.
+
+**What a decision that stands wants**
 - It wants just the actions that it has reached and that haven't ended. A running sequence is at one
   step, with every earlier step succeeded. A running fallback is at one branch, with every earlier
   branch failed. A running parallel group runs every branch that isn't done.
@@ -165,7 +181,11 @@ they use are defined in src/tree.stet, src/marks.stet, src/changes.stet and src/
 - **Just when a failed branch is tried again.** The proofs show that a branch which is passed over
   has an obstacle, by the latest answers. They don't show that an action's ending is remembered for
   long enough, or forgotten soon enough. So it's only tested that nothing less urgent starts while a
-  branch is possible, and that a tick in which nothing has changed interrupts nothing.
+  branch is possible, that an old failure is forgotten once the conditions stop leading to it, and
+  that a tick in which nothing has changed interrupts nothing.
+- **That every leftover is found,** and so that what ended work holds never makes a villager fail,
+  skip a step or lose her place. The same goes for what a decision with leftovers leaves inside an
+  ended branch, such as which of its steps are done.
 - That a running action carries on when its branch is tried again and wants it at once, and that a
   failure with no fallback above it isn't tried again.
 - Which child decides a parallel group when several end at once, the order of turns and of cancels,
