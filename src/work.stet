@@ -117,6 +117,9 @@ pub fn Work.keep_only(edit self, wanted: [Size]) {
     invariant at <= @leases.size
       and every i in at..@leases.size { wanted.has(@leases[i].action.id) }
 
+    // Nothing changes but by a cancel, which shortens the list.
+    invariant @leases.size < (old @leases).size or identical(@leases, old @leases)
+
     if kept.has(@leases[at].action.id) { continue }
 
     // This isn't left to the cleanup, which would run a second time if the callback failed.
