@@ -1,5 +1,11 @@
 # Notes
 
+## Open questions
+- **Is an `if` inside a guard asked again when a job resumes?** For now it stays passed, as if she had
+  never left. So `job [sequence [if order, while fresh], do buy, do knead]` is given up only by `fresh`.
+- **Should `set_aside` list a job that she can't go back to?** For now it does. If a step before an
+  outer job's place was completed without an inner job, that one is listed until the outer one forgets.
+
 ## Rules that must always hold
 1. **Exactly once.** Every action that begins either finishes or is canceled, exactly once. Nobody
    holds the only bucket forever, provided that the game calls `stop` before it drops a villager.
@@ -18,11 +24,15 @@
    her fail, skip a step or lose her place.
 9. **No grudges.** A branch is never kept from another try by an action's old failure, once the
    conditions have stopped leading to that action.
+10. **A job keeps its place.** It never repeats a step before its place, and never skips one after it,
+    until it has succeeded, been given up or been stopped. Then its next run does every step again.
+11. **Set aside means idle.** A job that's set aside has nothing running, and its place belongs to that
+    villager alone. Rules 3 and 4 hold for jobs too.
 
 ## Other rules
 A tree is written here on one line, with a group's children in brackets.
-- Interrupted work begins again from its first step. What it had achieved is the world's to remember,
-  and a tree skips a step with a condition.
+- Interrupted work begins again from its first step, unless it's a job. Wherever a rule here begins a
+  branch again or afresh, each job in it is taken from its place.
 - A branch that has failed is possible again only when it could go differently, or when the tree
   starts over. So a branch with no conditions, above work that never ends, is tried only once,
   unless a more urgent branch interrupts.
@@ -70,6 +80,20 @@ A tree is written here on one line, with a group's children in brackets.
 - An urgent branch that succeeds completes its fallback. So emergencies belong at the top of a tree,
   since inside a sequence they would stand in for the step that they interrupted.
 - An urgent action that fails as it starts has already canceled the work below it, which begins again.
+- An action's success helped to complete a step if it's among the reasons that an explanation gives for
+  that step. One in a branch that went on to fail, or that lost a race, didn't help.
+- A step that ends with a condition isn't complete until a decision has passed that condition. If she's
+  called away just as its action succeeds, the whole step is done again.
+- A guard gives a job up whether it's before or after the place. A job with no place of its own still
+  makes the jobs inside it forget, when it succeeds or is given up.
+- A failed branch whose job has just forgotten its place is looked at again on that tick, from the job's
+  first step. The actions that the job had kept are supposed to end as they did.
+- Looking at whether a failed branch could go differently can give a job up, but never completes a job
+  or moves its place on. That includes looking at whether a parallel group's conditions alone end it.
+- When a parallel group fails, that decision still reaches its other branches that are under way. So a
+  job in one of them can finish a step, succeed or be given up, whichever line comes first.
+- A decision that finds an ended step or branch still at work gives up only the jobs inside it. Any
+  other guard is asked again after the cancels, so a bucket that's about to be put down costs no place.
 - The game has to call `stop`, and there's no wrapper that does so. A villager who is dropped, or
   whose tick has too little stack to begin, cancels nothing.
 - A tree is at most 100 levels deep, so that a tick can't overflow the game's stack.
