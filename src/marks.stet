@@ -13,13 +13,13 @@ pub spec fn stands_as(status: Status, group: Group, children: [Size], marks: [St
   is_idle = every child in children { mark_of(marks, child) != :running }
 
   match (status, group) {
-    (:running, :sequence) => runs_one(children, marks, :succeeded)
+    (:running, :sequence | :job) => runs_one(children, marks, :succeeded)
     (:running, :fallback) => runs_one(children, marks, :failed)
     (:running, :parallel_all) => {
       is_any and every child in children { mark_of(marks, child) is some(:running | :succeeded) }
     }
     (:running, :parallel_race) => is_any and is_each
-    (:succeeded, :sequence | :parallel_all) | (:failed, :fallback) => is_each
+    (:succeeded, :sequence | :job | :parallel_all) | (:failed, :fallback) => is_each
     else => is_any and is_idle
   }
 }
@@ -70,7 +70,7 @@ pub spec fn is_wanted(nodes: [Node], marks: [Status?], id: Int) -> Bool {
 pub spec fn has_more_to_do(nodes: [Node], marks: [Status?], id: Int) -> Bool {
   node = nodes.get(id) else return false
   mark_of(marks, id) == :running
-    and node.kind is :group(:sequence | :parallel_all)
+    and node.kind is :group(:sequence | :job | :parallel_all)
     and any child in node.children { mark_of(marks, child) != :succeeded }
 }
 

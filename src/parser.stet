@@ -38,7 +38,7 @@ BadTree is Shown {
   }
 }
 
-const node_names = "sequence, fallback, parallel all, parallel race, if, while or do"
+const node_names = "sequence, job, fallback, parallel all, parallel race, if, while or do"
 
 // A tick recurses on the game's stack. A tree that could overflow it is refused when it's loaded,
 // and not in the middle of a game.
@@ -176,6 +176,7 @@ fn read_node(line: Line, vocabulary: Vocabulary) -> (Kind, Text) fails BadTree {
 
 table group_named(heading: Str) -> Group? {
   "sequence"      => :sequence
+  "job"           => :job
   "fallback"      => :fallback
   "parallel all"  => :parallel_all
   "parallel race" => :parallel_race

@@ -31,6 +31,12 @@ test "an outline becomes nodes, in the order that they were written" {
   expect tree.nodes[0].children == [1, 5] and tree.nodes[1].children == [2, 3, 4]
 }
 
+test "a job is a group, and may have a label" {
+  tree = parse("job: have lunch\n job\n  do eat")
+  expect tree.nodes.map(node => node.kind) == [:group(:job), :group(:job), :action]
+  expect tree.nodes.map(node => node.name) == ["have lunch", "", "eat"]
+}
+
 fn is_root_watched(source: Str) -> Bool { parse(source).nodes[0].is_watched }
 
 test is_root_watched {

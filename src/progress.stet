@@ -128,7 +128,10 @@ fn Progress.is_in_succeeded_step(self, tree: Tree, action: Size) -> Bool {
   while tree.nodes[id].parent is some(parent) {
     decreases id
 
-    if @marks[id] == :succeeded and tree.nodes[parent].kind is :group(:sequence) { return true }
+    if @marks[id] == :succeeded and tree.nodes[parent].kind is :group(:sequence | :job) {
+      return true
+    }
+
     id = parent
   }
 
@@ -204,7 +207,7 @@ pub fn Progress.record(edit self, tree: Tree, action: Size, status: Status) {
     proof parent_runs(tree.nodes, @marks, parent)
     prove is_below(tree.nodes, done, root)
     group = tree.nodes[parent]
-    needs_all = group.kind is :group(:sequence | :parallel_all)
+    needs_all = group.kind is :group(:sequence | :job | :parallel_all)
     if needs_all and group.children.any(child => @marks[child] != :succeeded) { return }
 
     spec unforgotten = @marks
@@ -381,7 +384,7 @@ fn Decision.visit(edit self, id: Size, walk: Walk) -> Status {
   // A step is done whatever its cancels change, and so is each group that it completes.
   has_just_succeeded = status is :succeeded and @place[id] == :running
   if has_just_succeeded
-      and (@is_child_of(id, :sequence) or @waits > waits)
+      and (@is_child_of(id, :sequence) or @is_child_of(id, :job) or @waits > waits)
       and @is_at_work(id, walk) {
     @keep_ending(id)
     @collect_leftovers(id)
@@ -791,11 +794,11 @@ fn Decision.visit_children(edit self, id: Size, group: Group, walk: Walk) -> Sta
 
 // Whether a group goes on to its next child. If it doesn't, it takes this child's status.
 table goes_on(group: Group, child: Status) -> Bool {
-  :sequence      | :succeeded             => true
-  :fallback      | :failed                => true
-  :parallel_all  | :succeeded or :running => true
-  :parallel_race | :running               => true
-  _              | _                      => false
+  :sequence or :job | :succeeded             => true
+  :fallback         | :failed                => true
+  :parallel_all     | :succeeded or :running => true
+  :parallel_race    | :running               => true
+  _                 | _                      => false
 }
 
 fn forget(edit marks: [Status?], nodes: [Node], branch: Size) {

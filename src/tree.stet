@@ -5,7 +5,8 @@ part proofs/tree
 // Conditions are numbered, so that one that's on several lines can be asked just once.
 pub data Test { condition: Size, expected: Bool }
 
-pub type Group = sequence | fallback | parallel_all | parallel_race
+// A job is a sequence that keeps its place.
+pub type Group = sequence | job | fallback | parallel_all | parallel_race
 
 pub type Kind = action | test(Test) | group(Group)
 

@@ -65,10 +65,11 @@ pub fn tree_of(source: Str) -> Tree {
   parse_tree(source, Vocabulary {
     conditions: [
       "fire", "wolf", "hungry", "bucket", "daytime", "wet", "dry", "has bucket", "bucket is free",
+      "order", "day", "spoiled", "hot",
     ],
     actions: [
       "walk", "mix", "knead", "bake", "carry", "shout", "flee", "eat", "wait", "water", "rest",
-      "fetch",
+      "fetch", "buy", "sift", "light",
     ],
   })
 }
