@@ -181,7 +181,7 @@ export fn Villager.tick(edit self) -> Status {
   claim if succeeds { cancels_only_dropped() }
 
   // The tree begins again just when the last tick ended it.
-  claim (Progress.new called) == (old @progress.marks[root] is some(:succeeded | :failed))
+  claim (Progress.begin_again called) == (old @progress.marks[root] is some(:succeeded | :failed))
   claim before Progress.decide(_, _, _, _) { has_tree_kept_running() }
 
   // **True reasons.** An action counts as succeeded or failed only if the World said so.
@@ -205,7 +205,7 @@ export fn Villager.tick(edit self) -> Status {
   // **No hanging.**
   claim terminates
 
-  if @progress.is_over() { @progress = Progress.new(@tree) }
+  if @progress.is_over() { @progress.begin_again(@tree) }
 
   var work = Work.resume(@id, replace(edit @running, []))
 
@@ -287,7 +287,8 @@ export fn Villager.tick(edit self) -> Status {
   }
 }
 
-// Cancels whatever the villager is doing. A later tick begins the tree again.
+// Cancels whatever the villager is doing, and forgets each job's place. A later tick begins the
+// tree again.
 export fn Villager.stop(edit self) {
   // **Exactly once.** Each running action is canceled once, and nothing else is.
   claim @running.is_empty()

@@ -8,6 +8,7 @@ import ./changes {
   obstacles_are_fresh, one_more_ending, retries_start_over, siblings_are_beside, stay_done,
   takes_answers, was_told,
 }
+import ./jobs { Jobs }
 import ./marks {
   agree_in, are_settled, are_sound, differ_only_in, ending_is_sound, has_more_to_do, is_settled,
   is_wanted, mark_of, nothing_below, one_mark_changes, others_are_unaffected, parent_runs,
@@ -20,8 +21,9 @@ import ./tree {
 import ./world { Status, World }
 
 // Has a mark for each node, which says how it stood at the last decision. A node that the decision
-// didn't reach has none, and nor has anything below it. That's how a branch is forgotten.
-pub type Progress { pub readonly marks: List<Status?> }
+// didn't reach has none, and nor has anything below it. That's how a branch is forgotten. The
+// places of its jobs are kept apart, so that they outlast it.
+pub type Progress { pub readonly marks: List<Status?>, pub readonly jobs: Jobs }
 
 pub spec fn Progress.is_sound(self, tree: Tree) -> Bool {
   opaque
@@ -40,7 +42,14 @@ pub spec fn Progress.is_settled(self, tree: Tree) -> Bool {
 pub fn Progress.new(tree: Tree) -> Progress {
   claim result.is_settled(tree) and every mark in result.marks { mark is none }
 
-  Progress { marks: List.filled(tree.nodes.size, none) }
+  Progress { marks: List.filled(tree.nodes.size, none), jobs: Jobs.new() }
+}
+
+// Begins the tree again. Each job keeps its place.
+pub fn Progress.begin_again(edit self, tree: Tree) {
+  claim @is_settled(tree) and every mark in @marks { mark is none }
+
+  @marks = List.filled(tree.nodes.size, none)
 }
 
 // Either how the whole tree stands, or the leftovers that have to be canceled before that can be
@@ -110,16 +119,20 @@ pub fn Progress.decide(edit self, tree: Tree, villager: Int, running: [Size]) ->
     entry: proof_only(@marks),
     marks: copy @marks,
     place: replace(edit @marks, []),
+    jobs: copy @jobs,
+    place_jobs: replace(edit @jobs, Jobs.new()),
     answers: List.filled(tree.condition_count, none),
   }
 
   status = decision.visit(root, :onward)
   if decision.is_waiting() {
     @marks = take decision.place
+    @jobs = take decision.place_jobs
     return :cancel_first(take decision.leftovers)
   }
 
   @marks = take decision.marks
+  @jobs = take decision.jobs
   :stands(status)
 }
 
@@ -208,7 +221,12 @@ pub fn Progress.record(edit self, tree: Tree, action: Size, status: Status) {
     prove is_below(tree.nodes, done, root)
     group = tree.nodes[parent]
     needs_all = group.kind is :group(:sequence | :job | :parallel_all)
-    if needs_all and group.children.any(child => @marks[child] != :succeeded) { return }
+    if needs_all and group.children.any(child => @marks[child] != :succeeded) {
+      if group.kind is :group(:job) { @jobs.advance(tree.nodes.value, @marks, parent) }
+      return
+    }
+
+    if group.kind is :group(:job) { @jobs.forget(tree.nodes.value, parent) }
 
     spec unforgotten = @marks
     for at, child in group.children {
@@ -241,6 +259,7 @@ type Decision {
   villager: Int,
   running: BitSet,
   marks: List<Status?>,
+  jobs: Jobs,
   answers: List<Bool?>,
   // Canceling these may change any answer. So once there are some, the walk reaches nothing new,
   // and only looks for more in the parallel branches that are under way.
@@ -250,6 +269,8 @@ type Decision {
   // The marks that the villager is left with if there are leftovers. They're the ones that the walk
   // began with, apart from the steps and branches that ended while they were at work.
   place: List<Status?>,
+  // The same for her jobs.
+  place_jobs: Jobs,
   // The marks that it began with.
   entry: ProofOnly<List<Status?>>,
 }
@@ -351,9 +372,11 @@ fn Decision.visit(edit self, id: Size, walk: Walk) -> Status {
     nothing_below(@nodes, @marks, id, below)
   }
 
+  // A job that's under way has the marks of its kept steps already.
+  mark = @marks[id]
+  if (mark is none or walk is not :onward) and @jobs.is_kept(id) { return @recall(id) }
   if walk is :rehearsal { return @evaluate(id, walk) }
 
-  mark = @marks[id]
   if mark == :succeeded and not @nodes[id].is_watched { return :succeeded }
   if mark == :failed { return @revisit_failure(id, walk) }
   if mark is none and walk is :onward and @is_waiting() { return @wait_at(id) }
@@ -393,6 +416,30 @@ fn Decision.visit(edit self, id: Size, walk: Walk) -> Status {
   status
 }
 
+// Takes a step that's before its job's place as done, as if the villager had never left. So a guard
+// is asked as it would be on any tick, even in a rehearsal, and an `if` in it stays passed.
+fn Decision.recall(edit self, step: Size) -> Status {
+  decreases (@nodes.size - step, 3)
+
+  @jobs.restore(edit @marks, step)
+  if not @nodes[step].is_watched { return :succeeded }
+
+  status = @evaluate(step, :new_try)
+  if status is :succeeded { @jobs.keep(@nodes, @marks, step) }
+  status
+}
+
+// Brings a job's place up to date with its marks. A rehearsal's successes are only supposed.
+fn Decision.update_job(edit self, job: Size, walk: Walk) {
+  is_given_up =
+    @nodes[job].children.any(step => @nodes[step].is_watched and @marks[step] == :failed)
+  if is_given_up or (walk.is_real and @marks[job] == :succeeded) {
+    @jobs.forget(@nodes, job)
+  } else if walk.is_real {
+    @jobs.advance(@nodes, @marks, job)
+  }
+}
+
 fn Decision.is_child_of(self, id: Size, group: Group) -> Bool {
   @nodes[id].parent is some(parent) and @nodes[parent].kind == :group(group)
 }
@@ -418,6 +465,11 @@ fn Decision.keep_ending(edit self, branch: Size) {
 
   proof ending_is_sound(@nodes, old @place, @place, @marks, branch)
   proof one_more_ending(@nodes, @entry, old @place, @place, @marks, branch)
+
+  @place_jobs.update_branch(@nodes, branch, @jobs)
+  if @nodes[branch].parent is some(group) and @nodes[group].kind is :group(:job) {
+    @place_jobs.advance(@nodes, @place, group)
+  }
 }
 
 // Adds the actions that are running in a branch that no longer wants them.
@@ -578,6 +630,7 @@ fn Decision.evaluate(edit self, id: Size, walk: Walk) -> Status {
   }
 
   @marks[id] = status
+  if node.kind is :group(:job) { @update_job(id, walk) }
   status
 }
 

@@ -30,3 +30,112 @@ test "a job runs its steps in order, and an ended one lets go first" {
   World.finish("carry")
   expect ann.calls_when([], :succeeded) == "step carry"
 }
+
+// Returns a villager who carries water while there's a fire, and otherwise follows these branches.
+fn unless_fire(branches: Str) -> Villager {
+  villager_of("fallback [sequence [while fire, do carry], {branches}]")
+}
+
+const bread = "sequence [do walk, job: make bread [do buy, do knead, do bake]]"
+
+test "she goes back to her kneading without buying more flour" {
+  var ann = unless_fire(bread)
+  expect ann.calls_when([]) == "start walk, start buy, start knead"
+  expect ann.calls_when(["fire"]) == "cancel knead, start carry"
+  expect ann.calls_when([]) == "cancel carry, start walk, start knead"
+  expect ann.explain().text() == """
+    knead, to make bread
+      because "walk" succeeded, "buy" succeeded
+      couldn't follow line 2: "fire" was false
+    """
+
+  World.finish("knead")
+  expect ann.calls_when([]) == "step knead, start bake"
+  World.finish("bake")
+  expect ann.calls_when([], :succeeded) == "step bake"
+  expect ann.calls_when([]) == "start walk, start buy, start knead"
+}
+
+test "a place outlasts the tree, and is hers alone" {
+  tree = bracketed("fallback [sequence [while fire, do carry], {bread}]")
+  var ann = Villager.new(1, tree), bo = Villager.new(2, tree)
+  _ = ann.calls_when([])
+  _ = ann.calls_when(["fire"])
+  World.finish("carry")
+  expect ann.calls_when(["fire"], :succeeded) == "step carry"
+  expect ann.calls_when([]) == "start walk, start knead"
+  expect bo.calls_when([]) == "start walk, start buy, start knead"
+}
+
+test "`stop` forgets a place" {
+  var ann = unless_fire(bread)
+  _ = ann.calls_when([])
+  _ = ann.calls_when(["fire"])
+  ann.stop()
+  expect World.take_calls() == "cancel carry"
+  expect ann.calls_when([]) == "start walk, start buy, start knead"
+}
+
+test "an `if` before the place stays passed, and one after it is asked again" {
+  var ann = unless_fire("job [if order, do buy, if bucket is free, do fetch], do rest")
+  expect ann.calls_when(["order"]) == "start buy, start fetch"
+  expect ann.calls_when(["fire"]) == "cancel fetch, start carry"
+  expect ann.calls_when(["lent"]) == "cancel carry, start rest"
+  expect ann.explain().text().ends_with(`couldn't follow line 5: "bucket is free" was false`)
+  expect ann.calls_when(["lent"]) == "step rest"
+  expect ann.calls_when([]) == "cancel rest, start fetch"
+}
+
+const perishable = "job [while not spoiled, do buy, do knead]"
+
+test "a `while` outside a job pauses it, and a guard gives it up" {
+  var ann = villager_of("fallback [sequence [while day, {perishable}], do rest]")
+  expect ann.calls_when(["day"]) == "start buy, start knead"
+  expect ann.calls_when([]) == "cancel knead, start rest"
+  asked = World.check.calls.size
+  expect ann.calls_when(["spoiled"]) == "step rest"
+  expect World.check.calls[asked..].map(call => call.args.condition[..]) == ["day"]
+  expect ann.calls_when(["day"]) == "cancel rest, start knead"
+  expect ann.calls_when(["day", "spoiled"]) == "cancel knead, start rest"
+  expect ann.calls_when(["day"]) == "cancel rest, start buy, start knead"
+}
+
+test "a step that fails holds a job there, until a guard gives it up" {
+  var ann = unless_fire("{perishable}, do rest")
+  expect ann.calls_when([]) == "start buy, start knead"
+  World.spoil("knead")
+  expect ann.calls_when([]) == "step knead, start rest"
+  expect ann.calls_when([]) == "step rest"
+  expect ann.calls_when(["fire"]) == "cancel rest, start carry"
+  expect ann.calls_when([]) == "cancel carry, start knead"
+  World.spoil("knead")
+  expect ann.calls_when([]) == "step knead, start rest"
+  expect ann.calls_when(["spoiled"]) == "step rest"
+  expect ann.calls_when([]) == "cancel rest, start buy, start knead"
+}
+
+test "a job inside another has its own place, and forgets it when the outer one does" {
+  dough = "sequence [do walk, job: make dough [do sift, do knead]]"
+  var ann = unless_fire("job: cook [while not spoiled, do buy, {dough}, do bake], do rest")
+  expect ann.calls_when([]) == "start buy, start walk, start sift, start knead"
+  expect ann.calls_when(["fire"]) == "cancel knead, start carry"
+  expect ann.calls_when([]) == "cancel carry, start walk, start knead"
+  expect ann.calls_when(["fire"]) == "cancel knead, start carry"
+  expect ann.calls_when(["spoiled"]) == "cancel carry, start rest"
+  expect ann.calls_when([]) == "cancel rest, start buy, start walk, start sift, start knead"
+}
+
+test "a job that loses a race does all of its unfinished step again" {
+  var ann = villager_of("parallel race [do wait, job [do buy, parallel all [do sift, do knead]]]")
+  expect ann.calls_when([]) == "start wait, start buy, start sift, start knead"
+  World.finish("wait")
+  expect ann.calls_when([], :succeeded) == "step wait, cancel knead"
+  expect ann.calls_when([]) == "start wait, start sift, start knead"
+}
+
+test "a step that a condition alone completed doesn't move the place" {
+  var ann = unless_fire("job [do buy, fallback [if hot, do light], do bake]")
+  expect ann.calls_when(["hot"]) == "start buy, start bake"
+  expect ann.calls_when(["fire"]) == "cancel bake, start carry"
+  expect ann.calls_when([]) == "cancel carry, start light"
+}

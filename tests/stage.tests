@@ -19,7 +19,7 @@ pub fn Stage.new() -> Stage { Stage {} }
 pub Stage is World {
   fn check(self, _villager: Int, condition: Str) -> Bool {
     if condition != "bucket is free" { return @facts.has(condition) }
-    not @running.any(action => action.name is "water" | "carry")
+    not @facts.has("lent") and not @running.any(action => action.name is "water" | "carry")
   }
 
   fn start(edit self, _villager: Int, action: Action) -> Status { @take_turn("start", action) }
@@ -47,7 +47,7 @@ fn Stage.take_turn(edit self, verb: Str, action: Action) -> Status {
 }
 
 // Makes these conditions true, and all others false. That leaves out `bucket is free`, which is
-// false just while `water` or `carry` is running.
+// false just while it's `lent`, or `water` or `carry` is running.
 pub fn Stage.set_facts(edit self, take facts: List<Text>) { @facts = Set.of(facts) }
 
 pub fn Stage.set_facts_after(edit self, action: Str, take facts: List<Text>) {
