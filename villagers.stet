@@ -1,6 +1,6 @@
 // Runs villagers' behavior trees for a game whose world, movement and clock stay in Rust.
 
-import ./src/explanation { Explanation }
+import ./src/explanation { Explanation, SetAsideJob }
 import ./src/marks { is_wanted, mark_of }
 import ./src/parser
 import ./src/progress { Progress }
@@ -315,3 +315,7 @@ export fn Villager.explain(self) -> Explanation {
 
   explanation.explain(@tree, @progress, @running)
 }
+
+// Lists the villager's jobs that have a place and aren't under way, in the order they're written.
+// It makes no callbacks.
+export fn Villager.set_aside(self) -> List<SetAsideJob> { explanation.set_aside(@tree, @progress) }

@@ -25,6 +25,22 @@ pub data Activity {
 // `stuck` has the reasons that the whole tree failed.
 pub type Explanation = not_started | busy(List<Activity>) | finished | stuck(List<Reason>)
 
+// A job that has a place and isn't under way. Its label may be empty. `next_line` is the line of
+// the first step after its place.
+pub data SetAsideJob { label: Text, line: Int, next_line: Int }
+
+pub fn set_aside(tree: Tree, progress: Progress) -> List<SetAsideJob> {
+  var jobs = List<SetAsideJob>()
+  for id, node in tree.nodes {
+    if node.kind is not :group(:job) or progress.marks[id] == :running { continue }
+
+    next = progress.jobs.next_step(node) else continue
+    jobs.push(SetAsideJob { label: node.name, line: node.line, next_line: tree.nodes[next].line })
+  }
+
+  jobs
+}
+
 pub fn explain(tree: Tree, progress: Progress, running: [Action]) -> Explanation {
   match progress.marks[root] else return :not_started {
     :running => :busy(running.map(action => describe(tree, progress, action)))
@@ -119,6 +135,13 @@ Explanation is Shown {
       :finished => "nothing: the tree has just finished"
       :stuck(reasons) => "nothing is possible: {listed(reasons)}"
     }
+  }
+}
+
+SetAsideJob is Shown {
+  fn text(self) -> Text {
+    job = if @label.is_empty() { "the job on line {@line}" } else { @label }
+    "{job}, from line {@next_line}"
   }
 }
 

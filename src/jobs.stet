@@ -12,6 +12,12 @@ pub fn Jobs.new() -> Jobs { Jobs {} }
 
 pub fn Jobs.is_kept(self, step: Size) -> Bool { @kept.has(step) }
 
+// Returns the first step after a job's place, if it has one.
+pub fn Jobs.next_step(self, job: Node) -> Size? {
+  if not @is_kept(try job.children.first()) { return none }
+  job.children.first_where(step => not @is_kept(step))
+}
+
 // Puts a job's place just after its last step that an action's success helped to complete.
 pub fn Jobs.advance(edit self, nodes: Nodes, marks: [Status?], job: Size) {
   steps = nodes[job].children

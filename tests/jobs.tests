@@ -1,5 +1,6 @@
 // How a job keeps its place, and when it forgets it.
 
+import /src/explanation { SetAsideJob }
 import /src/world { Status, World }
 import /villagers { Villager }
 import ./stage { Stage, bracketed }
@@ -16,6 +17,8 @@ fn Villager.calls_when(edit self, take facts: List<Text>, status: Status = :runn
   expect @tick() == status
   World.take_calls().replace(" (succeeded)", "").replace(" (failed)", "")
 }
+
+fn Villager.aside(self) -> Text { @set_aside().map(job => job.text()).join("; ") }
 
 test "a job runs its steps in order, and an ended one lets go first" {
   (step, first_calls, ending) = each(
@@ -42,7 +45,10 @@ test "she goes back to her kneading without buying more flour" {
   var ann = unless_fire(bread)
   expect ann.calls_when([]) == "start walk, start buy, start knead"
   expect ann.calls_when(["fire"]) == "cancel knead, start carry"
+  expect ann.aside() == "make bread, from line 9"
+  expect ann.set_aside() == [SetAsideJob { label: "make bread", line: 7, next_line: 9 }]
   expect ann.calls_when([]) == "cancel carry, start walk, start knead"
+  expect ann.aside() == ""
   expect ann.explain().text() == """
     knead, to make bread
       because "walk" succeeded, "buy" succeeded
@@ -63,6 +69,8 @@ test "a place outlasts the tree, and is hers alone" {
   _ = ann.calls_when(["fire"])
   World.finish("carry")
   expect ann.calls_when(["fire"], :succeeded) == "step carry"
+  expect ann.aside() == "make bread, from line 9"
+  expect bo.aside() == ""
   expect ann.calls_when([]) == "start walk, start knead"
   expect bo.calls_when([]) == "start walk, start buy, start knead"
 }
@@ -73,6 +81,7 @@ test "`stop` forgets a place" {
   _ = ann.calls_when(["fire"])
   ann.stop()
   expect World.take_calls() == "cancel carry"
+  expect ann.aside() == ""
   expect ann.calls_when([]) == "start walk, start buy, start knead"
 }
 
@@ -82,6 +91,7 @@ test "an `if` before the place stays passed, and one after it is asked again" {
   expect ann.calls_when(["fire"]) == "cancel fetch, start carry"
   expect ann.calls_when(["lent"]) == "cancel carry, start rest"
   expect ann.explain().text().ends_with(`couldn't follow line 5: "bucket is free" was false`)
+  expect ann.aside() == "the job on line 5, from line 8"
   expect ann.calls_when(["lent"]) == "step rest"
   expect ann.calls_when([]) == "cancel rest, start fetch"
 }
@@ -97,6 +107,7 @@ test "a `while` outside a job pauses it, and a guard gives it up" {
   expect World.check.calls[asked..].map(call => call.args.condition[..]) == ["day"]
   expect ann.calls_when(["day"]) == "cancel rest, start knead"
   expect ann.calls_when(["day", "spoiled"]) == "cancel knead, start rest"
+  expect ann.aside() == ""
   expect ann.calls_when(["day"]) == "cancel rest, start buy, start knead"
 }
 
@@ -105,12 +116,14 @@ test "a step that fails holds a job there, until a guard gives it up" {
   expect ann.calls_when([]) == "start buy, start knead"
   World.spoil("knead")
   expect ann.calls_when([]) == "step knead, start rest"
+  expect ann.aside() == "the job on line 5, from line 8"
   expect ann.calls_when([]) == "step rest"
   expect ann.calls_when(["fire"]) == "cancel rest, start carry"
   expect ann.calls_when([]) == "cancel carry, start knead"
   World.spoil("knead")
   expect ann.calls_when([]) == "step knead, start rest"
   expect ann.calls_when(["spoiled"]) == "step rest"
+  expect ann.aside() == ""
   expect ann.calls_when([]) == "cancel rest, start buy, start knead"
 }
 
@@ -119,9 +132,11 @@ test "a job inside another has its own place, and forgets it when the outer one 
   var ann = unless_fire("job: cook [while not spoiled, do buy, {dough}, do bake], do rest")
   expect ann.calls_when([]) == "start buy, start walk, start sift, start knead"
   expect ann.calls_when(["fire"]) == "cancel knead, start carry"
+  expect ann.aside() == "cook, from line 8; make dough, from line 12"
   expect ann.calls_when([]) == "cancel carry, start walk, start knead"
   expect ann.calls_when(["fire"]) == "cancel knead, start carry"
   expect ann.calls_when(["spoiled"]) == "cancel carry, start rest"
+  expect ann.aside() == ""
   expect ann.calls_when([]) == "cancel rest, start buy, start walk, start sift, start knead"
 }
 
@@ -130,6 +145,7 @@ test "a job that loses a race does all of its unfinished step again" {
   expect ann.calls_when([]) == "start wait, start buy, start sift, start knead"
   World.finish("wait")
   expect ann.calls_when([], :succeeded) == "step wait, cancel knead"
+  expect ann.aside() == "the job on line 3, from line 5"
   expect ann.calls_when([]) == "start wait, start sift, start knead"
 }
 
@@ -137,5 +153,6 @@ test "a step that a condition alone completed doesn't move the place" {
   var ann = unless_fire("job [do buy, fallback [if hot, do light], do bake]")
   expect ann.calls_when(["hot"]) == "start buy, start bake"
   expect ann.calls_when(["fire"]) == "cancel bake, start carry"
+  expect ann.aside() == "the job on line 5, from line 7"
   expect ann.calls_when([]) == "cancel carry, start light"
 }

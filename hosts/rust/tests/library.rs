@@ -4,7 +4,7 @@ use std::panic::{catch_unwind, resume_unwind, AssertUnwindSafe};
 
 use stet_villagers::stet::{self, BoxError};
 use stet_villagers::{
-    parse_tree, Action, BadTree, Mistake, Status, Tree, Villager, Vocabulary, World,
+    parse_tree, Action, BadTree, Mistake, SetAsideJob, Status, Tree, Villager, Vocabulary, World,
 };
 
 const BAKER: &str = "
@@ -18,7 +18,7 @@ fallback
 fn vocabulary() -> Vocabulary {
     Vocabulary {
         conditions: vec!["fire".into()],
-        actions: vec!["carry".into(), "shout".into(), "knead".into()],
+        actions: vec!["carry".into(), "shout".into(), "knead".into(), "buy".into()],
     }
 }
 
@@ -26,7 +26,7 @@ fn tree_of(source: &str) -> Tree {
     parse_tree(source, &vocabulary()).unwrap()
 }
 
-/// A world whose actions never finish, and which writes down each call about one.
+/// A world in which only `buy` ever finishes, and which writes down each call about one.
 #[derive(Default)]
 struct Recorder {
     fire: bool,
@@ -40,7 +40,7 @@ impl Recorder {
     fn record(&mut self, verb: &str, villager: i64, action: Action) -> Result<Status, BoxError> {
         self.calls.push(format!("{villager} {verb} {}", action.name));
         self.maybe_break()?;
-        Ok(Status::Running)
+        Ok(if action.name == "buy" { Status::Succeeded } else { Status::Running })
     }
 
     fn maybe_break(&mut self) -> Result<(), BoxError> {
@@ -85,6 +85,22 @@ fn a_villager_switches_and_outlives_the_tree_handle() {
         world.calls,
         ["7 start knead", "7 step knead", "7 cancel knead", "7 start carry", "7 cancel carry"]
     );
+}
+
+#[test]
+fn a_job_that_is_set_aside_arrives_as_data_and_text() {
+    let tree = tree_of("job: make bread\n  do buy\n  if fire\n  do knead");
+    let mut world = Recorder::default();
+    let mut ann = Villager::new(1, &tree).unwrap();
+    assert_eq!(ann.tick(&mut world).unwrap(), Status::Failed);
+    let jobs = ann.set_aside().unwrap();
+    assert_eq!(jobs, [SetAsideJob { label: "make bread".into(), line: 1, next_line: 3 }]);
+    assert_eq!(jobs[0].to_string(), "make bread, from line 3");
+
+    world.fire = true;
+    ann.tick(&mut world).unwrap();
+    assert_eq!(world.calls, ["1 start buy", "1 start knead"]);
+    assert_eq!(ann.set_aside().unwrap(), []);
 }
 
 #[test]
