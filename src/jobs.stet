@@ -53,9 +53,11 @@ pub fn Jobs.restore(self, edit marks: [Status?], step: Size) {
   for at, mark in @kept[step] { marks[step + at] = mark }
 }
 
-// Forgets the place of a job, and of every job inside it.
-pub fn Jobs.forget(edit self, nodes: [Node], job: Size) {
+// Forgets the place of a job, and of every job inside it. Returns whether any of them had one.
+pub fn Jobs.forget(edit self, nodes: [Node], job: Size) -> Bool {
+  count = @kept.size
   for step in job + 1..nodes[job].end { _ = @kept.swap_remove(step) }
+  @kept.size < count
 }
 
 // Gives the jobs in a branch the places that they have in `newer`.

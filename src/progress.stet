@@ -226,7 +226,7 @@ pub fn Progress.record(edit self, tree: Tree, action: Size, status: Status) {
       return
     }
 
-    if group.kind is :group(:job) { @jobs.forget(tree.nodes.value, parent) }
+    if group.kind is :group(:job) { _ = @jobs.forget(tree.nodes.value, parent) }
 
     spec unforgotten = @marks
     for at, child in group.children {
@@ -260,6 +260,8 @@ type Decision {
   running: BitSet,
   marks: List<Status?>,
   jobs: Jobs,
+  // The jobs that have forgotten a place during the walk, whether their own or an inner job's.
+  reset_jobs: Set<Size> = Set(),
   answers: List<Bool?>,
   // Canceling these may change any answer. So once there are some, the walk reaches nothing new,
   // and only looks for more in the parallel branches that are under way.
@@ -382,6 +384,7 @@ fn Decision.visit(edit self, id: Size, walk: Walk) -> Status {
   if mark is none and walk is :onward and @is_waiting() { return @wait_at(id) }
 
   waits = @waits
+  resets = @reset_jobs.size
   status = @evaluate(id, walk)
   prove if walk is :onward {
     retries_start_over(@nodes, @entry, @marks, id, @nodes[id].end)
@@ -398,9 +401,10 @@ fn Decision.visit(edit self, id: Size, walk: Walk) -> Status {
     takes_answers(@nodes, @entry, @marks, @answers, id, @nodes[id].end)
   }
 
-  // A branch that was under way has failed with its done steps taken as read. So before a fallback
-  // passes it over, it's looked at from its first step.
-  if status is :failed and mark is not none and @is_child_of(id, :fallback) {
+  // A branch that was under way has failed with its done steps taken as read, and so has one whose
+  // job has just forgotten its place. Before a fallback passes it over, it's looked at afresh.
+  was_partway = mark is not none or @reset_jobs.size > resets
+  if status is :failed and was_partway and @is_child_of(id, :fallback) {
     return @revisit_failure(id, walk)
   }
 
@@ -434,10 +438,14 @@ fn Decision.update_job(edit self, job: Size, walk: Walk) {
   is_given_up =
     @nodes[job].children.any(step => @nodes[step].is_watched and @marks[step] == :failed)
   if is_given_up or (walk.is_real and @marks[job] == :succeeded) {
-    @jobs.forget(@nodes, job)
+    @reset_job(job)
   } else if walk.is_real {
     @jobs.advance(@nodes, @marks, job)
   }
+}
+
+fn Decision.reset_job(edit self, job: Size) {
+  if @jobs.forget(@nodes, job) { _ = @reset_jobs.add(job) }
 }
 
 fn Decision.is_child_of(self, id: Size, group: Group) -> Bool {
@@ -557,29 +565,40 @@ fn Decision.reconsider(edit self, id: Size) -> Status {
   decreases (@nodes.size - id, 2)
 
   loop {
-    decreases @endings_in(id)
+    decreases (@nodes.size - @reset_jobs.size, @endings_in(id))
     invariant @follows(old self, id, @nodes[id].end)
     invariant @was_answered(old self)
     invariant @has_same_place(old self)
 
     endings = @endings_in(id)
+    resets = @reset_jobs.size
     if @evaluate(id, :rehearsal) is not :failed {
       @start_over(id)
       status = @evaluate(id, :new_try)
       if status is not :failed { return status }
     }
 
-    // A look depends only on the answers and on how the actions ended. If this one has forgotten
-    // an ending, another could go differently, and that mustn't wait for the next decision.
+    // A look depends only on the answers, the jobs' places and how the actions ended. If this one
+    // has forgotten a place or an ending, another could go differently, and that mustn't wait for
+    // the next decision.
+    if @reset_jobs.size > resets { continue }
     if endings == 0 or @endings_in(id) >= endings { return :failed }
   }
 }
 
-// Counts the actions in a branch that are remembered to have succeeded or failed.
+// Counts the actions in a branch that are remembered to have succeeded or failed. It leaves out
+// those in a job's kept steps, which a look may bring back.
 fn Decision.endings_in(self, branch: Size) -> Size {
-  var count = 0
+  var count = 0, kept_end = 0
   for at, mark in @marks[branch..@nodes[branch].end] {
-    if mark is some(:succeeded | :failed) and @nodes[branch + at].kind is :action { count += 1 }
+    id = branch + at
+    if mark is not some(:succeeded | :failed) or id < kept_end { continue }
+
+    if mark == :succeeded and @jobs.is_kept(id) {
+      kept_end = @nodes[id].end
+    } else if @nodes[id].kind is :action {
+      count += 1
+    }
   }
 
   count

@@ -156,3 +156,29 @@ test "a step that a condition alone completed doesn't move the place" {
   expect ann.aside() == "the job on line 5, from line 7"
   expect ann.calls_when([]) == "cancel carry, start light"
 }
+
+test "a job that's given up as she comes back to it is tried from its first step on that tick" {
+  var ann = unless_fire("job [fallback [if hot, do light], do buy, while hot, do bake], do rest")
+  expect ann.calls_when(["hot"]) == "start buy, start bake"
+  expect ann.calls_when(["fire"]) == "cancel bake, start carry"
+  World.spoil("carry")
+  expect ann.calls_when(["fire"]) == "step carry, start light"
+  expect ann.calls_when(["fire", "hot"]) == "cancel light, start buy, start bake"
+}
+
+test "so is one that's given up while its branch is passed over" {
+  steps = "fallback [if hot, do light], do buy, while hot, if order, do bake"
+  var ann = villager_of("fallback [job [{steps}], do rest]")
+  expect ann.calls_when(["hot"]) == "start buy, start rest"
+  expect ann.calls_when([]) == "cancel rest, start light"
+}
+
+test "she doesn't buy again just to meet the guard that gave the job up" {
+  var ann = unless_fire("job [do buy, while hot, do bake], do rest")
+  expect ann.calls_when(["hot"]) == "start buy, start bake"
+  expect ann.calls_when(["fire"]) == "cancel bake, start carry"
+  expect ann.calls_when([]) == "cancel carry, start rest"
+  expect ann.aside() == ""
+  expect ann.calls_when([]) == "step rest"
+  expect ann.calls_when(["hot"]) == "cancel rest, start buy, start bake"
+}
