@@ -12,6 +12,11 @@ pub fn Jobs.new() -> Jobs { Jobs {} }
 
 pub fn Jobs.is_kept(self, step: Size) -> Bool { @kept.has(step) }
 
+// Whether this step is kept, and a node in it had succeeded.
+pub fn Jobs.has_success(self, step: Size, id: Size) -> Bool {
+  @kept.get(step) is some(marks) and marks[id - step] == :succeeded
+}
+
 // Returns the first step after a job's place, if it has one.
 pub fn Jobs.next_step(self, job: Node) -> Size? {
   if not @is_kept(try job.children.first()) { return none }

@@ -635,10 +635,11 @@ fn Decision.evaluate(edit self, id: Size, walk: Walk) -> Status {
   node = @nodes[id]
 
   // A parallel group that its conditions would end starts nothing, whichever line comes first.
+  var given_up = List<Size>()
   if walk is :rehearsal
       and node.kind is :group(:parallel_all | :parallel_race)
       and @endings_in(id) > 0
-      and @first_look(id) is not :running {
+      and @first_look(id, id, edit given_up) is not :running {
     forget(edit @marks, @nodes, id)
   }
 
@@ -650,11 +651,16 @@ fn Decision.evaluate(edit self, id: Size, walk: Walk) -> Status {
 
   @marks[id] = status
   if node.kind is :group(:job) { @update_job(id, walk) }
+
+  // These have kept their places until now, so that both looks would take them from there.
+  for job in given_up { @reset_job(job) }
   status
 }
 
-// Says how a branch would stand if it were begun afresh, before any action had started.
-fn Decision.first_look(edit self, id: Size) -> Status {
+// Says how a branch would stand if it were begun afresh, before any action had started. It takes
+// each job from its place, and adds those whose guards fail to `given_up`. In a guard that's kept,
+// `step` is that guard, and elsewhere it's the branch itself.
+fn Decision.first_look(edit self, id: Size, step: Size, edit given_up: List<Size>) -> Status {
   proved require id < @nodes.size
   claim @follows(old self, id, id)
   claim @was_answered(old self)
@@ -663,6 +669,9 @@ fn Decision.first_look(edit self, id: Size) -> Status {
   decreases @nodes.size - id
 
   node = @nodes[id]
+  had_succeeded = @jobs.has_success(step, id)
+  if had_succeeded and not node.is_watched { return :succeeded }
+
   group = match node.kind {
     :action => return :running
     :test(test) => return if @passes(test, node.name) { :succeeded } else { :failed }
@@ -673,7 +682,8 @@ fn Decision.first_look(edit self, id: Size) -> Status {
   for child in node.children {
     invariant @follows(old self, id, id)
 
-    child_status = @first_look(child)
+    child_status = @first_look(child, if had_succeeded { step } else { child }, edit given_up)
+    if group is :job and @nodes[child].is_watched and child_status is :failed { given_up.push(id) }
     if not goes_on(group, child_status) { return child_status }
     if child_status is :running { status = :running }
   }

@@ -182,3 +182,40 @@ test "she doesn't buy again just to meet the guard that gave the job up" {
   expect ann.calls_when([]) == "step rest"
   expect ann.calls_when(["hot"]) == "cancel rest, start buy, start bake"
 }
+
+test "an `if` in a guard stays passed, after an interruption or a failure" {
+  job = "job [sequence [if order, while not spoiled], do buy, do knead]"
+  var ann = unless_fire("{job}, do rest")
+  _ = ann.calls_when(["order"])
+  _ = ann.calls_when(["fire"])
+  World.spoil("knead")
+  expect ann.calls_when([]) == "cancel carry, start knead, start rest"
+  expect ann.aside() == "the job on line 5, from line 10"
+  expect ann.calls_when(["spoiled"]) == "step rest"
+  expect ann.aside() == ""
+}
+
+test "an `if` before a job's place doesn't make a failed parallel group forget" {
+  first = each("if order", "sequence [if order, while not spoiled]")
+  var ann = villager_of("fallback [parallel all [job [{first}, do buy, do knead]], do rest]")
+  World.spoil("knead")
+  expect ann.calls_when(["order"]) == "start buy, start knead, start rest"
+  expect ann.calls_when([]) == "step rest"
+  expect ann.calls_when(["order"]) == "step rest"
+}
+
+test "a guard in a failed parallel group gives its job up, even behind the action that failed" {
+  (branch, next_calls) = each(
+    (perishable[..], "cancel rest, start wait, start buy, start knead"),
+    ("fallback [job [while not spoiled, do buy, do knead], do eat]", "step rest"),
+  )
+
+  var ann = villager_of("fallback [parallel all [do wait, {branch}], do rest]")
+  _ = ann.calls_when([])
+  World.spoil("wait")
+  expect ann.calls_when([]) == "step wait, cancel knead, start rest"
+  expect ann.set_aside().size == 1
+  expect ann.calls_when(["spoiled"]) == "step rest"
+  expect ann.aside() == ""
+  expect ann.calls_when([]) == next_calls
+}
