@@ -2,7 +2,7 @@
 // a tree only by its sketch, and calls none of the library's code. Don't merge the two.
 
 import random
-import /src/explanation { Activity, Alternative, Explanation, Reason }
+import /src/explanation { Activity, Alternative, Explanation, Reason, SetAsideJob }
 import /src/world { Action, Status, World }
 import /villagers { Villager }
 import ./sketch { Part, Sketch }
@@ -56,7 +56,24 @@ fn group_standing(id: Size, part: Part, children: [Standing]) -> Standing {
   Standing { id, status, children }
 }
 
-type Model { sketch: Sketch, villager: Int, top: Standing? = none, running: List<Size> = [] }
+// For each job that has a place, how the steps before it stand.
+type Places {
+  of_job: Map<Size, List<Standing>> = Map(),
+  // The jobs whose guards have failed in a look that isn't over yet.
+  given_up: List<Size> = [],
+}
+
+fn Places.kept(self, job: Size, step: Size) -> Standing? {
+  (try @of_job.get(job)).first_where(kept => kept.id == step)
+}
+
+type Model {
+  sketch: Sketch,
+  villager: Int,
+  top: Standing? = none,
+  running: List<Size> = [],
+  places: Places = Places {},
+}
 
 fn Model.action(self, id: Size) -> Action { Action { id, name: @sketch.entries[id].name } }
 
@@ -70,30 +87,80 @@ fn Model.parts_in(self, id: Size) -> List<Part> {
   [entry.part] + entry.children.flat_map(child => @parts_in(child))
 }
 
+fn Model.forget_job(self, job: Size, edit places: Places) {
+  places.of_job.retain((other, _) => not @sketch.path(other).has(job))
+}
+
+// Notes what a job's standing means for its place. It leaves any other node alone.
+fn Model.note_job(self, job: Standing, is_supposing: Bool, edit places: Places) {
+  if not @sketch.entries[job.id].is_job { return }
+
+  has_failed_guard = job.children.any(step => @is_watched(step.id) and step.status is :failed)
+  if is_supposing and has_failed_guard { return places.given_up.push(job.id) }
+  if has_failed_guard or (job.status is :succeeded and not is_supposing) {
+    return @forget_job(job.id, edit places)
+  }
+
+  last = job.children.find_last_where(step => {
+    step.status is :succeeded
+      and @reasons(step).any(reason => reason is :succeeded(_))
+      and (not is_supposing or places.kept(job.id, step.id) is not none)
+  })
+
+  if last is some(at) { places.of_job[job.id] = copy job.children[..at + 1] }
+}
+
+// Notes each job that's under way.
+fn Model.note_jobs(self, standing: Standing, edit places: Places) {
+  if standing.status is not :running { return }
+
+  @note_job(standing, false, edit places)
+  for child in standing.children { @note_jobs(child, edit places) }
+}
+
 // Says how a branch stands now. What's done stays done, and what has failed is tried again only if
 // it could go differently.
-fn Model.decide(self, id: Size, before: Standing?) -> Standing {
-  was = before else return @look(id, none, is_supposing: false)
+fn Model.decide(self, id: Size, before: Standing?, edit places: Places) -> Standing {
+  was = before else return @look(id, none, false, edit places)
   if was.status is :succeeded and not @is_watched(id) { return was }
-  if was.status is not :failed { return @look(id, was, is_supposing: false) }
+  if was.status is not :failed { return @look(id, was, false, edit places) }
 
-  supposed = @look(id, was, is_supposing: true)
-  if supposed.status is :failed { supposed } else { @look(id, supposed.undone(), false) }
+  earlier = places.given_up.size
+  supposed = @look(id, was, true, edit places)
+  for job in places.given_up.split_off(earlier) { @forget_job(job, edit places) }
+  if supposed.status is :failed {
+    supposed
+  } else {
+    @look(id, supposed.undone(), false, edit places)
+  }
 }
 
 // A fallback's branch that has only just failed is treated like one that failed earlier. It's
 // passed over only when another look would change nothing.
-fn Model.decide_branch(self, id: Size, before: Standing?) -> Standing {
-  now = @decide(id, before)
-  if now.status is :failed and before != now { @decide_branch(id, now) } else { now }
+fn Model.decide_branch(self, id: Size, before: Standing?, edit places: Places) -> Standing {
+  old_places = copy places
+  now = @decide(id, before, edit places)
+  has_changed = before != now or places != old_places
+  if now.status is :failed and has_changed { @decide_branch(id, now, edit places) } else { now }
 }
 
-// It looks at every child, and leaves it to `group_standing` to say which of them count.
-fn Model.look(self, id: Size, before: Standing?, is_supposing: Bool) -> Standing {
+fn Model.look(
+  self,
+  id: Size,
+  before: Standing?,
+  is_supposing: Bool,
+  edit places: Places,
+) -> Standing {
   entry = @sketch.entries[id]
   if is_supposing and entry.part is :all | :race and before is not none {
-    afresh = @look(id, none, is_supposing)
-    if afresh.status is not :running { return afresh }
+    var trial = copy places
+    afresh = @look(id, none, is_supposing, edit trial)
+    if afresh.status is not :running {
+      places = trial
+      return afresh
+    }
+
+    places.given_up = trial.given_up
   }
 
   match entry.part {
@@ -102,26 +169,61 @@ fn Model.look(self, id: Size, before: Standing?, is_supposing: Bool) -> Standing
       holds = World.facts(@villager)[condition] == expected
       Standing { id, status: if holds { :succeeded } else { :failed } }
     }
-    else => group_standing(id, entry.part, entry.children.map(child => {
-      was = if before is some(group) { group.child(child) } else { none }
-      if is_supposing { return @look(child, was, true) }
-      if entry.part is :fallback { @decide_branch(child, was) } else { @decide(child, was) }
-    }))
+    else => @look_in_group(id, before, is_supposing, edit places)
   }
 }
 
+fn Model.look_in_group(
+  self,
+  id: Size,
+  before: Standing?,
+  is_supposing: Bool,
+  edit places: Places,
+) -> Standing {
+  entry = @sketch.entries[id]
+  var children = List<Standing>()
+
+  for child in entry.children {
+    if decider(entry.part, children) is not none { break }
+
+    was = if before is some(group) { group.child(child) } else { none }
+    children.push(
+      if places.kept(id, child) is some(kept) {
+        @decide(child, kept, edit places)
+      } else if is_supposing {
+        @look(child, was, true, edit places)
+      } else if entry.part is :fallback {
+        @decide_branch(child, was, edit places)
+      } else {
+        @decide(child, was, edit places)
+      }
+    )
+  }
+
+  now = group_standing(id, entry.part, children)
+  @note_job(now, is_supposing, edit places)
+  now
+}
+
 // Returns the standing once an action has ended. Only a success counts at once for its groups.
-fn Model.after_ending(self, was: Standing, action: Size, ending: Status) -> Standing {
+fn Model.after_ending(
+  self,
+  was: Standing,
+  action: Size,
+  ending: Status,
+  edit places: Places,
+) -> Standing {
   if was.id == action { return Standing { id: action, status: ending } }
   if not @sketch.path(action).has(was.id) { return was }
 
   entry = @sketch.entries[was.id]
-  children = was.children.map(child => @after_ending(child, action, ending))
+  children = was.children.map(child => @after_ending(child, action, ending, edit places))
   needed = if entry.part is :sequence | :all { entry.children.size } else { 1 }
   if children.count(child => child.status == :succeeded) < needed {
     return Standing { ..was, children }
   }
 
+  if entry.is_job { @forget_job(was.id, edit places) }
   Standing {
     ..was,
     status: :succeeded,
@@ -144,7 +246,21 @@ fn Model.keep_only(edit self, wanted: [Size]) {
 }
 
 // The steps and branches that have ended while at work, and what has to be canceled in them.
-type Ended { branches: Map<Size, Standing> = Map(), leftovers: List<Size> = [] }
+type Ended {
+  branches: Map<Size, Standing> = Map(),
+  leftovers: List<Size> = [],
+  // The jobs' places as the search has left them, and as just those endings have.
+  places: Places,
+  sure_places: Places,
+}
+
+fn Model.note_ending(self, branch: Standing, edit ended: Ended) {
+  ended.branches[branch.id] = branch
+  @forget_job(branch.id, edit ended.sure_places)
+  for job, steps in ended.places.of_job {
+    if @sketch.path(job).has(branch.id) { ended.sure_places.of_job[job] = steps }
+  }
+}
 
 fn Model.running_in(self, branch: Size) -> List<Size> {
   @running.filter(action => @sketch.path(action).has(branch))
@@ -161,25 +277,32 @@ fn Model.has_busy_done_step(self, standing: Standing) -> Bool {
     or standing.children.any(child => @has_busy_done_step(child))
 }
 
+// Says how a branch stands that has only now been reached.
+fn Model.decide_new(self, id: Size, edit places: Places) -> Standing {
+  if @is_child_of(id, :fallback) { return @decide_branch(id, none, edit places) }
+  @decide(id, none, edit places)
+}
+
 // Looks for ended work in a branch. It says how the branch stands, unless a cancel has to come
 // first.
 fn Model.find_ended(self, id: Size, before: Standing?, edit ended: Ended) -> Standing? {
-  was = before else return if ended.leftovers.is_empty() { @decide(id, none) } else { none }
+  was = before
+    else return if ended.leftovers.is_empty() { @decide_new(id, edit ended.places) } else { none }
   found = ended.leftovers.size
   is_open = was.status is :running or (was.status is :succeeded and @is_watched(id))
   now = if not is_open {
     was
   } else if was.children.is_empty() {
-    @decide(id, was)
+    @decide(id, was, edit ended.places)
   } else {
     try @find_ended_in_group(was, edit ended)
   }
 
   at_work = @running_in(id)
   if now.status is :failed and @is_child_of(id, :fallback) {
-    new_try = @decide_branch(id, now)
+    if not at_work.is_empty() { @note_ending(now, edit ended) }
+    new_try = @decide_branch(id, now, edit ended.places)
     unwanted = at_work.filter(action => not @wanted(new_try).has(action))
-    if not at_work.is_empty() { ended.branches[id] = now }
     ended.leftovers.extend(unwanted)
     return if unwanted.is_empty() { new_try } else { none }
   }
@@ -187,7 +310,7 @@ fn Model.find_ended(self, id: Size, before: Standing?, edit ended: Ended) -> Sta
   is_step_done =
     now.status is :succeeded and (@is_child_of(id, :sequence) or ended.leftovers.size > found)
   if is_step_done and not at_work.is_empty() {
-    ended.branches[id] = now
+    @note_ending(now, edit ended)
     ended.leftovers.extend(at_work)
   }
 
@@ -215,29 +338,53 @@ fn Model.find_ended_in_group(self, was: Standing, edit ended: Ended) -> Standing
   }
 
   now = group_standing(was.id, entry.part, children)
+  @note_job(now, false, edit ended.places)
   has_leftovers = ended.leftovers.size > found
   if is_undecided or (has_leftovers and now.status is not :succeeded) { none } else { now }
 }
 
 // Cancels what ended steps and branches have left running, and only then says how the tree stands.
 fn Model.clear_and_decide(edit self, before: Standing) -> Standing {
-  var ended = Ended {}
+  var ended = Ended { places: @places, sure_places: @places }
   if @has_busy_done_step(before) {
     ended.leftovers = @running.filter(action => not @wanted(before).has(action))
   } else {
     _ = @find_ended(0, before, edit ended)
   }
 
-  if ended.leftovers.is_empty() { return @decide(0, before) }
+  // The search reaches more guards than `decide`, which stops at a parallel group's first failure.
+  if ended.leftovers.is_empty() {
+    @places = ended.places
+    return @decide(0, before, edit ended.sure_places)
+  }
+
+  after = before.updated(ended.branches)
+  @note_jobs(after, edit ended.sure_places)
+  @places = ended.sure_places
   @keep_only(@running.filter(action => not ended.leftovers.has(action)))
-  @clear_and_decide(before.updated(ended.branches))
+  @clear_and_decide(after)
+}
+
+fn Model.begin(edit self) -> Standing {
+  var places = copy @places
+  top = @decide(0, none, edit places)
+  @places = places
+  top
+}
+
+fn Model.end_action(edit self, before: Standing, action: Size, ending: Status) -> Standing {
+  var places = copy @places
+  after = @after_ending(before, action, ending, edit places)
+  @note_jobs(after, edit places)
+  @places = places
+  @clear_and_decide(after)
 }
 
 fn Model.tick(edit self) -> Status {
   var top = if @top is some(was) and was.status is :running {
     @clear_and_decide(was)
   } else {
-    @decide(0, none)
+    @begin()
   }
 
   var has_had_turn = Set<Size>(), has_just_decided = true
@@ -269,7 +416,7 @@ fn Model.tick(edit self) -> Status {
     if status is :running { continue }
 
     @running.retain(other => other != id)
-    top = @clear_and_decide(@after_ending(top, id, status))
+    top = @end_action(top, id, status)
   }
 
   @top = top
@@ -279,6 +426,22 @@ fn Model.tick(edit self) -> Status {
 fn Model.stop(edit self) {
   @keep_only([])
   @top = none
+  @places = Places {}
+}
+
+fn Standing.is_under_way(self, id: Size) -> Bool {
+  @status is :running and (@id == id or @children.any(child => child.is_under_way(id)))
+}
+
+fn Model.set_aside(self) -> List<SetAsideJob> {
+  @places.of_job.keys()
+    .sorted()
+    .filter(job => not (@top is some(top) and top.is_under_way(job)))
+    .map(job => {
+      entry = @sketch.entries[job]
+      next = entry.children[@places.of_job[job].size]
+      SetAsideJob { label: entry.name, line: entry.line, next_line: @sketch.entries[next].line }
+    })
 }
 
 fn Model.explain(self) -> Explanation {
@@ -331,13 +494,14 @@ fn Model.reasons(self, ended: Standing) -> List<Reason> {
   }
 }
 
-// Rules 3, 4 and 6, and the other rules in NOTES.md.
+// Rules 3, 4, 6 and 10, and the other rules in NOTES.md.
 test "a villager makes the same calls as the model, and gives the same reasons" (seed: Int) {
   var rng = random.new(seed)
   cause = each(Cause.endings, Cause.any_call)
+  has_jobs = each(false, true)
 
   for _ in 0..8 {
-    sketch = Sketch.random(edit rng)
+    sketch = Sketch.random_with(edit rng, has_jobs)
     world_seed = rng.below(1 << 30)
     (real, twin) = (World.add(world_seed, cause), World.add(world_seed, cause))
     var villager = Villager.new(real, sketch.tree()), model = Model { sketch, villager: twin }
@@ -359,6 +523,7 @@ test "a villager makes the same calls as the model, and gives the same reasons" 
 
       expect World.take_calls(real) == World.take_calls(twin)
       expect villager.explain() == model.explain()
+      expect villager.set_aside() == model.set_aside()
     }
   }
 }

@@ -18,11 +18,19 @@ pub type Part =
   | all
   | race
 
-// `name` is the action, the condition, or the group's label, which may be empty.
-pub data Entry { part: Part, name: Text, line: Int, parent: Size?, children: List<Size> = [] }
+// `name` is the action, the condition, or the group's label, which may be empty. A job is a
+// sequence.
+pub data Entry {
+  part: Part,
+  is_job: Bool,
+  name: Text,
+  line: Int,
+  parent: Size?,
+  children: List<Size> = [],
+}
 
 // A tree's lines in order, so that an action's id is its position.
-pub data Sketch { entries: List<Entry> = [], lines: List<Text> = [] }
+pub data Sketch { entries: List<Entry> = [], lines: List<Text> = [], has_jobs: Bool = false }
 
 pub fn Sketch.random(edit rng: random.Rng) -> Sketch {
   if rng.below(5) == 0 { return Sketch.random_races(edit rng) }
@@ -30,6 +38,25 @@ pub fn Sketch.random(edit rng: random.Rng) -> Sketch {
   var sketch = Sketch {}
   sketch.grow(edit rng, none, 0, false)
   sketch
+}
+
+// Returns a tree that's rich in jobs. Most have something to interrupt them, and to fall back on.
+pub fn Sketch.random_jobs(edit rng: random.Rng) -> Sketch {
+  var sketch = Sketch { has_jobs: true }
+  if rng.below(4) == 0 {
+    sketch.grow(edit rng, none, 0, false)
+    return sketch
+  }
+
+  top = sketch.add(edit rng, :fallback, none, 0)
+  sketch.grow_action(edit rng, top, 1)
+  sketch.grow(edit rng, top, 1, false)
+  sketch.grow_action(edit rng, top, 1)
+  sketch
+}
+
+pub fn Sketch.random_with(edit rng: random.Rng, has_jobs: Bool) -> Sketch {
+  if has_jobs { Sketch.random_jobs(edit rng) } else { Sketch.random(edit rng) }
 }
 
 // Returns a fallback whose urgent branch has races within races. Few trees would by chance.
@@ -57,6 +84,10 @@ pub fn Sketch.tree_asking_for_bucket(self, before: Size) -> Tree {
 
 // A guard has no actions. Few groups would come out that way by chance.
 fn Sketch.grow(edit self, edit rng: random.Rng, parent: Size?, depth: Size, is_in_guard: Bool) {
+  if @has_jobs and not is_in_guard and depth < 4 and rng.below(3) == 0 {
+    return @grow_steps(edit rng, parent, depth)
+  }
+
   part = random_part(edit rng, depth, is_in_guard)
 
   if part is :act { return @grow_action(edit rng, parent, depth) }
@@ -67,6 +98,14 @@ fn Sketch.grow(edit self, edit rng: random.Rng, parent: Size?, depth: Size, is_i
   is_guard = is_in_guard or (depth > 0 and rng.below(6) == 0)
   child_count = if rng.below(8) == 0 { 1 } else { 2 + rng.below(2) }
   for _ in 0..child_count { @grow(edit rng, id, depth + 1, is_guard) }
+}
+
+// Adds a sequence or a job, with a plain action near its start, so that it often gets somewhere.
+fn Sketch.grow_steps(edit self, edit rng: random.Rng, parent: Size?, depth: Size) {
+  id = @add(edit rng, :sequence, parent, depth)
+  if rng.below(2) == 0 { @grow(edit rng, id, depth + 1, rng.below(2) == 0) }
+  _ = @add(edit rng, :act, id, depth + 1)
+  for _ in 0..1 + rng.below(3) { @grow(edit rng, id, depth + 1, false) }
 }
 
 fn Sketch.grow_races(edit self, edit rng: random.Rng, parent: Size, depth: Size) {
@@ -102,8 +141,10 @@ fn Sketch.add(edit self, edit rng: random.Rng, part: Part, parent: Size?, depth:
     @lines.push(if rng.below(2) == 0 { "" } else { "# do nothing" })
   }
 
-  @lines.push(" ".repeat(depth) + line_of(part, name))
-  @entries.push(Entry { part, name, line: @lines.size, parent })
+  is_job = @has_jobs and part is :sequence and rng.below(4) > 0
+  line = line_of(part, name)
+  @lines.push(" ".repeat(depth) + if is_job { line.replace("sequence", "job") } else { line })
+  @entries.push(Entry { part, is_job, name, line: @lines.size, parent })
   if parent is some(group) { @entries[group].children.push(id) }
   id
 }
