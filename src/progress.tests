@@ -24,10 +24,15 @@ test "deciding again changes nothing, unless a condition has changed" (seed: Int
   var rng = random.new(seed)
   villager = World.add(seed, facts_changed_by: :nothing)
 
-  for round in 0..20 {
-    sketch = if round % 2 == 0 { Sketch.random(edit rng) } else { Sketch.random_races(edit rng) }
+  for round in 0..30 {
+    sketch = match round % 3 {
+      0 => Sketch.random(edit rng)
+      1 => Sketch.random_races(edit rng)
+      else => Sketch.random_jobs(edit rng)
+    }
+
     tree = sketch.tree()
-    var to_try: List<Progress> = [Progress.new(tree)], seen = Set<List<Status?>>()
+    var to_try: List<Progress> = [Progress.new(tree)], seen = Set<(List<Status?>, List<Bool>)>()
 
     while to_try.pop() is some(place) {
       for bits in 0..8 {
@@ -37,8 +42,11 @@ test "deciding again changes nothing, unless a condition has changed" (seed: Int
 
         var twice = copy once
         _ = twice.decide(tree, villager, running: [])
-        expect twice.marks == once.marks
-        if seen.size < 100 and seen.add(once.marks) { to_try.append(once.after_any_turn(tree)) }
+        expect twice.marks == once.marks and twice.jobs == once.jobs
+        kept = List.filled_by(tree.nodes.size, id => once.jobs.is_kept(id))
+        if seen.size < 100 and seen.add((once.marks, kept)) {
+          to_try.append(once.after_any_turn(tree))
+        }
       }
     }
   }

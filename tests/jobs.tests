@@ -219,3 +219,77 @@ test "a guard in a failed parallel group gives its job up, even behind the actio
   expect ann.aside() == ""
   expect ann.calls_when([]) == next_calls
 }
+
+test "a step that ends just as she's called away counts" {
+  (step, fire_follows, calls) = each(
+    ("do mix", "mix", "step mix, start carry"),
+    ("sequence [do sift, fallback [if wet, do water]]", "water", "cancel water, start carry"),
+  )
+
+  is_last = each(false, true)
+  steps = if is_last { "do buy, {step}" } else { "{step}, do bake" }
+  var ann = unless_fire("sequence [job [{steps}], do rest]")
+  first_calls = ann.calls_when([])
+  if fire_follows == "mix" { World.finish("mix") }
+  World.set_facts_after(fire_follows, ["fire"])
+  expect ann.calls_when(["wet"]) == calls
+  expect ann.calls_when([]) == "cancel carry, " + if is_last { first_calls } else { "start bake" }
+}
+
+test "a step whose last condition hasn't been asked is done again" {
+  var ann = unless_fire("job [sequence [do mix, if hot], do bake]")
+  _ = ann.calls_when(["hot"])
+  World.finish("mix")
+  World.set_facts_after("mix", ["hot", "fire"])
+  expect ann.calls_when(["hot"]) == "step mix, start carry"
+  expect ann.calls_when(["hot"]) == "cancel carry, start mix"
+}
+
+test "a success in a branch that went on to fail gives a job no place" {
+  var ann = unless_fire("job [fallback [sequence [do buy, if order], if hot], do bake]")
+  expect ann.calls_when(["hot"]) == "start buy, start bake"
+  _ = ann.calls_when(["fire"])
+  expect ann.aside() == ""
+}
+
+test "a bucket that a failed branch is about to put down doesn't give a job up" {
+  job = "job [fallback [while dry, while bucket is free], do buy, if order, do bake]"
+  var ann = villager_of("fallback [{job}, sequence [while dry, do water]]")
+  expect ann.calls_when(["dry"]) == "start buy, start water"
+  expect ann.calls_when(["order"]) == "cancel water, start bake"
+}
+
+test "a job stays given up when its cancel mends the guard" {
+  var ann = villager_of("fallback [{perishable}, do rest]")
+  _ = ann.calls_when([])
+  World.set_facts_after("knead", [])
+  expect ann.calls_when(["spoiled"]) == "cancel knead, start buy, start knead"
+}
+
+test "a guard gives a job up as its parallel group fails, whichever line comes first" {
+  lines = each("while day, {perishable}", "{perishable}, while day")
+  var ann = villager_of("parallel all [{lines}]")
+  _ = ann.calls_when(["day"])
+  expect ann.calls_when(["spoiled"], :failed) == "cancel knead"
+  expect ann.calls_when(["day"]) == "start buy, start knead"
+}
+
+test "a job that's only supposed to succeed keeps its place" {
+  var ann = villager_of("fallback [sequence [job [do buy, if hot], if order, do bake], do rest]")
+  expect ann.calls_when([]) == "start buy, start rest"
+  expect ann.calls_when(["hot"]) == "step rest"
+  expect ann.aside() == "the job on line 3, from line 5"
+  expect ann.calls_when(["hot", "order"]) == "cancel rest, start bake"
+  expect ann.aside() == ""
+}
+
+test "an inner job that wasn't needed is set aside until the outer one succeeds" {
+  var ann = villager_of("job [fallback [if hot, job [do buy, do light]], do mix, do bake]")
+  _ = ann.calls_when([])
+  World.finish("mix")
+  expect ann.calls_when(["hot"]) == "cancel light, start mix, start bake"
+  expect ann.aside() == "the job on line 4, from line 6"
+  World.finish("bake")
+  expect ann.calls_when([], :succeeded) == "step bake"
+  expect ann.calls_when([]) == "start buy, start light"
+}

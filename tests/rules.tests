@@ -85,6 +85,12 @@ fn Audit.could_be(self, id: Size, status: Status, facts: [Bool]) -> Bool {
     :race => [:running]
   }
 
+  // A job may go on from any of its steps.
+  if entry.is_job {
+    steps = if status is :succeeded { entry.children.last_items(1) } else { entry.children[..] }
+    return steps.any(step => @could_be(step, status, facts))
+  }
+
   // A group stands as the child that it stops at, or else as all of its children do.
   for child in entry.children {
     if not goes_past.has(status) and @could_be(child, status, facts) { return true }
@@ -222,9 +228,10 @@ test "in a changing world, actions end once and in order, and reasons are true" 
 // Rules 1 to 3.
 test "whichever calls change the world, nothing starts in place of more urgent work" (seed: Int) {
   var rng = random.new(seed)
+  has_jobs = each(false, true)
 
   for _ in 0..10 {
-    sketch = Sketch.random(edit rng)
+    sketch = Sketch.random_with(edit rng, has_jobs)
     id = World.add(rng.below(1 << 30), facts_changed_by: :any_call)
     var villager = Villager.new(id, sketch.tree()), audit = Audit { sketch }
 
@@ -239,10 +246,11 @@ test "whichever calls change the world, nothing starts in place of more urgent w
 // Rule 4, for this test and the next.
 test "whatever came before, a quiet tick just continues each action" (seed: Int) {
   var rng = random.new(seed)
+  has_jobs = each(false, true)
   cause = each(Cause.endings, Cause.endings_and_cancels)
 
   for _ in 0..10 {
-    sketch = Sketch.random(edit rng)
+    sketch = Sketch.random_with(edit rng, has_jobs)
     id = World.add(rng.below(1 << 30), facts_changed_by: cause)
     var villager = Villager.new(id, sketch.tree()), audit = Audit { sketch }
 
@@ -299,7 +307,8 @@ test "while no condition changes, nothing starts twice before the tree ends" (se
 // Rule 5.
 test "a villager does the same among others as alone" (seed: Int) {
   var rng = random.new(seed)
-  sketch = Sketch.random(edit rng)
+  has_jobs = each(false, true)
+  sketch = Sketch.random_with(edit rng, has_jobs)
   (shared_tree, own_tree) = (sketch.tree(), sketch.tree())
   ids = [seed, seed, rng.below(1 << 30)].map(world_seed => World.add(world_seed, :endings))
   var hermit = Villager.new(ids[0], own_tree)
@@ -309,6 +318,7 @@ test "a villager does the same among others as alone" (seed: Int) {
     if rng.below(8) == 0 { neighbor.stop() } else { _ = neighbor.tick() }
     expect twin.tick() == hermit.tick()
     expect World.take_calls(ids[1]) == World.take_calls(ids[0])
+    expect twin.set_aside() == hermit.set_aside()
   }
 }
 
@@ -328,10 +338,11 @@ fn Sketch.handovers(self) -> List<(Size, Size)> {
 // Rule 8. One twin's step or branch holds the bucket while it works, and the other's doesn't.
 test "a bucket that ended work was holding makes no difference to what follows" (seed: Int) {
   var rng = random.new(seed)
+  has_jobs = each(false, true)
   cause = each(Cause.endings, Cause.any_call)
 
   for _ in 0..10 {
-    sketch = Sketch.random(edit rng)
+    sketch = Sketch.random_with(edit rng, has_jobs)
     (work, next) = rng.choice(sketch.handovers()) else continue
     tree = sketch.tree_asking_for_bucket(before: next)
     world_seed = rng.below(1 << 30)
