@@ -242,6 +242,30 @@ fn a_failure_at_the_bottom_of_the_deepest_tree_is_reconsidered_at_every_level() 
 }
 
 #[test]
+fn the_deepest_nest_of_jobs_resumes_on_a_small_stack() {
+    let mut source = String::from("fallback\n sequence\n  while fire\n  do carry\n");
+    source.extend((1..99).map(|level| format!("{0}job\n{0} do buy\n", " ".repeat(level))));
+    source += &format!("{}do knead", " ".repeat(99));
+
+    let run = move || {
+        let mut world = Recorder::default();
+        let mut ann = Villager::new(1, &tree_of(&source)).unwrap();
+        for fire in [false, true, false] {
+            world.fire = fire;
+            ann.tick(&mut world).unwrap();
+            assert_eq!(ann.set_aside().unwrap().len(), if fire { 98 } else { 0 });
+        }
+        world.calls
+    };
+
+    let thread = std::thread::Builder::new().stack_size(256 << 10).spawn(run).unwrap();
+    assert_eq!(
+        thread.join().unwrap()[98..],
+        ["1 start knead", "1 cancel knead", "1 start carry", "1 cancel carry", "1 start knead"]
+    );
+}
+
+#[test]
 fn a_tree_of_thousands_of_lines_runs() {
     let emergencies = " sequence\n  while fire\n  do carry\n".repeat(10_000);
     let chorus = "  do shout\n".repeat(1000);
