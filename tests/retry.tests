@@ -174,13 +174,15 @@ test "the sample baker kneads again when her dough spoils, and doesn't set off h
       "knows of the fire", "bucket is free", "hungry", "working hours", "dough is ready",
     ],
     actions: sample_baker.lines()
-      .filter_map(line => line.trim().strip_prefix("do "))
+      .filter_map(line => line.cut('#').0.trim().strip_prefix("do "))
       .map(name => copy name),
   }))
 
   World.set_facts(["working hours", "dough is ready"])
   World.finish("walk to the bakery")
-  expect marta.calls_of_tick() == "start walk to the bakery (succeeded), start bake"
+  World.finish("buy flour")
+  expect marta.calls_of_tick()
+    == "start walk to the bakery (succeeded), start buy flour (succeeded), start bake"
   World.set_facts(["working hours"])
   World.spoil("bake")
   World.finish("walk to the bakery")

@@ -1,7 +1,9 @@
 08:00 Marta starts walking to the bakery.
 08:00 Tom starts walking to the field.
 08:00 Ines starts walking to the field.
-08:10 Marta starts kneading.
+08:10 Marta starts buying flour.
+08:30 Marta pays the miller for a sack.
+08:30 Marta starts kneading.
 08:50 Tom takes the bucket.
 08:50 Tom starts watering the crops.
 08:50 Ines starts weeding.
@@ -14,6 +16,7 @@
         |   couldn't douse the barn: "bucket is free" was false
         | shout for help, to fight the fire
         |   because "knows of the fire" was true
+        | set aside: make bread, from line 25
 09:20 Marta starts beating the flames.
 09:20 The shouting reaches the field.
 09:20 Tom stops watering the crops.
@@ -28,6 +31,7 @@
         |   because "knows of the fire" was true
         | carry water, to douse the barn, to fight the fire
         |   because "knows of the fire" was true, "bucket is free" was true
+        | set aside: make bread, from line 25
 09:40 Tom starts beating the flames.
 09:40 Ines starts beating the flames.
 09:50 Marta throws a bucketful on the barn.
@@ -37,10 +41,11 @@
 10:30 Marta gives up the bucket.
 10:30 Marta stops shouting for help.
 10:30 Marta starts walking to the bakery.
-        | walk to the bakery, to make bread
+        | walk to the bakery, to run the bakery
         |   because "working hours" was true
         |   couldn't fight the fire: "knows of the fire" was false
         |   couldn't have lunch: "hungry" was false
+        | set aside: make bread, from line 25
 10:30 Tom stops beating the flames.
 10:30 Tom starts walking to the field.
 10:30 Ines starts walking to the field.
@@ -65,16 +70,18 @@
 13:30 Tom starts weeding.
 13:30 Ines starts weeding.
 13:40 Marta starts walking to the bakery.
-14:10 Marta starts kneading.
-15:10 Marta starts baking.
-15:50 Marta takes a dozen loaves out of the oven.
-16:00 Marta starts kneading.
-16:30 Marta stops kneading.
+14:10 Marta starts buying flour.
+14:30 Marta pays the miller for a sack.
+14:30 Marta starts kneading.
+15:30 Marta starts baking.
+16:10 Marta takes a dozen loaves out of the oven.
+16:20 Marta starts buying flour.
+16:30 Marta stops buying flour.
 16:30 Marta starts walking home.
         | walk home, to end the day
         |   couldn't fight the fire: "knows of the fire" was false
         |   couldn't have lunch: "hungry" was false
-        |   couldn't make bread: "working hours" was false
+        |   couldn't run the bakery: "working hours" was false
 16:30 Tom stops weeding.
 16:30 Tom starts walking home.
 16:30 Ines stops weeding.

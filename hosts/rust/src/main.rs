@@ -28,6 +28,9 @@ fn live_a_day(fire_time: u32) -> Result<Village, BoxError> {
             // The diary gives the baker's reasons whenever she drops something.
             if *id == 0 && village.was_just_interrupted(*id) {
                 village.write_reasons(&villager.explain()?.to_string());
+                for job in villager.set_aside()? {
+                    village.write_reasons(&format!("set aside: {job}"));
+                }
             }
         }
         village.advance_clock();
@@ -46,6 +49,15 @@ mod tests {
     #[test]
     fn the_diary_is_the_one_on_record() {
         assert_eq!(live_a_day(time(9, 0)).unwrap().diary, include_str!("../diary.txt"));
+    }
+
+    #[test]
+    fn after_the_fire_marta_walks_back_and_kneads_without_buying_more() {
+        let diary = live_a_day(time(9, 0)).unwrap().diary;
+        let (before, after) = diary.split_once("The fire is out.").unwrap();
+        assert!(before.contains("buying flour") && before.contains("set aside: make bread"));
+        let starts = after.lines().filter_map(|line| Some(line.split_once("Marta starts ")?.1));
+        assert!(starts.take(3).eq(["walking to the bakery.", "kneading.", "baking."]), "{after}");
     }
 
     #[test]

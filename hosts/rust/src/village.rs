@@ -35,6 +35,7 @@ const CONDITIONS: &[(&str, Condition)] = &[
 #[derive(Clone, Copy, PartialEq)]
 enum Job {
     Walk(i32),
+    BuyFlour,
     Knead,
     Bake,
     Water,
@@ -53,6 +54,7 @@ const ACTIONS: &[(&str, Job, &str)] = &[
     ("walk to the barn", Job::Walk(BARN), "running to the barn"),
     ("walk to the inn", Job::Walk(INN), "walking to the inn"),
     ("walk to the field", Job::Walk(FIELD), "walking to the field"),
+    ("buy flour", Job::BuyFlour, "buying flour"),
     ("knead dough", Job::Knead, "kneading"),
     ("bake", Job::Bake, "baking"),
     ("water", Job::Water, "watering the crops"),
@@ -154,6 +156,7 @@ impl Village {
         let person = &mut self.people[who];
         match job {
             Job::Walk(place) => return person.walk_toward(place),
+            Job::BuyFlour if minutes >= 20 => self.write_about(who, "pays the miller for a sack"),
             Job::Knead if minutes >= 60 => self.is_dough_ready = true,
             Job::Bake if minutes >= 40 => {
                 self.is_dough_ready = false;

@@ -17,13 +17,15 @@ fallback
     do walk to the inn
     do eat
 
-  sequence: make bread
-    while working hours
-    do walk to the bakery
-    fallback
-      if dough is ready
-      do knead dough
-    do bake
+  sequence: run the bakery
+    while working hours    # Outside the job, so closing time only pauses it.
+    do walk to the bakery  # Outside too, so she walks back each time.
+    job: make bread
+      do buy flour
+      fallback
+        if dough is ready
+        do knead dough
+      do bake
 
   sequence: end the day
     do walk home
