@@ -10,7 +10,8 @@ pub type Jobs { kept: Map<Size, List<Status?>> = Map() }
 
 pub fn Jobs.new() -> Jobs { Jobs {} }
 
-pub fn Jobs.is_kept(self, step: Size) -> Bool { @kept.has(step) }
+// A decision asks this at most nodes, so a villager with no places is spared the lookup.
+pub inline fn Jobs.is_kept(self, step: Size) -> Bool { not @kept.is_empty() and @kept.has(step) }
 
 // Whether this step is kept, and a node in it had succeeded.
 pub fn Jobs.has_success(self, step: Size, id: Size) -> Bool {
@@ -67,6 +68,8 @@ pub fn Jobs.forget(edit self, nodes: [Node], job: Size) -> Bool {
 
 // Gives the jobs in a branch the places that they have in `newer`.
 pub fn Jobs.update_branch(edit self, nodes: [Node], branch: Size, newer: Jobs) {
+  if @kept.is_empty() and newer.kept.is_empty() { return }
+
   for step in branch + 1..nodes[branch].end {
     if newer.kept.get(step) is some(kept) {
       @kept[step] = kept

@@ -365,7 +365,7 @@ fn Decision.visit(edit self, id: Size, walk: Walk) -> Status {
   }
 
   claim before World.check(villager, _) { villager == old @villager }
-  decreases (@nodes.size - id, 4)
+  decreases (@nodes.size - id, 5)
 
   prove every below in id..@nodes[id].end {
     (if @marks[below] == :running { @marks[id] == :running })
@@ -423,7 +423,7 @@ fn Decision.visit(edit self, id: Size, walk: Walk) -> Status {
 // Takes a step that's before its job's place as done, as if the villager had never left. So a guard
 // is asked as it would be on any tick, even in a rehearsal, and an `if` in it stays passed.
 fn Decision.recall(edit self, step: Size) -> Status {
-  decreases (@nodes.size - step, 3)
+  decreases (@nodes.size - step, 4)
 
   @jobs.restore(edit @marks, step)
   if not @nodes[step].is_watched { return :succeeded }
@@ -538,7 +538,7 @@ fn Decision.revisit_failure(edit self, id: Size, walk: Walk) -> Status {
   claim retries_start_over(@nodes, old @marks, @marks, id, @nodes[id].end)
   claim any Decision.reconsider(_, branch) returned _ { branch == id }
   claim before World.check(villager, _) { villager == old @villager }
-  decreases (@nodes.size - id, 3)
+  decreases (@nodes.size - id, 4)
 
   if not @is_at_work(id, walk) { return @reconsider(id) }
 
@@ -562,7 +562,7 @@ fn Decision.reconsider(edit self, id: Size) -> Status {
   // None of the branch's earlier work counts, unless it's in a part that still fails.
   claim retries_start_over(@nodes, old @marks, @marks, id, @nodes[id].end)
   claim before World.check(villager, _) { villager == old @villager }
-  decreases (@nodes.size - id, 2)
+  decreases (@nodes.size - id, 3)
 
   loop {
     decreases (@nodes.size - @reset_jobs.size, @endings_in(id))
@@ -630,27 +630,33 @@ fn Decision.evaluate(edit self, id: Size, walk: Walk) -> Status {
   }
 
   claim before World.check(villager, _) { villager == old @villager }
-  decreases (@nodes.size - id, 1)
+  decreases (@nodes.size - id, 2)
 
   node = @nodes[id]
-
-  // A parallel group that its conditions would end starts nothing, whichever line comes first.
-  var given_up = List<Size>()
-  if walk is :rehearsal
-      and node.kind is :group(:parallel_all | :parallel_race)
-      and @endings_in(id) > 0
-      and @first_look(id, id, edit given_up) is not :running {
-    forget(edit @marks, @nodes, id)
-  }
-
   status = match node.kind {
     :action => @marks[id] else :running
     :test(test) => if @passes(test, node.name) { :succeeded } else { :failed }
+    :group(group) if walk is :rehearsal and group is :parallel_all | :parallel_race => {
+      @rehearse_parallel(id, group)
+    }
     :group(group) => @visit_children(id, group, walk)
   }
 
   @marks[id] = status
   if node.kind is :group(:job) { @update_job(id, walk) }
+  status
+}
+
+// A parallel group that its conditions would end starts nothing, whichever line comes first.
+fn Decision.rehearse_parallel(edit self, id: Size, group: Group) -> Status {
+  decreases (@nodes.size - id, 1)
+
+  var given_up = List<Size>()
+  if @endings_in(id) > 0 and @first_look(id, id, edit given_up) is not :running {
+    forget(edit @marks, @nodes, id)
+  }
+
+  status = @visit_children(id, group, :rehearsal)
 
   // These have kept their places until now, so that both looks would take them from there.
   for job in given_up { @reset_job(job) }
