@@ -66,12 +66,11 @@ spec fn has_decided_since_wanting() -> Bool {
 
 // Whether each action that has ended had done so on entry, or else the World has just said so.
 spec fn endings_are_real(tree: Tree, on_entry: Progress, progress: Progress) -> Bool {
-  every id, mark in progress.marks {
-    if tree.nodes.get(id) is some(node)
-        and node.kind is :action
-        and mark is some(status)
-        and status is not :running {
-      mark_of(on_entry.marks, id) == status or was_reported(id, status)
+  every id, node in tree.nodes {
+    every status: Status {
+      if node.kind is :action and status is not :running and progress.remembers(id, status) {
+        on_entry.remembers(id, status) or was_reported(id, status)
+      }
     }
   }
 }
@@ -102,6 +101,7 @@ spec fn is_line_of(tree: Tree, action: Action) -> Bool {
 export fn Villager.new(id: Int, tree: Tree) -> Villager {
   claim result.id == id and result.running.is_empty()
   claim identical(result.tree, tree) and every mark in result.progress.marks { mark is none }
+  claim every step: Size { not result.progress.jobs.is_kept(step) }
 
   Villager { id, tree, progress: Progress.new(tree) }
 }
@@ -184,6 +184,10 @@ export fn Villager.tick(edit self) -> Status {
   claim (Progress.begin_again called) == (old @progress.marks[root] is some(:succeeded | :failed))
   claim before Progress.decide(_, _, _, _) { has_tree_kept_running() }
 
+  // **A job keeps its place** when the tree begins again, and nothing before that place has a turn.
+  claim Progress.new never called
+  claim before Progress.record(progress, _, id, _) { progress.is_past_places(old @tree, id) }
+
   // **True reasons.** An action counts as succeeded or failed only if the World said so.
   claim endings_are_real(@tree, old @progress, @progress)
 
@@ -246,6 +250,7 @@ export fn Villager.tick(edit self) -> Status {
     var has_acted = false, must_decide = false
     prove endings_are_real(@tree, old @progress, @progress)
     spec decided = @progress.marks
+    spec jobs = @progress.jobs
     spec turns_left = has_had_turn.count(has_had => not has_had)
     for at, id in wanted {
       invariant counts_turns(has_had_turn) and work.villager == @id and cancels_only(@id)
@@ -254,6 +259,7 @@ export fn Villager.tick(edit self) -> Status {
       invariant every each: Size { work.times_held(each) == under_way(old @running, each) }
       invariant every each: Size { wanted.has(each) or work.times_held(each) == 0 }
       invariant @progress.marks == decided and cancels_only_dropped() and is_each_turn_recorded()
+      invariant identical(@progress.jobs, jobs)
       invariant if status is :running { has_decided_since_cancels() }
       invariant if has_acted {
         has_had_turn.count(has_had => not has_had) < turns_left
@@ -268,6 +274,8 @@ export fn Villager.tick(edit self) -> Status {
       if must_decide { break }
 
       prove wanted.has(id) and is_wanted(old @tree.nodes, decided, id)
+      prove status is :running
+      prove work.times_held(id) > 0 or has_decided_since_turns()
       outcome = work.advance(Action { id, name: @tree.nodes[id].name })
       @progress.record(@tree, id, outcome)
       has_had_turn[id] = true
@@ -296,8 +304,9 @@ export fn Villager.stop(edit self) {
   claim @id == old @id
   claim if succeeds { cancels_only(@id) }
 
-  // The villager's place is forgotten.
+  // The villager's place is forgotten, and so is each job's.
   claim every mark in @progress.marks { mark is none }
+  claim every step: Size { not @progress.jobs.is_kept(step) }
 
   var work = Work.resume(@id, replace(edit @running, []))
   work.keep_only([])

@@ -3,9 +3,10 @@
 
 part proofs/changes
 
+import ./jobs { Jobs }
 import ./marks { agree_in, are_sound, differ_only_in, mark_of, nothing_below }
 import ./progress { was_in_failed_alternative }
-import ./tree { Node, is_alternative, is_below, is_in_branch, is_nested, root }
+import ./tree { Node, is_alternative, is_below, is_in_branch, is_in_job, is_nested, root }
 import ./world { Status, World }
 
 // Whether a node is in a branch that has failed. Only the branches from `top` on count.
@@ -68,11 +69,12 @@ pub spec fn adds_only_outcome(
   }
 }
 
-// Whether each condition that has an outcome in these nodes has just been answered that way. In a
-// real walk, those that were in a done step needn't be.
+// Whether each condition that has an outcome in these nodes has just been answered that way, or
+// else a job had kept it. In a real walk, those that were in a done step needn't be.
 pub spec fn are_fresh(
   nodes: [Node],
   before: [Status?],
+  jobs: Jobs,
   after: [Status?],
   answers: [Bool?],
   top: Int,
@@ -82,7 +84,10 @@ pub spec fn are_fresh(
   every id in top..end {
     if nodes.get(id) is some(node) and node.kind is :test(_) and mark_of(after, id) is not none {
       is_as_answered(node, mark_of(after, id), answers)
-        or (is_real and is_in_done_step(nodes, before, top, id))
+        or jobs.remembers(id, mark_of(after, id))
+        or (is_real
+          and mark_of(after, id) == mark_of(before, id)
+          and is_in_done_step(nodes, before, top, id))
     }
   }
 }
@@ -93,7 +98,7 @@ pub spec fn is_passed_over(nodes: [Node], marks: [Status?], branch: Int) -> Bool
 }
 
 // Whether each condition in a branch that's passed over has just been answered as it's marked,
-// unless that whole branch was in a done step.
+// unless that whole branch was in a done step. It leaves out those in jobs, which may be kept.
 pub spec fn obstacles_are_fresh(
   nodes: [Node],
   before: [Status?],
@@ -104,7 +109,13 @@ pub spec fn obstacles_are_fresh(
 ) -> Bool {
   every branch in top..end {
     if is_passed_over(nodes, after, branch) and not is_in_done_step(nodes, before, top, branch) {
-      are_fresh(nodes, before, after, answers, branch, nodes[branch].end, false)
+      every id in branch..nodes[branch].end {
+        if nodes.get(id) is some(node)
+            and node.kind is :test(_)
+            and mark_of(after, id) is not none {
+          is_as_answered(node, mark_of(after, id), answers) or is_in_job(nodes, id)
+        }
+      }
     }
   }
 }
@@ -125,7 +136,8 @@ pub spec fn stay_done(
   }
 }
 
-// Whether an action's success in a branch that had failed is kept only in one that still fails.
+// Whether an action's success in a branch that had failed is kept only in one that still fails, or
+// in a job.
 pub spec fn retries_start_over(
   nodes: [Node],
   before: [Status?],
@@ -138,7 +150,7 @@ pub spec fn retries_start_over(
         and node.kind is :action
         and mark_of(after, id) == :succeeded
         and is_in_failure(nodes, before, top, id) {
-      is_in_failure(nodes, after, top, id)
+      is_in_failure(nodes, after, top, id) or is_in_job(nodes, id)
     }
   }
 }
@@ -150,21 +162,37 @@ pub spec fn has_no_credit(nodes: [Node], marks: [Status?], top: Int, end: Int) -
   }
 }
 
-// Whether each outcome in these nodes is as it was, or else as a condition has just been answered.
+// Whether each outcome is one that she had on entry, or else as a condition has just been answered.
 pub spec fn takes_answers(
   nodes: [Node],
-  before: [Status?],
-  after: [Status?],
+  entry: [Status?],
+  entry_jobs: Jobs,
+  marks: [Status?],
+  jobs: Jobs,
   answers: [Bool?],
-  top: Int,
-  end: Int,
 ) -> Bool {
   opaque
 
-  every id in top..end {
-    if nodes.get(id) is some(node) and is_outcome(node, mark_of(after, id)) {
-      mark_of(after, id) == mark_of(before, id) or is_as_answered(node, mark_of(after, id), answers)
+  (every id, node in nodes {
+    is_known(node, id, mark_of(marks, id), entry, entry_jobs, answers)
+  })
+    and every id, node in nodes {
+      every mark: Status? {
+        if jobs.remembers(id, mark) { is_known(node, id, mark, entry, entry_jobs, answers) }
+      }
     }
+}
+
+pub spec fn is_known(
+  node: Node,
+  id: Int,
+  mark: Status?,
+  entry: [Status?],
+  jobs: Jobs,
+  answers: [Bool?],
+) -> Bool {
+  if is_outcome(node, mark) {
+    mark == mark_of(entry, id) or jobs.remembers(id, mark) or is_as_answered(node, mark, answers)
   }
 }
 

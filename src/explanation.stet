@@ -30,15 +30,13 @@ pub type Explanation = not_started | busy(List<Activity>) | finished | stuck(Lis
 pub data SetAsideJob { label: Text, line: Int, next_line: Int }
 
 pub fn set_aside(tree: Tree, progress: Progress) -> List<SetAsideJob> {
-  var jobs = List<SetAsideJob>()
-  for id, node in tree.nodes {
-    if node.kind is not :group(:job) or progress.marks[id] == :running { continue }
+  proved require progress.is_settled(tree)
 
-    next = progress.jobs.next_step(node) else continue
-    jobs.push(SetAsideJob { label: node.name, line: node.line, next_line: tree.nodes[next].line })
-  }
-
-  jobs
+  progress.jobs_set_aside(tree).map(id => {
+    job = tree.nodes[id]
+    next = progress.jobs.next_step(job) else panic("a job that's set aside has a place")
+    SetAsideJob { label: job.name, line: job.line, next_line: tree.nodes[next].line }
+  })
 }
 
 pub fn explain(tree: Tree, progress: Progress, running: [Action]) -> Explanation {

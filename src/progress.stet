@@ -5,8 +5,8 @@ import bitset { BitSet }
 import ./changes {
   adds_only_endings, adds_only_outcome, are_fresh, has_no_credit, is_as_answered, is_as_told,
   is_ending, is_in_done_step, is_outcome, is_passed_over, no_change_adds_nothing,
-  obstacles_are_fresh, one_more_ending, retries_start_over, siblings_are_beside, stay_done,
-  takes_answers, was_told,
+  obstacles_are_fresh, one_more_ending, other_failures_stay, retries_start_over,
+  siblings_are_beside, stay_done, takes_answers, was_told,
 }
 import ./jobs { Jobs }
 import ./marks {
@@ -15,8 +15,8 @@ import ./marks {
   runs_if_it_wants, stands_as, wanted_may_run_together,
 }
 import ./tree {
-  Group, Node, Nodes, Test, Tree, is_alternative, is_below, is_in_branch, is_nested,
-  may_run_together, numbers_name_conditions, root,
+  Group, Node, Nodes, Test, Tree, is_alternative, is_below, is_in_branch, is_in_job, is_nested,
+  is_watched_rightly, may_run_together, numbers_name_conditions, root,
 }
 import ./world { Status, World }
 
@@ -28,7 +28,18 @@ pub type Progress { pub readonly marks: List<Status?>, pub readonly jobs: Jobs }
 pub spec fn Progress.is_sound(self, tree: Tree) -> Bool {
   opaque
 
-  @marks.size == tree.nodes.size and are_sound(tree.nodes, @marks, root, @marks.size)
+  @marks.size == tree.nodes.size
+    and are_sound(tree.nodes, @marks, root, @marks.size)
+    and @has_sound_jobs(tree)
+}
+
+spec fn Progress.has_sound_jobs(self, tree: Tree) -> Bool {
+  @jobs.is_sound(tree.nodes) and @jobs.repeats_nothing(tree.nodes, @marks)
+}
+
+// Whether a node has this mark, or else has it in a step that a job has kept.
+pub spec fn Progress.remembers(self, id: Int, mark: Status?) -> Bool {
+  mark_of(@marks, id) == mark or @jobs.remembers(id, mark)
 }
 
 pub spec fn Progress.is_settled(self, tree: Tree) -> Bool {
@@ -36,18 +47,32 @@ pub spec fn Progress.is_settled(self, tree: Tree) -> Bool {
 
   claim if result { @is_sound(tree) and @marks.size == tree.nodes.size }
 
-  @marks.size == tree.nodes.size and are_settled(tree.nodes, @marks, root, @marks.size)
+  @marks.size == tree.nodes.size
+    and are_settled(tree.nodes, @marks, root, @marks.size)
+    and @has_sound_jobs(tree)
+}
+
+// Whether an action isn't in any step that's before its job's place.
+pub spec fn Progress.is_past_places(self, tree: Tree, action: Int) -> Bool {
+  opaque
+
+  every step: Size {
+    if is_in_branch(tree.nodes, action, step) { not @jobs.is_kept(step) }
+  }
 }
 
 pub fn Progress.new(tree: Tree) -> Progress {
   claim result.is_settled(tree) and every mark in result.marks { mark is none }
+  claim every step: Size { not result.jobs.is_kept(step) }
 
   Progress { marks: List.filled(tree.nodes.size, none), jobs: Jobs.new() }
 }
 
 // Begins the tree again. Each job keeps its place.
 pub fn Progress.begin_again(edit self, tree: Tree) {
+  proved require @is_sound(tree)
   claim @is_settled(tree) and every mark in @marks { mark is none }
+  claim identical(@jobs, old @jobs)
 
   @marks = List.filled(tree.nodes.size, none)
 }
@@ -74,27 +99,32 @@ pub fn Progress.decide(edit self, tree: Tree, villager: Int, running: [Size]) ->
 
   // It makes up no outcome. Each is one that it was given, or a condition's new answer.
   claim every id, node in tree.nodes {
-    if is_outcome(node, @marks[id]) {
-      @marks[id] == (old @marks)[id] or is_as_told(node, @marks[id])
+    every mark: Status? {
+      if is_outcome(node, mark) and @remembers(id, mark) {
+        (old self).remembers(id, mark) or is_as_told(node, mark)
+      }
     }
   }
 
-  // Each condition that counts has been asked again, unless it's in a step that was already done.
+  // Each condition that counts has been asked again, unless it's in a step that was already done,
+  // or that a job had kept.
   claim every id, node in tree.nodes {
     if result is :stands(_) and node.kind is :test(_) and @marks[id] is not none {
-      is_as_told(node, @marks[id]) or is_in_done_step(tree.nodes, old @marks, root, id)
+      is_as_told(node, @marks[id])
+        or is_in_done_step(tree.nodes, old @marks, root, id)
+        or (old @jobs).remembers(id, @marks[id])
     }
   }
 
   // A branch is passed over only on what the conditions say now, including those that it had got
-  // past before it failed.
+  // past before it failed. A job's are left to the claim above.
   claim every branch, top in tree.nodes {
     if result is :stands(_)
         and is_passed_over(tree.nodes, @marks, branch)
         and not is_in_done_step(tree.nodes, old @marks, root, branch) {
       every id in branch..top.end {
         if tree.nodes[id].kind is :test(_) and @marks[id] is not none {
-          is_as_told(tree.nodes[id], @marks[id])
+          is_as_told(tree.nodes[id], @marks[id]) or is_in_job(tree.nodes, id)
         }
       }
     }
@@ -102,7 +132,7 @@ pub fn Progress.decide(edit self, tree: Tree, villager: Int, running: [Size]) ->
 
   // A step that's done isn't begun again, unless it's in a branch that had failed, or in a
   // fallback's branch that fails now. If a failed branch is tried again, none of its earlier work
-  // counts.
+  // counts, except a job's.
   claim if result is :stands(_) { stay_done(tree.nodes, old @marks, @marks, root, @marks.size) }
   claim retries_start_over(tree.nodes, old @marks, @marks, root, @marks.size)
 
@@ -117,6 +147,7 @@ pub fn Progress.decide(edit self, tree: Tree, villager: Int, running: [Size]) ->
     villager,
     running: BitSet.of(running),
     entry: proof_only(@marks),
+    entry_jobs: proof_only(@jobs),
     marks: copy @marks,
     place: replace(edit @marks, []),
     jobs: copy @jobs,
@@ -166,6 +197,18 @@ pub fn Progress.wanted_actions(self, tree: Tree) -> List<Size> {
     wanted_may_run_together(tree.nodes, @marks, a, b)
   }
 
+  // It never wants a step that a job has done already.
+  claim every id in result { @is_past_places(tree, id) } by {
+    prove every step in 0..tree.nodes.size {
+      if is_in_branch(tree.nodes, id, step) {
+        @marks[step] == :running and not tree.nodes[step].is_watched
+      }
+    } by {
+      nothing_below(tree.nodes, @marks, step, id)
+      prove is_watched_rightly(tree.nodes, step)
+    }
+  }
+
   var wanted = List<Size>()
   for id, mark in @marks {
     if mark == :running and tree.nodes[id].kind is :action { wanted.push(id) }
@@ -174,13 +217,41 @@ pub fn Progress.wanted_actions(self, tree: Tree) -> List<Size> {
   wanted
 }
 
+// Returns the ids of the jobs that have a place and aren't under way, in the tree's order.
+pub fn Progress.jobs_set_aside(self, tree: Tree) -> List<Size> {
+  proved require @is_settled(tree)
+  claim result.is_sorted() and every id: Size {
+    result.has(id)
+      == (tree.nodes.get(id) is some(node)
+        and node.kind is :group(:job)
+        and @jobs.has_place(node)
+        and @marks[id] != :running)
+  }
+
+  // Nothing in them is wanted, so nothing in them is running.
+  claim every job in result {
+    every id in job..tree.nodes[job].end { not is_wanted(tree.nodes, @marks, id) }
+  } by {
+    nothing_below(tree.nodes, @marks, job, id)
+  }
+
+  var idle = List<Size>()
+  for id, node in tree.nodes {
+    if node.kind is not :group(:job) or @marks[id] == :running { continue }
+    if @jobs.next_step(node) is not none { idle.push(id) }
+  }
+
+  idle
+}
+
 // Notes how an action's turn went. A success also finishes the groups that it completes, before any
 // condition is checked again. Otherwise a meal that ends the hunger would fail its `while hungry`.
 pub fn Progress.record(edit self, tree: Tree, action: Size, status: Status) {
   proved require @is_settled(tree) and is_wanted(tree.nodes, @marks, action)
   claim @is_sound(tree) and @marks[action] == status
   claim adds_only_outcome(tree.nodes, old @marks, @marks, action)
-  claim if status is :running { @marks == old @marks }
+  claim if status is :running { @marks == old @marks and identical(@jobs, old @jobs) }
+  claim @jobs.adds_only(old @jobs, @marks, root, @marks.size)
 
   // An ending leaves alone all that's outside the branch that it ends.
   claim any ended in root..=action {
@@ -208,6 +279,7 @@ pub fn Progress.record(edit self, tree: Tree, action: Size, status: Status) {
     invariant @marks.size == tree.nodes.size and done <= action < tree.nodes[done].end
     invariant adds_only_outcome(tree.nodes, old @marks, @marks, action)
     invariant differ_only_in(old @marks, @marks, done, tree.nodes[done].end)
+    invariant @has_sound_jobs(tree) and @jobs.adds_only(old @jobs, [], root, root)
     invariant @marks[done] == :succeeded and @marks[action] == :succeeded
     invariant every id in 0..@marks.size {
       if tree.nodes[done].parent == id {
@@ -233,6 +305,7 @@ pub fn Progress.record(edit self, tree: Tree, action: Size, status: Status) {
       invariant differ_only_in(unforgotten, @marks, parent + 1, group.end)
         and @marks[action] == :succeeded
       invariant adds_only_outcome(tree.nodes, old @marks, @marks, action)
+      invariant @jobs.repeats_nothing(tree.nodes, @marks)
       invariant every id in 0..@marks.size { id == parent or is_settled(tree.nodes, @marks, id) }
       invariant every i, each in group.children {
         @marks[each]
@@ -273,13 +346,18 @@ type Decision {
   place: List<Status?>,
   // The same for her jobs.
   place_jobs: Jobs,
-  // The marks that it began with.
+  // The marks and jobs that it began with.
   entry: ProofOnly<List<Status?>>,
+  entry_jobs: ProofOnly<Jobs>,
 }
   claim is_nested(@nodes) and numbers_name_conditions(@nodes) and @marks.size == @nodes.size
   claim @place.size == @nodes.size and (@waits == 0) == @leftovers.is_empty()
   claim @entry.size == @nodes.size and adds_only_endings(@nodes, @entry, @place)
-  claim takes_answers(@nodes, @entry, @place, @answers, root, @nodes.size)
+  claim takes_answers(@nodes, @entry, @entry_jobs, @marks, @jobs, @answers)
+  claim takes_answers(@nodes, @entry, @entry_jobs, @place, @place_jobs, @answers)
+  claim @jobs.is_sound(@nodes) and @jobs.repeats_nothing(@nodes, @marks)
+  claim @place_jobs.is_sound(@nodes) and @place_jobs.repeats_nothing(@nodes, @place)
+  claim @reset_jobs.size <= @nodes.size and every job in @reset_jobs { job < @nodes.size }
   claim are_left_over(@leftovers, @running, @place)
 
 spec fn are_left_over(actions: [Size], running: BitSet, marks: [Status?]) -> Bool {
@@ -290,17 +368,50 @@ spec fn are_left_over(actions: [Size], running: BitSet, marks: [Status?]) -> Boo
 
 fn Decision.is_waiting(self) -> Bool { not @leftovers.is_empty() }
 
-// Whether it has only worked on these nodes, and has taken each new outcome from its answers.
+// Whether it has only worked on these nodes, and has taken each new outcome from its answers
+// or a job.
 spec fn Decision.follows(self, before: Decision, start: Int, end: Int) -> Bool {
   @nodes == before.nodes
     and differ_only_in(before.marks, @marks, start, end)
+    and @reset_jobs.size >= before.reset_jobs.size
     and @answers.size == before.answers.size
     and every at, answer in before.answers { answer is none or @answers[at] == answer }
     and every id, node in @nodes {
       if is_outcome(node, @marks[id]) {
-        @marks[id] == before.marks[id] or is_as_answered(node, @marks[id], @answers)
+        @marks[id] == before.marks[id]
+          or is_as_answered(node, @marks[id], @answers)
+          or is_in_job(@nodes, id)
       }
     }
+    and every step: Size {
+      if @jobs.is_kept(step) { before.jobs.is_kept(step) or start < step < end }
+    }
+}
+
+spec fn Decision.is_fresh(self, before: Decision, top: Int, end: Int, is_real: Bool) -> Bool {
+  are_fresh(@nodes, before.marks, before.jobs, @marks, @answers, top, end, is_real)
+}
+
+// Whether each condition that a job has newly kept is as it has just been answered. In a real walk,
+// those that were in a done step needn't be.
+spec fn Decision.keeps_fresh(self, before: Decision, top: Int, end: Int, is_real: Bool) -> Bool {
+  every id, node in @nodes {
+    every mark: Status? {
+      if @has_not_waited(before) and node.kind is :test(_) and @jobs.remembers(id, mark) {
+        before.jobs.remembers(id, mark)
+          or is_as_answered(node, mark, @answers)
+          or (is_real
+            and id < end
+            and mark == before.marks[id]
+            and is_in_done_step(@nodes, before.marks, top, id))
+      }
+    }
+  }
+}
+
+// Whether a node may run, which a step with an action may not while it's before its job's place.
+spec fn Decision.is_open(self, id: Size) -> Bool {
+  id < @nodes.size and (@nodes[id].is_watched or not @jobs.is_kept(id))
 }
 
 // Whether each new answer is the World's.
@@ -347,12 +458,13 @@ fn Decision.visit(edit self, id: Size, walk: Walk) -> Status {
   proved require id < @nodes.size and are_sound(@nodes, @marks, id, @nodes[id].end)
   proved require if walk is :onward { agree_in(@marks, @entry, id, @nodes[id].end) }
   claim @follows(old self, id, @nodes[id].end)
+  claim @keeps_fresh(old self, id, @nodes[id].end, walk.is_real)
   claim @was_answered(old self)
   claim @may_wait(old self, walk)
   claim @marks[id] == result and are_sound(@nodes, @marks, id, @nodes[id].end)
   claim if @has_not_waited(old self) {
     are_settled(@nodes, @marks, id, @nodes[id].end)
-      and are_fresh(@nodes, old @marks, @marks, @answers, id, @nodes[id].end, walk.is_real)
+      and @is_fresh(old self, id, @nodes[id].end, walk.is_real)
   }
 
   claim if walk.is_real { stay_done(@nodes, old @marks, @marks, id, @nodes[id].end) }
@@ -376,7 +488,10 @@ fn Decision.visit(edit self, id: Size, walk: Walk) -> Status {
 
   // A job that's under way has the marks of its kept steps already.
   mark = @marks[id]
-  if (mark is none or walk is not :onward) and @jobs.is_kept(id) { return @recall(id) }
+  if @jobs.is_kept(id) and (walk is :rehearsal or mark is none | some(:failed)) {
+    return @recall(id)
+  }
+
   if walk is :rehearsal { return @evaluate(id, walk) }
 
   if mark == :succeeded and not @nodes[id].is_watched { return :succeeded }
@@ -390,16 +505,7 @@ fn Decision.visit(edit self, id: Size, walk: Walk) -> Status {
     retries_start_over(@nodes, @entry, @marks, id, @nodes[id].end)
   }
 
-  prove every below in id..@nodes[id].end {
-    if is_outcome(@nodes[below], @marks[below]) {
-      @marks[below] == (old @marks)[below] or is_as_answered(@nodes[below], @marks[below], @answers)
-    }
-  }
-
   prove if walk is :onward { agree_in(old @marks, @entry, id, @nodes[id].end) }
-  prove if walk is :onward {
-    takes_answers(@nodes, @entry, @marks, @answers, id, @nodes[id].end)
-  }
 
   // A branch that was under way has failed with its done steps taken as read, and so has one whose
   // job has just forgotten its place. Before a fallback passes it over, it's looked at afresh.
@@ -423,9 +529,18 @@ fn Decision.visit(edit self, id: Size, walk: Walk) -> Status {
 // Takes a step that's before its job's place as done, as if the villager had never left. So a guard
 // is asked as it would be on any tick, even in a rehearsal, and an `if` in it stays passed.
 fn Decision.recall(edit self, step: Size) -> Status {
+  proved require step < @nodes.size and @jobs.is_kept(step)
+  claim @follows(old self, step, @nodes[step].end)
+  claim @keeps_fresh(old self, step, step, false)
+  claim @was_answered(old self)
+  claim @has_same_place(old self)
+  claim @marks[step] == result and are_settled(@nodes, @marks, step, @nodes[step].end)
+  claim @is_fresh(old self, step, @nodes[step].end, false)
+  claim every id in step..@nodes[step].end { is_in_job(@nodes, id) }
+  claim before World.check(villager, _) { villager == old @villager }
   decreases (@nodes.size - step, 4)
 
-  @jobs.restore(edit @marks, step)
+  @jobs.restore(@nodes, edit @marks, step)
   if not @nodes[step].is_watched { return :succeeded }
 
   status = @evaluate(step, :new_try)
@@ -435,6 +550,11 @@ fn Decision.recall(edit self, step: Size) -> Status {
 
 // Brings a job's place up to date with its marks. A rehearsal's successes are only supposed.
 fn Decision.update_job(edit self, job: Size, walk: Walk) {
+  proved require job < @nodes.size and @nodes[job].kind is :group(:job)
+  proved require are_sound(@nodes, @marks, job + 1, @nodes[job].end)
+  claim @jobs.adds_only(old @jobs, @marks, job + 1, @nodes[job].end)
+  claim @reset_jobs.size >= old @reset_jobs.size
+
   is_given_up =
     @nodes[job].children.any(step => @nodes[step].is_watched and @marks[step] == :failed)
   if is_given_up or (walk.is_real and @marks[job] == :succeeded) {
@@ -445,7 +565,11 @@ fn Decision.update_job(edit self, job: Size, walk: Walk) {
 }
 
 fn Decision.reset_job(edit self, job: Size) {
+  proved require job < @nodes.size
+  claim @jobs.adds_only(old @jobs, [], job, job) and @reset_jobs.size >= old @reset_jobs.size
+
   if @jobs.forget(@nodes, job) { _ = @reset_jobs.add(job) }
+  proof pigeonhole_in_range(@reset_jobs.keys(), each => each, 0, @nodes.size)
 }
 
 fn Decision.is_child_of(self, id: Size, group: Group) -> Bool {
@@ -461,7 +585,6 @@ fn Decision.is_at_work(self, branch: Size, walk: Walk) -> Bool {
 fn Decision.keep_ending(edit self, branch: Size) {
   proved require branch < @nodes.size and are_sound(@nodes, @marks, branch, @nodes[branch].end)
   proved require @place[branch] == :running and is_ending(@nodes, @entry, @marks, branch)
-  proved require takes_answers(@nodes, @entry, @marks, @answers, branch, @nodes[branch].end)
   claim @place[branch] != :running
 
   for id in branch..@nodes[branch].end {
@@ -502,7 +625,7 @@ fn Decision.collect_leftovers(edit self, branch: Size) {
 
 // Leaves a branch undecided, so that its group neither goes on nor ends.
 fn Decision.wait_at(edit self, branch: Size) -> Status {
-  proved require branch < @nodes.size and are_sound(@nodes, @marks, branch, @nodes[branch].end)
+  proved require @is_open(branch) and are_sound(@nodes, @marks, branch, @nodes[branch].end)
   proved require @is_waiting()
   claim @waits > old @waits
   claim differ_only_in(old @marks, @marks, branch, @nodes[branch].end)
@@ -518,21 +641,21 @@ fn Decision.wait_at(edit self, branch: Size) -> Status {
 
 // A new try stands only if it wants all that's still running in the branch. Otherwise the branch is
 // reconsidered once the rest is canceled.
-fn Decision.revisit_failure(edit self, id: Size, walk: Walk) -> Status {
-  proved require id < @nodes.size and are_sound(@nodes, @marks, id, @nodes[id].end)
+inline fn Decision.revisit_failure(edit self, id: Size, walk: Walk) -> Status {
+  proved require @is_open(id) and are_sound(@nodes, @marks, id, @nodes[id].end)
   proved require @marks[id] == :failed
   proved require if walk is :onward and @place[id] == :running {
     is_ending(@nodes, @entry, @marks, id)
-      and takes_answers(@nodes, @entry, @marks, @answers, id, @nodes[id].end)
   }
 
   claim @follows(old self, id, @nodes[id].end)
+  claim @keeps_fresh(old self, id, id, false)
   claim @was_answered(old self)
   claim @may_wait(old self, walk)
   claim @marks[id] == result and are_sound(@nodes, @marks, id, @nodes[id].end)
   claim if @has_not_waited(old self) {
     are_settled(@nodes, @marks, id, @nodes[id].end)
-      and are_fresh(@nodes, old @marks, @marks, @answers, id, @nodes[id].end, false)
+      and @is_fresh(old self, id, @nodes[id].end, false)
   }
 
   claim retries_start_over(@nodes, old @marks, @marks, id, @nodes[id].end)
@@ -551,13 +674,14 @@ fn Decision.revisit_failure(edit self, id: Size, walk: Walk) -> Status {
 
 // Tries a branch that has failed again from its first step, if it could go differently now.
 fn Decision.reconsider(edit self, id: Size) -> Status {
-  proved require id < @nodes.size and are_sound(@nodes, @marks, id, @nodes[id].end)
+  proved require @is_open(id) and are_sound(@nodes, @marks, id, @nodes[id].end)
   proved require @marks[id] == :failed
   claim @follows(old self, id, @nodes[id].end)
+  claim @keeps_fresh(old self, id, id, false)
   claim @was_answered(old self)
   claim @has_same_place(old self)
   claim @marks[id] == result and are_settled(@nodes, @marks, id, @nodes[id].end)
-  claim are_fresh(@nodes, old @marks, @marks, @answers, id, @nodes[id].end, false)
+  claim @is_fresh(old self, id, @nodes[id].end, false)
 
   // None of the branch's earlier work counts, unless it's in a part that still fails.
   claim retries_start_over(@nodes, old @marks, @marks, id, @nodes[id].end)
@@ -568,6 +692,7 @@ fn Decision.reconsider(edit self, id: Size) -> Status {
     decreases (@nodes.size - @reset_jobs.size, @endings_in(id))
     invariant @follows(old self, id, @nodes[id].end)
     invariant @was_answered(old self)
+    invariant @keeps_fresh(old self, id, id, false)
     invariant @has_same_place(old self)
 
     endings = @endings_in(id)
@@ -605,19 +730,20 @@ fn Decision.endings_in(self, branch: Size) -> Size {
 }
 
 fn Decision.evaluate(edit self, id: Size, walk: Walk) -> Status {
-  proved require id < @nodes.size and are_sound(@nodes, @marks, id, @nodes[id].end)
+  proved require @is_open(id) and are_sound(@nodes, @marks, id, @nodes[id].end)
   proved require if walk is :onward { agree_in(@marks, @entry, id, @nodes[id].end) }
   proved require if walk.is_real {
     @marks[id] != :failed and (@marks[id] != :succeeded or @nodes[id].is_watched)
   }
 
   claim @follows(old self, id, @nodes[id].end)
+  claim @keeps_fresh(old self, id, @nodes[id].end, walk.is_real)
   claim @was_answered(old self)
   claim @may_wait(old self, walk)
   claim @marks[id] == result and are_sound(@nodes, @marks, id, @nodes[id].end)
   claim if @has_not_waited(old self) {
     are_settled(@nodes, @marks, id, @nodes[id].end)
-      and are_fresh(@nodes, old @marks, @marks, @answers, id, @nodes[id].end, walk.is_real)
+      and @is_fresh(old self, id, @nodes[id].end, walk.is_real)
   }
 
   claim if walk.is_real { stay_done(@nodes, old @marks, @marks, id, @nodes[id].end) }
@@ -642,13 +768,27 @@ fn Decision.evaluate(edit self, id: Size, walk: Walk) -> Status {
     :group(group) => @visit_children(id, group, walk)
   }
 
+  spec unmarked = @marks
   @marks[id] = status
+  prove every child in node.children { mark_of(@marks, child) == mark_of(unmarked, child) }
+  prove if @has_not_waited(old self) { is_settled(@nodes, @marks, id) }
+  proof one_mark_changes(@nodes, unmarked, @marks, id)
   if node.kind is :group(:job) { @update_job(id, walk) }
   status
 }
 
 // A parallel group that its conditions would end starts nothing, whichever line comes first.
 fn Decision.rehearse_parallel(edit self, id: Size, group: Group) -> Status {
+  proved require id < @nodes.size and @nodes[id].kind == :group(group)
+  proved require are_sound(@nodes, @marks, id, @nodes[id].end)
+  claim @follows(old self, id, @nodes[id].end)
+  claim @keeps_fresh(old self, id, id, false)
+  claim @was_answered(old self)
+  claim @has_same_place(old self)
+  claim are_settled(@nodes, @marks, id + 1, @nodes[id].end)
+  claim @is_fresh(old self, id + 1, @nodes[id].end, false)
+  claim stands_as(result, group, @nodes[id].children, @marks)
+  claim before World.check(villager, _) { villager == old @villager }
   decreases (@nodes.size - id, 1)
 
   var given_up = List<Size>()
@@ -659,7 +799,14 @@ fn Decision.rehearse_parallel(edit self, id: Size, group: Group) -> Status {
   status = @visit_children(id, group, :rehearsal)
 
   // These have kept their places until now, so that both looks would take them from there.
-  for job in given_up { @reset_job(job) }
+  spec rehearsed = self
+  for job in given_up {
+    invariant @jobs.adds_only(rehearsed.jobs, [], id, id)
+    invariant @reset_jobs.size >= rehearsed.reset_jobs.size
+
+    @reset_job(job)
+  }
+
   status
 }
 
@@ -667,7 +814,8 @@ fn Decision.rehearse_parallel(edit self, id: Size, group: Group) -> Status {
 // each job from its place, and adds those whose guards fail to `given_up`. In a guard that's kept,
 // `step` is that guard, and elsewhere it's the branch itself.
 fn Decision.first_look(edit self, id: Size, step: Size, edit given_up: List<Size>) -> Status {
-  proved require id < @nodes.size
+  proved require id < @nodes.size and every job in given_up { job < @nodes.size }
+  claim every job in given_up { job < @nodes.size }
   claim @follows(old self, id, id)
   claim @was_answered(old self)
   claim @marks == old @marks and @has_same_place(old self)
@@ -698,13 +846,13 @@ fn Decision.first_look(edit self, id: Size, step: Size, edit given_up: List<Size
 }
 
 // Takes back a branch's successes, since the villager has been doing something else since then.
-// The parts that would still fail stay as they are.
+// The parts that would still fail stay as they are, and the new try recalls a job's kept steps.
 fn Decision.start_over(edit self, id: Size) {
   proved require id < @nodes.size and are_sound(@nodes, @marks, id, @nodes[id].end)
   claim @follows(old self, id, @nodes[id].end)
   claim @has_same_place(old self)
   claim are_sound(@nodes, @marks, id, @nodes[id].end) and @answers == old @answers
-  claim if (old @marks)[id] is some(:running | :succeeded) { @marks[id] == :running }
+  claim if (old @marks)[id] is some(:running | :succeeded) { @marks[id] is none | some(:running) }
   claim has_no_credit(@nodes, @marks, id, @nodes[id].end)
   decreases @nodes.size - id
 
@@ -715,6 +863,7 @@ fn Decision.start_over(edit self, id: Size) {
   }
 
   if @marks[id] is none or @marks[id] == :failed { return }
+  if @jobs.is_kept(id) { return forget(edit @marks, @nodes, id) }
 
   @marks[id] = :running
   for at, child in @nodes[id].children {
@@ -742,12 +891,13 @@ fn Decision.visit_children(edit self, id: Size, group: Group, walk: Walk) -> Sta
   proved require are_sound(@nodes, @marks, id + 1, @nodes[id].end)
   proved require if walk is :onward { agree_in(@marks, @entry, id + 1, @nodes[id].end) }
   claim @follows(old self, id + 1, @nodes[id].end)
+  claim @keeps_fresh(old self, id + 1, @nodes[id].end, walk.is_real)
   claim @was_answered(old self)
   claim @may_wait(old self, walk)
   claim are_sound(@nodes, @marks, id + 1, @nodes[id].end)
   claim if @has_not_waited(old self) {
     are_settled(@nodes, @marks, id + 1, @nodes[id].end)
-      and are_fresh(@nodes, old @marks, @marks, @answers, id + 1, @nodes[id].end, walk.is_real)
+      and @is_fresh(old self, id + 1, @nodes[id].end, walk.is_real)
   }
 
   claim if walk.is_real {
@@ -778,11 +928,11 @@ fn Decision.visit_children(edit self, id: Size, group: Group, walk: Walk) -> Sta
 
     invariant @follows(old self, id + 1, next)
     invariant @was_answered(old self)
+    invariant @keeps_fresh(old self, id + 1, next, walk.is_real)
     invariant @may_wait(old self, walk)
     invariant if walk is :onward { agree_in(@marks, @entry, next, @nodes[id].end) }
     invariant if @has_not_waited(old self) {
-      are_settled(@nodes, @marks, id + 1, next)
-        and are_fresh(@nodes, old @marks, @marks, @answers, id + 1, next, walk.is_real)
+      are_settled(@nodes, @marks, id + 1, next) and @is_fresh(old self, id + 1, next, walk.is_real)
     }
 
     invariant if walk.is_real { stay_done(@nodes, old @marks, @marks, id + 1, next) }
@@ -803,8 +953,9 @@ fn Decision.visit_children(edit self, id: Size, group: Group, walk: Walk) -> Sta
     prove differ_only_in(before, @marks, child, @nodes[child].end)
     proof others_are_unaffected(@nodes, before, @marks, child)
     proof siblings_are_beside(@nodes, @marks, @marks, id, child)
+    prove @keeps_fresh(old self, id + 1, @nodes[child].end, walk.is_real)
     prove if @has_not_waited(old self) {
-      are_fresh(@nodes, old @marks, @marks, @answers, id + 1, @nodes[child].end, walk.is_real)
+      @is_fresh(old self, id + 1, @nodes[child].end, walk.is_real)
     }
 
     if child_status is :running { status = :running }
@@ -823,12 +974,13 @@ fn Decision.visit_children(edit self, id: Size, group: Group, walk: Walk) -> Sta
 
       invariant @follows(old self, id + 1, @nodes[id].end)
       invariant @was_answered(old self)
+      invariant @keeps_fresh(old self, id + 1, @nodes[id].end, walk.is_real)
       invariant are_sound(@nodes, @marks, id + 1, @nodes[id].end)
       invariant @may_wait(old self, walk)
-      invariant if walk is :onward { agree_in(@marks, @entry, reached, @nodes[id].end) }
+      invariant agree_in(@marks, old @marks, reached, @nodes[id].end)
       invariant if @has_not_waited(old self) {
         are_settled(@nodes, @marks, id + 1, reached)
-          and are_fresh(@nodes, old @marks, @marks, @answers, id + 1, reached, walk.is_real)
+          and @is_fresh(old self, id + 1, reached, walk.is_real)
       }
 
       invariant if walk.is_real { stay_done(@nodes, old @marks, @marks, id + 1, reached) }
@@ -851,33 +1003,48 @@ fn Decision.visit_children(edit self, id: Size, group: Group, walk: Walk) -> Sta
 
       if other_at > at or (other_at < at and @marks[other] == :running) {
         spec remembered = @marks
-        if is_in_doubt and other_at > at and @marks[other] == :running {
-          _ = @visit(other, walk)
-          prove differ_only_in(remembered, @marks, other, @nodes[other].end)
+        prove if other_at > at {
+          every below in other..@nodes[other].end {
+            is_in_done_step(@nodes, old @marks, id + 1, below)
+                == is_in_done_step(@nodes, remembered, other, below)
+              and remembered[below] == (old @marks)[below]
+          }
+        } by {
+          siblings_are_beside(@nodes, old @marks, remembered, id, other)
         }
 
-        forget(edit @marks, @nodes, other)
+        @drop_branch(other, is_in_doubt and other_at > at)
         prove differ_only_in(remembered, @marks, other, @nodes[other].end)
         proof others_are_unaffected(@nodes, remembered, @marks, other)
+        proof other_failures_stay(@nodes, remembered, @marks, id + 1, other)
       }
     }
 
     if is_in_doubt and @waits > waits { return :running }
 
-    prove @marks[child] == child_status
-    prove every i, each in children {
-      if i > at {
-        @marks[each] is none
-      } else if i < at {
-        @marks[each] != :running and (@marks[each] is none or @marks[each] == visited[each])
-      }
-    }
-
-    prove stands_as(child_status, group, children, @marks) by { cases group }
+    proof child_speaks_for_group(group, children, at, child_status, visited, @marks)
     return child_status
   }
 
   status
+}
+
+// Forgets a branch that its group no longer wants. If that's in doubt, it first looks there for
+// leftovers.
+fn Decision.drop_branch(edit self, id: Size, is_in_doubt: Bool) {
+  proved require id < @nodes.size and are_sound(@nodes, @marks, id, @nodes[id].end)
+  proved require if is_in_doubt { agree_in(@marks, @entry, id, @nodes[id].end) }
+  claim @follows(old self, id, @nodes[id].end)
+  claim @keeps_fresh(old self, id, @nodes[id].end, is_in_doubt)
+  claim @was_answered(old self)
+  claim @waits >= old @waits and (is_in_doubt or @has_same_place(old self))
+  claim every below in id..@nodes[id].end { @marks[below] is none }
+  claim are_settled(@nodes, @marks, id, @nodes[id].end)
+  claim before World.check(villager, _) { villager == old @villager }
+  decreases (@nodes.size - id, 6)
+
+  if is_in_doubt and @marks[id] == :running { _ = @visit(id, :onward) }
+  forget(edit @marks, @nodes, id)
 }
 
 // Whether a group goes on to its next child. If it doesn't, it takes this child's status.
@@ -887,6 +1054,36 @@ table goes_on(group: Group, child: Status) -> Bool {
   :parallel_all     | :succeeded or :running => true
   :parallel_race    | :running               => true
   _                 | _                      => false
+}
+
+// A group stands as the child that it stops at, once nothing else in it runs.
+proof fn child_speaks_for_group(
+  group: Group,
+  children: [Size],
+  at: Int,
+  status: Status,
+  visited: [Status?],
+  marks: [Status?],
+) {
+  require 0 <= at < children.size,
+    mark_of(visited, children[at]) == status,
+    not goes_on(group, status)
+  require every i, each in children {
+    (i < at) == (each < children[at]) and (i > at) == (each > children[at])
+  }
+
+  require every i in 0..at {
+    mark_of(visited, children[i]) is some(mark) and goes_on(group, mark)
+  }
+
+  require every i, each in children {
+    is_dropped = i > at or (i < at and mark_of(visited, each) == :running)
+    mark_of(marks, each) == if is_dropped { none } else { mark_of(visited, each) }
+  }
+
+  claim stands_as(status, group, children, marks) by { cases group }
+
+  prove mark_of(marks, children[at]) == status
 }
 
 fn forget(edit marks: [Status?], nodes: [Node], branch: Size) {

@@ -101,6 +101,12 @@ pub spec fn is_alternative(nodes: [Node], id: Int) -> Bool {
     and group.kind is :group(:fallback)
 }
 
+pub spec fn is_in_job(nodes: [Node], id: Int) -> Bool {
+  opaque
+
+  any job, node in nodes { node.kind is :group(:job) and job < id < node.end }
+}
+
 // Whether the paths to two nodes part only at a parallel group, if they part at all.
 pub spec fn may_run_together(nodes: [Node], a: Int, b: Int) -> Bool {
   opaque

@@ -25,6 +25,23 @@ pub proof fn siblings_are_beside(
   }
 }
 
+// A change to one branch takes nothing outside it out of a failure.
+pub proof fn other_failures_stay(
+  nodes: [Node],
+  before: [Status?],
+  after: [Status?],
+  top: Int,
+  branch: Int,
+) {
+  require is_nested(nodes), 0 <= branch < nodes.size
+  require differ_only_in(before, after, branch, nodes[branch].end)
+  claim every id in 0..nodes.size {
+    if is_in_failure(nodes, before, top, id) {
+      branch <= id < nodes[branch].end or is_in_failure(nodes, after, top, id)
+    }
+  }
+}
+
 // A decision's place begins this way.
 pub proof fn no_change_adds_nothing(nodes: [Node], marks: [Status?]) {
   require are_sound(nodes, marks, root, nodes.size)

@@ -62,6 +62,33 @@ pub proof fn one_mark_changes(nodes: [Node], before: [Status?], after: [Status?]
   }
 }
 
+// A branch that has ended is settled, and so is a copy of it.
+pub proof fn copy_is_settled(nodes: [Node], ended: [Status?], copied: [Status?], branch: Int) {
+  require is_nested(nodes), copied.size == nodes.size, 0 <= branch < nodes.size
+  require mark_of(ended, branch) != :running, are_sound(nodes, ended, branch, nodes[branch].end)
+  require agree_in(ended, copied, branch, nodes[branch].end)
+  claim are_settled(nodes, copied, branch, nodes[branch].end)
+  claim every id in branch..nodes[branch].end { copied[id] != :running }
+
+  copy_is_sound(nodes, ended, copied, branch)
+  prove every id in branch..nodes[branch].end { copied[id] != :running } by {
+    nothing_below(nodes, copied, branch, id)
+  }
+}
+
+pub proof fn copy_is_sound(nodes: [Node], marks: [Status?], copied: [Status?], branch: Int) {
+  require is_nested(nodes), 0 <= branch < nodes.size
+  require are_sound(nodes, marks, branch, nodes[branch].end)
+  require agree_in(marks, copied, branch, nodes[branch].end)
+  claim are_sound(nodes, copied, branch, nodes[branch].end)
+
+  prove every id in branch..nodes[branch].end {
+    is_settled(nodes, copied, id) == is_settled(nodes, marks, id)
+  } by {
+    prove every child in nodes[id].children { mark_of(copied, child) == mark_of(marks, child) }
+  }
+}
+
 // A running branch can be given the marks of one that has ended, since its groups are running too.
 pub proof fn ending_is_sound(
   nodes: [Node],
