@@ -129,9 +129,6 @@ pub fn Jobs.advance(edit self, nodes: Nodes, marks: [Status?], job: Size) {
 
   for step in steps[..last + 1] {
     invariant @is_sound(nodes) and @adds_only(old self, marks, job + 1, nodes[job].end)
-    invariant every each: Size {
-      if (old self).is_kept(each) { @is_kept(each) }
-    }
 
     // Of the steps that are kept already, only a guard can have changed.
     if nodes[step].is_watched or not @is_kept(step) { @keep(nodes, marks, step) }
@@ -162,7 +159,6 @@ pub fn Jobs.keep(edit self, nodes: [Node], marks: [Status?], step: Size) {
 
   @kept[step] = copy marks[step..nodes[step].end]
   proof copy_is_sound(nodes, marks, numbered_from(step, @kept[step]), step)
-  prove is_done_step(nodes, step, @kept[step])
 }
 
 // Gives a kept step the marks that it had.

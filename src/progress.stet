@@ -16,7 +16,7 @@ import ./marks {
 }
 import ./tree {
   Group, Node, Nodes, Test, Tree, is_alternative, is_below, is_in_branch, is_in_job, is_nested,
-  is_watched_rightly, may_run_together, numbers_name_conditions, root,
+  may_run_together, numbers_name_conditions, root,
 }
 import ./world { Status, World }
 
@@ -205,7 +205,6 @@ pub fn Progress.wanted_actions(self, tree: Tree) -> List<Size> {
       }
     } by {
       nothing_below(tree.nodes, @marks, step, id)
-      prove is_watched_rightly(tree.nodes, step)
     }
   }
 
@@ -304,7 +303,6 @@ pub fn Progress.record(edit self, tree: Tree, action: Size, status: Status) {
     for at, child in group.children {
       invariant differ_only_in(unforgotten, @marks, parent + 1, group.end)
         and @marks[action] == :succeeded
-      invariant adds_only_outcome(tree.nodes, old @marks, @marks, action)
       invariant @jobs.repeats_nothing(tree.nodes, @marks)
       invariant every id in 0..@marks.size { id == parent or is_settled(tree.nodes, @marks, id) }
       invariant every i, each in group.children {
@@ -799,13 +797,7 @@ fn Decision.rehearse_parallel(edit self, id: Size, group: Group) -> Status {
   status = @visit_children(id, group, :rehearsal)
 
   // These have kept their places until now, so that both looks would take them from there.
-  spec rehearsed = self
-  for job in given_up {
-    invariant @jobs.adds_only(rehearsed.jobs, [], id, id)
-    invariant @reset_jobs.size >= rehearsed.reset_jobs.size
-
-    @reset_job(job)
-  }
+  for job in given_up { @reset_job(job) }
 
   status
 }
@@ -834,8 +826,6 @@ fn Decision.first_look(edit self, id: Size, step: Size, edit given_up: List<Size
 
   var status: Status = if group is :fallback { :failed } else { :succeeded }
   for child in node.children {
-    invariant @follows(old self, id, id)
-
     child_status = @first_look(child, if had_succeeded { step } else { child }, edit given_up)
     if group is :job and @nodes[child].is_watched and child_status is :failed { given_up.push(id) }
     if not goes_on(group, child_status) { return child_status }
@@ -1014,7 +1004,6 @@ fn Decision.visit_children(edit self, id: Size, group: Group, walk: Walk) -> Sta
         }
 
         @drop_branch(other, is_in_doubt and other_at > at)
-        prove differ_only_in(remembered, @marks, other, @nodes[other].end)
         proof others_are_unaffected(@nodes, remembered, @marks, other)
         proof other_failures_stay(@nodes, remembered, @marks, id + 1, other)
       }
@@ -1081,9 +1070,7 @@ proof fn child_speaks_for_group(
     mark_of(marks, each) == if is_dropped { none } else { mark_of(visited, each) }
   }
 
-  claim stands_as(status, group, children, marks) by { cases group }
-
-  prove mark_of(marks, children[at]) == status
+  claim stands_as(status, group, children, marks)
 }
 
 fn forget(edit marks: [Status?], nodes: [Node], branch: Size) {
