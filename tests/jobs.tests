@@ -293,3 +293,32 @@ test "an inner job that wasn't needed is set aside until the outer one succeeds"
   expect ann.calls_when([], :succeeded) == "step bake"
   expect ann.calls_when([]) == "start buy, start light"
 }
+
+// Returns how often she fetched flour and finished baking in 1,000 ticks, with a customer every 30.
+// Each step takes eight ticks.
+fn busy_day(group: Str) -> (Int, Int) {
+  steps = "{group} [do fetch, do mix, do knead, do bake]"
+  var ann = villager_of("fallback [sequence [while order, do wait], {steps}]")
+  var diary = "", action = "", started_at = 0
+
+  for tick in 1..=1000 {
+    has_customer = tick % 30 == 0
+    World.set_facts(if has_customer { ["order"] } else { [] })
+    if tick == started_at + 8 and not has_customer { World.finish(action) }
+    _ = ann.tick()
+
+    calls = World.take_calls()
+    diary.add(calls)
+    action = calls.cut_text("start ").1 else continue
+    started_at = tick
+  }
+
+  (diary.count("fetch (succeeded)"), diary.count("bake (succeeded)"))
+}
+
+test "a baker who's often interrupted bakes only if her bread is a job" {
+  expect busy_day("sequence") == (34, 0)
+
+  // She finishes three steps between customers, and one after the last.
+  expect busy_day("job") == (25, 25)
+}
