@@ -92,8 +92,9 @@ A tree is written here on one line, with a group's children in brackets.
   or moves its place on. That includes looking at whether a parallel group's conditions alone end it.
 - When a parallel group fails, that decision still reaches its other branches that are under way. So a
   job in one of them can finish a step, succeed or be given up, whichever line comes first.
-- A decision that finds an ended step or branch still at work gives up only the jobs inside it. Any
-  other guard is asked again after the cancels, so a bucket that's about to be put down costs no place.
+- A decision that finds an ended step or branch still at work gives up only the jobs inside it.
+  Those stay given up, even if the cancels mend their guards. Any other guard counts only if it still
+  fails after the cancels.
 - The game has to call `stop`, and there's no wrapper that does so. A villager who is dropped, or
   whose tick has too little stack to begin, cancels nothing.
 - A tree is at most 100 levels deep, so that a tick can't overflow the game's stack.

@@ -8,7 +8,7 @@ movement and clock stay in Rust.
     cargo run --manifest-path hosts/rust/Cargo.toml       # prints a small village's diary
 
 In that [diary](hosts/rust/diary.txt), the baker drops her kneading for a fire, shouts until a farmer
-gives up the only bucket, carries water and goes back to work.
+gives up the only bucket, carries water and goes back to her dough without buying more flour.
 
 ## Calling it
 Add `stet_villagers = { path = "dist/rust" }` to your dependencies.
@@ -74,6 +74,9 @@ fn main() -> Result<(), BoxError> {
   the tree, though a line in a failed branch may count again for each group around it.
 - `explain` gives data as well as text: each running action, its goals, the conditions and steps that
   led to it, and what ruled out each more urgent branch.
+- `set_aside` lists the jobs that have a place and aren't under way, in the order they're written. Each
+  has its `label`, its `line`, and the `next_line` that it will go on from, and prints as
+  `make bread, from line 9`. Like `explain`, it makes no callbacks.
 
 ## Writing a tree
 Each line is a node, with a group's children indented below it. `#` begins a comment. A group can
@@ -84,7 +87,8 @@ have a label for explanations, which reads best as a verb, as in `sequence: bake
 | `do NAME` | Runs an action. |
 | `if NAME`, `if not NAME` | Succeeds or fails at once. Once it has passed, its branch runs on without asking again. |
 | `while NAME`, `while not NAME` | The same, but it's checked on every tick. When it fails, so does its sequence, whose work is canceled. |
-| `sequence` | Runs its children in order and keeps its place. It fails when one fails. |
+| `sequence` | Runs its children in order, and fails when one fails. Once she has left it, it begins again from its first step. |
+| `job` | A sequence that keeps its place when she leaves it, and goes on from there. See [Jobs](#jobs). |
 | `fallback` | Runs the first child that doesn't fail, so put the most urgent first. The earlier ones are looked at again on every tick. It succeeds when one succeeds. |
 | `parallel all` | Runs its children together. It succeeds when all have, and fails as soon as one fails. |
 | `parallel race` | Runs its children together, and ends as the first one to end does. A condition ends at once, so put it in a sequence around the race. |
@@ -92,7 +96,7 @@ have a label for explanations, which reads best as a verb, as in `sequence: bake
 When a group ends, whatever still runs in it is canceled. If it's a sequence's step that has
 succeeded, or a fallback's branch that has failed, that comes first. So the next step or branch finds
 the bucket already put down. When the whole tree ends, the next tick begins it again. Work that was
-interrupted begins again from its first step.
+interrupted begins again from its first step, unless it's a job.
 
 A branch that has failed isn't simply tried again, since that would interrupt the work below it on
 every tick. It's tried again, from its first step, when it could go differently with the conditions
@@ -113,6 +117,40 @@ one fails because she has lost the bucket, she fetches another at once:
 
 A failure with no fallback above it ends the tree.
 
+### Jobs
+Choose a `job` when its steps leave something that lasts, such as flour that's been bought. Keep a
+`sequence` when an interruption undoes them, as it does a walk.
+
+    sequence
+      while working hours
+      do walk to the bakery
+      job: make bread
+        while not spoiled
+        do buy flour
+        do knead
+        sequence
+          do walk to the oven
+          do bake
+
+A job's *place* is just after its last step that an action's success helped to complete. It keeps that
+when she's interrupted, when a group around it ends, when it fails and when the tree begins again. When
+she comes back, the steps before the place stay done, passed `if` lines too, and explanations still give
+them as reasons. Everything after it begins afresh, though a job in there has its own place. A failed
+branch is judged and tried again with each job at its place.
+
+A job forgets its place, and so does every job inside it, when it succeeds, when a guard is found to
+fail, or when the game calls `stop`.
+
+- **Put a walk in a sequence in front of the job,** or in one step with the work that needs it. A walk
+  that's a step of its own stays done, and she would knead wherever the fire had left her.
+- **A `while` outside a job pauses it, and a guard gives it up.** A *guard* is a step of the job itself
+  that's a `while`, or a group with a `while` and no action. Above, the dough waits for the next working
+  day, unless it has spoiled. Guards before the place are asked again first when she comes back. One is
+  asked only when a decision reaches it, so it misses what comes and goes while the job is paused.
+- **A step that always fails holds the job there, until a guard gives it up.** If the flour is stolen,
+  she fails to knead at every try, and never buys more. So give a job a guard for whatever would undo
+  its earlier steps.
+
 NOTES.md has the finer rules.
 
 ## What's proved
@@ -120,7 +158,8 @@ All of this holds for any tree, and any answers from the callbacks, as long as t
 an error.
 
 A *leftover* is an action that still runs in a sequence's step that has succeeded, or in a fallback's
-branch that has failed. A decision either finds some, or else stands.
+branch that has failed. A decision either finds some, or else stands. What's said of a sequence goes for
+a job too.
 
 **The calls in a tick**
 - An action is never started while it's running, and never continued or canceled unless it's running.
@@ -143,7 +182,7 @@ branch that has failed. A decision either finds some, or else stands.
 - It names only running actions that the tree no longer wants.
 - It changes nothing outside the branches that were under way, and that have now succeeded or been
   passed over by their fallback. It begins nothing, makes up no outcome, and counts none of the work
-  of a try that had failed.
+  of a try that had failed, outside jobs. That's about how the lines stand, and not jobs' places.
 
 **What a decision that stands wants**
 - It wants just the actions that it has reached and that haven't ended. A running sequence is at one
@@ -153,20 +192,27 @@ branch that has failed. A decision either finds some, or else stands.
   one has. A fallback has succeeded only if one has, and failed only if all have. A race has ended
   only as one of its branches did.
 - An action counts as succeeded or failed only if the engine said so, and a condition only as the
-  engine answered it.
+  engine answered it. That includes those that a job has kept.
 - Each condition that still counts is asked again in each decision, unless it's in a step that's
-  already done, or is an `if` that has passed. That covers each passed `while` of a running group,
-  and every condition that rules out a more urgent branch.
+  already done or is before a job's place, or is an `if` that has passed. Otherwise that covers each
+  passed `while` of a running group, and every condition that rules out a more urgent branch.
 - A fallback passes over a branch only on what the conditions say in that decision, even if the branch
-  has only just failed. Each condition that the branch got past is asked again too.
+  has only just failed. Each condition that the branch got past is asked again too. This leaves out
+  the conditions in jobs.
 - A group is watched just if it has a `while` and no action.
 - A decision doesn't begin a done step again, unless the step is in a branch that had failed, or in a
   fallback's branch that fails in that decision. When such a branch is tried again, none of its earlier
-  actions counts toward its success.
+  actions counts toward its success, unless it's in a job.
 - An action's success completes every group that it finishes, before any condition is asked again.
   Noting an action's ending changes nothing outside the branch that it ends.
 - A tick begins the tree again only if the last one ended it, and doesn't decide again once a
   decision has ended it. `stop` forgets the villager's place.
+
+**Jobs**
+- No action is started or continued while it's in a step before its job's place.
+- Beginning the tree again keeps every place. `stop` forgets them all, and a new villager has none.
+- The jobs that are picked for `set_aside` are just those that have a place and aren't under way, in
+  order, and nothing in them is running. It makes no callbacks.
 
 **Explanations** say `busy`, `finished` or `stuck` as the tree stands, and list just the running
 actions.
@@ -174,10 +220,14 @@ actions.
 Villagers can't share progress, because each owns its own and a tree can't be changed. The compiler
 checks that.
 
-The claims are at the top of each function in villagers.stet and src/progress.stet. The terms that
-they use are defined in src/tree.stet, src/marks.stet, src/changes.stet and src/world.stet.
+The claims are at the top of each function in villagers.stet, src/progress.stet and src/jobs.stet. The
+terms that they use are defined there, and in src/tree.stet, src/marks.stet, src/changes.stet and
+src/world.stet.
 
 ## What's only tested
+- **Where a job's place is, and when it's forgotten** other than by `stop`. So are that its guards
+  before the place are asked again, that what's after the place begins afresh, even in a new try, and
+  the labels, lines and text that `set_aside` gives.
 - **Just when a failed branch is tried again.** The proofs show that a branch which is passed over
   has an obstacle, by the latest answers. They don't show that an action's ending is remembered for
   long enough, or forgotten soon enough. So it's only tested that nothing less urgent starts while a
@@ -198,10 +248,10 @@ they use are defined in src/tree.stet, src/marks.stet, src/changes.stet and src/
   parallel group's width.
 - Canceling after a callback breaks, using one tree from several threads, and the village.
 
-Besides examples, random trees run in random worlds. tests/rules.tests checks the rules from what the
-world saw, and tests/model.tests compares every start, step, cancel and explanation with those of a
-slow, plain model. The model is a second version of the same rules, so it catches a slip in the code,
-but not a bad rule. src/progress.tests searches the places that a villager can reach for one where
-deciding twice differs from deciding once.
+Besides examples, random trees run in random worlds. tests/rules.tests and tests/job_rules.tests check
+the rules from what the world saw, and tests/model.tests compares every start, step, cancel, explanation
+and job set aside with those of a slow, plain model. The model is a second version of the same rules, so
+it catches a slip in the code, but not a bad rule. src/progress.tests searches the places that a villager
+can reach for one where deciding twice differs from deciding once.
 
 Indexes into a tree are checked at run time, and the order of its nodes when it's loaded.
