@@ -1,10 +1,11 @@
 # Notes
 
 ## Open questions
-- **Is an `if` inside a guard asked again when a job resumes?** For now it stays passed, as if she had
-  never left. So `job [sequence [if order, while fresh], do buy, do knead]` is given up only by `fresh`.
-- **Should `set_aside` list a job that she can't go back to?** For now it does. If a step before an
-  outer job's place was completed without an inner job, that one is listed until the outer one forgets.
+- **How often may a `keep trying` action start again within one tick?** The ticket wants each new try on
+  the same tick, with no limit. But an action that always fails as it starts would then hang the game,
+  against rule 7, and nothing tells it apart from one that's about to work. So for now a line gets one
+  new try in a tick. If that fails as it starts, the next try is on the next tick, and she takes up
+  nothing less urgent meanwhile. Any other fixed number would do, at the cost of more futile starts.
 
 ## Rules that must always hold
 1. **Exactly once.** Every action that begins either finishes or is canceled, exactly once. Nobody
@@ -28,6 +29,7 @@
     until it has succeeded, been given up or been stopped. Then its next run does every step again.
 11. **Set aside means idle.** A job that's set aside has nothing running, and its place belongs to that
     villager alone. Rules 3 and 4 hold for jobs too.
+12. **Keep trying.** She never turns to less urgent work just because a `keep trying` action failed.
 
 ## Other rules
 A tree is written here on one line, with a group's children in brackets.
@@ -65,8 +67,12 @@ A tree is written here on one line, with a group's children in brackets.
   start that follows another action's turn. So she can take the bucket that she has just put down.
   If the cancel removed its own reason, the canceled work begins again. Any other change that a
   running action makes is noticed on the next tick.
-- An action gets one turn in a tick. If it's wanted again after that, it starts on the next one, and
-  no less urgent work starts meanwhile.
+- An action gets one turn in a tick, and a second if it's a `keep trying` and the first one fails. If
+  it's wanted again after that, it starts on the next tick, and no less urgent work starts meanwhile.
+- A `keep trying` action takes its second turn whenever its line is wanted in that tick, before any later
+  line has a turn. That's so even if something more urgent has come and gone since the failure.
+- A new try counts as the newest running action, in explanations and in the order of cancels. While it
+  waits for the next tick, it isn't listed or canceled, and its job isn't set aside.
 - An action's success counts before any condition is checked again. A meal that ends the hunger
   completes its sequence, if it's the last step, and doesn't fail that sequence's `while hungry`.
 - A step that's done stays done while its sequence runs, and a `while` inside it is no longer checked.
@@ -84,6 +90,10 @@ A tree is written here on one line, with a group's children in brackets.
   that step. One in a branch that went on to fail, or that lost a race, didn't help.
 - A step that ends with a condition isn't complete until a decision has passed that condition. If she's
   called away just as its action succeeds, the whole step is done again.
+- A passed `if` inside a guard stays passed when its job resumes. So
+  `job [sequence [if order, while fresh], do buy, do knead]` is given up only by `fresh`.
+- `set_aside` lists an inner job whose outer step was completed without it, until the outer job forgets
+  its place, though she can't go back to it.
 - A guard gives a job up whether it's before or after the place. A job with no place of its own still
   makes the jobs inside it forget, when it succeeds or is given up.
 - A failed branch whose job has just forgotten its place is looked at again on that tick, from the job's
