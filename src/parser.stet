@@ -38,7 +38,8 @@ BadTree is Shown {
   }
 }
 
-const node_names = "sequence, job, fallback, parallel all, parallel race, if, while or do"
+const node_names =
+  "sequence, job, fallback, parallel all, parallel race, if, while, do or keep trying"
 
 // A tick recurses on the game's stack. A tree that could overflow it is refused when it's loaded,
 // and not in the middle of a game.
@@ -114,8 +115,18 @@ fn Parser.read_branch(edit self, parent: Size?, level: Int) fails BadTree {
   if level > max_levels { fail line.has(:too_deep) }
 
   (kind, name) = read_node(line, @vocabulary)
-  is_watched = kind is :test(_) and first_word(line.text).0 == "while"
-  @nodes.push(Node { kind, name, line: line.number, parent, children: [], end: id + 1, is_watched })
+  keyword = split_keyword(line.text).0
+  is_watched = kind is :test(_) and keyword == "while"
+  @nodes.push(Node {
+    kind,
+    name,
+    line: line.number,
+    parent,
+    children: [],
+    end: id + 1,
+    is_watched,
+    keeps_trying: keyword == "keep trying",
+  })
 
   while @lines.get(@nodes.size) is some(child) and child.indent.size > line.indent.size {
     invariant @nodes[id].kind == kind
@@ -157,9 +168,9 @@ fn read_node(line: Line, vocabulary: Vocabulary) -> (Kind, Text) fails BadTree {
     return (:group(group), (label else "").trim())
   }
 
-  (keyword, rest) = first_word(line.text)
+  (keyword, rest) = split_keyword(line.text)
   match keyword {
-    "do" => {
+    "do" | "keep trying" => {
       if not vocabulary.actions.has(rest) { fail line.has(:unknown_action(rest)) }
       (:action, rest)
     }
@@ -181,6 +192,13 @@ table group_named(heading: Str) -> Group? {
   "parallel all"  => :parallel_all
   "parallel race" => :parallel_race
   else            => none
+}
+
+// Returns the keyword that an action or a condition begins with, and what follows it.
+fn split_keyword(text: Str) -> (Str, Str) {
+  (first, rest) = first_word(text)
+  (second, name) = first_word(rest)
+  if first == "keep" and second == "trying" { ("keep trying", name) } else { (first, rest) }
 }
 
 // Returns the first word, and what follows it.

@@ -37,19 +37,27 @@ test "a job is a group, and may have a label" {
   expect tree.nodes.map(node => node.name) == ["have lunch", "", "eat"]
 }
 
+test "`keep trying` is an action's line, however its words are spaced" {
+  tree = parse("sequence: keep trying\n keep trying eat\n keep \t trying  go: home\n do eat")
+  expect tree.nodes.map(node => node.kind) == [:group(:sequence), :action, :action, :action]
+  expect tree.nodes.map(node => node.name) == ["keep trying", "eat", "go: home", "eat"]
+  expect tree.nodes.map(node => node.keeps_trying) == [false, true, true, false]
+}
+
 fn is_root_watched(source: Str) -> Bool { parse(source).nodes[0].is_watched }
 
 test is_root_watched {
-  "while hungry"                             => true
-  "if hungry"                                => false
-  "do eat"                                   => false
-  "sequence\n if hungry\n while on fire"     => true
-  "fallback\n while on fire\n if hungry"     => true
-  "parallel all\n while not hungry"          => true
-  "parallel race\n sequence\n  while hungry" => true
-  "sequence\n if hungry\n if on fire"        => false
-  "fallback: while away the day\n if hungry" => false
-  "fallback\n while hungry\n do eat"         => false
+  "while hungry"                              => true
+  "if hungry"                                 => false
+  "do eat"                                    => false
+  "sequence\n if hungry\n while on fire"      => true
+  "fallback\n while on fire\n if hungry"      => true
+  "parallel all\n while not hungry"           => true
+  "parallel race\n sequence\n  while hungry"  => true
+  "sequence\n if hungry\n if on fire"         => false
+  "fallback: while away the day\n if hungry"  => false
+  "fallback\n while hungry\n do eat"          => false
+  "fallback\n while hungry\n keep trying eat" => false
   "fallback\n while hungry\n parallel all\n  do eat" => false
 }
 
@@ -81,6 +89,16 @@ test complaint {
   "while eat"                      => `line 1: the game has no condition "eat"`
   "do hungry"                      => `line 1: the game has no action "hungry"`
   "do"                             => `line 1: the game has no action ""`
+  "keep trying cary"               => `line 1: the game has no action "cary"`
+  "keep trying"                    => `line 1: the game has no action ""`
+  "keep trying eat\n  do eat"      => "line 2: only a group can have lines indented below it"
+  "keep tryingeat"                 => "line 1: \"keep tryingeat\" isn't one of {node_names}"
+}
+
+test "the refusal of an unknown line lists every kind" {
+  expect complaint("keep eat")
+    == `line 1: "keep eat" isn't one of sequence, job, fallback, parallel all, parallel race, `
+      + "if, while, do or keep trying"
 }
 
 fn nested(levels: Size) -> Text {

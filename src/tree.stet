@@ -23,6 +23,8 @@ pub data Node {
   // Whether it's looked at again after it has succeeded. That's so of a `while`, and of a group
   // that has a `while` and no action. Any other node stays done.
   is_watched: Bool,
+  // Whether it's a `keep trying` line, whose action starts again when it fails.
+  keeps_trying: Bool,
 }
 
 // Children come after their parent, so every walk up or down the tree ends.
