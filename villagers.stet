@@ -25,16 +25,39 @@ pub type Villager { id: Int, tree: Tree, progress: Progress, running: List<Actio
   claim every action in @running { is_wanted(@tree.nodes, @progress.marks, action.id) }
   claim @running.is_empty() or @progress.marks[root] == :running
 
+// Which of an action's turns in a tick comes next. It gets one, and a second if it's a
+// `keep trying` and the first one fails. So the tick ends even if actions keep undoing each other,
+// or one fails every time that it starts.
+type Turn = first | second | next_tick
+
 // How many times an action is under way at this point in a call, going by what the World has seen.
 spec fn under_way(on_entry: [Action], id: Size) -> Int {
   times_listed(on_entry, id) + net_starts(id)
 }
 
-// Whether the flags show just the actions that have had a turn, and each has had only one.
-spec fn counts_turns(has_had_turn: [Bool]) -> Bool {
-  every id: Size {
-    turns_taken(id) == if has_had_turn.get(id) == true { 1 } else { 0 }
+// How many turns an action is due in this call, going by what the World has said of it so far.
+spec fn turns_due(tree: Tree, id: Size) -> Int {
+  if tree.nodes.get(id) is some(node) and node.keeps_trying and was_reported(id, :failed) {
+    2
+  } else {
+    1
   }
+}
+
+// Whether each action's next turn is the one that the World's calls make it.
+spec fn counts_turns(tree: Tree, turns: [Turn]) -> Bool {
+  every id: Size {
+    match turns.get(id) else :first {
+      :first => turns_taken(id) == 0 and turns_due(tree, id) == 1
+      :second => turns_taken(id) == 1 and turns_due(tree, id) == 2
+      :next_tick => turns_taken(id) == turns_due(tree, id)
+    }
+  }
+}
+
+// The most turns that the tick could still give.
+spec fn turns_left(turns: [Turn]) -> Int {
+  turns.count(turn => turn is :first) + turns.count(turn => turn is not :next_tick)
 }
 
 // Whether every decision so far has wanted an action, or has at least let it carry on.
@@ -92,7 +115,7 @@ spec fn has_tree_kept_running() -> Bool {
 
 spec fn is_each_turn_recorded() -> Bool { Progress.record.calls.size == Work.advance.calls.size }
 
-// Whether it's one of the tree's `do` lines, under that line's name.
+// Whether it's one of the tree's actions, under that line's name.
 spec fn is_line_of(tree: Tree, action: Action) -> Bool {
   tree.nodes.get(action.id) is some(node) and node.kind is :action and node.name == action.name
 }
@@ -132,18 +155,22 @@ export fn Villager.tick(edit self) -> Status {
     }
   }
 
-  // **Switch at once.** Each action that the tick's last decision wants has had a turn, and no
-  // other is left running. None has had two turns.
+  // **Switch at once.** Each action that the tick's last decision wants has had its turns, and no
+  // other is left running. None has had more than it's due.
   claim last Progress.wanted_actions returned wanted and every id: Size {
-    if wanted.has(id) { turns_taken(id) == 1 } else { times_listed(@running, id) == 0 }
+    if wanted.has(id) {
+      turns_taken(id) == turns_due(old @tree, id)
+    } else {
+      times_listed(@running, id) == 0
+    }
   }
 
-  claim every id: Size { turns_taken(id) <= 1 }
+  claim every id: Size { turns_taken(id) <= turns_due(old @tree, id) }
 
-  // Each action that the tree has reached has had a turn, and the result is how its top line
+  // Each action that the tree has reached has had its turns, and the result is how its top line
   // stands.
   claim every id: Size {
-    if is_wanted(@tree.nodes, @progress.marks, id) { turns_taken(id) == 1 }
+    if is_wanted(@tree.nodes, @progress.marks, id) { turns_taken(id) == turns_due(old @tree, id) }
   }
 
   claim identical(@tree, old @tree) and @progress.marks[root] == result
@@ -172,7 +199,7 @@ export fn Villager.tick(edit self) -> Status {
   // A villager whose tree is running has done something, and one whose tree has ended holds
   // nothing.
   claim if result is :running {
-    any id: Size { turns_taken(id) == 1 }
+    any id: Size { turns_taken(id) > 0 }
   } else {
     @running.is_empty()
   }
@@ -212,14 +239,12 @@ export fn Villager.tick(edit self) -> Status {
   if @progress.is_over() { @progress.begin_again(@tree) }
 
   var work = Work.resume(@id, replace(edit @running, []))
-
-  // An action gets one turn in a tick, so the tick ends even if actions keep undoing each other.
-  var has_had_turn = List.filled(@tree.nodes.size, false)
+  var turns = List.filled(@tree.nodes.size, Turn.first)
 
   loop {
-    decreases (has_had_turn.count(has_had => not has_had), work.count())
+    decreases (turns_left(turns), work.count())
     invariant every id: Size { work.times_held(id) == under_way(old @running, id) }
-    invariant counts_turns(has_had_turn)
+    invariant counts_turns(@tree, turns)
     invariant work.villager == @id and cancels_only(@id) and cancels_only_dropped()
     invariant @progress.is_sound(@tree) and endings_are_real(@tree, old @progress, @progress)
     invariant has_no_leftovers(old @running) and is_each_turn_recorded() and has_tree_kept_running()
@@ -251,23 +276,19 @@ export fn Villager.tick(edit self) -> Status {
     prove endings_are_real(@tree, old @progress, @progress)
     spec decided = @progress.marks
     spec jobs = @progress.jobs
-    spec turns_left = has_had_turn.count(has_had => not has_had)
+    spec left = turns_left(turns)
     for at, id in wanted {
-      invariant counts_turns(has_had_turn) and work.villager == @id and cancels_only(@id)
-      invariant every done in wanted[..at] { turns_taken(done) == 1 }
-      invariant not must_decide and has_had_turn.count(has_had => not has_had) <= turns_left
+      invariant counts_turns(@tree, turns) and work.villager == @id and cancels_only(@id)
+      invariant every done in wanted[..at] { turns[done] is :next_tick }
+      invariant not must_decide and turns_left(turns) <= left
       invariant every each: Size { work.times_held(each) == under_way(old @running, each) }
       invariant every each: Size { wanted.has(each) or work.times_held(each) == 0 }
       invariant @progress.marks == decided and cancels_only_dropped() and is_each_turn_recorded()
       invariant identical(@progress.jobs, jobs)
       invariant if status is :running { has_decided_since_cancels() }
-      invariant if has_acted {
-        has_had_turn.count(has_had => not has_had) < turns_left
-      } else {
-        has_decided_since_turns()
-      }
+      invariant if has_acted { turns_left(turns) < left } else { has_decided_since_turns() }
 
-      if has_had_turn[id] { continue }
+      if turns[id] is :next_tick { continue }
 
       // Any turn may change a condition, so only a decision's first turn can be a start.
       must_decide = has_acted and not work.is_running(id)
@@ -278,7 +299,8 @@ export fn Villager.tick(edit self) -> Status {
       prove work.times_held(id) > 0 or has_decided_since_turns()
       outcome = work.advance(Action { id, name: @tree.nodes[id].name })
       @progress.record(@tree, id, outcome)
-      has_had_turn[id] = true
+      tries_again = outcome is :failed and @tree.nodes[id].keeps_trying and turns[id] is :first
+      turns[id] = if tries_again { :second } else { :next_tick }
       has_acted = true
 
       // An action that finishes changes what should run, so the others wait for a new decision.
@@ -288,7 +310,7 @@ export fn Villager.tick(edit self) -> Status {
 
     if not must_decide {
       @running = work.pause()
-      prove if wanted.first() is some(first) { turns_taken(first) == 1 }
+      prove if wanted.first() is some(first) { turns_taken(first) > 0 }
       prove if @running.first() is some(first) { times_listed(@running, first.id) > 0 }
       return status
     }

@@ -245,6 +245,7 @@ pub fn Progress.jobs_set_aside(self, tree: Tree) -> List<Size> {
 
 // Notes how an action's turn went. A success also finishes the groups that it completes, before any
 // condition is checked again. Otherwise a meal that ends the hunger would fail its `while hungry`.
+// A `keep trying` line takes no note of a failure, so the tree goes on wanting its action.
 pub fn Progress.record(edit self, tree: Tree, action: Size, status: Status) {
   proved require @is_settled(tree) and is_wanted(tree.nodes, @marks, action)
   claim @is_sound(tree) and @marks[action] == status
@@ -266,6 +267,8 @@ pub fn Progress.record(edit self, tree: Tree, action: Size, status: Status) {
       is_settled(tree.nodes, @marks, id) or has_more_to_do(tree.nodes, @marks, id)
     }
   }
+
+  if status is :failed and tree.nodes[action].keeps_trying { return }
 
   proof parent_runs(tree.nodes, @marks, action)
   @marks[action] = status

@@ -3,7 +3,7 @@
 // How an action, or a whole tree, is getting on.
 pub type Status = running | succeeded | failed
 
-// One `do` line of a tree. The id tells apart two lines that name the same action.
+// One `do` or `keep trying` line of a tree. The id tells apart two lines that name the same action.
 pub data Action { id: Size, name: Text }
 
 // The engine's callbacks. `villager` is the id that was given to `Villager.new`.

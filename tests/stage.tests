@@ -6,8 +6,8 @@ import /src/world { Action, Status, World }
 
 pub shared type Stage {
   facts: Set<Text> = Set(),
-  // Each of these actions ends this way at its next turn. Any other keeps running.
-  endings: Map<Text, Status> = Map(),
+  // Each of these actions ends in these ways at its next turns. Any other keeps running.
+  endings: Map<Text, List<Status>> = Map(),
   // When one of these actions next has a turn or is canceled, it leaves just these facts true.
   effects: Map<Text, List<Text>> = Map(),
   calls: List<Text> = [],
@@ -37,9 +37,14 @@ fn Stage.take_effect(edit self, action: Action) {
   if @effects.swap_remove(action.name) is some(facts) { @facts = Set.of(facts) }
 }
 
+fn Stage.take_ending(edit self, action: Action) -> Status? {
+  edit endings = try @endings.get(action.name)
+  if endings.is_empty() { none } else { endings.remove(0) }
+}
+
 fn Stage.take_turn(edit self, verb: Str, action: Action) -> Status {
   @take_effect(action)
-  ending = @endings.swap_remove(action.name)
+  ending = @take_ending(action)
   @running.retain(other => other != action)
   if ending is none { @running.push(action) }
   @calls.push("{verb} {action.name}" + if ending is some(status) { " ({status.name})" } else { "" })
@@ -54,9 +59,13 @@ pub fn Stage.set_facts_after(edit self, action: Str, take facts: List<Text>) {
   @effects[action] = facts
 }
 
-pub fn Stage.finish(edit self, action: Str) { @endings[action] = :succeeded }
+pub fn Stage.finish(edit self, action: Str) { @end_tries(action, [:succeeded]) }
 
-pub fn Stage.spoil(edit self, action: Str) { @endings[action] = :failed }
+pub fn Stage.spoil(edit self, action: Str) { @end_tries(action, [:failed]) }
+
+pub fn Stage.end_tries(edit self, action: Str, take endings: List<Status>) {
+  @endings[action] = endings
+}
 
 // Returns what was started, continued and canceled since it was last asked.
 pub fn Stage.take_calls(edit self) -> Text { replace(edit @calls, []).join(", ") }
@@ -69,7 +78,7 @@ pub fn tree_of(source: Str) -> Tree {
     ],
     actions: [
       "walk", "mix", "knead", "bake", "carry", "shout", "flee", "eat", "wait", "water", "rest",
-      "fetch", "buy", "sift", "light",
+      "fetch", "buy", "sift", "light", "beat", "hunt",
     ],
   })
 }
