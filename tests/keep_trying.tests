@@ -1,5 +1,7 @@
 // What a villager does when a `keep trying` action fails.
 
+import random
+import /src/tree { Tree }
 import /src/world { Status, World }
 import /villagers { Villager }
 import ./stage { Stage, bracketed }
@@ -131,4 +133,80 @@ test "a tick ends though every try fails, and she takes up nothing less urgent" 
   }
 
   expect ann.calls_when(["fire"]) == "start carry (failed), start carry"
+}
+
+test "a try that waits for the next tick holds up no parallel work, and has nothing to cancel" {
+  var ann = villager_of("sequence [while fire, parallel all [keep trying carry, do shout]]")
+  World.end_tries("carry", List.filled(4, Status.failed))
+  expect ann.calls_when(["fire"]) == "start carry (failed), start carry (failed), start shout"
+  expect ann.calls_when(["fire"]) == "start carry (failed), start carry (failed), step shout"
+  expect ann.explain().text().starts_with("shout")
+  if each(false, true) {
+    ann.stop()
+  } else {
+    World.set_facts([])
+    _ = ann.tick()
+  }
+
+  expect World.take_calls() == "cancel shout"
+}
+
+test "a job isn't set aside while its try waits for the next tick" {
+  var ann = villager_of(bread)
+  World.end_tries("light", [:failed, :failed])
+  expect ann.calls_when([]) == "start buy (succeeded), start light (failed), start light (failed)"
+  expect ann.set_aside().is_empty()
+  expect ann.calls_when([]) == "start light"
+}
+
+test "each line has its own new try, which is canceled before older work" {
+  var ann = villager_of("parallel all [keep trying carry, keep trying light, do shout]")
+  _ = ann.calls_when([])
+  World.spoil("carry")
+  World.spoil("light")
+  expect ann.calls_when([])
+    == "step carry (failed), start carry, step light (failed), start light, step shout"
+  ann.stop()
+  expect World.take_calls() == "cancel light, cancel carry, cancel shout"
+}
+
+test "she tries again on the same tick if something more urgent comes and goes" {
+  var ann = villager_of(hunter)
+  _ = ann.calls_when([])
+  World.spoil("hunt")
+  World.set_facts_after("hunt", ["wolf"])
+  World.spoil("flee")
+  expect ann.calls_when([]) == "step hunt (failed), start flee (failed), start hunt"
+}
+
+test "a try that succeeds earns no second turn" {
+  var ann = villager_of("fallback [sequence [keep trying walk, if order], do rest]")
+  World.set_facts_after("rest", ["order"])
+  World.spoil("rest")
+  expect ann.calls_when([]) == "start walk (succeeded), start rest (failed)"
+  expect ann.calls_when(["order"], :succeeded) == "start walk (succeeded)"
+}
+
+// Whether she keeps carrying through a fire, given which of its bucketfuls spill.
+fn sees_fire_out(tree: Tree, spills: [Bool]) -> Bool {
+  var ann = Villager.new(1, tree)
+  expect ann.calls_when(["fire"]) == "start carry"
+  for is_spilled in spills {
+    if is_spilled { World.spoil("carry") }
+    if ann.calls_when(["fire"]).ends_with("start rest") { return false }
+  }
+
+  true
+}
+
+test "at 1,000 fires, any spill sends her to bed with `do`, and none does with `keep trying`" {
+  (once, again) = (bracketed(firefighter.replace("keep trying", "do")), bracketed(firefighter))
+  var rng = random.new(1)
+
+  for _ in 0..1000 {
+    var spills = List<Bool>()
+    while spills.count(is_spilled => not is_spilled) < 6 { spills.push(rng.below(4) == 0) }
+    expect sees_fire_out(once, spills) == not spills.has(true)
+    expect sees_fire_out(again, spills)
+  }
 }
