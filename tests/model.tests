@@ -387,7 +387,7 @@ fn Model.tick(edit self) -> Status {
     @begin()
   }
 
-  var has_had_turn = Set<Size>(), has_just_decided = true
+  var has_had_turn = Set<Size>(), has_spilled = Set<Size>(), has_just_decided = true
 
   loop {
     wanted = @wanted(top)
@@ -416,7 +416,13 @@ fn Model.tick(edit self) -> Status {
     if status is :running { continue }
 
     @running.retain(other => other != id)
-    top = @end_action(top, id, status)
+    if status is :failed and @sketch.entries[id].keeps_trying {
+      // The line doesn't fail, and its first failure in a tick doesn't use up its turn.
+      if has_spilled.add(id) { _ = has_had_turn.swap_remove(id) }
+      top = @clear_and_decide(top)
+    } else {
+      top = @end_action(top, id, status)
+    }
   }
 
   @top = top
@@ -494,14 +500,15 @@ fn Model.reasons(self, ended: Standing) -> List<Reason> {
   }
 }
 
-// Rules 3, 4, 6 and 10, and the other rules in NOTES.md.
+// Rules 3, 4, 6, 10 and 12, and the other rules in NOTES.md.
 test "a villager makes the same calls as the model, and gives the same reasons" (seed: Int) {
   var rng = random.new(seed)
   cause = each(Cause.endings, Cause.any_call)
   has_jobs = each(false, true)
+  has_tries = each(false, true)
 
   for _ in 0..8 {
-    sketch = Sketch.random_with(edit rng, has_jobs)
+    sketch = Sketch.random_with(edit rng, has_jobs, has_tries)
     world_seed = rng.below(1 << 30)
     (real, twin) = (World.add(world_seed, cause), World.add(world_seed, cause))
     var villager = Villager.new(real, sketch.tree()), model = Model { sketch, villager: twin }

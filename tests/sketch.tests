@@ -19,10 +19,11 @@ pub type Part =
   | race
 
 // `name` is the action, the condition, or the group's label, which may be empty. A job is a
-// sequence.
+// sequence, and a `keep trying` is an act.
 pub data Entry {
   part: Part,
   is_job: Bool,
+  keeps_trying: Bool = false,
   name: Text,
   line: Int,
   parent: Size?,
@@ -55,8 +56,9 @@ pub fn Sketch.random_jobs(edit rng: random.Rng) -> Sketch {
   sketch
 }
 
-pub fn Sketch.random_with(edit rng: random.Rng, has_jobs: Bool) -> Sketch {
-  if has_jobs { Sketch.random_jobs(edit rng) } else { Sketch.random(edit rng) }
+pub fn Sketch.random_with(edit rng: random.Rng, has_jobs: Bool, has_tries: Bool = false) -> Sketch {
+  sketch = if has_jobs { Sketch.random_jobs(edit rng) } else { Sketch.random(edit rng) }
+  if has_tries { sketch.with_tries(edit rng) } else { sketch }
 }
 
 // Returns a fallback whose urgent branch has races within races. Few trees would by chance.
@@ -65,6 +67,19 @@ pub fn Sketch.random_races(edit rng: random.Rng) -> Sketch {
   top = sketch.add(edit rng, :fallback, none, 0)
   sketch.grow_races(edit rng, top, 1)
   _ = sketch.add(edit rng, :act, top, 1)
+  sketch
+}
+
+// Returns the same tree, with about half of its `do` lines changed to `keep trying`.
+fn Sketch.with_tries(self, edit rng: random.Rng) -> Sketch {
+  var sketch = copy self
+  for id, entry in @entries {
+    if entry.part is not :act or rng.below(2) == 0 { continue }
+
+    sketch.entries[id].keeps_trying = true
+    sketch.lines[entry.line - 1] = @lines[entry.line - 1].replace("do ", "keep trying ")
+  }
+
   sketch
 }
 
