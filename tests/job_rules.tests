@@ -1,5 +1,5 @@
 // Runs random trees with jobs, and checks rules 10 and 11 from what the world saw. It follows each
-// job by the steps that are plain `do` lines, and calls none of the library's own code.
+// job by the steps that are plain actions, and calls none of the library's own code.
 
 import random
 import /src/explanation { SetAsideJob }
@@ -21,7 +21,7 @@ fn Sketch.may_be_failing_guard(self, step: Size, facts: [Bool]) -> Bool {
     and parts.any(part => part is :ask(condition, expected, _) and facts[condition] != expected)
 }
 
-// How many of a job's `do` lines have succeeded in this run, and whether the run may have ended
+// How many of a job's actions have succeeded in this run, and whether the run may have ended
 // without a call to show it.
 type Run { done: Size = 0, may_be_over: Bool = false }
 
@@ -82,9 +82,10 @@ fn Ledger.expect_true(self, set_aside: [SetAsideJob]) {
 test "a job does each step once and in order, until it ends or is given up" (seed: Int) {
   var rng = random.new(seed)
   cause = each(Cause.endings, Cause.any_call)
+  has_tries = each(false, true)
 
   for _ in 0..8 {
-    sketch = Sketch.random_jobs(edit rng)
+    sketch = Sketch.random_with(edit rng, has_jobs: true, has_tries)
     id = World.add(rng.below(1 << 30), facts_changed_by: cause)
     var villager = Villager.new(id, sketch.tree()), ledger = Ledger { sketch }
 

@@ -121,7 +121,12 @@ fn Audit.expect_no_stale_obstacle(edit self, facts: [Bool]) {
   }
 }
 
-// Takes the calls of one tick, and checks rules 1 to 3.
+fn Sketch.is_failed_try(self, call: Call) -> Bool {
+  @entries[call.action].keeps_trying and call.verb != :cancel and call.status == :failed
+}
+
+// Takes the calls of one tick, and checks rules 1 to 3. A failed try isn't noted as an ending, so
+// it never excuses less urgent work. That checks rule 12.
 fn Audit.follow(edit self, calls: [Call]) {
   for call in calls {
     expect @running.has(call.action) == (call.verb != :start)
@@ -132,12 +137,18 @@ fn Audit.follow(edit self, calls: [Call]) {
     }
 
     if call.status is not :running { @running.retain(other => other != call.action) }
+    if @sketch.is_failed_try(call) {
+      @outcomes[call.action] = :running
+      continue
+    }
+
     @outcomes[call.action] = call.status
     if call.verb != :cancel and call.status != :running { @endings[call.action] = call.status }
   }
 
-  turns = calls.filter(call => call.verb != :cancel).map(call => call.action)
-  expect Set.of(turns).size == turns.size
+  for _, turns in calls.filter(call => call.verb != :cancel).group_by(call => call.action) {
+    expect turns.size == 1 or (turns.size == 2 and @sketch.is_failed_try(turns[0]))
+  }
 }
 
 // Rule 3, and that a running action's turn has really come.
@@ -193,9 +204,10 @@ fn Audit.expect_true(self, explanation: Explanation, facts: [Bool]) {
 
 test "in a changing world, actions end once and in order, and reasons are true" (seed: Int) {
   var rng = random.new(seed)
+  has_tries = each(false, true)
 
   for _ in 0..10 {
-    sketch = Sketch.random(edit rng)
+    sketch = Sketch.random_with(edit rng, has_jobs: false, has_tries)
     id = World.add(rng.below(1 << 30), facts_changed_by: :endings)
     var villager = Villager.new(id, sketch.tree()), audit = Audit { sketch }
 
@@ -229,9 +241,10 @@ test "in a changing world, actions end once and in order, and reasons are true" 
 test "whichever calls change the world, nothing starts in place of more urgent work" (seed: Int) {
   var rng = random.new(seed)
   has_jobs = each(false, true)
+  has_tries = each(false, true)
 
   for _ in 0..10 {
-    sketch = Sketch.random_with(edit rng, has_jobs)
+    sketch = Sketch.random_with(edit rng, has_jobs, has_tries)
     id = World.add(rng.below(1 << 30), facts_changed_by: :any_call)
     var villager = Villager.new(id, sketch.tree()), audit = Audit { sketch }
 
@@ -247,10 +260,11 @@ test "whichever calls change the world, nothing starts in place of more urgent w
 test "whatever came before, a quiet tick just continues each action" (seed: Int) {
   var rng = random.new(seed)
   has_jobs = each(false, true)
+  has_tries = each(false, true)
   cause = each(Cause.endings, Cause.endings_and_cancels)
 
   for _ in 0..10 {
-    sketch = Sketch.random_with(edit rng, has_jobs)
+    sketch = Sketch.random_with(edit rng, has_jobs, has_tries)
     id = World.add(rng.below(1 << 30), facts_changed_by: cause)
     var villager = Villager.new(id, sketch.tree()), audit = Audit { sketch }
 
@@ -304,11 +318,43 @@ test "while no condition changes, nothing starts twice before the tree ends" (se
   }
 }
 
+// Rule 12. Conditions change only between ticks here, so the failure is all that has happened.
+test "a failed try is followed by a new one, and nothing is canceled or takes its place" (
+  seed: Int,
+) {
+  var rng = random.new(seed)
+  has_jobs = each(false, true)
+
+  for _ in 0..10 {
+    sketch = Sketch.random_with(edit rng, has_jobs, has_tries: true)
+    id = World.add(rng.below(1 << 30), facts_changed_by: :nothing)
+    var villager = Villager.new(id, sketch.tree())
+
+    for _ in 0..40 {
+      World.flip_a_fact(id)
+      status = villager.tick()
+      calls = World.take_calls(id)
+      for at, call in calls {
+        if not sketch.is_failed_try(call) { continue }
+
+        is_first =
+          not calls[..at].any(earlier => earlier.action == call.action and earlier.verb != :cancel)
+        match calls.get(at + 1) {
+          some(next) if is_first => expect next.verb is :start and next.action == call.action
+          some(next) => expect next.verb != :cancel and sketch.may_overlap(call.action, next.action)
+          none => expect status is :running and not is_first
+        }
+      }
+    }
+  }
+}
+
 // Rule 5.
 test "a villager does the same among others as alone" (seed: Int) {
   var rng = random.new(seed)
   has_jobs = each(false, true)
-  sketch = Sketch.random_with(edit rng, has_jobs)
+  has_tries = each(false, true)
+  sketch = Sketch.random_with(edit rng, has_jobs, has_tries)
   (shared_tree, own_tree) = (sketch.tree(), sketch.tree())
   ids = [seed, seed, rng.below(1 << 30)].map(world_seed => World.add(world_seed, :endings))
   var hermit = Villager.new(ids[0], own_tree)
@@ -339,10 +385,11 @@ fn Sketch.handovers(self) -> List<(Size, Size)> {
 test "a bucket that ended work was holding makes no difference to what follows" (seed: Int) {
   var rng = random.new(seed)
   has_jobs = each(false, true)
+  has_tries = each(false, true)
   cause = each(Cause.endings, Cause.any_call)
 
   for _ in 0..10 {
-    sketch = Sketch.random_with(edit rng, has_jobs)
+    sketch = Sketch.random_with(edit rng, has_jobs, has_tries)
     (work, next) = rng.choice(sketch.handovers()) else continue
     tree = sketch.tree_asking_for_bucket(before: next)
     world_seed = rng.below(1 << 30)
