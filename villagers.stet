@@ -25,6 +25,15 @@ pub type Villager { id: Int, tree: Tree, progress: Progress, running: List<Actio
   claim every action in @running { is_wanted(@tree.nodes, @progress.marks, action.id) }
   claim @running.is_empty() or @progress.marks[root] == :running
 
+  // **Keep trying.** Such a line never counts as failed, so nothing fails or is passed over for it.
+  claim has_no_failed_try(@tree, @progress)
+
+spec fn has_no_failed_try(tree: Tree, progress: Progress) -> Bool {
+  every id, node in tree.nodes {
+    if node.kind is :action and node.keeps_trying { not progress.remembers(id, :failed) }
+  }
+}
+
 // Which of an action's turns in a tick comes next. It gets one, and a second if it's a
 // `keep trying` and the first one fails. So the tick ends even if actions keep undoing each other,
 // or one fails every time that it starts.
@@ -167,6 +176,14 @@ export fn Villager.tick(edit self) -> Status {
 
   claim every id: Size { turns_taken(id) <= turns_due(old @tree, id) }
 
+  // **Keep trying.** Only a failure earns a second turn, and no later line goes ahead of it.
+  claim before Work.advance(_, action) { turns_taken(action.id) < turns_due(old @tree, action.id) }
+  claim before Work.advance(_, action) {
+    last Progress.wanted_actions returned wanted and every id in wanted {
+      if id < action.id { turns_taken(id) == turns_due(old @tree, id) }
+    }
+  }
+
   // Each action that the tree has reached has had its turns, and the result is how its top line
   // stands.
   claim every id: Size {
@@ -247,26 +264,31 @@ export fn Villager.tick(edit self) -> Status {
     invariant counts_turns(@tree, turns)
     invariant work.villager == @id and cancels_only(@id) and cancels_only_dropped()
     invariant @progress.is_sound(@tree) and endings_are_real(@tree, old @progress, @progress)
+    invariant has_no_failed_try(@tree, @progress)
     invariant has_no_leftovers(old @running) and is_each_turn_recorded() and has_tree_kept_running()
 
     running = work.ids()
     status = match @progress.decide(@tree, @id, running) {
       :stands(standing) => standing
       :cancel_first(leftovers) => {
+        prove endings_are_real(@tree, old @progress, @progress)
         others = running.filter(id => not leftovers.has(id))
         prove work.times_held(leftovers[0]) > 0 and not others.has(leftovers[0])
         spec count = work.count()
         work.keep_only(others)
         prove work.count() < count
+        prove endings_are_real(@tree, old @progress, @progress)
         continue
       }
     }
 
+    prove endings_are_real(@tree, old @progress, @progress)
     wanted = @progress.wanted_actions(@tree)
     prove cancels_only(@id)
     held = work.count()
     work.keep_only(wanted)
     prove cancels_only(@id)
+    prove endings_are_real(@tree, old @progress, @progress)
 
     // What a canceled action gives back may make something more urgent possible. A tree that has
     // ended stays so until the next tick.
@@ -285,6 +307,7 @@ export fn Villager.tick(edit self) -> Status {
       invariant every each: Size { wanted.has(each) or work.times_held(each) == 0 }
       invariant @progress.marks == decided and cancels_only_dropped() and is_each_turn_recorded()
       invariant identical(@progress.jobs, jobs)
+      invariant endings_are_real(@tree, old @progress, @progress)
       invariant if status is :running { has_decided_since_cancels() }
       invariant if has_acted { turns_left(turns) < left } else { has_decided_since_turns() }
 
@@ -298,7 +321,9 @@ export fn Villager.tick(edit self) -> Status {
       prove status is :running
       prove work.times_held(id) > 0 or has_decided_since_turns()
       outcome = work.advance(Action { id, name: @tree.nodes[id].name })
+      prove was_reported(id, outcome) and endings_are_real(@tree, old @progress, @progress)
       @progress.record(@tree, id, outcome)
+      prove endings_are_real(@tree, old @progress, @progress)
       tries_again = outcome is :failed and @tree.nodes[id].keeps_trying and turns[id] is :first
       turns[id] = if tries_again { :second } else { :next_tick }
       has_acted = true
@@ -310,6 +335,8 @@ export fn Villager.tick(edit self) -> Status {
 
     if not must_decide {
       @running = work.pause()
+      prove every action in @running { times_listed(@running, action.id) > 0 }
+      prove every action in @running { wanted.has(action.id) }
       prove if wanted.first() is some(first) { turns_taken(first) > 0 }
       prove if @running.first() is some(first) { times_listed(@running, first.id) > 0 }
       return status

@@ -186,6 +186,7 @@ fn Progress.is_in_succeeded_step(self, tree: Tree, action: Size) -> Bool {
 pub fn Progress.wanted_actions(self, tree: Tree) -> List<Size> {
   proved require @is_settled(tree)
   claim every id: Size { result.has(id) == is_wanted(tree.nodes, @marks, id) }
+  claim result.is_sorted()
 
   // A running tree always wants something, and one that has ended wants nothing.
   claim result.is_empty() == (@marks[root] != :running) by { runs_if_it_wants(tree.nodes, @marks) }
@@ -248,15 +249,22 @@ pub fn Progress.jobs_set_aside(self, tree: Tree) -> List<Size> {
 // A `keep trying` line takes no note of a failure, so the tree goes on wanting its action.
 pub fn Progress.record(edit self, tree: Tree, action: Size, status: Status) {
   proved require @is_settled(tree) and is_wanted(tree.nodes, @marks, action)
-  claim @is_sound(tree) and @marks[action] == status
+
+  spec mark = if status is :failed and tree.nodes[action].keeps_trying {
+    Status.running
+  } else {
+    status
+  }
+
+  claim @is_sound(tree) and @marks[action] == mark
   claim adds_only_outcome(tree.nodes, old @marks, @marks, action)
-  claim if status is :running { @marks == old @marks and identical(@jobs, old @jobs) }
+  claim if mark is :running { @marks == old @marks and identical(@jobs, old @jobs) }
   claim @jobs.adds_only(old @jobs, @marks, root, @marks.size)
 
   // An ending leaves alone all that's outside the branch that it ends.
   claim any ended in root..=action {
     is_in_branch(tree.nodes, action, ended)
-      and @marks[ended] == status
+      and @marks[ended] == mark
       and differ_only_in(old @marks, @marks, ended, tree.nodes[ended].end)
   }
 

@@ -79,7 +79,12 @@ pub fn Work.advance(edit self, take action: Action) -> Status {
     id == action.id or @times_held(id) == (old self).times_held(id)
   }
 
-  claim was_reported(action.id, result)
+  claim every id: Size {
+    every status: Status {
+      was_reported(id, status) == (id == action.id and status == result)
+    }
+  }
+
   claim @villager == old @villager
   claim if succeeds { World.cancel never called }
 
