@@ -18,7 +18,7 @@ fallback
 fn vocabulary() -> Vocabulary {
     Vocabulary {
         conditions: vec!["fire".into()],
-        actions: vec!["carry".into(), "shout".into(), "knead".into(), "buy".into()],
+        actions: ["carry", "shout", "knead", "buy", "spill"].map(String::from).into(),
     }
 }
 
@@ -26,7 +26,8 @@ fn tree_of(source: &str) -> Tree {
     parse_tree(source, &vocabulary()).unwrap()
 }
 
-/// A world in which only `buy` ever finishes, and which writes down each call about one.
+/// A world in which `buy` succeeds, `spill` fails and other actions never finish. It writes down
+/// each call about one.
 #[derive(Default)]
 struct Recorder {
     fire: bool,
@@ -40,7 +41,11 @@ impl Recorder {
     fn record(&mut self, verb: &str, villager: i64, action: Action) -> Result<Status, BoxError> {
         self.calls.push(format!("{villager} {verb} {}", action.name));
         self.maybe_break()?;
-        Ok(if action.name == "buy" { Status::Succeeded } else { Status::Running })
+        Ok(match action.name.as_str() {
+            "buy" => Status::Succeeded,
+            "spill" => Status::Failed,
+            _ => Status::Running,
+        })
     }
 
     fn maybe_break(&mut self) -> Result<(), BoxError> {
@@ -282,4 +287,18 @@ fn a_tree_of_thousands_of_lines_runs() {
     let expected: Vec<_> =
         counts.iter().flat_map(|(call, n)| vec![format!("1 {call}"); *n]).collect();
     assert_eq!(world.calls, expected);
+}
+
+#[test]
+fn a_tick_ends_though_a_thousand_lines_keep_trying_in_vain() {
+    let tries = "  keep trying spill\n".repeat(1000);
+    let source = format!("fallback\n parallel all\n{tries} do knead");
+    let mut ann = Villager::new(1, &tree_of(&source)).unwrap();
+
+    for _ in 0..3 {
+        // A tick that didn't end would break here, and not hang the tests.
+        let mut world = Recorder { breaks_after: Some(10_000), ..Recorder::default() };
+        assert_eq!(ann.tick(&mut world).unwrap(), Status::Running);
+        assert_eq!(world.calls, vec!["1 start spill"; 2000]);
+    }
 }
