@@ -65,7 +65,8 @@ fn main() -> Result<(), BoxError> {
 
 - **Call `stop` before you drop a villager.** A drop can't call back, so it cancels nothing.
 - An action ends when `start` or `step` answers `Succeeded` or `Failed`, or else when it's canceled.
-  Give back what it holds in both cases. `action.id` tells apart two lines with the same name.
+  Give back what it holds in both cases. `action.id` tells apart two lines with the same name. Each
+  try of a `keep trying` line is an action of its own, with that line's id.
 - If a callback returns `Err` or panics, the villager's running actions are canceled and its handle
   is closed, so make a new one. A `start` that breaks hasn't begun, and isn't canceled.
 - Leave a call 128 KiB of stack. A tick with too little to begin closes the handle and cancels nothing.
@@ -85,6 +86,7 @@ have a label for explanations, which reads best as a verb, as in `sequence: bake
 | Line | What it does |
 |-|-|
 | `do NAME` | Runs an action. |
+| `keep trying NAME` | The same, but when the action fails she starts it again. See [Keep trying](#keep-trying). |
 | `if NAME`, `if not NAME` | Succeeds or fails at once. Once it has passed, its branch runs on without asking again. |
 | `while NAME`, `while not NAME` | The same, but it's checked on every tick. When it fails, so does its sequence, whose work is canceled. |
 | `sequence` | Runs its children in order, and fails when one fails. Once she has left it, it begins again from its first step. |
@@ -116,6 +118,29 @@ one fails because she has lost the bucket, she fetches another at once:
       do carry water
 
 A failure with no fallback above it ends the tree.
+
+### Keep trying
+Choose `keep trying` when a failure is bad luck and another go may work, as with a spilled bucket. Keep
+`do` when a failure means that she should turn to something else.
+
+    fallback
+      sequence: fight the fire
+        while barn on fire
+        while has bucket
+        keep trying carry water
+      do rest
+
+The failure ends that try, but the line doesn't fail, and nor does any group around it. Steps that are
+done stay done, and parallel work carries on. She decides again, and if the line is still wanted, its
+action starts again on that tick, before any later line has its turn. Success, interruption and `stop`
+are as for `do`. So are explanations, which don't mention the tries that failed.
+
+- **Put a `while` in front for whatever would make trying pointless.** There's no limit on the number of
+  tries. Without `while has bucket`, she would go on trying to carry water with nothing to carry it in.
+  An `if` won't do, since it isn't asked again.
+- **A line gets one new try in a tick.** If that fails as it starts, the next one waits for the next
+  tick, so that an action which always fails at once can't hang the game. She takes up nothing less
+  urgent meanwhile, and `explain` doesn't list the action until it's running.
 
 ### Jobs
 Choose a `job` when its steps leave something that lasts, such as flour that's been bought. Keep a
@@ -172,8 +197,10 @@ a job too.
   is still running when a tick returns, the villager has decided since its last cancel.
 - An action starts only beside actions in other branches of a parallel group. So two steps of a
   sequence, or two branches of a fallback, never run together.
+- An action has a turn only once each earlier line that the latest decision wants has had its own.
 - When a tick returns, each action that its last decision wanted has been started or continued in that
-  tick, and no other is running. None has had two turns.
+  tick, and no other is running. None has had two turns, unless it's a `keep trying` whose first
+  turn failed, and none has had three.
 - A tick that returns `Running` has given some action a turn. Any other leaves nothing running.
 - Every callback gets the villager's own id. `start` and `step` get the name on the action's line.
 - A tick ends.
@@ -214,6 +241,12 @@ a job too.
 - The jobs that are picked for `set_aside` are just those that have a place and aren't under way, in
   order, and nothing in them is running. It makes no callbacks.
 
+**Keep trying**
+- Such a line never counts as failed, so no group fails and no branch is passed over on its account.
+  Noting its action's failure changes nothing about where she is, in the tree or in a job.
+- When its first turn in a tick fails, no later line has a turn while it's wanted and hasn't had its
+  second. The tick doesn't return while that's so either.
+
 **Explanations** say `busy`, `finished` or `stuck` as the tree stands, and list just the running
 actions.
 
@@ -236,14 +269,16 @@ src/world.stet.
 - **That every leftover is found,** and so that what ended work holds never makes a villager fail,
   skip a step or lose her place. The same goes for what a decision with leftovers leaves inside an
   ended branch, such as which of its steps are done.
+- That if no condition has changed, a `keep trying` line is still wanted after its action fails, and
+  nothing is canceled or takes its place.
 - That a running action carries on when its branch is tried again and wants it at once, and that a
   failure with no fallback above it isn't tried again.
-- Which child decides a parallel group when several end at once, the order of turns and of cancels,
-  and that a decision asks about a condition only once.
+- Which child decides a parallel group when several end at once, the order of cancels, that a new
+  try counts as the newest action, and that a decision asks about a condition only once.
 - An explanation's goals, reasons, passed-over branches and wording, and the action's name in an
   explanation or a `cancel`.
-- **That a tree is the one that its text describes,** including which lines are `while`. It's only
-  proved to be a well-formed tree.
+- **That a tree is the one that its text describes,** including which lines are `while` or
+  `keep trying`. It's only proved to be a well-formed tree.
 - That a quiet tick decides once, and that a tick's work grows no faster than the square of a
   parallel group's width.
 - Canceling after a callback breaks, using one tree from several threads, and the village.
