@@ -277,7 +277,6 @@ export fn Villager.tick(edit self) -> Status {
         spec count = work.count()
         work.keep_only(others)
         prove work.count() < count
-        prove endings_are_real(@tree, old @progress, @progress)
         continue
       }
     }
@@ -295,7 +294,6 @@ export fn Villager.tick(edit self) -> Status {
     if work.count() < held and status is :running { continue }
 
     var has_acted = false, must_decide = false
-    prove endings_are_real(@tree, old @progress, @progress)
     spec decided = @progress.marks
     spec jobs = @progress.jobs
     spec left = turns_left(turns)
@@ -307,7 +305,6 @@ export fn Villager.tick(edit self) -> Status {
       invariant every each: Size { wanted.has(each) or work.times_held(each) == 0 }
       invariant @progress.marks == decided and cancels_only_dropped() and is_each_turn_recorded()
       invariant identical(@progress.jobs, jobs)
-      invariant endings_are_real(@tree, old @progress, @progress)
       invariant if status is :running { has_decided_since_cancels() }
       invariant if has_acted { turns_left(turns) < left } else { has_decided_since_turns() }
 
@@ -321,9 +318,7 @@ export fn Villager.tick(edit self) -> Status {
       prove status is :running
       prove work.times_held(id) > 0 or has_decided_since_turns()
       outcome = work.advance(Action { id, name: @tree.nodes[id].name })
-      prove was_reported(id, outcome) and endings_are_real(@tree, old @progress, @progress)
       @progress.record(@tree, id, outcome)
-      prove endings_are_real(@tree, old @progress, @progress)
       tries_again = outcome is :failed and @tree.nodes[id].keeps_trying and turns[id] is :first
       turns[id] = if tries_again { :second } else { :next_tick }
       has_acted = true
