@@ -179,73 +179,70 @@ fail, or when the game calls `stop`.
 NOTES.md has the finer rules.
 
 ## What's proved
-All of this holds for any tree, and any answers from the callbacks, as long as they return without
-an error.
+All of this holds for any tree and any answers from the callbacks, in each call that returns without an
+error. It isn't proved that the library never panics, or that it has enough stack.
 
-A *leftover* is an action that still runs in a sequence's step that has succeeded, or in a fallback's
-branch that has failed. A decision either finds some, or else stands. What's said of a sequence goes for
-a job too.
+A *decision* is one look at the tree, which asks about conditions and picks the actions that she *wants*.
+A tick may make several. An action has a *turn* when it's started or continued. A *leftover* is an action
+that still runs in a sequence's step that has succeeded, or in a fallback's branch that has failed. What's
+said of a sequence goes for a job too.
 
-**The calls in a tick**
+**Starting and canceling**
 - An action is never started while it's running, and never continued or canceled unless it's running.
   The library never loses track of one, and `stop` cancels each that's left, once.
-- Nothing starts until every action that the latest decision dropped has been canceled. An action
-  isn't canceled unless some decision in the tick drops it or finds it left over.
-- Each decision is told just what's running. The leftovers that it finds are canceled before the next
-  one. No action has a turn, and no tick returns, unless the latest decision stands.
-- Every start comes straight after a decision, with no start, step or cancel in between. If the tree
-  is still running when a tick returns, the villager has decided since its last cancel.
+- Nothing starts until every action that she no longer wants has been canceled. An action is canceled in
+  a tick only if a decision there doesn't want it, or finds it left over.
 - An action starts only beside actions in other branches of a parallel group. So two steps of a
   sequence, or two branches of a fallback, never run together.
-- An action has a turn only once each earlier line that the latest decision wants has had its own.
-- When a tick returns, each action that its last decision wanted has been started or continued in that
-  tick, and no other is running. None has had two turns, unless it's a `keep trying` whose first
-  turn failed, and none has had three.
-- A tick that returns `Running` has given some action a turn. Any other leaves nothing running.
+- Every start comes straight after a decision, with no turn or cancel in between. She also decides again
+  after a tick's last cancel, unless the tree has ended.
 - Every callback gets the villager's own id. `start` and `step` get the name on the action's line.
-- A tick ends.
 
-**A decision that finds leftovers**
-- It names only running actions that the tree no longer wants.
-- It changes nothing outside the branches that were under way, and that have now succeeded or been
-  passed over by their fallback. It begins nothing, makes up no outcome, and counts none of the work
-  of a try that had failed, outside jobs. That's about how the lines stand, and not jobs' places.
+**A tick**
+- A tick ends. If it returns `Running`, some action has had a turn. Otherwise nothing is left running.
+- An action has a turn only once each earlier line that she wants has had its own.
+- When a tick returns, each action that she wants has had a turn in it, and no other is running. No
+  action has more than one turn, or two if it's a `keep trying` and the first one fails.
+- A tree that ends stays ended for that tick. A tick begins the tree again only if the last one ended
+  it. `stop` forgets where she was.
 
-**What a decision that stands wants**
-- It wants just the actions that it has reached and that haven't ended. A running sequence is at one
-  step, with every earlier step succeeded. A running fallback is at one branch, with every earlier
-  branch failed. A running parallel group runs every branch that isn't done.
+**Leftovers**
+- When a decision finds leftovers, she cancels them and decides again, before any action has a turn and
+  before the tick returns. Finding them all is only tested.
+- Such a decision begins nothing. It only notes which steps and branches have ended, and may change the
+  places of jobs.
+
+**What she wants,** once no leftovers are found
+- A running sequence is at one step, with every earlier step succeeded. A running fallback is at one
+  branch, with every earlier branch failed. A running parallel group runs every branch that isn't done.
+  She wants just the unfinished actions that this leads to.
 - A sequence or a `parallel all` has succeeded only if all of its children have, and failed only if
   one has. A fallback has succeeded only if one has, and failed only if all have. A race has ended
   only as one of its branches did.
-- An action counts as succeeded or failed only if the engine said so, and a condition only as the
-  engine answered it. That includes those that a job has kept.
-- Each condition that still counts is asked again in each decision, unless it's in a step that's
-  already done or is before a job's place, or is an `if` that has passed. Otherwise that covers each
-  passed `while` of a running group, and every condition that rules out a more urgent branch.
-- A fallback passes over a branch only on what the conditions say in that decision, even if the branch
-  has only just failed. Each condition that the branch got past is asked again too. This leaves out
-  the conditions in jobs.
-- A group is watched just if it has a `while` and no action.
-- A decision doesn't begin a done step again, unless the step is in a branch that had failed, or in a
-  fallback's branch that fails in that decision. When such a branch is tried again, none of its earlier
-  actions counts toward its success, unless it's in a job.
+- An action counts as succeeded or failed only if the game said so, and a condition only as the game
+  answered it. That includes those that a job has kept.
 - An action's success completes every group that it finishes, before any condition is asked again.
-  Noting an action's ending changes nothing outside the branch that it ends.
-- A tick begins the tree again only if the last one ended it, and doesn't decide again once a
-  decision has ended it. `stop` forgets the villager's place.
+- Each decision asks again about every `while` that her work depends on, unless it's in a step that's
+  done or is before a job's place. A group with a `while` and no action never counts as done.
+- When a fallback passes over a branch, the conditions that led to its failure have just been asked
+  again, unless they're in a job. Its actions aren't run again, so an old success or failure can still be
+  what rules it out. That she tries the branch again when she should is only tested.
+- A step that's done stays done, unless she leaves its sequence or a branch around it fails.
+- When a branch that failed in an earlier decision is tried again, its old successes don't count,
+  unless they're in a job. For a branch that's tried again as it fails, that's only tested.
 
-**Jobs**
-- No action is started or continued while it's in a step before its job's place.
+**Jobs.** Where a job's place is, and how long it's kept, are only tested. So it isn't proved that she
+goes on from where she left off, but only that:
+- No action has a turn while it's in a step before its job's place.
 - Beginning the tree again keeps every place. `stop` forgets them all, and a new villager has none.
-- The jobs that are picked for `set_aside` are just those that have a place and aren't under way, in
-  order, and nothing in them is running. It makes no callbacks.
+- `set_aside` finds just the jobs that have a place and aren't under way, in order, and nothing in them
+  is running. It makes no callbacks. Turning them into the list that the game gets is only tested.
 
 **Keep trying**
 - Such a line never counts as failed, so no group fails and no branch is passed over on its account.
-  Noting its action's failure changes nothing about where she is, in the tree or in a job.
-- When its first turn in a tick fails, no later line has a turn while it's wanted and hasn't had its
-  second. The tick doesn't return while that's so either.
+  Its action's failure doesn't itself change where she is, in the tree or in a job.
+- If its first turn in a tick fails and she still wants it, it has a second in that tick, before any
+  later line has a turn. That she still wants it, when no condition has changed, is only tested.
 
 **Explanations** say `busy`, `finished` or `stuck` as the tree stands, and list just the running
 actions.
@@ -260,7 +257,7 @@ src/world.stet.
 ## What's only tested
 - **Where a job's place is, and when it's forgotten** other than by `stop`. So are that its guards
   before the place are asked again, that what's after the place begins afresh, even in a new try, and
-  the labels, lines and text that `set_aside` gives.
+  the list that `set_aside` gives, with its labels, lines and text.
 - **Just when a failed branch is tried again.** The proofs show that a branch which is passed over
   has an obstacle, by the latest answers. They don't show that an action's ending is remembered for
   long enough, or forgotten soon enough. So it's only tested that nothing less urgent starts while a
@@ -271,8 +268,9 @@ src/world.stet.
   ended branch, such as which of its steps are done.
 - That if no condition has changed, a `keep trying` line is still wanted after its action fails, and
   nothing is canceled or takes its place.
-- That a running action carries on when its branch is tried again and wants it at once, and that a
-  failure with no fallback above it isn't tried again.
+- That a branch which is tried again as it fails goes back to its first step, that a running action
+  carries on if the new try wants it at once, and that a failure with no fallback above it isn't tried
+  again.
 - Which child decides a parallel group when several end at once, the order of cancels, that a new
   try counts as the newest action, and that a decision asks about a condition only once.
 - An explanation's goals, reasons, passed-over branches and wording, and the action's name in an
