@@ -30,6 +30,8 @@
 11. **Set aside means idle.** A job that's set aside has nothing running, and its place belongs to that
     villager alone. Rules 3 and 4 hold for jobs too.
 12. **Keep trying.** She never turns to less urgent work just because a `keep trying` action failed.
+13. **Fetched is as good as had.** What she fetched herself is replaced when it's lost, just as if she
+    had begun with it.
 
 ## Other rules
 A tree is written here on one line, with a group's children in brackets.

@@ -121,6 +121,33 @@ fn Audit.expect_no_stale_obstacle(edit self, facts: [Bool]) {
   }
 }
 
+fn Sketch.has_action(self, id: Size) -> Bool {
+  @entries[id].part is :act or @entries[id].children.any(child => @has_action(child))
+}
+
+// Rule 13. Once a success has made an earlier branch pass, she's no worse off than if it had passed
+// from the start. So nothing that ended after that branch is an excuse.
+fn Audit.follow_success(edit self, action: Size, later_calls: [Call]) {
+  next_turn = later_calls.find_where(call => call.verb != :cancel) else return
+  sketch = @sketch
+  for id in sketch.path(action) {
+    group = sketch.entries[sketch.entries[id].parent else return]
+    if group.part is :all or (group.part is :sequence and group.children.last() != id) { return }
+    if group.part is not :fallback { continue }
+
+    passing = group.children.first_where(child => {
+      child < id
+        and not sketch.has_action(child)
+        and later_calls[..=next_turn].all(
+          call => sketch.first_look(child, call.facts) == :succeeded
+        )
+    }) else continue
+
+    needless = group.children.filter(child => passing < child <= id)
+    @endings.retain((ended, _) => not sketch.path(ended).any(above => needless.has(above)))
+  }
+}
+
 fn Sketch.is_failed_try(self, call: Call) -> Bool {
   @entries[call.action].keeps_trying and call.verb != :cancel and call.status == :failed
 }
@@ -128,7 +155,7 @@ fn Sketch.is_failed_try(self, call: Call) -> Bool {
 // Takes the calls of one tick, and checks rules 1 to 3. A failed try isn't noted as an ending, so
 // it never excuses less urgent work. That checks rule 12.
 fn Audit.follow(edit self, calls: [Call]) {
-  for call in calls {
+  for at, call in calls {
     expect @running.has(call.action) == (call.verb != :start)
     if call.verb is :start {
       expect @running.all(other => @sketch.may_overlap(other, call.action))
@@ -144,6 +171,7 @@ fn Audit.follow(edit self, calls: [Call]) {
 
     @outcomes[call.action] = call.status
     if call.verb != :cancel and call.status != :running { @endings[call.action] = call.status }
+    if call.status is :succeeded { @follow_success(call.action, calls[at + 1..]) }
   }
 
   for _, turns in calls.filter(call => call.verb != :cancel).group_by(call => call.action) {
@@ -234,6 +262,25 @@ test "in a changing world, actions end once and in order, and reasons are true" 
     villager.stop()
     audit.follow(World.take_calls(id))
     expect audit.running.is_empty()
+  }
+}
+
+// Rule 13. The tree fetches something in front of random work that needs it.
+test "what she has lost is fetched again, whatever needed it" (seed: Int) {
+  var rng = random.new(seed)
+  cause = each(Cause.endings, Cause.any_call)
+
+  for _ in 0..10 {
+    sketch = Sketch.random_errand(edit rng)
+    id = World.add(rng.below(1 << 30), facts_changed_by: cause)
+    var villager = Villager.new(id, sketch.tree()), audit = Audit { sketch }
+
+    for _ in 0..40 {
+      if rng.below(4) == 0 { World.flip_a_fact(id) }
+      status = villager.tick()
+      audit.follow(World.take_calls(id))
+      if status is not :running { audit.endings.clear() }
+    }
   }
 }
 

@@ -70,6 +70,20 @@ pub fn Sketch.random_races(edit rng: random.Rng) -> Sketch {
   sketch
 }
 
+// Returns a fallback whose urgent branch begins with a step that a guard or an `if` can stand in
+// for.
+pub fn Sketch.random_errand(edit rng: random.Rng, has_jobs: Bool = false) -> Sketch {
+  var sketch = Sketch { has_jobs }
+  top = sketch.add(edit rng, :fallback, none, 0)
+  steps = sketch.add(edit rng, :sequence, top, 1)
+  fetch = sketch.add(edit rng, :fallback, steps, 2)
+  sketch.grow(edit rng, fetch, 3, true)
+  for _ in 0..1 + rng.below(2) { sketch.grow(edit rng, fetch, 3, false) }
+  for _ in 0..1 + rng.below(2) { sketch.grow(edit rng, steps, 2, false) }
+  _ = sketch.add(edit rng, :act, top, 1)
+  sketch
+}
+
 // Returns the same tree, with about half of its `do` lines changed to `keep trying`.
 fn Sketch.with_tries(self, edit rng: random.Rng) -> Sketch {
   var sketch = copy self
