@@ -1,11 +1,7 @@
 # Notes
 
 ## Open questions
-- **How often may a `keep trying` action start again within one tick?** The ticket wants each new try on
-  the same tick, with no limit. But an action that always fails as it starts would then hang the game,
-  against rule 7, and nothing tells it apart from one that's about to work. So for now a line gets one
-  new try in a tick. If that fails as it starts, the next try is on the next tick, and she takes up
-  nothing less urgent meanwhile. Any other fixed number would do, at the cost of more futile starts.
+None.
 
 ## Rules that must always hold
 1. **Exactly once.** Every action that begins either finishes or is canceled, exactly once. Nobody
@@ -31,7 +27,8 @@
     villager alone. Rules 3 and 4 hold for jobs too.
 12. **Keep trying.** She never turns to less urgent work just because a `keep trying` action failed.
 13. **Fetched is as good as had.** What she fetched herself is replaced when it's lost, just as if she
-    had begun with it.
+    had begun with it. That takes a fallback with an earlier branch that has no action, and that would
+    pass just after the success. Otherwise she supposes that actions end as they did.
 
 ## Other rules
 A tree is written here on one line, with a group's children in brackets.
@@ -48,6 +45,9 @@ A tree is written here on one line, with a group's children in brackets.
 - A failed branch forgets how an action ended once the conditions no longer lead to that action, or a
   parallel group ends while the action's part of it is unfinished. If that makes the branch possible,
   it's tried on that tick.
+- Whether a success has made an earlier branch pass is asked once, in the next decision, even if she's
+  called away in it. The losers of a race that the success has won are canceled first. If several
+  branches would pass, the first one counts.
 - When a parallel group of either kind, begun afresh, would end on its conditions alone, before any
   action started, the conditions don't lead to its actions, whichever line comes first.
 - Whatever still runs in a sequence's step that has succeeded, or in a fallback's branch that has
@@ -99,7 +99,7 @@ A tree is written here on one line, with a group's children in brackets.
 - A guard gives a job up whether it's before or after the place. A job with no place of its own still
   makes the jobs inside it forget, when it succeeds or is given up.
 - A failed branch whose job has just forgotten its place is looked at again on that tick, from the job's
-  first step. The actions that the job had kept are supposed to end as they did.
+  first step. The actions that the job had kept are supposed to end as they did, apart from rule 13.
 - Looking at whether a failed branch could go differently can give a job up, but never completes a job
   or moves its place on. That includes looking at whether a parallel group's conditions alone end it.
 - When a parallel group fails, that decision still reaches its other branches that are under way. So a

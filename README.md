@@ -88,7 +88,7 @@ have a label for explanations, which reads best as a verb, as in `sequence: bake
 | `do NAME` | Runs an action. |
 | `keep trying NAME` | The same, but when the action fails she starts it again. See [Keep trying](#keep-trying). |
 | `if NAME`, `if not NAME` | Succeeds or fails at once. Once it has passed, its branch runs on without asking again. |
-| `while NAME`, `while not NAME` | The same, but it's checked on every tick. When it fails, so does its sequence, whose work is canceled. |
+| `while NAME`, `while not NAME` | The same, but it's checked on every tick, unless it's inside a step that's done. When it fails, so does its sequence, whose work is canceled. |
 | `sequence` | Runs its children in order, and fails when one fails. Once she has left it, it begins again from its first step. |
 | `job` | A sequence that keeps its place when she leaves it, and goes on from there. See [Jobs](#jobs). |
 | `fallback` | Runs the first child that doesn't fail, so put the most urgent first. The earlier ones are looked at again on every tick. It succeeds when one succeeds. |
@@ -108,16 +108,40 @@ the bucket is put down. It forgets how an action ended once the conditions stop 
 bucket spilled at one fire doesn't keep her from the next. In a parallel group, that's so whichever
 line the condition is on.
 
-That goes for any branch of a fallback, even its last, from the very tick in which it fails. If this
-one fails because she has lost the bucket, she fetches another at once:
+That goes for any branch of a fallback, even its last, from the very tick in which it fails. A failure
+with no fallback above it ends the tree.
+
+### Replacing what she has lost
+Put the action that gets a thing in a fallback, below the condition that it makes true. If a branch with
+these steps fails because she has lost the bucket, she fetches another at once, whether she began with
+it or fetched it herself:
 
     sequence
       fallback
         if has bucket
         do fetch bucket
+      while has bucket
       do carry water
 
-A failure with no fallback above it ends the tree.
+When an action's success completes a fallback, she looks at whether an earlier branch of it, with no
+action in it, would now pass. If so, she later judges a failed branch as if that one had passed all along,
+and forgets how the branches after it ended. The step still stays done, and a job's place and the
+explanations still count the success.
+
+- **Otherwise she still supposes that actions end as they did.** With a bare `do fetch bucket`, she
+  supposes that it would succeed and the rest fail as before, so she doesn't fetch again. It's the same if
+  `has bucket` isn't true just after the fetch.
+- **A `while` inside a done step isn't asked again.** So `while has bucket` in place of the `if` wouldn't
+  notice the loss. It takes a `while` that's a step of its own, as above, or an action that fails.
+- **In a job it takes that `while`,** as a guard, since a failure leaves the job at its place. Stolen flour
+  is bought again with these steps:
+
+      job: make bread
+        fallback
+          if has flour
+          do buy flour
+        while has flour
+        do knead
 
 ### Keep trying
 Choose `keep trying` when a failure is bad luck and another go may work, as with a spilled bucket. Keep
@@ -174,7 +198,7 @@ fail, or when the game calls `stop`.
   asked only when a decision reaches it, so it misses what comes and goes while the job is paused.
 - **A step that always fails holds the job there, until a guard gives it up.** If the flour is stolen,
   she fails to knead at every try, and never buys more. So give a job a guard for whatever would undo
-  its earlier steps.
+  its earlier steps, and write those as in [Replacing what she has lost](#replacing-what-she-has-lost).
 
 NOTES.md has the finer rules.
 
@@ -263,6 +287,7 @@ src/world.stet.
   long enough, or forgotten soon enough. So it's only tested that nothing less urgent starts while a
   branch is possible, that an old failure is forgotten once the conditions stop leading to it, and
   that a tick in which nothing has changed interrupts nothing.
+- **That what she fetched herself is replaced when it's lost.**
 - **That every leftover is found,** and so that what ended work holds never makes a villager fail,
   skip a step or lose her place. The same goes for what a decision with leftovers leaves inside an
   ended branch, such as which of its steps are done.

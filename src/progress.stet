@@ -1,6 +1,8 @@
 // Remembers a villager's place in a tree, and decides from it which actions should be running.
 // Deciding only checks conditions, so the caller can cancel the old actions before it starts any.
 
+part lapses
+
 import bitset { BitSet }
 import ./changes {
   adds_only_endings, adds_only_outcome, are_fresh, has_no_credit, is_as_answered, is_as_told,
@@ -23,7 +25,15 @@ import ./world { Status, World }
 // Has a mark for each node, which says how it stood at the last decision. A node that the decision
 // didn't reach has none, and nor has anything below it. That's how a branch is forgotten. The
 // places of its jobs are kept apart, so that they outlast it.
-pub type Progress { pub readonly marks: List<Status?>, pub readonly jobs: Jobs }
+pub type Progress {
+  pub readonly marks: List<Status?>,
+  pub readonly jobs: Jobs,
+  // The actions whose latest ending still counts, but is no longer supposed to happen again. It may
+  // have other ids too, which mean nothing.
+  lapsed: BitSet = BitSet.new(),
+  // The action that has ended since she last asked about any condition, if one has.
+  just_ended: Size? = none,
+}
 
 pub spec fn Progress.is_sound(self, tree: Tree) -> Bool {
   opaque
@@ -152,10 +162,16 @@ pub fn Progress.decide(edit self, tree: Tree, villager: Int, running: [Size]) ->
     place: replace(edit @marks, []),
     jobs: copy @jobs,
     place_jobs: replace(edit @jobs, Jobs.new()),
+    lapsed: replace(edit @lapsed, BitSet.new()),
     answers: List.filled(tree.condition_count, none),
   }
 
+  if @just_ended.take() is some(action) and decision.marks[root] == :running {
+    decision.follow_success(action)
+  }
+
   status = decision.visit(root, :onward)
+  @lapsed = replace(edit decision.lapsed, BitSet.new())
   if decision.is_waiting() {
     @marks = take decision.place
     @jobs = take decision.place_jobs
@@ -281,7 +297,11 @@ pub fn Progress.record(edit self, tree: Tree, action: Size, status: Status) {
   proof parent_runs(tree.nodes, @marks, action)
   @marks[action] = status
   proof one_mark_changes(tree.nodes, old @marks, @marks, action)
-  if status is not :succeeded { return }
+  if status is :running { return }
+
+  @lapsed.remove(action)
+  @just_ended = action
+  if status is :failed { return }
 
   var done = action
   while tree.nodes[done].parent is some(parent) {
@@ -344,6 +364,7 @@ type Decision {
   jobs: Jobs,
   // The jobs that have forgotten a place during the walk, whether their own or an inner job's.
   reset_jobs: Set<Size> = Set(),
+  lapsed: BitSet,
   answers: List<Bool?>,
   // Canceling these may change any answer. So once there are some, the walk reaches nothing new,
   // and only looks for more in the parallel branches that are under way.
@@ -454,9 +475,9 @@ pub spec fn was_in_failed_alternative(nodes: [Node], id: Int) -> Bool {
 }
 
 // A rehearsal asks whether a branch that failed could go differently now. It checks each condition
-// afresh, and supposes that each action would end as it did before. Simply running the branch again
-// would cancel the villager's other work on every tick. The other two walks are real: one goes
-// onward from the villager's place, and one begins a new try.
+// afresh, and supposes that each action would end as it did before, unless that ending has lapsed.
+// Simply running the branch again would cancel the villager's other work on every tick. The other
+// two walks are real: one goes onward from the villager's place, and one begins a new try.
 table Walk  | is_real: Bool {
   onward    | true
   new_try   | true
@@ -769,6 +790,7 @@ fn Decision.evaluate(edit self, id: Size, walk: Walk) -> Status {
 
   node = @nodes[id]
   status = match node.kind {
+    :action if walk is :rehearsal and @lapsed.has(id) => Status.running
     :action => @marks[id] else :running
     :test(test) => if @passes(test, node.name) { :succeeded } else { :failed }
     :group(group) if walk is :rehearsal and group is :parallel_all | :parallel_race => {

@@ -10,8 +10,14 @@ import ./worlds { Cause, Worlds }
 
 with World = Worlds.new()
 
-// How a branch stands, and those of its children that still count.
-type Standing { id: Size, status: Status, children: List<Standing> = [] }
+// How a branch stands, and those of its children that still count. An action's ending that's
+// forgotten counts for everything but supposing.
+type Standing {
+  id: Size,
+  status: Status,
+  children: List<Standing> = [],
+  is_forgotten: Bool = false,
+}
 
 fn Standing.child(self, id: Size) -> Standing? { @children.first_where(child => child.id == id) }
 
@@ -21,10 +27,19 @@ fn Standing.undone(self) -> Standing {
   Standing { id: @id, status: :running, children: @children.map(child => child.undone()) }
 }
 
+// Returns the standing with the endings of these actions forgotten.
+fn Standing.forgetting(self, actions: [Size]) -> Standing {
+  Standing {
+    ..self,
+    children: @children.map(child => child.forgetting(actions)),
+    is_forgotten: @is_forgotten or actions.has(@id),
+  }
+}
+
 // Returns the standing with these in place of the branches that they're about.
 fn Standing.updated(self, branches: Map<Size, Standing>) -> Standing {
   if branches.get(@id) is some(newer) { return newer }
-  Standing { id: @id, status: @status, children: @children.map(child => child.updated(branches)) }
+  Standing { ..self, children: @children.map(child => child.updated(branches)) }
 }
 
 // Returns the child that a group stops at.
@@ -85,6 +100,32 @@ fn Model.is_watched(self, id: Size) -> Bool {
 fn Model.parts_in(self, id: Size) -> List<Part> {
   entry = @sketch.entries[id]
   [entry.part] + entry.children.flat_map(child => @parts_in(child))
+}
+
+fn Model.actions_in(self, id: Size) -> List<Size> {
+  entry = @sketch.entries[id]
+  if entry.part is :act { [id] } else { entry.children.flat_map(child => @actions_in(child)) }
+}
+
+// Says how a branch would stand if it were begun afresh.
+fn Model.afresh(self, id: Size) -> Status {
+  var trial = copy @places
+  @look(id, none, true, edit trial).status
+}
+
+// Returns the actions whose endings are forgotten for this one's success. They come after a branch
+// with no action that would pass, in a fallback that the success has completed.
+fn Model.made_needless(self, standing: Standing, action: Size) -> List<Size> {
+  next = standing.children.first_where(child => @sketch.path(action).has(child.id)) else return []
+  inside = @made_needless(next, action)
+  if @sketch.entries[standing.id].part is not :fallback or standing.status is not :succeeded {
+    return inside
+  }
+
+  branches = standing.children.map(child => child.id)
+  at = branches.find_where(id => @actions_in(id).is_empty() and @afresh(id) is :succeeded)
+    else return inside
+  inside + branches[at + 1..].flat_map(id => @actions_in(id))
 }
 
 fn Model.forget_job(self, job: Size, edit places: Places) {
@@ -164,6 +205,7 @@ fn Model.look(
   }
 
   match entry.part {
+    :act if is_supposing and before?.is_forgotten == true => Standing { id, status: :running }
     :act => before else Standing { id, status: :running }
     :ask(condition, expected, _) => {
       holds = World.facts(@villager)[condition] == expected
@@ -346,11 +388,7 @@ fn Model.find_ended_in_group(self, was: Standing, edit ended: Ended) -> Standing
 // Cancels what ended steps and branches have left running, and only then says how the tree stands.
 fn Model.clear_and_decide(edit self, before: Standing) -> Standing {
   var ended = Ended { places: @places, sure_places: @places }
-  if @has_busy_done_step(before) {
-    ended.leftovers = @running.filter(action => not @wanted(before).has(action))
-  } else {
-    _ = @find_ended(0, before, edit ended)
-  }
+  _ = @find_ended(0, before, edit ended)
 
   // The search reaches more guards than `decide`, which stops at a parallel group's first failure.
   if ended.leftovers.is_empty() {
@@ -377,7 +415,14 @@ fn Model.end_action(edit self, before: Standing, action: Size, ending: Status) -
   after = @after_ending(before, action, ending, edit places)
   @note_jobs(after, edit places)
   @places = places
-  @clear_and_decide(after)
+  if @has_busy_done_step(after) { @keep_only(@wanted(after)) }
+
+  needless = @made_needless(after, action)
+  for job in places.of_job.keys() {
+    @places.of_job[job] = places.of_job[job].map(step => step.forgetting(needless))
+  }
+
+  @clear_and_decide(after.forgetting(needless))
 }
 
 fn Model.tick(edit self) -> Status {
@@ -500,15 +545,20 @@ fn Model.reasons(self, ended: Standing) -> List<Reason> {
   }
 }
 
-// Rules 3, 4, 6, 10 and 12, and the other rules in NOTES.md.
+// Rules 3, 4, 6, 10, 12 and 13, and the other rules in NOTES.md.
 test "a villager makes the same calls as the model, and gives the same reasons" (seed: Int) {
   var rng = random.new(seed)
   cause = each(Cause.endings, Cause.any_call)
   has_jobs = each(false, true)
   has_tries = each(false, true)
 
-  for _ in 0..8 {
-    sketch = Sketch.random_with(edit rng, has_jobs, has_tries)
+  for round in 0..10 {
+    sketch = if round < 8 {
+      Sketch.random_with(edit rng, has_jobs, has_tries)
+    } else {
+      Sketch.random_errand(edit rng, has_jobs)
+    }
+
     world_seed = rng.below(1 << 30)
     (real, twin) = (World.add(world_seed, cause), World.add(world_seed, cause))
     var villager = Villager.new(real, sketch.tree()), model = Model { sketch, villager: twin }
