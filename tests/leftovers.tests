@@ -169,6 +169,49 @@ test "an ended step's bucket doesn't fail or divert a parallel branch, whichever
   expect ann.calls_when(["wet"]) == "cancel water, step shout"
 }
 
+test "a parallel branch that has succeeded lets go before another asks for the bucket" {
+  errand = "sequence [fallback [if wet, do wait], if bucket is free, do carry]"
+  var ann = at_work("parallel all [{watering}, {errand}]", "start water, start wait")
+  expect ann.calls_when(["wet"]) == "cancel wait, cancel water, start carry"
+}
+
+const singing = "sequence [fallback [while not wet, while bucket is free], do sing]"
+
+test "a parallel branch that has succeeded doesn't fail another, whichever comes first" {
+  (source, first_calls) = both_ways(singing, "start sing", watering, "start water")
+  var ann = at_work(source, first_calls)
+  expect ann.calls_when(["wet"]) == "cancel water, step sing"
+}
+
+test "a race's winner lets go before the race is decided" {
+  (source, first_calls) = both_ways(singing, "start sing", watering, "start water")
+  var ann = at_work(source.replace("parallel all", "parallel race"), first_calls)
+  expect ann.calls_when(["wet"], :succeeded) == "cancel water, cancel sing"
+}
+
+test "a race that's won in a parallel branch lets go before another branch is asked" {
+  source = "parallel all [{singing}, parallel race [do wait, do water]]"
+  var ann = at_work(source, "start sing, start wait, start water")
+  World.finish("wait")
+  World.set_facts_after("wait", ["wet"])
+  expect ann.calls_when([]) == "step sing, step wait (succeeded), cancel water"
+}
+
+// This test and the next are the limit of rule 8.
+test "a step that ends together with the work that held the bucket still counts as done" {
+  step = "fallback [sequence [if wet, if not bucket is free], do wait]"
+  source = "parallel all [{watering}, sequence [{step}, do rest]]"
+  var ann = at_work(source, "start water, start wait")
+  expect ann.calls_when(["wet"]) == "cancel wait, cancel water, start rest"
+}
+
+test "a job that fails together with the work that held the bucket is still given up" {
+  job = "job [fallback [while not wet, while bucket is free], do walk, do knead]"
+  source = "parallel all [{watering}, fallback [{job}, do rest]]"
+  var ann = at_work(source, "start water, start walk (succeeded), start knead")
+  expect ann.calls_when(["wet"]) == "cancel knead, cancel water, start walk"
+}
+
 test "a parallel branch takes its next step only after the cancel, and keeps its other work" {
   errand = "parallel all [do shout, sequence [do wait, if bucket is free, do carry]]"
   var ann = at_work(

@@ -78,7 +78,7 @@ pub fn tree_of(source: Str) -> Tree {
     ],
     actions: [
       "walk", "mix", "knead", "bake", "carry", "shout", "flee", "eat", "wait", "water", "rest",
-      "fetch", "buy", "sift", "light", "beat", "hunt",
+      "fetch", "buy", "sift", "light", "beat", "hunt", "sing",
     ],
   })
 }
