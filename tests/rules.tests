@@ -451,3 +451,25 @@ test "a bucket that ended work was holding makes no difference to what follows" 
     }
   }
 }
+
+// Rule 8. Cancels change conditions here, so one that comes late changes what she does.
+test "a parallel branch lets go just as it would with a `sequence` around it" (seed: Int) {
+  var rng = random.new(seed)
+  has_jobs = each(false, true)
+  has_tries = each(false, true)
+
+  for _ in 0..10 {
+    sketch = Sketch.random_with(edit rng, has_jobs, has_tries)
+    (wrapped, wrapped_ids) = sketch.tree_with_branches_wrapped()
+    world_seed = rng.below(1 << 30)
+    ids = [World.add(world_seed, :any_call), World.add(world_seed, :any_call)]
+    var villager = Villager.new(ids[0], sketch.tree()), twin = Villager.new(ids[1], wrapped)
+
+    for _ in 0..30 {
+      for id in ids { World.flip_a_fact(id) }
+      expect villager.tick() == twin.tick()
+      expect World.take_calls(ids[0]).map(call => Call { ..call, action: wrapped_ids[call.action] })
+        == World.take_calls(ids[1])
+    }
+  }
+}

@@ -111,6 +111,23 @@ pub fn Sketch.tree_asking_for_bucket(self, before: Size) -> Tree {
   parse_tree(lines.join("\n"), Vocabulary { conditions: conditions + [bucket_is_free], actions })
 }
 
+// Returns the tree with a `sequence` around each branch of a parallel group, and the id that each of
+// the sketch's nodes has there.
+pub fn Sketch.tree_with_branches_wrapped(self) -> (Tree, List<Size>) {
+  var lines = List<Text>(), ids = List<Size>()
+  for id, entry in @entries {
+    depth = @path(id)[1..].sum(group => if @entries[group].part is :all | :race { 2 } else { 1 })
+    if entry.parent is some(group) and @entries[group].part is :all | :race {
+      lines.push(" ".repeat(depth - 1) + "sequence")
+    }
+
+    ids.push(lines.size)
+    lines.push(" ".repeat(depth) + @lines[entry.line - 1].trim())
+  }
+
+  (parse_tree(lines.join("\n"), Vocabulary { conditions, actions }), ids)
+}
+
 // A guard has no actions. Few groups would come out that way by chance.
 fn Sketch.grow(edit self, edit rng: random.Rng, parent: Size?, depth: Size, is_in_guard: Bool) {
   if @has_jobs and not is_in_guard and depth < 4 and rng.below(3) == 0 {
