@@ -17,8 +17,10 @@ None.
 6. **True reasons.** An explanation names just what the villager is doing, and the reasons that
    really decided it.
 7. **No hanging.** A tick ends, whatever the tree and the world say.
-8. **Ended work lets go.** What a villager's own ended step or failed branch still holds never makes
-   her fail, skip a step or lose her place.
+8. **Ended work lets go.** What a villager's own ended step, succeeded parallel branch or failed branch
+   still holds never makes her fail, skip a step or lose her place. The limit is work in parallel
+   branches that ends in one decision. It all counts as ended, even if what one part held is why
+   another ended, since nothing shows which was the cause.
 9. **No grudges.** A branch is never kept from another try by an action's old failure, once the
    conditions have stopped leading to that action.
 10. **A job keeps its place.** It never repeats a step before its place, and never skips one after it,
@@ -50,10 +52,10 @@ A tree is written here on one line, with a group's children in brackets.
   branches would pass, the first one counts.
 - When a parallel group of either kind, begun afresh, would end on its conditions alone, before any
   action started, the conditions don't lead to its actions, whichever line comes first.
-- Whatever still runs in a sequence's step that has succeeded, or in a fallback's branch that has
-  failed, is canceled first, however deep in it. Only then does the sequence go on, or the fallback
-  choose another branch or fail. It does so on that tick, by the conditions as those cancels left
-  them. The step stays done, and so does each group that it completes.
+- Whatever still runs in a sequence's step or a parallel branch that has succeeded, or in a fallback's
+  branch that has failed, is canceled first, however deep in it. Only then does the group go on, or
+  the fallback choose another branch or fail. It does so on that tick, by the conditions as those
+  cancels left them. The step or parallel branch stays done, and so does each group that it completes.
 - Work that hasn't ended is never canceled just to see what that would free. A step or branch ends
   when a decision reaches it and finds so. One that's interrupted from above hasn't ended. What one
   decision finds to have ended in parallel branches is canceled together, and nothing else that it

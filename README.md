@@ -95,10 +95,14 @@ have a label for explanations, which reads best as a verb, as in `sequence: bake
 | `parallel all` | Runs its children together. It succeeds when all have, and fails as soon as one fails. |
 | `parallel race` | Runs its children together, and ends as the first one to end does. A condition ends at once, so put it in a sequence around the race. |
 
-When a group ends, whatever still runs in it is canceled. If it's a sequence's step that has
-succeeded, or a fallback's branch that has failed, that comes first. So the next step or branch finds
-the bucket already put down. When the whole tree ends, the next tick begins it again. Work that was
+When a group ends, whatever still runs in it is canceled. If it's a sequence's step or a parallel branch
+that has succeeded, or a fallback's branch that has failed, that comes first. So the next step or branch
+finds the bucket already put down. When the whole tree ends, the next tick begins it again. Work that was
 interrupted begins again from its first step, unless it's a job.
+
+That has a limit. Work in two parallel branches can end at the same look at the tree, where what one
+held is why the other ended. Nothing shows which was the cause, so both count as ended, and she may skip
+a step or give up a job for a bucket that she then puts down.
 
 A branch that has failed isn't simply tried again, since that would interrupt the work below it on
 every tick. It's tried again, from its first step, when it could go differently with the conditions
@@ -208,8 +212,8 @@ error. It isn't proved that the library never panics, or that it has enough stac
 
 A *decision* is one look at the tree, which asks about conditions and picks the actions that she *wants*.
 A tick may make several. An action has a *turn* when it's started or continued. A *leftover* is an action
-that still runs in a sequence's step that has succeeded, or in a fallback's branch that has failed. What's
-said of a sequence goes for a job too.
+that still runs in a sequence's step or a parallel branch that has succeeded, or in a fallback's branch
+that has failed. What's said of a sequence goes for a job too.
 
 **Starting and canceling**
 - An action is never started while it's running, and never continued or canceled unless it's running.
@@ -289,7 +293,7 @@ src/world.stet.
   that a tick in which nothing has changed interrupts nothing.
 - **That what she fetched herself is replaced when it's lost.**
 - **That every leftover is found,** and so that what ended work holds never makes a villager fail,
-  skip a step or lose her place. The same goes for what a decision with leftovers leaves inside an
+  skip a step or lose her place, within the limit above. The same goes for what a decision with leftovers leaves inside an
   ended branch, such as which of its steps are done.
 - That if no condition has changed, a `keep trying` line is still wanted after its action fails, and
   nothing is canceled or takes its place.

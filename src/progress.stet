@@ -88,8 +88,8 @@ pub fn Progress.begin_again(edit self, tree: Tree) {
 }
 
 // Either how the whole tree stands, or the leftovers that have to be canceled before that can be
-// decided. A leftover is an action that still runs in a sequence's step that has succeeded, or in a
-// fallback's branch that has failed. What it holds mustn't decide what the villager does next.
+// decided. A leftover is an action that still runs in a step that has succeeded, or in a fallback's
+// branch that has failed. What it holds mustn't decide what the villager does next.
 pub type Verdict = stands(Status) | cancel_first(List<Size>)
 
 // Works out what the villager should be doing now, while the actions in `running` are under way. If
@@ -188,14 +188,16 @@ fn Progress.is_in_succeeded_step(self, tree: Tree, action: Size) -> Bool {
   while tree.nodes[id].parent is some(parent) {
     decreases id
 
-    if @marks[id] == :succeeded and tree.nodes[parent].kind is :group(:sequence | :job) {
-      return true
-    }
-
+    if @marks[id] == :succeeded and is_step(tree.nodes, id) { return true }
     id = parent
   }
 
   false
+}
+
+// Whether it's a step of a sequence or a job, or a parallel branch, which lets go in the same way.
+fn is_step(nodes: [Node], id: Size) -> Bool {
+  nodes[id].parent is some(parent) and nodes[parent].kind is not :group(:fallback)
 }
 
 // Returns the ids of the actions that should be running, in the tree's order.
@@ -540,15 +542,13 @@ fn Decision.visit(edit self, id: Size, walk: Walk) -> Status {
   // A branch that was under way has failed with its done steps taken as read, and so has one whose
   // job has just forgotten its place. Before a fallback passes it over, it's looked at afresh.
   was_partway = mark is not none or @reset_jobs.size > resets
-  if status is :failed and was_partway and @is_child_of(id, :fallback) {
+  if status is :failed and was_partway and @is_fallback_branch(id) {
     return @revisit_failure(id, walk)
   }
 
   // A step is done whatever its cancels change, and so is each group that it completes.
   has_just_succeeded = status is :succeeded and @place[id] == :running
-  if has_just_succeeded
-      and (@is_child_of(id, :sequence) or @is_child_of(id, :job) or @waits > waits)
-      and @is_at_work(id, walk) {
+  if has_just_succeeded and (is_step(@nodes, id) or @waits > waits) and @is_at_work(id, walk) {
     @keep_ending(id)
     @collect_leftovers(id)
   }
@@ -602,8 +602,8 @@ fn Decision.reset_job(edit self, job: Size) {
   proof pigeonhole_in_range(@reset_jobs.keys(), each => each, 0, @nodes.size)
 }
 
-fn Decision.is_child_of(self, id: Size, group: Group) -> Bool {
-  @nodes[id].parent is some(parent) and @nodes[parent].kind == :group(group)
+fn Decision.is_fallback_branch(self, id: Size) -> Bool {
+  @nodes[id].parent is some(parent) and @nodes[parent].kind is :group(:fallback)
 }
 
 // Whether an action is running in a branch. What a new try leaves over is judged when it's

@@ -184,9 +184,13 @@ test "a parallel branch that has succeeded doesn't fail another, whichever comes
 }
 
 test "a race's winner lets go before the race is decided" {
-  (source, first_calls) = both_ways(singing, "start sing", watering, "start water")
-  var ann = at_work(source.replace("parallel all", "parallel race"), first_calls)
-  expect ann.calls_when(["wet"], :succeeded) == "cancel water, cancel sing"
+  (branches, first_calls, cancels) = each(
+    ("{singing}, {watering}", "start sing, start water", "cancel water, cancel sing"),
+    ("{watering}, {singing}", "start water, start sing", "cancel sing, cancel water"),
+  )
+
+  var ann = at_work("parallel race [{branches}]", first_calls)
+  expect ann.calls_when(["wet"], :succeeded) == cancels
 }
 
 test "a race that's won in a parallel branch lets go before another branch is asked" {
@@ -207,9 +211,17 @@ test "a step that ends together with the work that held the bucket still counts 
 
 test "a job that fails together with the work that held the bucket is still given up" {
   job = "job [fallback [while not wet, while bucket is free], do walk, do knead]"
-  source = "parallel all [{watering}, fallback [{job}, do rest]]"
-  var ann = at_work(source, "start water, start walk (succeeded), start knead")
-  expect ann.calls_when(["wet"]) == "cancel knead, cancel water, start walk"
+  source = "parallel all [fallback [{job}, do rest], {watering}]"
+  var ann = at_work(source, "start walk (succeeded), start knead, start water")
+  expect ann.calls_when(["wet"]) == "cancel water, cancel knead, start walk"
+
+  // With the branches swapped, she has found the leftover before the guard would ask for the
+  // bucket.
+  ann.stop()
+  _ = World.take_calls()
+  swapped = "parallel all [{watering}, fallback [{job}, do rest]]"
+  var bo = at_work(swapped, "start water, start walk (succeeded), start knead")
+  expect bo.calls_when(["wet"]) == "cancel water, step knead"
 }
 
 test "a parallel branch takes its next step only after the cancel, and keeps its other work" {
@@ -228,7 +240,7 @@ test "a parallel branch takes its next step only after the cancel, and keeps its
 test "the first branch of a race still decides it, when it has to wait for a cancel" {
   source = "parallel race [sequence [{watering}, if fire], fallback [if wet, do wait]]"
   var ann = at_work(source, "start water, start wait")
-  expect ann.calls_when(["wet"], :failed) == "cancel water, cancel wait"
+  expect ann.calls_when(["wet"], :failed) == "cancel wait, cancel water"
 }
 
 test "a new try doesn't skip a step for a bucket that the failed one held" {

@@ -312,9 +312,13 @@ fn Model.is_child_of(self, id: Size, part: Part) -> Bool {
   @sketch.entries[id].parent is some(parent) and @sketch.entries[parent].part == part
 }
 
-// Whether it has a sequence's step that has succeeded, and in which something still runs.
+fn Model.lets_go_on_success(self, id: Size) -> Bool {
+  @is_child_of(id, :sequence) or @is_child_of(id, :all) or @is_child_of(id, :race)
+}
+
+// Whether it has a step or a parallel branch that has succeeded, and in which something still runs.
 fn Model.has_busy_done_step(self, standing: Standing) -> Bool {
-  is_done_step = standing.status is :succeeded and @is_child_of(standing.id, :sequence)
+  is_done_step = standing.status is :succeeded and @lets_go_on_success(standing.id)
   (is_done_step and not @running_in(standing.id).is_empty())
     or standing.children.any(child => @has_busy_done_step(child))
 }
@@ -350,7 +354,7 @@ fn Model.find_ended(self, id: Size, before: Standing?, edit ended: Ended) -> Sta
   }
 
   is_step_done =
-    now.status is :succeeded and (@is_child_of(id, :sequence) or ended.leftovers.size > found)
+    now.status is :succeeded and (@lets_go_on_success(id) or ended.leftovers.size > found)
   if is_step_done and not at_work.is_empty() {
     @note_ending(now, edit ended)
     ended.leftovers.extend(at_work)

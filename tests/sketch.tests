@@ -111,8 +111,8 @@ pub fn Sketch.tree_asking_for_bucket(self, before: Size) -> Tree {
   parse_tree(lines.join("\n"), Vocabulary { conditions: conditions + [bucket_is_free], actions })
 }
 
-// Returns the tree with a `sequence` around each branch of a parallel group, and the id that each of
-// the sketch's nodes has there.
+// Returns the tree with a `sequence` around each branch of a parallel group, and the id that each
+// of the sketch's nodes has there.
 pub fn Sketch.tree_with_branches_wrapped(self) -> (Tree, List<Size>) {
   var lines = List<Text>(), ids = List<Size>()
   for id, entry in @entries {
