@@ -195,6 +195,69 @@ test "an `if` in a guard stays passed, after an interruption or a failure" {
   expect ann.aside() == ""
 }
 
+const fresh_order = "sequence [if order, while fresh]"
+
+test "an `if` in a guard after the place stays passed, until the job is given up" {
+  var ann = unless_fire("job [do buy, {fresh_order}, do knead], do rest")
+  expect ann.calls_when(["order", "fresh"]) == "start buy, start knead"
+  expect ann.calls_when(["fresh"]) == "step knead"
+  expect ann.calls_when(["fire", "fresh"]) == "cancel knead, start carry"
+  expect ann.aside() == "the job on line 5, from line 7"
+  expect ann.calls_when(["fresh"]) == "cancel carry, start knead"
+  expect ann.explain()
+    .text()
+    .contains(`because "buy" succeeded, "order" was true, "fresh" was true`)
+  expect ann.calls_when([]) == "cancel knead, start rest"
+  expect ann.aside() == ""
+  expect ann.calls_when(["fresh"]) == "step rest"
+  expect ann.calls_when(["order", "fresh"]) == "cancel rest, start buy, start knead"
+}
+
+test "it stays passed when a later step fails" {
+  var ann = villager_of("fallback [job [do buy, {fresh_order}, do knead], do rest]")
+  _ = ann.calls_when(["order", "fresh"])
+  World.spoil("knead")
+  expect ann.calls_when(["fresh"]) == "step knead, start rest"
+  expect ann.aside() == "the job on line 2, from line 4"
+}
+
+test "it stays passed while an earlier step after the place is done again" {
+  var ann =
+    unless_fire("job [do buy, fallback [if hot, do light], {fresh_order}, do bake], do rest")
+  expect ann.calls_when(["hot", "order", "fresh"]) == "start buy, start bake"
+  _ = ann.calls_when(["fire"])
+  expect ann.calls_when([]) == "cancel carry, start light"
+  World.finish("light")
+  expect ann.calls_when(["fresh"]) == "step light, start bake"
+}
+
+test "a guard that she had passed isn't asked again until the step before it has let go" {
+  guard = "sequence [if order, fallback [while not wet, while bucket is free]]"
+  var ann = unless_fire("job [do buy, fallback [if hot, do water], {guard}, do bake], do rest")
+  expect ann.calls_when(["hot", "order"]) == "start buy, start bake"
+  _ = ann.calls_when(["fire"])
+  expect ann.calls_when([]) == "cancel carry, start water"
+  expect ann.calls_when(["hot", "wet"]) == "cancel water, start bake"
+}
+
+test "an `or` after the place forgets a passed `if` once an earlier line takes over" {
+  var ann = unless_fire("job [do buy, fallback [while hot, if order], do bake], do rest")
+  _ = ann.calls_when(["order"])
+  _ = ann.calls_when(["fire"])
+  expect ann.calls_when([]) == "cancel carry, start bake"
+  expect ann.calls_when(["hot"]) == "step bake"
+  _ = ann.calls_when(["fire"])
+  expect ann.calls_when([]) == "cancel carry, start rest"
+  expect ann.aside() == ""
+}
+
+test "a job with no place asks a guard's `if` again" {
+  var ann = unless_fire("job [{fresh_order}, do knead], do rest")
+  _ = ann.calls_when(["order", "fresh"])
+  _ = ann.calls_when(["fire", "fresh"])
+  expect ann.calls_when(["fresh"]) == "cancel carry, start rest"
+}
+
 test "an `if` before a job's place doesn't make a failed parallel group forget" {
   first = each("if order", "sequence [if order, while not spoiled]")
   var ann = villager_of("fallback [parallel all [job [{first}, do buy, do knead]], do rest]")

@@ -74,7 +74,7 @@ pub fn tree_of(source: Str) -> Tree {
   parse_tree(source, Vocabulary {
     conditions: [
       "fire", "wolf", "hungry", "bucket", "daytime", "wet", "dry", "has bucket", "bucket is free",
-      "order", "day", "spoiled", "hot", "has flour",
+      "order", "day", "spoiled", "hot", "has flour", "fresh",
     ],
     actions: [
       "walk", "mix", "knead", "bake", "carry", "shout", "flee", "eat", "wait", "water", "rest",
