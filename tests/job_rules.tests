@@ -101,3 +101,32 @@ test "a job does each step once and in order, until it ends or is given up" (see
     }
   }
 }
+
+// One twin's guard comes just after the action that gives the job a place, and the other's just
+// before. They're compared from a tick in which both pass it, until either begins the job again.
+test "a guard that has passed is the same before the place as after it" (seed: Int) {
+  var rng = random.new(seed)
+
+  for _ in 0..20 {
+    (sketch, job) = Sketch.random_guarded_job(edit rng)
+    [first, _, work, ..] = sketch.entries[job].children else panic("it has three steps or more")
+    (guard_first, moved_ids) = sketch.tree_moving(first, before: work)
+    world_seed = rng.below(1 << 30)
+    ids = [World.add(world_seed, :nothing), World.add(world_seed, :nothing)]
+    World.set_sure_action(ids[0], first)
+    World.set_sure_action(ids[1], moved_ids[first])
+    var villager = Villager.new(ids[0], sketch.tree()), twin = Villager.new(ids[1], guard_first)
+
+    for tick in 0..30 {
+      for id in ids { World.flip_a_fact(id) }
+      statuses = (villager.tick(), twin.tick())
+      calls = World.take_calls(ids[0]).map(call => Call { ..call, action: moved_ids[call.action] })
+      twin_calls = World.take_calls(ids[1])
+      beginnings = (calls + twin_calls).count(call => call.action == moved_ids[first])
+      if beginnings != if tick == 0 { 2 } else { 0 } { break }
+
+      expect statuses.0 == statuses.1 and calls == twin_calls
+      expect villager.set_aside().size == twin.set_aside().size
+    }
+  }
+}

@@ -84,6 +84,23 @@ pub fn Sketch.random_errand(edit rng: random.Rng, has_jobs: Bool = false) -> Ske
   sketch
 }
 
+// Returns a tree with a job that can be interrupted, and the job. Its steps are an action, a guard
+// and then any work.
+pub fn Sketch.random_guarded_job(edit rng: random.Rng) -> (Sketch, Size) {
+  loop {
+    var sketch = Sketch { has_jobs: true }
+    top = sketch.add(edit rng, :fallback, none, 0)
+    sketch.grow_action(edit rng, top, 1)
+    job = sketch.add(edit rng, :sequence, top, 1)
+    _ = sketch.add(edit rng, :act, job, 2)
+    sketch.grow(edit rng, job, 2, true)
+    is_guard = sketch.entries[job..].any(entry => entry.part is :ask(_, _, true))
+    for _ in 0..1 + rng.below(2) { sketch.grow(edit rng, job, 2, false) }
+    _ = sketch.add(edit rng, :act, top, 1)
+    if is_guard and sketch.entries[job].is_job { return (sketch, job) }
+  }
+}
+
 // Returns the same tree, with about half of its `do` lines changed to `keep trying`.
 fn Sketch.with_tries(self, edit rng: random.Rng) -> Sketch {
   var sketch = copy self
@@ -124,6 +141,19 @@ pub fn Sketch.tree_with_branches_wrapped(self) -> (Tree, List<Size>) {
     ids.push(lines.size)
     lines.push(" ".repeat(depth) + @lines[entry.line - 1].trim())
   }
+
+  (parse_tree(lines.join("\n"), Vocabulary { conditions, actions }), ids)
+}
+
+// Returns the tree with an action or a condition moved down to just before another node, and the
+// id that each of the sketch's nodes has there.
+pub fn Sketch.tree_moving(self, leaf: Size, before: Size) -> (Tree, List<Size>) {
+  var lines = @entries.map(entry => @lines[entry.line - 1])
+  line = lines.remove(leaf)
+  lines.insert(before - 1, line)
+  ids: List<Size> = List.filled_by(lines.size, id => {
+    if id == leaf { before - 1 } else if leaf < id < before { id - 1 } else { id }
+  })
 
   (parse_tree(lines.join("\n"), Vocabulary { conditions, actions }), ids)
 }

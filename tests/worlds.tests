@@ -22,6 +22,8 @@ type Surroundings {
   // The actions that hold the bucket while they run, and those of them that are running.
   bucket_users: List<Size> = [],
   bucket_holders: List<Size> = [],
+  // An action that always succeeds as it starts.
+  sure_action: Size? = none,
 }
 
 fn Surroundings.flip_a_fact(edit self) {
@@ -31,6 +33,7 @@ fn Surroundings.flip_a_fact(edit self) {
 
 fn Surroundings.answer(edit self, verb: Verb, action: Action) -> Status {
   status: Status = match if @is_calm { 9 } else { @rng.below(10) } {
+    _ if @sure_action == action.id => :succeeded
     0..=1 => :succeeded
     2 => :failed
     else => :running
@@ -97,6 +100,10 @@ pub fn Worlds.set_calm(edit self, villager: Int, is_calm: Bool) {
 
 pub fn Worlds.set_bucket_users(edit self, villager: Int, take actions: List<Size>) {
   @of_villager[villager].bucket_users = actions
+}
+
+pub fn Worlds.set_sure_action(edit self, villager: Int, action: Size) {
+  @of_villager[villager].sure_action = action
 }
 
 pub fn Worlds.take_calls(edit self, villager: Int) -> List<Call> {
