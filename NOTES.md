@@ -94,8 +94,10 @@ A tree is written here on one line, with a group's children in brackets.
   that step. One in a branch that went on to fail, or that lost a race, didn't help.
 - A step that ends with a condition isn't complete until a decision has passed that condition. If she's
   called away just as its action succeeds, the whole step is done again.
-- A passed `if` inside a guard stays passed when its job resumes. So
-  `job [sequence [if order, while fresh], do buy, do knead]` is given up only by `fresh`.
+- While a job has a place, a passed `if` inside a guard stays passed, on either side of the place,
+  unless an "or" forgets it. So `job [do buy, sequence [if order, while fresh], do knead]` is given up
+  only by `fresh`, once she has passed the guard. Looking at whether a failed branch could go
+  differently doesn't count as passing it for the first time.
 - `set_aside` lists an inner job whose outer step was completed without it, until the outer job forgets
   its place, though she can't go back to it.
 - A guard gives a job up whether it's before or after the place. A job with no place of its own still

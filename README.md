@@ -188,7 +188,8 @@ Choose a `job` when its steps leave something that lasts, such as flour that's b
 A job's *place* is just after its last step that an action's success helped to complete. It keeps that
 when she's interrupted, when a group around it ends, when it fails and when the tree begins again. When
 she comes back, the steps before the place stay done, passed `if` lines too, and explanations still give
-them as reasons. Everything after it begins afresh, though a job in there has its own place. A failed
+them as reasons. An `if` that has passed in one of its guards stays passed too, even after the place.
+Everything else after it begins afresh, though a job in there has its own place. A failed
 branch is judged and tried again with each job at its place.
 
 A job forgets its place, and so does every job inside it, when it succeeds, when a guard is found to
@@ -284,8 +285,8 @@ src/world.stet.
 
 ## What's only tested
 - **Where a job's place is, and when it's forgotten** other than by `stop`. So are that its guards
-  before the place are asked again, that what's after the place begins afresh, even in a new try, and
-  the list that `set_aside` gives, with its labels, lines and text.
+  before the place are asked again, that a guard's passed `if` stays passed, that all else after the
+  place begins afresh, even in a new try, and the list that `set_aside` gives, with its labels, lines and text.
 - **Just when a failed branch is tried again.** The proofs show that a branch which is passed over
   has an obstacle, by the latest answers. They don't show that an action's ending is remembered for
   long enough, or forgotten soon enough. So it's only tested that nothing less urgent starts while a

@@ -34,7 +34,7 @@ pub fn set_aside(tree: Tree, progress: Progress) -> List<SetAsideJob> {
 
   progress.jobs_set_aside(tree).map(id => {
     job = tree.nodes[id]
-    next = progress.jobs.next_step(job) else panic("a job that's set aside has a place")
+    next = progress.jobs.next_step(tree.nodes, job) else panic("a job that's set aside has a place")
     SetAsideJob { label: job.name, line: job.line, next_line: tree.nodes[next].line }
   })
 }

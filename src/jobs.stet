@@ -5,8 +5,9 @@ import ./marks { are_settled, are_sound, copy_is_settled, copy_is_sound, differ_
 import ./tree { Node, Nodes, is_in_job, is_nested }
 import ./world { Status }
 
-// Has each step that's before its job's place, with the marks of its branch. A step has its own
-// copy of those, since a job inside it may have a place too.
+// Has each step that's before its job's place, and each guard after it that has passed, with the
+// marks of its branch. A step has its own copy of those, since a job inside it may have a place
+// too.
 pub type Jobs { kept: Map<Size, List<Status?>> = Map() }
 
 // Whether each kept step is in a job, and has the marks of one that has succeeded.
@@ -92,28 +93,39 @@ pub fn Jobs.has_success(self, step: Size, id: Size) -> Bool {
   @kept.get(step) is some(marks) and marks[id - step] == :succeeded
 }
 
-pub spec fn Jobs.has_place(self, job: Node) -> Bool {
-  job.children.first() is some(first)
-    and @is_kept(first)
+// Whether a job has kept every step up to this one, which isn't a guard.
+pub spec fn Jobs.is_before_place(self, nodes: [Node], job: Node, at: Int) -> Bool {
+  job.children.get(at) is some(step)
+    and nodes.get(step) is some(node)
+    and not node.is_watched
+    and every earlier in 0..=at { @is_kept(job.children[earlier]) }
+}
+
+pub spec fn Jobs.has_place(self, nodes: [Node], job: Node) -> Bool {
+  (any at in 0..job.children.size { @is_before_place(nodes, job, at) })
     and any step in job.children { not @is_kept(step) }
 }
 
-pub spec fn Jobs.resumes_at(self, job: Node, next: Size) -> Bool {
-  not @is_kept(next) and any at, step in job.children {
-    step == next and every earlier in 0..at { @is_kept(job.children[earlier]) }
+pub spec fn Jobs.resumes_at(self, nodes: [Node], job: Node, next: Size) -> Bool {
+  any at, step in job.children {
+    step == next
+      and @is_before_place(nodes, job, at - 1)
+      and every later in at..job.children.size { not @is_before_place(nodes, job, later) }
   }
 }
 
 // Returns the first step after a job's place, if it has one.
-pub fn Jobs.next_step(self, job: Node) -> Size? {
-  claim (result is not none) == @has_place(job)
-  claim if result is some(next) { @resumes_at(job, next) }
+pub fn Jobs.next_step(self, nodes: [Node], job: Node) -> Size? {
+  claim (result is not none) == @has_place(nodes, job)
+  claim if result is some(next) { @resumes_at(nodes, job, next) }
 
-  if not @is_kept(try job.children.first()) { return none }
-  job.children.first_where(step => not @is_kept(step))
+  kept = try job.children.find_where(step => not @is_kept(step))
+  last = try job.children[..kept].find_last_where(step => not nodes[step].is_watched)
+  job.children[last + 1]
 }
 
-// Puts a job's place just after its last step that an action's success helped to complete.
+// Puts a job's place just after its last step that an action's success helped to complete. If it
+// has one, it also keeps the guards that have passed after it.
 pub fn Jobs.advance(edit self, nodes: Nodes, marks: [Status?], job: Size) {
   proved require is_nested(nodes) and marks.size == nodes.size and @is_sound(nodes)
   proved require job < nodes.size and nodes[job].kind is :group(:job)
@@ -127,11 +139,11 @@ pub fn Jobs.advance(edit self, nodes: Nodes, marks: [Status?], job: Size) {
   done = steps.find_where(step => marks[step] != :succeeded) else steps.size
   last = steps[..done].find_last_where(step => took_action(nodes, marks, step)) else return
 
-  for step in steps[..last + 1] {
+  for at, step in steps[..done] {
     invariant @is_sound(nodes) and @adds_only(old self, marks, job + 1, nodes[job].end)
 
     // Of the steps that are kept already, only a guard can have changed.
-    if nodes[step].is_watched or not @is_kept(step) { @keep(nodes, marks, step) }
+    if nodes[step].is_watched or (at <= last and not @is_kept(step)) { @keep(nodes, marks, step) }
   }
 }
 

@@ -242,7 +242,7 @@ pub fn Progress.jobs_set_aside(self, tree: Tree) -> List<Size> {
     result.has(id)
       == (tree.nodes.get(id) is some(node)
         and node.kind is :group(:job)
-        and @jobs.has_place(node)
+        and @jobs.has_place(tree.nodes, node)
         and @marks[id] != :running)
   }
 
@@ -256,7 +256,7 @@ pub fn Progress.jobs_set_aside(self, tree: Tree) -> List<Size> {
   var idle = List<Size>()
   for id, node in tree.nodes {
     if node.kind is not :group(:job) or @marks[id] == :running { continue }
-    if @jobs.next_step(node) is not none { idle.push(id) }
+    if @jobs.next_step(tree.nodes, node) is not none { idle.push(id) }
   }
 
   idle
@@ -442,7 +442,7 @@ spec fn Decision.keeps_fresh(self, before: Decision, top: Int, end: Int, is_real
 }
 
 // Whether a node may run, which a step with an action may not while it's before its job's place.
-spec fn Decision.is_open(self, id: Size) -> Bool {
+fn Decision.is_open(self, id: Size) -> Bool {
   id < @nodes.size and (@nodes[id].is_watched or not @jobs.is_kept(id))
 }
 
@@ -518,8 +518,11 @@ fn Decision.visit(edit self, id: Size, walk: Walk) -> Status {
     nothing_below(@nodes, @marks, id, below)
   }
 
-  // A job that's under way has the marks of its kept steps already.
+  // Once it's waiting, it reaches nothing new. That includes a guard that a job has kept.
   mark = @marks[id]
+  if mark is none and walk is :onward and @is_waiting() and @is_open(id) { return @wait_at(id) }
+
+  // A job that's under way has the marks of the steps before its place already.
   if @jobs.is_kept(id) and (walk is :rehearsal or mark is none | some(:failed)) {
     return @recall(id)
   }
@@ -528,7 +531,6 @@ fn Decision.visit(edit self, id: Size, walk: Walk) -> Status {
 
   if mark == :succeeded and not @nodes[id].is_watched { return :succeeded }
   if mark == :failed { return @revisit_failure(id, walk) }
-  if mark is none and walk is :onward and @is_waiting() { return @wait_at(id) }
 
   waits = @waits
   resets = @reset_jobs.size
@@ -556,8 +558,8 @@ fn Decision.visit(edit self, id: Size, walk: Walk) -> Status {
   status
 }
 
-// Takes a step that's before its job's place as done, as if the villager had never left. So a guard
-// is asked as it would be on any tick, even in a rehearsal, and an `if` in it stays passed.
+// Takes a step that its job has kept as done, as if the villager had never left. So a guard is
+// asked as it would be on any tick, even in a rehearsal, and an `if` in it stays passed.
 fn Decision.recall(edit self, step: Size) -> Status {
   proved require step < @nodes.size and @jobs.is_kept(step)
   claim @follows(old self, step, @nodes[step].end)

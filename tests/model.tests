@@ -71,15 +71,20 @@ fn group_standing(id: Size, part: Part, children: [Standing]) -> Standing {
   Standing { id, status, children }
 }
 
-// For each job that has a place, how the steps before it stand.
+// A job's place is how the steps before it stand, and how the guards after it stood when they last
+// passed.
+type Place { before: List<Standing>, later_guards: List<Standing> }
+
 type Places {
-  of_job: Map<Size, List<Standing>> = Map(),
+  of_job: Map<Size, Place> = Map(),
   // The jobs whose guards have failed in a look that isn't over yet.
   given_up: List<Size> = [],
 }
 
 fn Places.kept(self, job: Size, step: Size) -> Standing? {
-  (try @of_job.get(job)).first_where(kept => kept.id == step)
+  place = try @of_job.get(job)
+  place.before.first_where(kept => kept.id == step)
+    else place.later_guards.first_where(kept => kept.id == step)
 }
 
 type Model {
@@ -148,7 +153,17 @@ fn Model.note_job(self, job: Standing, is_supposing: Bool, edit places: Places) 
       and (not is_supposing or places.kept(job.id, step.id) is not none)
   })
 
-  if last is some(at) { places.of_job[job.id] = copy job.children[..at + 1] }
+  at = last else return
+  passed = job.children[at + 1..].filter(step => {
+    @is_watched(step.id)
+      and step.status is :succeeded
+      and (not is_supposing or places.kept(job.id, step.id) is not none)
+  })
+
+  unreached = @sketch.entries[job.id].children
+    .filter(step => job.child(step)?.status != :succeeded)
+    .filter_map(step => copy places.kept(job.id, step))
+  places.of_job[job.id] = Place { before: job.children[..at + 1], later_guards: passed + unreached }
 }
 
 // Notes each job that's under way.
@@ -299,8 +314,8 @@ type Ended {
 fn Model.note_ending(self, branch: Standing, edit ended: Ended) {
   ended.branches[branch.id] = branch
   @forget_job(branch.id, edit ended.sure_places)
-  for job, steps in ended.places.of_job {
-    if @sketch.path(job).has(branch.id) { ended.sure_places.of_job[job] = steps }
+  for job, place in ended.places.of_job {
+    if @sketch.path(job).has(branch.id) { ended.sure_places.of_job[job] = place }
   }
 }
 
@@ -376,7 +391,9 @@ fn Model.find_ended_in_group(self, was: Standing, edit ended: Ended) -> Standing
       if was.child(child)?.status != :running { continue }
     }
 
-    match @find_ended(child, was.child(child), edit ended) {
+    // A guard that she has only now come back to stands as it last did.
+    kept = if ended.leftovers.is_empty() { copy ended.places.kept(was.id, child) } else { none }
+    match @find_ended(child, was.child(child) else kept, edit ended) {
       some(now) => children.push(now)
       none if is_parallel => is_undecided = true
       none => return none
@@ -423,7 +440,7 @@ fn Model.end_action(edit self, before: Standing, action: Size, ending: Status) -
 
   needless = @made_needless(after, action)
   for job in places.of_job.keys() {
-    @places.of_job[job] = places.of_job[job].map(step => step.forgetting(needless))
+    @places.of_job[job].before = places.of_job[job].before.map(step => step.forgetting(needless))
   }
 
   @clear_and_decide(after.forgetting(needless))
@@ -494,7 +511,7 @@ fn Model.set_aside(self) -> List<SetAsideJob> {
     .filter(job => not (@top is some(top) and top.is_under_way(job)))
     .map(job => {
       entry = @sketch.entries[job]
-      next = entry.children[@places.of_job[job].size]
+      next = entry.children[@places.of_job[job].before.size]
       SetAsideJob { label: entry.name, line: entry.line, next_line: @sketch.entries[next].line }
     })
 }
@@ -556,11 +573,11 @@ test "a villager makes the same calls as the model, and gives the same reasons" 
   has_jobs = each(false, true)
   has_tries = each(false, true)
 
-  for round in 0..10 {
-    sketch = if round < 8 {
-      Sketch.random_with(edit rng, has_jobs, has_tries)
-    } else {
-      Sketch.random_errand(edit rng, has_jobs)
+  for round in 0..11 {
+    sketch = match round {
+      0..=7 => Sketch.random_with(edit rng, has_jobs, has_tries)
+      8..=9 => Sketch.random_errand(edit rng, has_jobs)
+      else => Sketch.random_guarded_job(edit rng).0
     }
 
     world_seed = rng.below(1 << 30)
