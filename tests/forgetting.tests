@@ -1,6 +1,6 @@
 // When a failed branch forgets how the actions in a parallel group ended.
 
-import /src/world { World }
+import /src/world { Status, World }
 import /villagers { Villager }
 import ./stage { Stage, bracketed }
 
@@ -80,4 +80,107 @@ test "a bucket that the failed group held itself doesn't make it forget" {
   World.spoil("wait")
   expect ann.calls_when([]) == "step wait (failed), cancel water, start knead"
   expect ann.calls_when([]) == "step knead"
+}
+
+// Returns a group of these branches, with one more in any position.
+fn with_line_anywhere(group: Str, branches: [Str], line: Str) -> Text {
+  var lines = branches.map(branch => copy branch)
+  lines.insert(each(0..=branches.size), line)
+  "{group} [{lines.join(", ")}]"
+}
+
+// Ticks, when `bake` fails and makes smoke, which clears if `stoke` is canceled.
+fn Villager.calls_as_baking_fails(edit self, status: Status = :running) -> Text {
+  World.spoil("bake")
+  World.set_facts_after("bake", ["smoky"])
+  World.set_facts_after("stoke", [])
+  expect @tick() == status
+  World.take_calls()
+}
+
+test "a failure that makes a `while` false is forgotten, whichever line that's on" {
+  guard = each("while not smoky", "sequence [if bucket is free, while not smoky]")
+  var ann = kneading_unless(with_line_anywhere("parallel all", ["do bake", "do stoke"], guard))
+  expect ann.calls_when([]) == "start bake, start stoke"
+  expect ann.calls_as_baking_fails() == "step bake (failed), cancel stoke, start stoke"
+  expect ann.calls_when([]) == "start bake, step stoke"
+
+  // The next failure makes no smoke.
+  World.spoil("bake")
+  expect ann.calls_when([]) == "step bake (failed), cancel stoke, start knead"
+  expect ann.calls_when([]) == "step knead"
+}
+
+test "it's forgotten when the `while` is in a branch with work of its own, in either kind of group" {
+  group = each("parallel all", "parallel race")
+  branch = each(
+    "sequence [while not smoky, do stoke]",
+    "fallback [sequence [while not smoky, do stoke]]",
+    "parallel all [do stoke, while not smoky]",
+  )
+
+  var ann = kneading_unless("{group} [do bake, {branch}]")
+  expect ann.calls_when([]) == "start bake, start stoke"
+  expect ann.calls_as_baking_fails() == "step bake (failed), cancel stoke, start stoke"
+  expect ann.calls_when([]) == "start bake, step stoke"
+}
+
+test "it's forgotten when the cancel that mends the `while` comes before the group fails" {
+  branches = ["do bake"[..], "fallback [if smoky, do stoke]"]
+  var ann = kneading_unless(with_line_anywhere("parallel all", branches, "while not smoky"))
+  _ = ann.calls_when([])
+  expect ann.calls_as_baking_fails() == "step bake (failed), cancel stoke, start stoke"
+}
+
+test "it's forgotten when the `while` is a guard before a job's place" {
+  var ann = kneading_unless("parallel all [do bake, job [do buy, while not smoky, do stoke]]")
+  World.finish("buy")
+  _ = ann.calls_when([])
+  expect ann.calls_as_baking_fails() == "step bake (failed), cancel stoke, start buy"
+  expect ann.calls_when([]) == "start bake, step buy"
+}
+
+test "the group's earlier failures are forgotten with it" {
+  branches = ["fallback [do mix, do bake]"[..], "do stoke"]
+  var ann = kneading_unless(with_line_anywhere("parallel all", branches, "while not smoky"))
+  World.spoil("mix")
+  expect ann.calls_when([]) == "start mix (failed), start bake, start stoke"
+  expect ann.calls_as_baking_fails() == "step bake (failed), cancel stoke, start mix, start stoke"
+}
+
+test "a `while` that the decision wouldn't ask, or that wouldn't end the group afresh, is no help" {
+  branch = each(
+    "sequence [do walk, while not smoky, do stoke]",
+    "sequence [sequence [while not smoky, do walk], do stoke]",
+    "sequence [do walk, fallback [while not smoky, while not wolf], do stoke]",
+  )
+
+  var ann = kneading_unless("parallel all [do bake, {branch}]")
+  World.finish("walk")
+  _ = ann.calls_when([])
+  expect ann.calls_as_baking_fails() == "step bake (failed), cancel stoke, start knead"
+  expect ann.calls_when([]) == "step knead"
+}
+
+test "an `if` that has passed is no help either, whichever line it's on" {
+  line = each(
+    "if bucket is free",
+    "sequence [if bucket is free, while not wolf]",
+    "sequence [fallback [while not smoky, while not wolf], if bucket is free]",
+  )
+
+  var ann = kneading_unless(with_line_anywhere("parallel all", ["do bake", "do water"], line))
+  _ = ann.calls_when([])
+  World.set_facts_after("water", [])
+  expect ann.calls_as_baking_fails() == "step bake (failed), cancel water, start knead"
+  expect ann.calls_when([]) == "step knead"
+}
+
+test "a failure that's forgotten still ends a tree with no fallback above it" {
+  branch =
+    each("sequence [while not smoky, do stoke]", "fallback [sequence [while not smoky, do stoke]]")
+  var ann = Villager.new(1, bracketed("parallel all [do bake, {branch}]"))
+  _ = ann.calls_when([])
+  expect ann.calls_as_baking_fails(:failed) == "step bake (failed), cancel stoke"
+  expect ann.explain().text() == `nothing is possible: "bake" failed`
 }

@@ -74,11 +74,11 @@ pub fn tree_of(source: Str) -> Tree {
   parse_tree(source, Vocabulary {
     conditions: [
       "fire", "wolf", "hungry", "bucket", "daytime", "wet", "dry", "has bucket", "bucket is free",
-      "order", "day", "spoiled", "hot", "has flour", "fresh",
+      "order", "day", "spoiled", "hot", "has flour", "fresh", "smoky",
     ],
     actions: [
       "walk", "mix", "knead", "bake", "carry", "shout", "flee", "eat", "wait", "water", "rest",
-      "fetch", "buy", "sift", "light", "beat", "hunt", "sing",
+      "fetch", "buy", "sift", "light", "beat", "hunt", "sing", "stoke",
     ],
   })
 }
