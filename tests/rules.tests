@@ -5,7 +5,7 @@ import random
 import /src/explanation { Explanation }
 import /src/world { Status, World }
 import /villagers { Villager }
-import ./sketch { Sketch, conditions }
+import ./sketch { Sketch, clean_air, conditions }
 import ./worlds { Call, Cause, Worlds }
 
 with World = Worlds.new()
@@ -469,6 +469,31 @@ test "a parallel branch lets go just as it would with a `sequence` around it" (s
       for id in ids { World.flip_a_fact(id) }
       expect villager.tick() == twin.tick()
       expect World.take_calls(ids[0]).map(call => Call { ..call, action: wrapped_ids[call.action] })
+        == World.take_calls(ids[1])
+    }
+  }
+}
+
+// Rule 9. One twin's `while` is her group's first line, and the other's is any later one. Each
+// failure makes it false, until a cancel or the next tick.
+test "where a parallel group's `while` is written makes no difference after a failure" (seed: Int) {
+  var rng = random.new(seed)
+  has_jobs = each(false, true)
+
+  for _ in 0..10 {
+    (sketch, group) = Sketch.random_smoky_group(edit rng, has_jobs)
+    lines = sketch.entries[group].children
+    before = lines.get(2 + rng.below(lines.size - 1)) else sketch.entries.size - 1
+    (moved, moved_ids) = sketch.tree_moving(lines[0], before)
+    world_seed = rng.below(1 << 30)
+    ids = [World.add(world_seed, :smoke), World.add(world_seed, :smoke)]
+    var villager = Villager.new(ids[0], sketch.tree()), twin = Villager.new(ids[1], moved)
+
+    for _ in 0..30 {
+      facts = List.filled_by(conditions.size, at => at == clean_air or rng.below(4) > 0)
+      for id in ids { World.set_facts(id, facts) }
+      expect villager.tick() == twin.tick()
+      expect World.take_calls(ids[0]).map(call => Call { ..call, action: moved_ids[call.action] })
         == World.take_calls(ids[1])
     }
   }

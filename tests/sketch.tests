@@ -8,6 +8,9 @@ pub const conditions: List<Text> = ["0", "1", "2"]
 
 pub const bucket_is_free = "bucket is free"
 
+// The condition that a failure makes false and a cancel makes true, in a world with smoke.
+pub const clean_air = 1
+
 const actions: List<Text> = ["dig", "sow", "reap"]
 
 pub type Part =
@@ -99,6 +102,18 @@ pub fn Sketch.random_guarded_job(edit rng: random.Rng) -> (Sketch, Size) {
     _ = sketch.add(edit rng, :act, top, 1)
     if is_guard and sketch.entries[job].is_job { return (sketch, job) }
   }
+}
+
+// Returns a fallback whose urgent branch is a `parallel all`, and that group. Its first line is a
+// `while` on the `clean_air` condition.
+pub fn Sketch.random_smoky_group(edit rng: random.Rng, has_jobs: Bool) -> (Sketch, Size) {
+  var sketch = Sketch { has_jobs }
+  top = sketch.add(edit rng, :fallback, none, 0)
+  group = sketch.add(edit rng, :all, top, 1)
+  _ = sketch.add(edit rng, :ask(clean_air, true, true), group, 2)
+  for _ in 0..2 + rng.below(2) { sketch.grow(edit rng, group, 2, false) }
+  _ = sketch.add(edit rng, :act, top, 1)
+  (sketch, group)
 }
 
 // Returns the same tree, with about half of its `do` lines changed to `keep trying`.

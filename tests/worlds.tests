@@ -2,7 +2,7 @@
 
 import random
 import /src/world { Action, Status, World }
-import ./sketch { bucket_is_free, conditions }
+import ./sketch { bucket_is_free, clean_air, conditions }
 
 pub type Verb = start | step | cancel
 
@@ -10,7 +10,7 @@ pub type Verb = start | step | cancel
 pub data Call { verb: Verb, action: Size, status: Status, facts: List<Bool> }
 
 // Which calls may change a condition.
-pub type Cause = nothing | endings | endings_and_cancels | any_call
+pub type Cause = nothing | endings | endings_and_cancels | any_call | smoke
 
 // What one villager's world is like. When it's calm, no action ends or changes a condition.
 type Surroundings {
@@ -48,8 +48,10 @@ fn Surroundings.take_call(edit self, verb: Verb, action: Action, status: Status)
   @bucket_holders.retain(other => other != action.id)
   if status is :running and @bucket_users.has(action.id) { @bucket_holders.push(action.id) }
 
+  if @facts_changed_by is :smoke and status is :failed { @facts[clean_air] = verb is :cancel }
+
   may_change_facts = match @facts_changed_by {
-    :nothing => false
+    :nothing | :smoke => false
     :endings => status is not :running and verb is not :cancel
     :endings_and_cancels => status is not :running
     :any_call => true
