@@ -1,7 +1,12 @@
 # Notes
 
 ## Open questions
-None.
+- **Should a `while` that the cancels mend also make a parallel group forget its older failures?** It
+  does when an action fails in the same decision, as the ticket asks. Otherwise the order of lines still
+  matters. In `fallback [parallel all [fallback [do mix, if hot], do stoke, while not smoky], do rest]`,
+  `mix` fails while it's `hot`. Later it's cold, and smoke comes that clears when `stoke` is canceled. She
+  rests until it's `hot` again, but with the `while` first she mixes. Rule 9 could be read to want that
+  in both orders.
 
 ## Rules that must always hold
 1. **Exactly once.** Every action that begins either finishes or is canceled, exactly once. Nobody
@@ -52,6 +57,12 @@ A tree is written here on one line, with a group's children in brackets.
   branches would pass, the first one counts.
 - When a parallel group of either kind, begun afresh, would end on its conditions alone, before any
   action started, the conditions don't lead to its actions, whichever line comes first.
+- If the decision that finds an action's failure would also find a `while` false, and that would end a
+  parallel group around the action if it were begun afresh, the failure is forgotten. That's so
+  whichever line the `while` is on, even if the cancels then mend it. If the group ends, so are the other
+  endings outside that `while`'s branch, except those that a job has kept. An `if` that has passed, or a
+  `while` in a step that's done, doesn't count. The failure still fails its groups, and ends the tree if
+  there's no fallback above it.
 - Whatever still runs in a sequence's step or a parallel branch that has succeeded, or in a fallback's
   branch that has failed, is canceled first, however deep in it. Only then does the group go on, or
   the fallback choose another branch or fail. It does so on that tick, by the conditions as those

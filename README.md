@@ -72,7 +72,8 @@ fn main() -> Result<(), BoxError> {
 - Leave a call 128 KiB of stack. A tick with too little to begin closes the handle and cancels nothing.
 - `check` may be asked the same thing several times in a tick. The villager decides again after an
   action ends or is canceled, and between parallel starts. Each decision takes time in proportion to
-  the tree, though a line in a failed branch may count again for each group around it.
+  the tree, though a line in a failed branch, or beside an action that has just failed, may count again
+  for each group around it.
 - `explain` gives data as well as text: each running action, its goals, the conditions and steps that
   led to it, and what ruled out each more urgent branch.
 - `set_aside` lists the jobs that have a place and aren't under way, in the order they're written. Each
@@ -110,7 +111,8 @@ as they now stand, supposing that its actions end as they did. So put conditions
 actions that need them. With `if bucket is free` before `do carry water`, the baker tries as soon as
 the bucket is put down. It forgets how an action ended once the conditions stop leading to it, so a
 bucket spilled at one fire doesn't keep her from the next. In a parallel group, that's so whichever
-line the condition is on.
+line the condition is on. So if she finds an action's failure together with a false `while` that would end
+the group begun afresh, she forgets the failure, even if the group's cancels then mend that `while`.
 
 That goes for any branch of a fallback, even its last, from the very tick in which it fails. A failure
 with no fallback above it ends the tree.
@@ -290,8 +292,8 @@ src/world.stet.
 - **Just when a failed branch is tried again.** The proofs show that a branch which is passed over
   has an obstacle, by the latest answers. They don't show that an action's ending is remembered for
   long enough, or forgotten soon enough. So it's only tested that nothing less urgent starts while a
-  branch is possible, that an old failure is forgotten once the conditions stop leading to it, and
-  that a tick in which nothing has changed interrupts nothing.
+  branch is possible, that an old failure is forgotten once the conditions stop leading to it,
+  wherever a parallel group's `while` is written, and that a tick in which nothing has changed interrupts nothing.
 - **That what she fetched herself is replaced when it's lost.**
 - **That every leftover is found,** and so that what ended work holds never makes a villager fail,
   skip a step or lose her place, within the limit above. The same goes for what a decision with leftovers leaves inside an

@@ -43,6 +43,96 @@ fn Decision.first_to_pass(edit self, fallback: Size, done: Size) -> Size? {
   none
 }
 
+// A parallel group around a failure, and the branch in which a `while` would end it.
+type RuledOut { group: Size, branch: Size, failure: Size }
+
+// Finds the parallel groups around a failure that a `while` would end, if they were begun afresh.
+// The walk may stop before it gets to that line, and the cancels may mend it before a rehearsal.
+fn Decision.follow_failure(edit self, failure: Size) {
+  proved require failure < @nodes.size
+  claim @only_asks(old self)
+  claim @was_answered(old self)
+  claim before World.check(villager, _) { villager == old @villager }
+
+  var id = failure
+  while @nodes[id].parent is some(group) {
+    decreases id
+    invariant id < @nodes.size and @only_asks(old self) and @was_answered(old self)
+
+    id = group
+    :group(kind) = @nodes[group].kind else continue
+    if kind is not :parallel_all | :parallel_race { continue }
+
+    for branch in @nodes[group].children {
+      invariant @only_asks(old self) and @was_answered(old self)
+
+      if @ending_by_while(branch) is some(status) and not goes_on(kind, status) {
+        @ruled_out.push(RuledOut { group, branch, failure })
+        break
+      }
+    }
+  }
+}
+
+// Says how a `while` that had passed, and that this decision would find false, would end a branch
+// that was begun afresh. An `if` that has passed never does so, since what makes it false may be a
+// bucket that she's holding in that very group.
+fn Decision.ending_by_while(edit self, id: Size) -> Status? {
+  proved require id < @nodes.size
+  claim @only_asks(old self)
+  claim @was_answered(old self)
+  claim before World.check(villager, _) { villager == old @villager }
+  decreases @nodes.size - id
+
+  node = @nodes[id]
+  is_asked = @marks[id] == :running or (@marks[id] == :succeeded and node.is_watched)
+  if not is_asked { return none }
+
+  group = match node.kind {
+    :action => return none
+    :test(test) => return if @passes(test, node.name) { none } else { :failed }
+    :group(group) => group
+  }
+
+  is_parallel = group is :parallel_all | :parallel_race
+  var ending: Status? = none
+  for child in node.children {
+    invariant @only_asks(old self) and @was_answered(old self)
+
+    if @ending_by_while(child) is some(status) and @marks[child] != status {
+      if not goes_on(group, status) { return status }
+      if not is_parallel { ending = status }
+    } else if not is_parallel {
+      // It has to get to the `while`, and on from there to its end, without starting an action.
+      if @marks[child] == :running { return none }
+      status = @look_afresh(child)
+      if status is :running { return none }
+      if not goes_on(group, status) and @marks[child] != :succeeded {
+        return if ending is none { none } else { status }
+      }
+    }
+  }
+
+  ending
+}
+
+// Lets the endings in a group that's ruled out lapse, as the walk leaves it. That matches what she
+// would forget if the `while` came first: all in the other branches, but for what jobs have kept.
+fn Decision.leave(edit self, id: Size, status: Status) {
+  found = @ruled_out.first_where(each => each.group == id) else return
+
+  // A group that's undecided may yet carry on, so it forgets no more than the failure.
+  if status is :running and @leftovers.is_empty() { return }
+  @lapsed.add(found.failure)
+  if status is :running { return }
+
+  var skip_to = 0
+  for below in id..@nodes[id].end {
+    if below == found.branch or @jobs.is_kept(below) { skip_to = max(skip_to, @nodes[below].end) }
+    if below >= skip_to { @lapsed.add(below) }
+  }
+}
+
 // A first look that gives up no job.
 fn Decision.look_afresh(edit self, branch: Size) -> Status {
   proved require branch < @nodes.size

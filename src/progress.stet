@@ -31,7 +31,7 @@ pub type Progress {
   // The actions whose latest ending still counts, but is no longer supposed to happen again. It may
   // have other ids too, which mean nothing.
   lapsed: BitSet = BitSet.new(),
-  // The action that has ended since she last asked about any condition, if one has.
+  // An action whose ending a decision has yet to follow up.
   just_ended: Size? = none,
 }
 
@@ -167,7 +167,13 @@ pub fn Progress.decide(edit self, tree: Tree, villager: Int, running: [Size]) ->
   }
 
   if @just_ended.take() is some(action) and decision.marks[root] == :running {
-    decision.follow_success(action)
+    if decision.marks[action] == :succeeded {
+      decision.follow_success(action)
+    } else if decision.marks[action] == :failed {
+      // This is repeated until a decision stands, since one that waits may not get to the failure.
+      decision.follow_failure(action)
+      @just_ended = action
+    }
   }
 
   status = decision.visit(root, :onward)
@@ -180,6 +186,7 @@ pub fn Progress.decide(edit self, tree: Tree, villager: Int, running: [Size]) ->
 
   @marks = take decision.marks
   @jobs = take decision.jobs
+  @just_ended = none
   :stands(status)
 }
 
@@ -367,6 +374,7 @@ type Decision {
   // The jobs that have forgotten a place during the walk, whether their own or an inner job's.
   reset_jobs: Set<Size> = Set(),
   lapsed: BitSet,
+  ruled_out: List<RuledOut> = [],
   answers: List<Bool?>,
   // Canceling these may change any answer. So once there are some, the walk reaches nothing new,
   // and only looks for more in the parallel branches that are under way.
@@ -530,11 +538,18 @@ fn Decision.visit(edit self, id: Size, walk: Walk) -> Status {
   if walk is :rehearsal { return @evaluate(id, walk) }
 
   if mark == :succeeded and not @nodes[id].is_watched { return :succeeded }
+
+  // An action's failure fails its group even if it has lapsed. Only a fallback tries again.
+  if mark == :failed and @nodes[id].kind is :action and not @is_fallback_branch(id) {
+    return :failed
+  }
+
   if mark == :failed { return @revisit_failure(id, walk) }
 
   waits = @waits
   resets = @reset_jobs.size
   status = @evaluate(id, walk)
+  if walk is :onward { @leave(id, status) }
   prove if walk is :onward {
     retries_start_over(@nodes, @entry, @marks, id, @nodes[id].end)
   }

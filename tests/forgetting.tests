@@ -140,6 +140,20 @@ test "it's forgotten when the `while` is a guard before a job's place" {
   expect ann.calls_when([]) == "start bake, step buy"
 }
 
+test "it's forgotten when that guard gives the job up, and nothing is left to cancel" {
+  source = "parallel all [do bake, job [do buy, while not smoky, do stoke]]"
+  var ann = kneading_unless("sequence [while day, {source}]")
+  World.finish("buy")
+  _ = ann.calls_when(["day"])
+  expect ann.calls_when([]) == "cancel stoke, cancel bake, start knead"
+  World.set_facts(["day"])
+  World.spoil("bake")
+  World.set_facts_after("bake", ["day", "smoky"])
+  _ = ann.tick()
+  expect World.take_calls() == "cancel knead, start bake (failed), start buy"
+  expect ann.calls_when(["day", "smoky"]) == "start bake, step buy"
+}
+
 test "the group's earlier failures are forgotten with it" {
   branches = ["fallback [do mix, do bake]"[..], "do stoke"]
   var ann = kneading_unless(with_line_anywhere("parallel all", branches, "while not smoky"))
@@ -183,4 +197,19 @@ test "a failure that's forgotten still ends a tree with no fallback above it" {
   _ = ann.calls_when([])
   expect ann.calls_as_baking_fails(:failed) == "step bake (failed), cancel stoke"
   expect ann.explain().text() == `nothing is possible: "bake" failed`
+}
+
+// This is NOTES.md's open question, as it stands.
+test "a `while` that the cancels mend leaves an older failure alone, unless it comes first" {
+  work = "fallback [do mix, if hot], do stoke"
+  (lines, next_calls) = each(
+    ("while not smoky, {work}", "start mix, start stoke"),
+    ("{work}, while not smoky", "start knead"),
+  )
+
+  var ann = kneading_unless("parallel all [{lines}]")
+  World.spoil("mix")
+  expect ann.calls_when(["hot"]) == "start mix (failed), start stoke"
+  World.set_facts_after("stoke", [])
+  expect ann.calls_when(["smoky"]) == "cancel stoke, {next_calls}"
 }

@@ -10,14 +10,8 @@ import ./worlds { Cause, Worlds }
 
 with World = Worlds.new()
 
-// How a branch stands, and those of its children that still count. An action's ending that's
-// forgotten counts for everything but supposing.
-type Standing {
-  id: Size,
-  status: Status,
-  children: List<Standing> = [],
-  is_forgotten: Bool = false,
-}
+// How a branch stands, and those of its children that still count.
+type Standing { id: Size, status: Status, children: List<Standing> = [] }
 
 fn Standing.child(self, id: Size) -> Standing? { @children.first_where(child => child.id == id) }
 
@@ -27,19 +21,10 @@ fn Standing.undone(self) -> Standing {
   Standing { id: @id, status: :running, children: @children.map(child => child.undone()) }
 }
 
-// Returns the standing with the endings of these actions forgotten.
-fn Standing.forgetting(self, actions: [Size]) -> Standing {
-  Standing {
-    ..self,
-    children: @children.map(child => child.forgetting(actions)),
-    is_forgotten: @is_forgotten or actions.has(@id),
-  }
-}
-
 // Returns the standing with these in place of the branches that they're about.
 fn Standing.updated(self, branches: Map<Size, Standing>) -> Standing {
   if branches.get(@id) is some(newer) { return newer }
-  Standing { ..self, children: @children.map(child => child.updated(branches)) }
+  Standing { id: @id, status: @status, children: @children.map(child => child.updated(branches)) }
 }
 
 // Returns the child that a group stops at.
@@ -79,6 +64,8 @@ type Places {
   of_job: Map<Size, Place> = Map(),
   // The jobs whose guards have failed in a look that isn't over yet.
   given_up: List<Size> = [],
+  // The actions whose last ending counts for everything but supposing.
+  forgotten: Set<Size> = Set(),
 }
 
 fn Places.kept(self, job: Size, step: Size) -> Standing? {
@@ -93,6 +80,10 @@ type Model {
   top: Standing? = none,
   running: List<Size> = [],
   places: Places = Places {},
+  // The action that has just failed. Each parallel group around it that a `while` would end has the
+  // branch that the `while` is in.
+  failure: Size? = none,
+  ruled_out: Map<Size, Size> = Map(),
 }
 
 fn Model.action(self, id: Size) -> Action { Action { id, name: @sketch.entries[id].name } }
@@ -112,9 +103,13 @@ fn Model.actions_in(self, id: Size) -> List<Size> {
   if entry.part is :act { [id] } else { entry.children.flat_map(child => @actions_in(child)) }
 }
 
-// Says how a branch would stand if it were begun afresh.
+// Says how a branch would stand if it were begun afresh, with each job at its place.
 fn Model.afresh(self, id: Size) -> Status {
   var trial = copy @places
+  if @sketch.entries[id].parent is some(job) and @places.kept(job, id) is some(kept) {
+    return @decide(id, kept, edit trial).status
+  }
+
   @look(id, none, true, edit trial).status
 }
 
@@ -131,6 +126,70 @@ fn Model.made_needless(self, standing: Standing, action: Size) -> List<Size> {
   at = branches.find_where(id => @actions_in(id).is_empty() and @afresh(id) is :succeeded)
     else return inside
   inside + branches[at + 1..].flat_map(id => @actions_in(id))
+}
+
+// Says how a branch would newly end if it were begun afresh, because a `while` in it that's still
+// asked has stopped passing.
+fn Model.ending_by_while(self, was: Standing) -> Status? {
+  if was.status is :failed or (was.status is :succeeded and not @is_watched(was.id)) { return none }
+
+  entry = @sketch.entries[was.id]
+  ended = @endings_by_while(was)
+  now = match entry.part {
+    :act => return none
+    :ask(_, _, _) => @afresh(was.id)
+    :all | :race => (try decider(entry.part, ended)).status
+    :sequence | :fallback => {
+      cause = try ended.first()
+      children = entry.children.filter_map(id => {
+        if ended.first_where(child => child.id == id) is some(child) { return copy child }
+        mark = was.child(id)?.status
+        afresh = @afresh(id)
+
+        // A step that had passed doesn't fail by anything but a `while`.
+        if mark == :succeeded and afresh is not :running {
+          if entry.part is :fallback { none } else { Standing { id, status: :succeeded } }
+        } else {
+          Standing { id, status: if mark == :running { :running } else { afresh } }
+        }
+      })
+
+      if decider(entry.part, children) is some(last) and last.id < cause.id { return none }
+      group_standing(was.id, entry.part, children).status
+    }
+  }
+
+  if now is :running or now == was.status { none } else { now }
+}
+
+fn Model.endings_by_while(self, group: Standing) -> List<Standing> {
+  group.children.filter_map(child => Standing { id: child.id, status: try @ending_by_while(child) })
+}
+
+// Returns the actions in a group that are neither in this branch nor in a step that a job has kept.
+fn Model.actions_beside(self, group: Size, branch: Size, places: Places) -> List<Size> {
+  @actions_in(group).filter(action => {
+    not @sketch.path(action).any(id => {
+      id == branch or (@sketch.entries[id].parent is some(job) and places.kept(job, id) is not none)
+    })
+  })
+}
+
+// Notes each parallel group around a failure that a `while` would end.
+fn Model.note_ruled_out(edit self, standing: Standing, failure: Size) {
+  part = @sketch.entries[standing.id].part
+  is_open = part is :all | :race and standing.status is :running
+  if is_open and decider(part, @endings_by_while(standing)) is some(branch) {
+    @ruled_out[standing.id] = branch.id
+  }
+
+  for child in standing.children {
+    if @sketch.path(failure).has(child.id) { @note_ruled_out(child, failure) }
+  }
+}
+
+fn Standing.has_failed(self, id: Size) -> Bool {
+  (@id == id and @status is :failed) or @children.any(child => child.has_failed(id))
 }
 
 fn Model.forget_job(self, job: Size, edit places: Places) {
@@ -180,6 +239,7 @@ fn Model.decide(self, id: Size, before: Standing?, edit places: Places) -> Stand
   was = before else return @look(id, none, false, edit places)
   if was.status is :succeeded and not @is_watched(id) { return was }
   if was.status is not :failed { return @look(id, was, false, edit places) }
+  if @sketch.entries[id].part is :act and not @is_child_of(id, :fallback) { return was }
 
   earlier = places.given_up.size
   supposed = @look(id, was, true, edit places)
@@ -220,7 +280,7 @@ fn Model.look(
   }
 
   match entry.part {
-    :act if is_supposing and before?.is_forgotten == true => Standing { id, status: :running }
+    :act if is_supposing and places.forgotten.has(id) => Standing { id, status: :running }
     :act => before else Standing { id, status: :running }
     :ask(condition, expected, _) => {
       holds = World.facts(@villager)[condition] == expected
@@ -403,23 +463,34 @@ fn Model.find_ended_in_group(self, was: Standing, edit ended: Ended) -> Standing
   now = group_standing(was.id, entry.part, children)
   @note_job(now, false, edit ended.places)
   has_leftovers = ended.leftovers.size > found
-  if is_undecided or (has_leftovers and now.status is not :succeeded) { none } else { now }
+  must_wait = is_undecided or (has_leftovers and now.status is not :succeeded)
+  if @ruled_out.get(was.id) is some(branch) and @failure is some(failure) {
+    has_ended = not must_wait and now.status is not :running
+    if has_ended or not ended.leftovers.is_empty() { _ = ended.places.forgotten.add(failure) }
+    if has_ended {
+      ended.places.forgotten.extend(@actions_beside(was.id, branch, ended.places))
+    }
+  }
+
+  if must_wait { none } else { now }
 }
 
 // Cancels what ended steps and branches have left running, and only then says how the tree stands.
 fn Model.clear_and_decide(edit self, before: Standing) -> Standing {
-  var ended = Ended { places: @places, sure_places: @places }
-  _ = @find_ended(0, before, edit ended)
+  @ruled_out.clear()
+  if @failure is some(failure) and before.has_failed(failure) { @note_ruled_out(before, failure) }
 
-  // The search reaches more guards than `decide`, which stops at a parallel group's first failure.
+  var ended = Ended { places: @places, sure_places: @places }
+  now = @find_ended(0, before, edit ended)
   if ended.leftovers.is_empty() {
     @places = ended.places
-    return @decide(0, before, edit ended.sure_places)
+    @failure = none
+    return now else panic("only a leftover keeps it from saying")
   }
 
   after = before.updated(ended.branches)
   @note_jobs(after, edit ended.sure_places)
-  @places = ended.sure_places
+  @places = Places { ..ended.sure_places, forgotten: ended.places.forgotten }
   @keep_only(@running.filter(action => not ended.leftovers.has(action)))
   @clear_and_decide(after)
 }
@@ -438,12 +509,14 @@ fn Model.end_action(edit self, before: Standing, action: Size, ending: Status) -
   @places = places
   if @has_busy_done_step(after) { @keep_only(@wanted(after)) }
 
-  needless = @made_needless(after, action)
-  for job in places.of_job.keys() {
-    @places.of_job[job].before = places.of_job[job].before.map(step => step.forgetting(needless))
+  _ = @places.forgotten.swap_remove(action)
+  if ending is :failed {
+    @failure = action
+  } else {
+    @places.forgotten.extend(@made_needless(after, action))
   }
 
-  @clear_and_decide(after.forgetting(needless))
+  @clear_and_decide(after)
 }
 
 fn Model.tick(edit self) -> Status {
@@ -569,15 +642,16 @@ fn Model.reasons(self, ended: Standing) -> List<Reason> {
 // Rules 3, 4, 6, 10, 12 and 13, and the other rules in NOTES.md.
 test "a villager makes the same calls as the model, and gives the same reasons" (seed: Int) {
   var rng = random.new(seed)
-  cause = each(Cause.endings, Cause.any_call)
+  cause = each(Cause.endings, Cause.any_call, Cause.smoke)
   has_jobs = each(false, true)
   has_tries = each(false, true)
 
-  for round in 0..11 {
+  for round in 0..12 {
     sketch = match round {
       0..=7 => Sketch.random_with(edit rng, has_jobs, has_tries)
       8..=9 => Sketch.random_errand(edit rng, has_jobs)
-      else => Sketch.random_guarded_job(edit rng).0
+      10 => Sketch.random_guarded_job(edit rng).0
+      else => Sketch.random_smoky_group(edit rng, has_jobs).0
     }
 
     world_seed = rng.below(1 << 30)

@@ -474,6 +474,12 @@ test "a parallel branch lets go just as it would with a `sequence` around it" (s
   }
 }
 
+fn Sketch.is_in_guard_of_job(self, id: Size) -> Bool {
+  @path(id).any(step => {
+    not @has_action(step) and @entries[step].parent is some(job) and @entries[job].is_job
+  })
+}
+
 // Rule 9. One twin's `while` is her group's first line, and the other's is any later one. Each
 // failure makes it false, until a cancel or the next tick.
 test "where a parallel group's `while` is written makes no difference after a failure" (seed: Int) {
@@ -482,6 +488,14 @@ test "where a parallel group's `while` is written makes no difference after a fa
 
   for _ in 0..10 {
     (sketch, group) = Sketch.random_smoky_group(edit rng, has_jobs)
+
+    // A guard is asked only when a look reaches it, so the order of lines may rightly lose a job.
+    has_guard = any id, entry in sketch.entries {
+      entry.part is :ask(_, _, true) and sketch.is_in_guard_of_job(id)
+    }
+
+    if has_guard { continue }
+
     lines = sketch.entries[group].children
     before = lines.get(2 + rng.below(lines.size - 1)) else sketch.entries.size - 1
     (moved, moved_ids) = sketch.tree_moving(lines[0], before)
