@@ -72,8 +72,7 @@ fn main() -> Result<(), BoxError> {
 - Leave a call 128 KiB of stack. A tick with too little to begin closes the handle and cancels nothing.
 - `check` may be asked the same thing several times in a tick. The villager decides again after an
   action ends or is canceled, and between parallel starts. Each decision takes time in proportion to
-  the tree, though a line in a failed branch, or beside an action that has just failed, may count again
-  for each group around it.
+  the tree, though a line in a failed branch may count again for each group around it.
 - `explain` gives data as well as text: each running action, its goals, the conditions and steps that
   led to it, and what ruled out each more urgent branch.
 - `set_aside` lists the jobs that have a place and aren't under way, in the order they're written. Each

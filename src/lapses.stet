@@ -54,7 +54,7 @@ fn Decision.follow_failure(edit self, failure: Size) {
   claim @was_answered(old self)
   claim before World.check(villager, _) { villager == old @villager }
 
-  var id = failure
+  var id = failure, inner: (Size, Status?) = (failure, none)
   while @nodes[id].parent is some(group) {
     decreases id
     invariant id < @nodes.size and @only_asks(old self) and @was_answered(old self)
@@ -63,26 +63,32 @@ fn Decision.follow_failure(edit self, failure: Size) {
     :group(kind) = @nodes[group].kind else continue
     if kind is not :parallel_all | :parallel_race { continue }
 
+    var ending: Status? = none
     for branch in @nodes[group].children {
       invariant @only_asks(old self) and @was_answered(old self)
 
-      if @ending_by_while(branch) is some(status) and not goes_on(kind, status) {
+      if @ending_by_while(branch, inner) is some(status) and not goes_on(kind, status) {
         @ruled_out.push(RuledOut { group, branch, failure })
+        ending = status
         break
       }
     }
+
+    inner = (group, ending)
   }
 }
 
 // Says how a `while` that had passed, and that this decision would find false, would end a branch
 // that was begun afresh. An `if` that has passed never does so, since what makes it false may be a
-// bucket that she's holding in that very group.
-fn Decision.ending_by_while(edit self, id: Size) -> Status? {
+// bucket that she's holding in that very group. `known` has a node whose answer is already known.
+fn Decision.ending_by_while(edit self, id: Size, known: (Size, Status?)) -> Status? {
   proved require id < @nodes.size
   claim @only_asks(old self)
   claim @was_answered(old self)
   claim before World.check(villager, _) { villager == old @villager }
   decreases @nodes.size - id
+
+  if id == known.0 { return known.1 }
 
   node = @nodes[id]
   is_asked = @marks[id] == :running or (@marks[id] == :succeeded and node.is_watched)
@@ -99,12 +105,14 @@ fn Decision.ending_by_while(edit self, id: Size) -> Status? {
   for child in node.children {
     invariant @only_asks(old self) and @was_answered(old self)
 
-    if @ending_by_while(child) is some(status) and @marks[child] != status {
+    if @ending_by_while(child, known) is some(status) and @marks[child] != status {
       if not goes_on(group, status) { return status }
       if not is_parallel { ending = status }
     } else if not is_parallel {
       // It has to get to the `while`, and on from there to its end, without starting an action.
       if @marks[child] == :running { return none }
+      if @marks[child] == :succeeded and @nodes[child].is_watched { continue }
+
       status = @look_afresh(child)
       if status is :running { return none }
       if not goes_on(group, status) and @marks[child] != :succeeded {

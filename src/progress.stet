@@ -450,7 +450,7 @@ spec fn Decision.keeps_fresh(self, before: Decision, top: Int, end: Int, is_real
 }
 
 // Whether a node may run, which a step with an action may not while it's before its job's place.
-fn Decision.is_open(self, id: Size) -> Bool {
+spec fn Decision.is_open(self, id: Size) -> Bool {
   id < @nodes.size and (@nodes[id].is_watched or not @jobs.is_kept(id))
 }
 
@@ -526,25 +526,24 @@ fn Decision.visit(edit self, id: Size, walk: Walk) -> Status {
     nothing_below(@nodes, @marks, id, below)
   }
 
-  // Once it's waiting, it reaches nothing new. That includes a guard that a job has kept.
+  // A job that's under way has the marks of the steps before its place already. A guard that it has
+  // kept after its place has to wait like any other step.
   mark = @marks[id]
-  if mark is none and walk is :onward and @is_waiting() and @is_open(id) { return @wait_at(id) }
-
-  // A job that's under way has the marks of the steps before its place already.
   if @jobs.is_kept(id) and (walk is :rehearsal or mark is none | some(:failed)) {
-    return @recall(id)
+    must_wait = mark is none and walk is :onward and @is_waiting() and @nodes[id].is_watched
+    return if must_wait { @wait_at(id) } else { @recall(id) }
   }
 
   if walk is :rehearsal { return @evaluate(id, walk) }
 
   if mark == :succeeded and not @nodes[id].is_watched { return :succeeded }
-
-  // An action's failure fails its group even if it has lapsed. Only a fallback tries again.
-  if mark == :failed and @nodes[id].kind is :action and not @is_fallback_branch(id) {
-    return :failed
+  if mark == :failed {
+    // An action's failure fails its group even if it has lapsed. Only a fallback tries again.
+    if @nodes[id].kind is :action and not @is_fallback_branch(id) { return :failed }
+    return @revisit_failure(id, walk)
   }
 
-  if mark == :failed { return @revisit_failure(id, walk) }
+  if mark is none and walk is :onward and @is_waiting() { return @wait_at(id) }
 
   waits = @waits
   resets = @reset_jobs.size
