@@ -122,7 +122,7 @@ A tree is written here on one line, with a group's children in brackets.
 - A decision that finds an ended step or branch still at work gives up only the jobs inside it.
   Those stay given up, even if the cancels mend their guards. Any other guard counts only if it still
   fails after the cancels.
-- The game has to call `stop`, and there's no wrapper that does so. A villager who is dropped, or
-  whose tick has too little stack to begin, cancels nothing.
+- The game has to call `stop`, and there's no wrapper that does so. A villager who is dropped cancels
+  nothing.
 - A tree is at most 100 levels deep, so that a tick can't overflow the game's stack.
 - A name can't contain `#`, and a condition's can't begin with the word `not`.

@@ -69,7 +69,9 @@ fn main() -> Result<(), BoxError> {
   try of a `keep trying` line is an action of its own, with that line's id.
 - If a callback returns `Err` or panics, the villager's running actions are canceled and its handle
   is closed, so make a new one. A `start` that breaks hasn't begun, and isn't canceled.
-- Leave a call 128 KiB of stack. A tick with too little to begin closes the handle and cancels nothing.
+- Leave a call 128 KiB of stack. One with too little to begin returns `TooDeep` and makes no callback.
+  The handle stays open and her actions stay running, so tick again or call `stop` with more stack. A tick
+  that runs out partway cancels them and closes the handle. The error's `handles_closed` says which it was.
 - `check` may be asked the same thing several times in a tick. The villager decides again after an
   action ends or is canceled, and between parallel starts. Each decision takes time in proportion to
   the tree, though a line in a failed branch may count again for each group around it.
@@ -310,7 +312,7 @@ src/world.stet.
   `keep trying`. It's only proved to be a well-formed tree.
 - That a quiet tick decides once, and that a tick's work grows no faster than the square of a
   parallel group's width.
-- Canceling after a callback breaks, using one tree from several threads, and the village.
+- Canceling after a callback breaks, calls with too little stack, using one tree from several threads, and the village.
 
 Besides examples, random trees run in random worlds. tests/rules.tests and tests/job_rules.tests check
 the rules from what the world saw, and tests/model.tests compares every start, step, cancel, explanation
