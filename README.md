@@ -191,9 +191,9 @@ Choose a `job` when its steps leave something that lasts, such as flour that's b
 A job's *place* is just after its last step that an action's success helped to complete. It keeps that
 when she's interrupted, when a group around it ends, when it fails and when the tree begins again. When
 she comes back, the steps before the place stay done, passed `if` lines too, and explanations still give
-them as reasons. An `if` that has passed in one of its guards stays passed too, even after the place.
-Everything else after it begins afresh, though a job in there has its own place. A failed
-branch is judged and tried again with each job at its place.
+them as reasons. An `if` that has passed in one of its guards stays passed even after the place.
+Everything else after it begins afresh, though a job in there has its own place. A failed branch is
+judged and tried again with each job at its place.
 
 A job forgets its place, and so does every job inside it, when it succeeds, when a guard is found to
 fail, or when the game calls `stop`.
@@ -242,7 +242,7 @@ that has failed. What's said of a sequence goes for a job too.
 - When a decision finds leftovers, she cancels them and decides again, before any action has a turn and
   before the tick returns. Finding them all is only tested.
 - Such a decision begins nothing. It only notes which steps and branches have ended, and may change the
-  places of jobs.
+  places of jobs, or which endings she supposes would happen again.
 
 **What she wants,** once no leftovers are found
 - A running sequence is at one step, with every earlier step succeeded. A running fallback is at one
@@ -255,7 +255,8 @@ that has failed. What's said of a sequence goes for a job too.
   answered it. That includes those that a job has kept.
 - An action's success completes every group that it finishes, before any condition is asked again.
 - Each decision asks again about every `while` that her work depends on, unless it's in a step that's
-  done or is before a job's place. A group with a `while` and no action never counts as done.
+  done or that a job has kept. A job keeps the steps before its place, and the passed guards after it. A
+  group with a `while` and no action never counts as done.
 - When a fallback passes over a branch, the conditions that led to its failure have just been asked
   again, unless they're in a job. Its actions aren't run again, so an old success or failure can still be
   what rules it out. That she tries the branch again when she should is only tested.
@@ -287,14 +288,15 @@ terms that they use are defined there, and in src/tree.stet, src/marks.stet, src
 src/world.stet.
 
 ## What's only tested
-- **Where a job's place is, and when it's forgotten** other than by `stop`. So are that its guards
-  before the place are asked again, that a guard's passed `if` stays passed, that all else after the
-  place begins afresh, even in a new try, and the list that `set_aside` gives, with its labels, lines and text.
+- **Where a job's place is, and when it's forgotten** other than by `stop`. So are that the guards it
+  has kept are asked again, that a passed `if` in them stays passed, that all else after the place begins
+  afresh, even in a new try, and the list that `set_aside` gives, with its labels, lines and text.
 - **Just when a failed branch is tried again.** The proofs show that a branch which is passed over
   has an obstacle, by the latest answers. They don't show that an action's ending is remembered for
   long enough, or forgotten soon enough. So it's only tested that nothing less urgent starts while a
-  branch is possible, that an old failure is forgotten once the conditions stop leading to it,
-  wherever a parallel group's `while` is written, and that a tick in which nothing has changed interrupts nothing.
+  branch is possible, that an old failure is forgotten once the conditions stop leading to it, that a
+  failure is forgotten for a parallel group's false `while` on any line, and that a tick in which nothing
+  has changed interrupts nothing.
 - **That what she fetched herself is replaced when it's lost.**
 - **That every leftover is found,** and so that what ended work holds never makes a villager fail,
   skip a step or lose her place, within the limit above. The same goes for what a decision with leftovers leaves inside an
