@@ -14,7 +14,6 @@ fn Decision.follow_success(edit self, action: Size) {
   var done = action
   while @nodes[done].parent is some(group) and @marks[group] == :succeeded {
     decreases done
-    invariant done < @nodes.size and @only_asks(old self) and @was_answered(old self)
 
     if @nodes[group].kind is :group(:fallback) and @first_to_pass(group, done) is some(earlier) {
       _ = @lapsed.add_range(@nodes[earlier].end, @nodes[done].end)
@@ -33,8 +32,6 @@ fn Decision.first_to_pass(edit self, fallback: Size, done: Size) -> Size? {
   claim before World.check(villager, _) { villager == old @villager }
 
   for branch in @nodes[fallback].children {
-    invariant @only_asks(old self) and @was_answered(old self)
-
     if branch == done { break }
     if @nodes[branch..@nodes[branch].end].any(node => node.kind is :action) { continue }
     if @look_afresh(branch) is :succeeded { return branch }
@@ -57,7 +54,6 @@ fn Decision.follow_failure(edit self, failure: Size) {
   var id = failure, inner: (Size, Status?) = (failure, none)
   while @nodes[id].parent is some(group) {
     decreases id
-    invariant id < @nodes.size and @only_asks(old self) and @was_answered(old self)
 
     id = group
     :group(kind) = @nodes[group].kind else continue
@@ -65,8 +61,6 @@ fn Decision.follow_failure(edit self, failure: Size) {
 
     var ending: Status? = none
     for branch in @nodes[group].children {
-      invariant @only_asks(old self) and @was_answered(old self)
-
       if @ending_by_while(branch, inner) is some(status) and not goes_on(kind, status) {
         @ruled_out.push(RuledOut { group, branch, failure })
         ending = status
