@@ -119,10 +119,18 @@ A tree is written here on one line, with a group's children in brackets.
   or moves its place on. That includes looking at whether a parallel group's conditions alone end it.
 - When a parallel group fails, that decision still reaches its other branches that are under way. So a
   job in one of them can finish a step, succeed or be given up, whichever line comes first.
+- Once that group has failed, a look at it stops at the first line that ends it. So a job that's paused by
+  a `while` on a later line can still be given up by its guard, and one paused by an earlier line can't.
+- An `if` before a job's place is never asked again, so it can't make her forget a failure. In
+  `job [if fire, do walk, do carry]`, a failed `carry` isn't tried again just for a new fire.
+- An inner job's place gives the outer job none. So an `if` in front of the inner job is asked again,
+  and can keep her from it.
+- A new try passes over a fallback's branch that would still fail, even after a job's place.
 - A decision that finds an ended step or branch still at work gives up only the jobs inside it.
   Those stay given up, even if the cancels mend their guards. Any other guard counts only if it still
   fails after the cancels.
 - The game has to call `stop`, and there's no wrapper that does so. A villager who is dropped cancels
   nothing.
 - A tree is at most 100 levels deep, so that a tick can't overflow the game's stack.
-- A name can't contain `#`, and a condition's can't begin with the word `not`.
+- A name can't contain `#`, so `do ring bell #2` runs `ring bell`. A condition's can't begin with the word
+  `not`.

@@ -1,4 +1,6 @@
 # Reviews
+Nothing below is still open. The ticket "She won't replace a bucket that she fetched herself" mended the
+four bugs and the first review's case 1, gave case 2 a way to replace the flour, and settled the rest.
 
 ## 2027-01-07, at c2cf10d
 One bug, and six cases for the owner. A tree is written on one line, as in NOTES.md. Each case was run
