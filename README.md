@@ -299,8 +299,8 @@ src/world.stet.
   has changed interrupts nothing.
 - **That what she fetched herself is replaced when it's lost.**
 - **That every leftover is found,** and so that what ended work holds never makes a villager fail,
-  skip a step or lose her place, within the limit above. The same goes for what a decision with leftovers leaves inside an
-  ended branch, such as which of its steps are done.
+  skip a step or lose her place, within the limit above. The same goes for what a decision with leftovers
+  leaves inside an ended branch, such as which of its steps are done.
 - That if no condition has changed, a `keep trying` line is still wanted after its action fails, and
   nothing is canceled or takes its place.
 - That a branch which is tried again as it fails goes back to its first step, that a running action
@@ -314,7 +314,8 @@ src/world.stet.
   `keep trying`. It's only proved to be a well-formed tree.
 - That a quiet tick decides once, and that a tick's work grows no faster than the square of a
   parallel group's width.
-- Canceling after a callback breaks, calls with too little stack, using one tree from several threads, and the village.
+- Canceling after a callback breaks, calls with too little stack, using one tree from several threads,
+  and the village.
 
 Besides examples, random trees run in random worlds. tests/rules.tests and tests/job_rules.tests check
 the rules from what the world saw, and tests/model.tests compares every start, step, cancel, explanation
