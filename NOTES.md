@@ -1,13 +1,5 @@
 # Notes
 
-## Open questions
-- **Should a `while` that the cancels mend also make a parallel group forget its older failures?** It
-  does when an action fails in the same decision, as the ticket asks. Otherwise the order of lines still
-  matters. In `fallback [parallel all [fallback [do mix, if hot], do stoke, while not smoky], do rest]`,
-  `mix` fails while it's `hot`. Later it's cold, and smoke comes that clears when `stoke` is canceled. She
-  rests until it's `hot` again, but with the `while` first she mixes. Rule 9 could be read to want that
-  in both orders.
-
 ## Rules that must always hold
 1. **Exactly once.** Every action that begins either finishes or is canceled, exactly once. Nobody
    holds the only bucket forever, provided that the game calls `stop` before it drops a villager.
@@ -27,7 +19,9 @@
    branches that ends in one decision. It all counts as ended, even if what one part held is why
    another ended, since nothing shows which was the cause.
 9. **No grudges.** A branch is never kept from another try by an action's old failure, once the
-   conditions have stopped leading to that action.
+   conditions have stopped leading to that action. The limit is a parallel group's `while` that's false
+   only until the group's own cancels mend it. Unless an action in the group fails in the same
+   decision, she's sure to forget an older failure only if that `while` is the group's first line.
 10. **A job keeps its place.** It never repeats a step before its place, and never skips one after it,
     until it has succeeded, been given up or been stopped. Then its next run does every step again.
 11. **Set aside means idle.** A job that's set aside has nothing running, and its place belongs to that
@@ -52,6 +46,9 @@ A tree is written here on one line, with a group's children in brackets.
 - A failed branch forgets how an action ended once the conditions no longer lead to that action, or a
   parallel group ends while the action's part of it is unfinished. If that makes the branch possible,
   it's tried on that tick.
+- In `fallback [parallel all [fallback [do mix, if hot], do stoke, while not smoky], do rest]`, say that
+  `mix` fails while it's `hot`. Later it's cold, and smoke comes that clears when `stoke` is canceled. She
+  rests until it's `hot` again, but with the `while` first she mixes. That's the limit of rule 9.
 - Whether a success has made an earlier branch pass is asked once, in the next decision, even if she's
   called away in it. The losers of a race that the success has won are canceled first. If several
   branches would pass, the first one counts.

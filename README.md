@@ -111,11 +111,13 @@ every tick. It's tried again, from its first step, when it could go differently 
 as they now stand, supposing that its actions end as they did. So put conditions in front of the
 actions that need them. With `if bucket is free` before `do carry water`, the baker tries as soon as
 the bucket is put down. It forgets how an action ended once the conditions stop leading to it, so a
-bucket spilled at one fire doesn't keep her from the next. In a parallel group, that's so whichever
-line the condition is on. So if she finds an action's failure together with a false `while` that would end
-the group begun afresh, she forgets the failure, even if the group's cancels then mend that `while`.
+bucket spilled at one fire doesn't keep her from the next.
 
-That goes for any branch of a fallback, even its last, from the very tick in which it fails. A failure
+That has a limit too, in a parallel group whose own cancels make a false `while` true again. A failure
+that she finds together with the false `while` is forgotten, whichever line that's on. But an older one
+may be remembered, unless the `while` is the group's first line.
+
+Any branch of a fallback may be tried again, even its last, from the very tick in which it fails. A failure
 with no fallback above it ends the tree.
 
 ### Replacing what she has lost
@@ -192,8 +194,9 @@ A job's *place* is just after its last step that an action's success helped to c
 when she's interrupted, when a group around it ends, when it fails and when the tree begins again. When
 she comes back, the steps before the place stay done, passed `if` lines too, and explanations still give
 them as reasons. An `if` that has passed in one of its guards stays passed even after the place.
-Everything else after it begins afresh, though a job in there has its own place. A failed branch is
-judged and tried again with each job at its place.
+The other steps after it are done again, though a job in there has its own place. A failed branch is
+judged and tried again with each job at its place, and the new try still passes over a fallback's branch
+that would fail as it did before.
 
 A job forgets its place, and so does every job inside it, when it succeeds, when a guard is found to
 fail, or when the game calls `stop`.
@@ -289,8 +292,8 @@ src/world.stet.
 
 ## What's only tested
 - **Where a job's place is, and when it's forgotten** other than by `stop`. So are that the guards it
-  has kept are asked again, that a passed `if` in them stays passed, that all else after the place begins
-  afresh, even in a new try, and the list that `set_aside` gives, with its labels, lines and text.
+  has kept are asked again, that a passed `if` in them stays passed, that the other steps after the place
+  are done again, and the list that `set_aside` gives, with its labels, lines and text.
 - **Just when a failed branch is tried again.** The proofs show that a branch which is passed over
   has an obstacle, by the latest answers. They don't show that an action's ending is remembered for
   long enough, or forgotten soon enough. So it's only tested that nothing less urgent starts while a

@@ -199,7 +199,7 @@ test "a failure that's forgotten still ends a tree with no fallback above it" {
   expect ann.explain().text() == `nothing is possible: "bake" failed`
 }
 
-// This is NOTES.md's open question, as it stands.
+// This is the limit of rule 9.
 test "a `while` that the cancels mend leaves an older failure alone, unless it comes first" {
   work = "fallback [do mix, if hot], do stoke"
   (lines, next_calls) = each(
