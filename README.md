@@ -85,6 +85,9 @@ fn main() -> Result<(), BoxError> {
 Each line is a node, with a group's children indented below it. `#` begins a comment. A group can
 have a label for explanations, which reads best as a verb, as in `sequence: bake bread`.
 
+A name can't contain `#`, so `do ring bell #2` runs `ring bell`, and a condition's name can't begin with
+the word `not`. A tree is at most 100 levels deep, so that a tick can't overflow the game's stack.
+
 | Line | What it does |
 |-|-|
 | `do NAME` | Runs an action. |
@@ -115,7 +118,7 @@ bucket spilled at one fire doesn't keep her from the next.
 
 That has a limit too, in a parallel group whose own cancels make a false `while` true again. A failure
 that she finds together with the false `while` is forgotten, whichever line that's on. But an older one
-may be remembered, unless the `while` is the group's first line.
+on a line above the `while` may still count, so write the `while` first.
 
 Any branch of a fallback may be tried again, even its last, from the very tick in which it fails. A failure
 with no fallback above it ends the tree.
