@@ -1,39 +1,15 @@
 // What a villager does when she loses something that she fetched herself.
 
 import /src/world { World }
-import /villagers { Villager }
-import ./stage { Stage, bracketed }
+import ./actor { Actor, villager_of }
+import ./stage { Stage }
 
 with World = Stage.new()
 
-// Ticks, and returns the calls that it made about actions.
-fn Villager.calls(edit self) -> Text {
-  expect @tick() == :running
-  World.take_calls()
-}
-
-// The same, when an action succeeds at its turn and leaves just these facts true.
-fn Villager.calls_finishing(edit self, action: Str, take facts: List<Text>) -> Text {
-  World.finish(action)
-  World.set_facts_after(action, facts)
-  @calls()
-}
-
-fn Villager.calls_spoiling(edit self, action: Str, take facts: List<Text>) -> Text {
-  World.spoil(action)
-  World.set_facts_after(action, facts)
-  @calls()
-}
-
-fn Villager.calls_when(edit self, take facts: List<Text>) -> Text {
-  World.set_facts(facts)
-  @calls()
-}
-
 // Returns a villager who follows these steps while there's a fire, and otherwise rests.
-fn firefighter(steps: Str) -> Villager {
+fn firefighter(steps: Str) -> Actor {
   World.set_facts(["fire"])
-  Villager.new(1, bracketed("fallback [sequence [while fire, {steps}], do rest]"))
+  villager_of("fallback [sequence [while fire, {steps}], do rest]")
 }
 
 const get_bucket = "fallback [if has bucket, do fetch]"
@@ -120,9 +96,9 @@ test "the earlier branch is asked once the race's loser has let go" {
 const get_flour = "fallback [if has flour, do buy]"
 
 // Returns a villager who has started to buy flour, in a job with these steps.
-fn baker(steps: Str) -> Villager {
+fn baker(steps: Str) -> Actor {
   source = "fallback [sequence [while fire, do carry], job [{steps}], do rest]"
-  var ann = Villager.new(1, bracketed(source))
+  var ann = villager_of(source)
   expect ann.calls() == "start buy"
   ann
 }
@@ -138,7 +114,7 @@ test "it does so even if she's called away just as she has bought it" {
   (step, aside, next) = each((get_flour[..], 9, "buy"), ("do buy", 7, "rest"))
   var ann = baker("{step}, while has flour, do knead")
   expect ann.calls_finishing("buy", ["has flour", "fire"]) == "step buy (succeeded), start carry"
-  expect ann.set_aside().map(job => job.text()) == ["the job on line 5, from line {aside}"]
+  expect ann.aside() == "the job on line 5, from line {aside}"
   expect ann.calls_when(["fire"]) == "step carry"
   expect ann.calls_when([]) == "cancel carry, start {next}"
 }

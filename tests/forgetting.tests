@@ -1,22 +1,13 @@
 // When a failed branch forgets how the actions in a parallel group ended.
 
 import /src/world { Status, World }
-import /villagers { Villager }
-import ./stage { Stage, bracketed }
+import ./actor { Actor, villager_of }
+import ./stage { Stage }
 
 with World = Stage.new()
 
 // Returns a villager who kneads unless this branch is possible.
-fn kneading_unless(branch: Str) -> Villager {
-  Villager.new(1, bracketed("fallback [{branch}, do knead]"))
-}
-
-// Ticks with just these facts true, and returns the calls that it made about actions.
-fn Villager.calls_when(edit self, take facts: List<Text>) -> Text {
-  World.set_facts(facts)
-  expect @tick() == :running
-  World.take_calls()
-}
+fn kneading_unless(branch: Str) -> Actor { villager_of("fallback [{branch}, do knead]") }
 
 test "after a spilled bucket she goes to the next fire, whichever line comes first" {
   lines = each("do carry, while fire", "while fire, do carry")
@@ -90,12 +81,9 @@ fn with_line_anywhere(group: Str, branches: [Str], line: Str) -> Text {
 }
 
 // Ticks, when `bake` fails and makes smoke, which clears if `stoke` is canceled.
-fn Villager.calls_as_baking_fails(edit self, status: Status = :running) -> Text {
-  World.spoil("bake")
-  World.set_facts_after("bake", ["smoky"])
+fn Actor.calls_as_baking_fails(edit self, status: Status = :running) -> Text {
   World.set_facts_after("stoke", [])
-  expect @tick() == status
-  World.take_calls()
+  @calls_spoiling("bake", ["smoky"], status)
 }
 
 test "a failure that makes a `while` false is forgotten, whichever line that's on" {
@@ -147,10 +135,8 @@ test "it's forgotten when that guard gives the job up, and nothing is left to ca
   _ = ann.calls_when(["day"])
   expect ann.calls_when([]) == "cancel stoke, cancel bake, start knead"
   World.set_facts(["day"])
-  World.spoil("bake")
-  World.set_facts_after("bake", ["day", "smoky"])
-  _ = ann.tick()
-  expect World.take_calls() == "cancel knead, start bake (failed), start buy"
+  expect ann.calls_spoiling("bake", ["day", "smoky"])
+    == "cancel knead, start bake (failed), start buy"
   expect ann.calls_when(["day", "smoky"]) == "start bake, step buy"
 }
 
@@ -193,7 +179,7 @@ test "an `if` that has passed is no help either, whichever line it's on" {
 test "a failure that's forgotten still ends a tree with no fallback above it" {
   branch =
     each("sequence [while not smoky, do stoke]", "fallback [sequence [while not smoky, do stoke]]")
-  var ann = Villager.new(1, bracketed("parallel all [do bake, {branch}]"))
+  var ann = villager_of("parallel all [do bake, {branch}]")
   _ = ann.calls_when([])
   expect ann.calls_as_baking_fails(:failed) == "step bake (failed), cancel stoke"
   expect ann.explain().text() == `nothing is possible: "bake" failed`

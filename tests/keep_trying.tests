@@ -3,21 +3,10 @@
 import random
 import /src/tree { Tree }
 import /src/world { Status, World }
-import /villagers { Villager }
+import ./actor { Actor, villager_of }
 import ./stage { Stage, bracketed }
 
-with World = Stage.new()
-
-fn villager_of(source: Str) -> Villager { Villager.new(1, bracketed(source)) }
-
-// Ticks with just these facts true, and returns the calls that it made about actions. `walk` and
-// `buy` succeed as they start.
-fn Villager.calls_when(edit self, take facts: List<Text>, status: Status = :running) -> Text {
-  World.set_facts(facts)
-  for action in ["walk", "buy"] { World.finish(action) }
-  expect @tick() == status
-  World.take_calls()
-}
+with World = Stage.new(quick_actions: ["walk", "buy"])
 
 const firefighter = "fallback [sequence [while fire, keep trying carry], do rest]"
 
@@ -96,7 +85,7 @@ test "a job is set aside by an interruption, and not by a try that fails" {
   expect ann.calls_when([]) == "step light (failed), start light"
   expect ann.set_aside().is_empty()
   expect ann.calls_when(["fire"]) == "cancel light, start carry"
-  expect ann.set_aside().map(job => job.text()) == ["the job on line 5, from line 7"]
+  expect ann.aside() == "the job on line 5, from line 7"
   expect ann.calls_when([]) == "cancel carry, start light"
 }
 
@@ -105,8 +94,7 @@ test "`stop` cancels a new try once, and a `do` of the same action still fails" 
   expect ann.calls_when([]) == "start light"
   World.spoil("light")
   expect ann.calls_when([]) == "step light (failed), start light"
-  ann.stop()
-  expect World.take_calls() == "cancel light"
+  expect ann.calls_of_stop() == "cancel light"
   World.finish("light")
   expect ann.calls_when([]) == "start light (succeeded), start light"
   expect World.start.calls.map(call => call.args.action.id) == [1, 1, 1, 2]
@@ -141,14 +129,8 @@ test "a try that waits for the next tick holds up no parallel work, and has noth
   expect ann.calls_when(["fire"]) == "start carry (failed), start carry (failed), start shout"
   expect ann.calls_when(["fire"]) == "start carry (failed), start carry (failed), step shout"
   expect ann.explain().text().starts_with("shout")
-  if each(false, true) {
-    ann.stop()
-  } else {
-    World.set_facts([])
-    _ = ann.tick()
-  }
-
-  expect World.take_calls() == "cancel shout"
+  calls = if each(false, true) { ann.calls_of_stop() } else { ann.calls_when([], :failed) }
+  expect calls == "cancel shout"
 }
 
 test "a job isn't set aside while its try waits for the next tick" {
@@ -166,8 +148,7 @@ test "each line has its own new try, which is canceled before older work" {
   World.spoil("light")
   expect ann.calls_when([])
     == "step carry (failed), start carry, step light (failed), start light, step shout"
-  ann.stop()
-  expect World.take_calls() == "cancel light, cancel carry, cancel shout"
+  expect ann.calls_of_stop() == "cancel light, cancel carry, cancel shout"
 }
 
 test "she tries again on the same tick if something more urgent comes and goes" {
@@ -189,7 +170,7 @@ test "a try that succeeds earns no second turn" {
 
 // Whether she keeps carrying through a fire, given which of its bucketfuls spill.
 fn sees_fire_out(tree: Tree, spills: [Bool]) -> Bool {
-  var ann = Villager.new(1, tree)
+  var ann = Actor.new(1, tree)
   expect ann.calls_when(["fire"]) == "start carry"
   for is_spilled in spills {
     if is_spilled { World.spoil("carry") }

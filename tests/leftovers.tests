@@ -1,24 +1,17 @@
 // What a villager does when a step or a branch ends while an action in it is still running.
 
-import /src/world { Status, World }
-import /villagers { Villager }
-import ./stage { Stage, bracketed }
+import /src/world { World }
+import ./actor { Actor, villager_of }
+import ./stage { Stage }
 
 with World = Stage.new()
 
 // Returns a villager who has had one tick, with just these facts true. A first `walk` succeeds.
-fn at_work(source: Str, first_calls: Str, take facts: List<Text> = []) -> Villager {
-  var ann = Villager.new(1, bracketed(source))
+fn at_work(source: Str, first_calls: Str, take facts: List<Text> = []) -> Actor {
+  var ann = villager_of(source)
   World.finish("walk")
   expect ann.calls_when(facts) == first_calls
   ann
-}
-
-// Ticks with just these facts true, and returns the calls that it made about actions.
-fn Villager.calls_when(edit self, take facts: List<Text>, status: Status = :running) -> Text {
-  World.set_facts(facts)
-  expect @tick() == status
-  World.take_calls()
 }
 
 test "she puts down the bucket that lost the race, and carries it" {
@@ -217,8 +210,7 @@ test "a job that fails together with the work that held the bucket is still give
 
   // With the branches swapped, she has found the leftover before the guard would ask for the
   // bucket.
-  ann.stop()
-  _ = World.take_calls()
+  _ = ann.calls_of_stop()
   swapped = "parallel all [{watering}, fallback [{job}, do rest]]"
   var bo = at_work(swapped, "start water, start walk (succeeded), start knead")
   expect bo.calls_when(["wet"]) == "cancel water, step knead"

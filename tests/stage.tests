@@ -6,6 +6,8 @@ import /src/world { Action, Status, World }
 
 pub shared type Stage {
   facts: Set<Text> = Set(),
+  // Each of these actions always succeeds as it starts.
+  quick_actions: List<Text>,
   // Each of these actions ends in these ways at its next turns. Any other keeps running.
   endings: Map<Text, List<Status>> = Map(),
   // When one of these actions next has a turn or is canceled, it leaves just these facts true.
@@ -14,7 +16,7 @@ pub shared type Stage {
   running: List<Action> = [],
 }
 
-pub fn Stage.new() -> Stage { Stage {} }
+pub fn Stage.new(take quick_actions: List<Text> = []) -> Stage { Stage { quick_actions } }
 
 pub Stage is World {
   fn check(self, _villager: Int, condition: Str) -> Bool {
@@ -38,6 +40,8 @@ fn Stage.take_effect(edit self, action: Action) {
 }
 
 fn Stage.take_ending(edit self, action: Action) -> Status? {
+  if @quick_actions.has(action.name) { return :succeeded }
+
   edit endings = try @endings.get(action.name)
   if endings.is_empty() { none } else { endings.remove(0) }
 }
