@@ -1,33 +1,25 @@
-import /tests/stage { Stage, tree_of }
-import /villagers { Villager }
+import /tests/actor { Actor, villager_of }
+import /tests/stage { Stage, outlined }
 import ./world { World }
 
 with World = Stage.new()
 
 const baker = """
-  fallback
-    sequence: fight the fire
-      while fire
-      if bucket
-      parallel race: get water on it
-        do carry
-        do shout
-    do eat
-    sequence: bake bread
-      while not wolf
-      fallback
-        if hungry
-        if daytime
-      do mix
-      do knead
+  fallback [
+    sequence: fight the fire [
+      while fire,
+      if bucket,
+      parallel race: get water on it [do carry, do shout]],
+    do eat,
+    sequence: bake bread [while not wolf, fallback [if hungry, if daytime], do mix, do knead]]
   """
 
 test "it names the goal, the way there, and what was more urgent" {
-  var ann = Villager.new(1, tree_of(baker))
+  var ann = villager_of(baker)
   World.set_facts(["fire", "daytime"])
   World.spoil("eat")
   World.finish("mix")
-  _ = ann.tick()
+  _ = ann.calls()
 
   // Asking why doesn't look at the world again.
   World.set_facts(["wolf"])
@@ -40,10 +32,10 @@ test "it names the goal, the way there, and what was more urgent" {
 }
 
 test "each parallel action is explained, and nothing of the work that they replaced" {
-  var ann = Villager.new(1, tree_of(baker))
-  _ = ann.tick()
+  var ann = villager_of(baker)
+  _ = ann.calls()
   World.set_facts(["fire", "bucket"])
-  _ = ann.tick()
+  _ = ann.calls()
   expect ann.explain().text() == """
     carry, to get water on it, to fight the fire
       because "fire" was true, "bucket" was true
@@ -53,10 +45,10 @@ test "each parallel action is explained, and nothing of the work that they repla
 }
 
 test "the reasons include all that passed or finished beside an action in a `parallel all`" {
-  var ann = Villager.new(1, tree_of("parallel all\n if daytime\n do knead\n do mix\n do shout"))
+  var ann = villager_of("parallel all [if daytime, do knead, do mix, do shout]")
   World.set_facts(["daytime"])
   World.finish("mix")
-  _ = ann.tick()
+  _ = ann.calls()
   expect ann.explain().text() == """
     knead
       because "daytime" was true, "mix" succeeded
@@ -67,11 +59,11 @@ test "the reasons include all that passed or finished beside an action in a `par
 
 test "the reasons include every part of a finished group" {
   group = each("sequence", "parallel all")
-  source = "sequence\n {group}\n  if not wolf\n  do walk\n  do mix\n do knead"
-  var ann = Villager.new(1, tree_of(source))
+  source = "sequence [{group} [if not wolf, do walk, do mix], do knead]"
+  var ann = villager_of(source)
   World.finish("walk")
   World.finish("mix")
-  _ = ann.tick()
+  _ = ann.calls()
   expect ann.explain().text() == """
     knead
       because "wolf" was false, "walk" succeeded, "mix" succeeded
@@ -79,7 +71,7 @@ test "the reasons include every part of a finished group" {
 }
 
 test "a branch that's passed over has its own label, and the line that it's written on" {
-  var ann = Villager.new(1, tree_of("""
+  var ann = Actor.new(1, outlined("""
     # Emergencies come first.
     fallback
 
@@ -95,7 +87,7 @@ test "a branch that's passed over has its own label, and the line that it's writ
     """))
 
   World.set_facts(["bucket"])
-  _ = ann.tick()
+  _ = ann.calls()
   expect ann.explain() is :busy([kneading])
     and kneading.passed_over == [
       Alternative {
@@ -109,19 +101,19 @@ test "a branch that's passed over has its own label, and the line that it's writ
 }
 
 test "a villager with nothing to do says why" {
-  var ann = Villager.new(1, tree_of(baker))
+  var ann = villager_of(baker)
   expect ann.explain() == :not_started
 
   World.spoil("eat")
-  _ = ann.tick()
+  _ = ann.calls(:failed)
   expect ann.explain()
     == :stuck([:was_false("fire"), :failed("eat"), :was_false("hungry"), :was_false("daytime")])
 
   World.finish("eat")
-  _ = ann.tick()
+  _ = ann.calls(:succeeded)
   expect ann.explain() == :finished
 
-  ann.stop()
+  _ = ann.calls_of_stop()
   expect ann.explain() == :not_started
 }
 

@@ -2,7 +2,7 @@
 
 import /src/world { Action, Status, World }
 import /villagers { Villager }
-import ./stage { tree_of }
+import ./stage { bracketed }
 
 // A world in which each action succeeds at its second turn.
 type Brisk {}
@@ -19,7 +19,8 @@ Brisk is World {
 
 // Returns the results of two ticks. All the actions start in the first, and end in the second.
 fn run_chorus(width: Size) -> List<Status> {
-  var ann = Villager.new(1, tree_of("parallel all" + "\n do shout".repeat(width)))
+  shouts = List.filled(width, "do shout").join(", ")
+  var ann = Villager.new(1, bracketed("parallel all [{shouts}]"))
   with World = Brisk {} { [ann.tick(), ann.tick()] }
 }
 

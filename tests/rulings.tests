@@ -1,22 +1,13 @@
 // Cases that the spec leaves open, and that the owner has settled. NOTES.md has a rule for each.
 
 import /src/world { World }
-import /villagers { Villager }
-import ./stage { Stage, tree_of }
+import ./actor { villager_of }
+import ./stage { Stage }
 
 with World = Stage.new()
 
-fn villager_of(source: Str) -> Villager { Villager.new(1, tree_of(source)) }
-
-// Ticks with just these facts true, and returns the calls that it made about actions.
-fn Villager.calls_when(edit self, take facts: List<Text>) -> Text {
-  World.set_facts(facts)
-  _ = @tick()
-  World.take_calls()
-}
-
 test "a condition after a race is asked after the loser is canceled" {
-  var ann = villager_of("sequence\n parallel race\n  do shout\n  do mix\n if bucket\n do carry")
+  var ann = villager_of("sequence [parallel race [do shout, do mix], if bucket, do carry]")
   _ = ann.calls_when([])
   World.finish("shout")
   World.set_facts_after("mix", ["bucket"])
@@ -24,30 +15,24 @@ test "a condition after a race is asked after the loser is canceled" {
 }
 
 test "an `if` stays passed when the cancel that it causes makes it false" {
-  var ann = villager_of("fallback\n sequence\n  if bucket\n  do carry\n do mix")
+  var ann = villager_of("fallback [sequence [if bucket, do carry], do mix]")
   _ = ann.calls_when([])
   World.set_facts_after("mix", [])
   expect ann.calls_when(["bucket"]) == "cancel mix, start carry"
 }
 
 test "an `if` stays passed when a parallel start makes it false" {
-  var ann = villager_of("parallel all\n do water\n sequence\n  if bucket is free\n  do carry")
+  var ann = villager_of("parallel all [do water, sequence [if bucket is free, do carry]]")
   expect ann.calls_when([]) == "start water, start carry"
 }
 
 test "a parallel group that fails forgets the failures in its other branches" {
   var ann = villager_of("""
-    fallback
-      parallel all
-        fallback
-          do eat
-          do shout
-        sequence
-          fallback
-            if bucket
-            do walk
-          do carry
-      do knead
+    fallback [
+      parallel all [
+        fallback [do eat, do shout],
+        sequence [fallback [if bucket, do walk], do carry]],
+      do knead]
     """)
 
   World.spoil("eat")
@@ -58,7 +43,7 @@ test "a parallel group that fails forgets the failures in its other branches" {
 }
 
 test "a failed branch is tried again after something more urgent has come and gone" {
-  var ann = villager_of("fallback\n sequence\n  while wolf\n  do flee\n do eat\n do knead")
+  var ann = villager_of("fallback [sequence [while wolf, do flee], do eat, do knead]")
   World.spoil("eat")
   expect ann.calls_when([]) == "start eat (failed), start knead"
   expect ann.calls_when(["wolf"]) == "cancel knead, start flee"
@@ -66,8 +51,8 @@ test "a failed branch is tried again after something more urgent has come and go
 }
 
 test "a failed `parallel all` is tried at the next fire, wherever its condition is" {
-  lines = each("while fire\n  do carry", "do carry\n  while fire")
-  var ann = villager_of("fallback\n parallel all\n  {lines}\n do knead")
+  lines = each("while fire, do carry", "do carry, while fire")
+  var ann = villager_of("fallback [parallel all [{lines}], do knead]")
   World.spoil("carry")
   expect ann.calls_when(["fire"]) == "start carry (failed), start knead"
   expect ann.calls_when([]) == "step knead"
@@ -75,11 +60,11 @@ test "a failed `parallel all` is tried at the next fire, wherever its condition 
 }
 
 test "a watched fallback forgets a passed `if` once an earlier line passes" {
-  var ann = villager_of("sequence\n fallback\n  while fire\n  if wolf\n do flee")
+  var ann = villager_of("sequence [fallback [while fire, if wolf], do flee]")
   expect ann.calls_when(["wolf"]) == "start flee"
   expect ann.calls_when([]) == "step flee"
   expect ann.calls_when(["fire"]) == "step flee"
-  expect ann.calls_when([]) == "cancel flee"
+  expect ann.calls_when([], :failed) == "cancel flee"
 }
 
 test "a villager who is dropped without `stop` cancels nothing" {

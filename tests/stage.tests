@@ -74,7 +74,8 @@ pub fn Stage.end_tries(edit self, action: Str, take endings: List<Status>) {
 // Returns what was started, continued and canceled since it was last asked.
 pub fn Stage.take_calls(edit self) -> Text { replace(edit @calls, []).join(", ") }
 
-pub fn tree_of(source: Str) -> Tree {
+// Reads a tree that's written as in a game. Tests use this only where the layout matters.
+pub fn outlined(source: Str) -> Tree {
   parse_tree(source, Vocabulary {
     conditions: [
       "fire", "wolf", "hungry", "bucket", "daytime", "wet", "dry", "has bucket", "bucket is free",
@@ -95,5 +96,5 @@ pub fn bracketed(source: Str) -> Tree {
     depth += piece.count("[") - piece.count("]")
   }
 
-  tree_of(lines.join("\n"))
+  outlined(lines.join("\n"))
 }
