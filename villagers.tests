@@ -50,6 +50,18 @@ test "an `if` is checked on the way in, and a `while` for as long as its group r
   expect ann.calls(:failed) == "cancel eat"
 }
 
+test "an `if` stays passed when the cancel that it causes makes it false" {
+  var ann = villager_of("fallback [sequence [if bucket, do carry], do mix]")
+  _ = ann.calls_when([])
+  World.set_facts_after("mix", [])
+  expect ann.calls_when(["bucket"]) == "cancel mix, start carry"
+}
+
+test "an `if` stays passed when a parallel start makes it false" {
+  var ann = villager_of("parallel all [do water, sequence [if bucket is free, do carry]]")
+  expect ann.calls_when([]) == "start water, start carry"
+}
+
 test "a group of conditions is watched as a whole" {
   var ann = villager_of("sequence [fallback [while fire, while wolf], do flee]")
   World.set_facts(["fire"])
@@ -79,6 +91,14 @@ test "a `while` is watched in any kind of group that has no action" {
   expect ann.calls() == "step carry"
   World.set_facts(["bucket"])
   expect ann.calls(:failed) == "cancel carry"
+}
+
+test "a watched fallback forgets a passed `if` once an earlier line passes" {
+  var ann = villager_of("sequence [fallback [while fire, if wolf], do flee]")
+  expect ann.calls_when(["wolf"]) == "start flee"
+  expect ann.calls_when([]) == "step flee"
+  expect ann.calls_when(["fire"]) == "step flee"
+  expect ann.calls_when([], :failed) == "cancel flee"
 }
 
 test "a group of `if` lines alone is checked only on the way in" {
@@ -117,6 +137,14 @@ test "stopping cancels the work once, and forgets the place" {
   expect ann.calls_of_stop() == "cancel knead"
   expect ann.calls_of_stop() == ""
   expect ann.calls() == "start mix"
+}
+
+test "a villager who is dropped without `stop` cancels nothing" {
+  var ann = villager_of("do carry")
+  expect ann.calls_when([]) == "start carry"
+  ann = villager_of("do rest")
+  expect ann.calls_when([]) == "start rest"
+  expect World.cancel never called
 }
 
 test "villagers who share a tree keep their own places" {

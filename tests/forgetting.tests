@@ -1,4 +1,4 @@
-// When a failed branch forgets how the actions in a parallel group ended.
+// When a failed branch forgets how its actions ended, above all in a parallel group.
 
 import /src/world { Status, World }
 import ./actor { Actor, villager_of }
@@ -9,13 +9,38 @@ with World = Stage.new()
 // Returns a villager who kneads unless this branch is possible.
 fn kneading_unless(branch: Str) -> Actor { villager_of("fallback [{branch}, do knead]") }
 
+test "a failed branch is tried again after something more urgent has come and gone" {
+  var ann = villager_of("fallback [sequence [while wolf, do flee], do eat, do knead]")
+  World.spoil("eat")
+  expect ann.calls_when([]) == "start eat (failed), start knead"
+  expect ann.calls_when(["wolf"]) == "cancel knead, start flee"
+  expect ann.calls_when([]) == "cancel flee, start eat"
+}
+
+test "a parallel group that fails forgets the failures in its other branches" {
+  var ann = villager_of("""
+    fallback [
+      parallel all [
+        fallback [do eat, do shout],
+        sequence [fallback [if bucket, do walk], do carry]],
+      do knead]
+    """)
+
+  World.spoil("eat")
+  expect ann.calls_when(["bucket"]) == "start eat (failed), start shout, start carry"
+  World.spoil("carry")
+  expect ann.calls_when([])
+    == "step shout, step carry (failed), cancel shout, start eat, start walk"
+}
+
 test "after a spilled bucket she goes to the next fire, whichever line comes first" {
   lines = each("do carry, while fire", "while fire, do carry")
   var ann = kneading_unless("parallel all [{lines}]")
-  expect ann.calls_when(["fire"]) == "start carry"
+  spilling_turn = each("start", "step")
+  if spilling_turn == "step" { expect ann.calls_when(["fire"]) == "start carry" }
   World.spoil("carry")
-  expect ann.calls_when(["fire"]) == "step carry (failed), start knead"
-  expect ann.calls_when(["fire"]) == "step knead"
+  expect ann.calls_when(["fire"]) == "{spilling_turn} carry (failed), start knead"
+  for _ in 0..each(0, 1) { expect ann.calls_when(["fire"]) == "step knead" }
   expect ann.calls_when([]) == "step knead"
   expect ann.explain().text() == """
     knead

@@ -26,6 +26,14 @@ test "she puts down the bucket that lost the race, and carries it" {
     """
 }
 
+test "a condition after a race is asked after the loser is canceled" {
+  var ann = villager_of("sequence [parallel race [do shout, do mix], if bucket, do carry]")
+  _ = ann.calls_when([])
+  World.finish("shout")
+  World.set_facts_after("mix", ["bucket"])
+  expect ann.calls_when([]) == "step shout (succeeded), cancel mix, start carry"
+}
+
 test "a step that a condition ends gives up the bucket before the next one asks for it" {
   var ann = at_work(
     "sequence [do walk, fallback [if wet, do water], if bucket is free, do carry]",
