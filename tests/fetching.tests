@@ -76,6 +76,16 @@ test "the earlier branch may be any group with no action, and the success may be
   expect ann.calls_spoiling("carry", ["fire"]) == "step carry (failed), start walk"
 }
 
+test "a success that makes an earlier branch pass in two fallbacks counts for the outer one too" {
+  errand = "sequence [do walk, fallback [if wet, do fetch]]"
+  var ann = firefighter("fallback [if has bucket, {errand}], do carry")
+  World.finish("walk")
+  expect ann.calls() == "start walk (succeeded), start fetch"
+  expect ann.calls_finishing("fetch", ["fire", "has bucket", "wet"])
+    == "step fetch (succeeded), start carry"
+  expect ann.calls_spoiling("carry", ["fire", "wet"]) == "step carry (failed), start walk"
+}
+
 test "an earlier branch that has an action doesn't count" {
   var ann = firefighter("fallback [fallback [if has bucket, do buy], do fetch], do carry")
   World.spoil("buy")

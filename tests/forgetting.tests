@@ -145,6 +145,18 @@ test "it's forgotten when the cancel that mends the `while` comes before the gro
   expect ann.calls_as_baking_fails() == "step bake (failed), cancel stoke, start stoke"
 }
 
+test "it's forgotten when one cancel makes the `while` false, and the next mends it" {
+  work = "do bake, do stoke, fallback [if wet, do water]"
+  lines = each("{work}, while not smoky", "while not smoky, {work}")
+  var ann = villager_of("fallback [parallel all [{lines}], do rest]")
+  expect ann.calls() == "start bake, start stoke, start water"
+  World.set_facts_after("water", ["wet", "smoky"])
+  World.set_facts_after("stoke", ["wet"])
+  expect ann.calls_spoiling("bake", ["wet"])
+    == "step bake (failed), cancel water, cancel stoke, start stoke"
+  expect ann.calls() == "start bake, step stoke"
+}
+
 test "it's forgotten when the `while` is a guard before a job's place" {
   var ann = kneading_unless("parallel all [do bake, job [do buy, while not smoky, do stoke]]")
   World.finish("buy")

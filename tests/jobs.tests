@@ -251,6 +251,21 @@ test "a job with no place asks a guard's `if` again" {
   expect ann.calls_when(["fresh"]) == "cancel carry, start rest"
 }
 
+test "a job that has failed is tried at a new fire only if a guard gave it up in between" {
+  (first, still_aside, last_calls) = each(
+    ("if fire", 1, "step rest"),
+    ("while fire", 0, "cancel rest, start walk (succeeded), start carry"),
+  )
+
+  var ann = villager_of("fallback [job [{first}, do walk, do carry], do rest]")
+  expect ann.calls_when(["fire"]) == "start walk (succeeded), start carry"
+  World.spoil("carry")
+  expect ann.calls_when(["fire"]) == "step carry (failed), start rest"
+  expect ann.calls_when([]) == "step rest"
+  expect ann.set_aside().size == still_aside
+  expect ann.calls_when(["fire"]) == last_calls
+}
+
 test "an `if` before a job's place doesn't make a failed parallel group forget" {
   first = each("if order", "sequence [if order, while not spoiled]")
   var ann = villager_of("fallback [parallel all [job [{first}, do buy, do knead]], do rest]")
@@ -292,6 +307,15 @@ test "a step that ends just as she's called away counts" {
   expect ann.calls_when([]) == "cancel carry, " + if is_last { first_calls } else { "start bake" }
 }
 
+test "a step that a condition ends moves the place on, though its cancel calls her away" {
+  var ann = unless_fire("job [do buy, sequence [do sift, fallback [if wet, do water]], do bake]")
+  expect ann.calls() == "start buy (succeeded), start sift (succeeded), start water"
+  World.set_facts_after("water", ["wet", "fire"])
+  expect ann.calls_when(["wet"]) == "cancel water, start carry"
+  expect ann.aside() == "the job on line 5, from line 12"
+  expect ann.calls_when(["wet"]) == "cancel carry, start bake"
+}
+
 test "a step whose last condition hasn't been asked is done again" {
   var ann = unless_fire("job [sequence [do mix, if hot], do bake]")
   _ = ann.calls_when(["hot"])
@@ -330,6 +354,20 @@ test "a guard gives a job up as its parallel group fails, whichever line comes f
   expect ann.calls_when(["day"]) == "start buy (succeeded), start knead"
 }
 
+test "a guard gives up a job that a later line has paused, but not one that an earlier line has" {
+  job = "job [while hot, do buy, do knead]"
+  (lines, still_aside, starts) =
+    each(("{job}, while day", 0, "buy (succeeded), start knead"), ("while day, {job}", 1, "knead"))
+
+  var ann = villager_of("fallback [parallel all [{lines}], do rest]")
+  expect ann.calls_when(["day", "hot"]) == "start buy (succeeded), start knead"
+  expect ann.calls_when(["hot"]) == "cancel knead, start rest"
+  expect ann.set_aside().size == 1
+  expect ann.calls_when([]) == "step rest"
+  expect ann.set_aside().size == still_aside
+  expect ann.calls_when(["day", "hot"]) == "cancel rest, start {starts}"
+}
+
 test "a job that's only supposed to succeed keeps its place" {
   var ann = villager_of("fallback [sequence [job [do buy, if hot], if order, do bake], do rest]")
   expect ann.calls_when([]) == "start buy (succeeded), start rest"
@@ -337,6 +375,33 @@ test "a job that's only supposed to succeed keeps its place" {
   expect ann.aside() == "the job on line 3, from line 5"
   expect ann.calls_when(["hot", "order"]) == "cancel rest, start bake"
   expect ann.aside() == ""
+}
+
+test "a new try passes over a branch after the place that would still fail" {
+  job = "job [do mix, sequence [fallback [do buy, do fetch], if hot, do bake]]"
+  var ann = villager_of("fallback [{job}, do rest]")
+  World.finish("mix")
+  World.spoil("buy")
+  World.finish("fetch")
+  expect ann.calls()
+    == "start mix (succeeded), start buy (failed), start fetch (succeeded), start rest"
+  expect ann.calls() == "step rest"
+  expect ann.calls_when(["hot"]) == "cancel rest, start fetch"
+  expect ann.explain().text() == """
+    fetch
+      because "mix" succeeded
+      couldn't follow line 6: "buy" failed
+    """
+}
+
+test "an `if` in front of an inner job can keep her from it" {
+  var ann = unless_fire("job [if order, job [do buy, do knead], do bake], do rest")
+  expect ann.calls_when(["order"]) == "start buy (succeeded), start knead"
+  expect ann.calls_when(["fire"]) == "cancel knead, start carry"
+  expect ann.aside() == "the job on line 7, from line 9"
+  expect ann.calls_when([]) == "cancel carry, start rest"
+  expect ann.aside() == "the job on line 7, from line 9"
+  expect ann.calls_when(["order"]) == "cancel rest, start knead"
 }
 
 test "an inner job that wasn't needed is set aside until the outer one succeeds" {

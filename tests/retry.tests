@@ -44,6 +44,15 @@ test "a branch that would still fail is passed over" {
   expect ann.calls() == "step knead"
 }
 
+test "an urgent action that fails as it starts has already canceled the work below it" {
+  var ann = villager_of("fallback [sequence [while wolf, do flee], do knead]")
+  expect ann.calls() == "start knead"
+  World.spoil("flee")
+  expect ann.calls_when(["wolf"]) == "cancel knead, start flee (failed), start knead"
+  expect ann.calls() == "step knead"
+  expect ann.explain().text().ends_with(`couldn't follow line 2: "flee" failed`)
+}
+
 test "nothing less urgent starts while the new try waits for an action's turn" {
   var ann = after_losing_bucket(baker)
   World.finish("fetch")

@@ -6,7 +6,7 @@ import /src/world { Action, Status, World }
 
 pub shared type Stage {
   facts: Set<Text> = Set(),
-  // Each of these actions always succeeds as it starts.
+  // Each of these actions succeeds as it starts, unless `endings` says otherwise.
   quick_actions: List<Text>,
   // Each of these actions ends in these ways at its next turns. Any other keeps running.
   endings: Map<Text, List<Status>> = Map(),
@@ -40,15 +40,14 @@ fn Stage.take_effect(edit self, action: Action) {
 }
 
 fn Stage.take_ending(edit self, action: Action) -> Status? {
-  if @quick_actions.has(action.name) { return :succeeded }
-
   edit endings = try @endings.get(action.name)
   if endings.is_empty() { none } else { endings.remove(0) }
 }
 
 fn Stage.take_turn(edit self, verb: Str, action: Action) -> Status {
   @take_effect(action)
-  ending = @take_ending(action)
+  usual: Status? = if @quick_actions.has(action.name) { :succeeded } else { none }
+  ending = @take_ending(action) else usual
   @running.retain(other => other != action)
   if ending is none { @running.push(action) }
   @calls.push("{verb} {action.name}" + if ending is some(status) { " ({status.name})" } else { "" })
