@@ -134,22 +134,3 @@ fn Decision.leave(edit self, id: Size, status: Status) {
     if below >= skip_to { @lapsed.add(below) }
   }
 }
-
-// A first look that gives up no job.
-fn Decision.look_afresh(edit self, branch: Size) -> Status {
-  proved require branch < @nodes.size
-  claim @only_asks(old self)
-  claim @was_answered(old self)
-  claim before World.check(villager, _) { villager == old @villager }
-
-  var given_up = List<Size>()
-  @first_look(branch, branch, edit given_up)
-}
-
-// Whether it has left her marks and jobs alone, and has kept the answers that it had.
-spec fn Decision.only_asks(self, before: Decision) -> Bool {
-  @follows(before, root, root)
-    and @marks == before.marks
-    and identical(@jobs, before.jobs)
-    and @has_same_place(before)
-}

@@ -1,0 +1,86 @@
+// Finds the actions that still run in work that has ended, and holds the walk back until they've
+// been canceled.
+
+part of progress
+
+fn Progress.is_in_succeeded_step(self, tree: Tree, action: Size) -> Bool {
+  var id = action
+  while tree.nodes[id].parent is some(parent) {
+    decreases id
+
+    if @marks[id] == :succeeded and is_step(tree.nodes, id) { return true }
+    id = parent
+  }
+
+  false
+}
+
+// Whether it's a step of a sequence or a job, or a parallel branch, which lets go in the same way.
+fn is_step(nodes: [Node], id: Size) -> Bool {
+  nodes[id].parent is some(parent) and nodes[parent].kind is not :group(:fallback)
+}
+
+fn Decision.is_waiting(self) -> Bool { not @leftovers.is_empty() }
+
+// Whether an action is running in a branch. What a new try leaves over is judged when it's
+// complete.
+fn Decision.is_at_work(self, branch: Size, walk: Walk) -> Bool {
+  walk is :onward and @running.count_in(branch, @nodes[branch].end) > 0
+}
+
+fn Decision.keep_ending(edit self, branch: Size) {
+  proved require branch < @nodes.size and are_sound(@nodes, @marks, branch, @nodes[branch].end)
+  proved require @place[branch] == :running and is_ending(@nodes, @entry, @marks, branch)
+  claim @place[branch] != :running
+
+  for id in branch..@nodes[branch].end {
+    invariant differ_only_in(old @place, @place, branch, id)
+      and agree_in(@marks, @place, branch, id)
+
+    @place[id] = @marks[id]
+  }
+
+  proof ending_is_sound(@nodes, old @place, @place, @marks, branch)
+  proof one_more_ending(@nodes, @entry, old @place, @place, @marks, branch)
+
+  @place_jobs.update_branch(@nodes, branch, @jobs)
+  if @nodes[branch].parent is some(group) and @nodes[group].kind is :group(:job) {
+    @place_jobs.advance(@nodes, @place, group)
+  }
+}
+
+// Adds the actions that are running in a branch that no longer wants them.
+fn Decision.collect_leftovers(edit self, branch: Size) {
+  proved require branch < @nodes.size and @place[branch] != :running
+  claim @waits >= old @waits
+
+  prove every id in branch..@nodes[branch].end { @place[id] != :running } by {
+    nothing_below(@nodes, @place, branch, id)
+  }
+
+  for id in branch..@nodes[branch].end {
+    invariant (@waits == 0) == @leftovers.is_empty() and @waits >= old @waits
+    invariant are_left_over(@leftovers, @running, @place)
+
+    if @running.has(id) and @marks[id] != :running {
+      @leftovers.push(id)
+      @waits += 1
+    }
+  }
+}
+
+// Leaves a branch undecided, so that its group neither goes on nor ends.
+fn Decision.wait_at(edit self, branch: Size) -> Status {
+  proved require @is_open(branch) and are_sound(@nodes, @marks, branch, @nodes[branch].end)
+  proved require @is_waiting()
+  claim @waits > old @waits
+  claim differ_only_in(old @marks, @marks, branch, @nodes[branch].end)
+  claim result is :running and @marks[branch] == result
+  claim every id in branch + 1..@nodes[branch].end { @marks[id] is none }
+  claim are_sound(@nodes, @marks, branch, @nodes[branch].end)
+
+  forget(edit @marks, @nodes, branch)
+  @marks[branch] = :running
+  @waits += 1
+  :running
+}
