@@ -17,13 +17,13 @@ claim never uses World.start except [Villager.tick]
 claim never uses World.step except [Villager.tick]
 claim never uses World.cancel except [Villager.tick, Villager.stop]
 
-// One villager's place in a tree. Call `stop` before you drop it, since a drop can't call back to
-// cancel what's running.
+// One villager's progress in a tree. Call `stop` before you drop it, since a drop can't call back
+// to cancel what's running.
 pub type Villager { id: Int, tree: Tree, progress: Progress, running: List<Action> = [] }
   // Between calls, each group stands as its children say, and only what the tree wants is running.
   claim @progress.is_settled(@tree)
-  claim every action in @running { is_wanted(@tree.nodes, @progress.marks, action.id) }
-  claim @running.is_empty() or @progress.marks[root] == :running
+  claim every action in @running { is_wanted(@tree.nodes, @progress.position.marks, action.id) }
+  claim @running.is_empty() or @progress.position.marks[root] == :running
 
   // **Keep trying.** Such a line never counts as failed, so nothing fails or is passed over for it.
   claim has_no_failed_try(@tree, @progress)
@@ -132,8 +132,9 @@ spec fn is_line_of(tree: Tree, action: Action) -> Bool {
 // Makes a villager who hasn't begun anything. The callbacks get `id`, to say who they're about.
 export fn Villager.new(id: Int, tree: Tree) -> Villager {
   claim result.id == id and result.running.is_empty()
-  claim identical(result.tree, tree) and every mark in result.progress.marks { mark is none }
-  claim every step: Size { not result.progress.jobs.is_kept(step) }
+  claim identical(result.tree, tree)
+    and every mark in result.progress.position.marks { mark is none }
+  claim every step: Size { not result.progress.position.jobs.is_kept(step) }
 
   Villager { id, tree, progress: Progress.new(tree) }
 }
@@ -187,10 +188,12 @@ export fn Villager.tick(edit self) -> Status {
   // Each action that the tree has reached has had its turns, and the result is how its top line
   // stands.
   claim every id: Size {
-    if is_wanted(@tree.nodes, @progress.marks, id) { turns_taken(id) == turns_due(old @tree, id) }
+    if is_wanted(@tree.nodes, @progress.position.marks, id) {
+      turns_taken(id) == turns_due(old @tree, id)
+    }
   }
 
-  claim identical(@tree, old @tree) and @progress.marks[root] == result
+  claim identical(@tree, old @tree) and @progress.position.marks[root] == result
 
   // The wanted actions always come from a new decision.
   claim before Progress.wanted_actions(_, _) {
@@ -225,7 +228,8 @@ export fn Villager.tick(edit self) -> Status {
   claim if succeeds { cancels_only_dropped() }
 
   // The tree begins again just when the last tick ended it.
-  claim (Progress.begin_again called) == (old @progress.marks[root] is some(:succeeded | :failed))
+  claim (Progress.begin_again called)
+    == (old @progress.position.marks[root] is some(:succeeded | :failed))
   claim before Progress.decide(_, _, _, _) { has_tree_kept_running() }
 
   // **A job keeps its place** when the tree begins again, and nothing before that place has a turn.
@@ -294,8 +298,8 @@ export fn Villager.tick(edit self) -> Status {
     if work.count() < held and status is :running { continue }
 
     var has_acted = false, must_decide = false
-    spec decided = @progress.marks
-    spec jobs = @progress.jobs
+    spec decided = @progress.position.marks
+    spec jobs = @progress.position.jobs
     spec left = turns_left(turns)
     for at, id in wanted {
       invariant counts_turns(@tree, turns) and work.villager == @id and cancels_only(@id)
@@ -303,8 +307,10 @@ export fn Villager.tick(edit self) -> Status {
       invariant not must_decide and turns_left(turns) <= left
       invariant every each: Size { work.times_held(each) == under_way(old @running, each) }
       invariant every each: Size { wanted.has(each) or work.times_held(each) == 0 }
-      invariant @progress.marks == decided and cancels_only_dropped() and is_each_turn_recorded()
-      invariant identical(@progress.jobs, jobs)
+      invariant @progress.position.marks == decided
+        and cancels_only_dropped()
+        and is_each_turn_recorded()
+      invariant identical(@progress.position.jobs, jobs)
       invariant if status is :running { has_decided_since_cancels() }
       invariant if has_acted { turns_left(turns) < left } else { has_decided_since_turns() }
 
@@ -348,9 +354,9 @@ export fn Villager.stop(edit self) {
   claim @id == old @id
   claim if succeeds { cancels_only(@id) }
 
-  // The villager's place is forgotten, and so is each job's.
-  claim every mark in @progress.marks { mark is none }
-  claim every step: Size { not @progress.jobs.is_kept(step) }
+  // The villager's position is forgotten, and so is each job's place.
+  claim every mark in @progress.position.marks { mark is none }
+  claim every step: Size { not @progress.position.jobs.is_kept(step) }
 
   var work = Work.resume(@id, replace(edit @running, []))
   work.keep_only([])
@@ -361,9 +367,9 @@ export fn Villager.stop(edit self) {
 // Says what the villager is doing and why, as of the last tick. It makes no callbacks.
 export fn Villager.explain(self) -> Explanation {
   claim if result is :busy(activities) { activities.map(activity => activity.action) == @running }
-  claim (result is :busy(_)) == (@progress.marks[root] == :running)
-  claim (result is :finished) == (@progress.marks[root] == :succeeded)
-  claim (result is :stuck(_)) == (@progress.marks[root] == :failed)
+  claim (result is :busy(_)) == (@progress.position.marks[root] == :running)
+  claim (result is :finished) == (@progress.position.marks[root] == :succeeded)
+  claim (result is :stuck(_)) == (@progress.position.marks[root] == :failed)
   claim result is :busy(_) or @running.is_empty()
 
   explanation.explain(@tree, @progress, @running)

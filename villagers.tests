@@ -6,7 +6,7 @@ with World = Stage.new()
 
 const baker = "fallback [sequence [while fire, do carry], sequence [do mix, do knead, do bake]]"
 
-test "a sequence keeps its place, and begins again after it ends" {
+test "a sequence carries on from its step, and begins again after it ends" {
   var ann = villager_of(baker)
   expect ann.calls() == "start mix"
   World.finish("mix")
@@ -130,7 +130,7 @@ test "a decision asks about each condition once, and not about those that it doe
   expect World.check.calls.map(call => call.args.condition) == ["fire"]
 }
 
-test "stopping cancels the work once, and forgets the place" {
+test "stopping cancels the work once, and forgets where she was" {
   var ann = villager_of(baker)
   World.finish("mix")
   _ = ann.calls()
@@ -147,7 +147,7 @@ test "a villager who is dropped without `stop` cancels nothing" {
   expect World.cancel never called
 }
 
-test "villagers who share a tree keep their own places" {
+test "villagers who share a tree keep their own progress" {
   tree = bracketed(baker)
   var ann = Actor.new(1, tree), bo = Actor.new(2, tree)
   World.finish("mix")

@@ -34,13 +34,14 @@ pub fn set_aside(tree: Tree, progress: Progress) -> List<SetAsideJob> {
 
   progress.jobs_set_aside(tree).map(id => {
     job = tree.nodes[id]
-    next = progress.jobs.next_step(tree.nodes, job) else panic("a job that's set aside has a place")
+    next = progress.position.jobs.next_step(tree.nodes, job)
+      else panic("a job that's set aside has a place")
     SetAsideJob { label: job.name, line: job.line, next_line: tree.nodes[next].line }
   })
 }
 
 pub fn explain(tree: Tree, progress: Progress, running: [Action]) -> Explanation {
-  match progress.marks[root] else return :not_started {
+  match progress.position.marks[root] else return :not_started {
     :running => :busy(running.map(action => describe(tree, progress, action)))
     :succeeded => :finished
     :failed => :stuck(reasons_for(tree, progress, root))
@@ -54,7 +55,7 @@ fn describe(tree: Tree, progress: Progress, action: Action) -> Activity {
     if not group.name.is_empty() { activity.goals.push(group.name) }
 
     for child in group.children {
-      match progress.marks[child] else continue {
+      match progress.position.marks[child] else continue {
         :running => {}
         :succeeded => activity.reasons.append(reasons_for(tree, progress, child))
         :failed => activity.passed_over.push(alternative(tree, progress, child))
@@ -85,7 +86,7 @@ fn alternative(tree: Tree, progress: Progress, id: Size) -> Alternative {
 // Returns what made a node succeed or fail. For a group, that's the children that ended as it did.
 fn reasons_for(tree: Tree, progress: Progress, id: Size) -> List<Reason> {
   node = tree.nodes[id]
-  mark = progress.marks[id]
+  mark = progress.position.marks[id]
   has_succeeded = mark == :succeeded
 
   match node.kind {
@@ -94,7 +95,7 @@ fn reasons_for(tree: Tree, progress: Progress, id: Size) -> List<Reason> {
       [if has_succeeded == test.expected { :was_true(node.name) } else { :was_false(node.name) }]
     }
     :group(_) => node.children
-      .filter(child => progress.marks[child] == mark)
+      .filter(child => progress.position.marks[child] == mark)
       .flat_map(child => reasons_for(tree, progress, child))
   }
 }

@@ -24,12 +24,18 @@ import ./tree {
 }
 import ./world { Status, World }
 
-// Has a mark for each node, which says how it stood at the last decision. A node that the decision
-// didn't reach has none, and nor has anything below it. That's how a branch is forgotten. The
-// places of its jobs are kept apart, so that they outlast it.
-pub type Progress {
+// Where a villager is in a tree.
+pub type Position {
+  // Says how each node stood at the last decision. A node that the decision didn't reach has none,
+  // and nor has anything below it. That's how a branch is forgotten.
   pub readonly marks: List<Status?>,
+  // The places of her jobs are kept apart from the marks, so that they outlast a forgotten branch.
   pub readonly jobs: Jobs,
+}
+
+// All that a villager carries from one decision to the next.
+pub type Progress {
+  pub readonly position: Position,
   // The actions whose latest ending still counts, but is no longer supposed to happen again. It may
   // have other ids too, which mean nothing.
   lapsed: BitSet = BitSet.new(),
@@ -40,27 +46,28 @@ pub type Progress {
 pub spec fn Progress.is_sound(self, tree: Tree) -> Bool {
   opaque
 
-  @marks.size == tree.nodes.size
-    and are_sound(tree.nodes, @marks, root, @marks.size)
+  @position.marks.size == tree.nodes.size
+    and are_sound(tree.nodes, @position.marks, root, @position.marks.size)
     and @has_sound_jobs(tree)
 }
 
 spec fn Progress.has_sound_jobs(self, tree: Tree) -> Bool {
-  @jobs.is_sound(tree.nodes) and @jobs.repeats_nothing(tree.nodes, @marks)
+  @position.jobs.is_sound(tree.nodes)
+    and @position.jobs.repeats_nothing(tree.nodes, @position.marks)
 }
 
 // Whether a node has this mark, or else has it in a step that a job has kept.
 pub spec fn Progress.remembers(self, id: Int, mark: Status?) -> Bool {
-  mark_of(@marks, id) == mark or @jobs.remembers(id, mark)
+  mark_of(@position.marks, id) == mark or @position.jobs.remembers(id, mark)
 }
 
 pub spec fn Progress.is_settled(self, tree: Tree) -> Bool {
   opaque
 
-  claim if result { @is_sound(tree) and @marks.size == tree.nodes.size }
+  claim if result { @is_sound(tree) and @position.marks.size == tree.nodes.size }
 
-  @marks.size == tree.nodes.size
-    and are_settled(tree.nodes, @marks, root, @marks.size)
+  @position.marks.size == tree.nodes.size
+    and are_settled(tree.nodes, @position.marks, root, @position.marks.size)
     and @has_sound_jobs(tree)
 }
 
@@ -69,55 +76,57 @@ pub spec fn Progress.is_past_places(self, tree: Tree, action: Int) -> Bool {
   opaque
 
   every step: Size {
-    if is_in_branch(tree.nodes, action, step) { not @jobs.is_kept(step) }
+    if is_in_branch(tree.nodes, action, step) { not @position.jobs.is_kept(step) }
   }
 }
 
 pub fn Progress.new(tree: Tree) -> Progress {
-  claim result.is_settled(tree) and every mark in result.marks { mark is none }
-  claim every step: Size { not result.jobs.is_kept(step) }
+  claim result.is_settled(tree) and every mark in result.position.marks { mark is none }
+  claim every step: Size { not result.position.jobs.is_kept(step) }
 
-  Progress { marks: List.filled(tree.nodes.size, none), jobs: Jobs.new() }
+  Progress { position: Position { marks: List.filled(tree.nodes.size, none), jobs: Jobs.new() } }
 }
 
 // Begins the tree again. Each job keeps its place.
 pub fn Progress.begin_again(edit self, tree: Tree) {
   proved require @is_sound(tree)
-  claim @is_settled(tree) and every mark in @marks { mark is none }
-  claim identical(@jobs, old @jobs)
+  claim @is_settled(tree) and every mark in @position.marks { mark is none }
+  claim identical(@position.jobs, old @position.jobs)
 
-  @marks = List.filled(tree.nodes.size, none)
+  @position.marks = List.filled(tree.nodes.size, none)
 }
 
 // Returns the ids of the actions that should be running, in the tree's order.
 pub fn Progress.wanted_actions(self, tree: Tree) -> List<Size> {
   proved require @is_settled(tree)
-  claim every id: Size { result.has(id) == is_wanted(tree.nodes, @marks, id) }
+  claim every id: Size { result.has(id) == is_wanted(tree.nodes, @position.marks, id) }
   claim result.is_sorted()
 
   // A running tree always wants something, and one that has ended wants nothing.
-  claim result.is_empty() == (@marks[root] != :running) by { runs_if_it_wants(tree.nodes, @marks) }
+  claim result.is_empty() == (@position.marks[root] != :running) by {
+    runs_if_it_wants(tree.nodes, @position.marks)
+  }
 
   // It never wants two steps of a sequence, or two branches of a fallback.
   claim every a in result {
     every b in result { may_run_together(tree.nodes, a, b) }
   } by {
-    wanted_may_run_together(tree.nodes, @marks, a, b)
+    wanted_may_run_together(tree.nodes, @position.marks, a, b)
   }
 
   // It never wants a step that a job has done already.
   claim every id in result { @is_past_places(tree, id) } by {
     prove every step in 0..tree.nodes.size {
       if is_in_branch(tree.nodes, id, step) {
-        @marks[step] == :running and not tree.nodes[step].is_watched
+        @position.marks[step] == :running and not tree.nodes[step].is_watched
       }
     } by {
-      nothing_below(tree.nodes, @marks, step, id)
+      nothing_below(tree.nodes, @position.marks, step, id)
     }
   }
 
   var wanted = List<Size>()
-  for id, mark in @marks {
+  for id, mark in @position.marks {
     if mark == :running and tree.nodes[id].kind is :action { wanted.push(id) }
   }
 
@@ -131,21 +140,21 @@ pub fn Progress.jobs_set_aside(self, tree: Tree) -> List<Size> {
     result.has(id)
       == (tree.nodes.get(id) is some(node)
         and node.kind is :group(:job)
-        and @jobs.has_place(tree.nodes, node)
-        and @marks[id] != :running)
+        and @position.jobs.has_place(tree.nodes, node)
+        and @position.marks[id] != :running)
   }
 
   // Nothing in them is wanted, so nothing in them is running.
   claim every job in result {
-    every id in job..tree.nodes[job].end { not is_wanted(tree.nodes, @marks, id) }
+    every id in job..tree.nodes[job].end { not is_wanted(tree.nodes, @position.marks, id) }
   } by {
-    nothing_below(tree.nodes, @marks, job, id)
+    nothing_below(tree.nodes, @position.marks, job, id)
   }
 
   var idle = List<Size>()
   for id, node in tree.nodes {
-    if node.kind is not :group(:job) or @marks[id] == :running { continue }
-    if @jobs.next_step(tree.nodes, node) is not none { idle.push(id) }
+    if node.kind is not :group(:job) or @position.marks[id] == :running { continue }
+    if @position.jobs.next_step(tree.nodes, node) is not none { idle.push(id) }
   }
 
   idle
@@ -155,7 +164,7 @@ pub fn Progress.jobs_set_aside(self, tree: Tree) -> List<Size> {
 // condition is checked again. Otherwise a meal that ends the hunger would fail its `while hungry`.
 // A `keep trying` line takes no note of a failure, so the tree goes on wanting its action.
 pub fn Progress.record(edit self, tree: Tree, action: Size, status: Status) {
-  proved require @is_settled(tree) and is_wanted(tree.nodes, @marks, action)
+  proved require @is_settled(tree) and is_wanted(tree.nodes, @position.marks, action)
 
   spec mark = if status is :failed and tree.nodes[action].keeps_trying {
     Status.running
@@ -163,31 +172,34 @@ pub fn Progress.record(edit self, tree: Tree, action: Size, status: Status) {
     status
   }
 
-  claim @is_sound(tree) and @marks[action] == mark
-  claim adds_only_outcome(tree.nodes, old @marks, @marks, action)
-  claim if mark is :running { @marks == old @marks and identical(@jobs, old @jobs) }
-  claim @jobs.adds_only(old @jobs, @marks, root, @marks.size)
+  claim @is_sound(tree) and @position.marks[action] == mark
+  claim adds_only_outcome(tree.nodes, old @position.marks, @position.marks, action)
+  claim if mark is :running {
+    @position.marks == old @position.marks and identical(@position.jobs, old @position.jobs)
+  }
+
+  claim @position.jobs.adds_only(old @position.jobs, @position.marks, root, @position.marks.size)
 
   // An ending leaves alone all that's outside the branch that it ends.
   claim any ended in root..=action {
     is_in_branch(tree.nodes, action, ended)
-      and @marks[ended] == mark
-      and differ_only_in(old @marks, @marks, ended, tree.nodes[ended].end)
+      and @position.marks[ended] == mark
+      and differ_only_in(old @position.marks, @position.marks, ended, tree.nodes[ended].end)
   }
 
   // A success leaves no group running that it has completed, whatever the conditions say now.
   claim never uses World
   claim if status is :succeeded {
-    every id in 0..@marks.size {
-      is_settled(tree.nodes, @marks, id) or has_more_to_do(tree.nodes, @marks, id)
+    every id in 0..@position.marks.size {
+      is_settled(tree.nodes, @position.marks, id) or has_more_to_do(tree.nodes, @position.marks, id)
     }
   }
 
   if status is :failed and tree.nodes[action].keeps_trying { return }
 
-  proof parent_runs(tree.nodes, @marks, action)
-  @marks[action] = status
-  proof one_mark_changes(tree.nodes, old @marks, @marks, action)
+  proof parent_runs(tree.nodes, @position.marks, action)
+  @position.marks[action] = status
+  proof one_mark_changes(tree.nodes, old @position.marks, @position.marks, action)
   if status is :running { return }
 
   @lapsed.remove(action)
@@ -197,54 +209,63 @@ pub fn Progress.record(edit self, tree: Tree, action: Size, status: Status) {
   var done = action
   while tree.nodes[done].parent is some(parent) {
     decreases done
-    invariant @marks.size == tree.nodes.size and done <= action < tree.nodes[done].end
-    invariant adds_only_outcome(tree.nodes, old @marks, @marks, action)
-    invariant differ_only_in(old @marks, @marks, done, tree.nodes[done].end)
-    invariant @has_sound_jobs(tree) and @jobs.adds_only(old @jobs, [], root, root)
-    invariant @marks[done] == :succeeded and @marks[action] == :succeeded
-    invariant every id in 0..@marks.size {
+    invariant @position.marks.size == tree.nodes.size and done <= action < tree.nodes[done].end
+    invariant adds_only_outcome(tree.nodes, old @position.marks, @position.marks, action)
+    invariant differ_only_in(old @position.marks, @position.marks, done, tree.nodes[done].end)
+    invariant @has_sound_jobs(tree) and @position.jobs.adds_only(old @position.jobs, [], root, root)
+    invariant @position.marks[done] == :succeeded and @position.marks[action] == :succeeded
+    invariant every id in 0..@position.marks.size {
       if tree.nodes[done].parent == id {
-        @marks[id] == :running
+        @position.marks[id] == :running
       } else {
-        is_settled(tree.nodes, @marks, id)
+        is_settled(tree.nodes, @position.marks, id)
       }
     }
 
-    proof parent_runs(tree.nodes, @marks, parent)
+    proof parent_runs(tree.nodes, @position.marks, parent)
     prove is_below(tree.nodes, done, root)
     group = tree.nodes[parent]
     needs_all = group.kind is :group(:sequence | :job | :parallel_all)
-    if needs_all and group.children.any(child => @marks[child] != :succeeded) {
-      if group.kind is :group(:job) { @jobs.advance(tree.nodes.value, @marks, parent) }
+    if needs_all and group.children.any(child => @position.marks[child] != :succeeded) {
+      if group.kind is :group(:job) {
+        @position.jobs.advance(tree.nodes.value, @position.marks, parent)
+      }
+
       return
     }
 
-    if group.kind is :group(:job) { _ = @jobs.forget(tree.nodes.value, parent) }
+    if group.kind is :group(:job) { _ = @position.jobs.forget(tree.nodes.value, parent) }
 
-    spec unforgotten = @marks
+    spec unforgotten = @position.marks
     for at, child in group.children {
-      invariant differ_only_in(unforgotten, @marks, parent + 1, group.end)
-        and @marks[action] == :succeeded
-      invariant @jobs.repeats_nothing(tree.nodes, @marks)
-      invariant every id in 0..@marks.size { id == parent or is_settled(tree.nodes, @marks, id) }
+      invariant differ_only_in(unforgotten, @position.marks, parent + 1, group.end)
+        and @position.marks[action] == :succeeded
+      invariant @position.jobs.repeats_nothing(tree.nodes, @position.marks)
+      invariant every id in 0..@position.marks.size {
+        id == parent or is_settled(tree.nodes, @position.marks, id)
+      }
+
       invariant every i, each in group.children {
-        @marks[each]
+        @position.marks[each]
           == if i < at and unforgotten[each] == :running { none } else { unforgotten[each] }
       }
 
-      spec before = @marks
-      if @marks[child] == :running { forget(edit @marks, tree.nodes.value, child) }
-      proof others_are_unaffected(tree.nodes, before, @marks, child)
+      spec before = @position.marks
+      if @position.marks[child] == :running {
+        forget(edit @position.marks, tree.nodes.value, child)
+      }
+
+      proof others_are_unaffected(tree.nodes, before, @position.marks, child)
     }
 
-    spec unfinished = @marks
-    @marks[parent] = :succeeded
-    proof one_mark_changes(tree.nodes, unfinished, @marks, parent)
+    spec unfinished = @position.marks
+    @position.marks[parent] = :succeeded
+    proof one_mark_changes(tree.nodes, unfinished, @position.marks, parent)
     done = parent
   }
 }
 
-pub fn Progress.is_over(self) -> Bool { @marks[root] is some(:succeeded | :failed) }
+pub fn Progress.is_over(self) -> Bool { @position.marks[root] is some(:succeeded | :failed) }
 
 fn forget(edit marks: [Status?], nodes: [Node], branch: Size) {
   proved require is_nested(nodes) and marks.size == nodes.size

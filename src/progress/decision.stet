@@ -13,14 +13,16 @@ pub type Verdict = stands(Status) | cancel_first(List<Size>)
 pub fn Progress.decide(edit self, tree: Tree, villager: Int, running: [Size]) -> Verdict {
   proved require @is_sound(tree)
   claim @is_sound(tree)
-  claim if result is :stands(status) { @is_settled(tree) and @marks[root] == status }
+  claim if result is :stands(status) { @is_settled(tree) and @position.marks[root] == status }
 
   // Leftovers are running, and the tree no longer wants them. Finding them changes nothing,
   // except that branches which were under way have ended.
   claim if result is :cancel_first(leftovers) {
     not leftovers.is_empty()
-      and (every id in leftovers { running.has(id) and not is_wanted(tree.nodes, @marks, id) })
-      and adds_only_endings(tree.nodes, old @marks, @marks)
+      and (every id in leftovers {
+        running.has(id) and not is_wanted(tree.nodes, @position.marks, id)
+      })
+      and adds_only_endings(tree.nodes, old @position.marks, @position.marks)
   }
 
   // It makes up no outcome. Each is one that it was given, or a condition's new answer.
@@ -35,10 +37,10 @@ pub fn Progress.decide(edit self, tree: Tree, villager: Int, running: [Size]) ->
   // Each condition that counts has been asked again, unless it's in a step that was already done,
   // or that a job had kept.
   claim every id, node in tree.nodes {
-    if result is :stands(_) and node.kind is :test(_) and @marks[id] is not none {
-      is_as_told(node, @marks[id])
-        or is_in_done_step(tree.nodes, old @marks, root, id)
-        or (old @jobs).remembers(id, @marks[id])
+    if result is :stands(_) and node.kind is :test(_) and @position.marks[id] is not none {
+      is_as_told(node, @position.marks[id])
+        or is_in_done_step(tree.nodes, old @position.marks, root, id)
+        or (old @position.jobs).remembers(id, @position.marks[id])
     }
   }
 
@@ -46,11 +48,11 @@ pub fn Progress.decide(edit self, tree: Tree, villager: Int, running: [Size]) ->
   // past before it failed. A job's are left to the claim above.
   claim every branch, top in tree.nodes {
     if result is :stands(_)
-        and is_passed_over(tree.nodes, @marks, branch)
-        and not is_in_done_step(tree.nodes, old @marks, root, branch) {
+        and is_passed_over(tree.nodes, @position.marks, branch)
+        and not is_in_done_step(tree.nodes, old @position.marks, root, branch) {
       every id in branch..top.end {
-        if tree.nodes[id].kind is :test(_) and @marks[id] is not none {
-          is_as_told(tree.nodes[id], @marks[id]) or is_in_job(tree.nodes, id)
+        if tree.nodes[id].kind is :test(_) and @position.marks[id] is not none {
+          is_as_told(tree.nodes[id], @position.marks[id]) or is_in_job(tree.nodes, id)
         }
       }
     }
@@ -59,33 +61,39 @@ pub fn Progress.decide(edit self, tree: Tree, villager: Int, running: [Size]) ->
   // A step that's done isn't begun again, unless it's in a branch that had failed, or in a
   // fallback's branch that fails now. If a failed branch is tried again, none of its earlier work
   // counts, except a job's.
-  claim if result is :stands(_) { stay_done(tree.nodes, old @marks, @marks, root, @marks.size) }
-  claim retries_start_over(tree.nodes, old @marks, @marks, root, @marks.size)
+  claim if result is :stands(_) {
+    stay_done(tree.nodes, old @position.marks, @position.marks, root, @position.marks.size)
+  }
 
-  proof no_change_adds_nothing(tree.nodes, @marks)
+  claim retries_start_over(
+    tree.nodes,
+    old @position.marks,
+    @position.marks,
+    root,
+    @position.marks.size,
+  )
+
+  proof no_change_adds_nothing(tree.nodes, @position.marks)
 
   // An action's success may have completed a step, which the walk wouldn't look inside.
-  dropped = running.filter(id => @marks[id] != :running)
+  dropped = running.filter(id => @position.marks[id] != :running)
   if dropped.any(id => @is_in_succeeded_step(tree, id)) { return :cancel_first(dropped) }
 
   var decision = Decision {
     nodes: tree.nodes.value,
     villager,
     running: BitSet.of(running),
-    entry: proof_only(@marks),
-    entry_jobs: proof_only(@jobs),
-    marks: copy @marks,
-    place: replace(edit @marks, []),
-    jobs: copy @jobs,
-    place_jobs: replace(edit @jobs, Jobs.new()),
+    entry: proof_only(@position),
+    now: copy @position,
+    interim: replace(edit @position, Position { marks: [], jobs: Jobs.new() }),
     lapsed: replace(edit @lapsed, BitSet.new()),
     answers: List.filled(tree.condition_count, none),
   }
 
-  if @just_ended.take() is some(action) and decision.marks[root] == :running {
-    if decision.marks[action] == :succeeded {
+  if @just_ended.take() is some(action) and decision.now.marks[root] == :running {
+    if decision.now.marks[action] == :succeeded {
       decision.follow_success(action)
-    } else if decision.marks[action] == :failed {
+    } else if decision.now.marks[action] == :failed {
       // This is repeated until a decision stands, since one that waits may not get to the failure.
       decision.follow_failure(action)
       @just_ended = action
@@ -95,13 +103,11 @@ pub fn Progress.decide(edit self, tree: Tree, villager: Int, running: [Size]) ->
   status = decision.visit(root, :onward)
   @lapsed = replace(edit decision.lapsed, BitSet.new())
   if decision.is_waiting() {
-    @marks = take decision.place
-    @jobs = take decision.place_jobs
+    @position = take decision.interim
     return :cancel_first(take decision.leftovers)
   }
 
-  @marks = take decision.marks
-  @jobs = take decision.jobs
+  @position = take decision.now
   @just_ended = none
   :stands(status)
 }
@@ -110,37 +116,35 @@ pub fn Progress.decide(edit self, tree: Tree, villager: Int, running: [Size]) ->
 type Decision {
   nodes: read Nodes,
   villager: Int,
+  // The actions that are under way.
   running: BitSet,
-  marks: List<Status?>,
-  jobs: Jobs,
-  // The jobs that have forgotten a place during the walk, whether their own or an inner job's.
-  reset_jobs: Set<Size> = Set(),
-  lapsed: BitSet,
-  ruled_out: List<RuledOut> = [],
+  // What each condition has answered, if it has been asked.
   answers: List<Bool?>,
+  // Where she was when the decision began.
+  entry: ProofOnly<Position>,
+  // Where the walk has put her so far. That's where she's left, if it finds no leftovers.
+  now: Position,
+  // Where she's left instead, while leftovers are canceled. It differs from `entry` only in the
+  // steps and branches that ended while they were at work.
+  interim: Position,
   // Canceling these may change any answer. So once there are some, the walk reaches nothing new,
   // and only looks for more in the parallel branches that are under way.
   leftovers: List<Size> = [],
   // How many times it has found leftovers, or has stopped short because of them.
   waits: Size = 0,
-  // The marks that the villager is left with if there are leftovers. They're the ones that the walk
-  // began with, apart from the steps and branches that ended while they were at work.
-  place: List<Status?>,
-  // The same for her jobs.
-  place_jobs: Jobs,
-  // The marks and jobs that it began with.
-  entry: ProofOnly<List<Status?>>,
-  entry_jobs: ProofOnly<Jobs>,
+  // The jobs that have forgotten a place during the walk, whether their own or an inner job's.
+  reset_jobs: Set<Size> = Set(),
+  lapsed: BitSet,
+  ruled_out: List<RuledOut> = [],
 }
-  claim is_nested(@nodes) and numbers_name_conditions(@nodes) and @marks.size == @nodes.size
-  claim @place.size == @nodes.size and (@waits == 0) == @leftovers.is_empty()
-  claim @entry.size == @nodes.size and adds_only_endings(@nodes, @entry, @place)
-  claim takes_answers(@nodes, @entry, @entry_jobs, @marks, @jobs, @answers)
-  claim takes_answers(@nodes, @entry, @entry_jobs, @place, @place_jobs, @answers)
-  claim @jobs.is_sound(@nodes) and @jobs.repeats_nothing(@nodes, @marks)
-  claim @place_jobs.is_sound(@nodes) and @place_jobs.repeats_nothing(@nodes, @place)
+  claim is_nested(@nodes) and numbers_name_conditions(@nodes)
+  claim @entry.marks.size == @nodes.size
+  claim @now.follows_from(@entry, @nodes, @answers)
+  claim @interim.follows_from(@entry, @nodes, @answers)
+  claim adds_only_endings(@nodes, @entry.marks, @interim.marks)
+  claim are_left_over(@leftovers, @running, @interim.marks)
+  claim (@waits == 0) == @leftovers.is_empty()
   claim @reset_jobs.size <= @nodes.size and every job in @reset_jobs { job < @nodes.size }
-  claim are_left_over(@leftovers, @running, @place)
 
 fn Decision.passes(edit self, test: Test, name: Str) -> Bool {
   answer = @answers[test.condition] else World.check(@villager, name)

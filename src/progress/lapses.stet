@@ -12,7 +12,7 @@ fn Decision.follow_success(edit self, action: Size) {
   claim before World.check(villager, _) { villager == old @villager }
 
   var done = action
-  while @nodes[done].parent is some(group) and @marks[group] == :succeeded {
+  while @nodes[done].parent is some(group) and @now.marks[group] == :succeeded {
     decreases done
 
     if @nodes[group].kind is :group(:fallback) and @first_to_pass(group, done) is some(earlier) {
@@ -85,7 +85,7 @@ fn Decision.ending_by_while(edit self, id: Size, known: (Size, Status?)) -> Stat
   if id == known.0 { return known.1 }
 
   node = @nodes[id]
-  is_asked = @marks[id] == :running or (@marks[id] == :succeeded and node.is_watched)
+  is_asked = @now.marks[id] == :running or (@now.marks[id] == :succeeded and node.is_watched)
   if not is_asked { return none }
 
   group = match node.kind {
@@ -99,17 +99,17 @@ fn Decision.ending_by_while(edit self, id: Size, known: (Size, Status?)) -> Stat
   for child in node.children {
     invariant @only_asks(old self) and @was_answered(old self)
 
-    if @ending_by_while(child, known) is some(status) and @marks[child] != status {
+    if @ending_by_while(child, known) is some(status) and @now.marks[child] != status {
       if not goes_on(group, status) { return status }
       if not is_parallel { ending = status }
     } else if not is_parallel {
       // It has to get to the `while`, and on from there to its end, without starting an action.
-      if @marks[child] == :running { return none }
-      if @marks[child] == :succeeded and @nodes[child].is_watched { continue }
+      if @now.marks[child] == :running { return none }
+      if @now.marks[child] == :succeeded and @nodes[child].is_watched { continue }
 
       status = @look_afresh(child)
       if status is :running { return none }
-      if not goes_on(group, status) and @marks[child] != :succeeded {
+      if not goes_on(group, status) and @now.marks[child] != :succeeded {
         return if ending is none { none } else { status }
       }
     }
@@ -130,7 +130,10 @@ fn Decision.leave(edit self, id: Size, status: Status) {
 
   var skip_to = 0
   for below in id..@nodes[id].end {
-    if below == found.branch or @jobs.is_kept(below) { skip_to = max(skip_to, @nodes[below].end) }
+    if below == found.branch or @now.jobs.is_kept(below) {
+      skip_to = max(skip_to, @nodes[below].end)
+    }
+
     if below >= skip_to { @lapsed.add(below) }
   }
 }

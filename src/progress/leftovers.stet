@@ -8,7 +8,7 @@ fn Progress.is_in_succeeded_step(self, tree: Tree, action: Size) -> Bool {
   while tree.nodes[id].parent is some(parent) {
     decreases id
 
-    if @marks[id] == :succeeded and is_step(tree.nodes, id) { return true }
+    if @position.marks[id] == :succeeded and is_step(tree.nodes, id) { return true }
     id = parent
   }
 
@@ -28,41 +28,50 @@ fn Decision.is_at_work(self, branch: Size, walk: Walk) -> Bool {
   walk is :onward and @running.count_in(branch, @nodes[branch].end) > 0
 }
 
+// Copies a branch that has ended into the interim position, so that the cancels can't undo it.
 fn Decision.keep_ending(edit self, branch: Size) {
-  proved require branch < @nodes.size and are_sound(@nodes, @marks, branch, @nodes[branch].end)
-  proved require @place[branch] == :running and is_ending(@nodes, @entry, @marks, branch)
-  claim @place[branch] != :running
+  proved require branch < @nodes.size and are_sound(@nodes, @now.marks, branch, @nodes[branch].end)
+  proved require @interim.marks[branch] == :running
+    and is_ending(@nodes, @entry.marks, @now.marks, branch)
+  claim @interim.marks[branch] != :running
 
   for id in branch..@nodes[branch].end {
-    invariant differ_only_in(old @place, @place, branch, id)
-      and agree_in(@marks, @place, branch, id)
+    invariant differ_only_in(old @interim.marks, @interim.marks, branch, id)
+      and agree_in(@now.marks, @interim.marks, branch, id)
 
-    @place[id] = @marks[id]
+    @interim.marks[id] = @now.marks[id]
   }
 
-  proof ending_is_sound(@nodes, old @place, @place, @marks, branch)
-  proof one_more_ending(@nodes, @entry, old @place, @place, @marks, branch)
+  proof ending_is_sound(@nodes, old @interim.marks, @interim.marks, @now.marks, branch)
+  proof one_more_ending(
+    @nodes,
+    @entry.marks,
+    old @interim.marks,
+    @interim.marks,
+    @now.marks,
+    branch,
+  )
 
-  @place_jobs.update_branch(@nodes, branch, @jobs)
+  @interim.jobs.update_branch(@nodes, branch, @now.jobs)
   if @nodes[branch].parent is some(group) and @nodes[group].kind is :group(:job) {
-    @place_jobs.advance(@nodes, @place, group)
+    @interim.jobs.advance(@nodes, @interim.marks, group)
   }
 }
 
 // Adds the actions that are running in a branch that no longer wants them.
 fn Decision.collect_leftovers(edit self, branch: Size) {
-  proved require branch < @nodes.size and @place[branch] != :running
+  proved require branch < @nodes.size and @interim.marks[branch] != :running
   claim @waits >= old @waits
 
-  prove every id in branch..@nodes[branch].end { @place[id] != :running } by {
-    nothing_below(@nodes, @place, branch, id)
+  prove every id in branch..@nodes[branch].end { @interim.marks[id] != :running } by {
+    nothing_below(@nodes, @interim.marks, branch, id)
   }
 
   for id in branch..@nodes[branch].end {
     invariant (@waits == 0) == @leftovers.is_empty() and @waits >= old @waits
-    invariant are_left_over(@leftovers, @running, @place)
+    invariant are_left_over(@leftovers, @running, @interim.marks)
 
-    if @running.has(id) and @marks[id] != :running {
+    if @running.has(id) and @now.marks[id] != :running {
       @leftovers.push(id)
       @waits += 1
     }
@@ -71,16 +80,16 @@ fn Decision.collect_leftovers(edit self, branch: Size) {
 
 // Leaves a branch undecided, so that its group neither goes on nor ends.
 fn Decision.wait_at(edit self, branch: Size) -> Status {
-  proved require @is_open(branch) and are_sound(@nodes, @marks, branch, @nodes[branch].end)
+  proved require @is_open(branch) and are_sound(@nodes, @now.marks, branch, @nodes[branch].end)
   proved require @is_waiting()
   claim @waits > old @waits
-  claim differ_only_in(old @marks, @marks, branch, @nodes[branch].end)
-  claim result is :running and @marks[branch] == result
-  claim every id in branch + 1..@nodes[branch].end { @marks[id] is none }
-  claim are_sound(@nodes, @marks, branch, @nodes[branch].end)
+  claim differ_only_in(old @now.marks, @now.marks, branch, @nodes[branch].end)
+  claim result is :running and @now.marks[branch] == result
+  claim every id in branch + 1..@nodes[branch].end { @now.marks[id] is none }
+  claim are_sound(@nodes, @now.marks, branch, @nodes[branch].end)
 
-  forget(edit @marks, @nodes, branch)
-  @marks[branch] = :running
+  forget(edit @now.marks, @nodes, branch)
+  @now.marks[branch] = :running
   @waits += 1
   :running
 }

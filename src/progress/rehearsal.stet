@@ -5,30 +5,30 @@ part of progress
 // A new try stands only if it wants all that's still running in the branch. Otherwise the branch is
 // reconsidered once the rest is canceled.
 inline fn Decision.revisit_failure(edit self, id: Size, walk: Walk) -> Status {
-  proved require @is_open(id) and are_sound(@nodes, @marks, id, @nodes[id].end)
-  proved require @marks[id] == :failed
-  proved require if walk is :onward and @place[id] == :running {
-    is_ending(@nodes, @entry, @marks, id)
+  proved require @is_open(id) and are_sound(@nodes, @now.marks, id, @nodes[id].end)
+  proved require @now.marks[id] == :failed
+  proved require if walk is :onward and @interim.marks[id] == :running {
+    is_ending(@nodes, @entry.marks, @now.marks, id)
   }
 
   claim @follows(old self, id, @nodes[id].end)
   claim @keeps_fresh(old self, id, id, false)
   claim @was_answered(old self)
   claim @may_wait(old self, walk)
-  claim @marks[id] == result and are_sound(@nodes, @marks, id, @nodes[id].end)
+  claim @now.marks[id] == result and are_sound(@nodes, @now.marks, id, @nodes[id].end)
   claim if @has_not_waited(old self) {
-    are_settled(@nodes, @marks, id, @nodes[id].end)
+    are_settled(@nodes, @now.marks, id, @nodes[id].end)
       and @is_fresh(old self, id, @nodes[id].end, false)
   }
 
-  claim retries_start_over(@nodes, old @marks, @marks, id, @nodes[id].end)
+  claim retries_start_over(@nodes, old @now.marks, @now.marks, id, @nodes[id].end)
   claim any Decision.reconsider(_, branch) returned _ { branch == id }
   claim before World.check(villager, _) { villager == old @villager }
   decreases (@nodes.size - id, 4)
 
   if not @is_at_work(id, walk) { return @reconsider(id) }
 
-  if @place[id] == :running { @keep_ending(id) }
+  if @interim.marks[id] == :running { @keep_ending(id) }
   waits = @waits
   status = @reconsider(id)
   @collect_leftovers(id)
@@ -37,17 +37,17 @@ inline fn Decision.revisit_failure(edit self, id: Size, walk: Walk) -> Status {
 
 // Tries a branch that has failed again from its first step, if it could go differently now.
 fn Decision.reconsider(edit self, id: Size) -> Status {
-  proved require @is_open(id) and are_sound(@nodes, @marks, id, @nodes[id].end)
-  proved require @marks[id] == :failed
+  proved require @is_open(id) and are_sound(@nodes, @now.marks, id, @nodes[id].end)
+  proved require @now.marks[id] == :failed
   claim @follows(old self, id, @nodes[id].end)
   claim @keeps_fresh(old self, id, id, false)
   claim @was_answered(old self)
-  claim @has_same_place(old self)
-  claim @marks[id] == result and are_settled(@nodes, @marks, id, @nodes[id].end)
+  claim @has_same_interim(old self)
+  claim @now.marks[id] == result and are_settled(@nodes, @now.marks, id, @nodes[id].end)
   claim @is_fresh(old self, id, @nodes[id].end, false)
 
   // None of the branch's earlier work counts, unless it's in a part that still fails.
-  claim retries_start_over(@nodes, old @marks, @marks, id, @nodes[id].end)
+  claim retries_start_over(@nodes, old @now.marks, @now.marks, id, @nodes[id].end)
   claim before World.check(villager, _) { villager == old @villager }
   decreases (@nodes.size - id, 3)
 
@@ -56,7 +56,7 @@ fn Decision.reconsider(edit self, id: Size) -> Status {
     invariant @follows(old self, id, @nodes[id].end)
     invariant @was_answered(old self)
     invariant @keeps_fresh(old self, id, id, false)
-    invariant @has_same_place(old self)
+    invariant @has_same_interim(old self)
 
     endings = @endings_in(id)
     resets = @reset_jobs.size
@@ -78,11 +78,11 @@ fn Decision.reconsider(edit self, id: Size) -> Status {
 // those in a job's kept steps, which a look may bring back.
 fn Decision.endings_in(self, branch: Size) -> Size {
   var count = 0, kept_end = 0
-  for at, mark in @marks[branch..@nodes[branch].end] {
+  for at, mark in @now.marks[branch..@nodes[branch].end] {
     id = branch + at
     if mark is not some(:succeeded | :failed) or id < kept_end { continue }
 
-    if mark == :succeeded and @jobs.is_kept(id) {
+    if mark == :succeeded and @now.jobs.is_kept(id) {
       kept_end = @nodes[id].end
     } else if @nodes[id].kind is :action {
       count += 1
@@ -95,20 +95,20 @@ fn Decision.endings_in(self, branch: Size) -> Size {
 // A parallel group that its conditions would end starts nothing, whichever line comes first.
 fn Decision.rehearse_parallel(edit self, id: Size, group: Group) -> Status {
   proved require id < @nodes.size and @nodes[id].kind == :group(group)
-  proved require are_sound(@nodes, @marks, id, @nodes[id].end)
+  proved require are_sound(@nodes, @now.marks, id, @nodes[id].end)
   claim @follows(old self, id, @nodes[id].end)
   claim @keeps_fresh(old self, id, id, false)
   claim @was_answered(old self)
-  claim @has_same_place(old self)
-  claim are_settled(@nodes, @marks, id + 1, @nodes[id].end)
+  claim @has_same_interim(old self)
+  claim are_settled(@nodes, @now.marks, id + 1, @nodes[id].end)
   claim @is_fresh(old self, id + 1, @nodes[id].end, false)
-  claim stands_as(result, group, @nodes[id].children, @marks)
+  claim stands_as(result, group, @nodes[id].children, @now.marks)
   claim before World.check(villager, _) { villager == old @villager }
   decreases (@nodes.size - id, 1)
 
   var given_up = List<Size>()
   if @endings_in(id) > 0 and @first_look(id, id, edit given_up) is not :running {
-    forget(edit @marks, @nodes, id)
+    forget(edit @now.marks, @nodes, id)
   }
 
   status = @visit_children(id, group, :rehearsal)
@@ -138,12 +138,12 @@ fn Decision.first_look(edit self, id: Size, step: Size, edit given_up: List<Size
   claim every job in given_up { job < @nodes.size }
   claim @follows(old self, id, id)
   claim @was_answered(old self)
-  claim @marks == old @marks and @has_same_place(old self)
+  claim @now.marks == old @now.marks and @has_same_interim(old self)
   claim before World.check(villager, _) { villager == old @villager }
   decreases @nodes.size - id
 
   node = @nodes[id]
-  had_succeeded = @jobs.has_success(step, id)
+  had_succeeded = @now.jobs.has_success(step, id)
   if had_succeeded and not node.is_watched { return :succeeded }
 
   group = match node.kind {
@@ -166,34 +166,37 @@ fn Decision.first_look(edit self, id: Size, step: Size, edit given_up: List<Size
 // Takes back a branch's successes, since the villager has been doing something else since then.
 // The parts that would still fail stay as they are, and the new try recalls a job's kept steps.
 fn Decision.start_over(edit self, id: Size) {
-  proved require id < @nodes.size and are_sound(@nodes, @marks, id, @nodes[id].end)
+  proved require id < @nodes.size and are_sound(@nodes, @now.marks, id, @nodes[id].end)
   claim @follows(old self, id, @nodes[id].end)
-  claim @has_same_place(old self)
-  claim are_sound(@nodes, @marks, id, @nodes[id].end) and @answers == old @answers
-  claim if (old @marks)[id] is some(:running | :succeeded) { @marks[id] is none | some(:running) }
-  claim has_no_credit(@nodes, @marks, id, @nodes[id].end)
+  claim @has_same_interim(old self)
+  claim are_sound(@nodes, @now.marks, id, @nodes[id].end) and @answers == old @answers
+  claim if (old @now.marks)[id] is some(:running | :succeeded) {
+    @now.marks[id] is none | some(:running)
+  }
+
+  claim has_no_credit(@nodes, @now.marks, id, @nodes[id].end)
   decreases @nodes.size - id
 
   prove every below in id..@nodes[id].end {
-    if @marks[id] is none { @marks[below] is none }
+    if @now.marks[id] is none { @now.marks[below] is none }
   } by {
-    nothing_below(@nodes, @marks, id, below)
+    nothing_below(@nodes, @now.marks, id, below)
   }
 
-  if @marks[id] is none or @marks[id] == :failed { return }
-  if @jobs.is_kept(id) { return forget(edit @marks, @nodes, id) }
+  if @now.marks[id] is none or @now.marks[id] == :failed { return }
+  if @now.jobs.is_kept(id) { return forget(edit @now.marks, @nodes, id) }
 
-  @marks[id] = :running
+  @now.marks[id] = :running
   for at, child in @nodes[id].children {
-    invariant has_no_credit(@nodes, @marks, id, @nodes[id].children.get(at) else @nodes[id].end)
+    invariant has_no_credit(@nodes, @now.marks, id, @nodes[id].children.get(at) else @nodes[id].end)
     invariant @follows(old self, id, @nodes[id].end)
-    invariant @has_same_place(old self)
-    invariant @marks[id] == :running
-      and are_sound(@nodes, @marks, id, @nodes[id].end)
+    invariant @has_same_interim(old self)
+    invariant @now.marks[id] == :running
+      and are_sound(@nodes, @now.marks, id, @nodes[id].end)
       and @answers == old @answers
 
-    spec before = @marks
+    spec before = @now.marks
     @start_over(child)
-    proof others_are_unaffected(@nodes, before, @marks, child)
+    proof others_are_unaffected(@nodes, before, @now.marks, child)
   }
 }

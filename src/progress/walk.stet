@@ -13,41 +13,44 @@ table Walk  | is_real: Bool {
 }
 
 fn Decision.visit(edit self, id: Size, walk: Walk) -> Status {
-  proved require id < @nodes.size and are_sound(@nodes, @marks, id, @nodes[id].end)
-  proved require if walk is :onward { agree_in(@marks, @entry, id, @nodes[id].end) }
+  proved require id < @nodes.size and are_sound(@nodes, @now.marks, id, @nodes[id].end)
+  proved require if walk is :onward { agree_in(@now.marks, @entry.marks, id, @nodes[id].end) }
   claim @follows(old self, id, @nodes[id].end)
   claim @keeps_fresh(old self, id, @nodes[id].end, walk.is_real)
   claim @was_answered(old self)
   claim @may_wait(old self, walk)
-  claim @marks[id] == result and are_sound(@nodes, @marks, id, @nodes[id].end)
+  claim @now.marks[id] == result and are_sound(@nodes, @now.marks, id, @nodes[id].end)
   claim if @has_not_waited(old self) {
-    are_settled(@nodes, @marks, id, @nodes[id].end)
+    are_settled(@nodes, @now.marks, id, @nodes[id].end)
       and @is_fresh(old self, id, @nodes[id].end, walk.is_real)
   }
 
-  claim if walk.is_real { stay_done(@nodes, old @marks, @marks, id, @nodes[id].end) }
   claim if walk.is_real {
-    retries_start_over(@nodes, old @marks, @marks, id, @nodes[id].end)
+    stay_done(@nodes, old @now.marks, @now.marks, id, @nodes[id].end)
+  }
+
+  claim if walk.is_real {
+    retries_start_over(@nodes, old @now.marks, @now.marks, id, @nodes[id].end)
   }
 
   claim if walk.is_real and @has_not_waited(old self) {
-    obstacles_are_fresh(@nodes, old @marks, @marks, @answers, id, @nodes[id].end)
+    obstacles_are_fresh(@nodes, old @now.marks, @now.marks, @answers, id, @nodes[id].end)
   }
 
   claim before World.check(villager, _) { villager == old @villager }
   decreases (@nodes.size - id, 5)
 
   prove every below in id..@nodes[id].end {
-    (if @marks[below] == :running { @marks[id] == :running })
-      and if @marks[id] is none { @marks[below] is none }
+    (if @now.marks[below] == :running { @now.marks[id] == :running })
+      and if @now.marks[id] is none { @now.marks[below] is none }
   } by {
-    nothing_below(@nodes, @marks, id, below)
+    nothing_below(@nodes, @now.marks, id, below)
   }
 
   // A job that's under way has the marks of the steps before its place already. A guard that it has
   // kept after its place has to wait like any other step.
-  mark = @marks[id]
-  if @jobs.is_kept(id) and (walk is :rehearsal or mark is none | some(:failed)) {
+  mark = @now.marks[id]
+  if @now.jobs.is_kept(id) and (walk is :rehearsal or mark is none | some(:failed)) {
     must_wait = mark is none and walk is :onward and @is_waiting() and @nodes[id].is_watched
     return if must_wait { @wait_at(id) } else { @recall(id) }
   }
@@ -68,10 +71,10 @@ fn Decision.visit(edit self, id: Size, walk: Walk) -> Status {
   status = @evaluate(id, walk)
   if walk is :onward { @leave(id, status) }
   prove if walk is :onward {
-    retries_start_over(@nodes, @entry, @marks, id, @nodes[id].end)
+    retries_start_over(@nodes, @entry.marks, @now.marks, id, @nodes[id].end)
   }
 
-  prove if walk is :onward { agree_in(old @marks, @entry, id, @nodes[id].end) }
+  prove if walk is :onward { agree_in(old @now.marks, @entry.marks, id, @nodes[id].end) }
 
   // A branch that was under way has failed with its done steps taken as read, and so has one whose
   // job has just forgotten its place. Before a fallback passes it over, it's looked at afresh.
@@ -81,7 +84,7 @@ fn Decision.visit(edit self, id: Size, walk: Walk) -> Status {
   }
 
   // A step is done whatever its cancels change, and so is each group that it completes.
-  has_just_succeeded = status is :succeeded and @place[id] == :running
+  has_just_succeeded = status is :succeeded and @interim.marks[id] == :running
   if has_just_succeeded and (is_step(@nodes, id) or @waits > waits) and @is_at_work(id, walk) {
     @keep_ending(id)
     @collect_leftovers(id)
@@ -91,29 +94,32 @@ fn Decision.visit(edit self, id: Size, walk: Walk) -> Status {
 }
 
 fn Decision.evaluate(edit self, id: Size, walk: Walk) -> Status {
-  proved require @is_open(id) and are_sound(@nodes, @marks, id, @nodes[id].end)
-  proved require if walk is :onward { agree_in(@marks, @entry, id, @nodes[id].end) }
+  proved require @is_open(id) and are_sound(@nodes, @now.marks, id, @nodes[id].end)
+  proved require if walk is :onward { agree_in(@now.marks, @entry.marks, id, @nodes[id].end) }
   proved require if walk.is_real {
-    @marks[id] != :failed and (@marks[id] != :succeeded or @nodes[id].is_watched)
+    @now.marks[id] != :failed and (@now.marks[id] != :succeeded or @nodes[id].is_watched)
   }
 
   claim @follows(old self, id, @nodes[id].end)
   claim @keeps_fresh(old self, id, @nodes[id].end, walk.is_real)
   claim @was_answered(old self)
   claim @may_wait(old self, walk)
-  claim @marks[id] == result and are_sound(@nodes, @marks, id, @nodes[id].end)
+  claim @now.marks[id] == result and are_sound(@nodes, @now.marks, id, @nodes[id].end)
   claim if @has_not_waited(old self) {
-    are_settled(@nodes, @marks, id, @nodes[id].end)
+    are_settled(@nodes, @now.marks, id, @nodes[id].end)
       and @is_fresh(old self, id, @nodes[id].end, walk.is_real)
   }
 
-  claim if walk.is_real { stay_done(@nodes, old @marks, @marks, id, @nodes[id].end) }
   claim if walk.is_real {
-    retries_start_over(@nodes, old @marks, @marks, id, @nodes[id].end)
+    stay_done(@nodes, old @now.marks, @now.marks, id, @nodes[id].end)
+  }
+
+  claim if walk.is_real {
+    retries_start_over(@nodes, old @now.marks, @now.marks, id, @nodes[id].end)
   }
 
   claim if walk.is_real and @has_not_waited(old self) {
-    obstacles_are_fresh(@nodes, old @marks, @marks, @answers, id + 1, @nodes[id].end)
+    obstacles_are_fresh(@nodes, old @now.marks, @now.marks, @answers, id + 1, @nodes[id].end)
   }
 
   claim before World.check(villager, _) { villager == old @villager }
@@ -122,7 +128,7 @@ fn Decision.evaluate(edit self, id: Size, walk: Walk) -> Status {
   node = @nodes[id]
   status = match node.kind {
     :action if walk is :rehearsal and @lapsed.has(id) => Status.running
-    :action => @marks[id] else :running
+    :action => @now.marks[id] else :running
     :test(test) => if @passes(test, node.name) { :succeeded } else { :failed }
     :group(group) if walk is :rehearsal and group is :parallel_all | :parallel_race => {
       @rehearse_parallel(id, group)
@@ -130,43 +136,43 @@ fn Decision.evaluate(edit self, id: Size, walk: Walk) -> Status {
     :group(group) => @visit_children(id, group, walk)
   }
 
-  spec unmarked = @marks
-  @marks[id] = status
-  prove every child in node.children { mark_of(@marks, child) == mark_of(unmarked, child) }
-  prove if @has_not_waited(old self) { is_settled(@nodes, @marks, id) }
-  proof one_mark_changes(@nodes, unmarked, @marks, id)
+  spec unmarked = @now.marks
+  @now.marks[id] = status
+  prove every child in node.children { mark_of(@now.marks, child) == mark_of(unmarked, child) }
+  prove if @has_not_waited(old self) { is_settled(@nodes, @now.marks, id) }
+  proof one_mark_changes(@nodes, unmarked, @now.marks, id)
   if node.kind is :group(:job) { @update_job(id, walk) }
   status
 }
 
 fn Decision.visit_children(edit self, id: Size, group: Group, walk: Walk) -> Status {
   proved require id < @nodes.size and @nodes[id].kind == :group(group)
-  proved require are_sound(@nodes, @marks, id + 1, @nodes[id].end)
-  proved require if walk is :onward { agree_in(@marks, @entry, id + 1, @nodes[id].end) }
+  proved require are_sound(@nodes, @now.marks, id + 1, @nodes[id].end)
+  proved require if walk is :onward { agree_in(@now.marks, @entry.marks, id + 1, @nodes[id].end) }
   claim @follows(old self, id + 1, @nodes[id].end)
   claim @keeps_fresh(old self, id + 1, @nodes[id].end, walk.is_real)
   claim @was_answered(old self)
   claim @may_wait(old self, walk)
-  claim are_sound(@nodes, @marks, id + 1, @nodes[id].end)
+  claim are_sound(@nodes, @now.marks, id + 1, @nodes[id].end)
   claim if @has_not_waited(old self) {
-    are_settled(@nodes, @marks, id + 1, @nodes[id].end)
+    are_settled(@nodes, @now.marks, id + 1, @nodes[id].end)
       and @is_fresh(old self, id + 1, @nodes[id].end, walk.is_real)
   }
 
   claim if walk.is_real {
-    stay_done(@nodes, old @marks, @marks, id + 1, @nodes[id].end)
+    stay_done(@nodes, old @now.marks, @now.marks, id + 1, @nodes[id].end)
   }
 
   claim if walk.is_real {
-    retries_start_over(@nodes, old @marks, @marks, id + 1, @nodes[id].end)
+    retries_start_over(@nodes, old @now.marks, @now.marks, id + 1, @nodes[id].end)
   }
 
   claim if walk.is_real and @has_not_waited(old self) {
-    obstacles_are_fresh(@nodes, old @marks, @marks, @answers, id + 1, @nodes[id].end)
+    obstacles_are_fresh(@nodes, old @now.marks, @now.marks, @answers, id + 1, @nodes[id].end)
   }
 
   claim if @has_not_waited(old self) or result is not :running {
-    stands_as(result, group, @nodes[id].children, @marks)
+    stands_as(result, group, @nodes[id].children, @now.marks)
   }
 
   claim before World.check(villager, _) { villager == old @villager }
@@ -183,29 +189,36 @@ fn Decision.visit_children(edit self, id: Size, group: Group, walk: Walk) -> Sta
     invariant @was_answered(old self)
     invariant @keeps_fresh(old self, id + 1, next, walk.is_real)
     invariant @may_wait(old self, walk)
-    invariant if walk is :onward { agree_in(@marks, @entry, next, @nodes[id].end) }
+    invariant if walk is :onward { agree_in(@now.marks, @entry.marks, next, @nodes[id].end) }
     invariant if @has_not_waited(old self) {
-      are_settled(@nodes, @marks, id + 1, next) and @is_fresh(old self, id + 1, next, walk.is_real)
+      are_settled(@nodes, @now.marks, id + 1, next)
+        and @is_fresh(old self, id + 1, next, walk.is_real)
     }
 
-    invariant if walk.is_real { stay_done(@nodes, old @marks, @marks, id + 1, next) }
-    invariant if walk.is_real { retries_start_over(@nodes, old @marks, @marks, id + 1, next) }
+    invariant if walk.is_real { stay_done(@nodes, old @now.marks, @now.marks, id + 1, next) }
+    invariant if walk.is_real {
+      retries_start_over(@nodes, old @now.marks, @now.marks, id + 1, next)
+    }
+
     invariant if walk.is_real and @has_not_waited(old self) {
-      obstacles_are_fresh(@nodes, old @marks, @marks, @answers, id + 1, next)
+      obstacles_are_fresh(@nodes, old @now.marks, @now.marks, @answers, id + 1, next)
     }
 
-    invariant are_sound(@nodes, @marks, id + 1, @nodes[id].end)
-    invariant every i in 0..at { @marks[children[i]] is some(mark) and goes_on(group, mark) }
-    invariant (status is :running) == any i in 0..at { @marks[children[i]] == :running }
+    invariant are_sound(@nodes, @now.marks, id + 1, @nodes[id].end)
+    invariant every i in 0..at {
+      @now.marks[children[i]] is some(mark) and goes_on(group, mark)
+    }
+
+    invariant (status is :running) == any i in 0..at { @now.marks[children[i]] == :running }
     invariant status is :running or status == if group is :fallback { :failed } else { :succeeded }
 
-    spec before = @marks
-    proof siblings_are_beside(@nodes, old @marks, before, id, child)
+    spec before = @now.marks
+    proof siblings_are_beside(@nodes, old @now.marks, before, id, child)
     follows_a_wait = @waits > waits
     child_status = @visit(child, walk)
-    prove differ_only_in(before, @marks, child, @nodes[child].end)
-    proof others_are_unaffected(@nodes, before, @marks, child)
-    proof siblings_are_beside(@nodes, @marks, @marks, id, child)
+    prove differ_only_in(before, @now.marks, child, @nodes[child].end)
+    proof others_are_unaffected(@nodes, before, @now.marks, child)
+    proof siblings_are_beside(@nodes, @now.marks, @now.marks, id, child)
     prove @keeps_fresh(old self, id + 1, @nodes[child].end, walk.is_real)
     prove if @has_not_waited(old self) {
       @is_fresh(old self, id + 1, @nodes[child].end, walk.is_real)
@@ -221,32 +234,35 @@ fn Decision.visit_children(edit self, id: Size, group: Group, walk: Walk) -> Sta
       and (child_status is :failed or follows_a_wait)
 
     // This child speaks for the group, so nothing else in it may run.
-    spec visited = @marks
+    spec visited = @now.marks
     for other_at, other in children {
       spec reached = max(@nodes[child].end, children.get(other_at) else @nodes[id].end)
 
       invariant @follows(old self, id + 1, @nodes[id].end)
       invariant @was_answered(old self)
       invariant @keeps_fresh(old self, id + 1, @nodes[id].end, walk.is_real)
-      invariant are_sound(@nodes, @marks, id + 1, @nodes[id].end)
+      invariant are_sound(@nodes, @now.marks, id + 1, @nodes[id].end)
       invariant @may_wait(old self, walk)
-      invariant agree_in(@marks, old @marks, reached, @nodes[id].end)
+      invariant agree_in(@now.marks, old @now.marks, reached, @nodes[id].end)
       invariant if @has_not_waited(old self) {
-        are_settled(@nodes, @marks, id + 1, reached)
+        are_settled(@nodes, @now.marks, id + 1, reached)
           and @is_fresh(old self, id + 1, reached, walk.is_real)
       }
 
-      invariant if walk.is_real { stay_done(@nodes, old @marks, @marks, id + 1, reached) }
       invariant if walk.is_real {
-        retries_start_over(@nodes, old @marks, @marks, id + 1, reached)
+        stay_done(@nodes, old @now.marks, @now.marks, id + 1, reached)
+      }
+
+      invariant if walk.is_real {
+        retries_start_over(@nodes, old @now.marks, @now.marks, id + 1, reached)
       }
 
       invariant if walk.is_real and @has_not_waited(old self) {
-        obstacles_are_fresh(@nodes, old @marks, @marks, @answers, id + 1, reached)
+        obstacles_are_fresh(@nodes, old @now.marks, @now.marks, @answers, id + 1, reached)
       }
 
       invariant every i, each in children {
-        @marks[each]
+        @now.marks[each]
           == if i < other_at and (i > at or (i < at and visited[each] == :running)) {
             none
           } else {
@@ -254,27 +270,27 @@ fn Decision.visit_children(edit self, id: Size, group: Group, walk: Walk) -> Sta
           }
       }
 
-      if other_at > at or (other_at < at and @marks[other] == :running) {
-        spec remembered = @marks
+      if other_at > at or (other_at < at and @now.marks[other] == :running) {
+        spec remembered = @now.marks
         prove if other_at > at {
           every below in other..@nodes[other].end {
-            is_in_done_step(@nodes, old @marks, id + 1, below)
+            is_in_done_step(@nodes, old @now.marks, id + 1, below)
                 == is_in_done_step(@nodes, remembered, other, below)
-              and remembered[below] == (old @marks)[below]
+              and remembered[below] == (old @now.marks)[below]
           }
         } by {
-          siblings_are_beside(@nodes, old @marks, remembered, id, other)
+          siblings_are_beside(@nodes, old @now.marks, remembered, id, other)
         }
 
         @drop_branch(other, is_in_doubt and other_at > at)
-        proof others_are_unaffected(@nodes, remembered, @marks, other)
-        proof other_failures_stay(@nodes, remembered, @marks, id + 1, other)
+        proof others_are_unaffected(@nodes, remembered, @now.marks, other)
+        proof other_failures_stay(@nodes, remembered, @now.marks, id + 1, other)
       }
     }
 
     if is_in_doubt and @waits > waits { return :running }
 
-    proof child_speaks_for_group(group, children, at, child_status, visited, @marks)
+    proof child_speaks_for_group(group, children, at, child_status, visited, @now.marks)
     return child_status
   }
 
@@ -284,19 +300,19 @@ fn Decision.visit_children(edit self, id: Size, group: Group, walk: Walk) -> Sta
 // Forgets a branch that its group no longer wants. If that's in doubt, it first looks there for
 // leftovers.
 fn Decision.drop_branch(edit self, id: Size, is_in_doubt: Bool) {
-  proved require id < @nodes.size and are_sound(@nodes, @marks, id, @nodes[id].end)
-  proved require if is_in_doubt { agree_in(@marks, @entry, id, @nodes[id].end) }
+  proved require id < @nodes.size and are_sound(@nodes, @now.marks, id, @nodes[id].end)
+  proved require if is_in_doubt { agree_in(@now.marks, @entry.marks, id, @nodes[id].end) }
   claim @follows(old self, id, @nodes[id].end)
   claim @keeps_fresh(old self, id, @nodes[id].end, is_in_doubt)
   claim @was_answered(old self)
-  claim @waits >= old @waits and (is_in_doubt or @has_same_place(old self))
-  claim every below in id..@nodes[id].end { @marks[below] is none }
-  claim are_settled(@nodes, @marks, id, @nodes[id].end)
+  claim @waits >= old @waits and (is_in_doubt or @has_same_interim(old self))
+  claim every below in id..@nodes[id].end { @now.marks[below] is none }
+  claim are_settled(@nodes, @now.marks, id, @nodes[id].end)
   claim before World.check(villager, _) { villager == old @villager }
   decreases (@nodes.size - id, 6)
 
-  if is_in_doubt and @marks[id] == :running { _ = @visit(id, :onward) }
-  forget(edit @marks, @nodes, id)
+  if is_in_doubt and @now.marks[id] == :running { _ = @visit(id, :onward) }
+  forget(edit @now.marks, @nodes, id)
 }
 
 // Whether a group goes on to its next child. If it doesn't, it takes this child's status.

@@ -42,7 +42,7 @@ pub proof fn other_failures_stay(
   }
 }
 
-// A decision's place begins this way.
+// A decision's interim position begins this way.
 pub proof fn no_change_adds_nothing(nodes: [Node], marks: [Status?]) {
   require are_sound(nodes, marks, root, nodes.size)
   claim adds_only_endings(nodes, marks, marks)
