@@ -8,15 +8,16 @@ part progress/lapses, proofs/progress
 import bitset { BitSet }
 import ./changes {
   adds_only_endings, adds_only_outcome, are_fresh, has_no_credit, is_as_answered, is_as_told,
-  is_ending, is_in_done_step, is_outcome, is_passed_over, no_change_adds_nothing,
-  obstacles_are_fresh, one_more_ending, other_failures_stay, retries_start_over,
-  siblings_are_beside, stay_done, takes_answers, was_told,
+  is_done, is_ending, is_in_failure, later_siblings_are_beside, done_steps_are_the_same,
+  is_in_done_step, is_outcome, is_passed_over, no_change_adds_nothing, obstacles_are_fresh,
+  one_more_ending, other_failures_stay, retries_start_over, same_start, siblings_are_beside,
+  stay_done, takes_answers, was_told,
 }
 import ./jobs { Jobs }
 import ./marks {
   agree_in, are_settled, are_sound, differ_only_in, ending_is_sound, has_more_to_do, is_settled,
-  is_wanted, mark_of, nothing_below, one_mark_changes, others_are_unaffected, parent_runs,
-  runs_if_it_wants, stands_as, wanted_may_run_together,
+  is_wanted, mark_of, nothing_below, nothing_in, one_mark_changes, others_are_unaffected,
+  parent_runs, runs_if_it_wants, stands_as, wanted_may_run_together,
 }
 import ./tree {
   Group, Node, Nodes, Test, Tree, is_alternative, is_below, is_in_branch, is_in_job, is_nested,

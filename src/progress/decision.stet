@@ -138,15 +138,26 @@ type Decision {
   ruled_out: List<RuledOut> = [],
 }
   claim is_nested(@nodes) and numbers_name_conditions(@nodes)
-  claim @entry.marks.size == @nodes.size
-  claim @now.follows_from(@entry, @nodes, @answers)
-  claim @interim.follows_from(@entry, @nodes, @answers)
+  claim @entry.marks.size == @now.marks.size == @interim.marks.size == @nodes.size
+  claim @now.jobs.is_sound(@nodes) and @now.jobs.repeats_nothing(@nodes, @now.marks)
+  claim @interim.jobs.is_sound(@nodes) and @interim.jobs.repeats_nothing(@nodes, @interim.marks)
+  claim takes_answers(@nodes, @entry.marks, @entry.jobs, @now.marks, @now.jobs, @answers)
+  claim takes_answers(@nodes, @entry.marks, @entry.jobs, @interim.marks, @interim.jobs, @answers)
   claim adds_only_endings(@nodes, @entry.marks, @interim.marks)
   claim are_left_over(@leftovers, @running, @interim.marks)
   claim (@waits == 0) == @leftovers.is_empty()
   claim @reset_jobs.size <= @nodes.size and every job in @reset_jobs { job < @nodes.size }
 
+  // Each answer is the World's, and is about this villager.
+  claim every method { @was_answered(old self) }
+  claim every method {
+    before World.check(villager, _) { villager == old @villager }
+  }
+
+// Whether a condition is as its line expects. The World is asked about each only once.
 fn Decision.passes(edit self, test: Test, name: Str) -> Bool {
+  proved require any node in @nodes { node.kind == :test(test) and node.name == name }
+
   answer = @answers[test.condition] else World.check(@villager, name)
   @answers[test.condition] = answer
   answer == test.expected

@@ -8,8 +8,6 @@ part of progress
 fn Decision.follow_success(edit self, action: Size) {
   proved require action < @nodes.size
   claim @only_asks(old self)
-  claim @was_answered(old self)
-  claim before World.check(villager, _) { villager == old @villager }
 
   var done = action
   while @nodes[done].parent is some(group) and @now.marks[group] == :succeeded {
@@ -28,8 +26,6 @@ fn Decision.first_to_pass(edit self, fallback: Size, done: Size) -> Size? {
   proved require fallback < @nodes.size
   claim if result is some(branch) { branch < @nodes.size }
   claim @only_asks(old self)
-  claim @was_answered(old self)
-  claim before World.check(villager, _) { villager == old @villager }
 
   for branch in @nodes[fallback].children {
     if branch == done { break }
@@ -48,8 +44,6 @@ type RuledOut { group: Size, branch: Size, failure: Size }
 fn Decision.follow_failure(edit self, failure: Size) {
   proved require failure < @nodes.size
   claim @only_asks(old self)
-  claim @was_answered(old self)
-  claim before World.check(villager, _) { villager == old @villager }
 
   var id = failure, inner: (Size, Status?) = (failure, none)
   while @nodes[id].parent is some(group) {
@@ -78,8 +72,6 @@ fn Decision.follow_failure(edit self, failure: Size) {
 fn Decision.ending_by_while(edit self, id: Size, known: (Size, Status?)) -> Status? {
   proved require id < @nodes.size
   claim @only_asks(old self)
-  claim @was_answered(old self)
-  claim before World.check(villager, _) { villager == old @villager }
   decreases @nodes.size - id
 
   if id == known.0 { return known.1 }
@@ -128,11 +120,16 @@ fn Decision.leave(edit self, id: Size, status: Status) {
   @lapsed.add(found.failure)
   if status is :running { return }
 
+  @lapse_beside(id, found.branch)
+}
+
+// Lets all the endings in a group lapse, but for those in this branch or in a job's kept steps.
+fn Decision.lapse_beside(edit self, id: Size, branch: Size) {
+  hint.no_inline()
+
   var skip_to = 0
   for below in id..@nodes[id].end {
-    if below == found.branch or @now.jobs.is_kept(below) {
-      skip_to = max(skip_to, @nodes[below].end)
-    }
+    if below == branch or @now.jobs.is_kept(below) { skip_to = max(skip_to, @nodes[below].end) }
 
     if below >= skip_to { @lapsed.add(below) }
   }

@@ -28,6 +28,21 @@ fn Decision.is_at_work(self, branch: Size, walk: Walk) -> Bool {
   walk is :onward and @running.count_in(branch, @nodes[branch].end) > 0
 }
 
+// Has a node that has just succeeded let go of what still runs in it. A step or a parallel branch
+// is done whatever its cancels change, and so is each group that it completes. Those have waited
+// for it.
+fn Decision.let_go(edit self, id: Size, walk: Walk, has_waited: Bool) {
+  proved require id < @nodes.size and are_sound(@nodes, @now.marks, id, @nodes[id].end)
+  proved require if walk is :onward { is_ending(@nodes, @entry.marks, @now.marks, id) }
+  claim @may_wait(old self, walk)
+
+  has_just_succeeded = @interim.marks[id] == :running
+  if has_just_succeeded and (is_step(@nodes, id) or has_waited) and @is_at_work(id, walk) {
+    @keep_ending(id)
+    @collect_leftovers(id)
+  }
+}
+
 // Copies a branch that has ended into the interim position, so that the cancels can't undo it.
 fn Decision.keep_ending(edit self, branch: Size) {
   proved require branch < @nodes.size and are_sound(@nodes, @now.marks, branch, @nodes[branch].end)
@@ -80,7 +95,9 @@ fn Decision.collect_leftovers(edit self, branch: Size) {
 
 // Leaves a branch undecided, so that its group neither goes on nor ends.
 fn Decision.wait_at(edit self, branch: Size) -> Status {
-  proved require @is_open(branch) and are_sound(@nodes, @now.marks, branch, @nodes[branch].end)
+  proved require branch < @nodes.size
+    and @is_open(branch)
+    and are_sound(@nodes, @now.marks, branch, @nodes[branch].end)
   proved require @is_waiting()
   claim @waits > old @waits
   claim differ_only_in(old @now.marks, @now.marks, branch, @nodes[branch].end)

@@ -2,18 +2,21 @@
 
 part of progress
 
+// Whether a node may run, which a step with an action may not while it's before its job's place.
+inline fn Decision.is_open(self, id: Size) -> Bool {
+  @nodes[id].is_watched or not @now.jobs.is_kept(id)
+}
+
 // Takes a step that its job has kept as done, as if the villager had never left. So a guard is
 // asked as it would be on any tick, even in a rehearsal, and an `if` in it stays passed.
 fn Decision.recall(edit self, step: Size) -> Status {
   proved require step < @nodes.size and @now.jobs.is_kept(step)
   claim @follows(old self, step, @nodes[step].end)
   claim @keeps_fresh(old self, step, step, false)
-  claim @was_answered(old self)
   claim @has_same_interim(old self)
   claim @now.marks[step] == result and are_settled(@nodes, @now.marks, step, @nodes[step].end)
   claim @is_fresh(old self, step, @nodes[step].end, false)
   claim every id in step..@nodes[step].end { is_in_job(@nodes, id) }
-  claim before World.check(villager, _) { villager == old @villager }
   decreases (@nodes.size - step, 4)
 
   @now.jobs.restore(@nodes, edit @now.marks, step)

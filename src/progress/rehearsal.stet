@@ -2,10 +2,14 @@
 
 part of progress
 
+import hint
+
 // A new try stands only if it wants all that's still running in the branch. Otherwise the branch is
 // reconsidered once the rest is canceled.
 inline fn Decision.revisit_failure(edit self, id: Size, walk: Walk) -> Status {
-  proved require @is_open(id) and are_sound(@nodes, @now.marks, id, @nodes[id].end)
+  proved require id < @nodes.size
+    and @is_open(id)
+    and are_sound(@nodes, @now.marks, id, @nodes[id].end)
   proved require @now.marks[id] == :failed
   proved require if walk is :onward and @interim.marks[id] == :running {
     is_ending(@nodes, @entry.marks, @now.marks, id)
@@ -13,7 +17,6 @@ inline fn Decision.revisit_failure(edit self, id: Size, walk: Walk) -> Status {
 
   claim @follows(old self, id, @nodes[id].end)
   claim @keeps_fresh(old self, id, id, false)
-  claim @was_answered(old self)
   claim @may_wait(old self, walk)
   claim @now.marks[id] == result and are_sound(@nodes, @now.marks, id, @nodes[id].end)
   claim if @has_not_waited(old self) {
@@ -23,7 +26,6 @@ inline fn Decision.revisit_failure(edit self, id: Size, walk: Walk) -> Status {
 
   claim retries_start_over(@nodes, old @now.marks, @now.marks, id, @nodes[id].end)
   claim any Decision.reconsider(_, branch) returned _ { branch == id }
-  claim before World.check(villager, _) { villager == old @villager }
   decreases (@nodes.size - id, 4)
 
   if not @is_at_work(id, walk) { return @reconsider(id) }
@@ -37,18 +39,18 @@ inline fn Decision.revisit_failure(edit self, id: Size, walk: Walk) -> Status {
 
 // Tries a branch that has failed again from its first step, if it could go differently now.
 fn Decision.reconsider(edit self, id: Size) -> Status {
-  proved require @is_open(id) and are_sound(@nodes, @now.marks, id, @nodes[id].end)
+  proved require id < @nodes.size
+    and @is_open(id)
+    and are_sound(@nodes, @now.marks, id, @nodes[id].end)
   proved require @now.marks[id] == :failed
   claim @follows(old self, id, @nodes[id].end)
   claim @keeps_fresh(old self, id, id, false)
-  claim @was_answered(old self)
   claim @has_same_interim(old self)
   claim @now.marks[id] == result and are_settled(@nodes, @now.marks, id, @nodes[id].end)
   claim @is_fresh(old self, id, @nodes[id].end, false)
 
   // None of the branch's earlier work counts, unless it's in a part that still fails.
   claim retries_start_over(@nodes, old @now.marks, @now.marks, id, @nodes[id].end)
-  claim before World.check(villager, _) { villager == old @villager }
   decreases (@nodes.size - id, 3)
 
   loop {
@@ -57,6 +59,7 @@ fn Decision.reconsider(edit self, id: Size) -> Status {
     invariant @was_answered(old self)
     invariant @keeps_fresh(old self, id, id, false)
     invariant @has_same_interim(old self)
+    invariant are_sound(@nodes, @now.marks, id, @nodes[id].end) and @is_open(id)
 
     endings = @endings_in(id)
     resets = @reset_jobs.size
@@ -98,13 +101,13 @@ fn Decision.rehearse_parallel(edit self, id: Size, group: Group) -> Status {
   proved require are_sound(@nodes, @now.marks, id, @nodes[id].end)
   claim @follows(old self, id, @nodes[id].end)
   claim @keeps_fresh(old self, id, id, false)
-  claim @was_answered(old self)
   claim @has_same_interim(old self)
   claim are_settled(@nodes, @now.marks, id + 1, @nodes[id].end)
   claim @is_fresh(old self, id + 1, @nodes[id].end, false)
   claim stands_as(result, group, @nodes[id].children, @now.marks)
-  claim before World.check(villager, _) { villager == old @villager }
   decreases (@nodes.size - id, 1)
+
+  hint.no_inline()
 
   var given_up = List<Size>()
   if @endings_in(id) > 0 and @first_look(id, id, edit given_up) is not :running {
@@ -123,8 +126,6 @@ fn Decision.rehearse_parallel(edit self, id: Size, group: Group) -> Status {
 fn Decision.look_afresh(edit self, branch: Size) -> Status {
   proved require branch < @nodes.size
   claim @only_asks(old self)
-  claim @was_answered(old self)
-  claim before World.check(villager, _) { villager == old @villager }
 
   var given_up = List<Size>()
   @first_look(branch, branch, edit given_up)
@@ -137,9 +138,7 @@ fn Decision.first_look(edit self, id: Size, step: Size, edit given_up: List<Size
   proved require id < @nodes.size and every job in given_up { job < @nodes.size }
   claim every job in given_up { job < @nodes.size }
   claim @follows(old self, id, id)
-  claim @was_answered(old self)
   claim @now.marks == old @now.marks and @has_same_interim(old self)
-  claim before World.check(villager, _) { villager == old @villager }
   decreases @nodes.size - id
 
   node = @nodes[id]

@@ -1,128 +1,127 @@
 // Walks down the tree, and gives each node that it reaches a mark.
+//
+// `visit`, `evaluate` and `visit_children` recurse on the game's stack, once for each level of the
+// tree. Their bulkier helpers say `hint.no_inline()`, to keep that within README.md's 128 KiB.
 
 part of progress
 
 // A rehearsal asks whether a branch that failed could go differently now. It checks each condition
 // afresh, and supposes that each action would end as it did before, unless that ending has lapsed.
 // Simply running the branch again would cancel the villager's other work on every tick. The other
-// two walks are real: one goes onward from the villager's place, and one begins a new try.
+// two walks are real: one goes onward from where the villager is, and one begins a new try.
 table Walk  | is_real: Bool {
   onward    | true
   new_try   | true
   rehearsal | false
 }
 
+// What a walk does at a node that it has reached.
+type Move =
+  // It stands as it did, and nothing in it is looked at.
+  | pass(Status)
+  // It's taken from what its job has kept.
+  | recall
+  // It's left undecided until the leftovers have been canceled.
+  | wait
+  // It has failed, and is tried again only if it could go differently.
+  | revisit_failure
+  // It's looked at just to see how it would go.
+  | rehearse
+  // It's begun or carried on, and may end.
+  | pursue
+
+// A real walk goes by the node's mark, and a rehearsal doesn't. Either way, a step that its job has
+// kept comes from the job, unless a real walk finds it in the marks already.
+inline fn Decision.move_at(self, id: Size, walk: Walk) -> Move {
+  if walk is :rehearsal {
+    return if @now.jobs.is_kept(id) { :recall } else { :rehearse }
+  }
+
+  match @now.marks[id] {
+    some(:running) => :pursue
+    some(:succeeded) => if @nodes[id].is_watched { :pursue } else { :pass(:succeeded) }
+    some(:failed) => {
+      // An action's failure fails its group even if it has lapsed. Only a fallback tries again.
+      is_final = @nodes[id].kind is :action and not is_fallback_branch(@nodes, id)
+      if @now.jobs.is_kept(id) {
+        :recall
+      } else if is_final {
+        :pass(:failed)
+      } else {
+        :revisit_failure
+      }
+    }
+    none => {
+      // A kept step that isn't a guard asks nothing, so no leftover can change how it goes.
+      must_wait = walk is :onward and @is_waiting() and @is_open(id)
+      if must_wait { :wait } else if @now.jobs.is_kept(id) { :recall } else { :pursue }
+    }
+  }
+}
+
+// Gives a node its mark, and returns that.
 fn Decision.visit(edit self, id: Size, walk: Walk) -> Status {
-  proved require id < @nodes.size and are_sound(@nodes, @now.marks, id, @nodes[id].end)
-  proved require if walk is :onward { agree_in(@now.marks, @entry.marks, id, @nodes[id].end) }
-  claim @follows(old self, id, @nodes[id].end)
-  claim @keeps_fresh(old self, id, @nodes[id].end, walk.is_real)
-  claim @was_answered(old self)
-  claim @may_wait(old self, walk)
-  claim @now.marks[id] == result and are_sound(@nodes, @now.marks, id, @nodes[id].end)
-  claim if @has_not_waited(old self) {
-    are_settled(@nodes, @now.marks, id, @nodes[id].end)
-      and @is_fresh(old self, id, @nodes[id].end, walk.is_real)
-  }
+  proved require id < @nodes.size and @may_walk(id, @nodes[id].end, walk)
+  claim @now.marks[id] == result
+  claim @has_walked(old self, id, @nodes[id].end, walk)
+  claim @keeps_done_steps(old self, id, @nodes[id].end, walk)
+  claim @has_fresh_obstacles(old self, id, @nodes[id].end, walk)
+  decreases (@nodes.size - id, 6)
 
-  claim if walk.is_real {
-    stay_done(@nodes, old @now.marks, @now.marks, id, @nodes[id].end)
+  proof nothing_in(@nodes, @now.marks, id)
+  match @move_at(id, walk) {
+    :pass(status) => status
+    :recall => @recall(id)
+    :wait => @wait_at(id)
+    :revisit_failure => @revisit_failure(id, walk)
+    :rehearse => @evaluate(id, walk)
+    :pursue => @pursue(id, walk)
   }
+}
 
-  claim if walk.is_real {
-    retries_start_over(@nodes, old @now.marks, @now.marks, id, @nodes[id].end)
-  }
-
-  claim if walk.is_real and @has_not_waited(old self) {
-    obstacles_are_fresh(@nodes, old @now.marks, @now.marks, @answers, id, @nodes[id].end)
-  }
-
-  claim before World.check(villager, _) { villager == old @villager }
+// Evaluates a node in a real walk, and deals with its ending if it has one.
+inline fn Decision.pursue(edit self, id: Size, walk: Walk) -> Status {
+  proved require walk.is_real and @may_evaluate(id, walk)
+  claim @now.marks[id] == result
+  claim @has_walked(old self, id, @nodes[id].end, walk)
+  claim @keeps_done_steps(old self, id, @nodes[id].end, walk)
+  claim @has_fresh_obstacles(old self, id, @nodes[id].end, walk)
   decreases (@nodes.size - id, 5)
 
-  prove every below in id..@nodes[id].end {
-    (if @now.marks[below] == :running { @now.marks[id] == :running })
-      and if @now.marks[id] is none { @now.marks[below] is none }
-  } by {
-    nothing_below(@nodes, @now.marks, id, below)
-  }
-
-  // A job that's under way has the marks of the steps before its place already. A guard that it has
-  // kept after its place has to wait like any other step.
-  mark = @now.marks[id]
-  if @now.jobs.is_kept(id) and (walk is :rehearsal or mark is none | some(:failed)) {
-    must_wait = mark is none and walk is :onward and @is_waiting() and @nodes[id].is_watched
-    return if must_wait { @wait_at(id) } else { @recall(id) }
-  }
-
-  if walk is :rehearsal { return @evaluate(id, walk) }
-
-  if mark == :succeeded and not @nodes[id].is_watched { return :succeeded }
-  if mark == :failed {
-    // An action's failure fails its group even if it has lapsed. Only a fallback tries again.
-    if @nodes[id].kind is :action and not @is_fallback_branch(id) { return :failed }
-    return @revisit_failure(id, walk)
-  }
-
-  if mark is none and walk is :onward and @is_waiting() { return @wait_at(id) }
-
+  proof nothing_in(@nodes, @now.marks, id)
+  was_under_way = @now.marks[id] is not none
   waits = @waits
   resets = @reset_jobs.size
   status = @evaluate(id, walk)
+  proof if walk is :onward {
+    same_start(@nodes, old @now.marks, @entry.marks, @now.marks, id)
+  }
+
+  // This comes first, since the rehearsal below goes by what has lapsed.
   if walk is :onward { @leave(id, status) }
-  prove if walk is :onward {
-    retries_start_over(@nodes, @entry.marks, @now.marks, id, @nodes[id].end)
-  }
 
-  prove if walk is :onward { agree_in(old @now.marks, @entry.marks, id, @nodes[id].end) }
-
-  // A branch that was under way has failed with its done steps taken as read, and so has one whose
-  // job has just forgotten its place. Before a fallback passes it over, it's looked at afresh.
-  was_partway = mark is not none or @reset_jobs.size > resets
-  if status is :failed and was_partway and @is_fallback_branch(id) {
-    return @revisit_failure(id, walk)
-  }
-
-  // A step is done whatever its cancels change, and so is each group that it completes.
-  has_just_succeeded = status is :succeeded and @interim.marks[id] == :running
-  if has_just_succeeded and (is_step(@nodes, id) or @waits > waits) and @is_at_work(id, walk) {
-    @keep_ending(id)
-    @collect_leftovers(id)
+  match status {
+    :running => {}
+    :succeeded => @let_go(id, walk, has_waited: @waits > waits)
+    :failed => {
+      // A branch that was under way has failed with its done steps taken as read, and so has one
+      // whose job has just forgotten its place. Before a fallback passes it over, it's looked at
+      // afresh.
+      was_partway = was_under_way or @reset_jobs.size > resets
+      if was_partway and is_fallback_branch(@nodes, id) { return @revisit_failure(id, walk) }
+    }
   }
 
   status
 }
 
+// Works out a node's mark from its action's ending, its condition or its children.
 fn Decision.evaluate(edit self, id: Size, walk: Walk) -> Status {
-  proved require @is_open(id) and are_sound(@nodes, @now.marks, id, @nodes[id].end)
-  proved require if walk is :onward { agree_in(@now.marks, @entry.marks, id, @nodes[id].end) }
-  proved require if walk.is_real {
-    @now.marks[id] != :failed and (@now.marks[id] != :succeeded or @nodes[id].is_watched)
-  }
-
-  claim @follows(old self, id, @nodes[id].end)
-  claim @keeps_fresh(old self, id, @nodes[id].end, walk.is_real)
-  claim @was_answered(old self)
-  claim @may_wait(old self, walk)
-  claim @now.marks[id] == result and are_sound(@nodes, @now.marks, id, @nodes[id].end)
-  claim if @has_not_waited(old self) {
-    are_settled(@nodes, @now.marks, id, @nodes[id].end)
-      and @is_fresh(old self, id, @nodes[id].end, walk.is_real)
-  }
-
-  claim if walk.is_real {
-    stay_done(@nodes, old @now.marks, @now.marks, id, @nodes[id].end)
-  }
-
-  claim if walk.is_real {
-    retries_start_over(@nodes, old @now.marks, @now.marks, id, @nodes[id].end)
-  }
-
-  claim if walk.is_real and @has_not_waited(old self) {
-    obstacles_are_fresh(@nodes, old @now.marks, @now.marks, @answers, id + 1, @nodes[id].end)
-  }
-
-  claim before World.check(villager, _) { villager == old @villager }
+  proved require @may_evaluate(id, walk)
+  claim @now.marks[id] == result
+  claim @has_walked(old self, id, @nodes[id].end, walk)
+  claim @keeps_done_steps(old self, id, @nodes[id].end, walk)
+  claim @has_fresh_obstacles(old self, id + 1, @nodes[id].end, walk)
   decreases (@nodes.size - id, 2)
 
   node = @nodes[id]
@@ -145,37 +144,17 @@ fn Decision.evaluate(edit self, id: Size, walk: Walk) -> Status {
   status
 }
 
+// Visits a group's children in order until it stops at one, and returns how the group stands.
 fn Decision.visit_children(edit self, id: Size, group: Group, walk: Walk) -> Status {
   proved require id < @nodes.size and @nodes[id].kind == :group(group)
-  proved require are_sound(@nodes, @now.marks, id + 1, @nodes[id].end)
-  proved require if walk is :onward { agree_in(@now.marks, @entry.marks, id + 1, @nodes[id].end) }
-  claim @follows(old self, id + 1, @nodes[id].end)
-  claim @keeps_fresh(old self, id + 1, @nodes[id].end, walk.is_real)
-  claim @was_answered(old self)
-  claim @may_wait(old self, walk)
-  claim are_sound(@nodes, @now.marks, id + 1, @nodes[id].end)
-  claim if @has_not_waited(old self) {
-    are_settled(@nodes, @now.marks, id + 1, @nodes[id].end)
-      and @is_fresh(old self, id + 1, @nodes[id].end, walk.is_real)
-  }
-
-  claim if walk.is_real {
-    stay_done(@nodes, old @now.marks, @now.marks, id + 1, @nodes[id].end)
-  }
-
-  claim if walk.is_real {
-    retries_start_over(@nodes, old @now.marks, @now.marks, id + 1, @nodes[id].end)
-  }
-
-  claim if walk.is_real and @has_not_waited(old self) {
-    obstacles_are_fresh(@nodes, old @now.marks, @now.marks, @answers, id + 1, @nodes[id].end)
-  }
-
+  proved require @may_walk(id + 1, @nodes[id].end, walk)
+  claim @has_walked(old self, id + 1, @nodes[id].end, walk)
+  claim @keeps_done_steps(old self, id + 1, @nodes[id].end, walk)
+  claim @has_fresh_obstacles(old self, id + 1, @nodes[id].end, walk)
   claim if @has_not_waited(old self) or result is not :running {
     stands_as(result, group, @nodes[id].children, @now.marks)
   }
 
-  claim before World.check(villager, _) { villager == old @villager }
   decreases (@nodes.size - id, 0)
 
   children = @nodes[id].children
@@ -185,116 +164,96 @@ fn Decision.visit_children(edit self, id: Size, group: Group, walk: Walk) -> Sta
   for at, child in children {
     spec next = children.get(at) else @nodes[id].end
 
-    invariant @follows(old self, id + 1, next)
+    invariant @has_walked(old self, id + 1, next, walk)
     invariant @was_answered(old self)
-    invariant @keeps_fresh(old self, id + 1, next, walk.is_real)
-    invariant @may_wait(old self, walk)
-    invariant if walk is :onward { agree_in(@now.marks, @entry.marks, next, @nodes[id].end) }
-    invariant if @has_not_waited(old self) {
-      are_settled(@nodes, @now.marks, id + 1, next)
-        and @is_fresh(old self, id + 1, next, walk.is_real)
-    }
+    invariant @keeps_done_steps(old self, id + 1, next, walk)
+    invariant @has_fresh_obstacles(old self, id + 1, next, walk)
+    invariant @may_walk(next, @nodes[id].end, walk)
+    invariant has_gone_past(group, children, at, status, @now.marks)
 
-    invariant if walk.is_real { stay_done(@nodes, old @now.marks, @now.marks, id + 1, next) }
-    invariant if walk.is_real {
-      retries_start_over(@nodes, old @now.marks, @now.marks, id + 1, next)
-    }
-
-    invariant if walk.is_real and @has_not_waited(old self) {
-      obstacles_are_fresh(@nodes, old @now.marks, @now.marks, @answers, id + 1, next)
-    }
-
-    invariant are_sound(@nodes, @now.marks, id + 1, @nodes[id].end)
-    invariant every i in 0..at {
-      @now.marks[children[i]] is some(mark) and goes_on(group, mark)
-    }
-
-    invariant (status is :running) == any i in 0..at { @now.marks[children[i]] == :running }
-    invariant status is :running or status == if group is :fallback { :failed } else { :succeeded }
-
-    spec before = @now.marks
-    proof siblings_are_beside(@nodes, old @now.marks, before, id, child)
+    spec before = self
     follows_a_wait = @waits > waits
     child_status = @visit(child, walk)
-    prove differ_only_in(before, @now.marks, child, @nodes[child].end)
-    proof others_are_unaffected(@nodes, before, @now.marks, child)
-    proof siblings_are_beside(@nodes, @now.marks, @now.marks, id, child)
-    prove @keeps_fresh(old self, id + 1, @nodes[child].end, walk.is_real)
-    prove if @has_not_waited(old self) {
-      @is_fresh(old self, id + 1, @nodes[child].end, walk.is_real)
+    proof one_more_child(old self, before, self, id, child, walk)
+
+    if goes_on(group, child_status) {
+      if child_status is :running { status = :running }
+      continue
     }
-
-    if child_status is :running { status = :running }
-    if goes_on(group, child_status) { continue }
-
-    // A leftover in any branch of a parallel group may be why this one fails. And a race isn't won
-    // while an earlier branch is undecided.
-    is_in_doubt = walk is :onward
-      and group is :parallel_all | :parallel_race
-      and (child_status is :failed or follows_a_wait)
 
     // This child speaks for the group, so nothing else in it may run.
+    is_in_doubt = walk is :onward and may_be_overturned(group, child_status, follows_a_wait)
     spec visited = @now.marks
-    for other_at, other in children {
-      spec reached = max(@nodes[child].end, children.get(other_at) else @nodes[id].end)
-
-      invariant @follows(old self, id + 1, @nodes[id].end)
-      invariant @was_answered(old self)
-      invariant @keeps_fresh(old self, id + 1, @nodes[id].end, walk.is_real)
-      invariant are_sound(@nodes, @now.marks, id + 1, @nodes[id].end)
-      invariant @may_wait(old self, walk)
-      invariant agree_in(@now.marks, old @now.marks, reached, @nodes[id].end)
-      invariant if @has_not_waited(old self) {
-        are_settled(@nodes, @now.marks, id + 1, reached)
-          and @is_fresh(old self, id + 1, reached, walk.is_real)
-      }
-
-      invariant if walk.is_real {
-        stay_done(@nodes, old @now.marks, @now.marks, id + 1, reached)
-      }
-
-      invariant if walk.is_real {
-        retries_start_over(@nodes, old @now.marks, @now.marks, id + 1, reached)
-      }
-
-      invariant if walk.is_real and @has_not_waited(old self) {
-        obstacles_are_fresh(@nodes, old @now.marks, @now.marks, @answers, id + 1, reached)
-      }
-
-      invariant every i, each in children {
-        @now.marks[each]
-          == if i < other_at and (i > at or (i < at and visited[each] == :running)) {
-            none
-          } else {
-            visited[each]
-          }
-      }
-
-      if other_at > at or (other_at < at and @now.marks[other] == :running) {
-        spec remembered = @now.marks
-        prove if other_at > at {
-          every below in other..@nodes[other].end {
-            is_in_done_step(@nodes, old @now.marks, id + 1, below)
-                == is_in_done_step(@nodes, remembered, other, below)
-              and remembered[below] == (old @now.marks)[below]
-          }
-        } by {
-          siblings_are_beside(@nodes, old @now.marks, remembered, id, other)
-        }
-
-        @drop_branch(other, is_in_doubt and other_at > at)
-        proof others_are_unaffected(@nodes, remembered, @now.marks, other)
-        proof other_failures_stay(@nodes, remembered, @now.marks, id + 1, other)
-      }
-    }
-
-    if is_in_doubt and @waits > waits { return :running }
-
+    if status is :running { @drop_earlier_children(id, at) }
+    prove @has_walked(old self, id + 1, @nodes[child].end, walk)
+    prove @keeps_done_steps(old self, id + 1, @nodes[child].end, walk)
+    prove @has_fresh_obstacles(old self, id + 1, @nodes[child].end, walk)
+    proof later_siblings_are_beside(@nodes, old @now.marks, @now.marks, id, at)
+    @drop_later_children(id, at, is_in_doubt)
     proof child_speaks_for_group(group, children, at, child_status, visited, @now.marks)
-    return child_status
+    return if is_in_doubt and @waits > waits { :running } else { child_status }
   }
 
   status
+}
+
+// Whether leftovers in a group could overturn the ending that this child gives it. One in any
+// branch of a parallel group may be why this one fails. And a race isn't won while an earlier
+// branch is undecided.
+fn may_be_overturned(group: Group, child: Status, follows_a_wait: Bool) -> Bool {
+  group is :parallel_all | :parallel_race and (child is :failed or follows_a_wait)
+}
+
+// Forgets the children before this one that are still running.
+fn Decision.drop_earlier_children(edit self, id: Size, at: Size) {
+  proved require id < @nodes.size and at < @nodes[id].children.size
+  proved require are_sound(@nodes, @now.marks, id + 1, @nodes[id].end)
+  claim drops_earlier(@nodes, old @now.marks, @now.marks, id, at)
+
+  hint.no_inline()
+
+  for other_at, other in @nodes[id].children[..at] {
+    invariant drops_earlier(@nodes, old @now.marks, @now.marks, id, other_at)
+
+    spec before = @now.marks
+    if @now.marks[other] == :running { forget(edit @now.marks, @nodes, other) }
+    proof others_are_unaffected(@nodes, before, @now.marks, other)
+    proof other_failures_stay(@nodes, before, @now.marks, id + 1, other)
+  }
+}
+
+// Forgets all the children after this one.
+fn Decision.drop_later_children(edit self, id: Size, at: Size, is_in_doubt: Bool) {
+  proved require id < @nodes.size and at < @nodes[id].children.size
+
+  spec top = (old @nodes)[(old @nodes)[id].children[at]].end
+
+  proved require are_sound(@nodes, @now.marks, top, @nodes[id].end)
+  proved require if is_in_doubt { agree_in(@now.marks, @entry.marks, top, @nodes[id].end) }
+  claim @has_dropped(old self, top, @nodes[id].end, is_in_doubt)
+  claim every each in id + 1..top {
+    is_settled(@nodes, @now.marks, each) == is_settled(@nodes, old @now.marks, each)
+  }
+
+  decreases (@nodes.size - id - 1, 8)
+
+  children = @nodes[id].children
+  for other_at in at + 1..children.size {
+    spec next = children.get(other_at) else @nodes[id].end
+
+    invariant @has_dropped(old self, top, next, is_in_doubt)
+    invariant @was_answered(old self)
+    invariant are_sound(@nodes, @now.marks, next, @nodes[id].end)
+    invariant every each in id + 1..top {
+      is_settled(@nodes, @now.marks, each) == is_settled(@nodes, old @now.marks, each)
+    }
+
+    other = children[other_at]
+    spec before = @now.marks
+    proof done_steps_are_the_same(@nodes, old @now.marks, before, top, other)
+    @drop_branch(other, is_in_doubt)
+    proof others_are_unaffected(@nodes, before, @now.marks, other)
+  }
 }
 
 // Forgets a branch that its group no longer wants. If that's in doubt, it first looks there for
@@ -302,14 +261,8 @@ fn Decision.visit_children(edit self, id: Size, group: Group, walk: Walk) -> Sta
 fn Decision.drop_branch(edit self, id: Size, is_in_doubt: Bool) {
   proved require id < @nodes.size and are_sound(@nodes, @now.marks, id, @nodes[id].end)
   proved require if is_in_doubt { agree_in(@now.marks, @entry.marks, id, @nodes[id].end) }
-  claim @follows(old self, id, @nodes[id].end)
-  claim @keeps_fresh(old self, id, @nodes[id].end, is_in_doubt)
-  claim @was_answered(old self)
-  claim @waits >= old @waits and (is_in_doubt or @has_same_interim(old self))
-  claim every below in id..@nodes[id].end { @now.marks[below] is none }
-  claim are_settled(@nodes, @now.marks, id, @nodes[id].end)
-  claim before World.check(villager, _) { villager == old @villager }
-  decreases (@nodes.size - id, 6)
+  claim @has_dropped(old self, id, @nodes[id].end, is_in_doubt)
+  decreases (@nodes.size - id, 7)
 
   if is_in_doubt and @now.marks[id] == :running { _ = @visit(id, :onward) }
   forget(edit @now.marks, @nodes, id)
@@ -324,6 +277,6 @@ table goes_on(group: Group, child: Status) -> Bool {
   _                 | _                      => false
 }
 
-fn Decision.is_fallback_branch(self, id: Size) -> Bool {
-  @nodes[id].parent is some(parent) and @nodes[parent].kind is :group(:fallback)
+fn is_fallback_branch(nodes: [Node], id: Size) -> Bool {
+  nodes[id].parent is some(parent) and nodes[parent].kind is :group(:fallback)
 }

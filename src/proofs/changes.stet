@@ -25,6 +25,66 @@ pub proof fn siblings_are_beside(
   }
 }
 
+// Nor is a child, or any before it, around the nodes that come after it.
+pub proof fn later_siblings_are_beside(
+  nodes: [Node],
+  marks: [Status?],
+  others: [Status?],
+  group: Int,
+  at: Int,
+) {
+  require is_nested(nodes), 0 <= group < nodes.size, 0 <= at < nodes[group].children.size
+
+  spec top = nodes[nodes[group].children[at]].end
+
+  require agree_in(marks, others, top, nodes[group].end)
+
+  claim every id in top..nodes[group].end {
+    is_in_done_step(nodes, marks, group + 1, id) == is_in_done_step(nodes, others, top, id)
+  }
+
+  prove every earlier in group + 1..top { nodes[earlier].end <= top }
+  prove every id in top..nodes[group].end {
+    is_in_failure(nodes, marks, group + 1, id) == is_in_failure(nodes, others, top, id)
+  }
+}
+
+pub proof fn done_steps_are_the_same(
+  nodes: [Node],
+  marks: [Status?],
+  others: [Status?],
+  top: Int,
+  branch: Int,
+) {
+  require is_nested(nodes), 0 <= top <= branch < nodes.size
+  require every earlier in top..branch { nodes[earlier].end <= branch }
+  require agree_in(marks, others, branch, nodes[branch].end)
+  claim every id in branch..nodes[branch].end {
+    is_in_done_step(nodes, marks, top, id) == is_in_done_step(nodes, others, branch, id)
+  }
+
+  prove every id in branch..nodes[branch].end {
+    is_in_failure(nodes, marks, top, id) == is_in_failure(nodes, others, branch, id)
+  }
+}
+
+// Whether a branch's retries start over depends only on the marks that it began with itself.
+pub proof fn same_start(
+  nodes: [Node],
+  before: [Status?],
+  entry: [Status?],
+  after: [Status?],
+  branch: Int,
+) {
+  require 0 <= branch < nodes.size, agree_in(before, entry, branch, nodes[branch].end)
+  require retries_start_over(nodes, before, after, branch, nodes[branch].end)
+  claim retries_start_over(nodes, entry, after, branch, nodes[branch].end)
+
+  prove every id in branch..nodes[branch].end {
+    is_in_failure(nodes, before, branch, id) == is_in_failure(nodes, entry, branch, id)
+  }
+}
+
 // A change to one branch takes nothing outside it out of a failure.
 pub proof fn other_failures_stay(
   nodes: [Node],

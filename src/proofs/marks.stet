@@ -18,6 +18,18 @@ pub proof fn nothing_below(nodes: [Node], marks: [Status?], branch: Int, id: Int
   }
 }
 
+// The same, for every node in the branch.
+pub proof fn nothing_in(nodes: [Node], marks: [Status?], branch: Int) {
+  require is_nested(nodes), marks.size == nodes.size, 0 <= branch < nodes.size
+  require are_sound(nodes, marks, branch, nodes[branch].end)
+  claim every id in branch..nodes[branch].end {
+    (if marks[id] == :running { marks[branch] == :running })
+      and if marks[branch] is none { marks[id] is none }
+  } by {
+    nothing_below(nodes, marks, branch, id)
+  }
+}
+
 pub proof fn parent_runs(nodes: [Node], marks: [Status?], id: Int) {
   require is_nested(nodes), 0 <= id < nodes.size, mark_of(marks, id) == :running
   require if nodes[id].parent is some(parent) { is_settled(nodes, marks, parent) }
