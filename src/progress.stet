@@ -35,14 +35,7 @@ pub type Position {
 }
 
 // All that a villager carries from one decision to the next.
-pub type Progress {
-  pub readonly position: Position,
-  // The actions whose latest ending still counts, but is no longer supposed to happen again. It may
-  // have other ids too, which mean nothing.
-  lapsed: BitSet = BitSet.new(),
-  // An action whose ending a decision has yet to follow up.
-  just_ended: Size? = none,
-}
+pub type Progress { pub readonly position: Position, lapses: Lapses = Lapses {} }
 
 pub spec fn Progress.is_sound(self, tree: Tree) -> Bool {
   opaque
@@ -203,8 +196,7 @@ pub fn Progress.record(edit self, tree: Tree, action: Size, status: Status) {
   proof one_mark_changes(tree.nodes, old @position.marks, @position.marks, action)
   if status is :running { return }
 
-  @lapsed.remove(action)
-  @just_ended = action
+  @lapses.note_ending(action)
   if status is :failed { return }
 
   var done = action

@@ -2,6 +2,8 @@
 
 part proofs/tree
 
+import bitset { BitSet }
+
 // Conditions are numbered, so that one that's on several lines can be asked just once.
 pub data Test { condition: Size, expected: Bool }
 
@@ -34,7 +36,11 @@ pub type Nodes = List<Node>
   }
 
 // A behavior tree, which any number of villagers can share.
-pub type Tree { pub readonly nodes: Frozen<Nodes>, pub readonly condition_count: Size }
+pub type Tree {
+  pub readonly nodes: Frozen<Nodes>,
+  pub readonly action_ids: Frozen<BitSet>,
+  pub readonly condition_count: Size,
+}
   claim is_tree(@nodes) and is_nested(@nodes) and numbers_name_conditions(@nodes)
 
 pub const root = 0
@@ -42,8 +48,13 @@ pub const root = 0
 pub fn Tree.new(take nodes: Nodes, condition_count: Size) -> Tree {
   proved require is_tree(nodes) and numbers_name_conditions(nodes)
 
+  var action_ids = BitSet.new()
+  for id, node in nodes {
+    if node.kind is :action { action_ids.add(id) }
+  }
+
   proof trees_are_nested(nodes)
-  Tree { nodes: Frozen.of(nodes), condition_count }
+  Tree { nodes: Frozen.of(nodes), action_ids: Frozen.of(action_ids), condition_count }
 }
 
 pub spec fn is_tree(nodes: [Node]) -> Bool {

@@ -86,29 +86,20 @@ pub fn Progress.decide(edit self, tree: Tree, villager: Int, running: [Size]) ->
     entry: proof_only(@position),
     now: copy @position,
     interim: replace(edit @position, Position { marks: [], jobs: Jobs.new() }),
-    lapsed: replace(edit @lapsed, BitSet.new()),
+    lapses: replace(edit @lapses, Lapses {}),
     answers: List.filled(tree.condition_count, none),
   }
 
-  if @just_ended.take() is some(action) and decision.now.marks[root] == :running {
-    if decision.now.marks[action] == :succeeded {
-      decision.follow_success(action)
-    } else if decision.now.marks[action] == :failed {
-      // This is repeated until a decision stands, since one that waits may not get to the failure.
-      decision.follow_failure(action)
-      @just_ended = action
-    }
-  }
-
+  decision.follow_ending(tree)
   status = decision.visit(root, :onward)
-  @lapsed = replace(edit decision.lapsed, BitSet.new())
+  @lapses = decision.take_lapses()
+
   if decision.is_waiting() {
     @position = take decision.interim
     return :cancel_first(take decision.leftovers)
   }
 
   @position = take decision.now
-  @just_ended = none
   :stands(status)
 }
 
@@ -134,8 +125,8 @@ type Decision {
   waits: Size = 0,
   // The jobs that have forgotten a place during the walk, whether their own or an inner job's.
   reset_jobs: Set<Size> = Set(),
-  lapsed: BitSet,
-  ruled_out: List<RuledOut> = [],
+  lapses: Lapses,
+  failure: Failure? = none,
 }
   claim is_nested(@nodes) and numbers_name_conditions(@nodes)
   claim @entry.marks.size == @now.marks.size == @interim.marks.size == @nodes.size

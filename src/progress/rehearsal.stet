@@ -110,7 +110,7 @@ fn Decision.rehearse_parallel(edit self, id: Size, group: Group) -> Status {
   hint.no_inline()
 
   var given_up = List<Size>()
-  if @endings_in(id) > 0 and @first_look(id, id, edit given_up) is not :running {
+  if @endings_in(id) > 0 and @first_look(id, none, edit given_up) is not :running {
     forget(edit @now.marks, @nodes, id)
   }
 
@@ -128,13 +128,18 @@ fn Decision.look_afresh(edit self, branch: Size) -> Status {
   claim @only_asks(old self)
 
   var given_up = List<Size>()
-  @first_look(branch, branch, edit given_up)
+  @first_look(branch, none, edit given_up)
 }
 
 // Says how a branch would stand if it were begun afresh, before any action had started. It takes
-// each job from its place, and adds those whose guards fail to `given_up`. In a guard that's kept,
-// `step` is that guard, and elsewhere it's the branch itself.
-fn Decision.first_look(edit self, id: Size, step: Size, edit given_up: List<Size>) -> Status {
+// each job from its place, and adds those whose guards fail to `given_up`. `kept_guard` is
+// the guard that the branch is in, if a job has kept that and the branch's group had passed there.
+fn Decision.first_look(
+  edit self,
+  id: Size,
+  kept_guard: Size?,
+  edit given_up: List<Size>,
+) -> Status {
   proved require id < @nodes.size and every job in given_up { job < @nodes.size }
   claim every job in given_up { job < @nodes.size }
   claim @follows(old self, id, id)
@@ -142,7 +147,12 @@ fn Decision.first_look(edit self, id: Size, step: Size, edit given_up: List<Size
   decreases @nodes.size - id
 
   node = @nodes[id]
-  had_succeeded = @now.jobs.has_success(step, id)
+  had_succeeded = if kept_guard is some(guard) {
+    @now.jobs.has_success(guard, id)
+  } else {
+    @now.jobs.is_kept(id)
+  }
+
   if had_succeeded and not node.is_watched { return :succeeded }
 
   group = match node.kind {
@@ -151,9 +161,10 @@ fn Decision.first_look(edit self, id: Size, step: Size, edit given_up: List<Size
     :group(group) => group
   }
 
+  guard_of_children: Size? = if had_succeeded { kept_guard else id } else { none }
   var status: Status = if group is :fallback { :failed } else { :succeeded }
   for child in node.children {
-    child_status = @first_look(child, if had_succeeded { step } else { child }, edit given_up)
+    child_status = @first_look(child, guard_of_children, edit given_up)
     if group is :job and @nodes[child].is_watched and child_status is :failed { given_up.push(id) }
     if not goes_on(group, child_status) { return child_status }
     if child_status is :running { status = :running }

@@ -1,7 +1,8 @@
 // Walks down the tree, and gives each node that it reaches a mark.
 //
 // `visit`, `evaluate` and `visit_children` recurse on the game's stack, once for each level of the
-// tree. Their bulkier helpers say `hint.no_inline()`, to keep that within README.md's 128 KiB.
+// tree. The deepest trees need nearly all of README.md's 128 KiB, so the helpers that would widen
+// their frames say `hint.no_inline()`.
 
 part of progress
 
@@ -98,7 +99,7 @@ inline fn Decision.pursue(edit self, id: Size, walk: Walk) -> Status {
   }
 
   // This comes first, since the rehearsal below goes by what has lapsed.
-  if walk is :onward { @leave(id, status) }
+  if walk is :onward { @lapse_if_ruled_out(id, status) }
 
   match status {
     :running => {}
@@ -126,7 +127,7 @@ fn Decision.evaluate(edit self, id: Size, walk: Walk) -> Status {
 
   node = @nodes[id]
   status = match node.kind {
-    :action if walk is :rehearsal and @lapsed.has(id) => Status.running
+    :action if walk is :rehearsal and @lapses.has(id) => Status.running
     :action => @now.marks[id] else :running
     :test(test) => if @passes(test, node.name) { :succeeded } else { :failed }
     :group(group) if walk is :rehearsal and group is :parallel_all | :parallel_race => {
@@ -140,6 +141,11 @@ fn Decision.evaluate(edit self, id: Size, walk: Walk) -> Status {
   prove every child in node.children { mark_of(@now.marks, child) == mark_of(unmarked, child) }
   prove if @has_not_waited(old self) { is_settled(@nodes, @now.marks, id) }
   proof one_mark_changes(@nodes, unmarked, @now.marks, id)
+  prove if @has_not_waited(old self) { @is_fresh(old self, id, @nodes[id].end, walk.is_real) }
+  prove if walk.is_real {
+    retries_start_over(@nodes, old @now.marks, @now.marks, id, @nodes[id].end)
+  }
+
   if node.kind is :group(:job) { @update_job(id, walk) }
   status
 }
