@@ -4,8 +4,9 @@
 part of progress
 
 // Either how the whole tree stands, or the leftovers that have to be canceled before that can be
-// decided. A leftover is an action that still runs in a step that has succeeded, or in a fallback's
-// branch that has failed. What it holds mustn't decide what the villager does next.
+// decided. A leftover is an action that still runs in a step or a parallel branch that has
+// succeeded, or in a fallback's branch that has failed. What it holds mustn't decide what the
+// villager does next.
 pub type Verdict = stands(Status) | cancel_first(List<Size>)
 
 // Works out what the villager should be doing now, while the actions in `running` are under way. If
@@ -75,9 +76,10 @@ pub fn Progress.decide(edit self, tree: Tree, villager: Int, running: [Size]) ->
 
   proof no_change_adds_nothing(tree.nodes, @position.marks)
 
-  // An action's success may have completed a step, which the walk wouldn't look inside.
+  // An action's success may have completed a step or a parallel branch, which the walk wouldn't
+  // look inside.
   dropped = running.filter(id => @position.marks[id] != :running)
-  if dropped.any(id => @is_in_succeeded_step(tree, id)) { return :cancel_first(dropped) }
+  if dropped.any(id => @is_in_succeeded_work(tree, id)) { return :cancel_first(dropped) }
 
   var decision = Decision {
     nodes: tree.nodes.value,
@@ -126,6 +128,7 @@ type Decision {
   // The jobs that have forgotten a place during the walk, whether their own or an inner job's.
   reset_jobs: Set<Size> = Set(),
   lapses: Lapses,
+  // The failure that it's following up, if an action has just failed.
   failure: Failure? = none,
 }
   claim is_nested(@nodes) and numbers_name_conditions(@nodes)

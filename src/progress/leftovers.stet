@@ -3,20 +3,24 @@
 
 part of progress
 
-fn Progress.is_in_succeeded_step(self, tree: Tree, action: Size) -> Bool {
+// Whether an action is in a step or a parallel branch that has succeeded.
+fn Progress.is_in_succeeded_work(self, tree: Tree, action: Size) -> Bool {
   var id = action
   while tree.nodes[id].parent is some(parent) {
     decreases id
 
-    if @position.marks[id] == :succeeded and is_step(tree.nodes, id) { return true }
+    if @position.marks[id] == :succeeded and is_step_or_parallel_branch(tree.nodes, id) {
+      return true
+    }
+
     id = parent
   }
 
   false
 }
 
-// Whether it's a step of a sequence or a job, or a parallel branch, which lets go in the same way.
-fn is_step(nodes: [Node], id: Size) -> Bool {
+// These let go as soon as they succeed. A fallback's branch succeeds with its fallback.
+fn is_step_or_parallel_branch(nodes: [Node], id: Size) -> Bool {
   nodes[id].parent is some(parent) and nodes[parent].kind is not :group(:fallback)
 }
 
@@ -29,15 +33,17 @@ fn Decision.is_at_work(self, branch: Size, walk: Walk) -> Bool {
 }
 
 // Has a node that has just succeeded let go of what still runs in it. A step or a parallel branch
-// is done whatever its cancels change, and so is each group that it completes. Those have waited
-// for it.
+// is done whatever its cancels change, and so is each group that it completes. `has_waited` says
+// that it's such a group, with leftovers already found inside it.
 fn Decision.let_go(edit self, id: Size, walk: Walk, has_waited: Bool) {
   proved require id < @nodes.size and are_sound(@nodes, @now.marks, id, @nodes[id].end)
   proved require if walk is :onward { is_ending(@nodes, @entry.marks, @now.marks, id) }
   claim @may_wait(old self, walk)
 
   has_just_succeeded = @interim.marks[id] == :running
-  if has_just_succeeded and (is_step(@nodes, id) or has_waited) and @is_at_work(id, walk) {
+  if has_just_succeeded
+      and (is_step_or_parallel_branch(@nodes, id) or has_waited)
+      and @is_at_work(id, walk) {
     @keep_ending(id)
     @collect_leftovers(id)
   }

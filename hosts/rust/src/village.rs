@@ -33,7 +33,7 @@ const CONDITIONS: &[(&str, Condition)] = &[
 ];
 
 #[derive(Clone, Copy, PartialEq)]
-enum Job {
+enum ActionKind {
     Walk(i32),
     BuyFlour,
     Knead,
@@ -47,23 +47,23 @@ enum Job {
     Shout,
 }
 
-/// Each action's name in a tree, its job, and its words in the diary.
-const ACTIONS: &[(&str, Job, &str)] = &[
-    ("walk home", Job::Walk(HOME), "walking home"),
-    ("walk to the bakery", Job::Walk(BAKERY), "walking to the bakery"),
-    ("walk to the barn", Job::Walk(BARN), "running to the barn"),
-    ("walk to the inn", Job::Walk(INN), "walking to the inn"),
-    ("walk to the field", Job::Walk(FIELD), "walking to the field"),
-    ("buy flour", Job::BuyFlour, "buying flour"),
-    ("knead dough", Job::Knead, "kneading"),
-    ("bake", Job::Bake, "baking"),
-    ("water", Job::Water, "watering the crops"),
-    ("weed", Job::Weed, "weeding"),
-    ("eat", Job::Eat, "eating"),
-    ("rest", Job::Rest, "resting"),
-    ("carry water", Job::CarryWater, "carrying water"),
-    ("beat the flames", Job::BeatFlames, "beating the flames"),
-    ("shout for help", Job::Shout, "shouting for help"),
+/// Each action's name in a tree, its kind, and its words in the diary.
+const ACTIONS: &[(&str, ActionKind, &str)] = &[
+    ("walk home", ActionKind::Walk(HOME), "walking home"),
+    ("walk to the bakery", ActionKind::Walk(BAKERY), "walking to the bakery"),
+    ("walk to the barn", ActionKind::Walk(BARN), "running to the barn"),
+    ("walk to the inn", ActionKind::Walk(INN), "walking to the inn"),
+    ("walk to the field", ActionKind::Walk(FIELD), "walking to the field"),
+    ("buy flour", ActionKind::BuyFlour, "buying flour"),
+    ("knead dough", ActionKind::Knead, "kneading"),
+    ("bake", ActionKind::Bake, "baking"),
+    ("water", ActionKind::Water, "watering the crops"),
+    ("weed", ActionKind::Weed, "weeding"),
+    ("eat", ActionKind::Eat, "eating"),
+    ("rest", ActionKind::Rest, "resting"),
+    ("carry water", ActionKind::CarryWater, "carrying water"),
+    ("beat the flames", ActionKind::BeatFlames, "beating the flames"),
+    ("shout for help", ActionKind::Shout, "shouting for help"),
 ];
 
 pub fn vocabulary() -> Vocabulary {
@@ -73,10 +73,10 @@ pub fn vocabulary() -> Vocabulary {
     }
 }
 
-fn look_up(action: &Action) -> Result<(Job, &'static str), BoxError> {
-    let (_, job, words) =
+fn look_up(action: &Action) -> Result<(ActionKind, &'static str), BoxError> {
+    let (_, kind, words) =
         ACTIONS.iter().find(|row| row.0 == action.name).ok_or("no such action")?;
-    Ok((*job, words))
+    Ok((*kind, words))
 }
 
 #[derive(Default)]
@@ -151,20 +151,22 @@ impl Village {
         self.write(&format!("{} {deed}.", self.people[who].name));
     }
 
-    /// Does one tick's worth of a job, and returns whether that completes it.
-    fn work(&mut self, who: usize, job: Job, minutes: u32) -> bool {
+    /// Does one tick's worth of an action, and returns whether that completes it.
+    fn work(&mut self, who: usize, kind: ActionKind, minutes: u32) -> bool {
         let person = &mut self.people[who];
-        match job {
-            Job::Walk(place) => return person.walk_toward(place),
-            Job::BuyFlour if minutes >= 20 => self.write_about(who, "pays the miller for a sack"),
-            Job::Knead if minutes >= 60 => self.is_dough_ready = true,
-            Job::Bake if minutes >= 40 => {
+        match kind {
+            ActionKind::Walk(place) => return person.walk_toward(place),
+            ActionKind::BuyFlour if minutes >= 20 => {
+                self.write_about(who, "pays the miller for a sack")
+            }
+            ActionKind::Knead if minutes >= 60 => self.is_dough_ready = true,
+            ActionKind::Bake if minutes >= 40 => {
                 self.is_dough_ready = false;
                 self.write_about(who, "takes a dozen loaves out of the oven");
             }
-            Job::Water if minutes >= 80 => self.are_crops_watered = true,
-            Job::Eat if minutes >= 30 => person.has_eaten = true,
-            Job::CarryWater => {
+            ActionKind::Water if minutes >= 80 => self.are_crops_watered = true,
+            ActionKind::Eat if minutes >= 30 => person.has_eaten = true,
+            ActionKind::CarryWater => {
                 if person.walk_toward(if person.is_bucket_full { BARN } else { WELL }) {
                     person.is_bucket_full = !person.is_bucket_full;
                     if !person.is_bucket_full {
@@ -174,11 +176,11 @@ impl Village {
                 }
                 return self.flames == 0;
             }
-            Job::BeatFlames => {
+            ActionKind::BeatFlames => {
                 self.weaken_fire(1);
                 return self.flames == 0;
             }
-            Job::Shout if minutes >= 20 && !self.is_alarm_raised => {
+            ActionKind::Shout if minutes >= 20 && !self.is_alarm_raised => {
                 self.is_alarm_raised = true;
                 self.write("The shouting reaches the field.");
                 return false;
@@ -196,10 +198,10 @@ impl Village {
     }
 
     /// Gives back what an action holds, whether it finished or was canceled.
-    fn end(&mut self, who: usize, job: Job, action: &Action) {
+    fn end(&mut self, who: usize, kind: ActionKind, action: &Action) {
         let minutes = self.people[who].minutes_spent.remove(&action.id);
         assert!(minutes.is_some(), "an action ended twice");
-        if job.needs_bucket() {
+        if kind.needs_bucket() {
             assert_eq!(self.bucket_holder.take(), Some(who));
             self.people[who].is_bucket_full = false;
             self.write_about(who, "gives up the bucket");
@@ -215,9 +217,9 @@ impl Person {
     }
 }
 
-impl Job {
+impl ActionKind {
     fn needs_bucket(self) -> bool {
-        matches!(self, Job::Water | Job::CarryWater)
+        matches!(self, ActionKind::Water | ActionKind::CarryWater)
     }
 }
 
@@ -230,11 +232,11 @@ impl World for Village {
 
     fn start(&mut self, villager: i64, action: Action) -> Result<Status, BoxError> {
         let who = villager as usize;
-        let (job, words) = look_up(&action)?;
-        if job == Job::Walk(self.people[who].place) {
+        let (kind, words) = look_up(&action)?;
+        if kind == ActionKind::Walk(self.people[who].place) {
             return Ok(Status::Succeeded);
         }
-        if job.needs_bucket() {
+        if kind.needs_bucket() {
             if self.bucket_holder.is_some() {
                 return Ok(Status::Failed);
             }
@@ -249,23 +251,23 @@ impl World for Village {
 
     fn step(&mut self, villager: i64, action: Action) -> Result<Status, BoxError> {
         let who = villager as usize;
-        let (job, _) = look_up(&action)?;
+        let (kind, _) = look_up(&action)?;
         let spent = self.people[who].minutes_spent.get_mut(&action.id).ok_or("it isn't running")?;
         *spent += MINUTES_PER_TICK;
         let minutes = *spent;
-        if !self.work(who, job, minutes) {
+        if !self.work(who, kind, minutes) {
             return Ok(Status::Running);
         }
-        self.end(who, job, &action);
+        self.end(who, kind, &action);
         Ok(Status::Succeeded)
     }
 
     fn cancel(&mut self, villager: i64, action: Action) -> Result<(), BoxError> {
         let who = villager as usize;
-        let (job, words) = look_up(&action)?;
+        let (kind, words) = look_up(&action)?;
         self.people[who].interrupted_at = Some(self.now);
         self.write_about(who, &format!("stops {words}"));
-        self.end(who, job, &action);
+        self.end(who, kind, &action);
         Ok(())
     }
 }

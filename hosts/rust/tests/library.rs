@@ -123,7 +123,7 @@ fn villagers_on_several_threads_share_a_tree_and_nothing_else() {
     std::thread::scope(|scope| {
         for id in 0..8 {
             scope.spawn(move || {
-                let (fire, job) = if id % 2 == 0 { (true, "carry") } else { (false, "knead") };
+                let (fire, action) = if id % 2 == 0 { (true, "carry") } else { (false, "knead") };
                 for _ in 0..500 {
                     let mut world = Recorder { fire, ..Recorder::default() };
                     let mut villager = Villager::new(id, tree).unwrap();
@@ -131,7 +131,7 @@ fn villagers_on_several_threads_share_a_tree_and_nothing_else() {
                     villager.tick(&mut world).unwrap();
                     villager.stop(&mut world).unwrap();
                     let expected =
-                        ["start", "step", "cancel"].map(|verb| format!("{id} {verb} {job}"));
+                        ["start", "step", "cancel"].map(|verb| format!("{id} {verb} {action}"));
                     assert_eq!(world.calls, expected);
                 }
             });
