@@ -6,6 +6,7 @@ import /src/explanation { SetAsideJob }
 import /src/world { World }
 import /villagers { Villager }
 import ./sketch { Sketch }
+import ./twins { Twins }
 import ./worlds { Call, Cause, Worlds }
 
 with World = Worlds.new()
@@ -110,23 +111,20 @@ test "a guard that has passed is the same before the place as after it" (seed: I
   for _ in 0..20 {
     (sketch, job) = Sketch.random_guarded_job(edit rng)
     [first, _, work, ..] = sketch.entries[job].children else panic("it has three steps or more")
-    (guard_first, moved_ids) = sketch.tree_moving(first, before: work)
-    world_seed = rng.below(1 << 30)
-    ids = [World.add(world_seed, :nothing), World.add(world_seed, :nothing)]
-    World.set_sure_action(ids[0], first)
-    World.set_sure_action(ids[1], moved_ids[first])
-    var villager = Villager.new(ids[0], sketch.tree()), twin = Villager.new(ids[1], guard_first)
+    guard_first = sketch.tree_moving(first, before: work)
+    moved_first = guard_first.node_ids[first]
+    var twins = Twins.new(rng.below(1 << 30), :nothing, sketch.tree(), guard_first)
+    World.set_sure_action(twins.ids[0], first)
+    World.set_sure_action(twins.ids[1], moved_first)
 
     for tick in 0..30 {
-      for id in ids { World.flip_a_fact(id) }
-      statuses = (villager.tick(), twin.tick())
-      calls = World.take_calls(ids[0]).map(call => Call { ..call, action: moved_ids[call.action] })
-      twin_calls = World.take_calls(ids[1])
-      beginnings = (calls + twin_calls).count(call => call.action == moved_ids[first])
+      twins.flip_a_fact()
+      (one, other) = twins.tick()
+      beginnings = (one.calls + other.calls).count(call => call.action == moved_first)
       if beginnings != if tick == 0 { 2 } else { 0 } { break }
 
-      expect statuses.0 == statuses.1 and calls == twin_calls
-      expect villager.set_aside().size == twin.set_aside().size
+      expect one == other
+      expect twins.first.set_aside().size == twins.second.set_aside().size
     }
   }
 }

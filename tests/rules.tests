@@ -5,7 +5,8 @@ import random
 import /src/explanation { Explanation }
 import /src/world { Status, World }
 import /villagers { Villager }
-import ./sketch { Sketch, clean_air, conditions }
+import ./sketch { Rewrite, Sketch, clean_air, conditions }
+import ./twins { Twins }
 import ./worlds { Call, Cause, Worlds }
 
 with World = Worlds.new()
@@ -403,15 +404,13 @@ test "a villager does the same among others as alone" (seed: Int) {
   has_tries = each(false, true)
   sketch = Sketch.random_with(edit rng, has_jobs, has_tries)
   (shared_tree, own_tree) = (sketch.tree(), sketch.tree())
-  ids = [seed, seed, rng.below(1 << 30)].map(world_seed => World.add(world_seed, :endings))
-  var hermit = Villager.new(ids[0], own_tree)
-  var twin = Villager.new(ids[1], shared_tree), neighbor = Villager.new(ids[2], shared_tree)
+  var twins = Twins.new(seed, :endings, shared_tree, Rewrite.unchanged(own_tree))
+  var neighbor = Villager.new(World.add(rng.below(1 << 30), :endings), shared_tree)
 
   for _ in 0..30 {
     if rng.below(8) == 0 { neighbor.stop() } else { _ = neighbor.tick() }
-    expect twin.tick() == hermit.tick()
-    expect World.take_calls(ids[1]) == World.take_calls(ids[0])
-    expect twin.set_aside() == hermit.set_aside()
+    twins.expect_same_tick()
+    expect twins.first.set_aside() == twins.second.set_aside()
   }
 }
 
@@ -439,15 +438,12 @@ test "a bucket that ended work was holding makes no difference to what follows" 
     sketch = Sketch.random_with(edit rng, has_jobs, has_tries)
     (work, next) = rng.choice(sketch.handovers()) else continue
     tree = sketch.tree_asking_for_bucket(before: next)
-    world_seed = rng.below(1 << 30)
-    ids = [World.add(world_seed, cause), World.add(world_seed, cause)]
-    World.set_bucket_users(ids[0], List.filled_by(next - work, at => work + at))
-    var holder = Villager.new(ids[0], tree), twin = Villager.new(ids[1], tree)
+    var twins = Twins.new(rng.below(1 << 30), cause, tree, Rewrite.unchanged(tree))
+    World.set_bucket_users(twins.ids[0], List.filled_by(next - work, at => work + at))
 
     for _ in 0..30 {
-      for id in ids { World.flip_a_fact(id) }
-      expect holder.tick() == twin.tick()
-      expect World.take_calls(ids[0]) == World.take_calls(ids[1])
+      twins.flip_a_fact()
+      twins.expect_same_tick()
     }
   }
 }
@@ -460,16 +456,12 @@ test "a parallel branch lets go just as it would with a `sequence` around it" (s
 
   for _ in 0..10 {
     sketch = Sketch.random_with(edit rng, has_jobs, has_tries)
-    (wrapped, wrapped_ids) = sketch.tree_with_branches_wrapped()
-    world_seed = rng.below(1 << 30)
-    ids = [World.add(world_seed, :any_call), World.add(world_seed, :any_call)]
-    var villager = Villager.new(ids[0], sketch.tree()), twin = Villager.new(ids[1], wrapped)
+    wrapped = sketch.tree_with_branches_wrapped()
+    var twins = Twins.new(rng.below(1 << 30), :any_call, sketch.tree(), wrapped)
 
     for _ in 0..30 {
-      for id in ids { World.flip_a_fact(id) }
-      expect villager.tick() == twin.tick()
-      expect World.take_calls(ids[0]).map(call => Call { ..call, action: wrapped_ids[call.action] })
-        == World.take_calls(ids[1])
+      twins.flip_a_fact()
+      twins.expect_same_tick()
     }
   }
 }
@@ -498,17 +490,13 @@ test "where a parallel group's `while` is written makes no difference after a fa
 
     lines = sketch.entries[group].children
     before = lines.get(2 + rng.below(lines.size - 1)) else sketch.entries.size - 1
-    (moved, moved_ids) = sketch.tree_moving(lines[0], before)
-    world_seed = rng.below(1 << 30)
-    ids = [World.add(world_seed, :smoke), World.add(world_seed, :smoke)]
-    var villager = Villager.new(ids[0], sketch.tree()), twin = Villager.new(ids[1], moved)
+    moved = sketch.tree_moving(lines[0], before)
+    var twins = Twins.new(rng.below(1 << 30), :smoke, sketch.tree(), moved)
 
     for _ in 0..30 {
       facts = List.filled_by(conditions.size, at => at == clean_air or rng.below(4) > 0)
-      for id in ids { World.set_facts(id, facts) }
-      expect villager.tick() == twin.tick()
-      expect World.take_calls(ids[0]).map(call => Call { ..call, action: moved_ids[call.action] })
-        == World.take_calls(ids[1])
+      for id in twins.ids { World.set_facts(id, facts) }
+      twins.expect_same_tick()
     }
   }
 }

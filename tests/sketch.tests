@@ -133,6 +133,13 @@ pub fn Sketch.tree(self) -> Tree {
   parse_tree(@lines.join("\n"), Vocabulary { conditions, actions })
 }
 
+// Another way to write a tree, and the id that each of the first one's nodes has there.
+pub data Rewrite { tree: Tree, node_ids: List<Size> }
+
+pub fn Rewrite.unchanged(take tree: Tree) -> Rewrite {
+  Rewrite { node_ids: List.filled_by(tree.nodes.size, id => id), tree }
+}
+
 // Returns the tree with one more line, which asks for the bucket just before this step or branch.
 // If the bucket isn't free, a sequence fails there, and a fallback skips the rest of its branches.
 pub fn Sketch.tree_asking_for_bucket(self, before: Size) -> Tree {
@@ -143,9 +150,8 @@ pub fn Sketch.tree_asking_for_bucket(self, before: Size) -> Tree {
   parse_tree(lines.join("\n"), Vocabulary { conditions: conditions + [bucket_is_free], actions })
 }
 
-// Returns the tree with a `sequence` around each branch of a parallel group, and the id that each
-// of the sketch's nodes has there.
-pub fn Sketch.tree_with_branches_wrapped(self) -> (Tree, List<Size>) {
+// Returns the tree with a `sequence` around each branch of a parallel group.
+pub fn Sketch.tree_with_branches_wrapped(self) -> Rewrite {
   var lines = List<Text>(), ids = List<Size>()
   for id, entry in @entries {
     depth = @path(id)[1..].sum(group => if @entries[group].part is :all | :race { 2 } else { 1 })
@@ -157,12 +163,11 @@ pub fn Sketch.tree_with_branches_wrapped(self) -> (Tree, List<Size>) {
     lines.push(" ".repeat(depth) + @lines[entry.line - 1].trim())
   }
 
-  (parse_tree(lines.join("\n"), Vocabulary { conditions, actions }), ids)
+  Rewrite { tree: parse_tree(lines.join("\n"), Vocabulary { conditions, actions }), node_ids: ids }
 }
 
-// Returns the tree with an action or a condition moved down to just before another node, and the
-// id that each of the sketch's nodes has there.
-pub fn Sketch.tree_moving(self, leaf: Size, before: Size) -> (Tree, List<Size>) {
+// Returns the tree with an action or a condition moved down to just before another node.
+pub fn Sketch.tree_moving(self, leaf: Size, before: Size) -> Rewrite {
   var lines = @entries.map(entry => @lines[entry.line - 1])
   line = lines.remove(leaf)
   lines.insert(before - 1, line)
@@ -170,7 +175,7 @@ pub fn Sketch.tree_moving(self, leaf: Size, before: Size) -> (Tree, List<Size>) 
     if id == leaf { before - 1 } else if leaf < id < before { id - 1 } else { id }
   })
 
-  (parse_tree(lines.join("\n"), Vocabulary { conditions, actions }), ids)
+  Rewrite { tree: parse_tree(lines.join("\n"), Vocabulary { conditions, actions }), node_ids: ids }
 }
 
 // A guard has no actions. Few groups would come out that way by chance.
