@@ -11,15 +11,10 @@ import ./worlds { Call, Cause, Worlds }
 
 with World = Worlds.new()
 
-fn Sketch.branch(self, id: Size) -> List<Size> {
-  [id] + @entries[id].children.flat_map(child => @branch(child))
-}
-
 fn Sketch.may_be_failing_guard(self, step: Size, facts: [Bool]) -> Bool {
-  parts = @branch(step).map(id => @entries[id].part)
-  not parts.has(:act)
-    and parts.any(part => part is :ask(_, _, true))
-    and parts.any(part => part is :ask(condition, expected, _) and facts[condition] != expected)
+  @is_guard(step) and @parts_in(step).any(part => {
+    part is :ask(condition, expected, _) and facts[condition] != expected
+  })
 }
 
 // How many of a job's actions have succeeded in this run, and whether the run may have ended

@@ -642,7 +642,7 @@ fn Model.reasons(self, ended: Standing) -> List<Reason> {
 // Rules 3, 4, 6, 10, 12 and 13, and the other rules in NOTES.md.
 test "a villager makes the same calls as the model, and gives the same reasons" (seed: Int) {
   var rng = random.new(seed)
-  cause = each(Cause.endings, Cause.any_call, Cause.smoke)
+  (cause, is_smoky) = each((Cause.endings, false), (Cause.any_call, false), (Cause.nothing, true))
   has_jobs = each(false, true)
   has_tries = each(false, true)
 
@@ -656,6 +656,7 @@ test "a villager makes the same calls as the model, and gives the same reasons" 
 
     world_seed = rng.below(1 << 30)
     (real, twin) = (World.add(world_seed, cause), World.add(world_seed, cause))
+    for id in [real, twin] { World.set_smoky(id, is_smoky) }
     var villager = Villager.new(real, sketch.tree()), model = Model { sketch, villager: twin }
 
     for _ in 0..30 {

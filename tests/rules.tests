@@ -122,10 +122,6 @@ fn Audit.expect_no_stale_obstacle(edit self, facts: [Bool]) {
   }
 }
 
-fn Sketch.has_action(self, id: Size) -> Bool {
-  @entries[id].part is :act or @entries[id].children.any(child => @has_action(child))
-}
-
 // Rule 13. Once a success has made an earlier branch pass, she's no worse off than if it had passed
 // from the start. So nothing that ended after that branch is an excuse.
 fn Audit.follow_success(edit self, action: Size, later_calls: [Call]) {
@@ -466,12 +462,6 @@ test "a parallel branch lets go just as it would with a `sequence` around it" (s
   }
 }
 
-fn Sketch.is_in_guard_of_job(self, id: Size) -> Bool {
-  @path(id).any(step => {
-    not @has_action(step) and @entries[step].parent is some(job) and @entries[job].is_job
-  })
-}
-
 // Rule 9. One twin's `while` is her group's first line, and the other's is any later one. Each
 // failure makes it false, until a cancel or the next tick.
 test "where a parallel group's `while` is written makes no difference after a failure" (seed: Int) {
@@ -482,16 +472,13 @@ test "where a parallel group's `while` is written makes no difference after a fa
     (sketch, group) = Sketch.random_smoky_group(edit rng, has_jobs)
 
     // A guard is asked only when a look reaches it, so the order of lines may rightly lose a job.
-    has_guard = any id, entry in sketch.entries {
-      entry.part is :ask(_, _, true) and sketch.is_in_guard_of_job(id)
-    }
-
-    if has_guard { continue }
+    if sketch.branch(group).any(id => sketch.is_guard(id)) { continue }
 
     lines = sketch.entries[group].children
     before = lines.get(2 + rng.below(lines.size - 1)) else sketch.entries.size - 1
     moved = sketch.tree_moving(lines[0], before)
-    var twins = Twins.new(rng.below(1 << 30), :smoke, sketch.tree(), moved)
+    var twins = Twins.new(rng.below(1 << 30), :nothing, sketch.tree(), moved)
+    for id in twins.ids { World.set_smoky(id, true) }
 
     for _ in 0..30 {
       facts = List.filled_by(conditions.size, at => at == clean_air or rng.below(4) > 0)

@@ -8,7 +8,7 @@ pub const conditions: List<Text> = ["0", "1", "2"]
 
 pub const bucket_is_free = "bucket is free"
 
-// The condition that a failure makes false and a cancel makes true, in a world with smoke.
+// The condition that says there's no smoke, in a world that has any.
 pub const clean_air = 1
 
 const actions: List<Text> = ["dig", "sow", "reap"]
@@ -97,10 +97,9 @@ pub fn Sketch.random_guarded_job(edit rng: random.Rng) -> (Sketch, Size) {
     job = sketch.add(edit rng, :sequence, top, 1)
     _ = sketch.add(edit rng, :act, job, 2)
     sketch.grow(edit rng, job, 2, true)
-    is_guard = sketch.entries[job..].any(entry => entry.part is :ask(_, _, true))
     for _ in 0..1 + rng.below(2) { sketch.grow(edit rng, job, 2, false) }
     _ = sketch.add(edit rng, :act, top, 1)
-    if is_guard and sketch.entries[job].is_job { return (sketch, job) }
+    if sketch.is_guard(sketch.entries[job].children[1]) { return (sketch, job) }
   }
 }
 
@@ -178,22 +177,29 @@ pub fn Sketch.tree_moving(self, leaf: Size, before: Size) -> Rewrite {
   Rewrite { tree: parse_tree(lines.join("\n"), Vocabulary { conditions, actions }), node_ids: ids }
 }
 
-// A guard has no actions. Few groups would come out that way by chance.
-fn Sketch.grow(edit self, edit rng: random.Rng, parent: Size?, depth: Size, is_in_guard: Bool) {
-  if @has_jobs and not is_in_guard and depth < 4 and rng.below(3) == 0 {
+// `is_only_conditions` keeps actions out of the branch, as a guard needs. Few groups would have
+// none by chance.
+fn Sketch.grow(
+  edit self,
+  edit rng: random.Rng,
+  parent: Size?,
+  depth: Size,
+  is_only_conditions: Bool,
+) {
+  if @has_jobs and not is_only_conditions and depth < 4 and rng.below(3) == 0 {
     return @grow_steps(edit rng, parent, depth)
   }
 
-  part = random_part(edit rng, depth, is_in_guard)
+  part = random_part(edit rng, depth, is_only_conditions)
 
   if part is :act { return @grow_action(edit rng, parent, depth) }
 
   id = @add(edit rng, part, parent, depth)
   if part is :ask(_, _, _) { return }
 
-  is_guard = is_in_guard or (depth > 0 and rng.below(6) == 0)
+  has_only_conditions = is_only_conditions or (depth > 0 and rng.below(6) == 0)
   child_count = if rng.below(8) == 0 { 1 } else { 2 + rng.below(2) }
-  for _ in 0..child_count { @grow(edit rng, id, depth + 1, is_guard) }
+  for _ in 0..child_count { @grow(edit rng, id, depth + 1, has_only_conditions) }
 }
 
 // Adds a sequence or a job, with a plain action near its start, so that it often gets somewhere.
@@ -245,11 +251,11 @@ fn Sketch.add(edit self, edit rng: random.Rng, part: Part, parent: Size?, depth:
   id
 }
 
-fn random_part(edit rng: random.Rng, depth: Size, is_in_guard: Bool) -> Part {
+fn random_part(edit rng: random.Rng, depth: Size, is_only_conditions: Bool) -> Part {
   // The root is a group, and the fifth level has only leaves.
   (low, high) = if depth == 0 { (6, 13) } else if depth < 4 { (0, 13) } else { (0, 6) }
   match low + rng.below(high - low) {
-    0..=3 if not is_in_guard => :act
+    0..=3 if not is_only_conditions => :act
     0..=5 => random_condition(edit rng)
     6..=8 => :fallback
     9..=10 => :sequence
@@ -281,4 +287,23 @@ pub fn Sketch.path(self, id: Size) -> List<Size> {
   var path: List<Size> = [id]
   if @entries[id].parent is some(parent) { path.append(@path(parent)) }
   path
+}
+
+// Returns the node, and then everything below it.
+pub fn Sketch.branch(self, id: Size) -> List<Size> {
+  [id] + @entries[id].children.flat_map(child => @branch(child))
+}
+
+pub fn Sketch.parts_in(self, id: Size) -> List<Part> {
+  @branch(id).map(each => @entries[each].part)
+}
+
+pub fn Sketch.has_action(self, id: Size) -> Bool { @parts_in(id).has(:act) }
+
+// Whether it's a step of a job that has a `while` and no action.
+pub fn Sketch.is_guard(self, id: Size) -> Bool {
+  @entries[id].parent is some(job)
+    and @entries[job].is_job
+    and @parts_in(id).any(part => part is :ask(_, _, true))
+    and not @has_action(id)
 }

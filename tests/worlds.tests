@@ -9,15 +9,18 @@ pub type Verb = start | step | cancel
 // `facts` says how the conditions stood when the call was made.
 pub data Call { verb: Verb, action: Size, status: Status, facts: List<Bool> }
 
-// Which calls may change a condition.
-pub type Cause = nothing | endings | endings_and_cancels | any_call | smoke
+// Which calls may flip a condition at random.
+pub type Cause = nothing | endings | endings_and_cancels | any_call
 
-// What one villager's world is like. When it's calm, no action ends or changes a condition.
+// What one villager's world is like. When it's calm, no action ends or flips a condition.
 type Surroundings {
   rng: random.Rng,
   facts: List<Bool> = [false, true, false],
   facts_changed_by: Cause,
   is_calm: Bool = false,
+  // Whether each failure makes smoke, which any cancel clears. So a group's own cancels can mend
+  // its `while` on `clean_air`, which random flips would seldom do.
+  is_smoky: Bool = false,
   calls: List<Call> = [],
   // The actions that hold the bucket while they run, and those of them that are running.
   bucket_users: List<Size> = [],
@@ -48,10 +51,10 @@ fn Surroundings.take_call(edit self, verb: Verb, action: Action, status: Status)
   @bucket_holders.retain(other => other != action.id)
   if status is :running and @bucket_users.has(action.id) { @bucket_holders.push(action.id) }
 
-  if @facts_changed_by is :smoke and status is :failed { @facts[clean_air] = verb is :cancel }
+  if @is_smoky and status is :failed { @facts[clean_air] = verb is :cancel }
 
   may_change_facts = match @facts_changed_by {
-    :nothing | :smoke => false
+    :nothing => false
     :endings => status is not :running and verb is not :cancel
     :endings_and_cancels => status is not :running
     :any_call => true
@@ -98,6 +101,10 @@ pub fn Worlds.flip_a_fact(edit self, villager: Int) { @of_villager[villager].fli
 
 pub fn Worlds.set_calm(edit self, villager: Int, is_calm: Bool) {
   @of_villager[villager].is_calm = is_calm
+}
+
+pub fn Worlds.set_smoky(edit self, villager: Int, is_smoky: Bool) {
+  @of_villager[villager].is_smoky = is_smoky
 }
 
 pub fn Worlds.set_bucket_users(edit self, villager: Int, take actions: List<Size>) {
