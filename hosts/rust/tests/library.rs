@@ -1,11 +1,11 @@
 //! Tests what only shows from Rust, such as handles, errors and threads.
 
-use std::panic::{catch_unwind, resume_unwind, AssertUnwindSafe};
+mod common;
 
-use stet_villagers::stet::{self, BoxError};
-use stet_villagers::{
-    parse_tree, Action, BadTree, Mistake, SetAsideJob, Status, Tree, Villager, Vocabulary, World,
-};
+use std::panic::{catch_unwind, AssertUnwindSafe};
+
+use common::{tree_of, vocabulary, with_stack, Recorder};
+use stet_villagers::{parse_tree, stet, BadTree, Mistake, SetAsideJob, Status, Villager};
 
 const BAKER: &str = "
 fallback
@@ -14,68 +14,6 @@ fallback
     do carry
   do knead
 ";
-
-fn vocabulary() -> Vocabulary {
-    Vocabulary {
-        conditions: vec!["fire".into()],
-        actions: ["carry", "shout", "knead", "buy", "spill"].map(String::from).into(),
-    }
-}
-
-fn tree_of(source: &str) -> Tree {
-    parse_tree(source, &vocabulary()).unwrap()
-}
-
-/// A world in which `buy` succeeds, `spill` fails and other actions never finish. It writes down
-/// each call about one.
-#[derive(Default)]
-struct Recorder {
-    fire: bool,
-    calls: Vec<String>,
-    /// How many more callbacks work, before one goes wrong.
-    breaks_after: Option<usize>,
-    breaks_by_panic: bool,
-}
-
-impl Recorder {
-    fn record(&mut self, verb: &str, villager: i64, action: Action) -> Result<Status, BoxError> {
-        self.calls.push(format!("{villager} {verb} {}", action.name));
-        self.maybe_break()?;
-        Ok(match action.name.as_str() {
-            "buy" => Status::Succeeded,
-            "spill" => Status::Failed,
-            _ => Status::Running,
-        })
-    }
-
-    fn maybe_break(&mut self) -> Result<(), BoxError> {
-        match self.breaks_after.take() {
-            Some(0) if self.breaks_by_panic => resume_unwind(Box::new("the engine broke")),
-            Some(0) => return Err("the engine broke".into()),
-            other => self.breaks_after = other.map(|count| count - 1),
-        }
-        Ok(())
-    }
-}
-
-impl World for Recorder {
-    fn check(&mut self, _villager: i64, _condition: String) -> Result<bool, BoxError> {
-        self.maybe_break()?;
-        Ok(self.fire)
-    }
-
-    fn start(&mut self, villager: i64, action: Action) -> Result<Status, BoxError> {
-        self.record("start", villager, action)
-    }
-
-    fn step(&mut self, villager: i64, action: Action) -> Result<Status, BoxError> {
-        self.record("step", villager, action)
-    }
-
-    fn cancel(&mut self, villager: i64, action: Action) -> Result<(), BoxError> {
-        self.record("cancel", villager, action).map(drop)
-    }
-}
 
 #[test]
 fn a_villager_switches_and_outlives_the_tree_handle() {
@@ -197,26 +135,36 @@ fn a_cancel_that_breaks_during_stop_does_not_strand_the_others() {
     assert_eq!(world.calls, ["1 cancel shout", "1 cancel carry"]);
 }
 
+/// Loads a tree and ticks once for each of `fires`, all on a small stack, and returns the calls.
+/// `check` gets the villager after each tick, and whether there was a fire.
+fn calls_on_a_small_stack(
+    source: &str,
+    fires: [bool; 3],
+    check: fn(&Villager, bool),
+) -> Vec<String> {
+    with_stack(256, || {
+        let mut world = Recorder::default();
+        let mut ann = Villager::new(1, &tree_of(source)).unwrap();
+        for fire in fires {
+            world.fire = fire;
+            ann.tick(&mut world).unwrap();
+            check(&ann, fire);
+        }
+        world.calls
+    })
+}
+
 #[test]
 fn the_deepest_tree_runs_on_a_small_stack() {
     let mut source: String = (0..98).map(|level| " ".repeat(level) + "fallback\n").collect();
     let indent = " ".repeat(98);
     source += &format!("{indent}sequence\n{indent} while fire\n{indent} do carry\n do knead");
 
-    let run = move || {
-        let mut world = Recorder::default();
-        let mut ann = Villager::new(1, &tree_of(&source)).unwrap();
-        for fire in [false, true, false] {
-            world.fire = fire;
-            ann.tick(&mut world).unwrap();
-            assert!(ann.explain().unwrap().to_string().contains("\"fire\" was"));
-        }
-        world.calls
-    };
-
-    let thread = std::thread::Builder::new().stack_size(256 << 10).spawn(run).unwrap();
+    let calls = calls_on_a_small_stack(&source, [false, true, false], |ann, _| {
+        assert!(ann.explain().unwrap().to_string().contains("\"fire\" was"));
+    });
     assert_eq!(
-        thread.join().unwrap(),
+        calls,
         ["1 start knead", "1 cancel knead", "1 start carry", "1 cancel carry", "1 start knead"]
     );
 }
@@ -229,21 +177,8 @@ fn a_failure_at_the_bottom_of_the_deepest_tree_is_reconsidered_at_every_level() 
     let indent = " ".repeat(98);
     source += &format!("{indent}sequence\n{indent} while fire\n{indent} do carry\n do knead");
 
-    let run = move || {
-        let mut world = Recorder::default();
-        let mut ann = Villager::new(1, &tree_of(&source)).unwrap();
-        for fire in [true, false, false] {
-            world.fire = fire;
-            ann.tick(&mut world).unwrap();
-        }
-        world.calls
-    };
-
-    let thread = std::thread::Builder::new().stack_size(256 << 10).spawn(run).unwrap();
-    assert_eq!(
-        thread.join().unwrap(),
-        ["1 start carry", "1 cancel carry", "1 start shout", "1 step shout"]
-    );
+    let calls = calls_on_a_small_stack(&source, [true, false, false], |_, _| {});
+    assert_eq!(calls, ["1 start carry", "1 cancel carry", "1 start shout", "1 step shout"]);
 }
 
 #[test]
@@ -252,20 +187,11 @@ fn the_deepest_nest_of_jobs_resumes_on_a_small_stack() {
     source.extend((1..99).map(|level| format!("{0}job\n{0} do buy\n", " ".repeat(level))));
     source += &format!("{}do knead", " ".repeat(99));
 
-    let run = move || {
-        let mut world = Recorder::default();
-        let mut ann = Villager::new(1, &tree_of(&source)).unwrap();
-        for fire in [false, true, false] {
-            world.fire = fire;
-            ann.tick(&mut world).unwrap();
-            assert_eq!(ann.set_aside().unwrap().len(), if fire { 98 } else { 0 });
-        }
-        world.calls
-    };
-
-    let thread = std::thread::Builder::new().stack_size(256 << 10).spawn(run).unwrap();
+    let calls = calls_on_a_small_stack(&source, [false, true, false], |ann, fire| {
+        assert_eq!(ann.set_aside().unwrap().len(), if fire { 98 } else { 0 });
+    });
     assert_eq!(
-        thread.join().unwrap()[98..],
+        calls[98..],
         ["1 start knead", "1 cancel knead", "1 start carry", "1 cancel carry", "1 start knead"]
     );
 }
