@@ -42,14 +42,15 @@ that's begun *afresh* starts from its first step, but with each job in it at its
 ### A tick
 - **She decides again** in the same tick after an action ends, after a cancel unless the tree has ended,
   and before a start that follows another action's turn. So the next step starts without a pause, and
-  can take the bucket that she has just put down. Any other change that a running action makes is noticed
-  on the next tick. Each decision asks about a condition at most once.
-- **An action gets one turn in a tick,** in the order that the lines are written. If it's wanted again, it
-  starts on the next tick, and no less urgent work starts meanwhile. A `keep trying` line whose first turn
-  fails has its second whenever it's wanted in that tick, even if something more urgent has come and gone.
-- **Cancels go newest first,** but those in an ended step or branch may go before others in the tick. A new
-  try of a `keep trying` line is the newest action, in explanations too. While it waits for the next tick,
-  there's nothing to cancel, and its job isn't set aside.
+  can take the bucket that she has just put down. Any other change that a running action makes is
+  noticed on the next tick. Each decision asks about a condition at most once.
+- **An action gets one turn in a tick,** in the order that the lines are written. If it's wanted again,
+  it starts on the next tick, and no less urgent work starts meanwhile. A `keep trying` line whose first
+  turn fails has its second whenever it's wanted in that tick, even if something more urgent has come
+  and gone.
+- **Cancels go newest first,** but those in an ended step or branch may go before others in the tick. A
+  new try of a `keep trying` line is the newest action, in explanations too. While it waits for the next
+  tick, there's nothing to cancel, and its job isn't set aside.
 - **A cancel isn't taken back.** If it removes its own reason, or the urgent action fails as it starts,
   the canceled work begins again.
 
@@ -58,10 +59,10 @@ that's begun *afresh* starts from its first step, but with each job in it at its
   completes its sequence, if it's the last step, and doesn't fail that sequence's `while hungry`.
 - **A group with a `while` and no action is never done.** It's checked on every tick, which is how to
   write "or". Any other step that's done stays done while its sequence runs.
-- **An `if` that has passed stays passed,** even if the cancel that it causes, or a parallel start, makes
-  it false. In an "or", it's forgotten once its branch fails or an earlier line takes over. With
-  `fallback [while fire, if wolf]` in front of `do flee`, she flees on after the wolf has gone, but stops
-  if a fire then comes and goes.
+- **An `if` that has passed stays passed,** even if the cancel that it causes, or a parallel start,
+  makes it false. In an "or", it's forgotten once its branch fails or an earlier line takes over. With
+  `fallback [while fire, if wolf]` in front of `do flee`, she flees on after the wolf has gone, but
+  stops if a fire then comes and goes.
 - **An urgent branch that succeeds completes its fallback.** So emergencies belong at the top of a tree,
   since inside a sequence they would stand in for the step that they interrupted.
 - **If several branches of a race end in one decision,** the first one written decides it.
@@ -69,52 +70,55 @@ that's begun *afresh* starts from its first step, but with each job in it at its
 ### Ended work
 - **A step or branch ends when a decision reaches it and finds so.** One that's interrupted from above
   hasn't ended, and work that hasn't ended is never canceled just to see what that would free.
-- **All that still runs in it is canceled first,** however deep, together with any that the decision found
-  ended in parallel branches. She then goes on in that tick, by the conditions as the cancels left them. A
-  step or parallel branch that had succeeded stays done, as does each group that it completed, and a job
-  that was given up inside the ended work stays given up. Nothing else that the decision found counts, not
-  even that a parallel group or another job's guard fails.
+- **All that still runs in it is canceled first,** however deep, together with any that the decision
+  found ended in parallel branches. She then goes on in that tick, by the conditions as the cancels left
+  them. A step or parallel branch that had succeeded stays done, as does each group that it completed,
+  and a job that was given up inside the ended work stays given up. Nothing else that the decision found
+  counts, not even that a parallel group or another job's guard fails.
 - **If a branch is tried again on the tick in which it fails,** an action that the new try wants at once
   carries on. The others are canceled first, and the new try is judged again after that.
 
 ### Failed branches
 - **A failed branch gets another try** only when it could go differently, when a more urgent branch has
-  interrupted, or when the tree starts over. In `fallback [sequence [while wolf, do flee], do eat, do knead]`,
-  a failed `eat` is tried again after each wolf, and otherwise not until the kneading ends.
+  interrupted, or when the tree starts over. In
+  `fallback [sequence [while wolf, do flee], do eat, do knead]`, a failed `eat` is tried again after
+  each wolf, and otherwise not until the kneading ends.
 - **She forgets how an action ended** in these cases. If that makes a failed branch possible, it's tried
   on that tick, and the work that had taken its place is canceled.
   - The conditions no longer lead to the action. They lead to none in a parallel group of either kind
-    that, begun afresh, would end before any action started, whichever line comes first. An `if` before a
-    job's place isn't asked, so in `job [if fire, do walk, do carry]` a failed `carry` isn't tried again
-    just for a new fire.
+    that, begun afresh, would end before any action started, whichever line comes first. An `if` before
+    a job's place isn't asked, so in `job [if fire, do walk, do carry]` a failed `carry` isn't tried
+    again just for a new fire.
   - A parallel group ends while the action's branch of it is unfinished.
   - The decision that finds the action's failure would also find a `while` false, and that would end a
-    parallel group around the action if it were begun afresh. That's so whichever line the `while` is on,
-    even if the cancels then mend it. If the group ends, she also forgets its other endings outside that
-    `while`'s branch, except those that a job has kept. An `if` that has passed, or a `while` in a step
-    that's done, doesn't count. The failure still fails its groups, and ends the tree if there's no
+    parallel group around the action if it were begun afresh. That's so whichever line the `while` is
+    on, even if the cancels then mend it. If the group ends, she also forgets its other endings outside
+    that `while`'s branch, except those that a job has kept. An `if` that has passed, or a `while` in a
+    step that's done, doesn't count. The failure still fails its groups, and ends the tree if there's no
     fallback above it.
-  - A success has made an earlier branch pass, as in rule 13. That's asked once, in the next decision, even
-    if she's called away in it, and after the losers of a race that the success won are canceled. If
-    several branches would pass, the first one counts.
+  - A success has made an earlier branch pass, as in rule 13. That's asked once, in the next decision,
+    even if she's called away in it, and after the losers of a race that the success won are canceled.
+    If several branches would pass, the first one counts.
 
 ### Jobs
-- **A success helps to complete a step** if it's among the reasons that an explanation gives for that step.
-  One in a branch that went on to fail, or that lost a race, didn't help. A step that ends with a
-  condition isn't complete until a decision has passed that condition, so if she's called away just as its
-  action succeeds, the whole step is done again.
-- **A guard gives its job up from either side of the place.** While there's a place, an `if` that she has
-  passed inside a guard stays passed, unless an "or" forgets it. So once she has passed its guard,
+- **A success helps to complete a step** if it's among the reasons that an explanation gives for that
+  step. One in a branch that went on to fail, or that lost a race, didn't help. A step that ends with a
+  condition isn't complete until a decision has passed that condition, so if she's called away just as
+  its action succeeds, the whole step is done again.
+- **A guard gives its job up from either side of the place.** While there's a place, an `if` that she
+  has passed inside a guard stays passed, unless an "or" forgets it. So once she has passed its guard,
   `job [do buy, sequence [if order, while fresh], do knead]` is given up only by `fresh`.
-- **An inner job's place gives the outer job none.** So an `if` in front of the inner job is asked again,
-  and can keep her from it. The inner job still forgets its place when the outer one succeeds or is given
-  up. Until then `set_aside` lists it, even if its step was completed without it and she can't go back.
+- **An inner job's place gives the outer job none.** So an `if` in front of the inner job is asked
+  again, and can keep her from it. The inner job still forgets its place when the outer one succeeds or
+  is given up. Until then `set_aside` lists it, even if its step was completed without it and she can't
+  go back.
 - **Looking at whether a failed branch could go differently can give a job up,** and so can looking at
-  whether a parallel group's conditions alone end it. Such a look never completes a job, moves its place on
-  or counts as passing a guard for the first time.
-- **A failed branch whose job has just forgotten its place is looked at again** on that tick, from the job's
-  first step. The actions that the job had kept are supposed to end as they did, apart from rule 13.
-- **The decision in which a parallel group fails reaches all its branches that are under way.** So a job in
-  one can finish a step, succeed or be given up, whichever line comes first. Later looks stop at the first
-  line that ends the group. So a job that's paused by a `while` on a later line can still be given up by
-  its guard, and one paused by an earlier line can't.
+  whether a parallel group's conditions alone end it. Such a look never completes a job, moves its place
+  on or counts as passing a guard for the first time.
+- **A failed branch whose job has just forgotten its place is looked at again** on that tick, from the
+  job's first step. The actions that the job had kept are supposed to end as they did, apart from rule
+  13.
+- **The decision in which a parallel group fails reaches all its branches that are under way.** So a job
+  in one can finish a step, succeed or be given up, whichever line comes first. Later looks stop at the
+  first line that ends the group. So a job that's paused by a `while` on a later line can still be given
+  up by its guard, and one paused by an earlier line can't.

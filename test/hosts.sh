@@ -4,3 +4,9 @@ set -e
 
 stet build --lib rust villagers.stet -o dist/rust
 cargo test --offline --quiet --manifest-path hosts/rust/Cargo.toml
+
+# README.md shows the example as it is, and what it prints.
+block() { sed -n "/^\`\`\`$1\$/,/^\`\`\`\$/p" README.md | sed '1d;$d'; }
+block rust | diff - hosts/rust/examples/baker.rs
+printed=$(cargo run --offline --quiet --manifest-path hosts/rust/Cargo.toml --example baker)
+[ "$printed" = "$(block text)" ] || { echo "README.md's example now prints: $printed"; exit 1; }
