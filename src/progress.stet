@@ -10,8 +10,8 @@ import ./changes {
   adds_only_endings, adds_only_outcome, are_fresh, done_steps_are_the_same, has_no_credit,
   is_as_answered, is_as_told, is_done, is_ending, is_in_done_step, is_in_failure, is_outcome,
   is_passed_over, later_siblings_are_beside, no_change_adds_nothing, obstacles_are_fresh,
-  one_more_ending, other_failures_stay, retries_start_over, same_start, siblings_are_beside,
-  stay_done, takes_answers, was_told,
+  one_more_ending, other_failures_stay, retries_start_over, siblings_are_beside, stay_done,
+  takes_answers, was_told,
 }
 import ./jobs { Jobs }
 import ./marks {

@@ -94,9 +94,6 @@ inline fn Decision.pursue(edit self, id: Size, walk: Walk) -> Status {
   waits = @waits
   resets = @reset_jobs.size
   status = @evaluate(id, walk)
-  proof if walk is :onward {
-    same_start(@nodes, old @now.marks, @entry.marks, @now.marks, id)
-  }
 
   // This comes first, since the rehearsal below goes by what has lapsed.
   if walk is :onward { @lapse_if_ruled_out(id, status) }
@@ -192,8 +189,6 @@ fn Decision.visit_children(edit self, id: Size, group: Group, walk: Walk) -> Sta
     spec visited = @now.marks
     if status is :running { @drop_earlier_children(id, at) }
     prove @has_walked(old self, id + 1, @nodes[child].end, walk)
-    prove @keeps_done_steps(old self, id + 1, @nodes[child].end, walk)
-    prove @has_fresh_obstacles(old self, id + 1, @nodes[child].end, walk)
     proof later_siblings_are_beside(@nodes, old @now.marks, @now.marks, id, at)
     @drop_later_children(id, at, is_in_doubt)
     proof child_speaks_for_group(group, children, at, child_status, visited, @now.marks)
@@ -248,11 +243,7 @@ fn Decision.drop_later_children(edit self, id: Size, at: Size, is_in_doubt: Bool
     spec next = children.get(other_at) else @nodes[id].end
 
     invariant @has_dropped(old self, top, next, is_in_doubt)
-    invariant @was_answered(old self)
     invariant are_sound(@nodes, @now.marks, next, @nodes[id].end)
-    invariant every each in id + 1..top {
-      is_settled(@nodes, @now.marks, each) == is_settled(@nodes, old @now.marks, each)
-    }
 
     other = children[other_at]
     spec before = @now.marks

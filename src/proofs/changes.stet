@@ -68,23 +68,6 @@ pub proof fn done_steps_are_the_same(
   }
 }
 
-// Whether a branch's retries start over depends only on the marks that it began with itself.
-pub proof fn same_start(
-  nodes: [Node],
-  before: [Status?],
-  entry: [Status?],
-  after: [Status?],
-  branch: Int,
-) {
-  require 0 <= branch < nodes.size, agree_in(before, entry, branch, nodes[branch].end)
-  require retries_start_over(nodes, before, after, branch, nodes[branch].end)
-  claim retries_start_over(nodes, entry, after, branch, nodes[branch].end)
-
-  prove every id in branch..nodes[branch].end {
-    is_in_failure(nodes, before, branch, id) == is_in_failure(nodes, entry, branch, id)
-  }
-}
-
 // A change to one branch takes nothing outside it out of a failure.
 pub proof fn other_failures_stay(
   nodes: [Node],
