@@ -18,11 +18,7 @@ fn Lapses.note_ending(edit self, action: Size) {
   @just_ended = action
 }
 
-fn Lapses.add(edit self, action: Size) {
-  hint.no_inline()
-
-  @actions.add(action)
-}
+fn Lapses.add(edit self, action: Size) { @actions.add(action) }
 
 // Lets the endings of the actions from `start` up to `end` lapse. That's much quicker by sets than
 // a line at a time.
@@ -31,15 +27,13 @@ fn Lapses.add_between(edit self, tree: Tree, start: Size, end: Size) {
   @actions.retain_all(tree.action_ids)
 }
 
-// Lets all the endings in a group lapse, but for those in this branch or in a job's kept steps.
-fn Lapses.add_beside(edit self, nodes: [Node], jobs: Jobs, group: Size, branch: Size) {
-  hint.no_inline()
+// Lets all the endings in a node lapse, but for those in this branch or in a job's kept steps.
+fn Lapses.add_beside(edit self, nodes: Nodes, jobs: Jobs, id: Size, branch: Size) {
+  decreases nodes.size - id
 
-  var skip_to = 0
-  for id in group..nodes[group].end {
-    if id == branch or jobs.is_kept(id) { skip_to = max(skip_to, nodes[id].end) }
-    if id >= skip_to and nodes[id].kind is :action { @actions.add(id) }
-  }
+  if id == branch or jobs.is_kept(id) { return }
+  if nodes[id].kind is :action { @add(id) }
+  for child in nodes[id].children { @add_beside(nodes, jobs, child, branch) }
 }
 
 // Follows up the action that has just ended, before the walk can change the marks around it.

@@ -2,8 +2,6 @@
 
 part of progress
 
-import hint
-
 // A new try stands only if it wants all that's still running in the branch. Otherwise the branch is
 // reconsidered once the rest is canceled.
 inline fn Decision.revisit_failure(edit self, id: Size, walk: Walk) -> Status {
@@ -106,8 +104,6 @@ fn Decision.rehearse_parallel(edit self, id: Size, group: Group) -> Status {
   claim @is_fresh(old self, id + 1, @nodes[id].end, false)
   claim stands_as(result, group, @nodes[id].children, @now.marks)
   decreases (@nodes.size - id, 1)
-
-  hint.no_inline()
 
   var given_up = List<Size>()
   if @endings_in(id) > 0 and @first_look(id, none, edit given_up) is not :running {

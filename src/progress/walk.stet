@@ -1,8 +1,8 @@
 // Walks down the tree, and gives each node that it reaches a mark.
 //
 // `visit`, `evaluate` and `visit_children` recurse on the game's stack, once for each level of the
-// tree. The deepest trees need nearly all of README.md's 128 KiB, so the helpers that would widen
-// their frames say `hint.no_inline()`.
+// tree. The deepest trees need nearly all of README.md's 128 KiB, and a helper that's inlined here
+// adds to that at every level, so measure it after a change.
 
 part of progress
 
@@ -210,8 +210,6 @@ fn Decision.drop_earlier_children(edit self, id: Size, at: Size) {
   proved require id < @nodes.size and at < @nodes[id].children.size
   proved require are_sound(@nodes, @now.marks, id + 1, @nodes[id].end)
   claim drops_earlier(@nodes, old @now.marks, @now.marks, id, at)
-
-  hint.no_inline()
 
   for other_at, other in @nodes[id].children[..at] {
     invariant drops_earlier(@nodes, old @now.marks, @now.marks, id, other_at)
