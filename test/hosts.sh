@@ -5,6 +5,10 @@ set -e
 stet build --lib rust villagers.stet -o dist/rust
 cargo test --offline --quiet --manifest-path hosts/rust/Cargo.toml
 
+# A call needs a different amount of stack in a release build of the game.
+cargo test --offline --quiet --manifest-path hosts/rust/Cargo.toml --release \
+  --test deepest --test stack
+
 # README.md shows the example as it is, and what it prints.
 block() { sed -n "/^\`\`\`$1\$/,/^\`\`\`\$/p" README.md | sed '1d;$d'; }
 block rust | diff - hosts/rust/examples/baker.rs

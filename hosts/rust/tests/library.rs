@@ -110,7 +110,8 @@ parallel all
             bo.tick(&mut Recorder::default()).unwrap();
 
             let breaks_after = Some(breaks_after);
-            let mut world = Recorder { fire: true, calls: vec![], breaks_after, breaks_by_panic };
+            let mut world =
+                Recorder { fire: true, breaks_after, breaks_by_panic, ..Recorder::default() };
             match catch_unwind(AssertUnwindSafe(|| ann.tick(&mut world))) {
                 Ok(result) => assert!(!breaks_by_panic && result.unwrap_err().handles_closed),
                 Err(_) => assert!(breaks_by_panic),

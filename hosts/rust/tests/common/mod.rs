@@ -1,5 +1,7 @@
 //! What the Rust tests share.
 
+#![allow(dead_code)] // Each file of tests is compiled by itself, and uses only some of this.
+
 use std::panic::resume_unwind;
 
 use stet_villagers::stet::BoxError;
@@ -7,8 +9,8 @@ use stet_villagers::{parse_tree, Action, Status, Tree, Vocabulary, World};
 
 pub fn vocabulary() -> Vocabulary {
     Vocabulary {
-        conditions: vec!["fire".into()],
-        actions: ["carry", "shout", "knead", "buy", "spill"].map(String::from).into(),
+        conditions: vec!["fire".into(), "day".into()],
+        actions: ["carry", "shout", "knead", "buy", "spill", "rest"].map(String::from).into(),
     }
 }
 
@@ -21,6 +23,9 @@ pub fn tree_of(source: &str) -> Tree {
 #[derive(Default)]
 pub struct Recorder {
     pub fire: bool,
+    pub day: bool,
+    /// If this is set, it's the answer for every action that's continued.
+    pub step_answer: Option<Status>,
     pub calls: Vec<String>,
     /// How many more callbacks work, before one goes wrong.
     pub breaks_after: Option<usize>,
@@ -49,9 +54,9 @@ impl Recorder {
 }
 
 impl World for Recorder {
-    fn check(&mut self, _villager: i64, _condition: String) -> Result<bool, BoxError> {
+    fn check(&mut self, _villager: i64, condition: String) -> Result<bool, BoxError> {
         self.maybe_break()?;
-        Ok(self.fire)
+        Ok(if condition == "day" { self.day } else { self.fire })
     }
 
     fn start(&mut self, villager: i64, action: Action) -> Result<Status, BoxError> {
@@ -59,7 +64,7 @@ impl World for Recorder {
     }
 
     fn step(&mut self, villager: i64, action: Action) -> Result<Status, BoxError> {
-        self.record("step", villager, action)
+        self.record("step", villager, action).map(|usual| self.step_answer.unwrap_or(usual))
     }
 
     fn cancel(&mut self, villager: i64, action: Action) -> Result<(), BoxError> {
