@@ -33,6 +33,9 @@
 13. **Fetched is as good as had.** What she fetched herself is replaced when it's lost, just as if she
     had begun with it. That takes a fallback with an earlier branch that has no action, and that would
     pass just after the success. Otherwise she supposes that actions end as they did.
+14. **Enough stack.** If a call is left the stack that README.md asks for, no tree that loads runs out
+    of it, in a debug or a release build. That's one figure, of 256 KiB at most, and it has at least a
+    tenth to spare. It doesn't cover what the game's own callbacks use.
 
 ## Other rules
 These add to README.md. A tree is written here on one line, with a group's children in brackets. A

@@ -92,10 +92,11 @@ dependencies.
   try of a `keep trying` line is an action of its own, with that line's id.
 - If a callback returns `Err` or panics, the villager's running actions are canceled and its handle
   is closed, so make a new one. A `start` that breaks hasn't begun, and isn't canceled.
-- Leave a call 128 KiB of stack. One with too little to begin returns `TooDeep` and makes no callback.
-  The handle stays open and her actions stay running, so tick again or call `stop` with more stack. A
-  tick that runs out partway cancels them and closes the handle. The error's `handles_closed` says which
-  it was.
+- Leave a call 192 KiB of stack. That's enough for any call on any tree that loads, in a debug or a
+  release build, with at least a tenth to spare. Callbacks run on the same stack, so add what yours use.
+- A call with too little stack to begin returns `TooDeep` and makes no callback. The handle stays open
+  and her actions stay running, so tick again or call `stop` with more stack. A tick that runs out
+  partway cancels them and closes the handle. The error's `handles_closed` says which it was.
 - `check` may be asked the same thing several times in a tick, since she looks at the tree again after
   an action ends or is canceled, and between parallel starts. Each look takes time in proportion to the
   tree, though a line in a failed branch may count again for each group around it. So a tick in which a
@@ -269,8 +270,10 @@ The rest of this page should be taken as only tested. Above all, that includes:
 - that all ended work is canceled before she goes on, and that she replaces what she has lost
 - the reasons in an explanation, the order of cancels, and that a tree is read as its text describes
 - what happens when a callback breaks, when the stack is too small, and on several threads
+- that the stack which this page asks for is enough. Trees of 100 levels are run with nine tenths of it,
+  in both builds, on x86-64 Linux.
 
-It isn't proved that the library never panics, that it has enough stack, or how long a tick takes.
+It isn't proved that the library never panics, or how long a tick takes.
 
 Besides examples, the tests run random trees in random worlds. They check the rules in NOTES.md from
 what the game saw, and compare every action and explanation with those of a slow, plain model. The model

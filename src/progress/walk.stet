@@ -1,8 +1,8 @@
 // Walks down the tree, and gives each node that it reaches a mark.
 //
 // `visit`, `evaluate` and `visit_children` recurse on the game's stack, once for each level of the
-// tree. The deepest trees need nearly all of README.md's 128 KiB, and a helper that's inlined here
-// adds to that at every level, so measure it after a change.
+// tree, and so may `reconsider`. A helper that's inlined in them adds to the stack at every level.
+// hosts/rust/tests/deepest.rs fails if that comes within a tenth of README.md's figure.
 
 part of progress
 
