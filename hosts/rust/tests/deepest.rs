@@ -150,6 +150,61 @@ fn the_deepest_work_is_explained_and_stopped() {
     }
 }
 
+/// Loads a tree and ticks once for each of `fires`, all within the budget, and returns the calls.
+/// `check` gets the villager after each tick, and whether there was a fire.
+fn calls_on_a_small_stack(source: &str, fires: [bool; 3], check: fn(&Actor, bool)) -> Vec<String> {
+    let mut ann = Actor::new(budget_kib(), source);
+    let mut calls = Vec::new();
+    for fire in fires {
+        ann.world.fire = fire;
+        calls.extend(ann.tick().split(", ").map(String::from));
+        check(&ann, fire);
+    }
+    calls
+}
+
+#[test]
+fn the_deepest_tree_runs_on_a_small_stack() {
+    let mut source: String = (0..98).map(|level| " ".repeat(level) + "fallback\n").collect();
+    let indent = " ".repeat(98);
+    source += &format!("{indent}sequence\n{indent} while fire\n{indent} do carry\n do knead");
+
+    let calls = calls_on_a_small_stack(&source, [false, true, false], |ann, _| {
+        assert!(ann.explain().contains("\"fire\" was"));
+    });
+    assert_eq!(
+        calls,
+        ["1 start knead", "1 cancel knead", "1 start carry", "1 cancel carry", "1 start knead"]
+    );
+}
+
+#[test]
+fn a_failure_at_the_bottom_of_the_deepest_tree_is_reconsidered_at_every_level() {
+    // When the fire goes out, every fallback's branch fails. Only the top one could go differently.
+    let mut source = String::from("fallback\n sequence\n  fallback\n   if fire\n   do shout\n");
+    source.extend((2..98).map(|level| " ".repeat(level) + "fallback\n"));
+    let indent = " ".repeat(98);
+    source += &format!("{indent}sequence\n{indent} while fire\n{indent} do carry\n do knead");
+
+    let calls = calls_on_a_small_stack(&source, [true, false, false], |_, _| {});
+    assert_eq!(calls, ["1 start carry", "1 cancel carry", "1 start shout", "1 step shout"]);
+}
+
+#[test]
+fn the_deepest_nest_of_jobs_resumes_on_a_small_stack() {
+    let mut source = String::from("fallback\n sequence\n  while fire\n  do carry\n");
+    source.extend((1..99).map(|level| format!("{0}job\n{0} do buy\n", " ".repeat(level))));
+    source += &format!("{}do knead", " ".repeat(99));
+
+    let calls = calls_on_a_small_stack(&source, [false, true, false], |ann, fire| {
+        assert_eq!(ann.set_aside().len(), if fire { 98 } else { 0 });
+    });
+    assert_eq!(
+        calls[98..],
+        ["1 start knead", "1 cancel knead", "1 start carry", "1 cancel carry", "1 start knead"]
+    );
+}
+
 /// The walk takes the most stack where it's inside a failed branch's new try, and this tree has it
 /// inside 95 at once. For that, each branch has to fail every look that those around it take, and
 /// pass its own. So each has one more job than the one around it, and a look gives up one job.

@@ -4,7 +4,7 @@ mod common;
 
 use std::panic::{catch_unwind, AssertUnwindSafe};
 
-use common::{tree_of, vocabulary, with_stack, Recorder};
+use common::{tree_of, vocabulary, Recorder};
 use stet_villagers::{parse_tree, stet, BadTree, Mistake, SetAsideJob, Status, Villager};
 
 const BAKER: &str = "
@@ -134,67 +134,6 @@ fn a_cancel_that_breaks_during_stop_does_not_strand_the_others() {
     let mut world = Recorder { breaks_after: Some(0), ..Recorder::default() };
     assert!(ann.stop(&mut world).unwrap_err().handles_closed);
     assert_eq!(world.calls, ["1 cancel shout", "1 cancel carry"]);
-}
-
-/// Loads a tree and ticks once for each of `fires`, all on a small stack, and returns the calls.
-/// `check` gets the villager after each tick, and whether there was a fire.
-fn calls_on_a_small_stack(
-    source: &str,
-    fires: [bool; 3],
-    check: fn(&Villager, bool),
-) -> Vec<String> {
-    with_stack(256, || {
-        let mut world = Recorder::default();
-        let mut ann = Villager::new(1, &tree_of(source)).unwrap();
-        for fire in fires {
-            world.fire = fire;
-            ann.tick(&mut world).unwrap();
-            check(&ann, fire);
-        }
-        world.calls
-    })
-}
-
-#[test]
-fn the_deepest_tree_runs_on_a_small_stack() {
-    let mut source: String = (0..98).map(|level| " ".repeat(level) + "fallback\n").collect();
-    let indent = " ".repeat(98);
-    source += &format!("{indent}sequence\n{indent} while fire\n{indent} do carry\n do knead");
-
-    let calls = calls_on_a_small_stack(&source, [false, true, false], |ann, _| {
-        assert!(ann.explain().unwrap().to_string().contains("\"fire\" was"));
-    });
-    assert_eq!(
-        calls,
-        ["1 start knead", "1 cancel knead", "1 start carry", "1 cancel carry", "1 start knead"]
-    );
-}
-
-#[test]
-fn a_failure_at_the_bottom_of_the_deepest_tree_is_reconsidered_at_every_level() {
-    // When the fire goes out, every fallback's branch fails. Only the top one could go differently.
-    let mut source = String::from("fallback\n sequence\n  fallback\n   if fire\n   do shout\n");
-    source.extend((2..98).map(|level| " ".repeat(level) + "fallback\n"));
-    let indent = " ".repeat(98);
-    source += &format!("{indent}sequence\n{indent} while fire\n{indent} do carry\n do knead");
-
-    let calls = calls_on_a_small_stack(&source, [true, false, false], |_, _| {});
-    assert_eq!(calls, ["1 start carry", "1 cancel carry", "1 start shout", "1 step shout"]);
-}
-
-#[test]
-fn the_deepest_nest_of_jobs_resumes_on_a_small_stack() {
-    let mut source = String::from("fallback\n sequence\n  while fire\n  do carry\n");
-    source.extend((1..99).map(|level| format!("{0}job\n{0} do buy\n", " ".repeat(level))));
-    source += &format!("{}do knead", " ".repeat(99));
-
-    let calls = calls_on_a_small_stack(&source, [false, true, false], |ann, fire| {
-        assert_eq!(ann.set_aside().unwrap().len(), if fire { 98 } else { 0 });
-    });
-    assert_eq!(
-        calls[98..],
-        ["1 start knead", "1 cancel knead", "1 start carry", "1 cancel carry", "1 start knead"]
-    );
 }
 
 #[test]
