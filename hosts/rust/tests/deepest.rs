@@ -102,7 +102,7 @@ fn outline(bracketed: &str) -> String {
     source
 }
 
-/// Returns a baker for each kind of group, whose kneading is 100 levels down in groups of that kind.
+/// Returns a baker for each kind of group, whose kneading is 100 levels down in such groups.
 fn deep_bakers(kib: usize) -> [Actor; 5] {
     ["sequence", "fallback", "job", "parallel all", "parallel race"].map(|group| {
         let (open, close) = (format!("{group} [").repeat(97), "]".repeat(97));
